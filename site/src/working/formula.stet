@@ -1,0 +1,123 @@
+// A formula is written once, as text. The same tree is then both evaluated and typeset, so the
+// working on the page can't drift away from the arithmetic.
+
+pub type Operator = plus | minus | times | over
+
+// Angles are in degrees.
+pub type Function = sin | cos | asin | sqrt | abs | round | ceil | max | min | mod
+
+pub type Formula =
+  | number(F64)
+  | input(Int)
+  | brackets(Formula)
+  | negative(Formula)
+  | power(Formula, Int)
+  | binary(Operator, Formula, Formula)
+  | call(Function, List<Formula>)
+
+pub fn evaluate(formula: Formula, inputs: [F64]) -> F64 {
+  match formula {
+    :number(value) => value
+    :input(position) => inputs[position]
+    :brackets(inner) => evaluate(inner, inputs)
+    :negative(inner) => -evaluate(inner, inputs)
+    :power(base, exponent) => evaluate(base, inputs).powi(exponent)
+    :binary(operator, left, right) =>
+      operate(operator, evaluate(left, inputs), evaluate(right, inputs))
+    :call(function, arguments) => apply(function, arguments.map(it => evaluate(it, inputs)))
+  }
+}
+
+fn operate(operator: Operator, left: F64, right: F64) -> F64 {
+  match operator {
+    :plus => left + right
+    :minus => left - right
+    :times => left * right
+    :over => left / right
+  }
+}
+
+fn apply(function: Function, arguments: [F64]) -> F64 {
+  x = arguments[0]
+  match function {
+    :sin => x.to_radians().sin()
+    :cos => x.to_radians().cos()
+    // Rounding can carry the sine of a right angle just past 1.
+    :asin => x.clamp(-1.0, 1.0).asin().to_degrees()
+    :sqrt => x.sqrt()
+    :abs => x.abs()
+    :round => x.round()
+    :ceil => x.ceil()
+    :max => max(x, arguments[1])
+    :min => min(x, arguments[1])
+    :mod => x.floor_mod(arguments[1])
+  }
+}
+
+// Reads a formula such as "a + b * sin(c)^2", whose inputs have these names. Formulas are
+// constants of the program, so a mistake in one stops the build.
+pub fn parse(source: Str, names: [Text]) -> Formula {
+  var parser = Parser { tokens: split_tokens(source), names }
+  formula = parser.sum()
+  if parser.next < parser.tokens.size { panic("a formula has something left over") }
+  formula
+}
+
+fn split_tokens(source: Str) -> List<Text> {
+  var spaced: Text = source
+  for sign in ["+", "-", "*", "/", "^", "(", ")", ","] { spaced = spaced.replace(sign, " {sign} ") }
+  spaced.words().list().map(word => "{word}")
+}
+
+type Parser { tokens: List<Text>, names: List<Text>, next: Int = 0 }
+
+fn Parser.eat(edit self, token: Str) -> Bool {
+  is_next = @tokens.get(@next) == token
+  if is_next { @next += 1 }
+  is_next
+}
+
+fn Parser.advance(edit self) -> Text {
+  @next += 1
+  @tokens[@next - 1]
+}
+
+fn Parser.sum(edit self) -> Formula {
+  var left = if @eat("-") { Formula.negative(@product()) } else { @product() }
+  loop {
+    operator = if @eat("+") { Operator.plus } else if @eat("-") { :minus } else { return left }
+    left = :binary(operator, left, @product())
+  }
+}
+
+fn Parser.product(edit self) -> Formula {
+  var left = @power()
+  loop {
+    operator = if @eat("*") { Operator.times } else if @eat("/") { :over } else { return left }
+    left = :binary(operator, left, @power())
+  }
+}
+
+fn Parser.power(edit self) -> Formula {
+  base = @atom()
+  if not @eat("^") { return base }
+  :power(base, @advance().to_int() else panic("a power has to be a whole number"))
+}
+
+fn Parser.atom(edit self) -> Formula {
+  if @eat("(") { return :brackets(@until_closed()[0]) }
+  token = @advance()
+  if token.to_float() is some(value) { return :number(value) }
+  if @eat("(") {
+    return :call(Function.from_name(token) else panic("unknown function"), @until_closed())
+  }
+
+  :input(@names.find(token) else panic("a formula names an input that it doesn't have"))
+}
+
+fn Parser.until_closed(edit self) -> List<Formula> {
+  var parts: List<Formula> = [@sum()]
+  while @eat(",") { parts.push(@sum()) }
+  if not @eat(")") { panic("a bracket isn't closed") }
+  parts
+}
