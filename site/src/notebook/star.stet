@@ -1,0 +1,143 @@
+// All that a person has entered or chosen for one star. No result is kept here: each is worked out
+// afresh from a Star, so an equal Star always gives equal results.
+import json { Json }
+import ../sky/dates { Written }
+import ../working/clock { TimeScale }
+
+pub type RightAscension = F64 where 0.0 <= it < 360.0
+pub type Latitude = F64 where -90.0 <= it <= 90.0
+pub type Period = F64 where 0.02 <= it <= 10_000.0
+pub type PeriodError = F64 where 1e-15 <= it <= 1000.0
+pub type TimingError = F64 where 0.000001 <= it <= 1.0
+pub type Brightness = F64 where -1e12 <= it <= 1e12
+
+// Where the star is, in degrees, and the ephemeris to start from, in days.
+pub data Catalog {
+  right_ascension: RightAscension,
+  declination: Latitude,
+  epoch: Written,
+  epoch_scale: TimeScale,
+  period: Period,
+  period_error: PeriodError,
+}
+
+pub table Measure | label: Str                       | unit: Str {
+  magnitude       | "Magnitudes (larger is fainter)" | "mag"
+  flux            | "Flux (larger is brighter)"      | "flux"
+}
+
+pub data Reading { time: Written, brightness: Brightness, line: Int, is_excluded: Bool = false }
+pub data Curve { measure: Measure, readings: List<Reading> }
+pub data Timing { time: Written, error: TimingError, is_error_assumed: Bool = false }
+pub type Evidence = timing(Timing) | curve(Curve)
+
+// One eclipse that somebody watched.
+pub data Observation {
+  id: Int,
+  label: Text,
+  scale: TimeScale,
+  evidence: Evidence,
+  is_excluded: Bool = false,
+}
+
+pub data Star {
+  name: Text,
+  catalog: Catalog,
+  observations: List<Observation> = [],
+  next_id: Int = 1,
+}
+
+pub Star is Json
+
+// Returns false if the star has this evidence already, even on another clock. Counting it twice
+// would make the period look better known than it is.
+pub fn Star.add(edit self, label: Str, scale: TimeScale, evidence: Evidence) -> Bool {
+  if @observations.any(other => is_repeat(other.evidence, evidence)) { return false }
+  @observations.push(Observation { id: @next_id, label, scale, evidence })
+  @next_id += 1
+  true
+}
+
+fn is_repeat(first: Evidence, second: Evidence) -> Bool {
+  match (first, second) {
+    (:timing(a), :timing(b)) => a.time == b.time
+    (:curve(a), :curve(b)) => a.readings.map(it => (it.time, it.brightness))
+      == b.readings.map(it => (it.time, it.brightness))
+    else => false
+  }
+}
+
+pub fn Star.remove(edit self, id: Int) { @observations.retain(it => it.id != id) }
+
+// Says which clock an observation was written on. Its times stay as they were written.
+pub fn Star.relabel(edit self, id: Int, scale: TimeScale) {
+  claim @observations.size == old @observations.size
+  claim every i in 0..@observations.size {
+    identical(@observations[i].evidence, (old @observations)[i].evidence)
+  }
+
+  for edit observation in @observations {
+    if observation.id == id { observation.scale = scale }
+  }
+}
+
+// Excludes an observation, or restores it if it was excluded.
+pub fn Star.toggle(edit self, id: Int) {
+  claim identical(self, Star { ..old self, observations: @observations })
+  claim @observations.size == old @observations.size
+  claim every i, before in old @observations {
+    is_excluded = before.is_excluded != (before.id == id)
+    identical(@observations[i], Observation { ..before, is_excluded })
+  }
+
+  for edit observation in @observations {
+    if observation.id == id { observation.is_excluded = not observation.is_excluded }
+  }
+}
+
+// Does the same for the reading at this position in a curve.
+pub fn Star.toggle_reading(edit self, id: Int, position: Int) {
+  claim identical(self, Star { ..old self, observations: @observations })
+  claim @observations.size == old @observations.size
+  claim every i, before in old @observations {
+    identical(
+      @observations[i],
+      if before.id == id { before.with_toggled(position) } else { before },
+    )
+  }
+
+  for edit observation in @observations {
+    if observation.id == id { observation = observation.with_toggled(position) }
+  }
+}
+
+fn Observation.with_toggled(self, position: Int) -> Observation {
+  :curve(curve) = @evidence else return self
+  reading = curve.readings.get(position) else return self
+  var readings = copy curve.readings
+  readings[position] = Reading { ..reading, is_excluded: not reading.is_excluded }
+  Observation { ..self, evidence: :curve(Curve { ..curve, readings }) }
+}
+
+pub proof fn restoring_a_timing_is_exact(star: Star, id: Int) {
+  claim identical(toggled(toggled(star, id), id), star)
+}
+
+pub proof fn restoring_a_reading_is_exact(star: Star, id: Int, position: Int) {
+  claim identical(reading_toggled(reading_toggled(star, id, position), id, position), star)
+}
+
+// So timings can be restored in any order.
+pub proof fn exclusions_commute(star: Star, first: Int, second: Int) {
+  claim identical(toggled(toggled(star, first), second), toggled(toggled(star, second), first))
+}
+
+fn toggled(take star: Star, id: Int) -> Star {
+  star.toggle(id)
+  star
+}
+
+fn reading_toggled(take star: Star, id: Int, position: Int) -> Star {
+  star.toggle_reading(id, position)
+  star
+}

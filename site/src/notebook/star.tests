@@ -1,0 +1,40 @@
+fn empty_star() -> Star {
+  catalog = Catalog {
+    right_ascension: 0.0,
+    declination: 0.0,
+    epoch: :julian(2450000.0),
+    epoch_scale: :hjd,
+    period: 2.0,
+    period_error: 0.001,
+  }
+
+  Star { name: "Test", catalog }
+}
+
+test "a timing isn't added twice, even under another clock" {
+  var star = empty_star()
+  timing = Evidence.timing(Timing { time: :julian(2450002.0), error: 0.001 })
+  expect star.add("first", :hjd, timing)
+  expect not star.add("again", :jd, timing)
+  expect star.observations.size == 1
+}
+
+test "a night isn't added twice, even after one of its readings was excluded" {
+  var star = empty_star()
+  reading = Reading { time: :julian(2450002.0), brightness: 9.0, line: 1 }
+  night = Evidence.curve(Curve { measure: :magnitude, readings: [reading] })
+  expect star.add("first", :jd, night)
+  star.toggle_reading(1, 0)
+  expect star.observations[0].evidence is :curve(curve)
+    and curve.readings == [Reading { ..reading, is_excluded: true }]
+  expect not star.add("again", :jd, night)
+}
+
+test "a removed observation's id isn't used again" {
+  var star = empty_star()
+  expect star.add("first", :hjd, :timing(Timing { time: :julian(2450002.0), error: 0.001 }))
+  star.remove(1)
+  expect star.add("second", :hjd, :timing(Timing { time: :julian(2450004.0), error: 0.001 }))
+  star.remove(1)
+  expect star.observations.map(it => it.label) == ["second"]
+}
