@@ -1,0 +1,85 @@
+fn scales(text: Str, chosen: TimeScale?) -> List<TimeScale> {
+  timings(text, chosen).found.map(it => it.scale)
+}
+
+fn reasons(text: Str, chosen: TimeScale?) -> List<Text> {
+  timings(text, chosen).problems.map(it => "{it.line}: {it.reason}")
+}
+
+test "a timing has a time, and may have an uncertainty, a clock and a label" {
+  found = timings("2451234.5678 ± 0.0004 HJD A. Smith\n\n2451300.25, by eye", :jd).found
+  expect found == [
+    PastedTiming {
+      label: "A. Smith",
+      scale: :hjd,
+      timing: Timing { time: :julian(2451234.5678), error: 0.0004 },
+    },
+    PastedTiming {
+      label: "by eye",
+      scale: :jd,
+      timing: Timing { time: :julian(2451300.25), error: 0.003, is_error_assumed: true },
+    },
+  ]
+}
+
+test "the same instant can be written in several ways" {
+  text = each(
+    "MJD 51544.75",
+    "JD 2451545.25",
+    "2000-01-01 18:00",
+    "2000-01-01T18:00Z",
+    "2000-01-01 18:00:00 UTC",
+    "2000-01-01T20:00:00+02:00",
+  )
+  expect timings(text, :jd).found.map(it => dates.julian_date(it.timing.time)) == [2451545.25]
+}
+
+test "a heading names the clock of the lines below it" {
+  heading = each("HJD error", "# JD (hel.)", "Heliocentric JD", "JDhel", "#DATE=HJD", "HJD_UTC,err")
+  expect scales("{heading}\n2451234.5\nBJD_TDB 2451236.5\n2451238.5", none) == [:hjd, :bjd, :hjd]
+}
+
+test "a clock is never guessed" {
+  expect reasons("2451234.5", none) == ["1: it names no clock, so choose one"]
+  expect reasons("# from JD to HJD\n2451234.5", none) == ["2: it names no clock, so choose one"]
+  expect reasons("JD 2451234.5 HJD", none) == ["1: it names more than one clock"]
+  expect reasons("HJD\n2451234.5", :jd) == ["2: its heading says HJD (UTC), but you chose JD (UTC)"]
+  expect scales("2451234.5 HJD", :jd) == [:hjd]
+}
+
+test "a line that could be misread is refused" {
+  text = each(
+    "51234.5",
+    "2451234,5",
+    "245l234.5",
+    "24512345.6",
+    "Smith 2451234.5",
+    "2451234.5 1234",
+    "2451234.5 0",
+    "2451234.5 0.5 min",
+    "2026-12-30",
+    "2026-02-30 10:00",
+    "2026-12-30 21:14 CET",
+    "2026-12-30 09:14 pm",
+    "2026-12-30 21:14 +01:00",
+    "2026-12-30 21:14 UTC+1",
+    "BJD_UTC 2451234.5",
+    "HJD (TT) 2451234.5",
+  )
+  pasted = timings(text, :jd)
+  expect pasted.found.is_empty() and pasted.problems.size == 1
+}
+
+test "readings are put in order, and remember their lines" {
+  text =
+    "JD,mag\n2451334.1,9.0\n2451234.6,9.5,0.01\n2451234.5,−9.25\n2451234.7,cloud\nHJD 2451234.4,9"
+  pasted = readings(text, none)
+  expect pasted.scale == :jd
+  expect pasted.found.map(it => (it.line, it.brightness)) == [(4, -9.25), (3, 9.5)]
+  expect pasted.problems.map(it => it.line) == [2, 5, 6]
+}
+
+test "no text makes the readers panic" (text: Text, chosen: TimeScale?) {
+  expect timings(text, chosen).found.size <= text.lines().size
+  expect readings("2451234.5 {text}", chosen).found.size <= text.lines().size + 1
+}
