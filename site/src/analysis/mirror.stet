@@ -1,0 +1,204 @@
+// Finds mid-eclipse by Kwee and van Woerden's method: reflect the curve in three trial times,
+// measure how badly each reflection matches, and take the bottom of the parabola through the three.
+import ../notebook/star { Curve, Measure, Reading }
+import ../sky/dates
+import ../working/clock { TimeScale }
+import ../working/quantity {
+  Quantity, Recipe, add_up, date_recipe, given, on_clock, recipe, whole, work,
+}
+import ./symmetry
+
+pub const least_readings = 11
+
+pub data Sample {
+  position: Int,
+  line: Int,
+  time: Quantity,
+  brightness: Quantity,
+  is_excluded: Bool,
+}
+
+pub data Trial { axis: Quantity, mismatch: Quantity }
+
+pub data Parabola { early: Trial, central: Trial, late: Trial, step: Quantity, sharpness: Quantity }
+pub data Mirror { parabola: Parabola, best: Trial, pairs: Quantity, error: Quantity }
+
+pub table Trouble | advice: Str {
+  too_few         | "Mirroring needs at least 11 readings, at different times."
+  no_dip          | "These readings don't show both the fall and the rise of one eclipse."
+}
+
+const grid_step =
+  recipe("Average spacing of the readings", "δ(t₁, t₂, N) = (t₂ - t₁) / (N - 1)", "d", :figures(8))
+
+const grid_time = date_recipe("A time on the grid", "t(t₀, k, δ) = t₀ + k * δ", :jd)
+const trial_step = recipe("Distance between the trial mirrors", "h(k, δ) = k * δ", "d", :figures(8))
+
+const interpolated = recipe(
+  "Brightness between two readings",
+  "m(t, t₁, m₁, t₂, m₂) = m₁ + (m₂ - m₁) * ((t - t₁) / (t₂ - t₁))",
+  "",
+  :figures(7),
+  note: "A reflection seldom lands on a reading, so a straight line joins the two nearest.",
+)
+
+const mismatch = recipe(
+  "Mismatch with the mirror image",
+  "S(a, b) = Σ (a - b)^2",
+  "",
+  :figures(5),
+  note: "Each pair is the brightness at equal times before and after the mirror.",
+)
+
+const sharpness = recipe(
+  "Sharpness of the parabola",
+  "A(S₁, S₂, S₃, h) = (S₁ - 2 * S₂ + S₃) / (2 * h^2)",
+  "",
+  :figures(6),
+)
+
+const rough_middle = date_recipe(
+  "First estimate of mid-eclipse",
+  "t(t₂, S₁, S₃, A, h) = t₂ + (S₁ - S₃) / (4 * A * h)",
+  :jd,
+  note: "The three trial mirrors are moved to center on this, and the work is done again.",
+)
+
+const middle = date_recipe(
+  "Mid-eclipse",
+  "t(t₂, S₁, S₃, A, h) = t₂ + (S₁ - S₃) / (4 * A * h)",
+  :jd,
+  note: "The bottom of the parabola through the mismatches of the three trial mirrors.",
+)
+
+const middle_error = recipe(
+  "Uncertainty of mid-eclipse",
+  "σ(S, A, n) = max(sqrt(S / (A * (n / 2 - 1))), 0.00001)",
+  "d",
+  :figures(2),
+  note: "Kwee and van Woerden's estimate, from the mismatch that's left at mid-eclipse.",
+)
+
+pub fn samples(curve: Curve, scale: TimeScale, label: Str) -> List<Sample> {
+  var all = List<Sample>()
+  for position, reading in curve.readings {
+    detail = "Line {reading.line} of the readings for “{label}”."
+    all.push(Sample {
+      position,
+      line: reading.line,
+      time: dates.worked(reading.time, scale, "Time of a reading", :reading, detail),
+      brightness: given(
+        "Brightness reading",
+        "{reading.brightness}",
+        :plain(curve.measure.unit),
+        :reading,
+        detail,
+      ),
+      is_excluded: reading.is_excluded,
+    })
+  }
+
+  all.sorted_by(sample => sample.time.number)
+}
+
+pub fn find_middle(all: [Sample], measure: Measure, scale: TimeScale) -> Mirror {
+  grid = Grid(all.filter(sample => not sample.is_excluded), scale)
+  plan = grid.plan(measure)
+
+  // The mismatch isn't quite a parabola, which biases mirrors that stand off center. So the first
+  // answer only centers a second set.
+  rough = grid.parabola(grid.node(plan.axis), plan).bottom(on_clock(rough_middle, scale))
+  parabola = grid.parabola(rough, plan)
+  best = grid.trial(parabola.bottom(on_clock(middle, scale)), plan.reaches)
+
+  pairs = whole("Mirrored pairs", plan.reaches.size, "As many as have readings on both sides.")
+  error = work(middle_error, [best.mismatch, parabola.sharpness, pairs])
+  Mirror { parabola, best, pairs, error }
+}
+
+fn Parabola.bottom(self, method: Recipe) -> Quantity {
+  time = work(method, [@central.axis, @early.mismatch, @late.mismatch, @sharpness, @step])
+  if not @early.axis.number <= time.number <= @late.axis.number { fail Trouble.no_dip }
+  time
+}
+
+// The readings that are in use, and an even grid of times across them.
+type Grid { used: List<Sample>, step: Quantity, time_recipe: Recipe }
+
+// Where the central mirror stands, how far off the other two do, and how far from a mirror each
+// pair is, all in grid steps.
+type Plan { axis: Int, stride: Int, reaches: List<Int> }
+
+fn Grid.new(take used: List<Sample>, scale: TimeScale) -> Grid {
+  if Set.of(used.map(it => it.time.number.bits())).size < least_readings { fail Trouble.too_few }
+  count = whole("Readings in use", used.size, "Those that aren't excluded.")
+  step = work(grid_step, [used[0].time, used[used.size - 1].time, count])
+  Grid { used, step, time_recipe: on_clock(grid_time, scale) }
+}
+
+fn Grid.plan(self, measure: Measure) -> Plan {
+  sign = if measure == :magnitude { 1.0 } else { -1.0 }
+  nodes = List.filled_by(@used.size, k => @node(k))
+  faintness = nodes.map(time => sign * @brightness_at(time).number)
+  axis = symmetry.best_axis(faintness) else fail Trouble.no_dip
+  room = min(axis, nodes.size - 1 - axis)
+  stride = (symmetry.dip_width(faintness) / 8).clamp(1, max(1, room / 4))
+
+  var reaches = List<Int>()
+  for reach in 1..=room - stride {
+    is_usable = [axis - stride, axis, axis + stride].all(
+      mirror => @is_covered(nodes[mirror - reach]) and @is_covered(nodes[mirror + reach])
+    )
+    if is_usable { reaches.push(reach) }
+  }
+
+  if reaches.size < symmetry.least_pairs { fail Trouble.no_dip }
+  Plan { axis, stride, reaches }
+}
+
+fn Grid.node(self, k: Int) -> Quantity {
+  reason =
+    "A search of every grid time chose the central mirror, where the curve is most symmetric."
+  work(@time_recipe, [@used[0].time, whole("Grid steps from the first reading", k, reason), @step])
+}
+
+fn Grid.moved(self, time: Quantity, steps: Int) -> Quantity {
+  count = whole("Grid steps from a mirror", steps, "The same number is taken on each side.")
+  work(@time_recipe, [time, count, @step])
+}
+
+fn Grid.parabola(self, center: Quantity, plan: Plan) -> Parabola {
+  stride =
+    whole("Grid steps between the mirrors", plan.stride, "About an eighth of the dip's width.")
+  step = work(trial_step, [stride, @step])
+  early = @trial(@moved(center, -plan.stride), plan.reaches)
+  central = @trial(center, plan.reaches)
+  late = @trial(@moved(center, plan.stride), plan.reaches)
+  bend = work(sharpness, [early.mismatch, central.mismatch, late.mismatch, step])
+  if bend.number <= 0.0 { fail Trouble.no_dip }
+  Parabola { early, central, late, step, sharpness: bend }
+}
+
+fn Grid.trial(self, axis: Quantity, reaches: [Int]) -> Trial {
+  rows = reaches.map(reach => [-reach, reach].map(steps => @brightness_at(@moved(axis, steps))))
+  Trial { axis, mismatch: add_up(mismatch, rows) }
+}
+
+fn Grid.brightness_at(self, time: Quantity) -> Quantity {
+  (before, after) = @neighbors(time)
+  work(interpolated, [time, before.time, before.brightness, after.time, after.brightness])
+}
+
+// A line across a long gap, as for clouds, would be made-up data.
+fn Grid.is_covered(self, time: Quantity) -> Bool {
+  (before, after) = @neighbors(time)
+  after.time.number - before.time.number <= 4.0 * @step.number
+}
+
+// The two readings around a time. They're never at the same instant, even if some readings are.
+fn Grid.neighbors(self, time: Quantity) -> (Sample, Sample) {
+  (first, last) = (@used[0].time.number, @used[@used.size - 1].time.number)
+  limit = max(time.number, first)
+  next = @used.partition_point(it => it.time.number <= limit and it.time.number < last)
+  (@used[next - 1], @used[next])
+}

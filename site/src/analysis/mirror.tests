@@ -1,0 +1,69 @@
+import random
+
+const true_middle = 2460000.4321
+
+// A dip 0.8 mag deep, sampled from `start` days before its middle.
+fn night(count: Int, start: F64, span: F64, noise: F64 = 0.0, seed: Int = 1) -> List<Reading> {
+  var rng = random.new(seed)
+  List.filled_by(count, i => {
+    offset = span * F64(i) / F64(count - 1) - start
+    brightness = 10.0 + 0.8 * (-(offset / 0.03).powi(2)).exp() + noise * rng.normal()
+    Reading { time: :julian(true_middle + offset), brightness, line: i + 1 }
+  })
+}
+
+fn mirrored(readings: [Reading], measure: Measure = :magnitude) -> Mirror {
+  find_middle(samples(Curve { measure, readings }, :jd, "Test"), measure, :jd)
+}
+
+fn seconds_off(found: Mirror) -> F64 { (found.best.axis.number - true_middle).abs() * 86400.0 }
+
+test "a clean eclipse is timed to a second or two, even if it's off center" {
+  found = mirrored(night(each(40, 90, 400), each(0.05, 0.08, 0.13), 0.18))
+  expect seconds_off(found) < 2.0 and found.best.axis.unit == :date(:jd)
+}
+
+test "a long flat stretch isn't taken for the eclipse" {
+  expect seconds_off(mirrored(night(300, 0.08, 0.5, noise: 0.005))) < 15.0
+}
+
+test "flux falls where magnitudes rise" {
+  flux = night(60, 0.07, 0.15).map(it => Reading { ..it, brightness: 20.0 - it.brightness })
+  expect seconds_off(mirrored(flux, measure: :flux)) < 2.0
+  expect mirrored(flux) fails Trouble.no_dip
+}
+
+test "a gap for clouds doesn't pull the middle" {
+  readings = night(100, 0.07, 0.15).filter(it => not 28 <= it.line <= 44)
+  expect seconds_off(mirrored(readings)) < 5.0
+}
+
+test "readings may be out of order, or share a time" {
+  readings = night(50, 0.07, 0.15)
+  expect seconds_off(mirrored(readings.reversed() + readings)) < 2.0
+}
+
+test "an excluded reading counts for as little as one that was never taken" {
+  var readings = night(50, 0.07, 0.15, noise: 0.01)
+  readings[20] = Reading { ..readings[20], brightness: 15.0, is_excluded: true }
+  without = readings.filter(it => not it.is_excluded)
+  expect mirrored(readings).best.axis.numeral == mirrored(without).best.axis.numeral
+}
+
+test "a curve with no eclipse in it gets no time" {
+  expect mirrored([]) fails Trouble.too_few
+  expect mirrored(night(10, 0.07, 0.15)) fails Trouble.too_few
+  expect mirrored(night(60, 0.07, 0.06, noise: 0.005)) fails Trouble.no_dip
+  expect mirrored(night(60, 0.9, 0.1)) fails Trouble.no_dip
+  expect mirrored(night(100, 0.9, 0.1, noise: 0.01)) fails Trouble.no_dip
+}
+
+test "the stated uncertainty matches the scatter over many nights" {
+  count = each(30, 120)
+  squares = List.filled_by(100, seed => {
+    found = mirrored(night(count, 0.065 + 0.0001 * F64(seed), 0.15, noise: 0.02, seed: seed))
+    ((found.best.axis.number - true_middle) / found.error.number).powi(2)
+  })
+
+  expect 0.7 < (squares.sum() / 100.0).sqrt() < 1.2
+}
