@@ -40,6 +40,9 @@ pub data Observation {
   is_excluded: Bool = false,
 }
 
+// Extra cycles, or fewer, in whichever gap between timings has this heliocentric date in it.
+pub data Slip { date: F64, cycles: i32 }
+
 pub data Star {
   name: Text,
   catalog: Catalog,

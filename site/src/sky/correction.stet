@@ -40,6 +40,12 @@ pub fn to_sun(date: Quantity, star: Direction) -> Quantity {
   }
 }
 
+// The light travel time that `to_sun` added to make this date, if it added any.
+pub fn light_time_in(date: Quantity) -> Quantity? {
+  :worked(method, [[_, light_time]]) = date.origin else return none
+  if method == add_light_time { light_time } else { none }
+}
+
 pub fn to_earth(date: Quantity, star: Direction) -> Quantity {
   require date.unit == :date(:hjd)
 

@@ -1,0 +1,143 @@
+// Numbers the eclipses. Cycles are counted gap by gap, and not each from the epoch, so that a doubt
+// belongs to the one gap that causes it.
+import ../notebook/star { Slip }
+import ../working/quantity { Quantity, date_recipe, given, recipe, work }
+import ./eclipses { Eclipse, Ephemeris }
+
+// The stretch between two heliocentric dates, measured in starting periods.
+pub data Gap { from: F64, to: F64, span: Quantity, spread: Quantity, nearest: Quantity }
+
+// An eclipse with its cycle number. `offset` is its O−C in days, and `minutes` is the same.
+pub data Row { eclipse: Eclipse, cycle: Quantity, offset: Quantity, minutes: Quantity }
+
+const gap_span = recipe("Periods in a gap", "q(t₂, t₁, P₀) = (t₂ - t₁) / P₀", "cycles", :places(3))
+
+const gap_spread = recipe(
+  "Uncertainty of a gap's count",
+  "σ(q, σₚ, σ₁, σ₂, P₀) = sqrt((q * σₚ)^2 + (q * P₀ * 0.00001)^2 + σ₁^2 + σ₂^2) / P₀",
+  "cycles",
+  :figures(2),
+  note: "The period's uncertainty builds up over the gap. The second term lets the star itself wander by one part in 100,000.",
+)
+
+const nearest_count = recipe("Nearest whole count", "n(q) = round(q)", "cycles", :places(0))
+const slipped_count = recipe("Slipped count", "n(n₀, k) = n₀ + k", "cycles", :places(0))
+const count_forward = recipe("Cycle number", "E(n, E₁) = E₁ + n", "", :places(0))
+const count_back = recipe("Cycle number", "E(n, E₂) = E₂ - n", "", :places(0))
+
+const count_from_epoch = recipe(
+  "Cycle number",
+  "E(t, T₀, P₀) = round((t - T₀) / P₀)",
+  "",
+  :places(0),
+  note: "Counting starts from the timing that's nearest to the epoch.",
+)
+
+const count_aside = recipe(
+  "Cycle number",
+  "E(t, t₁, E₁, P₀) = E₁ + round((t - t₁) / P₀)",
+  "",
+  :places(0),
+  note: "An excluded timing is counted from its nearest neighbor, and nothing is counted from it.",
+)
+
+pub const calculated = date_recipe("Calculated time", "C(E, T₀, P₀) = T₀ + P₀ * E", :hjd)
+const late_by = recipe("Observed minus calculated", "y(O, C) = O - C", "d", :places(6))
+
+const late_by_minutes =
+  recipe("Observed minus calculated", "y(O, C) = (O - C) * 1440", "min", :places(1))
+
+// The gaps between the eclipses that aren't excluded, which have to be in order.
+pub fn gaps(all: [Eclipse], ephemeris: Ephemeris) -> List<Gap> {
+  used = all.filter(it => not it.is_excluded)
+  List.filled_by(
+    max(0, used.size - 1),
+    i => gap(used[i].at_sun, used[i].error, used[i + 1], ephemeris),
+  )
+}
+
+// The gap from the epoch to the timing that counting starts at.
+pub fn epoch_gap(all: [Eclipse], ephemeris: Ephemeris) -> Gap? {
+  used = all.filter(it => not it.is_excluded)
+  no_error = given("Uncertainty of the epoch", "0", :plain("d"), :chosen, "It's taken as exact.")
+  gap(ephemeris.epoch, no_error, used[try nearest_to(used, ephemeris.epoch)], ephemeris)
+}
+
+fn gap(start: Quantity, start_error: Quantity, end: Eclipse, ephemeris: Ephemeris) -> Gap {
+  span = work(gap_span, [end.at_sun, start, ephemeris.period])
+  Gap {
+    from: start.number,
+    to: end.at_sun.number,
+    span,
+    spread: work(gap_spread, [
+      span,
+      ephemeris.period_error,
+      start_error,
+      end.error,
+      ephemeris.period,
+    ]),
+    nearest: work(nearest_count, [span]),
+  }
+}
+
+fn nearest_to(used: [Eclipse], date: Quantity) -> Int? {
+  distances = used.map(it => (it.at_sun.number - date.number).abs())
+  distances.find(try distances.min())
+}
+
+// The cycles in this gap, after any slips. Time never runs backward, so that isn't below zero.
+pub fn Gap.counted(self, slips: [Slip]) -> Quantity {
+  asked = slips.filter(it => @from <= it.date < @to).sum(it => Int(it.cycles))
+  extra = max(asked, -@nearest.count())
+  if extra == 0 { return @nearest }
+  slip = given("Slip", "{extra}", :plain("cycles"), :entered, "Chosen in chapter 4.")
+  work(slipped_count, [@nearest, slip])
+}
+
+// `counts` has the cycles in each gap. Every eclipse gets a row, whether or not it's excluded.
+pub fn number(all: [Eclipse], counts: [Quantity], ephemeris: Ephemeris) -> List<Row> {
+  claim result.size == all.size
+  claim every i, eclipse in all { identical(result[i].eclipse, eclipse) }
+
+  used = all.filter(it => not it.is_excluded)
+  cycles = chain(used, counts, ephemeris)
+  var rows = List<Row>(), passed = 0
+  for eclipse in all {
+    cycle = if eclipse.is_excluded {
+      aside(eclipse, used, cycles, ephemeris)
+    } else {
+      cycles[passed]
+    }
+
+    if not eclipse.is_excluded { passed += 1 }
+    expected = work(calculated, [cycle, ephemeris.epoch, ephemeris.period])
+    rows.push(Row {
+      eclipse,
+      cycle,
+      offset: work(late_by, [eclipse.at_sun, expected]),
+      minutes: work(late_by_minutes, [eclipse.at_sun, expected]),
+    })
+  }
+
+  rows
+}
+
+fn chain(used: [Eclipse], counts: [Quantity], ephemeris: Ephemeris) -> List<Quantity> {
+  start = nearest_to(used, ephemeris.epoch) else return []
+  var cycles = List.filled(used.size, from_epoch(used[start], ephemeris))
+  for i in start + 1..used.size {
+    cycles[i] = work(count_forward, [counts[i - 1], cycles[i - 1]])
+  }
+
+  for i in reverse 0..start { cycles[i] = work(count_back, [counts[i], cycles[i + 1]]) }
+  cycles
+}
+
+fn from_epoch(eclipse: Eclipse, ephemeris: Ephemeris) -> Quantity {
+  work(count_from_epoch, [eclipse.at_sun, ephemeris.epoch, ephemeris.period])
+}
+
+fn aside(eclipse: Eclipse, used: [Eclipse], cycles: [Quantity], ephemeris: Ephemeris) -> Quantity {
+  neighbor = nearest_to(used, eclipse.at_sun) else return from_epoch(eclipse, ephemeris)
+  work(count_aside, [eclipse.at_sun, used[neighbor].at_sun, cycles[neighbor], ephemeris.period])
+}

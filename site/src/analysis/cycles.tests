@@ -1,0 +1,51 @@
+import ../notebook/star { Star }
+import ./helpers { epoch, star_timed_at }
+
+fn rows_of(timed: Star, slips: [Slip] = []) -> List<Text> {
+  ephemeris = eclipses.ephemeris(timed.catalog)
+  (_, all) = eclipses.time_all(timed.observations, ephemeris.direction)
+  counts = gaps(all, ephemeris).map(it => it.counted(slips))
+  number(all, counts, ephemeris).map(row => "{row.cycle.numeral}: {row.minutes.numeral}")
+}
+
+test "eclipses are put in order and numbered on both sides of the epoch" {
+  expect rows_of(star_timed_at([20.01, -6.005, 2.0])) == ["-3: -7.2", "1: 0.0", "10: 14.4"]
+  expect rows_of(star_timed_at([])).is_empty()
+}
+
+test "a slow drift is followed past half a cycle" {
+  expect rows_of(star_timed_at([0.0, 200.4, 400.8, 601.2])).last() == "300: 1728.0"
+}
+
+test "a slip moves everything on the far side of its gap" {
+  timed = star_timed_at([-100.0, 0.0, 100.0, 102.0])
+  later = Slip { date: epoch + 50.0, cycles: 1 }
+  earlier = Slip { date: epoch - 50.0, cycles: 1 }
+  expect rows_of(timed, slips: [later]) == ["-50: 0.0", "0: 0.0", "51: -2880.0", "52: -2880.0"]
+  expect rows_of(timed, slips: [earlier]) == ["-51: 2880.0", "0: 0.0", "50: 0.0", "51: 0.0"]
+}
+
+test "no slip makes a later eclipse come first" {
+  slip = Slip { date: epoch + 1.0, cycles: -5 }
+  expect rows_of(star_timed_at([0.0, 2.0]), slips: [slip]) == ["0: 0.0", "0: 2880.0"]
+}
+
+test "an excluded timing keeps its row, but nothing is counted through it" {
+  var timed = star_timed_at([0.0, 21.0, 44.0])
+  expect rows_of(timed).last() == "23: -2880.0"
+  timed.toggle(2)
+  expect rows_of(timed) == ["0: 0.0", "11: -1440.0", "22: 0.0"]
+  timed.toggle(1)
+  timed.toggle(3)
+  expect rows_of(timed) == ["0: 0.0", "11: -1440.0", "22: 0.0"]
+}
+
+test "a gap's uncertainty grows with its length" {
+  timed = star_timed_at([0.0, 20000.6], period_error: 0.00006)
+  ephemeris = eclipses.ephemeris(timed.catalog)
+  (_, all) = eclipses.time_all(timed.observations, ephemeris.direction)
+
+  // The period's share is 0.3 cycles, and the allowance for wandering 0.1.
+  expect gaps(all, ephemeris).map(it => "{it.span.numeral} ± {it.spread.numeral}")
+    == ["10000.300 ± 0.32"]
+}

@@ -1,0 +1,119 @@
+// Turns a star's observations into times of eclipse, all on one clock.
+import ../notebook/star { Catalog, Measure, Observation, Timing }
+import ../sky/correction
+import ../sky/dates
+import ../sky/sun { Direction }
+import ../working/clock { TimeScale }
+import ../working/quantity { Quantity, given }
+import ./mirror { Mirror, Sample, Trouble }
+
+// The starting ephemeris, whose epoch is heliocentric.
+pub data Ephemeris {
+  epoch: Quantity,
+  period: Quantity,
+  period_error: Quantity,
+  direction: Direction,
+}
+
+pub data Eclipse {
+  id: Int,
+  label: Text,
+  scale: TimeScale,
+  seen: Quantity,
+  at_sun: Quantity,
+  error: Quantity,
+  is_excluded: Bool,
+}
+
+pub type Outcome = timed(Mirror) | untimed(Trouble)
+
+pub data Night {
+  id: Int,
+  label: Text,
+  scale: TimeScale,
+  measure: Measure,
+  samples: List<Sample>,
+  outcome: Outcome,
+}
+
+pub fn ephemeris(catalog: Catalog) -> Ephemeris {
+  direction = Direction {
+    right_ascension: entered("Right ascension", catalog.right_ascension.to_fixed(5), "°"),
+    declination: entered("Declination", catalog.declination.to_fixed(5), "°"),
+  }
+
+  epoch = dates.worked(catalog.epoch, catalog.epoch_scale, "Starting epoch", :entered, chapter_one)
+  Ephemeris {
+    epoch: correction.to_sun(epoch, direction),
+    period: entered("Starting period", catalog.period.without_exponent(), "d"),
+    period_error: entered(
+      "Uncertainty of the starting period",
+      catalog.period_error.without_exponent(),
+      "d",
+    ),
+    direction,
+  }
+}
+
+const chapter_one = "Entered in chapter 1."
+
+fn entered(title: Str, numeral: Str, unit: Str) -> Quantity {
+  given(title, numeral, :plain(unit), :entered, chapter_one)
+}
+
+// Returns each night of readings, and every eclipse that has a time, with the earliest first.
+pub fn time_all(observations: [Observation], direction: Direction) -> (List<Night>, List<Eclipse>) {
+  var nights = List<Night>(), eclipses = List<Eclipse>()
+  for observation in observations {
+    Observation { id, label, scale, .. } = observation
+    match observation.evidence {
+      :timing(timing) => eclipses.push(from_timing(observation, timing, direction))
+      :curve(curve) => {
+        samples = mirror.samples(curve, scale, label)
+        outcome = Outcome.timed(mirror.find_middle(samples, curve.measure, scale)) catch trouble {
+          Outcome.untimed(trouble)
+        }
+
+        if outcome is :timed(found) {
+          eclipses.push(corrected(observation, found.best.axis, found.error, direction))
+        }
+
+        nights.push(Night { id, label, scale, measure: curve.measure, samples, outcome })
+      }
+    }
+  }
+
+  (nights, eclipses.sorted_by(it => it.at_sun.number))
+}
+
+fn from_timing(observation: Observation, timing: Timing, direction: Direction) -> Eclipse {
+  // A timing that came already corrected is never given the light travel time again.
+  claim sun.light_time.calls.size == if observation.scale.is_corrected { 0 } else { 1 }
+
+  detail = if observation.label.is_empty() {
+    "A timing in chapter 3."
+  } else {
+    "A timing in chapter 3, labeled “{observation.label}”."
+  }
+
+  seen = dates.worked(timing.time, observation.scale, "Observed time", :timing, detail)
+  error_detail = if timing.is_error_assumed { "Assumed, since none was given." } else { detail }
+  error = given(
+    "Uncertainty of a timing",
+    timing.error.without_exponent(),
+    :plain("d"),
+    :timing,
+    error_detail,
+  )
+  corrected(observation, seen, error, direction)
+}
+
+fn corrected(
+  observation: Observation,
+  seen: Quantity,
+  error: Quantity,
+  direction: Direction,
+) -> Eclipse {
+  Observation { id, label, scale, is_excluded, .. } = observation
+  Eclipse { id, label, scale, seen, at_sun: correction.to_sun(seen, direction), error, is_excluded }
+}
