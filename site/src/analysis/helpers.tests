@@ -1,4 +1,7 @@
 import ../notebook/star { Catalog, Period, PeriodError, Star, Timing, TimingError }
+import ./cycles
+import ./eclipses
+import ./steady { Steady }
 
 pub const epoch = 2450000.0
 
@@ -21,6 +24,28 @@ pub fn star_timed_at(
   var made = Star { name: "Test", catalog }
   for day in days {
     _ = made.add("", :hjd, :timing(Timing { time: :julian((epoch + day).round_to(6)), error }))
+  }
+
+  made
+}
+
+pub fn line_through(timed: Star) -> Steady? {
+  ephemeris = eclipses.ephemeris(timed.catalog)
+  (_, all) = eclipses.time_all(timed.observations, ephemeris.direction)
+  counts = cycles.gaps(all, ephemeris).map(it => it.nearest)
+  steady.fit(cycles.number(all, counts, ephemeris), ephemeris)
+}
+
+// Six timings of unequal weight. The fits' tests compare with the answers of the normal equations
+// and their full covariance matrix, which were worked out separately in exact fractions.
+pub fn uneven_star() -> Star {
+  timings: List<(F64, TimingError)> = [
+    (-999.991, 0.003), (0.001, 0.001), (80.002, 0.002), (1800.012, 0.0005), (3000.035, 0.001),
+    (5200.088, 0.0002),
+  ]
+  var made = star_timed_at([])
+  for (day, error) in timings {
+    _ = made.add("", :hjd, :timing(Timing { time: :julian(epoch + day), error }))
   }
 
   made
