@@ -43,11 +43,24 @@ pub data Observation {
 // Extra cycles, or fewer, in whichever gap between timings has this heliocentric date in it.
 pub data Slip { date: F64, cycles: i32 }
 
+// Each count of the cycles has a letter. Count A is always there, and has no slips.
+pub table Letter | label: Str {
+  a              | "A"
+  b              | "B"
+  c              | "C"
+  d              | "D"
+  e              | "E"
+}
+
+pub data Rival { letter: Letter, slips: List<Slip> }
+
 pub data Star {
   name: Text,
   catalog: Catalog,
   observations: List<Observation> = [],
   next_id: Int = 1,
+  rivals: List<Rival> = [],
+  adopted: Letter = :a,
 }
 
 pub Star is Json
@@ -71,6 +84,20 @@ fn is_repeat(first: Evidence, second: Evidence) -> Bool {
 }
 
 pub fn Star.remove(edit self, id: Int) { @observations.retain(it => it.id != id) }
+
+// Returns the new count's letter, or none if they're all taken.
+pub fn Star.keep_rival(edit self, slips: [Slip]) -> Letter? {
+  taken = @rivals.map(it => it.letter)
+  letter = try Letter.all.first_where(it => it != :a and not taken.has(it))
+  @rivals.push(Rival { letter, slips })
+  @rivals.sort_by(it => Int(it.letter))
+  letter
+}
+
+pub fn Star.drop_rival(edit self, letter: Letter) {
+  @rivals.retain(it => it.letter != letter)
+  if @adopted == letter { @adopted = :a }
+}
 
 // Says which clock an observation was written on. Its times stay as they were written.
 pub fn Star.relabel(edit self, id: Int, scale: TimeScale) {

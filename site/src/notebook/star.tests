@@ -38,3 +38,12 @@ test "a removed observation's id isn't used again" {
   star.remove(1)
   expect star.observations.map(it => it.label) == ["second"]
 }
+
+test "there's room for four rivals, and a dropped one frees its letter" {
+  var star = empty_star()
+  for letter in [Letter.b, :c, :d, :e] { expect star.keep_rival([]) == letter }
+  expect star.keep_rival([]) is none
+  star.adopted = :c
+  star.drop_rival(:c)
+  expect star.adopted == :a and star.keep_rival([]) == :c
+}

@@ -146,7 +146,7 @@ pub fn Step.title(self) -> Text {
 // The number and its unit, as in "−4.2 min".
 pub fn Step.printed(self) -> Text { "{numerals.for_print(@numeral)} {@unit.label()}".trim() }
 
-pub fn Step.count(self) -> Int { @numeral.to_int() else panic("this isn't a whole number") }
+pub fn Step.count(self) -> Int { @number.to_int() else panic("this isn't a whole number") }
 
 // One path of inputs from a quantity back to a reading, or else to the nearest source that it has.
 pub fn path_to_source(start: Quantity) -> List<Quantity> {
