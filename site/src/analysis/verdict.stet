@@ -1,0 +1,109 @@
+// Did the star change, or did the arithmetic slip? The dull explanations are tried first, and the
+// star is only said to have changed when none of them will do.
+import ../sky/sun { Direction }
+import ../working/quantity { Quantity, recipe, work }
+import ./cycles { Row }
+import ./quick_fit { Point }
+import ./study { Solution, Study }
+
+pub type Verdict =
+  | too_few
+  | count_in_doubt
+  | wrong_clock(ids: List<Int>)
+  | stray(id: Int)
+  | changed
+  | scattered
+  | drifted
+  | on_time
+
+// The latest eclipse's O−C, split into what a steady period explains and what's left, in minutes.
+pub data Lateness { row: Row, drift: Quantity, drift_error: Quantity, remainder: Quantity }
+
+// A model is only rejected if the timings scatter about it by twice what they claim.
+const worst_excess = 4.0
+
+// An explanation has to bring the scatter well under that.
+const good_excess = 2.0
+
+const most_wrong_clocks = 8
+
+const drift = recipe(
+  "Drift of the starting ephemeris",
+  "d(T, C) = (T - C) * 1440",
+  "min",
+  :places(1),
+  note: "How far the best steady period has run from the starting one by this cycle.",
+)
+
+const remainder = recipe("Lateness that's left over", "r(O, T) = (O - T) * 1440", "min", :places(1))
+
+pub fn reach(found: Study) -> Verdict {
+  if found.doubts.standings.any(it => not it.is_trusted) { return :count_in_doubt }
+  late = lateness(found) else return :too_few
+  used = found.adopted.used_rows()
+  if used.size < 4 or found.adopted.parabola is none { return :too_few }
+
+  points = quick_fit.points(used)
+  is_poor = excess(points) > worst_excess
+  is_bent = bends(found.adopted)
+  if is_poor or is_bent {
+    if wrong_clocks(used, found.ephemeris.direction) is some(ids) { return :wrong_clock(ids) }
+    if stray(points) is some(position) { return :stray(used[position].eclipse.id) }
+    return if is_bent { :changed } else { :scattered }
+  }
+
+  if late.drift.number.abs() > 3.0 * late.drift_error.number { :drifted } else { :on_time }
+}
+
+// Whether a parabola fits, with a bend of at least three standard deviations.
+pub fn bends(solution: Solution) -> Bool {
+  curve = solution.parabola else return false
+  fits = curve.quality.scale.number.powi(2) <= worst_excess
+  curve.quality.freedom.count() > 0 and curve.significance.number >= 3.0 and fits
+}
+
+pub fn lateness(found: Study) -> Lateness? {
+  line = try found.adopted.line
+  row = try found.adopted.rows.last_where(it => not it.eclipse.is_excluded)
+  fitted = line.time_of(row.cycle)
+  expected = work(cycles.calculated, [row.cycle, found.ephemeris.epoch, found.ephemeris.period])
+  Lateness {
+    row,
+    drift: work(drift, [fitted, expected]),
+    drift_error: line.error_of(row.cycle),
+    remainder: work(remainder, [row.eclipse.at_sun, fitted]),
+  }
+}
+
+fn excess(points: [Point]) -> F64 { quick_fit.excess(quick_fit.chi_square(points), points.size) }
+
+// The few timings, if any, that a steady period would fit if they'd been on the other clock.
+fn wrong_clocks(used: [Row], direction: Direction) -> List<Int>? {
+  shifts = used.map(row => {
+    days = sun.light_time(row.eclipse.seen, direction).number / 86400.0
+    if row.eclipse.scale.is_corrected { days } else { -days }
+  })
+
+  var points = quick_fit.points(used), moved = List<Int>()
+  for _ in 0..min(most_wrong_clocks, (used.size - 1) / 4) {
+    unmoved = List.filled_by(used.size, i => i).filter(i => not moved.has(i))
+    best = try unmoved.min_by(i => quick_fit.chi_square(shifted(points, i, shifts[i])))
+    points[best].time += shifts[best]
+    moved.push(best)
+    if excess(points) <= good_excess { return moved.sorted().map(i => used[i].eclipse.id) }
+  }
+
+  none
+}
+
+fn shifted(take points: List<Point>, position: Int, days: F64) -> List<Point> {
+  points[position].time += days
+  points
+}
+
+// The one timing, if any, without which a steady period would fit.
+fn stray(points: [Point]) -> Int? {
+  misfits = List.filled_by(points.size, i => quick_fit.chi_square(points[..i] + points[i + 1..]))
+  least = try misfits.min()
+  if quick_fit.excess(least, points.size - 1) <= good_excess { misfits.find(least) } else { none }
+}
