@@ -5,7 +5,7 @@ import ../sky/dates { Written }
 import ../working/clock { TimeScale }
 
 pub type RightAscension = F64 where 0.0 <= it < 360.0
-pub type Latitude = F64 where -90.0 <= it <= 90.0
+pub type Declination = F64 where -90.0 <= it <= 90.0
 pub type Period = F64 where 0.02 <= it <= 10_000.0
 pub type PeriodError = F64 where 1e-15 <= it <= 1000.0
 pub type TimingError = F64 where 0.000001 <= it <= 1.0
@@ -14,7 +14,7 @@ pub type Brightness = F64 where -1e12 <= it <= 1e12
 // Where the star is, in degrees, and the ephemeris to start from, in days.
 pub data Catalog {
   right_ascension: RightAscension,
-  declination: Latitude,
+  declination: Declination,
   epoch: Written,
   epoch_scale: TimeScale,
   period: Period,

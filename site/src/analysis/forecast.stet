@@ -1,0 +1,142 @@
+// Predicts eclipses, and finds those that would best tell rival counts apart.
+import ../notebook/star { Letter }
+import ../sky/correction
+import ../sky/horizon { Site, Sky }
+import ../working/quantity { Quantity, recipe, whole, work }
+import ./study { Solution, Study }
+
+pub table Model | label: Str {
+  steady        | "Steady period"
+  changing      | "Changing period"
+}
+
+// `error` is in minutes.
+pub data Prediction {
+  letter: Letter,
+  cycle: Quantity,
+  at_sun: Quantity,
+  on_earth: Quantity,
+  error: Quantity,
+}
+
+// How far apart the two rivals that are hardest to tell apart would be.
+pub data Contrast { minutes: Quantity, strength: Quantity }
+
+// One eclipse by the adopted count, and the nearest one to it by each other count.
+pub data Occasion { adopted: Prediction, others: List<Prediction>, contrast: Contrast?, sky: Sky? }
+
+// Starts at a Julian date on Earth, and runs for a number of days.
+pub data Outlook { start: F64, days: F64, model: Model, site: Site? }
+
+pub const most_occasions = 1200
+
+// A timing decides between rivals whose predictions are this many standard deviations apart.
+pub const decisive = 5.0
+
+const separation = recipe(
+  "Time between two rivals' eclipses",
+  "Δ(T₁, T₂, P) = 1440 * abs(T₁ - T₂ - P * round((T₁ - T₂) / P))",
+  "min",
+  :places(1),
+  note: "Whole periods are left out, since one eclipse looks just like the next.",
+)
+
+const strength = recipe(
+  "Power to tell two rivals apart",
+  "n(Δ, σ₁, σ₂, σ) = Δ / sqrt(σ₁^2 + σ₂^2 + (1440 * σ)^2)",
+  "σ",
+  :places(1),
+  note: "This allows for both predictions' uncertainties, and for a new timing as good as your latest.",
+)
+
+pub fn occasions(found: Study, outlook: Outlook) -> List<Occasion> {
+  line = found.adopted.line else return []
+  first = nearest(found, found.adopted, outlook.model, outlook.start) else return []
+  letters = contenders(found)
+  var all = List<Occasion>(), cycle = first.cycle.count(), after = outlook.start
+  if first.on_earth.number < outlook.start { cycle += 1 }
+  while all.size < most_occasions {
+    adopted = predict(found, found.adopted, outlook.model, cycle) else break
+
+    // A long period may have no eclipse in the outlook, so the next one is always given.
+    is_too_far = adopted.on_earth.number > outlook.start + outlook.days and not all.is_empty()
+    if is_too_far or not 0.0 <= adopted.on_earth.number - after < 2.0 * line.period.number { break }
+
+    others = found.solutions
+      .filter(it => it.letter != adopted.letter)
+      .filter_map(it => nearest(found, it, outlook.model, adopted.at_sun.number))
+    contrast = weakest_contrast(found, ([adopted] + others).filter(it => letters.has(it.letter)))
+    sky = outlook.site.map(
+      site => horizon.sky_at(adopted.on_earth, found.ephemeris.direction, site)
+    )
+    after = adopted.on_earth.number
+    all.push(Occasion { adopted, others, contrast, sky })
+    cycle += 1
+  }
+
+  all
+}
+
+// The counts that are worth telling apart: those that differ, and that the timings still allow.
+pub fn contenders(found: Study) -> List<Letter> {
+  found.solutions
+    .filter(
+      it => it.line is not none
+        and found.letter_of(it.whole_counts()) == it.letter
+        and not found.rules_out(it)
+    )
+    .map(it => it.letter)
+}
+
+fn predict(found: Study, solution: Solution, model: Model, number: Int) -> Prediction? {
+  cycle = whole("Cycle number", number, "The eclipse that's being predicted.")
+  (at_sun, error) = match model {
+    :steady => try solution.line.map(it => (it.time_of(cycle), it.error_of(cycle)))
+    :changing => try solution.parabola.map(it => (it.time_of(cycle), it.error_of(cycle)))
+  }
+
+  on_earth = correction.to_earth(at_sun, found.ephemeris.direction)
+  Prediction { letter: solution.letter, cycle, at_sun, on_earth, error }
+}
+
+// A parabola that's carried too far can turn back before it reaches the date. Then this is none.
+fn nearest(found: Study, solution: Solution, model: Model, date: F64) -> Prediction? {
+  line = try solution.line
+  var cycle = try ((date - line.epoch.number) / line.period.number).round().to_int()
+  for _ in 0..6 {
+    guess = try predict(found, solution, model, cycle)
+    miss = (date - guess.at_sun.number) / line.period.number
+    if miss.abs() <= 0.501 { return guess }
+    cycle += try miss.round().to_int(-1_000_000, 1_000_000)
+  }
+
+  none
+}
+
+fn weakest_contrast(found: Study, predictions: [Prediction]) -> Contrast? {
+  period = try found.adopted.line?.period
+  latest = try found.adopted.rows.last_where(it => not it.eclipse.is_excluded)
+  var contrasts = List<Contrast>()
+  for i, first in predictions {
+    for second in predictions[i + 1..] {
+      minutes = work(separation, [first.at_sun, second.at_sun, period])
+      power = work(strength, [minutes, first.error, second.error, latest.eclipse.error])
+      contrasts.push(Contrast { minutes, strength: power })
+    }
+  }
+
+  contrasts.min_by(it => it.strength.number)
+}
+
+pub fn Occasion.can_be_watched(self) -> Bool { (@sky?.seeing() else :good) == :good }
+
+pub fn Occasion.power(self) -> F64 { @contrast?.strength.number else 0.0 }
+
+// The eclipses that can be watched, with the most telling first. Of equals, the sooner comes first.
+pub fn most_telling(all: [Occasion]) -> List<Occasion> {
+  all.filter(it => it.contrast is not none and it.can_be_watched()).sorted_by(it => -it.power())
+}
+
+pub fn first_decisive(all: [Occasion]) -> Occasion? {
+  all.first_where(it => it.can_be_watched() and it.power() >= decisive)
+}

@@ -1,0 +1,53 @@
+import ../notebook/star { Slip }
+import ./helpers { epoch, star_timed_at }
+
+fn from_day(day: F64, days: F64, model: Model = :steady, site: Site? = none) -> Outlook {
+  Outlook { start: epoch + day, days, model, site }
+}
+
+// Two timings, 200 days apart, with 100 or 101 cycles between them.
+fn two_rivals() -> Study {
+  var timed = star_timed_at([0.0, 200.0], period_error: 0.01)
+  _ = timed.keep_rival([Slip { date: epoch + 100.0, cycles: 1 }])
+  study.of(timed)
+}
+
+test "the eclipses in the outlook are listed, each with its uncertainty" {
+  all = occasions(study.of(star_timed_at([0.0, 200.0])), from_day(395.0, 6.0))
+  expect all.map(it => it.adopted.at_sun.number - epoch) == [396.0, 398.0, 400.0]
+
+  // Twice the second timing less the first has √5 times their uncertainty of 1.44 minutes.
+  expect all[2].adopted.error.printed() == "3.2 min" and all[2].contrast is none
+}
+
+test "it's the time on Earth that decides whether an eclipse is still to come" {
+  // In mid-November this star is opposite the Sun, so its light gets here eight minutes early.
+  found = study.of(star_timed_at([0.0, 200.0]))
+  expect occasions(found, from_day(399.993, 1.0))[0].adopted.cycle.numeral == "200"
+  expect occasions(found, from_day(399.996, 1.0))[0].adopted.cycle.numeral == "201"
+}
+
+test "rivals drift apart, and come together again after as long as the gap" {
+  all = occasions(two_rivals(), from_day(201.0, 200.0))
+
+  // Each prediction is shown as ± 1.5 minutes, and 28.5 / √(1.5² + 1.5² + 1.44²) is 11.1.
+  expect all[0].contrast?.minutes.numeral == "28.5" and all[0].power() == 11.1
+  expect all[99].contrast?.minutes.numeral == "0.0"
+  expect most_telling(all)[0].adopted.cycle.numeral == "150"
+  expect first_decisive(all)?.adopted.cycle.numeral == "101"
+}
+
+test "an eclipse that can't be watched is never recommended" {
+  all = occasions(
+    two_rivals(),
+    from_day(201.0, 200.0, site: Site { latitude: 30.0, longitude: -120.0 }),
+  )
+  expect not all[0].can_be_watched()
+  expect most_telling(all).size > 0 and most_telling(all).all(it => it.sky?.seeing() == :good)
+  expect first_decisive(all)?.sky?.seeing() == :good
+}
+
+test "a parabola that turns back predicts nothing" {
+  found = study.of(star_timed_at([0.0, 2.1, 4.0]))
+  expect occasions(found, from_day(9000.0, 30.0, model: :changing)).is_empty()
+}
