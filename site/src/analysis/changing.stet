@@ -77,6 +77,8 @@ pub fn fit(line: Steady) -> Changing? {
   h = work(variance, [line.leverage, line.total_weight])
   points = line.terms.map(it => (it.weight, work(shape, [it.centered, g, h]), it.residual))
   spread = add_up(leverage, points.map(((w, z, _)) => [w, z]))
+  if spread.number == 0.0 { return none }
+
   c = work(bend, [add_up(overlap, points.map(((w, z, r)) => [w, z, r])), spread])
   quality = steady.judge(points.map(((w, z, r)) => [w, work(residual, [r, c, z])]), 3)
   error = work(bend_error, [quality.scale, spread])

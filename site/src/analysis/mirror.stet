@@ -36,7 +36,7 @@ const trial_step = recipe("Distance between the trial mirrors", "h(k, δ) = k * 
 
 const interpolated = recipe(
   "Brightness between two readings",
-  "m(t, t₁, m₁, t₂, m₂) = m₁ + (m₂ - m₁) * ((t - t₁) / (t₂ - t₁))",
+  "m(t, t₁, m₁, t₂, m₂) = m₁ + (m₂ - m₁) * (t - t₁) / (t₂ - t₁)",
   "",
   :figures(7),
   note: "A reflection seldom lands on a reading, so a straight line joins the two nearest.",

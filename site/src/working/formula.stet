@@ -4,7 +4,7 @@
 pub type Operator = plus | minus | times | over
 
 // Angles are in degrees.
-pub type Function = sin | cos | asin | sqrt | abs | round | ceil | max | min | mod
+pub type Function = sin | cos | asin | sqrt | abs | round | max | mod
 
 pub type Formula =
   | number(F64)
@@ -28,6 +28,15 @@ pub fn evaluate(formula: Formula, inputs: [F64]) -> F64 {
   }
 }
 
+// What a formula would come to if none of its terms canceled.
+pub fn bulk(formula: Formula, inputs: [F64]) -> F64 {
+  if formula is :binary(:plus | :minus, left, right) {
+    return bulk(left, inputs) + bulk(right, inputs)
+  }
+
+  evaluate(formula, inputs).abs()
+}
+
 fn operate(operator: Operator, left: F64, right: F64) -> F64 {
   match operator {
     :plus => left + right
@@ -47,9 +56,7 @@ fn apply(function: Function, arguments: [F64]) -> F64 {
     :sqrt => x.sqrt()
     :abs => x.abs()
     :round => x.round()
-    :ceil => x.ceil()
     :max => max(x, arguments[1])
-    :min => min(x, arguments[1])
     :mod => x.floor_mod(arguments[1])
   }
 }

@@ -2,24 +2,35 @@
 
 pub type Precision = places(Int) | figures(Int)
 
-// Writes a number in a form that `to_float` reads back, such as "-0.0125" or "1.25e-10".
-pub fn write(value: F64, precision: Precision) -> Text {
-  match precision {
-    :places(places) => with_places(value, places)
-    :figures(figures) => with_figures(value, figures)
+// Floats keep nearly 16 figures. Past this many, two calculators could disagree.
+const sound_figures = 13
+
+// Writes a number in a form that `to_float` reads back, such as "-0.0125" or "1.25e-10". `bulk` is
+// the size of the terms that it came from. Digits that were lost as those canceled aren't written.
+pub fn write(value: F64, precision: Precision, bulk: F64 = 0.0) -> Text {
+  if value == 0.0 and bulk == 0.0 and precision is :figures(_) { return "0" }
+
+  // These are the powers of ten of the last and first digits.
+  wanted = match precision {
+    :places(places) => -places
+    :figures(figures) => exponent_of(value) - figures + 1
   }
+
+  last = max(wanted, exponent_of(max(bulk, value.abs())) - sound_figures + 1)
+  first = max(exponent_of(value), last)
+
+  is_tiny = precision is :figures(_) and first < -8
+  is_huge = last > 0 and (first >= 7 or last > wanted)
+  if not is_tiny and not is_huge { return with_places(value, max(0, -last)) }
+  "{with_places(value / 10.0.powi(first), first - last)}e{first}"
 }
+
+// The power of ten of a number's first digit.
+fn exponent_of(value: F64) -> Int { value.abs().log10().floor().to_int_clamped(-300, 300) }
 
 pub fn with_places(value: F64, places: Int) -> Text {
   digits = value.abs().to_fixed(places)
   if value < 0.0 and digits.bytes.any(c => c is '1'..='9') { "-{digits}" } else { digits }
-}
-
-fn with_figures(value: F64, figures: Int) -> Text {
-  if value == 0.0 { return "0" }
-  exponent = value.abs().log10().floor().to_int_clamped(-300, 300)
-  if -8 <= exponent < max(figures, 7) { return with_places(value, max(0, figures - 1 - exponent)) }
-  "{with_places(value / 10.0.powi(exponent), figures - 1)}e{exponent}"
 }
 
 const raised_digits = ["⁰", "¹", "²", "³", "⁴", "⁵", "⁶", "⁷", "⁸", "⁹"]
@@ -58,6 +69,10 @@ expect write(-0.000123456, :figures(3)) == "-0.000123"
 expect write(1234.6, :figures(3)) == "1235"
 expect write(1.23456e-10, :figures(3)) == "1.23e-10"
 expect write(-9.876e20, :figures(2)) == "-9.9e20"
+expect write(1.23456, :figures(6), bulk: 1e10) == "1.23"
+expect write(1.23456, :figures(6), bulk: 1e20) == "0e8"
+expect write(0.6, :figures(6), bulk: 1e12) == "1"
+expect write(1.0e20, :places(2)) == "1.000000000000e20"
 expect for_print("-1.25e-10") == "−1.25×10⁻¹⁰"
 expect split_guard_digits("2.8673412345", 0.0000012) == ("2.8673412", "345")
 expect split_guard_digits("-2.86", 0.0000012) == ("−2.86", "")

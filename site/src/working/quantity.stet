@@ -87,11 +87,13 @@ pub type Step {
 fn read_numeral(numeral: Str) -> F64 { numeral.to_float() else F64.nan() }
 
 fn answer(method: Method, rows: [List<Quantity>]) -> Text {
-  numerals.write(rows.sum(row => term(method, row)), method.precision)
-}
-
-fn term(method: Method, row: [Quantity]) -> F64 {
-  formula.evaluate(method.formula, row.map(input => input.number))
+  numbers = rows.map(row => row.map(input => input.number))
+  total = numbers.sum(row => formula.evaluate(method.formula, row))
+  numerals.write(
+    total,
+    method.precision,
+    bulk: numbers.sum(row => formula.bulk(method.formula, row)),
+  )
 }
 
 pub fn given(title: Str, numeral: Str, unit: Unit, source: Source, detail: Str) -> Quantity {

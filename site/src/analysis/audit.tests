@@ -1,0 +1,114 @@
+// Checks the page's rules through the whole analysis, on teaching stars and on generated ones.
+import ../lessons/lessons { Lesson }
+import ../notebook/star { Period, PeriodError, Slip, Star, Timing, TimingError }
+import ../sky/horizon { Site }
+import ../working/calculator
+import ../working/clock { TimeScale }
+import ../working/numerals
+import ../working/quantity { Quantity }
+import ../working/typeset { Piece }
+import ./forecast { Model, Outlook }
+import ./helpers { epoch, star_timed_at }
+import ./study
+import ./verdict
+
+fn results_of(subject: Star) -> List<Quantity> {
+  found = study.of(subject)
+  _ = verdict.reach(found)
+  var all = found.gaps.map(it => it.spread) + found.adopted.rows.map(it => it.minutes)
+  if verdict.lateness(found) is some(late) {
+    all += [late.drift, late.drift_error, late.remainder]
+    if found.adopted.parabola is some(curve) {
+      (period, error) = curve.period_at(late.row.cycle)
+      all += [curve.rate, curve.rate_error, curve.significance, period, error]
+    }
+  }
+
+  for model in Model.all {
+    site = Site { latitude: 51.5, longitude: -0.1 }
+    for next in forecast.occasions(found, Outlook { start: 2461413.5, days: 0.0, model, site }) {
+      all += [next.adopted.on_earth, next.adopted.error]
+      if next.contrast is some(contrast) { all.push(contrast.strength) }
+      if next.sky is some(sky) { all += [sky.star_altitude, sky.sun_altitude] }
+    }
+  }
+
+  all
+}
+
+fn printed(pieces: [Piece], row: [Quantity]) -> Text {
+  pieces
+    .map(piece => match piece {
+      :sign(sign) => "{sign}"
+      :slot(position) => typeset.in_slot(row[position].numeral)
+      :fraction(top, bottom) => "({printed(top, row)}) ÷ ({printed(bottom, row)})"
+      :root(inner) => "√({printed(inner, row)})"
+    })
+    .join("")
+}
+
+// Redoes every step behind every result on the calculator, and returns how many there were.
+fn audit(subject: Star) -> Int {
+  var waiting = results_of(subject), done = Set<(Text, Text)>()
+  while waiting.pop() is some(step) {
+    :worked(method, rows) = step.origin else continue
+    pieces = typeset.pieces(method.formula)
+    working = rows.map(row => printed(pieces, row)).join(" + ")
+    if not done.add((working, step.numeral)) { continue }
+    if not calculator.produces(working, numerals.for_print(step.numeral)) {
+      panic("{method.title}: {working} is not {step.numeral}")
+    }
+
+    for row in rows { waiting.extend(row) }
+  }
+
+  done.size
+}
+
+test "on a calculator, every step of a teaching star's working gives the answer shown" {
+  var subject = Lesson.all[each(0..5)].star()
+  _ = subject.keep_rival([Slip { date: 2450000.0, cycles: 1 }])
+  expect audit(subject) > 500
+}
+
+type Day = Int where -30_000 <= it <= 30_000
+type Entry { day: Day, fraction: u8, error: TimingError, scale: TimeScale, is_excluded: Bool }
+
+fn star_of(entries: [Entry], period: Period, period_error: PeriodError, slip: (Day, i8)) -> Star {
+  var made = star_timed_at([], period: period, period_error: period_error)
+  for entry in entries {
+    date = epoch + F64(entry.day) + F64(entry.fraction) / 256.0
+    is_new = made.add("", entry.scale, :timing(Timing { time: :julian(date), error: entry.error }))
+    if is_new and entry.is_excluded { made.toggle(made.next_id - 1) }
+  }
+
+  made.adopted = made.keep_rival([Slip { date: epoch + F64(slip.0), cycles: slip.1 }]) else :a
+  made
+}
+
+test "any timings at all can be worked, and their working holds" (
+  entries: [Entry],
+  period: Period,
+  period_error: PeriodError,
+  slip: (Day, i8),
+) {
+  subject = star_of(entries, period, period_error, slip)
+  expect audit(subject) >= subject.observations.size
+}
+
+test "excluding a point changes the results, and restoring it brings back every digit" {
+  var subject = Lesson.felis.star()
+  before = results_of(subject).map(it => it.printed())
+  subject.toggle(3)
+  subject.toggle_reading(18, 20)
+  subject.toggle(3)
+  expect results_of(subject).map(it => it.printed()) != before
+  subject.toggle_reading(18, 20)
+  expect results_of(subject).map(it => it.printed()) == before
+}
+
+test "digits that are lost as large terms cancel aren't shown" {
+  exact = Entry { day: 0, fraction: 0, error: 0.000001, scale: :hjd, is_excluded: false }
+  entries = [exact, Entry { ..exact, day: 2228 }, Entry { ..exact, day: 5, error: 0.005551 }]
+  expect audit(star_of(entries, 2.0, 1.0, (0, 0))) > 0
+}
