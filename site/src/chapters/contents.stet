@@ -1,0 +1,17 @@
+// The manual's chapters, and links between them.
+
+pub table Chapter | mark: Str | title: Str {
+  verdict         | "§"       | "The verdict"
+}
+
+pub view Link(to: Chapter, children: view(), ...a) {<a href="?chapter={to.name}" ...>children()</a>}
+
+pub view Heading(of: Chapter, children: view()) {
+  <hgroup>
+    <p class="eyebrow">
+      if of.mark == "A" { "Appendix" } else { "Chapter {of.mark}" }
+    </p>
+    <h1>{of.title}</h1>
+    <p class="lede">children()</p>
+  </hgroup>
+}

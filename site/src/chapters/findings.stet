@@ -1,0 +1,104 @@
+// The first page: how late the last eclipse was, and whose fault that is.
+import ../analysis/study { Solution }
+import ../analysis/verdict { Lateness, Verdict }
+import ../desk
+import ../lessons/lessons
+import ../parts/working { Value }
+import ../sky/dates
+
+table headline(conclusion: Verdict) -> Str {
+  :too_few        => "There are too few timings to say."
+  :count_in_doubt => "The cycle count is in doubt."
+  :wrong_clock(_) => "A clock seems to be mislabeled."
+  :stray(_)       => "One timing disagrees with the rest."
+  :changed        => "The star changed."
+  :scattered      => "No simple period fits."
+  :drifted        => "The star is steady. The ephemeris drifted."
+  :on_time        => "The star is keeping time."
+}
+
+pub view Findings() {
+  live lateness = verdict.lateness(desk.found)
+
+  <hgroup>
+    <p class="eyebrow">"{desk.subject.name}: did the star change, or did the arithmetic slip?"</p>
+    <h1>{headline(desk.conclusion)}</h1>
+    <p class="lede"><Reasons/></p>
+  </hgroup>
+  if @lateness is some(late) { <Balance late={late}/> }
+  if desk.volume.lesson is some(lesson) {
+    <aside class="exercise"><strong>"Exercise. "</strong>{lessons.exercise(lesson)}</aside>
+  }
+  <TeachingStars/>
+}
+
+view Reasons() {
+  Solution { line, parabola, .. } = desk.found.adopted
+
+  match desk.conclusion {
+    :too_few => "Two eclipses give a period. It takes four timings, of at least three eclipses, to test whether that's steady."
+    :count_in_doubt => "At least one gap between timings can't be counted with confidence. Until it is, the figures below hold only if count {desk.found.adopted.letter.label} is the right one."
+    :wrong_clock(
+      ids
+    ) => "A steady period would fit if the light travel time were treated the other way for {days_of(ids)}. A heliocentric time that's labeled JD gets the correction a second time, and a JD that's labeled heliocentric never gets it."
+    :stray(
+      id
+    ) => "A steady period fits every timing but that of {days_of([id])}. One timing can't show that a star has changed, so check how it was written down, and time another."
+    :scattered => "The timings stray from both a steady period and an evenly changing one, by over twice their uncertainties. The period may have jumped or be wobbling, or several timings may be worse than they claim."
+    :changed => if parabola is some(curve) {
+      "Its period is {if curve.rate.number > 0.0 { "lengthening" } else { "shortening" }}, at "
+      <Value of={curve.rate} error={curve.rate_error}/>
+      ". The bend in its timings stands at "<Value of={curve.significance}/>
+      ", and no miscounted cycle, mislabeled clock or single stray timing was found to explain it."
+    }
+    :drifted | :on_time => if line is some(fit) {
+      "One period of "<Value of={fit.period} error={fit.period_error}/>" fits all the timings. "
+      "The starting ephemeris, with its "<Value of={desk.found.ephemeris.period}/>
+      if desk.conclusion == :drifted { ", has fallen out of step." } else { ", is still in step." }
+    }
+  }
+}
+
+fn days_of(ids: [Int]) -> Text {
+  rows = desk.found.adopted.rows.filter(it => ids.has(it.eclipse.id))
+  "{rows.map(it => dates.day_text(it.eclipse.seen.number)).join(" and ")} UTC"
+}
+
+view Balance(late: Lateness) {
+  <dl class="balance">
+    <div>
+      <dt>"The last eclipse was late by"</dt>
+      <dd><Value of={late.row.minutes}/></dd>
+      <dd>"on {dates.day_text(late.row.eclipse.seen.number)} UTC"</dd>
+    </div>
+    <div>
+      <dt>"The best steady period explains"</dt>
+      <dd><Value of={late.drift} error={late.drift_error}/></dd>
+      <dd>"as drift of the starting ephemeris"</dd>
+    </div>
+    <div>
+      <dt>"That leaves"</dt>
+      <dd><Value of={late.remainder}/></dd>
+      <dd>"for the star, the clocks or chance"</dd>
+    </div>
+  </dl>
+}
+
+view TeachingStars() {
+  <h2>"Five stars to learn on"</h2>
+  <div class="lessons">
+    for volume in desk.volumes {
+      lesson = volume.lesson else continue
+      <button
+        class="plain"
+        aria-pressed={volume.id == desk.volume.id}
+        on.click={
+          desk.open(volume.id)
+          Window.scroll_to("top")
+        }
+      >
+        <strong>{lesson.title}</strong><span>{lesson.riddle}</span>
+      </button>
+    }
+  </div>
+}

@@ -1,0 +1,58 @@
+// The page's state: the saved shelf, the star that's open, and what's been worked out about it.
+import storage
+import extra/undo
+import ./analysis/study
+import ./analysis/verdict
+import ./notebook/shelf { Shelf }
+import ./notebook/star { Star }
+
+// Each step remembers which star was open, so that nothing is undone out of sight.
+var history = undo.History<(Shelf, Int)>.new(max_steps: 100)
+
+live saved = storage.slot("shelf", shelf.with_lessons(), on.outside_change: @history.clear())
+live last_opened = storage.slot("last-opened", 0)
+
+// This isn't the slot itself, so that two tabs can show two stars.
+var open_id = @last_opened.value
+
+pub live volumes = @saved.value.volumes
+pub live volume = @volumes[@saved.value.position_of(@open_id)]
+pub live subject = @volume.star
+pub live found = study.of(@subject)
+pub live conclusion = verdict.reach(@found)
+pub live can_undo = @history.can_undo()
+pub live can_redo = @history.can_redo()
+
+pub fn open(id: Int) {
+  @open_id = id
+  @last_opened.set(id)
+}
+
+// Changes the open star, as one step that can be undone.
+pub fn change(make_change: fn(edit Star)) {
+  var changed = copy @saved.value
+  position = changed.position_of(@open_id)
+  make_change(edit changed.volumes[position].star)
+  save(changed)
+}
+
+fn save(changed: Shelf) {
+  if changed == @saved.value { return }
+  @history.record((@saved.value, @open_id))
+  @saved.set(changed)
+}
+
+pub fn step_back() {
+  var state = (copy @saved.value, @open_id)
+  if @history.undo(edit state) { restore(state) }
+}
+
+pub fn step_forward() {
+  var state = (copy @saved.value, @open_id)
+  if @history.redo(edit state) { restore(state) }
+}
+
+fn restore(state: (Shelf, Int)) {
+  @saved.set(state.0)
+  open(state.1)
+}
