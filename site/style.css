@@ -1,4 +1,5 @@
 @import "stet/look";
+@import "./figures.css";
 
 @palette { color: #1f4e8c; gray: warm }
 

@@ -6,8 +6,7 @@ import ./analysis/verdict
 import ./notebook/shelf { Shelf }
 import ./notebook/star { Star }
 
-// Each step remembers which star was open, so that nothing is undone out of sight.
-var history = undo.History<(Shelf, Int)>.new(max_steps: 100)
+var history = undo.History<Shelf>.new(max_steps: 100)
 
 live saved = storage.slot("shelf", shelf.with_lessons(), on.outside_change: @history.clear())
 live last_opened = storage.slot("last-opened", 0)
@@ -38,21 +37,22 @@ pub fn change(make_change: fn(edit Star)) {
 
 fn save(changed: Shelf) {
   if changed == @saved.value { return }
-  @history.record((@saved.value, @open_id))
+  @history.record(@saved.value)
   @saved.set(changed)
 }
 
 pub fn step_back() {
-  var state = (copy @saved.value, @open_id)
+  var state = copy @saved.value
   if @history.undo(edit state) { restore(state) }
 }
 
 pub fn step_forward() {
-  var state = (copy @saved.value, @open_id)
+  var state = copy @saved.value
   if @history.redo(edit state) { restore(state) }
 }
 
-fn restore(state: (Shelf, Int)) {
-  @saved.set(state.0)
-  open(state.1)
+// This opens the star that changes, so that nothing is undone out of sight.
+fn restore(state: Shelf) {
+  if state.volumes.first_where(it => not @volumes.has(it)) is some(changed) { open(changed.id) }
+  @saved.set(state)
 }

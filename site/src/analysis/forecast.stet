@@ -88,13 +88,17 @@ pub fn contenders(found: Study) -> List<Letter> {
     .map(it => it.letter)
 }
 
+// A cycle's heliocentric date, and its uncertainty in minutes.
+pub fn Model.predict(self, solution: Solution, cycle: Quantity) -> (Quantity, Quantity)? {
+  match self {
+    :steady => solution.line.map(it => (it.time_of(cycle), it.error_of(cycle)))
+    :changing => solution.parabola.map(it => (it.time_of(cycle), it.error_of(cycle)))
+  }
+}
+
 fn predict(found: Study, solution: Solution, model: Model, number: Int) -> Prediction? {
   cycle = whole("Cycle number", number, "The eclipse that's being predicted.")
-  (at_sun, error) = match model {
-    :steady => try solution.line.map(it => (it.time_of(cycle), it.error_of(cycle)))
-    :changing => try solution.parabola.map(it => (it.time_of(cycle), it.error_of(cycle)))
-  }
-
+  (at_sun, error) = try model.predict(solution, cycle)
   on_earth = correction.to_earth(at_sun, found.ephemeris.direction)
   Prediction { letter: solution.letter, cycle, at_sun, on_earth, error }
 }

@@ -2,6 +2,8 @@
 import ../analysis/study { Solution }
 import ../analysis/verdict { Lateness, Verdict }
 import ../desk
+import ../figures/diagram { Diagram }
+import ../figures/plot { Figure }
 import ../lessons/lessons
 import ../parts/working { Value }
 import ../sky/dates
@@ -26,6 +28,14 @@ pub view Findings() {
     <p class="lede"><Reasons/></p>
   </hgroup>
   if @lateness is some(late) { <Balance late={late}/> }
+  if not desk.found.adopted.rows.is_empty() {
+    <Figure
+      number="0"
+      caption="How late each eclipse was. A straight line, however steep, means a steady period that was misjudged. Only a bend means that the star changed. Pick a point to inspect or exclude it."
+    >
+      <Diagram/>
+    </Figure>
+  }
   if desk.volume.lesson is some(lesson) {
     <aside class="exercise"><strong>"Exercise. "</strong>{lessons.exercise(lesson)}</aside>
   }
