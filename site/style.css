@@ -21,7 +21,7 @@ main > h2 { margin-top: 2.75rem; padding-top: 0.6rem; border-top: 1px solid var(
 main > h2 + * { margin-top: 0.6rem }
 main > footer { margin-top: 3rem; text-align: end; font: italic 1.2rem var(--serif) }
 h1 { font-size: clamp(1.9rem, 4vw, 2.6rem); font-weight: 500; line-height: 1.1; letter-spacing: -0.01em }
-h2 { font-size: 1.45rem; font-weight: 500 }
+h2 { font: 500 1.5rem var(--serif) }
 h3 { font: 600 1.2rem var(--serif) }
 .eyebrow { margin-bottom: 0.5rem; color: var(--rubric); font-size: 0.75rem; font-weight: 600; letter-spacing: 0.09em; text-transform: uppercase }
 .lede { margin-top: 0.75rem; color: var(--foreground); font-size: 1.2rem }
@@ -46,3 +46,8 @@ h3 { font: 600 1.2rem var(--serif) }
 .balance { display: grid; grid-template-columns: repeat(auto-fit, minmax(13rem, 1fr)); gap: 0.75rem 1.5rem; padding-block: 0.8rem; border-block: 1px solid var(--border) }
 .balance dt, .balance dd { color: var(--muted-foreground); font-size: 0.85rem }
 .balance dt + dd { color: var(--foreground); font: 1.7rem/1.35 var(--serif) }
+
+.facts { display: grid; grid-template-columns: auto 1fr; align-items: baseline; gap: 0.4rem 1.25rem }
+.facts dt { font-size: 0.85rem }
+.facts dd { font: 1.05rem var(--serif) }
+.pair { display: grid; grid-template-columns: repeat(2, minmax(0, 1fr)); align-items: end; gap: 1rem }

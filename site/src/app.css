@@ -3,8 +3,8 @@
 .masthead { font: 1.5rem/1.15 var(--serif) }
 .masthead svg { display: block; width: 3.25rem; margin-bottom: 0.6rem; fill: #f3c56b }
 .masthead circle + circle { fill: var(--cloth); stroke: #f3c56b }
-.picker { display: flex; gap: 0.4rem }
-.picker select { flex: 1; min-width: 0; background-color: #ffffff12 }
+.picker { display: grid; gap: 0.4rem }
+.picker > * { min-width: 0; background-color: #ffffff12 }
 nav { display: grid; margin-inline: -1.25rem }
 nav :global(a) { display: flex; gap: 0.7rem; padding: 0.5rem 1.25rem; color: inherit; font: 1.08rem var(--serif); text-decoration: none; white-space: nowrap }
 nav :global(a:hover) { background: #ffffff0e }
@@ -17,11 +17,12 @@ nav span { width: 0.8rem; color: #f3c56b }
 @media (max-width: 56rem) {
   .manual { display: block }
   .spine { position: static; display: grid; grid-template-columns: minmax(0, 1fr) auto; gap: 0.6rem; height: auto; padding: 0.75rem 1rem 0 }
-  .masthead { display: flex; grid-column: 1 / -1; align-items: center; gap: 0.5rem; font-size: 1.2rem }
+  .masthead { display: flex; align-items: center; gap: 0.5rem; font-size: 1.1rem }
   .masthead svg { width: 2.2rem; margin: 0 }
   nav { display: flex; order: 1; grid-column: 1 / -1; overflow-x: auto; margin-inline: -1rem }
   nav :global(a) { gap: 0.2rem; padding-inline: 0.8rem }
   nav :global(a[aria-current]) { box-shadow: inset 0 -3px #f3c56b }
+  .picker { order: 1; grid-column: 1 / -1; grid-template-columns: 1fr auto }
   .hint { display: none }
 }
 

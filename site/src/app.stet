@@ -1,30 +1,51 @@
 // The frame of the manual: its contents, the choice of star, and the chapter that's open.
 import icons { Icon }
+import router
+import widgets/dialog
 import widgets/toasts
+import ./chapters/catalog { CatalogChapter }
 import ./chapters/contents { Chapter, Link }
 import ./chapters/findings { Findings }
 import ./desk
+import ./notebook/draft { Draft }
+import ./notebook/star { Star }
+import ./parts/star_form { StarForm }
 import ./parts/working { WorkingSheet }
 
 view Page(chapter: Chapter = :verdict) at "/" {
+  var is_adding = false
+
   <title>"{chapter.title} · Eclipse Timing Workbench"</title>
   <div class="manual" id="top">
-    <Spine chapter={chapter}/>
+    <Spine chapter={chapter} on.add={@is_adding = true}/>
     // Half-filled forms belong to one star, so another star starts the chapter afresh.
     <main key={desk.volume.id}>
       match chapter {
         :verdict => <Findings/>
+        :star => <CatalogChapter/>
       }
       if Chapter.all.get(Int(chapter) + 1) is some(next) {
         <footer><Link to={next}>"Next: {next.title} →"</Link></footer>
       }
     </main>
+    if @is_adding {
+      <StarForm
+        title="A new star"
+        start={Draft {}}
+        on.save={
+          desk.add(Star { name: value.0, catalog: value.1 })
+          router.push("?chapter=star")
+        }
+        on.close={@is_adding = false}
+      />
+    }
     <WorkingSheet/>
+    <dialog.ConfirmDialog/>
     <toasts.ToastList/>
   </div>
 }
 
-view Spine(chapter: Chapter) {
+view Spine(chapter: Chapter, on.add) {
   <header class="spine dark">
     <p class="masthead">
       <svg viewBox="0 0 48 32" aria-hidden="true">
@@ -36,6 +57,7 @@ view Spine(chapter: Chapter) {
       <select aria-label="Star" value={desk.volume.id} on.change={desk.open(value)}>
         for volume in desk.volumes { <option value="{volume.id}">{volume.star.name}</option> }
       </select>
+      <button on.click={on.add()}><Icon name={icons.plus}/>"New star"</button>
     </div>
     <nav aria-label="Chapters">
       for entry in Chapter.all {

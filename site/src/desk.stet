@@ -35,6 +35,19 @@ pub fn change(make_change: fn(edit Star)) {
   save(changed)
 }
 
+pub fn add(new_star: Star) {
+  var changed = copy @saved.value
+  id = changed.add(new_star)
+  save(changed)
+  open(id)
+}
+
+pub fn discard(id: Int) {
+  var changed = copy @saved.value
+  changed.discard(id)
+  save(changed)
+}
+
 fn save(changed: Shelf) {
   if changed == @saved.value { return }
   @history.record(@saved.value)

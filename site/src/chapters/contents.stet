@@ -2,6 +2,7 @@
 
 pub table Chapter | mark: Str | title: Str {
   verdict         | "§"       | "The verdict"
+  star            | "1"       | "The star"
 }
 
 pub view Link(to: Chapter, children: view(), ...a) {<a href="?chapter={to.name}" ...>children()</a>}

@@ -17,3 +17,20 @@ pub fn with_lessons() -> Shelf {
 
 // The position of the volume with this id, or of the first if that one has gone.
 pub fn Shelf.position_of(self, id: Int) -> Int { @volumes.find_where(it => it.id == id) else 0 }
+
+// Returns the new volume's id.
+pub fn Shelf.add(edit self, take subject: Star) -> Int {
+  id = (@volumes.map(it => it.id).max() else 0) + 1
+  @volumes.push(Volume { id, star: subject })
+  id
+}
+
+// A teaching star can't be lost, so it goes back to how it began.
+pub fn Shelf.discard(edit self, id: Int) {
+  position = @volumes.find_where(it => it.id == id) else return
+  if @volumes[position].lesson is some(lesson) {
+    @volumes[position].star = lesson.star()
+  } else if @volumes.size > 1 {
+    _ = @volumes.remove(position)
+  }
+}

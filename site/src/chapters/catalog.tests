@@ -1,0 +1,46 @@
+import test_tabs { css, open_tab, role }
+import ./visits { start_own_star }
+
+with test_tabs
+
+test "a new star is entered, edited, deleted and brought back" {
+  tab = open_tab("/")
+  start_own_star(tab)
+  expect tab.texts(css(".facts dd"))
+    == ["RA 03 00 00.00, Dec +15 00 00.00", "2450000 HJD (UTC)", "2 ± 0.00001 d"]
+  tab.click("Edit this entry")
+  tab.type("Period in days", "2.5")
+  tab.click("Save")
+  expect tab.texts(css(".eclipses .numeral"))
+    == ["2450000.000000", "2450002.500000", "2450005.000000"]
+  tab.click("Delete this star")
+  tab.click("Delete")
+  expect tab.texts(css("h3")) == ["RW Felis"]
+  tab.click("Undo")
+  expect tab.texts(css("h3")) == ["Mine"]
+}
+
+test "a mistake is explained, and canceling forgets it" {
+  tab = open_tab("/?chapter=star")
+  tab.click("Edit this entry")
+  tab.type("Period in days", "soon")
+  tab.click("Save")
+  expect tab.is_visible("Give a period from 0.02 to 10,000 days.")
+  tab.click("Cancel")
+  expect tab.is_disabled("Undo")
+  tab.click("Edit this entry")
+  expect tab.value("Period in days") == "1.2731842"
+}
+
+test "a saved file opens in another browser with the same results" {
+  tab = open_tab("/?chapter=star")
+  tab.click("Save to a file")
+  friend = open_tab("/?chapter=star", browser: "friend")
+  friend.add_file("junk.json", "application/json", "[1]".bytes)
+  friend.type(css("input[type=file]"), "junk.json")
+  expect friend.is_visible("That file isn't a star that was saved from this workbench.")
+  friend.add_file("star.json", "application/json", tab.downloads()[0].body)
+  friend.type(css("input[type=file]"), "star.json")
+  for either in [tab, friend] { either.click("The verdict") }
+  expect friend.value("Star") == "5" and friend.texts(css(".lede")) == tab.texts(css(".lede"))
+}

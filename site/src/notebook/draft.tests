@@ -1,0 +1,43 @@
+import ./lines { Unreadable }
+
+const algol = Draft {
+  name: "Algol",
+  right_ascension: "03h 08m 10.2s",
+  declination: "+40:57:18",
+  epoch: "2445641.5135",
+  epoch_scale: :hjd,
+  period: "2.867304",
+}
+
+test "a catalog entry is read, and written back the same" {
+  (name, catalog) = algol.read()
+  expect catalog.right_ascension.is_near(47.0425, 1e-9)
+    and catalog.declination.is_near(40.955, 1e-9)
+  expect catalog.period_error == 0.000005
+  expect of(Star { name, catalog }).read() == (name, catalog)
+}
+
+test "a declination just south of the equator keeps its sign" {
+  (name, catalog) = Draft { ..algol, declination: "-00 30 00" }.read()
+  expect catalog.declination == -0.5 and of(Star { name, catalog }).declination == "−00 30 00.00"
+}
+
+test "a right ascension may be in degrees, if it says so" {
+  expect Draft { ..algol, right_ascension: "12.5°" }.read().1.right_ascension == 12.5
+  expect Draft { ..algol, right_ascension: "12.5h" }.read().1.right_ascension == 187.5
+}
+
+test "each field's mistakes are refused" {
+  wrong = each(
+    Draft { ..algol, name: " " },
+    Draft { ..algol, right_ascension: "12.5" },
+    Draft { ..algol, right_ascension: "24 00 00" },
+    Draft { ..algol, declination: "40 61" },
+    Draft { ..algol, declination: "91" },
+    Draft { ..algol, epoch: "" },
+    Draft { ..algol, epoch_scale: none },
+    Draft { ..algol, period: "0" },
+    Draft { ..algol, period_error: "-1" },
+  )
+  expect wrong.read() fails Unreadable { .. }
+}
