@@ -51,3 +51,12 @@ h3 { font: 600 1.2rem var(--serif) }
 .facts dt { font-size: 0.85rem }
 .facts dd { font: 1.05rem var(--serif) }
 .pair { display: grid; grid-template-columns: repeat(2, minmax(0, 1fr)); align-items: end; gap: 1rem }
+.controls { display: grid; grid-template-columns: repeat(auto-fill, minmax(min(var(--control-width, 17rem), 100%), 1fr)); align-items: end; gap: 0.75rem 1rem }
+main form { max-width: none }
+
+/* Tables. */
+.spread { display: flex; align-items: center; justify-content: space-between; gap: 0.5rem }
+.dated small { display: inline-block; max-width: 9rem; overflow: hidden; color: var(--muted-foreground); text-overflow: ellipsis; vertical-align: bottom }
+.struck { text-decoration: line-through }
+tr:has(.struck) { --row-background: var(--secondary) }
+select.clock { width: auto; min-height: 1.75rem; height: 1.75rem; padding-block: 0 }

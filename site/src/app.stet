@@ -4,6 +4,7 @@ import router
 import widgets/dialog
 import widgets/toasts
 import ./chapters/catalog { CatalogChapter }
+import ./chapters/clocks { ClocksChapter }
 import ./chapters/contents { Chapter, Link }
 import ./chapters/findings { Findings }
 import ./desk
@@ -23,6 +24,7 @@ view Page(chapter: Chapter = :verdict) at "/" {
       match chapter {
         :verdict => <Findings/>
         :star => <CatalogChapter/>
+        :clocks => <ClocksChapter/>
       }
       if Chapter.all.get(Int(chapter) + 1) is some(next) {
         <footer><Link to={next}>"Next: {next.title} →"</Link></footer>

@@ -3,6 +3,7 @@
 pub table Chapter | mark: Str | title: Str {
   verdict         | "§"       | "The verdict"
   star            | "1"       | "The star"
+  clocks          | "3"       | "Clocks and light time"
 }
 
 pub view Link(to: Chapter, children: view(), ...a) {<a href="?chapter={to.name}" ...>children()</a>}

@@ -1,0 +1,187 @@
+// Chapter 3: every timing, and how it's brought onto the Sun's clock.
+import fields
+import icons { Icon }
+import extra/data_table { column }
+import widgets/toasts
+import ../analysis/eclipses { Eclipse }
+import ../desk
+import ../figures/orbit { Orbit, YearlySwing }
+import ../figures/plot { Figure }
+import ../notebook/paste
+import ../parts/paste_box { PasteBox }
+import ../parts/working { Value }
+import ../sky/correction
+import ../sky/dates
+import ../working/clock { TimeScale }
+import ./contents { Heading }
+
+pub view ClocksChapter() {
+  live all = desk.found.adopted.rows.map(it => it.eclipse)
+
+  <Heading of={:clocks}>
+    "As the Earth circles the Sun, it meets the star's light up to eight minutes early or late. So each time is moved to when the light passed the Sun. A time that has been moved already is left alone, and its clock says which kind it is."
+  </Heading>
+  if (@all.last_where(it => it.scale == :jd) else @all.last()) is some(eclipse) {
+    <Example eclipse={eclipse}/>
+  }
+  <h2>"The timings"</h2>
+  <Timings all={@all}/>
+  <h2>"Add earlier timings"</h2>
+  <p>
+    "Give each line a time of primary eclipse, and then, if you have them, its uncertainty in days and a label. A timing with no uncertainty is given {paste.assumed_error} d."
+  </p>
+  <TimingsForm/>
+}
+
+view Example(eclipse: Eclipse) {
+  direction = desk.found.ephemeris.direction
+
+  <div class="side-by-side">
+    <Figure
+      number="3.1"
+      caption="The orbit on {dates.day_text(eclipse.seen.number)} UTC, from above. The red bar is the extra way that the light has to go."
+    >
+      <Orbit date={eclipse.seen} star={direction}/>
+    </Figure>
+    <Figure
+      number="3.2"
+      class="short"
+      caption="The swing is smaller for a star that's far from the plane of the orbit."
+    >
+      <YearlySwing date={eclipse.seen} star={direction}/>
+    </Figure>
+  </div>
+  if correction.light_time_in(eclipse.at_sun) is some(light_time) {
+    <p class="exercise">
+      <strong>"Worked example. "</strong>
+      "The eclipse was seen at "
+      <Value of={eclipse.seen}/>
+      ". Adding "
+      <Value of={light_time}/>" of light travel time gives "<Value of={eclipse.at_sun}/>"."
+    </p>
+  }
+}
+
+data Entry is fields.Fields { position: Int, id: Int, date: F64 }
+
+const columns = [
+  column("date", "Date (UTC)", cell_class: "words"),
+  column("seen", "As observed", has_data: false),
+  column("light", "Light time", numeric: true, has_data: false),
+  column("sun", "At the Sun", has_data: false),
+  column("use", "Use", has_data: false),
+]
+
+view Timings(all: [Eclipse]) {
+  live entries =
+    List.filled_by(all.size, i => Entry { position: i, id: all[i].id, date: all[i].at_sun.number })
+  live table = data_table.table(@entries, it => "{it.id}", columns, default_sort: "-date")
+
+  <data_table.Table
+    table={@table}
+    label="Timings"
+    empty="There are no timings yet. Paste some below."
+  >
+    view cell(entry, field) {
+      eclipse = all.get(entry.position) else return
+      match field {
+        "date" => <Dated eclipse={eclipse}/>
+        "seen" => <span class="spread">
+          <Value of={eclipse.seen} shows_unit={false}/><Relabel eclipse={eclipse}/>
+        </span>
+        "light" => if correction.light_time_in(eclipse.at_sun) is some(added) {
+          <Value of={added}/>
+        } else {
+          <span class="muted">"already in"</span>
+        }
+        "sun" => <Value of={eclipse.at_sun}/>
+        else => <span class="spread">
+          <UseBox eclipse={eclipse}/>
+          <button
+            class="ghost icon small"
+            aria-label="Remove {eclipse.seen.printed()}"
+            on.click={remove(eclipse.id)}
+          >
+            <Icon name={icons.x}/>
+          </button>
+        </span>
+      }
+    }
+  </data_table.Table>
+  if @entries.size > 25 { <data_table.Footer table={@table}/> }
+}
+
+pub view Dated(eclipse: Eclipse) {
+  <span class="dated" class.struck={eclipse.is_excluded}>
+    {dates.day_text(eclipse.seen.number)}" "<small>{eclipse.label}</small>
+  </span>
+}
+
+pub view UseBox(eclipse: Eclipse) {
+  <input
+    type="checkbox"
+    aria-label="Use {eclipse.seen.printed()}"
+    checked={not eclipse.is_excluded}
+    on.change={desk.change(it => it.toggle(eclipse.id))}
+  />
+}
+
+view Relabel(eclipse: Eclipse) {
+  <select
+    class="clock clock-{eclipse.scale.name}"
+    aria-label="Clock of {eclipse.seen.numeral}"
+    value={eclipse.scale}
+    on.change={desk.change(it => it.relabel(eclipse.id, value))}
+  >
+    for scale in TimeScale.all { <option value={scale.name}>{scale.label}</option> }
+  </select>
+}
+
+pub fn remove(id: Int) {
+  desk.change(it => it.remove(id))
+  toasts.show("Removed. Undo brings it back.")
+}
+
+const sample = "HJD 2451204.4132  0.0005  Archive\nBJD 2458512.49102  0.0002  Satellite\n2026-12-28 02:14:05 UTC  0.001  My notebook"
+
+view TimingsForm() {
+  var text = ""
+  var scale: TimeScale? = none
+  live pasted = paste.timings(@text, @scale)
+
+  fn add() {
+    found = @pasted.found
+    var repeats = 0
+    desk.change(
+      subject => for it in found {
+        if not subject.add(it.label, it.scale, :timing(it.timing)) { repeats += 1 }
+      }
+    )
+    skipped = if repeats > 0 { ", and skipped {repeats} that you had already" } else { "" }
+    toasts.show("Added {(found.size - repeats).with_noun("timing", "timings")}{skipped}.")
+
+    // The next paste may be on another clock.
+    (@text, @scale) = ("", none)
+  }
+
+  <form on.submit={add()}>
+    <PasteBox
+      label="Timings to add"
+      sample={sample}
+      text={edit @text}
+      scale={edit @scale}
+      problems={@pasted.problems}
+    />
+    <div class="row">
+      <button class="primary" disabled={@pasted.found.is_empty()}>
+        {paste_box.button_text(@pasted.found.size, "timing", @pasted.problems)}
+      </button>
+      for kind in TimeScale.all {
+        count = @pasted.found.count(it => it.scale == kind)
+        if count > 0 {
+          <span class="badge">"{count} on {kind.label}, {kind.meaning}"</span>
+        }
+      }
+    </div>
+  </form>
+}

@@ -1,0 +1,62 @@
+import test_tabs { css, in_row, open_tab }
+import ../figures/reading { dot_at, number_in }
+import ./visits { paste_timings, start_own_star }
+
+with test_tabs
+
+// On 1999-11-10 this star was opposite the Sun, 0.9903 au away and 1.96° off the ecliptic. That
+// makes its light 493.9 s early.
+test "only the timing that was read on Earth is given the light travel time" {
+  tab = open_tab("/")
+  start_own_star(tab)
+  paste_timings(tab, "JD 2451492.5\nHJD 2451490.5\nBJD 2451488.5")
+  expect tab.texts(css("td:nth-child(3)")) == ["493.9 s", "already in", "already in"]
+  expect tab.texts(css("td:nth-child(4)"))
+    == ["2451492.505716 HJD (UTC)", "2451490.5 HJD (UTC)", "2451488.499257 HJD (UTC)"]
+  expect dot_at(tab, ".short", ".dot").1.is_near(493.9, 1.0)
+  expect number_in(tab.attribute(css(".earth"), "cx") else "") == 78.0
+}
+
+test "changing a clock back and forth never piles up corrections" {
+  tab = open_tab("/")
+  start_own_star(tab)
+  paste_timings(tab, "JD 2451492.5")
+  for _ in 0..2 {
+    tab.type("Clock of 2451492.5", "HJD (UTC)")
+    expect tab.texts(css("td:nth-child(4)")) == ["2451492.5 HJD (UTC)"]
+    tab.type("Clock of 2451492.5", "JD (UTC)")
+    tab.reload()
+    expect tab.texts(css("td:nth-child(4)")) == ["2451492.505716 HJD (UTC)"]
+  }
+}
+
+test "a paste needs a clock, and says what it skips" {
+  tab = open_tab("/?chapter=clocks")
+  tab.type("Timings to add", "2451490.5\n2451490.5\n51490.5")
+  expect tab.is_disabled("Add timings")
+    and tab.is_visible("Line 1: it names no clock, so choose one.")
+  tab.type("Clock", "hjd")
+  expect tab.texts(css(".badge")) == ["2 on HJD (UTC), already corrected to the Sun"]
+  tab.click("Add 2 timings, skipping 1 line")
+  expect tab.is_visible("Added 1 timing, and skipped 1 that you had already.")
+  expect tab.value("Clock") == "" and tab.count(css(".dated")) == 19
+  tab.click("Remove 2451490.5 HJD (UTC)")
+  expect tab.count(css(".dated")) == 18
+}
+
+test "a half-made paste doesn't follow to another star" {
+  tab = open_tab("/?chapter=clocks")
+  tab.type("Timings to add", "HJD 2451490.5")
+  tab.type("Star", "SZ Vespae")
+  expect tab.value("Timings to add") == ""
+}
+
+test "SZ Vespae's exercise works as it says" {
+  tab = open_tab("/")
+  tab.type("Star", "SZ Vespae")
+  expect tab.is_visible("A clock seems to be mislabeled.")
+  tab.click("Clocks and light time")
+  tab.type(css("tbody tr:first-child select"), "HJD (UTC)")
+  tab.click("The verdict")
+  expect tab.is_visible("The star is keeping time.")
+}
