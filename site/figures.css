@@ -16,6 +16,9 @@ figure text { fill: var(--muted-foreground); font-size: 0.72rem }
 
 /* Whatever is drawn takes its color from --ink. */
 .steady { --ink: var(--primary-text) }
+.real { --ink: var(--foreground) }
+.reflected { --ink: light-dark(#e8a23a, #b9782a) }
+.reflected .mark { r: 4.5px }
 .changing { --ink: var(--rubric) }
 figure polyline { fill: none; stroke: var(--ink, var(--primary-text)); stroke-width: 1.75; stroke-linejoin: round; vector-effect: non-scaling-stroke }
 polyline.fit.steady { stroke-dasharray: 7 4 }
@@ -31,6 +34,10 @@ polyline.band { fill: var(--ink); fill-opacity: 0.11; stroke: none }
 .key { display: flex; flex-wrap: wrap; gap: 0 1rem; float: right; font-size: 0.8rem }
 .key span::before { content: ""; display: inline-block; width: 1.1rem; margin-right: 0.35rem; border-top: 2px solid var(--ink); vertical-align: middle }
 .key .steady::before { border-top-style: dashed }
+.key.dots span::before { width: 0.5rem; border-top-width: 0.5rem; border-radius: 50% }
+.slider { display: flex; flex: 1 1 18rem; align-items: center; gap: 1rem; white-space: nowrap }
+.slider input { flex: 1 }
+.picked output { width: 9rem; text-align: center }
 .picked { display: flex; flex-wrap: wrap; align-items: center; justify-content: space-between; gap: 0.5rem; margin-top: 0.5rem; padding: 0.5rem 0.75rem; background: var(--muted) }
 
 @media (max-width: 36rem) {

@@ -47,6 +47,7 @@ h3 { font: 600 1.2rem var(--serif) }
 .balance dt, .balance dd { color: var(--muted-foreground); font-size: 0.85rem }
 .balance dt + dd { color: var(--foreground); font: 1.7rem/1.35 var(--serif) }
 
+.headline { font: 1.5rem/1.3 var(--serif) }
 .facts { display: grid; grid-template-columns: auto 1fr; align-items: baseline; gap: 0.4rem 1.25rem }
 .facts dt { font-size: 0.85rem }
 .facts dd { font: 1.05rem var(--serif) }

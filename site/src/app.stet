@@ -7,6 +7,7 @@ import ./chapters/catalog { CatalogChapter }
 import ./chapters/clocks { ClocksChapter }
 import ./chapters/contents { Chapter, Link }
 import ./chapters/findings { Findings }
+import ./chapters/nights { NightsChapter }
 import ./desk
 import ./notebook/draft { Draft }
 import ./notebook/star { Star }
@@ -24,6 +25,7 @@ view Page(chapter: Chapter = :verdict) at "/" {
       match chapter {
         :verdict => <Findings/>
         :star => <CatalogChapter/>
+        :mirror => <NightsChapter/>
         :clocks => <ClocksChapter/>
       }
       if Chapter.all.get(Int(chapter) + 1) is some(next) {

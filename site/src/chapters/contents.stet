@@ -3,6 +3,7 @@
 pub table Chapter | mark: Str | title: Str {
   verdict         | "§"       | "The verdict"
   star            | "1"       | "The star"
+  mirror          | "2"       | "Finding mid-eclipse"
   clocks          | "3"       | "Clocks and light time"
 }
 

@@ -68,10 +68,14 @@ pub Star is Json
 // Returns false if the star has this evidence already, even on another clock. Counting it twice
 // would make the period look better known than it is.
 pub fn Star.add(edit self, label: Str, scale: TimeScale, evidence: Evidence) -> Bool {
-  if @observations.any(other => is_repeat(other.evidence, evidence)) { return false }
+  if @has(evidence) { return false }
   @observations.push(Observation { id: @next_id, label, scale, evidence })
   @next_id += 1
   true
+}
+
+pub fn Star.has(self, evidence: Evidence) -> Bool {
+  @observations.any(other => is_repeat(other.evidence, evidence))
 }
 
 fn is_repeat(first: Evidence, second: Evidence) -> Bool {

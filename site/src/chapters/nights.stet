@@ -1,0 +1,177 @@
+// Chapter 2: from a night of brightness readings to the time of mid-eclipse.
+import fields
+import extra/data_table { column }
+import ../analysis/eclipses { Night }
+import ../analysis/mirror { Mirror }
+import ../desk
+import ../figures/light_curve { LightCurve, Mismatches }
+import ../figures/plot { Figure }
+import ../notebook/paste
+import ../notebook/star { Curve, Measure }
+import ../parts/paste_box { PasteBox }
+import ../parts/working { Value }
+import ../sky/dates
+import ../working/clock { TimeScale }
+import ./clocks
+import ./contents { Heading }
+
+pub view NightsChapter() {
+  var chosen: Int? = none
+  live shown = desk.found.nights.first_where(it => it.id == @chosen) else desk.found.nights.last()
+
+  <Heading of={:mirror}>
+    "An eclipse fades and recovers at the same pace, so its curve is its own mirror image. Stand a mirror at some time, and see how badly the reflection misses the readings. Mid-eclipse is where it misses least."
+  </Heading>
+  if @shown is some(night) {
+    <div class="row">
+      <select aria-label="Night" value={night.id} on.change={@chosen = value}>
+        for other in desk.found.nights key other.id {
+          <option value="{other.id}">{other.label}</option>
+        }
+      </select>
+      <button class="ghost end" on.click={clocks.remove(night.id)}>"Remove this night"</button>
+    </div>
+    <OneNight key={night.id} night={night}/>
+  }
+  <h2>"Add a night of readings"</h2>
+  <p>
+    "Give each line a time and a brightness, covering both the fall and the rise of one primary eclipse. Any later columns are ignored."
+  </p>
+  <ReadingsForm
+    on.add={
+      @chosen = none
+      Window.scroll_to("top")
+    }
+  />
+}
+
+view OneNight(night: Night) {
+  <Figure
+    number="2.1"
+    class="curve"
+    caption="Pick a reading to exclude it, and pick it again to restore it. The slider is only for looking, and changes no result."
+  >
+    <LightCurve night={night} on.pick={desk.change(it => it.toggle_reading(night.id, value))}/>
+  </Figure>
+  match night.outcome {
+    :timed(found) => <Outcome found={found}/>
+    :untimed(trouble) => <p class="alert warning">"{trouble.advice} This night gives no timing."</p>
+  }
+  <details>
+    <summary>
+      "All {night.samples.size} readings ({night.samples.count(it => it.is_excluded)} excluded)"
+    </summary>
+    <Readings night={night}/>
+  </details>
+}
+
+view Outcome(found: Mirror) {
+  <div class="side-by-side">
+    <section class="stack outcome">
+      <h3>"Mid-eclipse"</h3>
+      <p class="headline"><Value of={found.best.axis} error={found.error}/></p>
+      <p>"Three mirrors were tried, each on "<Value of={found.pairs}/>" pairs of points."</p>
+      <ol>
+        for i, trial in [found.parabola.early, found.parabola.central, found.parabola.late] key i {
+          <li>"At "<Value of={trial.axis}/>", "<var>"S"</var>" = "<Value of={trial.mismatch}/></li>
+        }
+      </ol>
+    </section>
+    <Figure number="2.2" class="short" caption="The parabola through those three mismatches.">
+      <Mismatches found={found}/>
+    </Figure>
+  </div>
+}
+
+data Entry is fields.Fields { order: Int, line: Int, brightness: F64 }
+
+const columns = [
+  column("line", "Line"),
+  column("order", "Time"),
+  column("brightness", "Brightness"),
+  column("use", "Use", has_data: false),
+]
+
+view Readings(night: Night) {
+  live entries = List.filled_by(night.samples.size, i => Entry {
+    order: i,
+    line: night.samples[i].line,
+    brightness: night.samples[i].brightness.number,
+  })
+
+  live table = data_table.table(@entries, it => "{it.order}", columns)
+
+  <data_table.Table table={@table} label="Readings" cards={false}>
+    view cell(entry, field) {
+      sample = night.samples.get(entry.order) else return
+      match field {
+        "line" => <span class.struck={sample.is_excluded}>"{sample.line}"</span>
+        "order" => <Value of={sample.time}/>
+        "brightness" => <Value of={sample.brightness}/>
+        else => <input
+          type="checkbox"
+          aria-label="Use line {sample.line}"
+          checked={not sample.is_excluded}
+          on.change={desk.change(it => it.toggle_reading(night.id, sample.position))}
+        />
+      }
+    }
+  </data_table.Table>
+  <data_table.Footer table={@table}/>
+}
+
+const example =
+  "JD             mag\n2461402.52011  9.418\n2461402.52356  9.431\n2461402.52704  9.476"
+
+view ReadingsForm(on.add) {
+  var text = ""
+  var name = ""
+  var scale: TimeScale? = none
+  var measure = Measure.magnitude
+  live pasted = paste.readings(@text, @scale)
+  live curve = Curve { measure: @measure, readings: @pasted.found }
+  live is_repeat = desk.subject.has(:curve(@curve))
+  live is_enough = @pasted.found.size >= mirror.least_readings
+
+  fn add() {
+    (some(read_on), some(first)) = (@pasted.scale, @pasted.found.first()) else return
+    label = if @name.is_blank() {
+      "Night of {dates.day_text(dates.julian_date(first.time))} UTC"
+    } else {
+      "{@name.trim()}"
+    }
+
+    readings = @curve
+    desk.change(it => _ = it.add(label, read_on, :curve(readings)))
+    (@text, @name, @scale) = ("", "", none)
+    on.add()
+  }
+
+  <form on.submit={add()}>
+    <PasteBox
+      label="Readings to add"
+      sample={example}
+      text={edit @text}
+      scale={edit @scale}
+      problems={@pasted.problems}
+    >
+      <label>
+        "Brightness"
+        <select value={edit @measure}>
+          for choice in Measure.all { <option value={choice.name}>{choice.label}</option> }
+        </select>
+      </label>
+      <label>"Name for the night" <input placeholder="Optional" value={edit @name}/></label>
+    </PasteBox>
+    <div class="row">
+      <button class="primary" disabled={@is_repeat or not @is_enough}>
+        {paste_box.button_text(@pasted.found.size, "reading", @pasted.problems)}
+      </button>
+      if @pasted.scale is some(kind) {
+        <span class="badge">"On {kind.label}, {kind.meaning}"</span>
+        if not @is_enough { <span>{mirror.Trouble.too_few.advice}</span> }
+        if @is_repeat { <span>"You have this night already."</span> }
+      }
+    </div>
+  </form>
+}

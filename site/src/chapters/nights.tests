@@ -1,0 +1,74 @@
+import test_tabs { BrowserTab, css, open_tab }
+import ../figures/reading { dot_at, number_in, trace_at }
+import ./visits { start_own_star }
+
+with test_tabs
+
+// A V with its point at JD 2451492.52, on line 22, and a reading every 1.44 minutes.
+fn v_shape(count: Int) -> Text {
+  rows = List.filled_by(
+    count,
+    i => "2451492.{500 + i} {(11.0 - 0.05 * F64((i - 20).abs())).to_fixed(2)}",
+  )
+  "JD mag\n{rows.join("\n")}"
+}
+
+fn with_readings(text: Str) -> BrowserTab {
+  tab = open_tab("/")
+  start_own_star(tab)
+  tab.click("Finding mid-eclipse")
+  tab.type("Readings to add", text)
+  tab
+}
+
+test "pasted readings give a mid-eclipse, which goes on to be corrected once" {
+  tab = with_readings(v_shape(34))
+  tab.click("Add 34 readings")
+  expect tab.texts(css(".headline")) == ["2451492.520000 JD (UTC) ± 0.000010 d"]
+  tab.type("Readings to add", v_shape(34))
+  expect tab.is_disabled("Add 34 readings") and tab.is_visible("You have this night already.")
+  tab.click("Clocks and light time")
+  expect tab.texts(css("td:nth-child(4)")) == ["2451492.525716 HJD (UTC)"]
+}
+
+test "the mirror image follows the slider, and the result doesn't" {
+  tab = with_readings(v_shape(34))
+  tab.click("Add 34 readings")
+  (minutes, magnitude) = dot_at(tab, ".curve", "[data-line='12']")
+  expect minutes.is_near(-14.4, 0.05) and magnitude.is_near(10.5, 0.005)
+  expect dot_at(tab, ".curve", "[data-image='12']").0.is_near(14.4, 0.05)
+  tab.type("Slide the mirror", "-50")
+  expect tab.is_visible("5.4 min too early")
+  expect dot_at(tab, ".curve", "[data-image='12']").0.is_near(3.6, 0.1)
+  expect tab.has_text(css(".headline"), "2451492.520000")
+}
+
+test "the parabola goes through the trial mirrors" {
+  tab = with_readings(v_shape(34))
+  tab.click("Add 34 readings")
+  (offset, mismatch) = dot_at(tab, ".short", "[data-trial='0']")
+  expect mismatch.is_near(number_in(tab.texts(css(".outcome li .numeral"))[1]), 0.002)
+  (x, y) = trace_at(tab, ".short", "", 0.2)
+  expect y.is_near(mismatch * (x / offset).powi(2), 0.002)
+}
+
+test "an excluded reading stays in view, and restoring it restores the time" {
+  tab = open_tab("/?chapter=mirror")
+  tab.type("Star", "U Quadrantis")
+  before = tab.texts(css(".outcome"))
+  tab.click(css("[data-line='18'] .mark"))
+  expect tab.texts(css(".outcome")) != before and tab.count(css(".excluded[data-line='18']")) == 1
+  tab.click("All 56 readings (1 excluded)")
+  tab.click("Use line 18")
+  expect tab.texts(css(".outcome")) == before
+}
+
+test "half an eclipse is drawn, but gives no timing" {
+  tab = with_readings(v_shape(5))
+  expect tab.is_disabled("Add 5 readings")
+  tab.type("Readings to add", v_shape(20))
+  tab.click("Add 20 readings")
+  expect tab.count(css(".dot")) == 20 and tab.has_text(css(".alert"), "This night gives no timing.")
+  tab.click("Remove this night")
+  expect tab.count(css(".dot")) == 0
+}
