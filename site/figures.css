@@ -7,7 +7,7 @@ figcaption strong { color: var(--foreground) }
 .short { --plot-height: 12rem }
 .axis-label { color: var(--muted-foreground); font-size: 0.8rem }
 .axis-label.below { text-align: center }
-figure text { fill: var(--muted-foreground); font-size: 0.72rem }
+svg text { fill: var(--muted-foreground); font-size: 0.72rem }
 .x-tick { text-anchor: middle }
 .y-tick, .upright text { text-anchor: end }
 .plot .grid { stroke: var(--border); stroke-opacity: 0.7 }
@@ -20,7 +20,12 @@ figure text { fill: var(--muted-foreground); font-size: 0.72rem }
 .reflected { --ink: light-dark(#e8a23a, #b9782a) }
 .reflected .mark { r: 4.5px }
 .changing { --ink: var(--rubric) }
-figure polyline { fill: none; stroke: var(--ink, var(--primary-text)); stroke-width: 1.75; stroke-linejoin: round; vector-effect: non-scaling-stroke }
+.count-a { --ink: var(--primary-text) }
+.count-b { --ink: light-dark(#c05a14, #f2a465) }
+.count-c { --ink: light-dark(#1d7d5c, #6ccfa9) }
+.count-d { --ink: light-dark(#8548a8, #cfa6ee) }
+.count-e { --ink: light-dark(#b52f62, #f293b8) }
+polyline { fill: none; stroke: var(--ink, var(--primary-text)); stroke-width: 1.75; stroke-linejoin: round; vector-effect: non-scaling-stroke }
 polyline.fit.steady { stroke-dasharray: 7 4 }
 polyline.band { fill: var(--ink); fill-opacity: 0.11; stroke: none }
 .dot line { stroke: var(--ink, var(--foreground)) }

@@ -6,6 +6,7 @@ import widgets/toasts
 import ./chapters/catalog { CatalogChapter }
 import ./chapters/clocks { ClocksChapter }
 import ./chapters/contents { Chapter, Link }
+import ./chapters/counting { CountingChapter }
 import ./chapters/findings { Findings }
 import ./chapters/nights { NightsChapter }
 import ./desk
@@ -27,6 +28,7 @@ view Page(chapter: Chapter = :verdict) at "/" {
         :star => <CatalogChapter/>
         :mirror => <NightsChapter/>
         :clocks => <ClocksChapter/>
+        :cycles => <CountingChapter/>
       }
       if Chapter.all.get(Int(chapter) + 1) is some(next) {
         <footer><Link to={next}>"Next: {next.title} →"</Link></footer>

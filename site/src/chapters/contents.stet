@@ -5,6 +5,7 @@ pub table Chapter | mark: Str | title: Str {
   star            | "1"       | "The star"
   mirror          | "2"       | "Finding mid-eclipse"
   clocks          | "3"       | "Clocks and light time"
+  cycles          | "4"       | "Counting cycles"
 }
 
 pub view Link(to: Chapter, children: view(), ...a) {<a href="?chapter={to.name}" ...>children()</a>}

@@ -7,6 +7,7 @@ import ../figures/plot { Figure }
 import ../lessons/lessons
 import ../parts/working { Value }
 import ../sky/dates
+import ./counting { EpochDoubt }
 
 table headline(conclusion: Verdict) -> Str {
   :too_few        => "There are too few timings to say."
@@ -28,6 +29,7 @@ pub view Findings() {
     <p class="lede"><Reasons/></p>
   </hgroup>
   if @lateness is some(late) { <Balance late={late}/> }
+  <EpochDoubt/>
   if not desk.found.adopted.rows.is_empty() {
     <Figure
       number="0"

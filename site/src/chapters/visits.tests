@@ -18,3 +18,11 @@ pub fn paste_timings(tab: BrowserTab, text: Str) {
   tab.type("Timings to add", text)
   tab.click(css("form .primary"))
 }
+
+// Two timings 200 days apart, with count A of 100 cycles between them, and count B of 101.
+pub fn keep_two_rivals(tab: BrowserTab) {
+  start_own_star(tab, period_error: "0.01")
+  paste_timings(tab, "HJD 2461264.0 0.001\nHJD 2461464.0 0.001")
+  tab.click("Counting cycles")
+  tab.click("Try one more")
+}

@@ -1,0 +1,160 @@
+// Chapter 4: how many eclipses went by unseen, and how sure that is.
+import fields
+import extra/data_table { column }
+import ../analysis/cycles { Gap }
+import ../analysis/doubt { Standing }
+import ../desk
+import ../figures/plot { Figure }
+import ../figures/ruler { Ruler }
+import ../parts/working { Value }
+import ../sky/dates
+import ./contents { Heading, Link }
+import ./rivals { Rivals }
+
+const most_figures = 3
+
+data Entry is fields.Fields { position: Int, span: F64, standing: Standing }
+
+live entries = List.filled_by(desk.found.gaps.size, position => Entry {
+  position,
+  span: desk.found.gaps[position].span.number,
+  standing: desk.found.doubts.standings[position],
+})
+
+pub view CountingChapter() {
+  live worst = @entries.sorted_by(it => (-Int(it.standing), -it.span))
+
+  <Heading of={:cycles}>
+    "Between two timings lies a whole number of eclipses. Dividing by the period finds it, unless the gap is so long that the period's uncertainty adds up to much of a cycle. Then two counts can both look right, and each gives its own period."
+  </Heading>
+  <EpochDoubt/>
+
+  // If every gap is firm, the longest serves as the example.
+  for i, entry in @worst
+      if i == 0 or (i < most_figures and entry.standing != :firm)
+      key entry.position {
+    <GapFigure number={i + 1} entry={entry}/>
+  }
+  <h2>"Rival counts"</h2>
+  <p>
+    "Slipping a gap of the count in use makes a rival. A wrong count tilts each season's timings, and so fits worse."
+  </p>
+  <Rivals/>
+  <h2>"Every gap"</h2>
+  <Gaps/>
+}
+
+table explanation(standing: Standing) -> Str {
+  :firm      => "The bell shows where the starting period puts this gap. Only one whole number is near it."
+  :confirmed => "The starting period alone doesn't settle this gap, but the other counts that it allows fit the timings far worse."
+  :doubtful  => "The bell shows where the starting period puts this gap. Between them, that and the timings don't single out the count in use."
+  :off_beat  => "This gap is far from any whole number. One end may be a secondary eclipse or a slip of the pen, or the starting period may be less certain than it claims."
+}
+
+view GapFigure(number: Int, entry: Entry) {
+  gap = desk.found.gaps.get(entry.position) else return
+
+  <Figure number="4.{number}" caption={explanation(entry.standing)}>
+    <div class="row"><h3>{span_text(gap)}</h3><Badge standing={entry.standing}/></div>
+    <Ruler
+      gap={gap}
+      kept={desk.found.solutions.map(it => (it.letter, it.counts[entry.position].count()))}
+    />
+    <div class="picked">
+      <span>
+        "Measured as "
+        <Value of={gap.span} error={gap.spread}/>
+        ", and counted as "
+        <Value of={desk.found.adopted.counts[entry.position]} shows_unit={false}/>"."
+      </span>
+      <span class="row">
+        <SlipButton position={entry.position} by={-1}>"Try one fewer"</SlipButton>
+        <SlipButton position={entry.position} by={1}>"Try one more"</SlipButton>
+      </span>
+    </div>
+  </Figure>
+}
+
+fn span_text(gap: Gap) -> Text { "{dates.day_text(gap.from)} to {dates.day_text(gap.to)} UTC" }
+
+view Badge(standing: Standing) {
+  <span
+    class="badge"
+    class.warning={not standing.is_trusted}
+    class.success={standing == :confirmed}
+  >
+    {standing.label}
+  </span>
+}
+
+fn slip(position: Int, cycles: Int) {
+  var counts = desk.found.adopted.whole_counts()
+  counts[position] += cycles
+  rivals.keep(counts)
+}
+
+view SlipButton(position: Int, by: Int, children: view(), ...button) {
+  gap = desk.found.gaps.get(position) else return
+  is_possible = gap.from < gap.to and desk.found.adopted.counts[position].count() + by >= 0
+  <button class="small" disabled={not is_possible} on.click={slip(position, by)} ...>
+    children()
+  </button>
+}
+
+const columns = [
+  column("position", "Gap"),
+  column("span", "Cycles measured"),
+  column("count", "Counted", numeric: true, has_data: false),
+  column("standing", "Standing"),
+  column("slip", "Slip", has_data: false),
+]
+
+view Gaps() {
+  live table = data_table.table(@entries, it => "{it.position}", columns, default_sort: "-standing")
+
+  <data_table.Table table={@table} label="Gaps" empty="It takes two timings to make a gap.">
+    view cell(entry, field) {
+      gap = desk.found.gaps.get(entry.position) else return
+      match field {
+        "position" => "{span_text(gap)}"
+        "span" => <Value of={gap.span} error={gap.spread} shows_unit={false}/>
+        "count" => <Value of={desk.found.adopted.counts[entry.position]} shows_unit={false}/>
+        "standing" => <Badge standing={entry.standing}/>
+        else => <span>
+          <SlipButton
+            position={entry.position}
+            by={-1}
+            aria-label="One fewer from {span_text(gap)}"
+          >
+            "−1"
+          </SlipButton>
+          " "
+          <SlipButton position={entry.position} by={1} aria-label="One more from {span_text(gap)}">
+            "+1"
+          </SlipButton>
+        </span>
+      }
+    }
+  </data_table.Table>
+  <data_table.Footer table={@table}/>
+}
+
+pub view EpochDoubt() {
+  if desk.found.epoch_gap is some(gap)
+      and (doubt.has_second_choice(gap) or doubt.is_off_beat(gap)) {
+    <p class="caution">
+      "The nearest timing is "<Value of={gap.span} error={gap.spread}/>
+      " from the starting epoch, and that count is doubtful. So every O−C may be out by the same number of whole periods. That changes no fitted period or prediction."
+    </p>
+  }
+}
+
+// For the chapters whose results depend on the count.
+pub view CountDoubt() {
+  if desk.conclusion == :count_in_doubt {
+    <p class="caution">
+      "These results use count {desk.found.adopted.letter.label}, which is in doubt, and their uncertainties don't allow for that. "
+      <Link to={:cycles}>"Compare the rival counts."</Link>
+    </p>
+  }
+}

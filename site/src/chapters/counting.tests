@@ -1,0 +1,64 @@
+import test_tabs { css, open_tab }
+import ../figures/reading { number_in, value_at }
+import ./visits { keep_two_rivals }
+
+with test_tabs
+
+test "a doubtful gap is slipped, and the rival periods stand side by side" {
+  tab = open_tab("/")
+  keep_two_rivals(tab)
+  expect tab.texts(css("figure .badge")) == ["Doubtful"]
+  expect tab.texts(css("td"))[..4]
+    == ["2026-08-11 to 2027-02-27 UTC", "100.000 ± 0.50", "100", "Doubtful"]
+  tab.click("Keep the best count that you haven't tried")
+  expect tab.texts(css(".rival dd:nth-of-type(1)")) == ["None", "+1", "−1"]
+  expect tab.texts(css(".rival dd:nth-of-type(2)"))
+    == ["2.00000000000 ± 0.0000141 d", "1.98019801980 ± 0.0000140 d", "2.02020202020 ± 0.0000143 d"]
+  place = tab.attribute(css(".letters", text: "B"), "x") else ""
+  expect value_at(tab, "figure", "x", place).is_near(101.0, 0.01)
+  expect tab.has_text(css(".caution"), "5632.000 ± 28 cycles from the starting epoch")
+}
+
+test "slipping twice keeps one rival, and dropping the count in use goes back to A" {
+  tab = open_tab("/")
+  keep_two_rivals(tab)
+  tab.click("Try one more")
+  expect tab.count(css(".rival")) == 2 and tab.is_visible("That's count B, which you have already.")
+  tab.click("Use count B")
+  expect tab.texts(css("td"))[2] == "101"
+  tab.click("Drop count B")
+  expect tab.texts(css("td"))[2] == "100" and tab.count(css(".rival")) == 1
+}
+
+test "a sixth count is refused" {
+  tab = open_tab("/")
+  keep_two_rivals(tab)
+  for letter in ["B", "C", "D", "E"] {
+    tab.click("Use count {letter}")
+    tab.click("Try one more")
+  }
+
+  expect tab.texts(css(".rival dd:nth-of-type(1)")) == ["None", "+1", "+2", "+3", "+4"]
+  expect tab.is_visible("There's room for five counts. Drop one first.")
+}
+
+test "a rival outlasts the exclusion of the timing that ends its gap" {
+  tab = open_tab("/")
+  keep_two_rivals(tab)
+  before = tab.texts(css(".rival"))
+  for badges in [1, 2] {
+    tab.click("Clocks and light time")
+    tab.click("Use 2461464 HJD (UTC)")
+    tab.click("Counting cycles")
+    expect tab.count(css(".rival .badge")) == badges
+  }
+
+  expect tab.texts(css(".rival")) == before
+}
+
+test "slipping a firm gap makes a rival that's ruled out" {
+  tab = open_tab("/?chapter=cycles")
+  tab.click("Try one fewer")
+  expect tab.texts(css(".rival .badge")) == ["In the running", "Ruled out"]
+  expect tab.count(css(".caution")) == 0
+}
