@@ -9,6 +9,7 @@ import ./chapters/contents { Chapter, Link }
 import ./chapters/counting { CountingChapter }
 import ./chapters/findings { Findings }
 import ./chapters/nights { NightsChapter }
+import ./chapters/periods { PeriodsChapter }
 import ./desk
 import ./notebook/draft { Draft }
 import ./notebook/star { Star }
@@ -29,6 +30,7 @@ view Page(chapter: Chapter = :verdict) at "/" {
         :mirror => <NightsChapter/>
         :clocks => <ClocksChapter/>
         :cycles => <CountingChapter/>
+        :periods => <PeriodsChapter/>
       }
       if Chapter.all.get(Int(chapter) + 1) is some(next) {
         <footer><Link to={next}>"Next: {next.title} →"</Link></footer>

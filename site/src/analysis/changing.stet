@@ -64,7 +64,7 @@ const predicted_error = recipe(
   "Uncertainty of a prediction",
   "σ(s, W, x, S, z, Z) = 1440 * s * sqrt(1 / W + x^2 / S + z^2 / Z)",
   "min",
-  :figures(2),
+  :figures(3),
   note: "The three terms are the shares of the level, the slope and the bend.",
 )
 

@@ -6,7 +6,7 @@ test "the parabola agrees with the normal equations" {
   expect curve.rate.printed() == "381.5 ms/yr" and curve.rate_error.printed() == "33 ms/yr"
   expect curve.significance.printed() == "11.7 σ" and curve.quality.chi_square.numeral == "19.50"
   expect curve.time_of(cycle).number.is_near(2456000.1158869, 0.0000015)
-  expect curve.error_of(cycle).printed() == "1.8 min"
+  expect curve.error_of(cycle).printed() == "1.84 min"
   (then, error) = curve.period_at(cycle)
   expect then.number.is_near(2.00007446999, 1e-10) and error.numeral == "0.00000307"
 }

@@ -17,7 +17,8 @@ test "the eclipses in the outlook are listed, each with its uncertainty" {
   expect all.map(it => it.adopted.at_sun.number - epoch) == [396.0, 398.0, 400.0]
 
   // Twice the second timing less the first has √5 times their uncertainty of 1.44 minutes.
-  expect all[2].adopted.error.printed() == "3.2 min" and all[2].contrast is none
+  // That would be 3.22, but the working takes the period's uncertainty as shown, to three figures.
+  expect all[2].adopted.error.printed() == "3.21 min" and all[2].contrast is none
 }
 
 test "it's the time on Earth that decides whether an eclipse is still to come" {
@@ -30,8 +31,8 @@ test "it's the time on Earth that decides whether an eclipse is still to come" {
 test "rivals drift apart, and come together again after as long as the gap" {
   all = occasions(two_rivals(), from_day(201.0, 200.0))
 
-  // Each prediction is shown as ± 1.5 minutes, and 28.5 / √(1.5² + 1.5² + 1.44²) is 11.1.
-  expect all[0].contrast?.minutes.numeral == "28.5" and all[0].power() == 11.1
+  // Each prediction is shown as ± 1.45 minutes, and 28.5 / √(1.45² + 1.45² + 1.44²) is 11.4.
+  expect all[0].contrast?.minutes.numeral == "28.5" and all[0].power() == 11.4
   expect all[99].contrast?.minutes.numeral == "0.0"
   expect most_telling(all)[0].adopted.cycle.numeral == "150"
   expect first_decisive(all)?.adopted.cycle.numeral == "101"

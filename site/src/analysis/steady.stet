@@ -68,7 +68,7 @@ const predicted_error = recipe(
   "Uncertainty of a prediction",
   "σ(σₐ, σₚ, x) = 1440 * sqrt(σₐ^2 + (σₚ * x)^2)",
   "min",
-  :figures(2),
+  :figures(3),
   note: "The period's uncertainty builds up with each cycle from the middle of the timings.",
 )
 
@@ -126,4 +126,8 @@ pub fn Steady.time_of(self, cycle: Quantity) -> Quantity {
 // In minutes.
 pub fn Steady.error_of(self, cycle: Quantity) -> Quantity {
   work(predicted_error, [@level_error, @period_error, @from_mean(cycle)])
+}
+
+pub fn Steady.epoch_error(self) -> Quantity {
+  @error_of(whole("Cycle number", 0, "The eclipse at the epoch is number 0."))
 }

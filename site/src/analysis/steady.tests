@@ -6,7 +6,9 @@ test "the line agrees with the normal equations" {
   expect line.epoch.printed() == "2449999.984931 HJD (UTC)"
   expect line.quality.chi_square.number.is_near(904.013, 0.02)
   expect line.time_of(whole("", 3000, "")).numeral == "2456000.103042"
-  expect line.error_of(whole("", 3000, "")).printed() == "5.5 min"
+
+  // This is 5.496 in full, and 5.494 from the three figures that its inputs are shown to.
+  expect line.error_of(whole("", 3000, "")).printed() == "5.49 min"
 }
 
 test "a perfect fit keeps the uncertainty that its timings claim" {

@@ -25,6 +25,9 @@ const worst_excess = 4.0
 // An explanation has to bring the scatter well under that.
 const good_excess = 2.0
 
+// A bend or a drift is believed at this many standard deviations.
+pub const convincing = 3.0
+
 const most_wrong_clocks = 8
 
 const drift = recipe(
@@ -52,14 +55,14 @@ pub fn reach(found: Study) -> Verdict {
     return if is_bent { :changed } else { :scattered }
   }
 
-  if late.drift.number.abs() > 3.0 * late.drift_error.number { :drifted } else { :on_time }
+  if late.drift.number.abs() > convincing * late.drift_error.number { :drifted } else { :on_time }
 }
 
 // Whether a parabola fits, with a bend of at least three standard deviations.
-pub fn bends(solution: Solution) -> Bool {
+fn bends(solution: Solution) -> Bool {
   curve = solution.parabola else return false
   fits = curve.quality.scale.number.powi(2) <= worst_excess
-  curve.quality.freedom.count() > 0 and curve.significance.number >= 3.0 and fits
+  curve.quality.freedom.count() > 0 and curve.significance.number >= convincing and fits
 }
 
 pub fn lateness(found: Study) -> Lateness? {

@@ -6,6 +6,7 @@ pub table Chapter | mark: Str | title: Str {
   mirror          | "2"       | "Finding mid-eclipse"
   clocks          | "3"       | "Clocks and light time"
   cycles          | "4"       | "Counting cycles"
+  periods         | "5"       | "Steady or changing"
 }
 
 pub view Link(to: Chapter, children: view(), ...a) {<a href="?chapter={to.name}" ...>children()</a>}
