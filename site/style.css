@@ -51,6 +51,7 @@ h3 { font: 600 1.2rem var(--serif) }
 .caution { padding: 0.6rem 0.9rem; border-left: 3px solid var(--warning-mark); background: var(--warning-soft); font: inherit; max-width: none }
 .rivals { display: grid; grid-template-columns: repeat(auto-fit, minmax(min(17rem, 100%), 1fr)); gap: 1rem }
 .rival { --plot-height: 7rem; border-top: 3px solid var(--ink) }
+.letter { color: var(--ink) }
 .facts { display: grid; grid-template-columns: auto 1fr; align-items: baseline; gap: 0.4rem 1.25rem }
 .facts dt { font-size: 0.85rem }
 .facts dd { font: 1.05rem var(--serif) }

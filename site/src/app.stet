@@ -5,6 +5,7 @@ import widgets/dialog
 import widgets/toasts
 import ./chapters/catalog { CatalogChapter }
 import ./chapters/clocks { ClocksChapter }
+import ./chapters/coming { ComingChapter }
 import ./chapters/contents { Chapter, Link }
 import ./chapters/counting { CountingChapter }
 import ./chapters/findings { Findings }
@@ -31,6 +32,7 @@ view Page(chapter: Chapter = :verdict) at "/" {
         :clocks => <ClocksChapter/>
         :cycles => <CountingChapter/>
         :periods => <PeriodsChapter/>
+        :coming => <ComingChapter/>
       }
       if Chapter.all.get(Int(chapter) + 1) is some(next) {
         <footer><Link to={next}>"Next: {next.title} →"</Link></footer>

@@ -144,3 +144,8 @@ pub fn most_telling(all: [Occasion]) -> List<Occasion> {
 pub fn first_decisive(all: [Occasion]) -> Occasion? {
   all.first_where(it => it.can_be_watched() and it.power() >= decisive)
 }
+
+// Whether three standard deviations on each side cover the whole cycle.
+pub fn Prediction.is_lost(self, found: Study) -> Bool {
+  6.0 * @error.number > 1440.0 * found.ephemeris.period.number
+}

@@ -52,3 +52,9 @@ test "a parabola that turns back predicts nothing" {
   found = study.of(star_timed_at([0.0, 2.1, 4.0]))
   expect occasions(found, from_day(9000.0, 30.0, model: :changing)).is_empty()
 }
+
+test "two timings a cycle apart lose track of the star within a few years" {
+  found = study.of(star_timed_at([0.0, 2.0]))
+  expect not occasions(found, from_day(400.0, 1.0))[0].adopted.is_lost(found)
+  expect occasions(found, from_day(600.0, 1.0))[0].adopted.is_lost(found)
+}

@@ -108,7 +108,7 @@ view Timings(all: [Eclipse]) {
       }
     }
   </data_table.Table>
-  if @entries.size > 25 { <data_table.Footer table={@table}/> }
+  <data_table.Footer table={@table}/>
 }
 
 pub view Dated(eclipse: Eclipse) {

@@ -7,6 +7,7 @@ pub table Chapter | mark: Str | title: Str {
   clocks          | "3"       | "Clocks and light time"
   cycles          | "4"       | "Counting cycles"
   periods         | "5"       | "Steady or changing"
+  coming          | "6"       | "Coming eclipses"
 }
 
 pub view Link(to: Chapter, children: view(), ...a) {<a href="?chapter={to.name}" ...>children()</a>}

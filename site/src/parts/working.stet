@@ -1,6 +1,7 @@
 // A result on the page, and the sheet of working that it opens into.
 import icons { Icon }
 import widgets/dialog
+import ../sky/dates
 import ../working/numerals
 import ../working/quantity { Method, Quantity, Source }
 import ../working/typeset { Piece }
@@ -141,6 +142,11 @@ view Worked(step: Quantity, method: Method, rows: [List<Quantity>]) {
     <span>"="</span>
     <div class="answer"><Answer of={step}/></div>
   </div>
+  if step.unit == :date(:jd) {
+    <p>
+      "On the calendar, that's {dates.day_text(step.number)} {dates.time_text(step.number)} UTC."
+    </p>
+  }
   if rows.first() is some(row) { <Legend method={method} row={row}/> }
   if step.source is :reading | :timing {
     <button on.click={follow(quantity.path_to_source(step))}>

@@ -1,0 +1,58 @@
+import test_tabs { BrowserTab, css, open_tab }
+import ./visits { paste_timings, start_own_star }
+
+with test_tabs
+
+fn with_two_timings() -> BrowserTab {
+  tab = open_tab("/")
+  start_own_star(tab)
+  paste_timings(tab, "HJD 2451092.5 0.001\nHJD 2451292.5 0.001")
+  tab.click("Coming eclipses")
+  tab
+}
+
+// The light is 493.9 s early then, and the uncertainty is √5 times a timing's.
+test "a prediction is on the observer's clock, and carries its uncertainty" {
+  tab = with_two_timings()
+  tab.type("From (UTC), if not now", "1999-11-09")
+  tab.type("Look ahead", "30 days")
+  expect tab.texts(css(".headline")) == ["1999-11-09 23:51:46 UTC ± 3.21 min"]
+  expect tab.texts(css(".next dd"))[1..] == ["2451492.494284 JD (UTC)", "2451492.500000 HJD (UTC)"]
+  expect tab.count(css("tbody tr")) == 15
+
+  tab.click(css(".headline .numeral", text: "1999-11-09 23:51:46"))
+  expect tab.texts(css(".filled .numeral")) == ["2451492.500000", "493.9"]
+  expect tab.is_visible("On the calendar, that's 1999-11-09 23:51:46 UTC.")
+}
+
+// A test begins on the morning of 2027-03-01.
+test "the timetable starts now" {
+  expect with_two_timings().texts(css(".headline"))[0].starts_with("2027-03-02 00:0")
+}
+
+test "an eclipse at midnight in Greenwich is at noon on the date line" {
+  tab = with_two_timings()
+  tab.type("Your latitude, °N", "15")
+  tab.type("Your longitude, °E", "0")
+  tab.type("From (UTC), if not now", "1999-11-09")
+  expect tab.texts(css("td .badge"))[0] == "Dark and high"
+  expect tab.texts(css("td small"))[0] == "Star 88°, Sun −87°"
+  tab.type("Your longitude, °E", "179")
+  tab.press("enter")
+  expect tab.texts(css("td .badge"))[0] == "Sky too bright"
+}
+
+test "it says why when there's nothing to predict" {
+  tab = with_two_timings()
+  tab.type("Predict with", "Changing period")
+  expect tab.has_text(css(".empty"), "A changing one needs three")
+  tab.type("From (UTC), if not now", "9999-01-01")
+  expect tab.is_visible("Choose a date between the years 1700 and 2200.")
+}
+
+test "a star that changed is predicted with its changing period" {
+  tab = open_tab("/?chapter=coming")
+  expect tab.value("Predict with") == "changing"
+  tab.type("Star", "TY Noctuae")
+  expect tab.value("Predict with") == "steady"
+}

@@ -1,0 +1,78 @@
+// A table of coming eclipses, with each rival count's time for them.
+import fields
+import extra/data_table { column }
+import ../analysis/forecast { Occasion, Prediction }
+import ../desk
+import ../parts/working { Opens, Value }
+import ../sky/dates
+import ../sky/horizon { Sky }
+
+data Entry is fields.Fields { position: Int, cycle: Int, when: Text, power: F64, sky: Text }
+
+pub view Schedule(label: Str, occasions: [Occasion]) {
+  live entries =
+    List.filled_by(occasions.size, position => entry_for(position, occasions[position]))
+  live columns = [
+    column("when", "By count {desk.found.adopted.letter.label}"),
+    column(
+      "others",
+      "By its rivals",
+      hidden: occasions.all(it => it.others.is_empty()),
+      has_data: false,
+    ),
+    column("power", "Apart by", hidden: occasions.all(it => it.contrast is none)),
+    column("sky", "Your sky", hidden: occasions.all(it => it.sky is none)),
+  ].filter(it => not it.hidden)
+  live table = data_table.table(@entries, it => "{it.cycle}", @columns)
+
+  <data_table.Table table={@table} label={label}>
+    view cell(entry, field) {
+      occasion = occasions.get(entry.position) else return
+      match field {
+        "others" => <div>
+          for other in occasion.others key other.letter {
+            <div>
+              <strong class="letter count-{other.letter.name}">"{other.letter.label} "</strong>
+              <When prediction={other}/>
+            </div>
+          }
+        </div>
+        "power" => if occasion.contrast is some(contrast) { <Value of={contrast.strength}/> }
+        "sky" => if occasion.sky is some(sky) { <Conditions sky={sky}/> }
+        else => <When prediction={occasion.adopted}/>
+      }
+    }
+  </data_table.Table>
+  if @entries.size > 10 { <data_table.Footer table={@table}/> }
+}
+
+fn entry_for(position: Int, occasion: Occasion) -> Entry {
+  Entry {
+    position,
+    cycle: occasion.adopted.cycle.count(),
+    when: calendar_text(occasion.adopted),
+    power: occasion.power(),
+    sky: occasion.sky?.seeing().label else "",
+  }
+}
+
+fn calendar_text(prediction: Prediction) -> Text {
+  "{dates.day_text(prediction.on_earth.number)} {dates.time_text(prediction.on_earth.number)}"
+}
+
+pub view When(prediction: Prediction) {
+  <span>
+    <Opens to={prediction.on_earth}>{calendar_text(prediction)}</Opens>
+    <span class="clock clock-jd">" UTC"</span>" "
+    <span class="margin">"± "<Value of={prediction.error}/></span>
+  </span>
+}
+
+view Conditions(sky: Sky) {
+  <div>
+    <span class="badge" class.success={sky.seeing() == :good}>{sky.seeing().label}</span>
+    <div>
+      <small>"Star "<Value of={sky.star_altitude}/>", Sun "<Value of={sky.sun_altitude}/></small>
+    </div>
+  </div>
+}
