@@ -10,6 +10,7 @@ import ../sky/horizon { Latitude, Longitude, Site }
 import ./contents { Heading }
 import ./counting { CountDoubt }
 import ./schedule { Schedule, When }
+import ./telling { Telling }
 
 table Span | label: Str | days: F64 {
   month    | "30 days"  | 30.0
@@ -78,6 +79,7 @@ pub view ComingChapter() {
   </div>
   if @all.first() is some(first) {
     <Next prediction={first.adopted}/>
+    <Telling all={@all}/>
     <h2>"The timetable"</h2>
     if @all.size == forecast.most_occasions {
       <p>"Only the first {@all.size} eclipses are considered."</p>

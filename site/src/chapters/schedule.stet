@@ -1,8 +1,10 @@
 // A table of coming eclipses, with each rival count's time for them.
 import fields
 import extra/data_table { column }
+import widgets/toasts
 import ../analysis/forecast { Occasion, Prediction }
 import ../desk
+import ../lessons/lessons { Lesson }
 import ../parts/working { Opens, Value }
 import ../sky/dates
 import ../sky/horizon { Sky }
@@ -22,6 +24,7 @@ pub view Schedule(label: Str, occasions: [Occasion]) {
     ),
     column("power", "Apart by", hidden: occasions.all(it => it.contrast is none)),
     column("sky", "Your sky", hidden: occasions.all(it => it.sky is none)),
+    column("observe", "Pretend to", hidden: desk.volume.lesson is none, has_data: false),
   ].filter(it => not it.hidden)
   live table = data_table.table(@entries, it => "{it.cycle}", @columns)
 
@@ -39,6 +42,15 @@ pub view Schedule(label: Str, occasions: [Occasion]) {
         </div>
         "power" => if occasion.contrast is some(contrast) { <Value of={contrast.strength}/> }
         "sky" => if occasion.sky is some(sky) { <Conditions sky={sky}/> }
+        "observe" => if desk.volume.lesson is some(lesson) {
+          <button
+            class="small"
+            aria-label="Observe cycle {entry.cycle}"
+            on.click={observe(lesson, occasion.adopted)}
+          >
+            "Observe"
+          </button>
+        }
         else => <When prediction={occasion.adopted}/>
       }
     }
@@ -75,4 +87,11 @@ view Conditions(sky: Sky) {
       <small>"Star "<Value of={sky.star_altitude}/>", Sun "<Value of={sky.sun_altitude}/></small>
     </div>
   </div>
+}
+
+fn observe(lesson: Lesson, prediction: Prediction) {
+  timing = lesson.observe(prediction.at_sun.number) else return
+  if desk.subject.has(timing) { return toasts.show("You've observed that one already.") }
+  desk.change(it => _ = it.add("Pretend observation", :hjd, timing))
+  toasts.show("A made-up timing of that eclipse was added to chapter 3.")
 }

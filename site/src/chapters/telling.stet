@@ -1,0 +1,88 @@
+// The part of chapter 6 that says which eclipses would best tell the rival counts apart.
+import ../analysis/forecast { Occasion }
+import ../desk
+import ../figures/axes { Frame }
+import ../figures/plot { Dot, Figure, Plot, Trace }
+import ../parts/working { Value }
+import ../sky/dates
+import ./contents { Link }
+import ./schedule { Schedule, When }
+
+const most_listed = 5
+
+pub view Telling(all: [Occasion]) {
+  if desk.found.solutions.size > 1 {
+    <h2>"Telling the rivals apart"</h2>
+    if forecast.contenders(desk.found) is [winner] {
+      <p class="ruling">
+        "Of the counts that you've kept, only {winner.label} is still in the running. "
+        if winner != desk.found.adopted.letter {
+          <button class="primary" on.click={desk.change(it => it.adopted = winner)}>
+            "Use count {winner.label}"
+          </button>
+        } else {
+          <Link to={:cycles}>"See how each one fits."</Link>
+        }
+      </p>
+    } else {
+      <Advice all={all}/>
+    }
+  }
+}
+
+view Advice(all: [Occasion]) {
+  live ranked = forecast.most_telling(all)
+  live best = @ranked[..min(most_listed, @ranked.size)]
+
+  <p class="ruling">
+    if forecast.first_decisive(all) is some(occasion) and occasion.contrast is some(contrast) {
+      "The first eclipse that would settle it is at "<When prediction={occasion.adopted}/>
+      ". Even the rivals that are hardest to tell apart differ then by "
+      <Value of={contrast.minutes}/>
+      ", or "
+      <Value of={contrast.strength}/>"."
+    } else {
+      "No eclipse that you can watch in this stretch would settle it. Try looking further ahead."
+    }
+  </p>
+  <Power all={all} best={@best}/>
+  if not @best.is_empty() {
+    <div class="best"><Schedule label="The most telling eclipses" occasions={@best}/></div>
+  }
+}
+
+view Power(all: [Occasion], best: [Occasion]) {
+  start = all.first()?.adopted.on_earth.number else return
+  points = all.map(it => (it.adopted.on_earth.number - start, it.power()))
+  frame = Frame {
+    x: axes.around(points.map(it => it.0), 1.0),
+    y: axes.around([0.0, forecast.decisive] + points.map(it => it.1), 1.0),
+  }
+
+  <Figure
+    number="6"
+    class="short"
+    caption="How clearly each coming eclipse would tell the rivals apart. Any above the dashed line would settle it. The dots are the best ones, which are listed below. If you've given your site, they're all in a dark sky."
+  >
+    <Plot
+      frame={frame}
+      x_label="Days from the eclipse of {dates.day_text(start)} UTC"
+      y_label="Standard deviations apart"
+    >
+      <Trace
+        frame={frame}
+        points={[(frame.x.start, forecast.decisive), (frame.x.end, forecast.decisive)]}
+        class="fit steady"
+      />
+      <Trace frame={frame} points={points} class="changing"/>
+      for i, occasion in best key i {
+        <Dot
+          frame={frame}
+          x={occasion.adopted.on_earth.number - start}
+          y={occasion.power()}
+          data-rank="{i + 1}"
+        />
+      }
+    </Plot>
+  </Figure>
+}
