@@ -3,6 +3,7 @@ import icons { Icon }
 import router
 import widgets/dialog
 import widgets/toasts
+import ./chapters/approximations { Approximations }
 import ./chapters/catalog { CatalogChapter }
 import ./chapters/clocks { ClocksChapter }
 import ./chapters/coming { ComingChapter }
@@ -33,6 +34,7 @@ view Page(chapter: Chapter = :verdict) at "/" {
         :cycles => <CountingChapter/>
         :periods => <PeriodsChapter/>
         :coming => <ComingChapter/>
+        :approximations => <Approximations/>
       }
       if Chapter.all.get(Int(chapter) + 1) is some(next) {
         <footer><Link to={next}>"Next: {next.title} →"</Link></footer>

@@ -1,4 +1,5 @@
 import test_tabs { css, open_tab }
+import ./chapters/visits { start_own_star }
 
 with test_tabs
 
@@ -9,4 +10,16 @@ test "the star that's open is remembered, but two tabs can show two stars" {
   second.reload()
   expect first.texts(css("h1")) == ["The star changed."]
   expect second.texts(css("h1")) == ["The star is steady. The ephemeris drifted."]
+}
+
+test "the manual can be read from cover to cover, even for a star with no observations" {
+  tab = open_tab("/")
+  if each(true, false) { start_own_star(tab) }
+  tab.click("The verdict")
+  for chapter in Chapter.all[1..] {
+    tab.click("Next: {chapter.title} →")
+    expect tab.texts(css("h1")) == ["{chapter.title}"]
+  }
+
+  expect tab.has_text(css("main"), "27 leap seconds")
 }

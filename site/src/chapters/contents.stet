@@ -8,6 +8,7 @@ pub table Chapter | mark: Str | title: Str {
   cycles          | "4"       | "Counting cycles"
   periods         | "5"       | "Steady or changing"
   coming          | "6"       | "Coming eclipses"
+  approximations  | "A"       | "Approximations"
 }
 
 pub view Link(to: Chapter, children: view(), ...a) {<a href="?chapter={to.name}" ...>children()</a>}

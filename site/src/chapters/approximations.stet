@@ -1,0 +1,80 @@
+// The appendix: what the workbench takes for granted.
+import ./contents { Heading }
+
+table Topic | title: Str {
+  working   | "The working"
+  clocks    | "Clocks"
+  light     | "Light travel time"
+  mirror    | "Mid-eclipse"
+  cycles    | "Cycle counts"
+  fits      | "Periods"
+  verdict   | "The verdict"
+  coming    | "Predictions"
+  lessons   | "The teaching stars"
+}
+
+pub view Approximations() {
+  <Heading of={:approximations}>
+    "The workbench is meant for timings that are good to some tens of seconds. "
+    "Here is everything that it takes for granted."
+  </Heading>
+  for topic in Topic.all {
+    <h2>{topic.title}</h2>
+    <p>{statement(topic)}</p>
+  }
+}
+
+fn statement(topic: Topic) -> Str {
+  match topic {
+    :working => """
+      Each step is rounded as it's shown, and the next step uses just those digits. So a calculator
+      gets the same answer, apart from a tie in the last digit. Digits in gray are finer than the
+      uncertainty, and are only there to keep rounding out of later steps. Angles are in degrees,
+      and each ± is one standard deviation.
+      """
+    :clocks => """
+      Periods are fitted in HJD (UTC), as most archives are. UTC has had 27 leap seconds since 1972,
+      and those stay in, so don't trust a bend of under a minute. A BJD (TDB) is moved to UTC by the
+      table of leap seconds, taking 1972's value for any earlier date. The barycenter is treated as
+      the Sun, which is wrong by up to 5 s.
+      """
+    :light => """
+      The Earth follows a fixed ellipse, by the Astronomical Almanac's short formulas. That's good to
+      about 0.2 s around the present. The star is infinitely far off, and doesn't move. A night of
+      readings is corrected once, at its mid-eclipse.
+      """
+    :mirror => """
+      This is Kwee and van Woerden's method of 1956, run twice so that the trial mirrors are
+      centered. The eclipse is assumed to be symmetric, and all readings count equally. Pairs that
+      fall in a long gap are left out. Spots, haze and drifting comparison stars make the real error
+      larger than the stated one.
+      """
+    :cycles => """
+      Every timing is taken to be of a primary eclipse. A gap is firm if no second whole number is
+      within three standard deviations, allowing for the period to wander by one part in 100,000.
+      Every starting period in that range is tried, and so is a slip of one in each gap. A count is
+      ruled out if a steady period's χ² is worse than the best by 9, or by more if the best fits
+      poorly too.
+      """
+    :fits => """
+      Both fits are by weighted least squares, with each timing's error independent of the others'.
+      A changing period changes at an even rate. Sudden jumps, and the wobble from a third star,
+      aren't modeled, and part of either can pass for a parabola.
+      """
+    :verdict => """
+      A model fits if the timings scatter about it by no more than twice their uncertainties. The
+      star is said to have changed if a parabola fits, with a bend of three standard deviations, and
+      nothing duller will do: a doubtful count, up to eight mislabeled clocks, or one stray timing.
+      """
+    :coming => """
+      An uncertainty holds only if the model and the count are right. An eclipse settles a count if
+      every two rivals differ by five standard deviations, for a timing as good as your latest. It
+      can be watched if, at mid-eclipse, the star is 20° up and the Sun 12° down. Altitudes ignore
+      refraction and precession, and are good to about a degree.
+      """
+    :lessons => """
+      All five are invented, along with their observations. They're named for constellations that are
+      no longer in use: the Cat, the Owl, the Reindeer, the Wasp and the Quadrant.
+      """
+  }
+}
