@@ -50,8 +50,12 @@ pub fn reach(found: Study) -> Verdict {
   is_poor = excess(points) > worst_excess
   is_bent = bends(found.adopted)
   if is_poor or is_bent {
-    if wrong_clocks(used, found.ephemeris.direction) is some(ids) { return :wrong_clock(ids) }
-    if stray(points) is some(position) { return :stray(used[position].eclipse.id) }
+    allowed = allowed_misfit(found.adopted, is_bent)
+    if wrong_clocks(used, found.ephemeris.direction, allowed) is some(ids) {
+      return :wrong_clock(ids)
+    }
+
+    if stray(points, allowed) is some(position) { return :stray(used[position].eclipse.id) }
     return if is_bent { :changed } else { :scattered }
   }
 
@@ -63,6 +67,14 @@ fn bends(solution: Solution) -> Bool {
   curve = solution.parabola else return false
   fits = curve.quality.scale.number.powi(2) <= worst_excess
   curve.quality.freedom.count() > 0 and curve.significance.number >= convincing and fits
+}
+
+// The χ² that an explanation has to get a steady period down to. To explain a bend away, it also
+// has to do as well as the parabola, to within two standard deviations.
+fn allowed_misfit(solution: Solution, is_bent: Bool) -> F64 {
+  curve = solution.parabola else return 0.0
+  good = good_excess * curve.quality.freedom.number
+  if is_bent { min(good, curve.quality.chi_square.number + 4.0) } else { good }
 }
 
 pub fn lateness(found: Study) -> Lateness? {
@@ -81,7 +93,7 @@ pub fn lateness(found: Study) -> Lateness? {
 fn excess(points: [Point]) -> F64 { quick_fit.excess(quick_fit.chi_square(points), points.size) }
 
 // The few timings, if any, that a steady period would fit if they'd been on the other clock.
-fn wrong_clocks(used: [Row], direction: Direction) -> List<Int>? {
+fn wrong_clocks(used: [Row], direction: Direction, allowed: F64) -> List<Int>? {
   shifts = used.map(row => {
     days = sun.light_time(row.eclipse.seen, direction).number / 86400.0
     if row.eclipse.scale.is_corrected { days } else { -days }
@@ -93,7 +105,9 @@ fn wrong_clocks(used: [Row], direction: Direction) -> List<Int>? {
     best = try unmoved.min_by(i => quick_fit.chi_square(shifted(points, i, shifts[i])))
     points[best].time += shifts[best]
     moved.push(best)
-    if excess(points) <= good_excess { return moved.sorted().map(i => used[i].eclipse.id) }
+    if quick_fit.chi_square(points) <= allowed {
+      return moved.sorted().map(i => used[i].eclipse.id)
+    }
   }
 
   none
@@ -105,8 +119,8 @@ fn shifted(take points: List<Point>, position: Int, days: F64) -> List<Point> {
 }
 
 // The one timing, if any, without which a steady period would fit.
-fn stray(points: [Point]) -> Int? {
+fn stray(points: [Point], allowed: F64) -> Int? {
   misfits = List.filled_by(points.size, i => quick_fit.chi_square(points[..i] + points[i + 1..]))
   least = try misfits.min()
-  if quick_fit.excess(least, points.size - 1) <= good_excess { misfits.find(least) } else { none }
+  if least <= allowed { misfits.find(least) } else { none }
 }

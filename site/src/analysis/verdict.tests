@@ -40,3 +40,8 @@ test "lateness is split between the drift and what's left" {
   expect (late.row.minutes.numeral, late.drift.numeral, late.remainder.numeral)
     == ("86.4", "72.0", "14.4")
 }
+
+test "a slight bend that many timings share isn't blamed on one of them" {
+  days = List.filled_by(100, i => 200.0 * F64(i) + 0.0000015 * F64(i * i))
+  expect verdict_on(star_timed_at(days)) == :changed
+}
