@@ -75,6 +75,9 @@ view Spine(chapter: Chapter, on.add) {
       for entry in Chapter.all {
         <Link to={entry} aria-current={if entry == chapter { "page" }}>
           <span aria-hidden="true">{entry.mark}</span>{entry.title}
+          if entry == :cycles and desk.conclusion == :count_in_doubt {
+            <span aria-hidden="true">"?"</span>
+          }
         </Link>
       }
     </nav>

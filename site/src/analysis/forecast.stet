@@ -37,7 +37,7 @@ const separation = recipe(
   "Time between two rivals' eclipses",
   "Δ(T₁, T₂, P) = 1440 * abs(T₁ - T₂ - P * round((T₁ - T₂) / P))",
   "min",
-  :places(1),
+  :places(2),
   note: "Whole periods are left out, since one eclipse looks just like the next.",
 )
 

@@ -32,8 +32,8 @@ test "rivals drift apart, and come together again after as long as the gap" {
   all = occasions(two_rivals(), from_day(201.0, 200.0))
 
   // Each prediction is shown as ± 1.45 minutes, and 28.5 / √(1.45² + 1.45² + 1.44²) is 11.4.
-  expect all[0].contrast?.minutes.numeral == "28.5" and all[0].power() == 11.4
-  expect all[99].contrast?.minutes.numeral == "0.0"
+  expect all[0].contrast?.minutes.numeral == "28.51" and all[0].power() == 11.4
+  expect all[99].contrast?.minutes.numeral == "0.00"
   expect most_telling(all)[0].adopted.cycle.numeral == "150"
   expect first_decisive(all)?.adopted.cycle.numeral == "101"
 }

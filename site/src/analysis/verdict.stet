@@ -3,6 +3,7 @@
 import ../sky/sun { Direction }
 import ../working/quantity { Quantity, recipe, work }
 import ./cycles { Row }
+import ./forecast { Model }
 import ./quick_fit { Point }
 import ./study { Solution, Study }
 
@@ -16,7 +17,7 @@ pub type Verdict =
   | drifted
   | on_time
 
-// The latest eclipse's O−C, split into what a steady period explains and what's left, in minutes.
+// The latest eclipse's O−C, split into what a fitted model explains and what's left, in minutes.
 pub data Lateness { row: Row, drift: Quantity, drift_error: Quantity, remainder: Quantity }
 
 // A model is only rejected if the timings scatter about it by twice what they claim.
@@ -35,7 +36,7 @@ const drift = recipe(
   "d(T, C) = (T - C) * 1440",
   "min",
   :places(1),
-  note: "How far the best steady period has run from the starting one by this cycle.",
+  note: "How far the fitted period has run from the starting one by this cycle.",
 )
 
 const remainder = recipe("Lateness that's left over", "r(O, T) = (O - T) * 1440", "min", :places(1))
@@ -77,15 +78,19 @@ fn allowed_misfit(solution: Solution, is_bent: Bool) -> F64 {
   if is_bent { min(good, curve.quality.chi_square.number + 4.0) } else { good }
 }
 
-pub fn lateness(found: Study) -> Lateness? {
-  line = try found.adopted.line
+// The model to predict with, unless the person picks the other.
+pub fn Verdict.model(self) -> Model {
+  if self == :changed { :changing } else { :steady }
+}
+
+pub fn lateness(found: Study, model: Model = :steady) -> Lateness? {
   row = try found.adopted.rows.last_where(it => not it.eclipse.is_excluded)
-  fitted = line.time_of(row.cycle)
+  (fitted, drift_error) = try model.predict(found.adopted, row.cycle)
   expected = work(cycles.calculated, [row.cycle, found.ephemeris.epoch, found.ephemeris.period])
   Lateness {
     row,
     drift: work(drift, [fitted, expected]),
-    drift_error: line.error_of(row.cycle),
+    drift_error,
     remainder: work(remainder, [row.eclipse.at_sun, fitted]),
   }
 }

@@ -32,7 +32,7 @@ pub view ComingChapter() {
   var span = Span.season
   var chosen: Model? = none
 
-  live model = @chosen else if desk.conclusion == :changed { Model.changing } else { :steady }
+  live model = @chosen else desk.conclusion.model()
   live start = Written.of(:calendar(@from?.start_of_day() else @now))
   live outlook = @start.map(it => Outlook {
     start: dates.julian_date(it),

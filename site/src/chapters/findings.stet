@@ -7,6 +7,7 @@ import ../figures/plot { Figure }
 import ../lessons/lessons
 import ../parts/working { Value }
 import ../sky/dates
+import ./contents { Chapter, Link }
 import ./counting { EpochDoubt }
 
 table headline(conclusion: Verdict) -> Str {
@@ -20,13 +21,23 @@ table headline(conclusion: Verdict) -> Str {
   :on_time        => "The star is keeping time."
 }
 
+table next_step(conclusion: Verdict) -> (Chapter, Str) {
+  :too_few                         => (:clocks, "Add timings")
+  :count_in_doubt                  => (:cycles, "Try the other counts")
+  :wrong_clock(_)                  => (:clocks, "Check the clocks")
+  :stray(_) or :scattered          => (:periods, "Go through the timings")
+  :changed or :drifted or :on_time => (:coming, "See when to look next")
+}
+
 pub view Findings() {
-  live lateness = verdict.lateness(desk.found)
+  live lateness = verdict.lateness(desk.found, model: desk.conclusion.model())
+
+  (chapter, advice) = next_step(desk.conclusion)
 
   <hgroup>
     <p class="eyebrow">"{desk.subject.name}: did the star change, or did the arithmetic slip?"</p>
     <h1>{headline(desk.conclusion)}</h1>
-    <p class="lede"><Reasons/></p>
+    <p class="lede"><Reasons/>" "<Link to={chapter}>"{advice}."</Link></p>
   </hgroup>
   if @lateness is some(late) { <Balance late={late}/> }
   <EpochDoubt/>
@@ -65,7 +76,7 @@ view Reasons() {
     }
     :drifted | :on_time => if line is some(fit) {
       "One period of "<Value of={fit.period} error={fit.period_error}/>" fits all the timings. "
-      "The starting ephemeris, with its "<Value of={desk.found.ephemeris.period}/>
+      "The starting ephemeris, with its period of "<Value of={desk.found.ephemeris.period}/>
       if desk.conclusion == :drifted { ", has fallen out of step." } else { ", is still in step." }
     }
   }
@@ -81,17 +92,20 @@ view Balance(late: Lateness) {
     <div>
       <dt>"The last eclipse was late by"</dt>
       <dd><Value of={late.row.minutes}/></dd>
-      <dd>"on {dates.day_text(late.row.eclipse.seen.number)} UTC"</dd>
+      <dd>
+        "on {dates.day_text(late.row.eclipse.seen.number)} UTC"
+        if late.row.minutes.number < 0.0 { ", so it came early" }
+      </dd>
     </div>
     <div>
-      <dt>"The best steady period explains"</dt>
+      <dt>"A {desk.conclusion.model().name} period explains"</dt>
       <dd><Value of={late.drift} error={late.drift_error}/></dd>
-      <dd>"as drift of the starting ephemeris"</dd>
+      <dd>"when fitted to all the timings in use"</dd>
     </div>
     <div>
       <dt>"That leaves"</dt>
       <dd><Value of={late.remainder}/></dd>
-      <dd>"for the star, the clocks or chance"</dd>
+      <dd>"for that eclipse alone to answer for"</dd>
     </div>
   </dl>
 }

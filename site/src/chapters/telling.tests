@@ -11,7 +11,7 @@ test "the soonest decisive eclipse and the most telling one are both named" {
   tab.click("Coming eclipses")
   tab.type("Look ahead", "A year")
   [soonest, _, minutes, strength] = tab.texts(css(".ruling .numeral")) else panic("no advice")
-  expect soonest.starts_with("2027-03-01") and minutes == "28.5" and strength == "11.4"
+  expect soonest.starts_with("2027-03-01") and minutes == "28.51" and strength == "11.4"
 
   // Two of count B's eclipses are equally near to that one, and a tie goes to the later.
   cells = tab.texts(css(".best td"))

@@ -64,8 +64,8 @@ pub fn Lesson.star(self) -> Star {
 
 // What someone would find if they watched this star around a heliocentric date.
 pub fn Lesson.observe(self, date: F64) -> Evidence? {
-  time = try Written.of(:julian(truth(self).eclipse_near(date).round_to(4)))
-  :timing(Timing { time, error: 0.0002 })
+  time = try Written.of(:julian(truth(self).eclipse_near(date).round_to(5)))
+  :timing(Timing { time, error: 0.0001 })
 }
 
 fn observe_felis(edit inventor: Inventor) {

@@ -12,7 +12,7 @@ fn expect_working_to_hold(tab: BrowserTab) {
 test "a result opens into its formula, with the numbers filled in" {
   tab = open_tab("/")
   shown = tab.texts(css(".balance .numeral"))[0]
-  tab.click(css(".balance .numeral", text: shown))
+  tab.click(css(".balance > :first-child .numeral"))
   expect tab.texts(css(".formula")) == ["(O − C) × 1440"]
   expect tab.texts(css(".answer")) == ["{shown} min"]
   tab.click("Calculated time")

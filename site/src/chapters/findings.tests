@@ -1,0 +1,32 @@
+import test_tabs { css, open_tab }
+import ./visits { paste_timings, start_own_star }
+
+with test_tabs
+
+test "a period that's too long is blamed for an early eclipse" {
+  tab = open_tab("/")
+  start_own_star(tab)
+  paste_timings(tab, "HJD\n2450000.0\n2450199.995\n2450399.99\n2450599.985")
+  tab.click("The verdict")
+  expect tab.texts(css("h1")) == ["The star is steady. The ephemeris drifted."]
+  expect tab.texts(css(".lede .numeral")) == ["1.99995000000", "0.0000134", "2"]
+  expect tab.texts(css(".balance dt + dd")) == ["−21.6 min", "−21.6 ± 3.61 min", "0.0 min"]
+  expect tab.is_visible("on 1997-05-31 UTC, so it came early")
+}
+
+test "a shortening period is called that, and its parabola accounts for the last eclipse" {
+  tab = open_tab("/")
+  start_own_star(tab)
+  paste_timings(tab, "HJD\n2450000.0\n2450199.99\n2450399.96\n2450599.91\n2450799.84")
+  tab.click("The verdict")
+  expect tab.has_text(css(".lede"), "Its period is shortening")
+  expect tab.texts(css(".balance .value > .numeral")) == ["−230.4", "−230.4", "0.0"]
+}
+
+test "a stray timing is named by its date" {
+  tab = open_tab("/")
+  tab.click(css(".lessons button:last-child"))
+  expect tab.has_text(css(".lede"), "every timing but that of 2023-05-2")
+  tab.click("Go through the timings.")
+  expect tab.texts(css("h1")) == ["Steady or changing"]
+}
