@@ -1,6 +1,7 @@
 figure { position: relative; margin-inline: 0; min-width: 0; padding: 0.9rem 1rem; border: 1px solid var(--border); background: var(--card); break-inside: avoid }
 figcaption { margin-top: 0.5rem; color: var(--muted-foreground); font: 0.98rem/1.4 var(--serif) }
 figcaption strong { color: var(--foreground) }
+figure [role="tablist"], figure > .row { margin-bottom: 0.75rem }
 .side-by-side { display: grid; grid-template-columns: repeat(auto-fit, minmax(min(19rem, 100%), 1fr)); gap: 1.25rem }
 
 .plot > svg { display: block; width: calc(100% - 3.25rem); height: var(--plot-height, 19rem); margin: 0.4rem 0 1.3rem 2.75rem; overflow: visible }

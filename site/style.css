@@ -37,7 +37,8 @@ h3 { font: 600 1.2rem var(--serif) }
 }
 .numeral:hover { background: var(--selected); text-decoration-style: solid }
 .guard { color: var(--muted-foreground); font-size: 0.85em }
-.margin, .unit, .clock { white-space: nowrap }
+.value, .margin, .clock { white-space: nowrap }
+.may-break { white-space: normal }
 .clock { font: 600 0.68rem var(--font-sans); letter-spacing: 0.02em }
 .clock-jd { color: var(--success) }
 .clock-hjd { color: var(--warning) }
@@ -53,15 +54,19 @@ h3 { font: 600 1.2rem var(--serif) }
 .rival { --plot-height: 7rem; border-top: 3px solid var(--ink) }
 .letter { color: var(--ink) }
 .facts { display: grid; grid-template-columns: auto 1fr; align-items: baseline; gap: 0.4rem 1.25rem }
+.facts > *, .side-by-side > * { margin: 0 }
 .facts dt { font-size: 0.85rem }
 .facts dd { font: 1.05rem var(--serif) }
 .pair { display: grid; grid-template-columns: repeat(2, minmax(0, 1fr)); align-items: end; gap: 1rem }
 .controls { display: grid; grid-template-columns: repeat(auto-fill, minmax(min(var(--control-width, 17rem), 100%), 1fr)); align-items: end; gap: 0.75rem 1rem }
+.outlook { --control-width: 10rem }
+::placeholder { color: var(--input); font-style: italic }
 main form { max-width: none }
 
 /* Tables. */
 .spread { display: flex; align-items: center; justify-content: space-between; gap: 0.5rem }
-.dated small { display: inline-block; max-width: 9rem; overflow: hidden; color: var(--muted-foreground); text-overflow: ellipsis; vertical-align: bottom }
+.dated { display: inline-flex; align-items: baseline; gap: 0.5rem }
+.dated small { max-width: 9rem; overflow: hidden; color: var(--muted-foreground); text-overflow: ellipsis }
 .struck { text-decoration: line-through }
 tr:has(.struck) { --row-background: var(--secondary) }
-select.clock { width: auto; min-height: 1.75rem; height: 1.75rem; padding-block: 0 }
+select.clock { width: 6.4rem; min-height: 1.75rem; height: 1.75rem; padding-block: 0 }

@@ -1,4 +1,4 @@
-import test_tabs { css, open_tab }
+import test_tabs { css, open_tab, wait }
 import ./chapters/visits { start_own_star }
 
 with test_tabs
@@ -22,4 +22,19 @@ test "the manual can be read from cover to cover, even for a star with no observ
   }
 
   expect tab.has_text(css("main"), "27 leap seconds")
+}
+
+test "every chapter fits a phone, and opens at its top" {
+  set_time_limit(120s)
+  tab = open_tab("/?chapter=cycles")
+  tab.resize(360, 740)
+  tab.type("Star", "V Rangiferi")
+  tab.click("Try one more")
+  wait(10s)
+  tab.click("The verdict")
+  for chapter in Chapter.all[1..] {
+    expect not tab.overflows_horizontally(css("html"))
+    tab.click("Next: {chapter.title} →")
+    expect tab.bounding_box(css("h1")).y > 0.0
+  }
 }

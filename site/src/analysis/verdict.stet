@@ -107,7 +107,7 @@ fn wrong_clocks(used: [Row], direction: Direction, allowed: F64) -> List<Int>? {
   var points = quick_fit.points(used), moved = List<Int>()
   for _ in 0..min(most_wrong_clocks, (used.size - 1) / 4) {
     unmoved = List.filled_by(used.size, i => i).filter(i => not moved.has(i))
-    best = try unmoved.min_by(i => quick_fit.chi_square(shifted(points, i, shifts[i])))
+    best = try unmoved.min_by(i => quick_fit.chi_square(shifted(copy points, i, shifts[i])))
     points[best].time += shifts[best]
     moved.push(best)
     if quick_fit.chi_square(points) <= allowed {

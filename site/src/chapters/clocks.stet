@@ -62,10 +62,10 @@ view Example(eclipse: Eclipse) {
   }
 }
 
-data Entry is fields.Fields { position: Int, id: Int, date: F64 }
+data Entry is fields.Fields { position: Int, id: Int, date: Moment }
 
 const columns = [
-  column("date", "Date (UTC)", cell_class: "words"),
+  column("date", "Date (UTC)"),
   column("seen", "As observed", has_data: false),
   column("light", "Light time", numeric: true, has_data: false),
   column("sun", "At the Sun", has_data: false),
@@ -73,8 +73,12 @@ const columns = [
 ]
 
 view Timings(all: [Eclipse]) {
-  live entries =
-    List.filled_by(all.size, i => Entry { position: i, id: all[i].id, date: all[i].at_sun.number })
+  live entries = List.filled_by(all.size, i => Entry {
+    position: i,
+    id: all[i].id,
+    date: dates.to_moment(all[i].at_sun.number),
+  })
+
   live table = data_table.table(@entries, it => "{it.id}", columns, default_sort: "-date")
 
   <data_table.Table
@@ -142,7 +146,11 @@ pub fn remove(id: Int) {
   toasts.show("Removed. Undo brings it back.")
 }
 
-const sample = "HJD 2451204.4132  0.0005  Archive\nBJD 2458512.49102  0.0002  Satellite\n2026-12-28 02:14:05 UTC  0.001  My notebook"
+const example = """
+  HJD 2451204.4132  0.0005  Archive
+  BJD 2458512.49102  0.0002  Satellite
+  Geocentric 2026-12-28 02:14:05  0.001  My notebook
+  """
 
 view TimingsForm() {
   var text = ""
@@ -167,7 +175,7 @@ view TimingsForm() {
   <form on.submit={add()}>
     <PasteBox
       label="Timings to add"
-      sample={sample}
+      sample={example}
       text={edit @text}
       scale={edit @scale}
       problems={@pasted.problems}

@@ -13,10 +13,11 @@ import ./rivals { Rivals }
 
 const most_figures = 3
 
-data Entry is fields.Fields { position: Int, span: F64, standing: Standing }
+data Entry is fields.Fields { position: Int, from: Moment, span: F64, standing: Standing }
 
 live entries = List.filled_by(desk.found.gaps.size, position => Entry {
   position,
+  from: dates.to_moment(desk.found.gaps[position].from),
   span: desk.found.gaps[position].span.number,
   standing: desk.found.doubts.standings[position],
 })
@@ -47,7 +48,7 @@ pub view CountingChapter() {
 table explanation(standing: Standing) -> Str {
   :firm      => "The bell shows where the starting period puts this gap. Only one whole number is near it."
   :confirmed => "The starting period alone doesn't settle this gap, but the other counts that it allows fit the timings far worse."
-  :doubtful  => "The bell shows where the starting period puts this gap. Between them, that and the timings don't single out the count in use."
+  :doubtful  => "The bell shows where the starting period puts this gap. Neither that nor the timings can single out the count in use."
   :off_beat  => "This gap is far from any whole number. One end may be a secondary eclipse or a slip of the pen, or the starting period may be less certain than it claims."
 }
 
@@ -102,7 +103,7 @@ view SlipButton(position: Int, by: Int, children: view(), ...button) {
 }
 
 const columns = [
-  column("position", "Gap"),
+  column("from", "Gap"),
   column("span", "Cycles measured"),
   column("count", "Counted", numeric: true, has_data: false),
   column("standing", "Standing"),
@@ -116,7 +117,7 @@ view Gaps() {
     view cell(entry, field) {
       gap = desk.found.gaps.get(entry.position) else return
       match field {
-        "position" => "{span_text(gap)}"
+        "from" => "{span_text(gap)}"
         "span" => <Value of={gap.span} error={gap.spread} shows_unit={false}/>
         "count" => <Value of={desk.found.adopted.counts[entry.position]} shows_unit={false}/>
         "standing" => <Badge standing={entry.standing}/>

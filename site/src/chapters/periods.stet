@@ -10,6 +10,7 @@ import ../figures/diagram { Diagram }
 import ../figures/offsets { Baseline }
 import ../figures/plot { Figure }
 import ../parts/working { Value }
+import ../sky/dates
 import ./clocks { Dated, UseBox }
 import ./contents { Heading }
 import ./counting { CountDoubt, EpochDoubt }
@@ -101,10 +102,10 @@ view Misfit(quality: Quality) {
   <dd><Value of={quality.chi_square}/>", where "<Value of={quality.freedom}/>" is par"</dd>
 }
 
-data Entry is fields.Fields { id: Int, position: Int, minutes: F64, error: F64 }
+data Entry is fields.Fields { id: Int, position: Int, date: Moment, minutes: F64, error: F64 }
 
 const columns = [
-  column("position", "Date (UTC)", cell_class: "words"),
+  column("date", "Date (UTC)"),
   column("cycle", "Cycle", numeric: true, has_data: false),
   column("minutes", "O−C"),
   column("error", "Uncertainty"),
@@ -117,12 +118,13 @@ view Offsets() {
     Entry {
       id: row.eclipse.id,
       position,
+      date: dates.to_moment(row.eclipse.at_sun.number),
       minutes: row.minutes.number,
       error: row.eclipse.error.number,
     }
   })
 
-  live table = data_table.table(@entries, it => "{it.id}", columns, default_sort: "-position")
+  live table = data_table.table(@entries, it => "{it.id}", columns, default_sort: "-date")
 
   <data_table.Table
     table={@table}
@@ -132,7 +134,7 @@ view Offsets() {
     view cell(entry, field) {
       row = @solution.rows.get(entry.position) else return
       match field {
-        "position" => <Dated eclipse={row.eclipse}/>
+        "date" => <Dated eclipse={row.eclipse}/>
         "cycle" => <Value of={row.cycle}/>
         "minutes" => <Value of={row.minutes}/>
         "error" => <Value of={row.eclipse.error}/>

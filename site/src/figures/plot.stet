@@ -60,7 +60,8 @@ pub view Dot(
   ...g,
 ) {
   (across, down) = (frame.across(x), frame.down(y).clamp(0.0, 100.0))
-  <g class="dot" class.excluded={is_excluded} class.chosen={is_chosen} ...>
+  // Whatever a click on a dot does can be done by keyboard in the table of the same points.
+  <g role="presentation" class="dot" class.excluded={is_excluded} class.chosen={is_chosen} ...>
     if error > 0.0 {
       <line
         x1="{across}%"

@@ -21,4 +21,4 @@ small { color: var(--muted-foreground) }
 .root::before { content: ""; flex: none; width: 0.7em; background: currentColor; clip-path: polygon(0 62%, 24% 54%, 50% 88%, 91% 0, 100% 0, 50% 100%, 16% 61%) }
 
 .legend { display: grid; grid-template-columns: auto 1fr; align-items: baseline; gap: 0.35rem 1rem; margin-bottom: 1.25rem }
-.legend dt { color: var(--foreground); font: 1.1rem var(--serif); text-align: end }
+.legend dt { margin: 0; color: var(--foreground); font: 1.1rem var(--serif); text-align: end }

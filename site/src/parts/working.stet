@@ -18,7 +18,7 @@ pub view Value(of: Quantity, error: Quantity? = none, shows_unit: Bool = true) {
     <Numeral of={of} uncertainty={uncertainty_in_units(of, error)} on.click={@trail = [of]}/>
     if shows_unit and error?.unit != of.unit { <UnitOf of={of}/> }
     if error is some(margin) {
-      " "
+      <span class="may-break">" "</span>
       <span class="margin">
         "± "
         <Numeral of={margin} on.click={@trail = [margin]}/>
