@@ -26,6 +26,9 @@ view Page(chapter: Chapter = :verdict) at "/" {
     <Spine chapter={chapter} on.add={@is_adding = true}/>
     // Half-filled forms belong to one star, so another star starts the chapter afresh.
     <main key={desk.volume.id}>
+      if desk.is_unreadable {
+        <p class="caution">"What was saved here can't be read, so only the teaching stars show."</p>
+      }
       match chapter {
         :verdict => <Findings/>
         :star => <CatalogChapter/>

@@ -1,5 +1,5 @@
 import test_tabs { css, open_tab, wait }
-import ./chapters/visits { start_own_star }
+import ./chapters/visits { paste_timings, start_own_star }
 
 with test_tabs
 
@@ -37,4 +37,53 @@ test "every chapter fits a phone, and opens at its top" {
     tab.click("Next: {chapter.title} →")
     expect tab.bounding_box(css("h1")).y > 0.0
   }
+}
+
+test "a large archive and a long night can be worked" {
+  set_time_limit(120s)
+  tab = open_tab("/")
+  start_own_star(tab)
+  timings = List.filled_by(1000, i => "{2440000 + 20 * i}.{(i * 7 % 30).zero_pad(4)} 0.001")
+  paste_timings(tab, "JD\n{timings.join("\n")}")
+  tab.click("Finding mid-eclipse")
+  readings = List.filled_by(2000, i => "2461000.{(5 * i).zero_pad(5)} {20000 - (i - 900).abs()}")
+  tab.paste("Readings to add", "JD\n{readings.join("\n")}")
+  tab.click(css("form .primary"))
+  expect tab.has_text(css(".headline"), "2461000.045000")
+
+  tab.click("Counting cycles")
+  tab.click("Try one more")
+  tab.click("The verdict")
+  expect tab.count(css(".dot")) == 1001 and tab.is_visible("No simple period fits.")
+}
+
+test "saved work that can't be read is owned up to" {
+  tab = open_tab("/")
+  tab.store(:local, "shelf", "[1]")
+  tab.reload()
+  expect tab.is_visible("What was saved here can't be read, so only the teaching stars show.")
+}
+
+test "every Julian date on the page is followed by its clock" {
+  tab = open_tab("/")
+  var seen = 0
+  for chapter in Chapter.all {
+    tab.click(chapter.title)
+    words = tab.texts(css("main"))[0].words().list().map(word => "{word}")
+    for i, word in words {
+      if not 2_400_000.0 < (word.to_float() else 0.0) < 2_500_000.0 { continue }
+      expect words[i + 1] is "JD" | "HJD" | "BJD"
+      seen += 1
+    }
+  }
+
+  expect seen > 40
+}
+
+test "clicking and typing at random breaks nothing" {
+  set_time_limit(120s)
+  tab = open_tab("/?chapter={Chapter.all[each(0..7)].name}")
+  tab.run_random_steps(40)
+  tab.visit("/")
+  expect tab.count(css("h1")) == 1
 }

@@ -19,6 +19,7 @@ pub live volume = @volumes[@saved.value.position_of(@open_id)]
 pub live subject = @volume.star
 pub live found = study.of(@subject)
 pub live conclusion = verdict.reach(@found)
+pub live is_unreadable = @saved.is_unreadable
 pub live can_undo = @history.can_undo()
 pub live can_redo = @history.can_redo()
 

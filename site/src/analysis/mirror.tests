@@ -1,4 +1,5 @@
 import random
+import ../notebook/star { Brightness }
 
 const true_middle = 2460000.4321
 
@@ -66,4 +67,21 @@ test "the stated uncertainty matches the scatter over many nights" {
   })
 
   expect 0.7 < (squares.sum() / 100.0).sqrt() < 1.2
+}
+
+test "any readings give a time among them, or a reason why not" (
+  points: [(u8, Brightness)],
+  is_hurried: Bool,
+  has_eclipse: Bool,
+) {
+  tick = if is_hurried { 1e-9 } else { 0.001 }
+  var readings = points.map(((step, brightness)) => Reading {
+    time: :julian(true_middle + tick * F64(step)),
+    brightness,
+    line: 1,
+  })
+
+  if has_eclipse { readings += night(20, 70.0 * tick, 150.0 * tick) }
+  found = mirrored(readings) catch _ { return }
+  expect seconds_off(found) < 0.256 * 86400.0 and found.error.number > 0.0
 }

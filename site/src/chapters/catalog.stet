@@ -75,7 +75,7 @@ action open_file(file: File) {
   queue if running
 
   text = await Files.read_text(file)
-  if json.try_decode<Star>(text else "") is some(subject) {
+  if json.try_decode<Star>(text else "") is some(subject) and subject.has_distinct_ids() {
     desk.add(subject)
   } else {
     toasts.show("That file isn't a star that was saved from this workbench.", kind: :error)

@@ -44,3 +44,24 @@ test "a saved file opens in another browser with the same results" {
   for either in [tab, friend] { either.click("The verdict") }
   expect friend.value("Star") == "5" and friend.texts(css(".lede")) == tab.texts(css(".lede"))
 }
+
+test "a file in which two observations share an id is refused" {
+  tab = open_tab("/?chapter=star")
+  tab.click("Save to a file")
+  damaged = tab.downloads()[0].text().replace(`"id":2,`, `"id":1,`)
+  tab.add_file("star.json", "application/json", damaged.bytes)
+  tab.type(css("input[type=file]"), "star.json")
+  expect tab.is_visible("That file isn't a star that was saved from this workbench.")
+}
+
+test "a teaching star can be reset" {
+  tab = open_tab("/?chapter=star")
+  before = tab.texts(css(".facts"))
+  tab.click("Edit this entry")
+  tab.type("The epoch's clock", "jd")
+  tab.click("Save")
+  expect tab.texts(css(".facts")) != before
+  tab.click("Reset this teaching star")
+  tab.click("Reset")
+  expect tab.texts(css(".facts")) == before
+}

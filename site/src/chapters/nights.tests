@@ -17,7 +17,7 @@ fn with_readings(text: Str) -> BrowserTab {
   tab = open_tab("/")
   start_own_star(tab)
   tab.click("Finding mid-eclipse")
-  tab.type("Readings to add", text)
+  tab.paste("Readings to add", text)
   tab
 }
 
@@ -25,7 +25,7 @@ test "pasted readings give a mid-eclipse, which goes on to be corrected once" {
   tab = with_readings(v_shape(34))
   tab.click("Add 34 readings")
   expect tab.texts(css(".headline")) == ["2451492.520000 JD (UTC) ± 0.000010 d"]
-  tab.type("Readings to add", v_shape(34))
+  tab.paste("Readings to add", v_shape(34))
   expect tab.is_disabled("Add 34 readings") and tab.is_visible("You have this night already.")
   tab.click("Clocks and light time")
   expect tab.texts(css("td:nth-child(4)")) == ["2451492.525716 HJD (UTC)"]

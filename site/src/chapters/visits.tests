@@ -15,7 +15,7 @@ pub fn start_own_star(tab: BrowserTab, period_error: Str = "0.00001") {
 
 pub fn paste_timings(tab: BrowserTab, text: Str) {
   tab.click("Clocks and light time")
-  tab.type("Timings to add", text)
+  tab.paste("Timings to add", text)
   tab.click(css("form .primary"))
 }
 

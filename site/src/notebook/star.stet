@@ -65,6 +65,13 @@ pub data Star {
 
 pub Star is Json
 
+// Only a file that was changed by hand can fail this.
+pub fn Star.has_distinct_ids(self) -> Bool {
+  Set.of(@observations.map(it => it.id)).size == @observations.size
+    and @observations.all(it => it.id < @next_id)
+    and Set.of([Letter.a] + @rivals.map(it => it.letter)).size == @rivals.size + 1
+}
+
 // Returns false if the star has this evidence already, even on another clock. Counting it twice
 // would make the period look better known than it is.
 pub fn Star.add(edit self, label: Str, scale: TimeScale, evidence: Evidence) -> Bool {

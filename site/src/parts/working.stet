@@ -1,6 +1,7 @@
 // A result on the page, and the sheet of working that it opens into.
 import icons { Icon }
 import widgets/dialog
+import ../desk
 import ../sky/dates
 import ../working/numerals
 import ../working/quantity { Method, Quantity, Source }
@@ -8,6 +9,13 @@ import ../working/typeset { Piece }
 
 // The result that was opened, and then each input that was followed from it.
 var trail = List<Quantity>()
+
+// Another tab can change the star, and then this working would be for an answer that has gone.
+task close_when_stale {
+  restart on desk.subject
+
+  @trail = []
+}
 
 const first_terms = 8
 const longest_trail = 7

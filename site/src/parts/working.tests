@@ -36,3 +36,11 @@ test "the rate of change traces back to a reading, and each step on the screen a
 
   expect steps > 5 and tab.texts(css("#working-title")) == ["Rate of change of the period"]
 }
+
+test "the working closes if another tab changes what it rests on" {
+  (tab, other) = (open_tab("/"), open_tab("/?chapter=mirror"))
+  tab.click(css(".balance > :first-child .numeral"))
+  expect tab.count(css(".answer")) == 1
+  other.click(css("[data-line='20'] .mark"))
+  expect tab.count(css(".answer")) == 0
+}
