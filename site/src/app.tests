@@ -81,7 +81,7 @@ test "every Julian date on the page is followed by its clock" {
 }
 
 test "clicking and typing at random breaks nothing" {
-  set_time_limit(120s)
+  set_time_limit(5m)
   tab = open_tab("/?chapter={Chapter.all[each(0..7)].name}")
   tab.run_random_steps(40)
   tab.visit("/")

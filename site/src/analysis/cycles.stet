@@ -17,7 +17,10 @@ const gap_spread = recipe(
   "σ(q, σₚ, σ₁, σ₂, P₀) = sqrt((q * σₚ)^2 + (q * P₀ * 0.00001)^2 + σ₁^2 + σ₂^2) / P₀",
   "cycles",
   :figures(2),
-  note: "The period's uncertainty builds up over the gap. The second term lets the star itself wander by one part in 100,000.",
+  note: """
+    The period's uncertainty builds up over the gap. The second term lets the star itself wander by
+    one part in 100,000.
+    """,
 )
 
 const nearest_count = recipe("Nearest whole count", "n(q) = round(q)", "cycles", :places(0))

@@ -46,7 +46,9 @@ const strength = recipe(
   "n(Δ, σ₁, σ₂, σ) = Δ / sqrt(σ₁^2 + σ₂^2 + (1440 * σ)^2)",
   "σ",
   :places(1),
-  note: "This allows for both predictions' uncertainties, and for a new timing as good as your latest.",
+  note: """
+    This allows for both predictions' uncertainties, and for a new timing as good as your latest.
+    """,
 )
 
 pub fn occasions(found: Study, outlook: Outlook) -> List<Occasion> {

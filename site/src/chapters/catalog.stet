@@ -24,7 +24,8 @@ pub view CatalogChapter() {
     <var>"E"</var>
     " will come at "
     <var>"T₀ + P₀ × E"</var>
-    ". Start with the one that you planned your night by. The chapters that follow put it to the test."
+    ". Start with the one that you planned your night by. The chapters that follow put it to the "
+    "test."
   </Heading>
   <section class="card stack">
     <h3>{desk.subject.name}</h3>
@@ -38,7 +39,10 @@ pub view CatalogChapter() {
   </section>
   <Figure
     number="1"
-    caption="Once in each orbit, the dimmer star hides the brighter. These are the first three eclipses that the starting ephemeris calls for."
+    caption="""
+      Once in each orbit, the dimmer star hides the brighter. These are the first three eclipses
+      that the starting ephemeris calls for.
+      """
   >
     <div class="eclipses">
       for cycle in 0..3 { <Promised cycle={cycle}/> }
@@ -100,7 +104,8 @@ action discard() {
 view Keeping() {
   <h2>"Keeping your work"</h2>
   <p>
-    "Everything is saved in this browser as you go, and is never sent anywhere. Save a file to keep a copy, or to let a friend check your working."
+    "Everything is saved in this browser as you go, and is never sent anywhere. Save a file to "
+    "keep a copy, or to let a friend check your working."
   </p>
   <div class="row">
     <button

@@ -19,7 +19,9 @@ pub view ClocksChapter() {
   live all = desk.found.adopted.rows.map(it => it.eclipse)
 
   <Heading of={:clocks}>
-    "As the Earth circles the Sun, it meets the star's light up to eight minutes early or late. So each time is moved to when the light passed the Sun. A time that has been moved already is left alone, and its clock says which kind it is."
+    "As the Earth circles the Sun, it meets the star's light up to eight minutes early or late. So "
+    "each time is moved to when the light passed the Sun. A time that has been moved already is "
+    "left alone, and its clock says which kind it is."
   </Heading>
   if (@all.last_where(it => it.scale == :jd) else @all.last()) is some(eclipse) {
     <Example eclipse={eclipse}/>
@@ -28,7 +30,8 @@ pub view ClocksChapter() {
   <Timings all={@all}/>
   <h2>"Add earlier timings"</h2>
   <p>
-    "Give each line a time of primary eclipse, and then, if you have them, its uncertainty in days and a label. A timing with no uncertainty is given {paste.assumed_error} d."
+    "Give each line a time of primary eclipse, and then, if you have them, its uncertainty in days "
+    "and a label. A timing with no uncertainty is given {paste.assumed_error} d."
   </p>
   <TimingsForm/>
 }
@@ -39,7 +42,10 @@ view Example(eclipse: Eclipse) {
   <div class="side-by-side">
     <Figure
       number="3.1"
-      caption="The orbit on {dates.day_text(eclipse.seen.number)} UTC, from above. The red bar is the extra way that the light has to go."
+      caption="""
+        The orbit on {dates.day_text(eclipse.seen.number)} UTC, from above. The red bar is the extra
+        way that the light has to go.
+        """
     >
       <Orbit date={eclipse.seen} star={direction}/>
     </Figure>

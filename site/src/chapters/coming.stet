@@ -51,7 +51,9 @@ pub view ComingChapter() {
   }
 
   <Heading of={:coming}>
-    "A fitted period is a forecast. These times have the light travel time taken back out, so they're what your own clock will read. Each carries the uncertainty of the fit that it came from."
+    "A fitted period is a forecast. These times have the light travel time taken back out, so "
+    "they're what your own clock will read. Each carries the uncertainty of the fit that it came "
+    "from."
   </Heading>
   <CountDoubt/>
   <div class="controls outlook">
@@ -92,7 +94,8 @@ pub view ComingChapter() {
     <p class="empty">"Choose a date between the years 1700 and 2200."</p>
   } else {
     <p class="empty">
-      "There's nothing to predict with. A steady period needs timings of two eclipses. A changing one needs three, far enough apart to reach this date."
+      "There's nothing to predict with. A steady period needs timings of two eclipses. A changing "
+      "one needs three, far enough apart to reach this date."
     </p>
   }
 }

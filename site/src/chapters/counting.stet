@@ -26,7 +26,9 @@ pub view CountingChapter() {
   live worst = @entries.sorted_by(it => (-Int(it.standing), -it.span))
 
   <Heading of={:cycles}>
-    "Between two timings lies a whole number of eclipses. Dividing by the period finds it, unless the gap is so long that the period's uncertainty adds up to much of a cycle. Then two counts can both look right, and each gives its own period."
+    "Between two timings lies a whole number of eclipses. Dividing by the period finds it, unless "
+    "the gap is so long that the period's uncertainty adds up to much of a cycle. Then two counts "
+    "can both look right, and each gives its own period."
   </Heading>
   <EpochDoubt/>
 
@@ -38,18 +40,32 @@ pub view CountingChapter() {
   }
   <h2>"Rival counts"</h2>
   <p>
-    "Slipping a gap of the count in use makes a rival. A wrong count tilts each season's timings, and so fits worse."
+    "Slipping a gap of the count in use makes a rival. A wrong count tilts each season's timings, "
+    "and so fits worse."
   </p>
   <Rivals/>
   <h2>"Every gap"</h2>
   <Gaps/>
 }
 
-table explanation(standing: Standing) -> Str {
-  :firm      => "The bell shows where the starting period puts this gap. Only one whole number is near it."
-  :confirmed => "The starting period alone doesn't settle this gap, but the other counts that it allows fit the timings far worse."
-  :doubtful  => "The bell shows where the starting period puts this gap. Neither that nor the timings can single out the count in use."
-  :off_beat  => "This gap is far from any whole number. One end may be a secondary eclipse or a slip of the pen, or the starting period may be less certain than it claims."
+fn explanation(standing: Standing) -> Str {
+  match standing {
+    :firm => """
+      The bell shows where the starting period puts this gap. Only one whole number is near it.
+      """
+    :confirmed => """
+      The starting period alone doesn't settle this gap, but the other counts that it allows fit the
+      timings far worse.
+      """
+    :doubtful => """
+      The bell shows where the starting period puts this gap. Neither that nor the timings can
+      single out the count in use.
+      """
+    :off_beat => """
+      This gap is far from any whole number. One end may be a secondary eclipse or a slip of the
+      pen, or the starting period may be less certain than it claims.
+      """
+  }
 }
 
 view GapFigure(number: Int, entry: Entry) {
@@ -145,7 +161,8 @@ pub view EpochDoubt() {
       and (doubt.has_second_choice(gap) or doubt.is_off_beat(gap)) {
     <p class="caution">
       "The nearest timing is "<Value of={gap.span} error={gap.spread}/>
-      " from the starting epoch, and that count is doubtful. So every O−C may be out by the same number of whole periods. That changes no fitted period or prediction."
+      " from the starting epoch, and that count is doubtful. So every O−C may be out by the same "
+      "number of whole periods. That changes no fitted period or prediction."
     </p>
   }
 }
@@ -154,7 +171,8 @@ pub view EpochDoubt() {
 pub view CountDoubt() {
   if desk.conclusion == :count_in_doubt {
     <p class="caution">
-      "These results use count {desk.found.adopted.letter.label}, which is in doubt, and their uncertainties don't allow for that. "
+      "These results use count {desk.found.adopted.letter.label}, which is in doubt, and their "
+      "uncertainties don't allow for that. "
       <Link to={:cycles}>"Compare the rival counts."</Link>
     </p>
   }

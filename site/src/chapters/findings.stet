@@ -44,7 +44,10 @@ pub view Findings() {
   if not desk.found.adopted.rows.is_empty() {
     <Figure
       number="0"
-      caption="How late each eclipse was. A straight line, however steep, means a steady period that was misjudged. Only a bend means that the star changed. Pick a point to inspect or exclude it."
+      caption="""
+        How late each eclipse was. A straight line, however steep, means a steady period that was
+        misjudged. Only a bend means that the star changed. Pick a point to inspect or exclude it.
+        """
     >
       <Diagram/>
     </Figure>
@@ -59,15 +62,28 @@ view Reasons() {
   Solution { line, parabola, .. } = desk.found.adopted
 
   match desk.conclusion {
-    :too_few => "Two eclipses give a period. It takes four timings, of at least three eclipses, to test whether that's steady."
-    :count_in_doubt => "At least one gap between timings can't be counted with confidence. Until it is, the figures below hold only if count {desk.found.adopted.letter.label} is the right one."
-    :wrong_clock(
-      ids
-    ) => "A steady period would fit if the light travel time were treated the other way for {days_of(ids)}. A heliocentric time that's labeled JD gets the correction a second time, and a JD that's labeled heliocentric never gets it."
-    :stray(
-      id
-    ) => "A steady period fits every timing but that of {days_of([id])}. One timing can't show that a star has changed, so check how it was written down, and time another."
-    :scattered => "The timings stray from both a steady period and an evenly changing one, by over twice their uncertainties. The period may have jumped or be wobbling, or several timings may be worse than they claim."
+    :too_few => """
+      Two eclipses give a period. It takes four timings, of at least three eclipses, to test whether
+      that's steady.
+      """
+    :count_in_doubt => """
+      At least one gap between timings can't be counted with confidence. Until it is, the figures
+      below hold only if count {desk.found.adopted.letter.label} is the right one.
+      """
+    :wrong_clock(ids) => """
+      A steady period would fit if the light travel time were treated the other way for
+      {days_of(ids)}. A heliocentric time that's labeled JD gets the correction a second time, and a
+      JD that's labeled heliocentric never gets it.
+      """
+    :stray(id) => """
+      A steady period fits every timing but that of {days_of([id])}. One timing can't show that a
+      star has changed, so check how it was written down, and time another.
+      """
+    :scattered => """
+      The timings stray from both a steady period and an evenly changing one, by over twice their
+      uncertainties. The period may have jumped or be wobbling, or several timings may be worse than
+      they claim.
+      """
     :changed => if parabola is some(curve) {
       "Its period is {if curve.rate.number > 0.0 { "lengthening" } else { "shortening" }}, at "
       <Value of={curve.rate} error={curve.rate_error}/>

@@ -20,7 +20,9 @@ pub view NightsChapter() {
   live shown = desk.found.nights.first_where(it => it.id == @chosen) else desk.found.nights.last()
 
   <Heading of={:mirror}>
-    "An eclipse fades and recovers at the same pace, so its curve is its own mirror image. Stand a mirror at some time, and see how badly the reflection misses the readings. Mid-eclipse is where it misses least."
+    "An eclipse fades and recovers at the same pace, so its curve is its own mirror image. Stand a "
+    "mirror at some time, and see how badly the reflection misses the readings. Mid-eclipse is "
+    "where it misses least."
   </Heading>
   if @shown is some(night) {
     <div class="row">
@@ -35,7 +37,8 @@ pub view NightsChapter() {
   }
   <h2>"Add a night of readings"</h2>
   <p>
-    "Give each line a time and a brightness, covering both the fall and the rise of one primary eclipse. Any later columns are ignored."
+    "Give each line a time and a brightness, covering both the fall and the rise of one primary "
+    "eclipse. Any later columns are ignored."
   </p>
   <ReadingsForm
     on.add={
@@ -49,7 +52,10 @@ view OneNight(night: Night) {
   <Figure
     number="2.1"
     class="curve"
-    caption="Pick a reading to exclude it, and pick it again to restore it. The slider is only for looking, and changes no result."
+    caption="""
+      Pick a reading to exclude it, and pick it again to restore it. The slider is only for looking,
+      and changes no result.
+      """
   >
     <LightCurve night={night} on.pick={desk.change(it => it.toggle_reading(night.id, value))}/>
   </Figure>

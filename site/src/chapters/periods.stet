@@ -19,7 +19,9 @@ live solution = desk.found.adopted
 
 pub view PeriodsChapter() {
   <Heading of={:periods}>
-    "Take each observed time, and subtract the time that was calculated for its cycle. A wrong epoch lifts these O−C values, and a wrong period tilts them. It takes a changing period to bend them."
+    "Take each observed time, and subtract the time that was calculated for its cycle. A wrong "
+    "epoch lifts these O−C values, and a wrong period tilts them. It takes a changing period to "
+    "bend them."
   </Heading>
   <CountDoubt/>
   <EpochDoubt/>
@@ -58,7 +60,10 @@ view Comparison() {
 
   <Figure
     number="5"
-    caption="The tabs choose what's subtracted. A model that fits leaves only scatter. The shaded bands are each fit's uncertainty, and hollow points are excluded."
+    caption="""
+      The tabs choose what's subtracted. A model that fits leaves only scatter. The shaded bands are
+      each fit's uncertainty, and hollow points are excluded.
+      """
   >
     <tabs.Tabs
       id="baseline"

@@ -62,7 +62,11 @@ view Power(all: [Occasion], best: [Occasion]) {
   <Figure
     number="6"
     class="short"
-    caption="How clearly each coming eclipse would tell the rivals apart. Any above the dashed line would settle it. The dots are the best ones, which are listed below. If you've given your site, they're all in a dark sky."
+    caption="""
+      How clearly each coming eclipse would tell the rivals apart. Any above the dashed line would
+      settle it. The dots are the best ones, which are listed below. If you've given your site,
+      they're all in a dark sky.
+      """
   >
     <Plot
       frame={frame}

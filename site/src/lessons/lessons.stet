@@ -14,12 +14,29 @@ pub table Lesson | title: Str     | riddle: Str {
 
 pub Lesson is Json
 
-pub table exercise(lesson: Lesson) -> Str {
-  :felis      => "Open the rate of change, and follow its working back to a single brightness reading. Then compare this star with TY Noctuae, which is just as late."
-  :noctuae    => "The catalog rounded this period to five decimals. See in chapter 5 how a fraction of a second in each cycle adds up to twenty minutes."
-  :rangiferi  => "Slip the long gap each way in chapter 4. Then find the eclipse that tells the rivals apart in chapter 6, and pretend to observe it."
-  :vespae     => "The camera's software had already made the last night's times heliocentric. Change that night's clock in chapter 3, and watch the delay vanish."
-  :quadrantis => "Exclude the stray timing in chapter 5, and the clouded reading in chapter 2. Restore them, and every digit comes back."
+pub fn exercise(lesson: Lesson) -> Str {
+  match lesson {
+    :felis => """
+      Open the rate of change, and follow its working back to a single brightness reading. Then
+      compare this star with TY Noctuae, which is just as late.
+      """
+    :noctuae => """
+      The catalog rounded this period to five decimals. See in chapter 5 how a fraction of a second
+      in each cycle adds up to twenty minutes.
+      """
+    :rangiferi => """
+      Slip the long gap each way in chapter 4. Then find the eclipse that tells the rivals apart in
+      chapter 6, and pretend to observe it.
+      """
+    :vespae => """
+      The camera's software had already made the last night's times heliocentric. Change that
+      night's clock in chapter 3, and watch the delay vanish.
+      """
+    :quadrantis => """
+      Exclude the stray timing in chapter 5, and the clouded reading in chapter 2. Restore them, and
+      every digit comes back.
+      """
+  }
 }
 
 table truth(lesson: Lesson) -> Truth {
