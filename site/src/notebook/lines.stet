@@ -79,17 +79,17 @@ fn labels_in(words: [Text]) -> List<Label> {
   named = TimeScale.all.filter(
     scale => parts.any(part => scale_named(part) == scale) and (scale != :jd or not is_qualified)
   )
-  named.map(scale => {
-    is_on_other_time =
-      parts.any(part => if scale == :bjd { part is "utc" | "ut" } else { part is "tdb" | "tt" })
-    Label { scale, is_modified: parts.has("mjd"), is_supported: not is_on_other_time }
-  })
+  named.map(scale => Label { scale, is_modified: parts.has("mjd"), is_supported: not names_other_time(words, scale) })
+}
+
+fn names_other_time(words: [Text], scale: TimeScale) -> Bool {
+  words.flat_map(word => parts_of(word)).any(part => if scale == :bjd { part is "utc" | "ut" } else { part is "tdb" | "tt" })
 }
 
 fn read_line(number: Int, words: [Text], heading: Label?, chosen: TimeScale?) -> Line {
   var rest = words.filter(word => not is_clock_word(word))
   label = label_for(labels_in(words), heading, chosen)
-  if not label.is_supported {
+  if not label.is_supported or names_other_time(words, label.scale) {
     refuse("only JD and HJD in UTC, and BJD in TDB, can be used")
   }
 

@@ -43,7 +43,8 @@ fn timing_on(line: Line) -> PastedTiming {
 
 // Each line has a time and a brightness. Any later columns are ignored.
 pub fn readings(text: Str, chosen: TimeScale?) -> Readings {
-  (timed, unread) = lines.split(text, chosen)
+  // An empty cell has to keep its place, or the next column would be taken for the brightness.
+  (timed, unread) = lines.split(text.replace(",,", ",?,"), chosen)
   var found = List<Reading>(), problems = unread
   in_order = timed.sorted_by(it => dates.julian_date(it.time))
 

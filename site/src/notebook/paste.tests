@@ -83,3 +83,8 @@ test "no text makes the readers panic" (text: Text, chosen: TimeScale?) {
   expect timings(text, chosen).found.size <= text.lines().size
   expect readings("2451234.5 {text}", chosen).found.size <= text.lines().size + 1
 }
+
+test "a time in TT isn't taken for UTC, nor an empty cell's neighbor for the brightness" {
+  expect timings("2451234.5 TT", :jd).found.is_empty()
+  expect readings("2451234.5,,0.01\n2451234.6,9.5,,", :jd).found.map(it => it.brightness) == [9.5]
+}
