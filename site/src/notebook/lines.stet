@@ -79,11 +79,17 @@ fn labels_in(words: [Text]) -> List<Label> {
   named = TimeScale.all.filter(
     scale => parts.any(part => scale_named(part) == scale) and (scale != :jd or not is_qualified)
   )
-  named.map(scale => Label { scale, is_modified: parts.has("mjd"), is_supported: not names_other_time(words, scale) })
+  named.map(scale => Label {
+    scale,
+    is_modified: parts.has("mjd"),
+    is_supported: not names_other_time(words, scale),
+  })
 }
 
 fn names_other_time(words: [Text], scale: TimeScale) -> Bool {
-  words.flat_map(word => parts_of(word)).any(part => if scale == :bjd { part is "utc" | "ut" } else { part is "tdb" | "tt" })
+  words
+    .flat_map(word => parts_of(word))
+    .any(part => if scale == :bjd { part is "utc" | "ut" } else { part is "tdb" | "tt" })
 }
 
 fn read_line(number: Int, words: [Text], heading: Label?, chosen: TimeScale?) -> Line {

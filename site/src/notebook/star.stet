@@ -153,6 +153,17 @@ pub fn Star.toggle_reading(edit self, id: Int, position: Int) {
 }
 
 fn Observation.with_toggled(self, position: Int) -> Observation {
+  claim if @evidence is :curve(before) {
+    result.evidence is :curve(after)
+      and after.readings.size == before.readings.size
+      and every i, was in before.readings {
+        identical(after.readings[i], Reading {
+          ..was,
+          is_excluded: was.is_excluded != (i == position),
+        })
+      }
+  }
+
   :curve(curve) = @evidence else return self
   reading = curve.readings.get(position) else return self
   var readings = copy curve.readings
