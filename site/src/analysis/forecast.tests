@@ -58,3 +58,12 @@ test "two timings a cycle apart lose track of the star within a few years" {
   expect not occasions(found, from_day(400.0, 1.0))[0].adopted.is_lost(found)
   expect occasions(found, from_day(600.0, 1.0))[0].adopted.is_lost(found)
 }
+
+test "of three rivals, the two that are closest set an eclipse's power" {
+  var timed = star_timed_at([0.0, 200.0], period_error: 0.01)
+  _ = timed.keep_rival([Slip { date: epoch + 100.0, cycles: 2 }])
+  _ = timed.keep_rival([Slip { date: epoch + 100.0, cycles: 3 }])
+
+  // 200/102 and 200/103 days differ by 27.41 minutes.
+  expect occasions(study.of(timed), from_day(201.0, 2.0))[0].contrast?.minutes.numeral == "27.41"
+}

@@ -1,4 +1,4 @@
-import test_tabs { css, in_row, open_tab }
+import test_tabs { css, open_tab }
 import ../figures/reading { dot_at, number_in }
 import ./visits { paste_timings, start_own_star }
 
@@ -59,4 +59,11 @@ test "SZ Vespae's exercise works as it says" {
   tab.type(css("tbody tr:first-child select"), "HJD (UTC)")
   tab.click("The verdict")
   expect tab.is_visible("The star is keeping time.")
+}
+
+test "three months after opposition, the Earth is a quarter turn counterclockwise" {
+  tab = open_tab("/")
+  start_own_star(tab)
+  paste_timings(tab, "JD 2451581.0")
+  expect number_in(tab.attribute(css(".earth"), "cy") else "") == -78.0
 }

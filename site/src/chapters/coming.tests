@@ -1,10 +1,12 @@
-import test_tabs { BrowserTab, css, open_tab }
+import test_tabs { BrowserTab, css, open_blank_tab, open_tab }
 import ./visits { paste_timings, start_own_star }
 
 with test_tabs
 
-fn with_two_timings() -> BrowserTab {
-  tab = open_tab("/")
+fn with_two_timings(zone: Str? = none) -> BrowserTab {
+  tab = open_blank_tab()
+  if zone is some(name) { tab.set_time_zone(name) }
+  tab.visit("/")
   start_own_star(tab)
   paste_timings(tab, "HJD 2451092.5 0.001\nHJD 2451292.5 0.001")
   tab.click("Coming eclipses")
@@ -55,4 +57,11 @@ test "a star that changed is predicted with its changing period" {
   expect tab.value("Predict with") == "changing"
   tab.type("Star", "TY Noctuae")
   expect tab.value("Predict with") == "steady"
+}
+
+test "the next eclipse is also given in the device's own zone, by name" {
+  tab = with_two_timings(zone: "Asia/Tokyo")
+  tab.type("From (UTC), if not now", "1999-11-09")
+  local = tab.texts(css(".next dd"))[0]
+  expect local.starts_with("Nov 10, 1999, 8:51") and local.ends_with("AM Asia/Tokyo")
 }

@@ -1,6 +1,6 @@
 import test_tabs { css, open_tab }
-import ../figures/reading { number_in, value_at }
-import ./visits { keep_two_rivals }
+import ../figures/reading { dot_at, trace_at, value_at }
+import ./visits { keep_two_rivals, paste_timings, start_own_star }
 
 with test_tabs
 
@@ -61,4 +61,19 @@ test "slipping a firm gap makes a rival that's ruled out" {
   tab.click("Try one fewer")
   expect tab.texts(css(".rival .badge")) == ["In the running", "Ruled out"]
   expect tab.count(css(".caution")) == 0
+}
+
+// With 101 cycles in the second gap, the middle timing is 0.6965 days after the line through the
+// other two, where with 100 it's 0.3 days before. Two thirds of that is left over from the best
+// line.
+test "the bell is at the measured length, and each rival plots its own residuals" {
+  tab = open_tab("/")
+  start_own_star(tab, period_error: "0.01")
+  paste_timings(tab, "HJD\n2450000.0\n2450200.0\n2450400.6")
+  tab.click("Counting cycles")
+  expect trace_at(tab, "figure:first-of-type", ".bell", 0.5, has_height: false).0
+    .is_near(100.3, 0.01)
+  tab.click("One more from 1996-04-26 to 1996-11-13 UTC")
+  expect dot_at(tab, ".count-a", "[data-id='2']").1.is_near(-288.0, 1.0)
+  expect dot_at(tab, ".count-b", "[data-id='2']").1.is_near(668.7, 1.0)
 }

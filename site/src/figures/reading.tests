@@ -25,9 +25,18 @@ pub fn dot_at(tab: BrowserTab, figure: Str, dot: Str) -> (F64, F64) {
 }
 
 // A trace's point at this share of the way along it.
-pub fn trace_at(tab: BrowserTab, figure: Str, trace: Str, share: F64) -> (F64, F64) {
+pub fn trace_at(
+  tab: BrowserTab,
+  figure: Str,
+  trace: Str,
+  share: F64,
+  has_height: Bool = true,
+) -> (F64, F64) {
   written = tab.attribute(css("{figure} polyline{trace}"), "points") else ""
   points = written.words().list()
   (x, y) = points[(share * F64(points.size - 1)).round().to_int_clamped()].cut(',')
-  (value_at(tab, figure, "x", x), value_at(tab, figure, "y", y else ""))
+  (
+    value_at(tab, figure, "x", x),
+    if has_height { value_at(tab, figure, "y", y else "") } else { 0.0 },
+  )
 }
