@@ -14,7 +14,7 @@
 }
 
 /* The page of a manual. */
-main { width: min(100%, 66rem); margin-inline: auto; padding: 2.25rem clamp(1rem, 4vw, 3.5rem) 4rem; min-width: 0 }
+main { width: min(100%, 66rem); margin-inline: auto; padding: 2.25rem clamp(1rem, 2.5vw, 3.5rem) 4rem; min-width: 0 }
 main > * + * { margin-top: 1.25rem }
 main > p, .lede, .exercise { font: 1.125rem/1.5 var(--serif); max-width: 46rem }
 main > h2 { margin-top: 2.75rem; padding-top: 0.6rem; border-top: 1px solid var(--foreground) }
@@ -58,8 +58,8 @@ h3 { font: 600 1.2rem var(--serif) }
 .facts dt { font-size: 0.85rem }
 .facts dd { font: 1.05rem var(--serif) }
 .pair { display: grid; grid-template-columns: repeat(2, minmax(0, 1fr)); align-items: end; gap: 1rem }
-.controls { display: grid; grid-template-columns: repeat(auto-fill, minmax(min(var(--control-width, 17rem), 100%), 1fr)); align-items: end; gap: 0.75rem 1rem }
-.outlook { --control-width: 10rem }
+.controls { display: grid; grid-template-columns: repeat(auto-fit, minmax(min(var(--control-width, 17rem), 100%), 1fr)); align-items: end; gap: 0.75rem 1rem }
+.outlook { --control-width: 9rem }
 ::placeholder { color: var(--input); font-style: italic }
 main form { max-width: none }
 
