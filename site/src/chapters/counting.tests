@@ -1,4 +1,4 @@
-import test_tabs { css, open_tab }
+import test_tabs { BrowserTab, css, open_tab }
 import ../figures/reading { dot_at, trace_at, value_at }
 import ./visits { keep_two_rivals, paste_timings, start_own_star }
 
@@ -76,4 +76,43 @@ test "the bell is at the measured length, and each rival plots its own residuals
   tab.click("One more from 1996-04-26 to 1996-11-13 UTC")
   expect dot_at(tab, ".count-a", "[data-id='2']").1.is_near(-288.0, 1.0)
   expect dot_at(tab, ".count-b", "[data-id='2']").1.is_near(668.7, 1.0)
+}
+
+fn cycles_shown(tab: BrowserTab) -> List<Int> {
+  tab.click("Steady or changing")
+  tab.texts(css("tr:has(.dated) td:nth-child(2)")).filter_map(it => it.to_int()).sorted()
+}
+
+test "a timing that falls where a rival puts an eclipse confirms that rival" {
+  tab = open_tab("/")
+  start_own_star(tab, period_error: "0.002")
+  paste_timings(tab, "HJD\n2450000.0000\n2450001.9986\n2451998.6014\n2452000.6000")
+  tab.click("Counting cycles")
+  tab.click("Try one more")
+  tab.click("Use count B")
+  expect cycles_shown(tab) == [0, 1, 1000, 1001]
+
+  paste_timings(tab, "HJD 2450999.3007 0.003")
+  tab.reload()
+  expect cycles_shown(tab) == [0, 1, 500, 1000, 1001]
+  tab.click("Counting cycles")
+  [_, period, misfit] = tab.texts(css(".count-b dd")) else panic("no fit")
+  expect period.starts_with("1.9986014") and misfit == "0.00"
+  expect tab.texts(css(".count-b .badge")) == ["Now the same as A"]
+}
+
+test "excluding a timing doesn't change a rival's cycles between the others" {
+  tab = open_tab("/")
+  start_own_star(tab, period_error: "0.002")
+  paste_timings(tab, "HJD\n2450000.0\n2452000.8\n2453001.2")
+  tab.click("Counting cycles")
+  tab.click("One more from 1995-10-09 to 2001-04-01 UTC")
+  tab.click("Use count B")
+  expect cycles_shown(tab) == [0, 1001, 1501]
+
+  before = tab.texts(css("main"))
+  tab.click("Use 2452000.8 HJD (UTC)")
+  expect cycles_shown(tab) == [0, 1001, 1501]
+  tab.click("Use 2452000.8 HJD (UTC)")
+  expect tab.texts(css("main")) == before
 }
