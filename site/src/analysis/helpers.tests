@@ -2,6 +2,7 @@ import ../notebook/star { Catalog, Period, PeriodError, Star, Timing, TimingErro
 import ./cycles
 import ./eclipses
 import ./steady { Steady }
+import ./study
 
 pub const epoch = 2450000.0
 
@@ -27,6 +28,13 @@ pub fn star_timed_at(
   }
 
   made
+}
+
+// Keeps a rival that has this many more cycles than count A in each gap, and uses it.
+pub fn use_slipped(edit subject: Star, extra: fn(Int) -> Int) {
+  found = study.of(subject)
+  counts = List.filled_by(found.gaps.size, i => max(0, found.gaps[i].nearest.count() + extra(i)))
+  subject.adopted = subject.keep_rival(found.slips_for(counts)) else panic("no room")
 }
 
 pub fn line_through(timed: Star) -> Steady? {

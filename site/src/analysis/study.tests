@@ -1,5 +1,6 @@
+import ../notebook/star { Timing }
 import ./doubt { Standing }
-import ./helpers { star_timed_at }
+import ./helpers { epoch, star_timed_at, use_slipped }
 
 fn standings(subject: Star) -> List<Standing> { of(subject).doubts.standings }
 
@@ -44,4 +45,62 @@ test "a secondary eclipse is called out" {
 
 test "a star with no gaps has no doubts" {
   expect standings(star_timed_at([])).is_empty() and standings(star_timed_at([2.0])).is_empty()
+}
+
+// Each timing's cycle number in the count that's in use, by its id.
+fn numbers(subject: Star) -> Map<Int, Int> {
+  Map.of(of(subject).adopted.rows, row => (row.eclipse.id, row.cycle.count()))
+}
+
+fn add_timing(edit subject: Star, day: F64) -> Bool {
+  subject.add("", :hjd, :timing(Timing { time: :julian((epoch + day).round_to(6)), error: 0.001 }))
+}
+
+type Extra = Int where -3 <= it <= 3
+type Id = Int where 1 <= it <= 8
+type Change = add(i16) | toggle(Id) | remove(Id)
+
+test "a rival keeps its cycles, whatever is added, excluded, restored or removed" (
+  dates: [i16; 5],
+  extras: [Extra; 4],
+  changes: [Change],
+) {
+  var subject = star_timed_at(dates.map(it => 0.37 * F64(it)))
+  use_slipped(edit subject, gap => extras[gap])
+  kept = numbers(subject)
+  for change in changes {
+    match change {
+      :add(date) => _ = add_timing(edit subject, 0.37 * F64(date))
+      :toggle(id) => subject.toggle(id)
+      :remove(id) => subject.remove(id)
+    }
+
+    rival = of(subject).adopted
+    for row in rival.rows {
+      if kept.get(row.eclipse.id) is some(cycle) { expect row.cycle.count() == cycle }
+    }
+
+    used = rival.used_rows().map(it => it.cycle.count())
+    for i, count in rival.whole_counts() { expect count == used[i + 1] - used[i] and count >= 0 }
+  }
+}
+
+type Cycle = Int where -3000 <= it <= 3000
+
+test "timings that fall where a rival puts its eclipses never count against it" (
+  extra: Extra,
+  added: [Cycle],
+) {
+  period = 2000.6 / F64(1000 + extra)
+  var subject = star_timed_at([0.0, period, 2000.6 - period, 2000.6])
+  use_slipped(edit subject, gap => if gap == 1 { extra } else { 0 })
+  for cycle in added {
+    if add_timing(edit subject, period * F64(cycle)) {
+      expect numbers(subject).get(subject.next_id - 1) == cycle
+    }
+  }
+
+  found = of(subject)
+  expect found.adopted.line?.quality.chi_square.numeral == "0.00"
+  expect not found.rules_out(found.adopted)
 }
