@@ -1,6 +1,8 @@
 // The page's state: the saved shelf, the star that's open, and what's been worked out about it.
+import json
 import storage
 import extra/undo
+import ./analysis/old_saves
 import ./analysis/study
 import ./analysis/verdict
 import ./notebook/shelf { Shelf }
@@ -8,7 +10,13 @@ import ./notebook/star { Star }
 
 var history = undo.History<Shelf>.new(max_steps: 100)
 
-live saved = storage.slot("shelf", shelf.with_lessons(), on.outside_change: @history.clear())
+live saved = storage.slot(
+  "shelf",
+  shelf.with_lessons(),
+  from_text: read_shelf,
+  on.outside_change: @history.clear(),
+)
+
 live last_opened = storage.slot("last-opened", 0)
 
 // This isn't the slot itself, so that two tabs can show two stars.
@@ -22,6 +30,12 @@ pub live conclusion = verdict.reach(@found)
 pub live is_unreadable = @saved.is_unreadable
 pub live can_undo = @history.can_undo()
 pub live can_redo = @history.can_redo()
+
+fn read_shelf(text: Str) -> Shelf? {
+  var stored = try json.try_decode<Shelf>(text)
+  for edit it in stored.volumes { it.star = old_saves.up_to_date(it.star) }
+  stored
+}
 
 pub fn open(id: Int) {
   @open_id = id

@@ -1,6 +1,6 @@
 // Checks the page's rules through the whole analysis, on teaching stars and on generated ones.
 import ../lessons/lessons { Lesson }
-import ../notebook/star { Period, PeriodError, Slip, Star, Timing, TimingError }
+import ../notebook/star { Period, PeriodError, Star, Timing, TimingError }
 import ../sky/horizon { Site }
 import ../working/calculator
 import ../working/clock { TimeScale }
@@ -8,7 +8,7 @@ import ../working/numerals
 import ../working/quantity { Quantity }
 import ../working/typeset { Piece }
 import ./forecast { Model, Outlook }
-import ./helpers { epoch, star_timed_at }
+import ./helpers { epoch, star_timed_at, use_slipped }
 import ./study
 import ./verdict
 
@@ -65,24 +65,33 @@ fn audit(subject: Star) -> Int {
   done.size
 }
 
+fn slip_at(edit subject: Star, date: F64, extra: Int) {
+  gaps = study.of(subject).gaps
+  use_slipped(edit subject, i => if gaps[i].from <= date < gaps[i].to { extra } else { 0 })
+}
+
 test "on a calculator, every step of a teaching star's working gives the answer shown" {
   var subject = Lesson.all[each(0..5)].star()
-  _ = subject.keep_rival([Slip { date: 2450000.0, cycles: 1 }])
+  slip_at(edit subject, 2450000.0, 1)
+  subject.adopted = :a
   expect audit(subject) > 500
 }
 
 type Day = Int where -30_000 <= it <= 30_000
 type Entry { day: Day, fraction: u8, error: TimingError, scale: TimeScale, is_excluded: Bool }
 
-fn star_of(entries: [Entry], period: Period, period_error: PeriodError, slip: (Day, i8)) -> Star {
-  var made = star_timed_at([], period: period, period_error: period_error)
+fn enter(edit made: Star, entries: [Entry]) {
   for entry in entries {
     date = epoch + F64(entry.day) + F64(entry.fraction) / 256.0
     is_new = made.add("", entry.scale, :timing(Timing { time: :julian(date), error: entry.error }))
     if is_new and entry.is_excluded { made.toggle(made.next_id - 1) }
   }
+}
 
-  made.adopted = made.keep_rival([Slip { date: epoch + F64(slip.0), cycles: slip.1 }]) else :a
+fn star_of(entries: [Entry], period: Period, period_error: PeriodError, slip: (Day, i8)) -> Star {
+  var made = star_timed_at([], period: period, period_error: period_error)
+  enter(edit made, entries)
+  slip_at(edit made, epoch + F64(slip.0), slip.1)
   made
 }
 
@@ -93,6 +102,20 @@ test "any timings at all can be worked, and their working holds" (
   slip: (Day, i8),
 ) {
   subject = star_of(entries, period, period_error, slip)
+  expect audit(subject) >= subject.observations.size
+}
+
+test "a rival's working still holds after timings have come and gone" (
+  entries: [Entry],
+  later: [Entry],
+  period: Period,
+  slip: (Day, i8),
+) {
+  var subject = star_of(entries, period, 0.001, slip)
+  subject.remove(1)
+  subject.toggle(2)
+  subject.relabel(3, :jd)
+  enter(edit subject, later)
   expect audit(subject) >= subject.observations.size
 }
 

@@ -1,6 +1,5 @@
 // Numbers the eclipses. Cycles are counted gap by gap, and not each from the epoch, so that a doubt
 // belongs to the one gap that causes it.
-import ../notebook/star { Slip }
 import ../working/quantity { Quantity, date_recipe, given, recipe, work }
 import ./eclipses { Eclipse, Ephemeris }
 
@@ -24,8 +23,7 @@ const gap_spread = recipe(
 )
 
 const nearest_count = recipe("Nearest whole count", "n(q) = round(q)", "cycles", :places(0))
-const slipped_count = recipe("Slipped count", "n(n₀, k) = n₀ + k", "cycles", :places(0))
-const count_forward = recipe("Cycle number", "E(n, E₁) = E₁ + n", "", :places(0))
+pub const count_forward = recipe("Cycle number", "E(n, E₁) = E₁ + n", "", :places(0))
 const count_back = recipe("Cycle number", "E(n, E₂) = E₂ - n", "", :places(0))
 
 const count_from_epoch = recipe(
@@ -88,13 +86,8 @@ fn nearest_to(used: [Eclipse], date: Quantity) -> Int? {
   distances.find(try distances.min())
 }
 
-// The cycles in this gap, after any slips. Time never runs backward, so that isn't below zero.
-pub fn Gap.counted(self, slips: [Slip]) -> Quantity {
-  asked = slips.filter(it => @from <= it.date < @to).sum(it => Int(it.cycles))
-  extra = max(asked, -@nearest.count())
-  if extra == 0 { return @nearest }
-  slip = given("Slip", "{extra}", :plain("cycles"), :entered, "Chosen in chapter 4.")
-  work(slipped_count, [@nearest, slip])
+pub fn nearest_between(start: Quantity, end: Quantity, ephemeris: Ephemeris) -> Quantity {
+  work(nearest_count, [work(gap_span, [end, start, ephemeris.period])])
 }
 
 // `counts` has the cycles in each gap. Every eclipse gets a row, whether or not it's excluded.
@@ -103,32 +96,44 @@ pub fn number(all: [Eclipse], counts: [Quantity], ephemeris: Ephemeris) -> List<
   claim every i, eclipse in all { identical(result[i].eclipse, eclipse) }
 
   used = all.filter(it => not it.is_excluded)
-  cycles = chain(used, counts, ephemeris)
-  var rows = List<Row>(), passed = 0
+  start = nearest_to(used, ephemeris.epoch)
+  cycles =
+    start.map(it => chain(used.map(eclipse => eclipse.at_sun), counts, it, ephemeris)) else []
+  var numbers = List<Quantity>(), passed = 0
   for eclipse in all {
-    cycle = if eclipse.is_excluded {
-      aside(eclipse, used, cycles, ephemeris)
+    if eclipse.is_excluded {
+      numbers.push(aside(eclipse, used, cycles, ephemeris))
     } else {
-      cycles[passed]
+      numbers.push(cycles[passed])
+      passed += 1
     }
+  }
 
-    if not eclipse.is_excluded { passed += 1 }
+  rows(all, numbers, ephemeris)
+}
+
+pub fn rows(all: [Eclipse], numbers: [Quantity], ephemeris: Ephemeris) -> List<Row> {
+  List.filled_by(all.size, i => {
+    (eclipse, cycle) = (all[i], numbers[i])
     expected = work(calculated, [cycle, ephemeris.epoch, ephemeris.period])
-    rows.push(Row {
+    Row {
       eclipse,
       cycle,
       offset: work(late_by, [eclipse.at_sun, expected]),
       minutes: work(late_by_minutes, [eclipse.at_sun, expected]),
-    })
-  }
-
-  rows
+    }
+  })
 }
 
-fn chain(used: [Eclipse], counts: [Quantity], ephemeris: Ephemeris) -> List<Quantity> {
-  start = nearest_to(used, ephemeris.epoch) else return []
-  var cycles = List.filled(used.size, from_epoch(used[start], ephemeris))
-  for i in start + 1..used.size {
+// Numbers the date at `start` from the epoch, and the others from that by the cycles between them.
+pub fn chain(
+  dates: [Quantity],
+  counts: [Quantity],
+  start: Int,
+  ephemeris: Ephemeris,
+) -> List<Quantity> {
+  var cycles = List.filled(dates.size, from_epoch(dates[start], ephemeris))
+  for i in start + 1..dates.size {
     cycles[i] = work(count_forward, [counts[i - 1], cycles[i - 1]])
   }
 
@@ -136,11 +141,11 @@ fn chain(used: [Eclipse], counts: [Quantity], ephemeris: Ephemeris) -> List<Quan
   cycles
 }
 
-fn from_epoch(eclipse: Eclipse, ephemeris: Ephemeris) -> Quantity {
-  work(count_from_epoch, [eclipse.at_sun, ephemeris.epoch, ephemeris.period])
+fn from_epoch(date: Quantity, ephemeris: Ephemeris) -> Quantity {
+  work(count_from_epoch, [date, ephemeris.epoch, ephemeris.period])
 }
 
 fn aside(eclipse: Eclipse, used: [Eclipse], cycles: [Quantity], ephemeris: Ephemeris) -> Quantity {
-  neighbor = nearest_to(used, eclipse.at_sun) else return from_epoch(eclipse, ephemeris)
+  neighbor = nearest_to(used, eclipse.at_sun) else return from_epoch(eclipse.at_sun, ephemeris)
   work(count_aside, [eclipse.at_sun, used[neighbor].at_sun, cycles[neighbor], ephemeris.period])
 }

@@ -1,11 +1,11 @@
 import ../notebook/star { Star }
-import ./helpers { epoch, star_timed_at }
+import ./helpers { star_timed_at, use_slipped }
+import ./study
 
-fn rows_of(timed: Star, slips: [Slip] = []) -> List<Text> {
-  ephemeris = eclipses.ephemeris(timed.catalog)
-  (_, all) = eclipses.time_all(timed.observations, ephemeris.direction)
-  counts = gaps(all, ephemeris).map(it => it.counted(slips))
-  number(all, counts, ephemeris).map(row => "{row.cycle.numeral}: {row.minutes.numeral}")
+// `slips` has the extra cycles in each gap, for a rival count.
+fn rows_of(take timed: Star, slips: [Int] = []) -> List<Text> {
+  if not slips.is_empty() { use_slipped(edit timed, i => slips[i]) }
+  study.of(timed).adopted.rows.map(row => "{row.cycle.numeral}: {row.minutes.numeral}")
 }
 
 test "eclipses are put in order and numbered on both sides of the epoch" {
@@ -19,15 +19,12 @@ test "a slow drift is followed past half a cycle" {
 
 test "a slip moves everything on the far side of its gap" {
   timed = star_timed_at([-100.0, 0.0, 100.0, 102.0])
-  later = Slip { date: epoch + 50.0, cycles: 1 }
-  earlier = Slip { date: epoch - 50.0, cycles: 1 }
-  expect rows_of(timed, slips: [later]) == ["-50: 0.0", "0: 0.0", "51: -2880.0", "52: -2880.0"]
-  expect rows_of(timed, slips: [earlier]) == ["-51: 2880.0", "0: 0.0", "50: 0.0", "51: 0.0"]
+  expect rows_of(timed, slips: [0, 1, 0]) == ["-50: 0.0", "0: 0.0", "51: -2880.0", "52: -2880.0"]
+  expect rows_of(timed, slips: [1, 0, 0]) == ["-51: 2880.0", "0: 0.0", "50: 0.0", "51: 0.0"]
 }
 
 test "no slip makes a later eclipse come first" {
-  slip = Slip { date: epoch + 1.0, cycles: -5 }
-  expect rows_of(star_timed_at([0.0, 2.0]), slips: [slip]) == ["0: 0.0", "0: 2880.0"]
+  expect rows_of(star_timed_at([0.0, 2.0]), slips: [-5]) == ["0: 0.0", "0: 2880.0"]
 }
 
 test "an excluded timing keeps its row, but nothing is counted through it" {

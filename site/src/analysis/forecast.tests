@@ -1,4 +1,3 @@
-import ../notebook/star { Slip }
 import ./helpers { epoch, star_timed_at }
 
 fn from_day(day: F64, days: F64, model: Model = :steady, site: Site? = none) -> Outlook {
@@ -8,7 +7,7 @@ fn from_day(day: F64, days: F64, model: Model = :steady, site: Site? = none) -> 
 // Two timings, 200 days apart, with 100 or 101 cycles between them.
 fn two_rivals() -> Study {
   var timed = star_timed_at([0.0, 200.0], period_error: 0.01)
-  _ = timed.keep_rival([Slip { date: epoch + 100.0, cycles: 1 }])
+  _ = timed.keep_rival(study.of(timed).marks_for([101]))
   study.of(timed)
 }
 
@@ -61,8 +60,8 @@ test "two timings a cycle apart lose track of the star within a few years" {
 
 test "of three rivals, the two that are closest set an eclipse's power" {
   var timed = star_timed_at([0.0, 200.0], period_error: 0.01)
-  _ = timed.keep_rival([Slip { date: epoch + 100.0, cycles: 2 }])
-  _ = timed.keep_rival([Slip { date: epoch + 100.0, cycles: 3 }])
+  _ = timed.keep_rival(study.of(timed).marks_for([102]))
+  _ = timed.keep_rival(study.of(timed).marks_for([103]))
 
   // 200/102 and 200/103 days differ by 27.41 minutes.
   expect occasions(study.of(timed), from_day(201.0, 2.0))[0].contrast?.minutes.numeral == "27.41"

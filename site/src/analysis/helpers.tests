@@ -34,7 +34,7 @@ pub fn star_timed_at(
 pub fn use_slipped(edit subject: Star, extra: fn(Int) -> Int) {
   found = study.of(subject)
   counts = List.filled_by(found.gaps.size, i => max(0, found.gaps[i].nearest.count() + extra(i)))
-  subject.adopted = subject.keep_rival(found.slips_for(counts)) else panic("no room")
+  subject.adopted = subject.keep_rival(found.marks_for(counts)) else panic("no room")
 }
 
 pub fn line_through(timed: Star) -> Steady? {

@@ -86,7 +86,7 @@ pub fn fit(all: [Row], ephemeris: Ephemeris) -> Steady? {
   b = work(slope, [add_up(trend, points.map(((w, x, y)) => [w, x, y, a])), spread])
 
   fitted = work(period, [ephemeris.period, b])
-  if fitted.number < ephemeris.period.number / 10.0 { return none }
+  if not is_credible(fitted, ephemeris) { return none }
   terms = points.map(((w, x, y)) => Term {
     weight: w,
     centered: x,
@@ -105,6 +105,11 @@ pub fn fit(all: [Row], ephemeris: Ephemeris) -> Steady? {
     period: fitted,
     period_error: work(period_error, [quality.scale, spread]),
   }
+}
+
+// Slipping the gap between two timings of one eclipse gives a period of next to nothing.
+pub fn is_credible(found: Quantity, ephemeris: Ephemeris) -> Bool {
+  found.number >= ephemeris.period.number / 10.0
 }
 
 // Each row has a timing's weight and its residual.

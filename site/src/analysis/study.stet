@@ -1,10 +1,11 @@
 // Works out everything about a star, for each of its rival counts.
-import ../notebook/star { Letter, Rival, Slip, Star }
+import ../notebook/star { Letter, Mark, Rival, Star }
 import ../working/quantity { Quantity }
 import ./changing { Changing }
 import ./cycles { Gap, Row }
 import ./doubt { Doubts }
 import ./eclipses { Eclipse, Ephemeris, Night }
+import ./kept
 import ./quick_fit
 import ./steady { Steady }
 
@@ -31,7 +32,7 @@ pub fn of(subject: Star) -> Study {
   ephemeris = eclipses.ephemeris(subject.catalog)
   (nights, all) = eclipses.time_all(subject.observations, ephemeris.direction)
   gaps = cycles.gaps(all, ephemeris)
-  rivals = [Rival { letter: :a, slips: [] }] + subject.rivals
+  rivals = [Rival { letter: :a }] + subject.rivals
   solutions = rivals.map(rival => solve(rival, all, gaps, ephemeris))
   adopted = solutions.first_where(it => it.letter == subject.adopted) else solutions[0]
   doubts = doubt.assess(gaps, adopted.whole_counts(), adopted.rows)
@@ -47,8 +48,13 @@ pub fn of(subject: Star) -> Study {
 }
 
 fn solve(rival: Rival, all: [Eclipse], gaps: [Gap], ephemeris: Ephemeris) -> Solution {
-  counts = gaps.map(gap => gap.counted(rival.slips))
-  rows = cycles.number(all, counts, ephemeris)
+  (counts, rows) = if rival.marks.is_empty() {
+    nearest = gaps.map(it => it.nearest)
+    (nearest, cycles.number(all, nearest, ephemeris))
+  } else {
+    kept.number(rival, all, ephemeris)
+  }
+
   line = steady.fit(rows, ephemeris)
   parabola = if line is some(fitted) { changing.fit(fitted) } else { none }
   Solution { letter: rival.letter, counts, rows, line, parabola }
@@ -63,17 +69,14 @@ pub fn Study.letter_of(self, counts: [Int]) -> Letter? {
   @solutions.first_where(it => it.whole_counts() == counts)?.letter
 }
 
-// The slips that put these cycles in the gaps.
-pub fn Study.slips_for(self, counts: [Int]) -> List<Slip> {
-  var slips = List<Slip>()
-  for i, gap in @gaps {
-    extra = counts[i] - gap.nearest.count()
-    if extra != 0 {
-      slips.push(Slip { date: (gap.from + gap.to) / 2.0, cycles: i32(extra) })
-    }
-  }
+// The marks of a rival that has these cycles in the gaps.
+pub fn Study.marks_for(self, counts: [Int]) -> List<Mark> {
+  kept.marks(@adopted.used_rows().map(it => it.eclipse), counts)
+}
 
-  slips
+// How many more cycles these are than count A has, in each gap where they differ.
+pub fn Study.slips_for(self, counts: [Int]) -> List<Int> {
+  List.filled_by(@gaps.size, i => counts[i] - @gaps[i].nearest.count()).filter(it => it != 0)
 }
 
 // Whether another of the counts that are kept fits clearly better.

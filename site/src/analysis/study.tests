@@ -26,7 +26,7 @@ test "an overconfident catalog doesn't hide a slip that fits far better" {
   var timed = star_timed_at([0.0, 200.02, 400.04, 20402.04, 20602.06])
   expect standings(timed) == [:firm, :firm, :doubtful, :firm]
 
-  timed.adopted = timed.keep_rival(of(timed).slips_for([100, 100, 10000, 100])) else panic("full")
+  timed.adopted = timed.keep_rival(of(timed).marks_for([100, 100, 10000, 100])) else panic("full")
   found = of(timed)
   expect found.doubts.standings == [:firm, :firm, :confirmed, :firm]
   expect found.adopted.line?.period.numeral == "2.00020000000"

@@ -6,6 +6,7 @@ import uploads
 import widgets/dialog
 import widgets/toasts
 import ../analysis/cycles
+import ../analysis/old_saves
 import ../desk
 import ../figures/plot { Figure }
 import ../notebook/draft
@@ -80,7 +81,7 @@ action open_file(file: File) {
 
   text = await Files.read_text(file)
   if json.try_decode<Star>(text else "") is some(subject) and subject.has_distinct_ids() {
-    desk.add(subject)
+    desk.add(old_saves.up_to_date(subject))
   } else {
     toasts.show("That file isn't a star that was saved from this workbench.", kind: :error)
   }

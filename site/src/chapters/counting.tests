@@ -116,3 +116,27 @@ test "excluding a timing doesn't change a rival's cycles between the others" {
   tab.click("Use 2452000.8 HJD (UTC)")
   expect tab.texts(css("main")) == before
 }
+
+const first_edition_star = `{"name":"Old","catalog":{"right_ascension":45,"declination":15,`
+  + `"epoch":{"julian":2450000},"epoch_scale":"hjd","period":2,"period_error":0.002},`
+  + `"observations":[{"id":1,"label":"","scale":"hjd",`
+  + `"evidence":{"timing":{"time":{"julian":2450000},"error":0.003}}},`
+  + `{"id":2,"label":"","scale":"hjd",`
+  + `"evidence":{"timing":{"time":{"julian":2452000.6},"error":0.003}}}],"next_id":3,`
+  + `"rivals":[{"letter":"b","slips":[{"date":2451000.3,"cycles":1}]}],"adopted":"b"}`
+
+test "a rival that the first edition saved opens as it was, and then keeps its cycles" {
+  tab = open_tab("/?chapter=star")
+  if each(true, false) {
+    tab.store(:local, "shelf", `{"volumes":[{"id":0,"star":` + first_edition_star + `}]}`)
+    tab.reload()
+  } else {
+    tab.add_file("old.json", "application/json", first_edition_star.bytes)
+    tab.type(css("input[type=file]"), "old.json")
+  }
+
+  expect cycles_shown(tab) == [0, 1001]
+  paste_timings(tab, "HJD 2450999.3007")
+  tab.reload()
+  expect cycles_shown(tab) == [0, 500, 1001]
+}

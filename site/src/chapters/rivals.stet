@@ -13,9 +13,9 @@ pub fn keep(counts: [Int]) {
     return toasts.show("That's count {letter.label}, which you have already.")
   }
 
-  slips = desk.found.slips_for(counts)
+  marks = desk.found.marks_for(counts)
   var notice = "There's room for five counts. Drop one first."
-  desk.change(it => if it.keep_rival(slips) is some(letter) {
+  desk.change(it => if it.keep_rival(marks) is some(letter) {
     notice = "Kept as count {letter.label}."
   })
 
@@ -84,7 +84,7 @@ view Rival(solution: Solution) {
 fn slips_text(solution: Solution) -> Text {
   slips = desk.found.slips_for(solution.whole_counts())
   if slips.is_empty() { return "None" }
-  slips.map(it => if it.cycles > 0 { "+{it.cycles}" } else { "−{-it.cycles}" }).join(", ")
+  slips.map(it => if it > 0 { "+{it}" } else { "−{-it}" }).join(", ")
 }
 
 // The timings are evenly spaced here, since by date a long gap would squeeze each season to a line.

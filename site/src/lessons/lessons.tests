@@ -22,7 +22,7 @@ test "V Rangiferi's count is in doubt until one more eclipse shows the nearest c
   expect verdict_on(subject) == :count_in_doubt
   expect subject.add("", :hjd, Lesson.rangiferi.observe(2461700.0) else panic("no eclipse"))
   found = study.of(subject)
-  expect found.doubts.plausible is [only] and found.slips_for(only).map(it => it.cycles) == [1]
+  expect found.doubts.plausible is [only] and found.slips_for(only) == [1]
 }
 
 test "SZ Vespae is on time once its last night is no longer corrected twice" {

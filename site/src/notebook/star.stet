@@ -40,10 +40,16 @@ pub data Observation {
   is_excluded: Bool = false,
 }
 
+pub type JulianDate = F64 where 2_300_000.0 <= it <= 2_600_000.0
+
+// A timing that a count was made from, with its heliocentric date then, and its cycles from the
+// count's first mark.
+pub data Mark { id: Int, date: JulianDate, cycle: i32 }
+
 // Extra cycles, or fewer, in whichever gap between timings has this heliocentric date in it.
 pub data Slip { date: F64, cycles: i32 }
 
-// Each count of the cycles has a letter. Count A is always there, and has no slips.
+// Each count of the cycles has a letter. Count A is always there, and has no marks.
 pub table Letter | label: Str {
   a              | "A"
   b              | "B"
@@ -52,7 +58,14 @@ pub table Letter | label: Str {
   e              | "E"
 }
 
-pub data Rival { letter: Letter, slips: List<Slip> }
+// Only the first edition saved `slips`, and old_saves.stet turns them into marks as a star is read.
+// `asides` has the cycles that it showed for excluded timings, which hold while they're excluded.
+pub data Rival {
+  letter: Letter,
+  marks: List<Mark> = [],
+  asides: List<Mark> = [],
+  slips: List<Slip> = [],
+}
 
 pub data Star {
   name: Text,
@@ -75,6 +88,8 @@ pub fn Star.has_distinct_ids(self) -> Bool {
 // Returns false if the star has this evidence already, even on another clock. Counting it twice
 // would make the period look better known than it is.
 pub fn Star.add(edit self, label: Str, scale: TimeScale, evidence: Evidence) -> Bool {
+  claim identical(@rivals, old @rivals)
+
   if @has(evidence) { return false }
   @observations.push(Observation { id: @next_id, label, scale, evidence })
   @next_id += 1
@@ -94,13 +109,17 @@ fn is_repeat(first: Evidence, second: Evidence) -> Bool {
   }
 }
 
-pub fn Star.remove(edit self, id: Int) { @observations.retain(it => it.id != id) }
+pub fn Star.remove(edit self, id: Int) {
+  claim identical(@rivals, old @rivals)
+
+  @observations.retain(it => it.id != id)
+}
 
 // Returns the new count's letter, or none if they're all taken.
-pub fn Star.keep_rival(edit self, slips: [Slip]) -> Letter? {
+pub fn Star.keep_rival(edit self, marks: [Mark]) -> Letter? {
   taken = @rivals.map(it => it.letter)
   letter = try Letter.all.first_where(it => it != :a and not taken.has(it))
-  @rivals.push(Rival { letter, slips })
+  @rivals.push(Rival { letter, marks })
   @rivals.sort_by(it => Int(it.letter))
   letter
 }

@@ -1,0 +1,171 @@
+// Numbers the eclipses for a rival count. Its marks keep the cycles that it gave them, and every
+// other timing is fitted in around those, by the count's own period.
+import ../notebook/star { Mark, Rival }
+import ../working/quantity { Quantity, given, recipe, work }
+import ./cycles { Row }
+import ./eclipses { Eclipse, Ephemeris }
+import ./steady
+
+// A heliocentric date whose cycle number is settled.
+data Post { date: Quantity, cycle: Quantity }
+
+const slipped_count = recipe("Slipped count", "n(n₀, k) = n₀ + k", "cycles", :places(0))
+const cycles_between = recipe("Cycles in a gap", "n(E₂, E₁) = E₂ - E₁", "cycles", :places(0))
+
+const own_period = recipe(
+  "This count's own period",
+  "P(t₂, t₁, E₂, E₁) = (t₂ - t₁) / (E₂ - E₁)",
+  "d",
+  :figures(12),
+  note: "From two of the timings that the count was made from.",
+)
+
+const count_onward = recipe(
+  "Cycle number",
+  "E(t, t₁, E₁, P) = E₁ + round((t - t₁) / P)",
+  "",
+  :places(0),
+  note: "This count wasn't made from this timing, so it takes the nearest cycle.",
+)
+
+// The marks of a count that has these cycles in the gaps between these eclipses.
+pub fn marks(used: [Eclipse], counts: [Int]) -> List<Mark> {
+  var all = List<Mark>(), cycle = 0
+  for i, eclipse in used {
+    if i > 0 { cycle += counts[i - 1] }
+    all.push(Mark { id: eclipse.id, date: eclipse.at_sun.number, cycle: i32(cycle) })
+  }
+
+  all
+}
+
+// Returns the cycles in each gap between the eclipses in use, and a row for every eclipse.
+pub fn number(rival: Rival, all: [Eclipse], ephemeris: Ephemeris) -> (List<Quantity>, List<Row>) {
+  require not rival.marks.is_empty()
+  claim result.1.size == all.size
+  claim every i, eclipse in all { identical(result.1[i].eclipse, eclipse) }
+
+  asides = rival.asides.filter(aside => all.any(it => it.id == aside.id and it.is_excluded))
+  (posts, counts) = stand_posts(rival.marks, asides, all, ephemeris)
+  var numbers = number_around(posts, rival.marks, all, ephemeris)
+  for aside in asides {
+    detail = "As they stood for this excluded timing, when an earlier workbench saved the star."
+    count = given("Cycles counted", "{aside.cycle}", :plain("cycles"), :entered, detail)
+    numbers[aside.id] = work(cycles.count_forward, [count, posts[0].cycle])
+  }
+
+  rows = cycles.rows(all, all.map(it => numbers.get(it.id) else panic("not numbered")), ephemeris)
+  (gap_counts(rows, rival.marks, counts), rows)
+}
+
+// Returns a post for each mark, and the cycles from each to the next.
+fn stand_posts(
+  marked: [Mark],
+  asides: [Mark],
+  all: [Eclipse],
+  ephemeris: Ephemeris,
+) -> (List<Post>, List<Quantity>) {
+  timed = Map.of(all, it => (it.id, it.at_sun))
+  detail = "This count was made from it, and keeps its place."
+  dates = marked.map(
+    mark => timed.get(mark.id)
+      else given("A timing that has gone", "{mark.date}", :date(:hjd), :timing, detail)
+  )
+
+  counts = List.filled_by(marked.size - 1, i => {
+    nearest = cycles.nearest_between(dates[i], dates[i + 1], ephemeris)
+    slipped_to(Int(marked[i + 1].cycle) - marked[i].cycle, nearest)
+  })
+
+  start = List
+    .filled_by(marked.size, i => i)
+    .min_by(
+      i => (
+        asides.any(it => it.id == marked[i].id),
+        (marked[i].date - ephemeris.epoch.number).abs(),
+      )
+    )
+  numbers = cycles.chain(dates, counts, start else panic("no marks"), ephemeris)
+  (List.filled_by(dates.size, i => Post { date: dates[i], cycle: numbers[i] }), counts)
+}
+
+fn slipped_to(count: Int, nearest: Quantity) -> Quantity {
+  extra = count - nearest.count()
+  if extra == 0 { return nearest }
+  slip = given("Slip", "{extra}", :plain("cycles"), :entered, "For the count kept in chapter 4.")
+  work(slipped_count, [nearest, slip])
+}
+
+// The cycle number of each eclipse, by its id.
+fn number_around(
+  posts: [Post],
+  marked: [Mark],
+  all: [Eclipse],
+  ephemeris: Ephemeris,
+) -> Map<Int, Quantity> {
+  var numbers = Map<Int, Quantity>(), earlier = List<Eclipse>(), later = List<Eclipse>()
+  for i, mark in marked { numbers[mark.id] = posts[i].cycle }
+  for eclipse in all {
+    if numbers.has(eclipse.id) { continue }
+    next = posts.partition_point(it => it.date.number <= eclipse.at_sun.number)
+    if next == 0 {
+      earlier.push(eclipse)
+    } else if next == posts.size {
+      later.push(eclipse)
+    } else {
+      before = posts[next - 1]
+      period = period_between(before, posts[next])
+      numbers[eclipse.id] = period.map(it => before.count_to(eclipse, it)) else before.cycle
+    }
+  }
+
+  // Beyond the marks, counting goes on gap by gap. As in count A, it's only from timings in use.
+  (first, last) = (posts[0], posts[posts.size - 1])
+  period = if period_between(first, last) is some(own) and steady.is_credible(own, ephemeris) {
+    own
+  } else {
+    ephemeris.period
+  }
+
+  used = all
+    .filter(it => not it.is_excluded)
+    .filter_map(it => numbers.get(it.id).map(cycle => Post { date: it.at_sun, cycle }))
+  count_outward(edit numbers, used.first() else first, earlier.reversed(), period)
+  count_outward(edit numbers, used.last() else last, later, period)
+  numbers
+}
+
+fn count_outward(
+  edit numbers: Map<Int, Quantity>,
+  start: Post,
+  onward: [Eclipse],
+  period: Quantity,
+) {
+  var from = start
+  for eclipse in onward {
+    cycle = from.count_to(eclipse, period)
+    numbers[eclipse.id] = cycle
+    if not eclipse.is_excluded { from = Post { date: eclipse.at_sun, cycle } }
+  }
+}
+
+fn period_between(first: Post, last: Post) -> Quantity? {
+  if last.cycle.number <= first.cycle.number { return none }
+  work(own_period, [last.date, first.date, last.cycle, first.cycle])
+}
+
+fn Post.count_to(self, eclipse: Eclipse, period: Quantity) -> Quantity {
+  work(count_onward, [eclipse.at_sun, @date, @cycle, period])
+}
+
+// A gap that's still as it was when the count was made opens into its slip.
+fn gap_counts(rows: [Row], marked: [Mark], counts: [Quantity]) -> List<Quantity> {
+  var unchanged = Map<(Int, Int), Quantity>()
+  for i, count in counts { unchanged[(marked[i].id, marked[i + 1].id)] = count }
+  used = rows.filter(it => not it.eclipse.is_excluded)
+  List.filled_by(max(0, used.size - 1), i => {
+    (from, to) = (used[i], used[i + 1])
+    unchanged.get((from.eclipse.id, to.eclipse.id))
+      else work(cycles_between, [to.cycle, from.cycle])
+  })
+}
