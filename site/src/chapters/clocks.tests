@@ -67,3 +67,18 @@ test "three months after opposition, the Earth is a quarter turn counterclockwis
   paste_timings(tab, "JD 2451581.0")
   expect number_in(tab.attribute(css(".earth"), "cy") else "") == -78.0
 }
+
+test "a heliocentric time under a heading that says JD isn't corrected again" {
+  (heading, choice, light_time, at_sun) = each(
+    ("JD (helio) error", "", "already in", "2461360.5"),
+    ("# Times are heliocentric\nJD error", "hjd", "already in", "2461360.5"),
+    ("# JD, no heliocentric correction applied", "jd", "490.2 s", "2461360.505674"),
+  )
+  tab = open_tab("/")
+  start_own_star(tab)
+  tab.click("Clocks and light time")
+  if not choice.is_empty() { tab.type("Clock", choice) }
+  paste_timings(tab, "{heading}\n2461360.5000 0.0005")
+  expect tab.texts(css("td:nth-child(3)")) == ["{light_time}"]
+  expect tab.texts(css("td:nth-child(4)")) == ["{at_sun} HJD (UTC)"]
+}

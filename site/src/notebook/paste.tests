@@ -88,3 +88,20 @@ test "a time in TT isn't taken for UTC, nor an empty cell's neighbor for the bri
   expect timings("2451234.5 TT", :jd).found.is_empty()
   expect readings("2451234.5,,0.01\n2451234.6,9.5,,", :jd).found.map(it => it.brightness) == [9.5]
 }
+
+test "JD (helio) is HJD" {
+  expect scales("JD (helio) error\n2461360.5000 0.0005", each(none, some(TimeScale.hjd))) == [:hjd]
+}
+
+test "a heading with a plain JD that also mentions heliocentric leaves the choice to the person" {
+  heading = each("# Times are heliocentric\nJD error", "# JD, no heliocentric correction applied")
+  text = "{heading}\n2461360.5000 0.0005"
+  expect scales(text, none).is_empty() and reasons(text, none).size == 1
+  expect scales(text, :hjd) == [:hjd] and scales(text, :jd) == [:jd]
+}
+
+test "a line's plain JD doesn't overrule a heading or a choice that's already corrected" {
+  expect reasons("HJD error observer\n2461360.5000 0.0005 JD Smith", none)
+    == ["2: it says JD (UTC), but its heading says HJD (UTC)"]
+  expect reasons("MJD 61360.0", :bjd) == ["1: it says MJD (UTC), but you chose BJD (TDB)"]
+}
