@@ -3,30 +3,28 @@
 import time
 import ../sky/dates { Notation, Written }
 import ../working/clock { TimeScale }
+import ./clock_words { Term, other_words, parts_of, terms_in }
 
 pub data Line { number: Int, time: Written, scale: TimeScale, rest: List<Text> }
 pub data Problem { line: Int, reason: Text }
 pub data Unreadable { reason: Text }
 
-// What a heading or a line says about its times.
-data Label { scale: TimeScale, is_modified: Bool = false, is_supported: Bool = true }
+// What the heading and comment lines above some times say, taken together. `parts` are the words
+// that tell whether its dates are modified, and in which time.
+data Heading { scale: TimeScale? = none, parts: List<Text> = [] }
 
-// `chosen` is the clock that the person picked. A line's own label overrides a heading's.
+// `chosen` is the clock that the person picked.
 pub fn split(text: Str, chosen: TimeScale?) -> (List<Line>, List<Problem>) {
-  var lines = List<Line>(), problems = List<Problem>(), heading: Label? = none
+  var lines = List<Line>(), problems = List<Problem>(), heading = Heading {}, above = List<Text>()
   for index, raw in text.lines() {
     words = words_of(raw)
     if is_heading(raw, words) {
-      labels = labels_in(words)
-
-      // A heading that names two clocks settles nothing.
-      if not labels.is_empty() {
-        heading = if labels is [only] { only } else { none }
-      }
-
+      above.push(raw)
       continue
     }
 
+    if read_heading(above) is some(next) { heading = next }
+    above.clear()
     line = read_line(index + 1, words, heading, chosen) catch e {
       problems.push(Problem { line: index + 1, reason: e.reason })
       continue
@@ -49,71 +47,102 @@ fn words_of(line: Str) -> List<Text> {
 
 fn is_heading(raw: Str, words: [Text]) -> Bool {
   if raw.trim().starts_with("#") { return true }
-  first = words.first_where(word => not is_clock_word(word)) else return true
+  first = other_words(words).first() else return true
   not first[0].is_digit() and not words.any(word => (word.to_float() else 0.0) > 2_000_000.0)
 }
 
-// "BJD_TDB" and "Hel." become ["bjd", "tdb"] and ["hel"].
-fn parts_of(word: Str) -> List<Text> {
-  var spaced = word.lower_ascii()
-  for mark in ["_", "-", ".", ":", "="] { spaced = spaced.replace(mark, " ") }
-  spaced.words().list().map(part => "{part}")
+// Lines that say nothing of clocks leave the last heading in force, and give none.
+fn read_heading(above: [Text]) -> Heading? {
+  terms = above.flat_map(line => heading_terms(line))
+  if terms.all(it => it == :loose) { return none }
+  scale = clock_words.settled_by_heading(terms)
+
+  // With two kinds of date, as in "JD_UTC BJD_TDB", there's no telling which words are for which.
+  if scale is none and terms.any(it => it is :date(_)) { return Heading {} }
+  naming = above
+    .filter(line => not heading_terms(line).is_empty())
+    .map(line => parts_of(words_of(line).join(" ")))
+  dating = naming.find_last_where(parts => parts.any(it => clock_words.date_named(it) is not none))
+  Heading { scale, parts: naming[dating else (naming.size - 1)] }
 }
 
-table scale_named(part: Str) -> TimeScale? {
-  "jd" or "mjd" or "geocentric"               => :jd
-  "hjd" or "jdhel" or "hel" or "heliocentric" => :hjd
-  "bjd" or "barycentric"                      => :bjd
-  else                                        => none
+// Two words aren't beside each other if a comma or the end of a sentence comes between them.
+fn heading_terms(line: Str) -> List<Term> {
+  phrases = line.replace("JD. ", "JD,").replace("centric. ", "centric,").replace(";", ",")
+  phrases.split(',').list().flat_map(phrase => terms_in(words_of(phrase)))
 }
 
-fn is_clock_word(word: Str) -> Bool {
-  parts_of(word).all(part => scale_named(part) is not none or part is "utc" | "ut" | "tdb" | "tt")
+fn names_other_time(parts: [Text], scale: TimeScale) -> Bool {
+  parts.any(part => if scale == :bjd { part is "utc" | "ut" } else { part is "tdb" | "tt" })
 }
 
-fn labels_in(words: [Text]) -> List<Label> {
-  parts = words.flat_map(word => parts_of(word))
-
-  // "Heliocentric JD" names one clock, and not two.
-  is_qualified = parts.any(part => part is "hel" | "heliocentric" | "barycentric")
-  named = TimeScale.all.filter(
-    scale => parts.any(part => scale_named(part) == scale) and (scale != :jd or not is_qualified)
-  )
-  named.map(scale => Label {
-    scale,
+fn read_line(number: Int, words: [Text], heading: Heading, chosen: TimeScale?) -> Line {
+  var rest = other_words(words)
+  (terms, parts) = (terms_in(words), parts_of(words.join(" ")))
+  own = clock_words.named_by_line(terms)
+  if own.size > 1 { refuse("it names more than one clock") }
+  label = Label {
+    scale: own.first(),
+    is_geocentric: terms.has(:place(:jd)),
     is_modified: parts.has("mjd"),
-    is_supported: not names_other_time(words, scale),
-  })
-}
+  }
 
-fn names_other_time(words: [Text], scale: TimeScale) -> Bool {
-  words
-    .flat_map(word => parts_of(word))
-    .any(part => if scale == :bjd { part is "utc" | "ut" } else { part is "tdb" | "tt" })
-}
-
-fn read_line(number: Int, words: [Text], heading: Label?, chosen: TimeScale?) -> Line {
-  var rest = words.filter(word => not is_clock_word(word))
-  label = label_for(labels_in(words), heading, chosen)
-  if not label.is_supported or names_other_time(words, label.scale) {
+  scale = clock_for(label, heading.scale, chosen)
+  said = if own.is_empty() { heading.parts + parts } else { parts }
+  if names_other_time(said, scale) {
     refuse("only JD and HJD in UTC, and BJD in TDB, can be used")
   }
 
-  notation = take_time(edit rest, label.is_modified)
+  notation = take_time(edit rest, said.has("mjd"))
   written = Written.of(notation) else refuse("the date isn't between the years 1700 and 2200")
-  Line { number, time: written, scale: label.scale, rest }
+  Line { number, time: written, scale, rest }
 }
 
-fn label_for(own: [Label], heading: Label?, chosen: TimeScale?) -> Label {
-  if own is [only] { return only }
-  if own.size > 1 { refuse("it names more than one clock") }
-  label = heading
-    else return Label { scale: chosen else refuse("it names no clock, so choose one") }
-  if chosen is some(scale) and scale != label.scale {
-    refuse("its heading says {label.scale.label}, but you chose {scale.label}")
+// What a line says about its own time.
+data Label { scale: TimeScale?, is_geocentric: Bool, is_modified: Bool }
+
+fn clock_for(own: Label, heading: TimeScale?, chosen: TimeScale?) -> TimeScale {
+  // A time that's settled as HJD or BJD stays corrected, unless its own line says "Geocentric".
+  claim if succeeds and (heading is some(:hjd | :bjd) or chosen is some(:hjd | :bjd)) {
+    result.is_corrected or own.is_geocentric
   }
 
-  label
+  // Every label on a line wins, except a plain "JD".
+  claim if own.scale is some(scale) and (scale != :jd or own.is_geocentric) {
+    succeeds and result == scale
+  }
+
+  // An unlabeled time takes the clock of its heading or the choice, unless they clash or are
+  // silent.
+  claim if own.scale is none {
+    succeeds
+      == if heading is none { chosen is not none } else { chosen is none or chosen == heading }
+  }
+
+  claim if own.scale is none and succeeds { result == heading or result == chosen }
+
+  if own.scale is some(scale) {
+    if scale != :jd or own.is_geocentric { return scale }
+
+    // People write "JD" for every kind of Julian date, so that can't undo a correction.
+    says = if own.is_modified { "MJD (UTC)" } else { scale.label }
+    if heading is some(other) and other.is_corrected {
+      refuse("it says {says}, but its heading says {other.label}")
+    }
+
+    if chosen is some(other) and other.is_corrected {
+      refuse("it says {says}, but you chose {other.label}")
+    }
+
+    return scale
+  }
+
+  scale = heading else return chosen else refuse("it names no clock, so choose one")
+  if chosen is some(other) and other != scale {
+    refuse("its heading says {scale.label}, but you chose {other.label}")
+  }
+
+  scale
 }
 
 fn take_time(edit words: List<Text>, is_modified: Bool) -> Notation {

@@ -72,3 +72,32 @@ test "a time is read on the clock that was meant, or else refused" {
     }
   }
 }
+
+fn clocks_of(text: Str, chosen: TimeScale?) -> List<TimeScale> {
+  split(text, chosen).0.map(it => it.scale)
+}
+
+test "a heading holds until the next one that speaks of clocks" {
+  text = "HJD\n2461360.5\n# Seen by Helio\n2461361.5\nJD\n2461362.5\n# Not heliocentric\n2461363.5"
+  expect clocks_of(text, none) == [:hjd, :hjd, :jd]
+}
+
+test "a heading that settles no clock still says that its dates are modified, or in TT" {
+  expect split("MJD\n# Times are heliocentric\n61360.0", :hjd).0.map(it => it.time)
+    == [:modified(61360.0)]
+  expect clocks_of("JD (TT)\n# Times are heliocentric\n2461360.5", :hjd).is_empty()
+  expect clocks_of("JD_UTC BJD_TDB\n2461360.5", :bjd) == [:bjd]
+  expect clocks_of("# Barycentric, made from UTC\nBJD_TDB\n2461360.5", none) == [:bjd]
+}
+
+test "names, notes in square brackets and a column called No. aren't taken for clocks" {
+  expect split("JD 2461360.5 [1] Helio de Bary", none).0.map(it => (it.scale, it.rest.join(" ")))
+    == [(:jd, "[1] Helio de Bary")]
+  expect clocks_of("No. Heliocentric JD\n2461360.5", none) == [:hjd]
+}
+
+test "a line's own label wins from anywhere on it, unless it's denied" {
+  expect clocks_of("HJD\nJD 2461360.5 0.001 geocentric", none) == [:jd]
+  expect clocks_of("JD 2461360.5 0.001 heliocentric", :jd) == [:hjd]
+  expect clocks_of("JD 2461360.5 # no heliocentric correction", none) == [:jd]
+}
