@@ -85,3 +85,52 @@ test "any readings give a time among them, or a reason why not" (
   found = mirrored(readings) catch _ { return }
   expect seconds_off(found) < 0.256 * 86400.0 and found.error.number > 0.0
 }
+
+// Magnitudes at these numbers of days after JD 2461400, to three places.
+fn night_of(days: [F64], magnitude: fn(Int, F64) -> F64) -> List<Reading> {
+  List.filled_by(days.size, i => Reading {
+    time: :julian((2461400.0 + days[i]).round_to(6)),
+    brightness: magnitude(i, days[i]).round_to(3),
+    line: i + 1,
+  })
+}
+
+fn evenly(count: Int, step: F64) -> List<F64> { List.filled_by(count, i => 0.5 + step * F64(i)) }
+
+// A straight fall to 1 at `center`, and a straight rise, each of which takes `reach` days.
+fn vee(day: F64, center: F64, reach: F64) -> F64 { max(0.0, 1.0 - (day - center).abs() / reach) }
+
+fn day_timed(readings: [Reading]) -> F64? {
+  found = mirrored(readings) catch _ { return none }
+  found.best.axis.number - 2461400.0
+}
+
+fn days_off(readings: [Reading], center: F64) -> F64 {
+  (mirrored(readings).best.axis.number - 2461400.0 - center).abs()
+}
+
+test "noise isn't timed, and nor is the flat start of a night that ends during the fall" {
+  magnitudes = each(
+    [
+      10.00, 10.01, 9.96, 10.01, 10.01, 10.01, 9.97, 10.01, 9.98, 10.01, 10.01, 10.00, 9.98, 9.99,
+      10.02,
+    ].list(),
+    [
+      9.99, 9.98, 10.01, 9.99, 10.00, 10.01, 9.99, 9.99, 10.01, 9.98, 9.99, 9.99, 10.05, 10.12,
+      10.22, 10.35, 10.48, 10.60, 10.70, 10.76,
+    ].list(),
+  )
+  readings = night_of(evenly(magnitudes.size, 0.01), (i, _) => magnitudes[i])
+  expect day_timed(readings) == none
+}
+
+fn spoiled(position: Int, magnitude: F64) -> List<Reading> {
+  night_of(evenly(101, 0.0025), (i, day) => {
+    true_magnitude = 10.0 + 0.3 * vee(day, 0.66, 0.05) + [0.0, 0.01, -0.01][i % 3]
+    if i == position { magnitude } else { true_magnitude }
+  })
+}
+
+test "one bad reading isn't timed in place of a good eclipse" {
+  expect days_off(spoiled(10, 10.6), 0.66) < 0.001
+}
