@@ -134,3 +134,53 @@ fn spoiled(position: Int, magnitude: F64) -> List<Reading> {
 test "one bad reading isn't timed in place of a good eclipse" {
   expect days_off(spoiled(10, 10.6), 0.66) < 0.001
 }
+
+// A night that runs from day 0.5 to 0.7, about magnitude 10.
+fn noisy(count: Int, scatter: F64, seed: Int, fading: fn(F64) -> F64) -> List<Reading> {
+  var rng = random.new(seed)
+  noise = List.filled_by(count, _ => scatter * rng.normal())
+  night_of(evenly(count, 0.2 / F64(count - 1)), (i, day) => 10.0 + fading(day) + noise[i])
+}
+
+test "no night is timed that's flat, or only falls, or only rises" {
+  set_time_limit(120s)
+  count = each(15, 21, 50, 120)
+  center = each(9.0, 0.5, 0.7)
+  for seed in 0..100 {
+    expect day_timed(noisy(count, 0.02, seed, day => 0.8 * vee(day, center, 0.07))) == none
+  }
+}
+
+type Position = Int where 0 <= it <= 100
+type Hundredths = Int where -300 <= it <= 300
+
+test "one reading is never an eclipse, wherever it is and whatever it reads" (
+  position: Position,
+  brightness: Brightness,
+  is_noisy: Bool,
+) {
+  var readings = noisy(21, if is_noisy { 0.02 } else { 0.0 }, 1, _ => 0.0)
+  readings[position % 21].brightness = brightness
+  expect day_timed(readings) == none
+}
+
+test "one bad reading never hides a good eclipse, or takes its place" (
+  position: Position,
+  fault: Hundredths,
+) {
+  // That's less than the time from one reading to the next.
+  expect days_off(spoiled(position, 10.0 + 0.01 * F64(fault)), 0.66) < 0.0025
+}
+
+test "an eclipse that's ten or twelve times its scatter is timed, with a fair uncertainty" {
+  set_time_limit(120s)
+  (count, depth, scatter, reach) =
+    each((21, 1.2, 0.1, 0.04), (21, 1.2, 0.1, 0.09), (240, 0.1, 0.01, 0.01), (240, 0.1, 0.01, 0.06))
+  squares = List.filled_by(100, seed => {
+    center = 0.595 + 0.0001 * F64(seed)
+    found = mirrored(noisy(count, scatter, seed, day => depth * vee(day, center, reach)))
+    ((found.best.axis.number - 2461400.0 - center) / found.error.number).powi(2)
+  })
+
+  expect 0.6 < (squares.sum() / 100.0).sqrt() < 1.3
+}
