@@ -6,7 +6,8 @@ import ../working/clock { TimeScale }
 import ../working/quantity {
   Quantity, Recipe, add_up, date_recipe, given, on_clock, recipe, whole, work,
 }
-import ./symmetry
+import ./scatter { Level }
+import ./symmetry { Node }
 
 pub const least_readings = 11
 
@@ -21,11 +22,19 @@ pub data Sample {
 pub data Trial { axis: Quantity, mismatch: Quantity }
 
 pub data Parabola { early: Trial, central: Trial, late: Trial, step: Quantity, sharpness: Quantity }
-pub data Mirror { parabola: Parabola, best: Trial, pairs: Quantity, error: Quantity }
+
+// `wild` has the readings that were left out, though they aren't excluded.
+pub data Mirror {
+  parabola: Parabola,
+  best: Trial,
+  pairs: Quantity,
+  error: Quantity,
+  wild: List<Sample> = [],
+}
 
 pub table Trouble | advice: Str {
   too_few         | "Mirroring needs at least 11 readings, at different times."
-  no_dip          | "These readings don't show both the fall and the rise of one eclipse."
+  no_dip          | "These readings don't show both the fall and the rise of one eclipse, clear of their scatter."
 }
 
 const grid_step =
@@ -102,16 +111,52 @@ pub fn samples(curve: Curve, scale: TimeScale, label: Str) -> List<Sample> {
 }
 
 pub fn find_middle(all: [Sample], measure: Measure, scale: TimeScale) -> Mirror {
-  grid = Grid(all.filter(sample => not sample.is_excluded), scale)
-  plan = grid.plan(measure)
+  used = all.filter(sample => not sample.is_excluded)
+  if not are_enough(used) { fail Trouble.too_few }
+  var sound = List<Sample>(), wild = List<Sample>()
+  for i, is_wild in scatter.find_wild(levels_of(used, measure)) {
+    if is_wild { wild.push(used[i]) } else { sound.push(used[i]) }
+  }
 
+  if not are_enough(sound) { fail Trouble.no_dip }
+  grid = Grid(sound, scale)
+  levels = levels_of(sound, measure)
+  nodes = grid.nodes(scatter.steadied(levels))
+  dip = symmetry.find_dip(nodes, scatter.clear_change(levels)) else fail Trouble.no_dip
+
+  // Pairs that are far outside the eclipse add nothing but noise. Mirrors that stand close may
+  // still differ more by noise than by the eclipse, and then they're moved apart.
+  farthest = 3 * dip.width + symmetry.least_pairs
+  for parts in [8, 4, 2] {
+    plan = Plan(nodes, dip.axis, dip.width / parts, farthest)
+    found = grid.mirror(plan, scale) catch _ { continue }
+    return Mirror { ..found, wild }
+  }
+
+  fail Trouble.no_dip
+}
+
+fn are_enough(used: [Sample]) -> Bool {
+  Set.of(used.map(it => it.time.number.bits())).size >= least_readings
+}
+
+fn levels_of(used: [Sample], measure: Measure) -> List<Level> {
+  sign = if measure == :magnitude { 1.0 } else { -1.0 }
+  used.map(it => Level { time: it.time.number, faintness: sign * it.brightness.number })
+}
+
+fn Grid.mirror(self, plan: Plan, scale: TimeScale) -> Mirror {
   // The mismatch isn't quite a parabola, which biases mirrors that stand off center. So the first
   // answer only centers a second set.
-  rough = grid.parabola(grid.node(plan.axis), plan).bottom(on_clock(rough_middle, scale))
-  parabola = grid.parabola(rough, plan)
-  best = grid.trial(parabola.bottom(on_clock(middle, scale)), plan.reaches)
+  rough = @parabola(@node(plan.axis), plan).bottom(on_clock(rough_middle, scale))
+  parabola = @parabola(rough, plan)
+  best = @trial(parabola.bottom(on_clock(middle, scale)), plan.reaches)
 
-  pairs = whole("Mirrored pairs", plan.reaches.size, "As many as have readings on both sides.")
+  pairs = whole(
+    "Mirrored pairs",
+    plan.reaches.size,
+    "Those near the dip that have readings on both sides.",
+  )
   error = work(middle_error, [best.mismatch, parabola.sharpness, pairs])
   Mirror { parabola, best, pairs, error }
 }
@@ -130,24 +175,32 @@ type Grid { used: List<Sample>, step: Quantity, time_recipe: Recipe }
 type Plan { axis: Int, stride: Int, reaches: List<Int> }
 
 fn Grid.new(take used: List<Sample>, scale: TimeScale) -> Grid {
-  if Set.of(used.map(it => it.time.number.bits())).size < least_readings { fail Trouble.too_few }
   count = whole("Readings in use", used.size, "Those that aren't excluded.")
   step = work(grid_step, [used[0].time, used[used.size - 1].time, count])
   Grid { used, step, time_recipe: on_clock(grid_time, scale) }
 }
 
-fn Grid.plan(self, measure: Measure) -> Plan {
-  sign = if measure == :magnitude { 1.0 } else { -1.0 }
-  nodes = List.filled_by(@used.size, k => @node(k))
-  faintness = nodes.map(time => sign * @brightness_at(time).number)
-  axis = symmetry.best_axis(faintness) else fail Trouble.no_dip
+// The curve at each grid time. A line across a long gap, as for clouds, would be made-up data.
+fn Grid.nodes(self, levels: [Level]) -> List<Node> {
+  List.filled_by(@used.size, k => {
+    time = @node(k)
+    next = @next_reading(time)
+    (before, after) = (levels[next - 1], levels[next])
+    Node {
+      faintness: scatter.between(before, after, time.number),
+      is_covered: after.time - before.time <= 4.0 * @step.number,
+    }
+  })
+}
+
+fn Plan.new(nodes: [Node], axis: Int, apart: Int, farthest: Int) -> Plan {
   room = min(axis, nodes.size - 1 - axis)
-  stride = (symmetry.dip_width(faintness) / 8).clamp(1, max(1, room / 4))
+  stride = apart.clamp(1, max(1, room / 4))
 
   var reaches = List<Int>()
-  for reach in 1..=room - stride {
+  for reach in 1..=min(farthest, room - stride) {
     is_usable = [axis - stride, axis, axis + stride].all(
-      mirror => @is_covered(nodes[mirror - reach]) and @is_covered(nodes[mirror + reach])
+      mirror => nodes[mirror - reach].is_covered and nodes[mirror + reach].is_covered
     )
     if is_usable { reaches.push(reach) }
   }
@@ -168,8 +221,11 @@ fn Grid.moved(self, time: Quantity, steps: Int) -> Quantity {
 }
 
 fn Grid.parabola(self, center: Quantity, plan: Plan) -> Parabola {
-  stride =
-    whole("Grid steps between the mirrors", plan.stride, "About an eighth of the dip's width.")
+  stride = whole(
+    "Grid steps between the mirrors",
+    plan.stride,
+    "About an eighth of the dip's width, or more if it's noisy.",
+  )
   step = work(trial_step, [stride, @step])
   early = @trial(@moved(center, -plan.stride), plan.reaches)
   central = @trial(center, plan.reaches)
@@ -185,20 +241,15 @@ fn Grid.trial(self, axis: Quantity, reaches: [Int]) -> Trial {
 }
 
 fn Grid.brightness_at(self, time: Quantity) -> Quantity {
-  (before, after) = @neighbors(time)
+  next = @next_reading(time)
+  (before, after) = (@used[next - 1], @used[next])
   work(interpolated, [time, before.time, before.brightness, after.time, after.brightness])
 }
 
-// A line across a long gap, as for clouds, would be made-up data.
-fn Grid.is_covered(self, time: Quantity) -> Bool {
-  (before, after) = @neighbors(time)
-  after.time.number - before.time.number <= 4.0 * @step.number
-}
-
-// The two readings around a time. They're never at the same instant, even if some readings are.
-fn Grid.neighbors(self, time: Quantity) -> (Sample, Sample) {
+// The position of the later of the two readings around a time. Those are never at the same instant,
+// even if some readings are.
+fn Grid.next_reading(self, time: Quantity) -> Int {
   (first, last) = (@used[0].time.number, @used[@used.size - 1].time.number)
   limit = max(time.number, first)
-  next = @used.partition_point(it => it.time.number <= limit and it.time.number < last)
-  (@used[next - 1], @used[next])
+  @used.partition_point(it => it.time.number <= limit and it.time.number < last)
 }

@@ -184,3 +184,23 @@ test "an eclipse that's ten or twelve times its scatter is timed, with a fair un
 
   expect 0.6 < (squares.sum() / 100.0).sqrt() < 1.3
 }
+
+test "a flicker in the readings' last digit isn't an eclipse" {
+  expect day_timed(night_of(evenly(40, 0.005), (i, _) => if i is 20 | 21 { 10.1 } else { 10.0 }))
+    == none
+}
+
+test "a small symmetric blip isn't timed in place of the eclipse" {
+  readings = night_of(
+    evenly(101, 0.002),
+    (_, day) => 10.0 + 0.1 * vee(day, 0.53, 0.01) + 0.6 * vee(day, 0.6405, 0.04),
+  )
+  expect days_off(readings, 0.6405) < 0.0001
+}
+
+test "a night whose rise was hidden by clouds gives no timing" {
+  for seed in 0..30 {
+    readings = noisy(101, 0.01, seed, day => min(0.8, 2.4 * vee(day, 0.6, 0.04)))
+    expect day_timed(readings.filter(it => not 59 <= it.line <= 73)) == none
+  }
+}

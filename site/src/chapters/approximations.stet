@@ -6,6 +6,7 @@ table Topic | title: Str {
   clocks    | "Clocks"
   light     | "Light travel time"
   mirror    | "Mid-eclipse"
+  nights    | "Which nights are timed"
   cycles    | "Cycle counts"
   fits      | "Periods"
   verdict   | "The verdict"
@@ -46,8 +47,17 @@ fn statement(topic: Topic) -> Str {
     :mirror => """
       This is Kwee and van Woerden's method of 1956, run twice so that the trial mirrors are
       centered. The eclipse is assumed to be symmetric, and all readings count equally. Pairs that
-      fall in a long gap are left out. Spots, haze and drifting comparison stars make the real error
-      larger than the stated one.
+      fall in a long gap, or far outside the eclipse, are left out. Spots, haze and drifting
+      comparison stars make the real error larger than the stated one.
+      """
+    :nights => """
+      A night is timed only if its fall and its rise are both over four times its scatter, or six
+      times if it has over 50 readings. The scatter is the average distance of a reading from the line
+      between its neighbors. The fall and the rise are measured on the median of each three readings
+      in a row, so one reading alone is never an eclipse, and nor is a step of one in the last digit.
+      A lone reading that's off by over two thirds of the night's range is left out, and named. The
+      rule can't tell an eclipse from a cloud that dims two readings or more, and about one night of
+      pure noise in a thousand gets through. A real eclipse that's fainter than this is refused.
       """
     :cycles => """
       Every timing is taken to be of a primary eclipse. A gap is firm if no second whole number is

@@ -82,6 +82,12 @@ view Outcome(found: Mirror) {
           <li>"At "<Value of={trial.axis}/>", "<var>"S"</var>" = "<Value of={trial.mismatch}/></li>
         }
       </ol>
+      if not found.wild.is_empty() {
+        <p class="wild">
+          "Left out for standing alone, far from the curve: "
+          "{found.wild.map(it => "line {it.line}").join(", ")}."
+        </p>
+      }
     </section>
     <Figure number="2.2" class="short" caption="The parabola through those three mismatches.">
       <Mismatches found={found}/>

@@ -63,6 +63,14 @@ test "an excluded reading stays in view, and restoring it restores the time" {
   expect tab.texts(css(".outcome")) == before
 }
 
+test "a wild reading is drawn, and the page says that it was left out" {
+  tab = with_readings(v_shape(41).replace("510 10.50", "510 99.99"))
+  tab.click("Add 41 readings")
+  expect number_in(tab.texts(css(".headline .numeral"))[0]).is_near(2451492.52, 0.00001)
+  expect tab.is_visible("Left out for standing alone, far from the curve: line 12.")
+  expect tab.count(css("[data-line='12']")) == 1
+}
+
 test "half an eclipse is drawn, but gives no timing" {
   tab = with_readings(v_shape(5))
   expect tab.is_disabled("Add 5 readings")
