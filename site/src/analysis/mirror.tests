@@ -204,3 +204,18 @@ test "a night whose rise was hidden by clouds gives no timing" {
     expect day_timed(readings.filter(it => not 59 <= it.line <= 73)) == none
   }
 }
+
+test "a short eclipse near either end of a long night is timed" {
+  center = each(0.78, 0.52)
+  readings = night_of(evenly(301, 0.001), (_, day) => 10.0 + 0.5 * vee(day, center, 0.015))
+  expect days_off(readings, center) < 0.0001
+}
+
+fn in_bursts(starts: [F64], frames: Int) -> List<F64> {
+  starts.flat_map(start => List.filled_by(frames, i => start + 0.0002 * F64(i)))
+}
+
+test "readings that come five at a time are timed" {
+  days = in_bursts(List.filled_by(21, i => 0.52 + 0.008 * F64(i)), 5)
+  expect days_off(night_of(days, (_, day) => 10.8 - 100.0 * (day - 0.6).powi(2)), 0.6) < 0.0002
+}
