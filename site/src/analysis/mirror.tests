@@ -219,3 +219,50 @@ test "readings that come five at a time are timed" {
   days = in_bursts(List.filled_by(21, i => 0.52 + 0.008 * F64(i)), 5)
   expect days_off(night_of(days, (_, day) => 10.8 - 100.0 * (day - 0.6).powi(2)), 0.6) < 0.0002
 }
+
+type Length = Int where 41 <= it <= 400
+
+test "a whole eclipse is timed wherever it falls, in a night of any length" (
+  count: Length,
+  percent: Position,
+) {
+  center = 0.508 + 0.001 * F64(count - 17) * F64(percent) / 100.0
+  readings = night_of(evenly(count, 0.001), (_, day) => 10.0 + 0.5 * vee(day, center, 0.008))
+  expect days_off(readings, center) < 0.0001
+}
+
+// A dip at day 0.6, in 21 bursts that are each up to two minutes early or late.
+fn burst_night(frames: Int, seed: Int, scatter: F64 = 0.0) -> List<Reading> {
+  var rng = random.new(seed)
+  days = in_bursts(evenly(21, 0.01).map(day => day + 0.003 * (rng.float() - 0.5)), frames)
+  noise = days.map(_ => scatter * rng.normal())
+  night_of(days, (i, day) => 10.0 + 0.6 * (-((day - 0.6) / 0.04).powi(2)).exp() + noise[i])
+}
+
+type Frames = Int where 1 <= it <= 15
+
+test "a whole eclipse is timed however many frames come together" (frames: Frames, seed: u16) {
+  expect days_off(burst_night(frames, seed), 0.6) < 0.0002
+}
+
+test "bursts don't make a timing seem surer than it is" {
+  set_time_limit(120s)
+  frames = each(5, 12)
+  squares = List.filled_by(100, seed => {
+    found = mirrored(burst_night(frames, seed, scatter: 0.02))
+    ((found.best.axis.number - 2461400.6) / found.error.number).powi(2)
+  })
+
+  expect 0.7 < (squares.sum() / 100.0).sqrt() < 1.3
+}
+
+test "a long gap for clouds isn't filled in, even among bursts" (frames: Frames) {
+  starts = evenly(41, 0.01).filter(day => not 0.595 < day < 0.655)
+  found = mirrored(night_of(in_bursts(starts, frames), (_, day) => 10.0 + vee(day, 0.7, 0.15)))
+  expect found.best.axis.number.is_near(2461400.7, 0.0002)
+  :worked(_, pairs) = found.best.mismatch.origin else panic("no working")
+  for side in pairs.flat_map(pair => pair) {
+    :worked(_, [[_, before, _, after, _]]) = side.origin else panic("no working")
+    expect after.number - before.number < 0.02
+  }
+}
