@@ -6,6 +6,7 @@ import ../working/clock { TimeScale }
 import ../working/quantity {
   Quantity, Recipe, add_up, date_recipe, given, on_clock, recipe, whole, work,
 }
+import ./cadence
 import ./scatter { Level }
 import ./symmetry { Node }
 
@@ -121,14 +122,15 @@ pub fn find_middle(all: [Sample], measure: Measure, scale: TimeScale) -> Mirror 
   if not are_enough(sound) { fail Trouble.no_dip }
   grid = Grid(sound, scale)
   levels = levels_of(sound, measure)
-  nodes = grid.nodes(scatter.steadied(levels))
+  rhythm = cadence.of(levels.map(it => it.time))
+  nodes = grid.nodes(scatter.steadied(levels), rhythm.longest_pause)
   dip = symmetry.find_dip(nodes, scatter.clear_change(levels)) else fail Trouble.no_dip
 
   // Pairs that are far outside the eclipse add nothing but noise. Mirrors that stand close may
   // still differ more by noise than by the eclipse, and then they're moved apart.
   farthest = 3 * dip.width + symmetry.least_pairs
   for parts in [8, 4, 2] {
-    plan = Plan(nodes, dip.axis, dip.width / parts, farthest)
+    plan = Plan(nodes, dip.axis, dip.width / parts, farthest, rhythm.frames)
     found = grid.mirror(plan, scale) catch _ { continue }
     return Mirror { ..found, wild }
   }
@@ -181,28 +183,30 @@ fn Grid.new(take used: List<Sample>, scale: TimeScale) -> Grid {
 }
 
 // The curve at each grid time. A line across a long gap, as for clouds, would be made-up data.
-fn Grid.nodes(self, levels: [Level]) -> List<Node> {
+fn Grid.nodes(self, levels: [Level], longest_pause: F64) -> List<Node> {
   List.filled_by(@used.size, k => {
     time = @node(k)
     next = @next_reading(time)
     (before, after) = (levels[next - 1], levels[next])
     Node {
       faintness: scatter.between(before, after, time.number),
-      is_covered: after.time - before.time <= 4.0 * @step.number,
+      is_covered: after.time - before.time <= longest_pause,
     }
   })
 }
 
-fn Plan.new(nodes: [Node], axis: Int, apart: Int, farthest: Int) -> Plan {
+fn Plan.new(nodes: [Node], axis: Int, apart: Int, farthest: Int, frames: Int) -> Plan {
   room = min(axis, nodes.size - 1 - axis)
   stride = apart.clamp(1, max(1, room / 4))
 
+  // Only two readings stand behind a pause, so more pairs in it would understate the uncertainty.
+  spacing = max(1, frames / 2)
   var reaches = List<Int>()
   for reach in 1..=min(farthest, room - stride) {
     is_usable = [axis - stride, axis, axis + stride].all(
       mirror => nodes[mirror - reach].is_covered and nodes[mirror + reach].is_covered
     )
-    if is_usable { reaches.push(reach) }
+    if is_usable and reach % spacing == 0 { reaches.push(reach) }
   }
 
   if reaches.size < symmetry.least_pairs { fail Trouble.no_dip }

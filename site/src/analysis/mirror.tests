@@ -259,10 +259,19 @@ test "bursts don't make a timing seem surer than it is" {
 test "a long gap for clouds isn't filled in, even among bursts" (frames: Frames) {
   starts = evenly(41, 0.01).filter(day => not 0.595 < day < 0.655)
   found = mirrored(night_of(in_bursts(starts, frames), (_, day) => 10.0 + vee(day, 0.7, 0.15)))
-  expect found.best.axis.number.is_near(2461400.7, 0.0002)
+  expect found.best.axis.number.is_near(2461400.7, max(0.0002, 2.0 * found.error.number))
   :worked(_, pairs) = found.best.mismatch.origin else panic("no working")
   for side in pairs.flat_map(pair => pair) {
     :worked(_, [[_, before, _, after, _]]) = side.origin else panic("no working")
     expect after.number - before.number < 0.02
+  }
+}
+
+test "an error that a burst's frames share isn't an eclipse" {
+  for seed in 0..50 {
+    var rng = random.new(seed)
+    shared = List.filled_by(21, _ => 0.02 * rng.normal())
+    expect day_timed(night_of(in_bursts(evenly(21, 0.01), 5), (i, _) => 10.0 + shared[i / 5]))
+      == none
   }
 }

@@ -1,13 +1,16 @@
 // Tells a real change of brightness from noise. These numbers only decide whether a night is timed,
 // and from which readings. None of them is a result.
+import ./cadence
 
 pub data Level { time: F64, faintness: F64 }
 
-// The average distance of a reading from the straight line between its neighbors.
-pub fn of(levels: [Level]) -> F64 {
-  misses = List.filled_by(levels.size - 2, i => {
-    middle = levels[i + 1]
-    (middle.faintness - between(levels[i], levels[i + 2], middle.time)).abs()
+// The average distance of a reading from the straight line between its neighbors. The frames of one
+// burst share much of their error, so theirs are taken from the bursts on either side.
+fn of(levels: [Level]) -> F64 {
+  apart = cadence.of(levels.map(it => it.time)).frames
+  misses = List.filled_by(levels.size - 2 * apart, i => {
+    middle = levels[i + apart]
+    (middle.faintness - between(levels[i], levels[i + 2 * apart], middle.time)).abs()
   })
 
   misses.sum() / F64(misses.size)

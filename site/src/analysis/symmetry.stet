@@ -12,7 +12,7 @@ pub data Dip { axis: Int, depth: F64, width: Int }
 // There's no dip unless the fall to its axis and the rise from it are both over `clear_change`.
 pub fn find_dip(nodes: [Node], clear_change: F64) -> Dip? {
   var dips = List<Dip>()
-  margin = max(least_pairs + 1, nodes.size / 10)
+  margin = least_pairs + 1
   for axis in margin..nodes.size - margin {
     dip = dip_at(nodes, axis)
     if dip.depth > clear_change and watched_depth(around(nodes, axis)) > clear_change {

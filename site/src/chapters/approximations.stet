@@ -46,9 +46,12 @@ fn statement(topic: Topic) -> Str {
       """
     :mirror => """
       This is Kwee and van Woerden's method of 1956, run twice so that the trial mirrors are
-      centered. The eclipse is assumed to be symmetric, and all readings count equally. Pairs that
-      fall in a long gap, or far outside the eclipse, are left out. Spots, haze and drifting
-      comparison stars make the real error larger than the stated one.
+      centered. The eclipse is assumed to be symmetric, and needs five readings on each side. All
+      pairs count equally, but those that fall in a long gap, or far outside the eclipse, are left
+      out. A gap is long if it's over four times the average spacing, and over two and a half times
+      the usual pause between bursts of frames. Of a burst, it's mostly the first and last frames
+      that count. Spots, haze and drifting comparison stars make the real error larger than the
+      stated one.
       """
     :nights => """
       A night is timed only if its fall and its rise are both over four times its scatter, or six
