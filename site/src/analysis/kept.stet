@@ -45,7 +45,7 @@ pub fn number(rival: Rival, all: [Eclipse], ephemeris: Ephemeris) -> (List<Quant
   claim result.1.size == all.size
   claim every i, eclipse in all { identical(result.1[i].eclipse, eclipse) }
 
-  asides = rival.asides.filter(aside => all.any(it => it.id == aside.id and it.is_excluded))
+  asides = rival.asides.filter(aside => all.all(it => it.id != aside.id or it.is_excluded))
   (posts, counts) = stand_posts(rival.marks, asides, all, ephemeris)
   var numbers = number_around(posts, rival.marks, all, ephemeris)
   for aside in asides {

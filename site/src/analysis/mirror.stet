@@ -7,6 +7,7 @@ import ../working/quantity {
   Quantity, Recipe, add_up, date_recipe, given, on_clock, recipe, whole, work,
 }
 import ./cadence
+import ./old_search
 import ./scatter { Level }
 import ./symmetry { Node }
 
@@ -136,6 +137,18 @@ pub fn find_middle(all: [Sample], measure: Measure, scale: TimeScale) -> Mirror 
   }
 
   fail Trouble.no_dip
+}
+
+// The time, if any, that the first edition gave a night. Only old_saves.stet has a use for it.
+pub fn first_edition_middle(all: [Sample], measure: Measure, scale: TimeScale) -> F64? {
+  used = all.filter(sample => not sample.is_excluded)
+  if not are_enough(used) { return none }
+  grid = Grid(used, scale)
+  nodes = grid.nodes(levels_of(grid.used, measure), 4.0 * grid.step.number)
+  faintness = nodes.map(it => it.faintness)
+  (axis, apart) = (try old_search.best_axis(faintness), old_search.dip_width(faintness) / 8)
+  found = grid.mirror(Plan(nodes, axis, apart, nodes.size, 1), scale) catch _ { return none }
+  found.best.axis.number
 }
 
 fn are_enough(used: [Sample]) -> Bool {

@@ -1,20 +1,31 @@
 // The first edition saved a rival as slips, and counted it afresh each time. This counts such a
 // rival once more in that way, and keeps the answer as marks.
-import ../notebook/star { Mark, Rival, Slip, Star }
+import ../notebook/star { Mark, Observation, Rival, Slip, Star, Timing }
+import ../sky/dates { Written }
 import ../working/quantity { whole }
 import ./cycles
 import ./eclipses { Eclipse, Ephemeris }
 import ./kept
+import ./mirror
 
 pub fn up_to_date(take subject: Star) -> Star {
   if subject.rivals.all(it => it.slips.is_empty()) { return subject }
   ephemeris = eclipses.ephemeris(subject.catalog)
-  (_, all) = eclipses.time_all(subject.observations, ephemeris.direction)
+  (_, all) = eclipses.time_all(subject.observations.filter_map(as_first_timed), ephemeris.direction)
   for edit rival in subject.rivals {
     if not rival.slips.is_empty() { rival = with_marks(rival, all, ephemeris) }
   }
 
   subject
+}
+
+// A night becomes the timing that it gave then. Its uncertainty has no part in counting.
+fn as_first_timed(observation: Observation) -> Observation? {
+  :curve(curve) = observation.evidence else return observation
+  samples = mirror.samples(curve, observation.scale, observation.label)
+  middle = try mirror.first_edition_middle(samples, curve.measure, observation.scale)
+  timing = Timing { time: try Written.of(:julian(middle)), error: 1.0 }
+  Observation { ..observation, evidence: :timing(timing) }
 }
 
 fn with_marks(take rival: Rival, all: [Eclipse], ephemeris: Ephemeris) -> Rival {

@@ -1,4 +1,5 @@
 // The numbers that these stars open with were taken from the first edition.
+import ../notebook/star { Curve, Reading }
 import ./helpers { epoch, star_timed_at }
 import ./study
 
@@ -37,6 +38,28 @@ test "an old slip isn't lost because a timing at the end of its gap was excluded
   expect numbers(subject) == [0, 1001]
 }
 
+test "removing a timing that an old save had excluded renumbers no other" {
+  var subject = star_timed_at([0.0, 2000.8])
+  subject.toggle(1)
+  subject = opened(subject, 1000.4)
+  subject.remove(1)
+  expect numbers(subject) == [1000]
+}
+
 test "an old rival opens though all its timings were removed" {
   expect opened(star_timed_at([]), 1.0).rivals == [Rival { letter: :b }]
+}
+
+// The night's eclipse is at day 999.3007, where the rival puts cycle 500.
+test "an old rival was counted through just the nights that the first edition could time" {
+  (readings_before, last) = each((150, 1002), (20, 1001))
+  readings = List.filled_by(301, i => Reading {
+    time: :julian(epoch + 999.3007 + 0.001 * F64(i - readings_before)),
+    brightness: 10.0 + 0.03 * F64(max(0, 15 - (i - readings_before).abs())),
+    line: i + 1,
+  })
+
+  var subject = star_timed_at([0.0, 2000.6])
+  expect subject.add("", :hjd, :curve(Curve { measure: :magnitude, readings }))
+  expect numbers(opened(subject, 1000.3)) == [0, 500, last]
 }
