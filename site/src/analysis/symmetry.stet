@@ -11,18 +11,24 @@ pub data Dip { axis: Int, depth: F64, width: Int }
 
 // There's no dip unless the fall to its axis and the rise from it are both over `clear_change`.
 pub fn find_dip(nodes: [Node], clear_change: F64) -> Dip? {
+  (before, after) = (brightest_so_far(nodes), brightest_so_far(nodes.reversed()).reversed())
   var dips = List<Dip>()
   margin = least_pairs + 1
   for axis in margin..nodes.size - margin {
-    dip = dip_at(nodes, axis)
-    if dip.depth > clear_change and watched_depth(around(nodes, axis)) > clear_change {
-      dips.push(dip)
-    }
+    depth = nodes[axis].faintness - max(before[axis], after[axis])
+    if depth > clear_change { dips.push(Dip { axis, depth, width: width_at(nodes, axis, depth) }) }
   }
 
   // A blip of haze can be more symmetric than the eclipse, but it's far smaller.
-  largest = try dips.map(area).max()
-  dips.filter(it => area(it) >= largest / 2.0).min_by(it => asymmetry(around(nodes, it.axis)))
+  largest = try first_watched(dips.sorted_by(it => -area(it)), nodes, clear_change)
+  scored = dips
+    .filter(it => area(it) >= area(largest) / 2.0)
+    .map(it => (asymmetry(around(nodes, it.axis)), it))
+  first_watched(scored.sorted_by(it => it.0).map(it => it.1), nodes, clear_change)
+}
+
+fn first_watched(dips: [Dip], nodes: [Node], clear_change: F64) -> Dip? {
+  dips.first_where(it => watched_depth(around(nodes, it.axis)) > clear_change)
 }
 
 fn area(dip: Dip) -> F64 { dip.depth * F64(dip.width) }
@@ -51,18 +57,16 @@ fn is_paired(window: [Node], reach: Int) -> Bool {
   window[window.size / 2 - reach].is_covered and window[window.size / 2 + reach].is_covered
 }
 
-fn dip_at(nodes: [Node], axis: Int) -> Dip {
-  bottom = nodes[axis].faintness
-  depth = bottom - max(brightest(nodes[..axis]), brightest(nodes[axis..]))
-  halfway = bottom - depth / 2.0
+fn width_at(nodes: [Node], axis: Int, depth: F64) -> Int {
+  halfway = nodes[axis].faintness - depth / 2.0
   before = nodes[..axis].find_last_where(it => it.faintness <= halfway) else (axis - 1)
   after = axis + (nodes[axis..].find_where(it => it.faintness <= halfway) else 0)
-  Dip { axis, depth, width: after - before - 1 }
+  after - before - 1
 }
 
-fn brightest(nodes: [Node]) -> F64 {
-  var least = F64.infinity()
-  for node in nodes { least = min(least, node.faintness) }
+fn brightest_so_far(nodes: [Node]) -> List<F64> {
+  var least = nodes.map(it => it.faintness)
+  for i in 1..least.size { least[i] = min(least[i], least[i - 1]) }
   least
 }
 
