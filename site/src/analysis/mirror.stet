@@ -190,7 +190,7 @@ type Grid { used: List<Sample>, step: Quantity, time_recipe: Recipe }
 type Plan { axis: Int, stride: Int, reaches: List<Int> }
 
 fn Grid.new(take used: List<Sample>, scale: TimeScale) -> Grid {
-  count = whole("Readings in use", used.size, "Those that aren't excluded.")
+  count = whole("Readings in use", used.size, "Those that aren't excluded or left out.")
   step = work(grid_step, [used[0].time, used[used.size - 1].time, count])
   Grid { used, step, time_recipe: on_clock(grid_time, scale) }
 }

@@ -104,3 +104,18 @@ test "timings that fall where a rival puts its eclipses never count against it" 
   expect found.adopted.line?.quality.chi_square.numeral == "0.00"
   expect not found.rules_out(found.adopted)
 }
+
+test "a rival keeps its cycles when the starting period is edited" {
+  var subject = star_timed_at([0.0, 2000.6])
+  use_slipped(edit subject, _ => 1)
+  subject.catalog.period = 1.9986014
+  expect of(subject).solutions.map(it => it.whole_counts()) == [[1001], [1001]]
+}
+
+test "a rival with no period of its own counts onward by the starting period" {
+  extra = each(0, 1)
+  var subject = star_timed_at([0.0, 0.001])
+  use_slipped(edit subject, _ => extra)
+  expect add_timing(edit subject, 200.0)
+  expect of(subject).adopted.whole_counts() == [extra, 100]
+}

@@ -16,7 +16,9 @@ pub fn find_dip(nodes: [Node], clear_change: F64) -> Dip? {
   margin = least_pairs + 1
   for axis in margin..nodes.size - margin {
     depth = nodes[axis].faintness - max(before[axis], after[axis])
-    if depth > clear_change { dips.push(Dip { axis, depth, width: width_at(nodes, axis, depth) }) }
+    if depth > clear_change {
+      dips.push(Dip { axis, depth, width: width_at(nodes, axis, depth) })
+    }
   }
 
   // A blip of haze can be more symmetric than the eclipse, but it's far smaller.

@@ -83,7 +83,7 @@ view Outcome(found: Mirror) {
         }
       </ol>
       if not found.wild.is_empty() {
-        <p class="wild">
+        <p>
           "Left out for standing alone, far from the curve: "
           "{found.wild.map(it => "line {it.line}").join(", ")}."
         </p>

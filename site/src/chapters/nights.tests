@@ -68,7 +68,7 @@ test "a wild reading is drawn, and the page says that it was left out" {
   tab.click("Add 41 readings")
   expect number_in(tab.texts(css(".headline .numeral"))[0]).is_near(2451492.52, 0.00001)
   expect tab.is_visible("Left out for standing alone, far from the curve: line 12.")
-  expect tab.count(css("[data-line='12']")) == 1
+  expect tab.count(css("[data-line='12']")) == 1 and tab.count(css("[data-image='12']")) == 0
 }
 
 test "half an eclipse is drawn, but gives no timing" {

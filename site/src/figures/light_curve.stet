@@ -25,6 +25,7 @@ pub view LightCurve(night: Night, on.pick: Int) {
   var slider = 0
 
   middle = if night.outcome is :timed(found) { some(found.best.axis) } else { none }
+  wild = if night.outcome is :timed(found) { found.wild.map(it => it.position) } else { [] }
   origin = middle else night.samples.first()?.time else return
   frame = frame_for(night, origin)
   axis = F64(@slider) / 100.0 * slider_reach * (frame.x.end - frame.x.start)
@@ -41,7 +42,9 @@ pub view LightCurve(night: Night, on.pick: Int) {
     if middle is not none {
       <Upright frame={frame} x={axis} label="Mirror"/>
       <svg class="reflected">
-        for sample in night.samples if not sample.is_excluded key sample.position {
+        for sample in night.samples
+            if not sample.is_excluded and not wild.has(sample.position)
+            key sample.position {
           <Dot
             frame={frame}
             x={2.0 * axis - minutes_after(origin, sample.time)}
