@@ -88,7 +88,15 @@ pub fn Star.has_distinct_ids(self) -> Bool {
 // Returns false if the star has this evidence already, even on another clock. Counting it twice
 // would make the period look better known than it is.
 pub fn Star.add(edit self, label: Str, scale: TimeScale, evidence: Evidence) -> Bool {
-  claim identical(@rivals, old @rivals)
+  claim identical(self, Star { ..old self, observations: @observations, next_id: @next_id })
+  claim result == not (old self).has(evidence)
+  claim if not result { identical(self, old self) }
+
+  // It's stored as it was given, on that clock, in use, and under an id that's not given out again.
+  claim if result {
+    added = Observation { id: old @next_id, label, scale, evidence, is_excluded: false }
+    identical(@observations, old @observations + [added]) and @next_id > added.id
+  }
 
   if @has(evidence) { return false }
   @observations.push(Observation { id: @next_id, label, scale, evidence })
@@ -101,6 +109,8 @@ pub fn Star.has(self, evidence: Evidence) -> Bool {
 }
 
 fn is_repeat(first: Evidence, second: Evidence) -> Bool {
+  claim if second is :timing(new) { result == (first is :timing(had) and had.time == new.time) }
+
   match (first, second) {
     (:timing(a), :timing(b)) => a.time == b.time
     (:curve(a), :curve(b)) => a.readings.map(it => (it.time, it.brightness))
@@ -110,13 +120,24 @@ fn is_repeat(first: Evidence, second: Evidence) -> Bool {
 }
 
 pub fn Star.remove(edit self, id: Int) {
-  claim identical(@rivals, old @rivals)
+  claim identical(self, Star { ..old self, observations: @observations })
+  claim identical(@observations, (old @observations).filter(it => it.id != id))
 
   @observations.retain(it => it.id != id)
 }
 
 // Returns the new count's letter, or none if they're all taken.
 pub fn Star.keep_rival(edit self, marks: [Mark]) -> Letter? {
+  claim identical(self, Star { ..old self, rivals: @rivals })
+  claim if result is some(letter) {
+    is_permutation(@rivals, old @rivals + [Rival { letter, marks }])
+      and letter != :a
+      and every other in old @rivals { other.letter != letter }
+  } else {
+    identical(self, old self)
+      and every letter: Letter { letter == :a or @rivals.any(it => it.letter == letter) }
+  }
+
   taken = @rivals.map(it => it.letter)
   letter = try Letter.all.first_where(it => it != :a and not taken.has(it))
   @rivals.push(Rival { letter, marks })
@@ -125,15 +146,22 @@ pub fn Star.keep_rival(edit self, marks: [Mark]) -> Letter? {
 }
 
 pub fn Star.drop_rival(edit self, letter: Letter) {
+  claim identical(self, Star { ..old self, rivals: @rivals, adopted: @adopted })
+  claim identical(@rivals, (old @rivals).filter(it => it.letter != letter))
+
   @rivals.retain(it => it.letter != letter)
   if @adopted == letter { @adopted = :a }
 }
 
 // Says which clock an observation was written on. Its times stay as they were written.
 pub fn Star.relabel(edit self, id: Int, scale: TimeScale) {
+  claim identical(self, Star { ..old self, observations: @observations })
   claim @observations.size == old @observations.size
-  claim every i in 0..@observations.size {
-    identical(@observations[i].evidence, (old @observations)[i].evidence)
+  claim every i, before in old @observations {
+    identical(
+      @observations[i],
+      if before.id == id { Observation { ..before, scale } } else { before },
+    )
   }
 
   for edit observation in @observations {
@@ -172,8 +200,11 @@ pub fn Star.toggle_reading(edit self, id: Int, position: Int) {
 }
 
 fn Observation.with_toggled(self, position: Int) -> Observation {
+  claim identical(result, Observation { ..self, evidence: result.evidence })
+  claim if @evidence is :timing(_) { identical(result, self) }
   claim if @evidence is :curve(before) {
     result.evidence is :curve(after)
+      and after.measure == before.measure
       and after.readings.size == before.readings.size
       and every i, was in before.readings {
         identical(after.readings[i], Reading {
@@ -201,6 +232,16 @@ pub proof fn restoring_a_reading_is_exact(star: Star, id: Int, position: Int) {
 // So timings can be restored in any order.
 pub proof fn exclusions_commute(star: Star, first: Int, second: Int) {
   claim identical(toggled(toggled(star, first), second), toggled(toggled(star, second), first))
+}
+
+// So no trace is left of a clock that was tried on the way.
+pub proof fn only_the_last_label_counts(star: Star, id: Int, tried: TimeScale, last: TimeScale) {
+  claim identical(relabeled(relabeled(star, id, tried), id, last), relabeled(star, id, last))
+}
+
+fn relabeled(take star: Star, id: Int, scale: TimeScale) -> Star {
+  star.relabel(id, scale)
+  star
 }
 
 fn toggled(take star: Star, id: Int) -> Star {
