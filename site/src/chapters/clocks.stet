@@ -164,15 +164,11 @@ view TimingsForm() {
   live pasted = paste.timings(@text, @scale)
 
   fn add() {
-    found = @pasted.found
+    timings = @pasted
     var repeats = 0
-    desk.change(
-      subject => for it in found {
-        if not subject.add(it.label, it.scale, :timing(it.timing)) { repeats += 1 }
-      }
-    )
+    desk.change(subject => repeats = timings.add_to(edit subject))
     skipped = if repeats > 0 { ", and skipped {repeats} that you had already" } else { "" }
-    toasts.show("Added {(found.size - repeats).with_noun("timing", "timings")}{skipped}.")
+    toasts.show("Added {(timings.found.size - repeats).with_noun("timing", "timings")}{skipped}.")
 
     // The next paste may be on another clock.
     (@text, @scale) = ("", none)

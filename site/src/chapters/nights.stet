@@ -7,10 +7,9 @@ import ../desk
 import ../figures/light_curve { LightCurve, Mismatches }
 import ../figures/plot { Figure }
 import ../notebook/paste
-import ../notebook/star { Curve, Measure }
+import ../notebook/star { Measure }
 import ../parts/paste_box { PasteBox }
 import ../parts/working { Value }
-import ../sky/dates
 import ../working/clock { TimeScale }
 import ./clocks
 import ./contents { Heading }
@@ -141,20 +140,12 @@ view ReadingsForm(on.add) {
   var scale: TimeScale? = none
   var measure = Measure.magnitude
   live pasted = paste.readings(@text, @scale)
-  live curve = Curve { measure: @measure, readings: @pasted.found }
-  live is_repeat = desk.subject.has(:curve(@curve))
+  live is_repeat = desk.subject.has(:curve(@pasted.curve(@measure)))
   live is_enough = @pasted.found.size >= mirror.least_readings
 
   fn add() {
-    (some(read_on), some(first)) = (@pasted.scale, @pasted.found.first()) else return
-    label = if @name.is_blank() {
-      "Night of {dates.day_text(dates.julian_date(first.time))} UTC"
-    } else {
-      "{@name.trim()}"
-    }
-
-    readings = @curve
-    desk.change(it => _ = it.add(label, read_on, :curve(readings)))
+    if not @is_enough { return }
+    desk.change(subject => @pasted.add_to(edit subject, @name, @measure))
     (@text, @name, @scale) = ("", "", none)
     on.add()
   }

@@ -80,3 +80,13 @@ test "half an eclipse is drawn, but gives no timing" {
   tab.click("Remove this night")
   expect tab.count(css(".dot")) == 0
 }
+
+// TDB was 64.184 s, or 0.000743 d, ahead of UTC then.
+test "a night that came already corrected isn't corrected again" {
+  (clock, at_sun) = each(("HJD", "2451492.520000"), ("BJD", "2451492.519257"))
+  tab = with_readings(v_shape(34).replace("JD", clock))
+  tab.click("Add 34 readings")
+  tab.click("Clocks and light time")
+  expect tab.texts(css("td:nth-child(3)")) == ["already in"]
+  expect tab.texts(css("td:nth-child(4)")) == ["{at_sun} HJD (UTC)"]
+}

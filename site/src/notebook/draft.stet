@@ -30,6 +30,13 @@ pub fn of(subject: Star) -> Draft {
 
 // Fails with a sentence about the first field that's wrong.
 pub fn Draft.read(self) -> (Text, Catalog) {
+  // The epoch is stored with the clock that was found for it, which its own label may have settled.
+  claim if succeeds {
+    lines.split(@epoch, @epoch_scale).0 is [line]
+      and identical(result.1.epoch, line.time)
+      and result.1.epoch_scale == line.scale
+  }
+
   if @name.is_blank() { refuse("Give the star a name.") }
   right_ascension = read_right_ascension(@right_ascension)
     else refuse("Write the right ascension as 03 08 10.1, or in degrees as 47.042°.")

@@ -41,3 +41,15 @@ test "each field's mistakes are refused" {
   )
   expect wrong.read() fails Unreadable { .. }
 }
+
+test "an epoch's own label wins over the choice, and editing the entry keeps that clock" {
+  (label, chosen, stored) = each(
+    ("HJD", TimeScale.jd, TimeScale.hjd),
+    ("BJD", TimeScale.hjd, TimeScale.bjd),
+    ("Geocentric", TimeScale.hjd, TimeScale.jd),
+  )
+  date = each("2445641.5135", "1983-11-03 00:19:26")
+  (name, catalog) = Draft { ..algol, epoch: "{label} {date}", epoch_scale: chosen }.read()
+  expect catalog.epoch_scale == stored
+  expect of(Star { name, catalog }).read() == (name, catalog)
+}

@@ -15,6 +15,12 @@ data Heading { scale: TimeScale? = none, parts: List<Text> = [] }
 
 // `chosen` is the clock that the person picked.
 pub fn split(text: Str, chosen: TimeScale?) -> (List<Line>, List<Problem>) {
+  // Each line keeps the clock that `clock_for` gives its own label and the choice, under a heading.
+  claim every line in result.0 {
+    text.lines().get(line.number - 1) is some(raw)
+      and can_be_on(line.scale, label_of(words_of(raw)), chosen)
+  }
+
   var lines = List<Line>(), problems = List<Problem>(), heading = Heading {}, above = List<Text>()
   for index, raw in text.lines() {
     words = words_of(raw)
@@ -34,6 +40,12 @@ pub fn split(text: Str, chosen: TimeScale?) -> (List<Line>, List<Problem>) {
   }
 
   (lines, problems)
+}
+
+spec fn can_be_on(scale: TimeScale, own: Label, chosen: TimeScale?) -> Bool {
+  any heading: TimeScale? {
+    clock_for(own, heading, chosen) returns found and found == scale
+  }
 }
 
 fn words_of(line: Str) -> List<Text> {
@@ -77,6 +89,10 @@ fn names_other_time(parts: [Text], scale: TimeScale) -> Bool {
 }
 
 fn read_line(number: Int, words: [Text], heading: Heading, chosen: TimeScale?) -> Line {
+  claim if succeeds {
+    result.number == number and result.scale == clock_for(label_of(words), heading.scale, chosen)
+  }
+
   var rest = other_words(words)
   (terms, parts) = (terms_in(words), parts_of(words.join(" ")))
   own = clock_words.named_by_line(terms)
@@ -100,6 +116,14 @@ fn read_line(number: Int, words: [Text], heading: Heading, chosen: TimeScale?) -
 
 // What a line says about its own time.
 data Label { scale: TimeScale?, is_geocentric: Bool, is_modified: Bool }
+
+spec fn label_of(words: [Text]) -> Label {
+  Label {
+    scale: clock_words.named_by_line(terms_in(words)).first(),
+    is_geocentric: terms_in(words).has(:place(:jd)),
+    is_modified: false,  // This only words a refusal.
+  }
+}
 
 fn clock_for(own: Label, heading: TimeScale?, chosen: TimeScale?) -> TimeScale {
   // A time that's settled as HJD or BJD stays corrected, unless its own line says "Geocentric".

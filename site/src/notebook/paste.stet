@@ -1,8 +1,8 @@
-// Reads pasted timings and brightness readings.
+// Reads pasted timings and brightness readings, and adds them to a star.
 import ../sky/dates
 import ../working/clock { TimeScale }
 import ./lines { Line, Problem, refuse }
-import ./star { Brightness, Reading, Timing, TimingError }
+import ./star { Brightness, Curve, Measure, Observation, Reading, Star, Timing, TimingError }
 
 // About four minutes, which is usual for a timing made by eye.
 pub const assumed_error = 0.003
@@ -16,6 +16,16 @@ pub data Readings { scale: TimeScale?, found: List<Reading>, problems: List<Prob
 
 // Each line has a time, and may go on with an uncertainty in days and a label.
 pub fn timings(text: Str, chosen: TimeScale?) -> Timings {
+  // Each timing has the time and the clock of one and the same line, and no line goes unmentioned.
+  spec read = lines.split(text, chosen)
+  claim every pasted in result.found {
+    any line in read.0 {
+      identical(pasted.timing.time, line.time) and pasted.scale == line.scale
+    }
+  }
+
+  claim result.found.size + result.problems.size == read.0.size + read.1.size
+
   (timed, unread) = lines.split(text, chosen)
   var found = List<PastedTiming>(), problems = unread
   for line in timed {
@@ -26,6 +36,36 @@ pub fn timings(text: Str, chosen: TimeScale?) -> Timings {
   }
 
   Timings { found, problems: problems.sorted_by(it => it.line) }
+}
+
+// Returns how many were skipped, since the star had them already.
+pub fn Timings.add_to(self, edit subject: Star) -> Int {
+  spec had = old subject.observations
+  claim identical(subject.rivals, old subject.rivals)
+  claim subject.observations.size == had.size + @found.size - result and result <= @found.size
+  claim every i, before in had { identical(subject.observations[i], before) }
+
+  // Each is now in the star, and each that's new there has the clock that was found for it.
+  claim every pasted in @found { subject.has(:timing(pasted.timing)) }
+  claim every i in had.size..subject.observations.size {
+    any pasted in @found { is_stored_as(pasted, subject.observations[i]) }
+  }
+
+  var repeats = 0
+  for done, pasted in @found {
+    invariant every i in 0..done { subject.has(:timing(@found[i].timing)) }
+
+    if not subject.add(pasted.label, pasted.scale, :timing(pasted.timing)) { repeats += 1 }
+    proof dates.equals_itself(pasted.timing.time)
+  }
+
+  repeats
+}
+
+spec fn is_stored_as(pasted: PastedTiming, stored: Observation) -> Bool {
+  identical(stored.evidence, :timing(pasted.timing))
+    and stored.scale == pasted.scale
+    and not stored.is_excluded
 }
 
 fn timing_on(line: Line) -> PastedTiming {
@@ -43,8 +83,14 @@ fn timing_on(line: Line) -> PastedTiming {
 
 // Each line has a time and a brightness. Any later columns are ignored.
 pub fn readings(text: Str, chosen: TimeScale?) -> Readings {
-  // An empty cell has to keep its place, or the next column would be taken for the brightness.
-  (timed, unread) = lines.split(text.replace(",,", ",?,"), chosen)
+  // A night has one clock, and that's the one that was found for each of its readings.
+  claim every reading in result.found {
+    any line in lines.split(with_cells_filled(text), chosen).0 {
+      identical(reading.time, line.time) and result.scale == line.scale
+    }
+  }
+
+  (timed, unread) = lines.split(with_cells_filled(text), chosen)
   var found = List<Reading>(), problems = unread
   in_order = timed.sorted_by(it => dates.julian_date(it.time))
 
@@ -58,6 +104,35 @@ pub fn readings(text: Str, chosen: TimeScale?) -> Readings {
   }
 
   Readings { scale: middle.scale, found, problems: problems.sorted_by(it => it.line) }
+}
+
+// An empty cell has to keep its place, or the next column would be taken for the brightness.
+fn with_cells_filled(text: Str) -> Text { text.replace(",,", ",?,") }
+
+pub fn Readings.curve(self, measure: Measure) -> Curve { Curve { measure, readings: @found } }
+
+// A night with a blank name is called after its date.
+pub fn Readings.add_to(self, edit subject: Star, name: Str, measure: Measure) {
+  spec had = old subject.observations
+  spec night = star.Evidence.curve(Curve { measure, readings: @found })
+  claim identical(subject.rivals, old subject.rivals)
+  claim if @scale is none or @found.is_empty() or (old subject).has(night) {
+    identical(subject, old subject)
+  } else {
+    subject.observations.last() is some(stored)
+      and identical(subject.observations, had + [stored])
+      and identical(stored.evidence, night)
+      and stored.scale == @scale
+  }
+
+  (some(scale), some(first)) = (@scale, @found.first()) else return
+  label = if name.is_blank() {
+    "Night of {dates.day_text(dates.julian_date(first.time))} UTC"
+  } else {
+    "{name.trim()}"
+  }
+
+  _ = subject.add(label, scale, :curve(@curve(measure)))
 }
 
 fn reading_on(line: Line, middle: Line) -> Reading {

@@ -1,3 +1,5 @@
+import ../analysis/helpers { star_timed_at }
+
 fn scales(text: Str, chosen: TimeScale?) -> List<TimeScale> {
   timings(text, chosen).found.map(it => it.scale)
 }
@@ -104,4 +106,19 @@ test "a line's plain JD doesn't overrule a heading or a choice that's already co
   expect reasons("HJD error observer\n2461360.5000 0.0005 JD Smith", none)
     == ["2: it says JD (UTC), but its heading says HJD (UTC)"]
   expect reasons("MJD 61360.0", :bjd) == ["1: it says MJD (UTC), but you chose BJD (TDB)"]
+}
+
+test "each timing is stored on its own clock, and a repeat doesn't change the first one's" {
+  var subject = star_timed_at([])
+  text = "2451234.5\nBJD 2451236.5\nGeocentric 2451238.5\nGeocentric 2451234.5"
+  expect timings(text, :hjd).add_to(edit subject) == 1
+  expect subject.observations.map(it => it.scale) == [:hjd, :bjd, :jd]
+}
+
+test "a night is stored on the clock of its heading" {
+  (heading, scale) = each(("JD", TimeScale.jd), ("HJD", TimeScale.hjd), ("BJD", TimeScale.bjd))
+  var subject = star_timed_at([])
+  readings("{heading} flux\n2451544.6 9.5", none).add_to(edit subject, " ", :flux)
+  expect subject.observations.map(it => (it.label, it.scale))
+    == [("Night of 2000-01-01 UTC", scale)]
 }
