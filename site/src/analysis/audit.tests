@@ -47,11 +47,24 @@ fn printed(pieces: [Piece], row: [Quantity]) -> Text {
     .join("")
 }
 
+// A step never combines dates on two clocks, and only a correction changes the clock.
+fn keeps_its_clock(step: Quantity, inputs: [Quantity]) -> Bool {
+  clocks = inputs.map(it => it.unit).filter(it => it is :date(_))
+  from = clocks.first() else return true
+  if clocks.any(it => it != from) { return false }
+  match step.title() {
+    "Time at the Sun" => from != :date(:hjd) and step.unit == :date(:hjd)
+    "Time on Earth" => from == :date(:hjd) and step.unit == :date(:jd)
+    else => step.unit is :plain(_) or step.unit == from
+  }
+}
+
 // Redoes every step behind every result on the calculator, and returns how many there were.
 fn audit(subject: Star) -> Int {
   var waiting = results_of(subject), done = Set<(Text, Text)>()
   while waiting.pop() is some(step) {
     :worked(method, rows) = step.origin else continue
+    for row in rows { expect keeps_its_clock(step, row) }
     pieces = typeset.pieces(method.formula)
     working = rows.map(row => printed(pieces, row)).join(" + ")
     if not done.add((working, step.numeral)) { continue }
@@ -134,4 +147,17 @@ test "digits that are lost as large terms cancel aren't shown" {
   exact = Entry { day: 0, fraction: 0, error: 0.000001, scale: :hjd, is_excluded: false }
   entries = [exact, Entry { ..exact, day: 2228 }, Entry { ..exact, day: 5, error: 0.005551 }]
   expect audit(star_of(entries, 2.0, 1.0, (0, 0))) > 0
+}
+
+// The light is 493.9 s early then, and TDB is 64.184 s ahead of UTC.
+test "the starting epoch is corrected by its own clock" {
+  var subject = star_timed_at([1492.5, 1692.5])
+  (scale, at_sun) = each(
+    (TimeScale.jd, "2451492.505716"),
+    (TimeScale.hjd, "2451492.5"),
+    (TimeScale.bjd, "2451492.499257"),
+  )
+  (subject.catalog.epoch, subject.catalog.epoch_scale) = (:julian(2451492.5), scale)
+  expect study.of(subject).ephemeris.epoch.printed() == "{at_sun} HJD (UTC)"
+  expect audit(subject) > 20
 }

@@ -8,22 +8,28 @@ import ../working/quantity { Quantity, given }
 import ./mirror { Mirror, Sample, Trouble }
 
 // The starting ephemeris, whose epoch is heliocentric.
-pub data Ephemeris {
-  epoch: Quantity,
-  period: Quantity,
-  period_error: Quantity,
-  direction: Direction,
+pub type Ephemeris {
+  pub readonly epoch: Quantity,
+  pub readonly period: Quantity,
+  pub readonly period_error: Quantity,
+  pub readonly direction: Direction,
 }
+  claim correction.is_on(@epoch, :hjd)
 
-pub data Eclipse {
-  id: Int,
-  label: Text,
-  scale: TimeScale,
-  seen: Quantity,
-  at_sun: Quantity,
-  error: Quantity,
-  is_excluded: Bool,
+pub type Eclipse {
+  pub readonly id: Int,
+  pub readonly label: Text,
+  pub readonly scale: TimeScale,
+  pub readonly seen: Quantity,
+  pub readonly at_sun: Quantity,
+  pub readonly error: Quantity,
+  pub readonly is_excluded: Bool,
 }
+  // Whether it came from a timing or from a night, it has exactly one light travel time at the Sun.
+  claim correction.is_on(@seen, @scale) and correction.is_on(@at_sun, :hjd)
+  claim correction.is_moved_to_sun(@at_sun, @seen)
+
+pub fn Eclipse.restored(self) -> Eclipse { Eclipse { ..self, is_excluded: false } }
 
 pub type Outcome = timed(Mirror) | untimed(Trouble)
 
@@ -37,6 +43,11 @@ pub data Night {
 }
 
 pub fn ephemeris(catalog: Catalog) -> Ephemeris {
+  claim correction.is_moved_to_sun(
+    result.epoch,
+    dates.worked(catalog.epoch, catalog.epoch_scale, "Starting epoch", :entered, chapter_one),
+  )
+
   direction = Direction {
     right_ascension: entered("Right ascension", catalog.right_ascension.to_fixed(5), "°"),
     declination: entered("Declination", catalog.declination.to_fixed(5), "°"),
@@ -114,6 +125,8 @@ fn corrected(
   error: Quantity,
   direction: Direction,
 ) -> Eclipse {
+  proved require correction.is_on(seen, observation.scale)
+
   Observation { id, label, scale, is_excluded, .. } = observation
   Eclipse { id, label, scale, seen, at_sun: correction.to_sun(seen, direction), error, is_excluded }
 }

@@ -11,13 +11,16 @@ pub table Model | label: Str {
 }
 
 // `error` is in minutes.
-pub data Prediction {
-  letter: Letter,
-  cycle: Quantity,
-  at_sun: Quantity,
-  on_earth: Quantity,
-  error: Quantity,
+pub type Prediction {
+  pub readonly letter: Letter,
+  pub readonly cycle: Quantity,
+  pub readonly at_sun: Quantity,
+  pub readonly on_earth: Quantity,
+  pub readonly error: Quantity,
 }
+  // The time to look is the time at the Sun, with its one light travel time taken off.
+  claim correction.is_on(@at_sun, :hjd) and correction.is_on(@on_earth, :jd)
+  claim correction.is_moved_to_earth(@on_earth, @at_sun)
 
 // How far apart the two rivals that are hardest to tell apart would be.
 pub data Contrast { minutes: Quantity, strength: Quantity }

@@ -1,6 +1,7 @@
 // Finds mid-eclipse by Kwee and van Woerden's method: reflect the curve in three trial times,
 // measure how badly each reflection matches, and take the bottom of the parabola through the three.
 import ../notebook/star { Curve, Measure, Reading }
+import ../sky/correction { is_on }
 import ../sky/dates
 import ../working/clock { TimeScale }
 import ../working/quantity {
@@ -91,6 +92,8 @@ const middle_error = recipe(
 )
 
 pub fn samples(curve: Curve, scale: TimeScale, label: Str) -> List<Sample> {
+  claim are_on(result, scale)
+
   var all = List<Sample>()
   for position, reading in curve.readings {
     detail = "Line {reading.line} of the readings for “{label}”."
@@ -112,16 +115,27 @@ pub fn samples(curve: Curve, scale: TimeScale, label: Str) -> List<Sample> {
   all.sorted_by(sample => sample.time.number)
 }
 
+pub spec fn are_on(all: [Sample], scale: TimeScale) -> Bool {
+  every sample in all { is_on(sample.time, scale) }
+}
+
 pub fn find_middle(all: [Sample], measure: Measure, scale: TimeScale) -> Mirror {
+  // Mirroring neither adds a light travel time nor changes the clock.
+  proved require are_on(all, scale)
+  claim if succeeds { is_on(result.best.axis, scale) }
+
   used = all.filter(sample => not sample.is_excluded)
   if not are_enough(used) { fail Trouble.too_few }
   var sound = List<Sample>(), wild = List<Sample>()
   for i, is_wild in scatter.find_wild(levels_of(used, measure)) {
+    invariant are_on(sound, scale)
+
     if is_wild { wild.push(used[i]) } else { sound.push(used[i]) }
   }
 
   if not are_enough(sound) { fail Trouble.no_dip }
   grid = Grid(sound, scale)
+  prove grid.keeps_to(scale)
   levels = levels_of(sound, measure)
   rhythm = cadence.of(levels.map(it => it.time))
   nodes = grid.nodes(scatter.steadied(levels), rhythm.longest_pause)
@@ -161,6 +175,8 @@ fn levels_of(used: [Sample], measure: Measure) -> List<Level> {
 }
 
 fn Grid.mirror(self, plan: Plan, scale: TimeScale) -> Mirror {
+  claim if succeeds and @keeps_to(scale) { is_on(result.best.axis, scale) }
+
   // The mismatch isn't quite a parabola, which biases mirrors that stand off center. So the first
   // answer only centers a second set.
   rough = @parabola(@node(plan.axis), plan).bottom(on_clock(rough_middle, scale))
@@ -184,6 +200,10 @@ fn Parabola.bottom(self, method: Recipe) -> Quantity {
 
 // The readings that are in use, and an even grid of times across them.
 type Grid { used: List<Sample>, step: Quantity, time_recipe: Recipe }
+
+spec fn Grid.keeps_to(self, scale: TimeScale) -> Bool {
+  are_on(@used, scale) and identical(@time_recipe, on_clock(grid_time, scale))
+}
 
 // Where the central mirror stands, how far off the other two do, and how far from a mirror each
 // pair is, all in grid steps.
@@ -238,6 +258,8 @@ fn Grid.moved(self, time: Quantity, steps: Int) -> Quantity {
 }
 
 fn Grid.parabola(self, center: Quantity, plan: Plan) -> Parabola {
+  claim if succeeds { identical(result.central.axis, center) }
+
   stride = whole(
     "Grid steps between the mirrors",
     plan.stride,

@@ -32,7 +32,7 @@ fn with_marks(take rival: Rival, all: [Eclipse], ephemeris: Ephemeris) -> Rival 
   used = all.filter(it => not it.is_excluded)
   made_from = all
     .filter(it => not it.is_excluded or has_slip_waiting(it, used, rival.slips))
-    .map(it => Eclipse { ..it, is_excluded: false })
+    .map(it => it.restored())
   marks = kept.marks(made_from, counted(made_from, rival.slips, ephemeris))
 
   // The rows are numbered from the epoch, and the marks from the first of them.

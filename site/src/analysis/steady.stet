@@ -1,6 +1,7 @@
 // Fits a steady period: a weighted straight line through O−C against cycle number. Cycles are
 // measured from their weighted mean, which makes the line's level and slope independent. So their
 // uncertainties combine with no matrix, in working that can be followed by hand.
+import ../sky/correction
 import ../working/quantity { Quantity, add_up, date_recipe, recipe, whole, work }
 import ./cycles { Row }
 import ./eclipses { Ephemeris }
@@ -11,17 +12,18 @@ pub data Term { weight: Quantity, centered: Quantity, residual: Quantity }
 // How well a model fits, and the factor by which that widens its uncertainties.
 pub data Quality { chi_square: Quantity, freedom: Quantity, scale: Quantity }
 
-pub data Steady {
-  terms: List<Term>,
-  total_weight: Quantity,
-  mean_cycle: Quantity,
-  leverage: Quantity,
-  quality: Quality,
-  level_error: Quantity,
-  epoch: Quantity,
-  period: Quantity,
-  period_error: Quantity,
+pub type Steady {
+  pub readonly terms: List<Term>,
+  pub readonly total_weight: Quantity,
+  pub readonly mean_cycle: Quantity,
+  pub readonly leverage: Quantity,
+  pub readonly quality: Quality,
+  pub readonly level_error: Quantity,
+  pub readonly epoch: Quantity,
+  pub readonly period: Quantity,
+  pub readonly period_error: Quantity,
 }
+  claim correction.is_on(@epoch, :hjd)
 
 const weight = recipe("Weight of a timing", "w(σ) = 1 / σ^2", "", :figures(6))
 const total_weight = recipe("Total weight", "W(w) = Σ w", "", :figures(12))

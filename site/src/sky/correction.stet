@@ -1,7 +1,8 @@
 // Moves dates between clocks. The label that a date is shown with is also what decides whether it's
 // corrected, and correcting it changes that label.
 import time
-import ../working/quantity { Quantity, date_recipe, given, on_clock, work }
+import ../working/clock { TimeScale }
+import ../working/quantity { Quantity, Recipe, date_recipe, given, on_clock, work }
 import ./dates
 import ./sun { Direction }
 
@@ -26,11 +27,48 @@ const remove_leap_seconds = date_recipe(
   note: "A BJD already has its light travel time, so only its clock is changed, from TDB to UTC.",
 )
 
+// How many light travel times are in a date. This goes by its working, and not by its label: the
+// one that the written date behind it may have come with, plus those added, less those taken off.
+pub spec fn light_times(date: Quantity) -> Int {
+  if date.origin is :worked(method, [[from, ..]]) and from.unit is :date(_) {
+    added = if identical(method, add_light_time) { 1 } else { 0 }
+    removed = if identical(method, remove_light_time) { 1 } else { 0 }
+    return light_times(from) + added - removed
+  }
+
+  if date.unit is :date(:hjd | :bjd) { 1 } else { 0 }
+}
+
+// The date has this label, and its working bears that out.
+pub spec fn is_on(date: Quantity, scale: TimeScale) -> Bool {
+  date.unit == :date(scale) and light_times(date) == if scale == :jd { 0 } else { 1 }
+}
+
+// `at_sun` is `seen` after just the one step, if any, that its clock calls for.
+pub spec fn is_moved_to_sun(at_sun: Quantity, seen: Quantity) -> Bool {
+  match seen.unit {
+    :date(:hjd) => identical(at_sun, seen)
+    :date(:jd) => is_one_step(at_sun, add_light_time, seen)
+    :date(:bjd) => is_one_step(at_sun, remove_leap_seconds, seen)
+    :plain(_) => false
+  }
+}
+
+pub spec fn is_moved_to_earth(on_earth: Quantity, at_sun: Quantity) -> Bool {
+  is_one_step(on_earth, remove_light_time, at_sun)
+}
+
+spec fn is_one_step(date: Quantity, step: Recipe, start: Quantity) -> Bool {
+  date.origin is :worked(method, [[from, _]]) and identical(method, step) and identical(from, start)
+}
+
 // By the first two claims, correcting a date for a second time changes nothing.
 pub fn to_sun(date: Quantity, star: Direction) -> Quantity {
   claim result.unit == :date(:hjd)
   claim if date.unit == :date(:hjd) { identical(result, date) }
   claim sun.light_time.calls.size == if date.unit == :date(:jd) { 1 } else { 0 }
+  claim is_moved_to_sun(result, date)
+  claim if date.unit is :date(scale) and is_on(date, scale) { light_times(result) == 1 }
 
   match date.unit {
     :date(:hjd) => date
@@ -48,6 +86,8 @@ pub fn light_time_in(date: Quantity) -> Quantity? {
 
 pub fn to_earth(date: Quantity, star: Direction) -> Quantity {
   require date.unit == :date(:hjd)
+  claim is_moved_to_earth(result, date)
+  claim if is_on(date, :hjd) { is_on(result, :jd) }
 
   work(remove_light_time, [date, sun.light_time(date, star)])
 }

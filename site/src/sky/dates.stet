@@ -3,6 +3,7 @@ import json { Json }
 import time
 import ../working/clock { TimeScale }
 import ../working/quantity { Quantity, Source, date_recipe, given, on_clock, work }
+import ./correction
 
 const unix_epoch = 2440587.5
 const modified_offset = 2400000.5
@@ -73,7 +74,7 @@ pub fn worked(
   source: Source,
   detail: Str,
 ) -> Quantity {
-  claim result.unit == :date(scale)
+  claim correction.is_on(result, scale)
 
   match written {
     :julian(days) => given(title, "{days}", :date(scale), source, detail)

@@ -117,7 +117,7 @@ pub fn whole(title: Str, number: Int, reason: Str) -> Quantity {
 pub fn work(method: Recipe, take inputs: List<Quantity>) -> Quantity { add_up(method, [inputs]) }
 
 pub fn add_up(method: Recipe, take rows: List<List<Quantity>>) -> Quantity {
-  claim result.unit == method.unit
+  claim result.unit == method.unit and identical(result.origin, :worked(method, rows))
 
   if rows.any(row => row.size != method.names.size) { panic("a recipe got the wrong inputs") }
   numeral = answer(method, rows)
