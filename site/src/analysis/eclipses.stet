@@ -72,8 +72,53 @@ fn entered(title: Str, numeral: Str, unit: Str) -> Quantity {
   given(title, numeral, :plain(unit), :entered, chapter_one)
 }
 
+// The eclipse is this observation's, with its clock and its mark. A timing's has the time and the
+// uncertainty that were stored.
+pub spec fn Eclipse.is_from(self, observation: Observation) -> Bool {
+  (@id, @scale, @is_excluded) == (observation.id, observation.scale, observation.is_excluded)
+    and if observation.evidence is :timing(timing) {
+      dates.is_worked_from(@seen, timing.time) and @error.numeral == timing.error.without_exponent()
+    }
+}
+
+// The night is this observation's, with a sample for every reading.
+pub spec fn Night.is_from(self, observation: Observation) -> Bool {
+  (@id, @scale) == (observation.id, observation.scale)
+    and observation.evidence is :curve(curve)
+    and mirror.are_samples_of(@samples, curve)
+}
+
+// Nothing is lost, even if it's excluded, and nothing is made up or counted twice.
+pub spec fn account_for(all: [Eclipse], nights: [Night], observations: [Observation]) -> Bool {
+  timings = observations.count(it => it.evidence is :timing(_))
+  all.size == timings + nights.count(it => it.outcome is :timed(_))
+    and (every observation in observations { is_listed(observation, all, nights) })
+    and (every night in nights {
+      night.outcome is :untimed(_) or any eclipse in all { eclipse.is_middle_of(night) }
+    })
+    and every eclipse in all {
+      any observation in observations { eclipse.is_from(observation) }
+    }
+}
+
+spec fn is_listed(observation: Observation, all: [Eclipse], nights: [Night]) -> Bool {
+  match observation.evidence {
+    :timing(_) => any eclipse in all { eclipse.is_from(observation) }
+    :curve(_) => any night in nights { night.is_from(observation) }
+  }
+}
+
+spec fn Eclipse.is_middle_of(self, night: Night) -> Bool {
+  night.outcome is :timed(found)
+    and @id == night.id
+    and identical(@seen, found.best.axis)
+    and identical(@error, found.error)
+}
+
 // Returns each night of readings, and every eclipse that has a time, with the earliest first.
 pub fn time_all(observations: [Observation], direction: Direction) -> (List<Night>, List<Eclipse>) {
+  claim account_for(result.1, result.0, observations)
+
   var nights = List<Night>(), eclipses = List<Eclipse>()
   for observation in observations {
     Observation { id, label, scale, .. } = observation
@@ -100,6 +145,7 @@ pub fn time_all(observations: [Observation], direction: Direction) -> (List<Nigh
 fn from_timing(observation: Observation, timing: Timing, direction: Direction) -> Eclipse {
   // A timing that came already corrected is never given the light travel time again.
   claim sun.light_time.calls.size == if observation.scale.is_corrected { 0 } else { 1 }
+  claim if identical(observation.evidence, :timing(timing)) { result.is_from(observation) }
 
   detail = if observation.label.is_empty() {
     "A timing in chapter 3."

@@ -93,6 +93,7 @@ const middle_error = recipe(
 
 pub fn samples(curve: Curve, scale: TimeScale, label: Str) -> List<Sample> {
   claim are_on(result, scale)
+  claim are_samples_of(result, curve)
 
   var all = List<Sample>()
   for position, reading in curve.readings {
@@ -113,6 +114,15 @@ pub fn samples(curve: Curve, scale: TimeScale, label: Str) -> List<Sample> {
   }
 
   all.sorted_by(sample => sample.time.number)
+}
+
+// There's one sample for each reading, and it's excluded just if that reading is.
+pub spec fn are_samples_of(all: [Sample], curve: Curve) -> Bool {
+  all.size == curve.readings.size and every position, reading in curve.readings {
+    any sample in all {
+      sample.position == position and sample.is_excluded == reading.is_excluded
+    }
+  }
 }
 
 pub spec fn are_on(all: [Sample], scale: TimeScale) -> Bool {

@@ -29,6 +29,10 @@ pub data Study {
 }
 
 pub fn of(subject: Star) -> Study {
+  // Each count has a row for every stored timing and every night that's timed, and no others.
+  claim every solution in result.solutions { has_every_row(solution, subject, result.nights) }
+  claim any solution in result.solutions { identical(solution, result.adopted) }
+
   ephemeris = eclipses.ephemeris(subject.catalog)
   (nights, all) = eclipses.time_all(subject.observations, ephemeris.direction)
   gaps = cycles.gaps(all, ephemeris)
@@ -47,7 +51,13 @@ pub fn of(subject: Star) -> Study {
   }
 }
 
+spec fn has_every_row(solution: Solution, subject: Star, nights: [Night]) -> Bool {
+  eclipses.account_for(solution.rows.map(it => it.eclipse), nights, subject.observations)
+}
+
 fn solve(rival: Rival, all: [Eclipse], gaps: [Gap], ephemeris: Ephemeris) -> Solution {
+  claim identical(result.rows.map(it => it.eclipse), all)
+
   (counts, rows) = if rival.marks.is_empty() {
     nearest = gaps.map(it => it.nearest)
     (nearest, cycles.number(all, nearest, ephemeris))

@@ -66,6 +66,17 @@ const from_calendar = date_recipe(
   note: "Julian days start at noon, so each midnight ends in .5.",
 )
 
+pub spec fn is_worked_from(date: Quantity, written: Written) -> Bool {
+  match written {
+    :julian(days) => date.origin is :given(_, _) and date.numeral == "{days}"
+    :modified(days) => date.origin is :worked(_, [[short]]) and short.numeral == "{days}"
+    :calendar(moment) => date.origin is :worked(_, [[midnight, hour, minute, _]])
+      and midnight.numeral == "{from_moment(time.date(moment).start_of_day())}"
+      and hour.numeral == "{time.time_of_day(moment).hour}"
+      and minute.numeral == "{time.time_of_day(moment).minute}"
+  }
+}
+
 // The Julian date of what someone wrote, on the same clock that they wrote it on.
 pub fn worked(
   written: Written,
@@ -75,6 +86,7 @@ pub fn worked(
   detail: Str,
 ) -> Quantity {
   claim correction.is_on(result, scale)
+  claim is_worked_from(result, written)
 
   match written {
     :julian(days) => given(title, "{days}", :date(scale), source, detail)
