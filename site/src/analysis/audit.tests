@@ -1,21 +1,29 @@
 // Checks the page's rules through the whole analysis, on teaching stars and on generated ones.
 import ../lessons/lessons { Lesson }
-import ../notebook/star { Period, PeriodError, Star, Timing, TimingError }
+import ../notebook/star {
+  Brightness, Curve, Period, PeriodError, Reading, Star, Timing, TimingError,
+}
+import ../sky/dates { Notation }
 import ../sky/horizon { Site }
 import ../working/calculator
 import ../working/clock { TimeScale }
 import ../working/numerals
 import ../working/quantity { Quantity }
 import ../working/typeset { Piece }
+import ./doubt { Doubts }
 import ./forecast { Model, Outlook }
 import ./helpers { epoch, star_timed_at, use_slipped }
-import ./study
-import ./verdict
+import ./study { Study }
+import ./verdict { Verdict }
 
 fn results_of(subject: Star) -> List<Quantity> {
   found = study.of(subject)
   _ = verdict.reach(found)
-  var all = found.gaps.map(it => it.spread) + found.adopted.rows.map(it => it.minutes)
+  found.gaps.map(it => it.spread) + found.adopted.rows.map(it => it.minutes) + conclusions_of(found)
+}
+
+fn conclusions_of(found: Study) -> List<Quantity> {
+  var all = List<Quantity>()
   if verdict.lateness(found) is some(late) {
     all += [late.drift, late.drift_error, late.remainder]
     if found.adopted.parabola is some(curve) {
@@ -141,6 +149,69 @@ test "excluding a point changes the results, and restoring it brings back every 
   expect results_of(subject).map(it => it.printed()) != before
   subject.toggle_reading(18, 20)
   expect results_of(subject).map(it => it.printed()) == before
+}
+
+// What the page says about a star, apart from the rows of what's excluded.
+fn findings(subject: Star) -> (List<Text>, Doubts, Verdict) {
+  found = study.of(subject)
+  var all = found.gaps.flat_map(it => [it.span, it.spread].list())
+  if found.epoch_gap is some(gap) { all += [gap.span, gap.spread] }
+  for solution in found.solutions {
+    all += solution.counts
+    for row in solution.used_rows() { all += [row.eclipse.error, row.cycle, row.offset] }
+    if solution.line is some(line) {
+      all += [line.epoch, line.period, line.period_error, line.quality.chi_square]
+    }
+  }
+
+  all += conclusions_of(found)
+  (all.map(it => it.printed()), found.doubts, verdict.reach(found))
+}
+
+type Id = Int where 1 <= it <= 8
+
+test "in every count, excluding timings gives the results that removing them would" (
+  entries: [Entry; 5],
+  later: [Entry; 3],
+  period: Period,
+  slip: (Day, i8),
+  ids: [Id; 2],
+) {
+  var subject = star_of(entries, period, 0.000001, slip)
+  enter(edit subject, later)
+  for id in ids { subject.toggle(id) }
+  without = Star { ..subject, observations: subject.observations.filter(it => not it.is_excluded) }
+  expect findings(subject) == findings(without)
+}
+
+test "excluding a teaching star's first or last eclipse gives what removing it would" {
+  var subject = Lesson.all[each(0..5)].star()
+  rows = study.of(subject).adopted.rows
+  id = rows[each(0, 1) * (rows.size - 1)].eclipse.id
+  var without = copy subject
+  subject.toggle(id)
+  without.remove(id)
+  expect findings(subject) == findings(without)
+}
+
+type Position = Int where 0 <= it < 56
+
+test "an excluded reading has no part in the results, whatever it reads" (
+  position: Position,
+  brightness: Brightness,
+  minutes: i8,
+) {
+  var subject = Lesson.felis.star()
+  var without = copy subject
+  :curve(curve) = subject.observations[17].evidence else panic("that isn't the night")
+  var readings = copy curve.readings
+  reading = readings.remove(position)
+  without.observations[17].evidence = :curve(Curve { ..curve, readings })
+
+  time = Notation.julian(dates.julian_date(reading.time) + F64(minutes) / 1440.0)
+  readings.insert(position, Reading { ..reading, time, brightness, is_excluded: true })
+  subject.observations[17].evidence = :curve(Curve { ..curve, readings })
+  expect findings(subject) == findings(without)
 }
 
 test "digits that are lost as large terms cancel aren't shown" {

@@ -95,34 +95,63 @@ pub fn number(all: [Eclipse], counts: [Quantity], ephemeris: Ephemeris) -> List<
   claim result.size == all.size
   claim every i, eclipse in all { identical(result[i].eclipse, eclipse) }
 
-  used = all.filter(it => not it.is_excluded)
-  start = nearest_to(used, ephemeris.epoch)
-  cycles =
-    start.map(it => chain(used.map(eclipse => eclipse.at_sun), counts, it, ephemeris)) else []
-  var numbers = List<Quantity>(), passed = 0
-  for eclipse in all {
+  // Those in use get the rows that they'd have if the others weren't there.
+  claim identical(
+    result.filter(it => not it.eclipse.is_excluded),
+    number_used(all.filter(it => not it.is_excluded), counts, ephemeris),
+  )
+
+  used = number_used(all.filter(it => not it.is_excluded), counts, ephemeris)
+  var numbered = List<Row>(), passed = 0
+  for done, eclipse in all {
+    invariant numbered.size == done
+    invariant every i in 0..done { identical(numbered[i].eclipse, all[i]) }
+    invariant passed == all[..done].count(it => not it.is_excluded)
+    invariant identical(numbered.filter(it => not it.eclipse.is_excluded), used[..passed])
+
     if eclipse.is_excluded {
-      numbers.push(aside(eclipse, used, cycles, ephemeris))
+      numbered.push(row(eclipse, aside(eclipse, used, ephemeris), ephemeris))
     } else {
-      numbers.push(cycles[passed])
+      proof place_among_used(all, done)
+      prove identical(used[passed].eclipse, eclipse)
+      numbered.push(used[passed])
       passed += 1
     }
   }
 
-  rows(all, numbers, ephemeris)
+  prove passed == used.size
+  numbered
+}
+
+proof fn place_among_used(all: [Eclipse], at: Int) {
+  require 0 <= at < all.size, not all[at].is_excluded
+
+  spec place = all[..at].count(it => not it.is_excluded)
+  claim identical(all.filter(it => not it.is_excluded).get(place), some(all[at]))
+
+  filter_join(all[..at], all[at..], it => not it.is_excluded)
+}
+
+fn number_used(used: [Eclipse], counts: [Quantity], ephemeris: Ephemeris) -> List<Row> {
+  claim identical(result.map(it => it.eclipse), used)
+
+  if used.is_empty() { return [] }
+  start = nearest_to(used, ephemeris.epoch) else panic("a date isn't a number")
+  rows(used, chain(used.map(it => it.at_sun), counts, start, ephemeris), ephemeris)
 }
 
 pub fn rows(all: [Eclipse], numbers: [Quantity], ephemeris: Ephemeris) -> List<Row> {
-  List.filled_by(all.size, i => {
-    (eclipse, cycle) = (all[i], numbers[i])
-    expected = work(calculated, [cycle, ephemeris.epoch, ephemeris.period])
-    Row {
-      eclipse,
-      cycle,
-      offset: work(late_by, [eclipse.at_sun, expected]),
-      minutes: work(late_by_minutes, [eclipse.at_sun, expected]),
-    }
-  })
+  List.filled_by(all.size, i => row(all[i], numbers[i], ephemeris))
+}
+
+fn row(eclipse: Eclipse, cycle: Quantity, ephemeris: Ephemeris) -> Row {
+  expected = work(calculated, [cycle, ephemeris.epoch, ephemeris.period])
+  Row {
+    eclipse,
+    cycle,
+    offset: work(late_by, [eclipse.at_sun, expected]),
+    minutes: work(late_by_minutes, [eclipse.at_sun, expected]),
+  }
 }
 
 // Numbers the date at `start` from the epoch, and the others from that by the cycles between them.
@@ -145,7 +174,41 @@ fn from_epoch(date: Quantity, ephemeris: Ephemeris) -> Quantity {
   work(count_from_epoch, [date, ephemeris.epoch, ephemeris.period])
 }
 
-fn aside(eclipse: Eclipse, used: [Eclipse], cycles: [Quantity], ephemeris: Ephemeris) -> Quantity {
-  neighbor = nearest_to(used, eclipse.at_sun) else return from_epoch(eclipse.at_sun, ephemeris)
-  work(count_aside, [eclipse.at_sun, used[neighbor].at_sun, cycles[neighbor], ephemeris.period])
+fn aside(eclipse: Eclipse, used: [Row], ephemeris: Ephemeris) -> Quantity {
+  neighbor = nearest_to(used.map(it => it.eclipse), eclipse.at_sun)
+    else return from_epoch(eclipse.at_sun, ephemeris)
+  work(count_aside, [
+    eclipse.at_sun,
+    used[neighbor].eclipse.at_sun,
+    used[neighbor].cycle,
+    ephemeris.period,
+  ])
+}
+
+pub spec fn have_same_in_use(a: [Eclipse], b: [Eclipse]) -> Bool {
+  identical(a.filter(it => not it.is_excluded), b.filter(it => not it.is_excluded))
+}
+
+pub spec fn have_same_rows_in_use(a: [Row], b: [Row]) -> Bool {
+  identical(a.filter(it => not it.eclipse.is_excluded), b.filter(it => not it.eclipse.is_excluded))
+}
+
+pub proof fn excluded_eclipses_end_no_gap(a: [Eclipse], b: [Eclipse], ephemeris: Ephemeris) {
+  require have_same_in_use(a, b)
+
+  claim identical(gaps(a, ephemeris), gaps(b, ephemeris))
+  claim identical(epoch_gap(a, ephemeris), epoch_gap(b, ephemeris))
+}
+
+pub proof fn excluded_eclipses_renumber_no_other(
+  a: [Eclipse],
+  b: [Eclipse],
+  counts: [Quantity],
+  ephemeris: Ephemeris,
+) {
+  require have_same_in_use(a, b)
+
+  claim if number(a, counts, ephemeris) returns x and number(b, counts, ephemeris) returns y {
+    have_same_rows_in_use(x, y)
+  }
 }

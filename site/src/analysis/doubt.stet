@@ -122,3 +122,11 @@ fn misfit_of(counts: [Int], points: [Point]) -> F64 {
   for i, count in counts { recounted[i + 1].cycle = recounted[i].cycle + F64(count) }
   quick_fit.chi_square(recounted)
 }
+
+pub proof fn excluded_rows_settle_no_doubt(gaps: [Gap], adopted: [Int], a: [Row], b: [Row]) {
+  require cycles.have_same_rows_in_use(a, b)
+
+  claim if assess(gaps, adopted, a) returns x and assess(gaps, adopted, b) returns y {
+    identical(x, y)
+  }
+}

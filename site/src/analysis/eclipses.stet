@@ -81,11 +81,12 @@ pub spec fn Eclipse.is_from(self, observation: Observation) -> Bool {
     }
 }
 
-// The night is this observation's, with a sample for every reading.
+// The night is this observation's, with a sample for every reading, and is mirrored from those.
 pub spec fn Night.is_from(self, observation: Observation) -> Bool {
   (@id, @scale) == (observation.id, observation.scale)
     and observation.evidence is :curve(curve)
     and mirror.are_samples_of(@samples, curve)
+    and identical(@outcome, outcome_of(@samples, curve.measure, @scale))
 }
 
 // Nothing is lost, even if it's excluded, and nothing is made up or counted twice.
@@ -126,10 +127,7 @@ pub fn time_all(observations: [Observation], direction: Direction) -> (List<Nigh
       :timing(timing) => eclipses.push(from_timing(observation, timing, direction))
       :curve(curve) => {
         samples = mirror.samples(curve, scale, label)
-        outcome = Outcome.timed(mirror.find_middle(samples, curve.measure, scale)) catch trouble {
-          Outcome.untimed(trouble)
-        }
-
+        outcome = outcome_of(samples, curve.measure, scale)
         if outcome is :timed(found) {
           eclipses.push(corrected(observation, found.best.axis, found.error, direction))
         }
@@ -140,6 +138,10 @@ pub fn time_all(observations: [Observation], direction: Direction) -> (List<Nigh
   }
 
   (nights, eclipses.sorted_by(it => it.at_sun.number))
+}
+
+fn outcome_of(samples: [Sample], measure: Measure, scale: TimeScale) -> Outcome {
+  :timed(mirror.find_middle(samples, measure, scale) catch trouble { return :untimed(trouble) })
 }
 
 fn from_timing(observation: Observation, timing: Timing, direction: Direction) -> Eclipse {
@@ -175,4 +177,18 @@ fn corrected(
 
   Observation { id, label, scale, is_excluded, .. } = observation
   Eclipse { id, label, scale, seen, at_sun: correction.to_sun(seen, direction), error, is_excluded }
+}
+
+// Two nights with the same readings in use get the same time and working, or the same refusal.
+pub proof fn excluded_readings_are_not_mirrored(
+  a: [Sample],
+  b: [Sample],
+  measure: Measure,
+  scale: TimeScale,
+) {
+  require identical(a.filter(it => not it.is_excluded), b.filter(it => not it.is_excluded))
+
+  claim if outcome_of(a, measure, scale) returns x and outcome_of(b, measure, scale) returns y {
+    identical(x, y)
+  }
 }

@@ -154,3 +154,16 @@ pub fn first_decisive(all: [Occasion]) -> Occasion? {
 pub fn Prediction.is_lost(self, found: Study) -> Bool {
   6.0 * @error.number > 1440.0 * found.ephemeris.period.number
 }
+
+pub proof fn excluded_rows_move_no_prediction(
+  a: Solution,
+  b: Solution,
+  model: Model,
+  cycle: Quantity,
+) {
+  require a.agrees_with(b)
+
+  claim if model.predict(a, cycle) returns x and model.predict(b, cycle) returns y {
+    identical(x, y)
+  }
+}

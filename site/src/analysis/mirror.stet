@@ -116,13 +116,17 @@ pub fn samples(curve: Curve, scale: TimeScale, label: Str) -> List<Sample> {
   all.sorted_by(sample => sample.time.number)
 }
 
-// There's one sample for each reading, and it's excluded just if that reading is.
+// There's one sample for each reading, with its figures and its mark.
 pub spec fn are_samples_of(all: [Sample], curve: Curve) -> Bool {
   all.size == curve.readings.size and every position, reading in curve.readings {
-    any sample in all {
-      sample.position == position and sample.is_excluded == reading.is_excluded
-    }
+    any sample in all { sample.position == position and sample.is_from(reading) }
   }
+}
+
+spec fn Sample.is_from(self, reading: Reading) -> Bool {
+  @is_excluded == reading.is_excluded
+    and dates.is_worked_from(@time, reading.time)
+    and @brightness.numeral == "{reading.brightness}"
 }
 
 pub spec fn are_on(all: [Sample], scale: TimeScale) -> Bool {
@@ -130,22 +134,24 @@ pub spec fn are_on(all: [Sample], scale: TimeScale) -> Bool {
 }
 
 pub fn find_middle(all: [Sample], measure: Measure, scale: TimeScale) -> Mirror {
-  // Mirroring neither adds a light travel time nor changes the clock.
-  proved require are_on(all, scale)
-  claim if succeeds { is_on(result.best.axis, scale) }
+  middle_of(all.filter(sample => not sample.is_excluded), measure, scale)
+}
 
-  used = all.filter(sample => not sample.is_excluded)
+fn middle_of(used: [Sample], measure: Measure, scale: TimeScale) -> Mirror {
+  // Mirroring neither adds a light travel time nor changes the clock.
+  claim if succeeds and are_on(used, scale) { is_on(result.best.axis, scale) }
+
   if not are_enough(used) { fail Trouble.too_few }
   var sound = List<Sample>(), wild = List<Sample>()
   for i, is_wild in scatter.find_wild(levels_of(used, measure)) {
-    invariant are_on(sound, scale)
+    invariant if are_on(used, scale) { are_on(sound, scale) }
 
     if is_wild { wild.push(used[i]) } else { sound.push(used[i]) }
   }
 
   if not are_enough(sound) { fail Trouble.no_dip }
   grid = Grid(sound, scale)
-  prove grid.keeps_to(scale)
+  prove if are_on(used, scale) { grid.keeps_to(scale) }
   levels = levels_of(sound, measure)
   rhythm = cadence.of(levels.map(it => it.time))
   nodes = grid.nodes(scatter.steadied(levels), rhythm.longest_pause)

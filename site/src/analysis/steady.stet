@@ -138,3 +138,9 @@ pub fn Steady.error_of(self, cycle: Quantity) -> Quantity {
 pub fn Steady.epoch_error(self) -> Quantity {
   @error_of(whole("Cycle number", 0, "The eclipse at the epoch is number 0."))
 }
+
+pub proof fn excluded_rows_are_not_fitted(a: [Row], b: [Row], ephemeris: Ephemeris) {
+  require cycles.have_same_rows_in_use(a, b)
+
+  claim if fit(a, ephemeris) returns x and fit(b, ephemeris) returns y { identical(x, y) }
+}

@@ -57,6 +57,17 @@ spec fn has_every_row(solution: Solution, subject: Star, nights: [Night]) -> Boo
 
 fn solve(rival: Rival, all: [Eclipse], gaps: [Gap], ephemeris: Ephemeris) -> Solution {
   claim identical(result.rows.map(it => it.eclipse), all)
+  claim result.letter == rival.letter and identical(result.line, steady.fit(result.rows, ephemeris))
+  claim if result.line is some(fitted) {
+    identical(result.parabola, changing.fit(fitted))
+  } else {
+    result.parabola is none
+  }
+
+  claim if rival.marks.is_empty() {
+    identical(result.counts, gaps.map(it => it.nearest))
+      and identical(result.rows, cycles.number(all, result.counts, ephemeris))
+  }
 
   (counts, rows) = if rival.marks.is_empty() {
     nearest = gaps.map(it => it.nearest)
@@ -97,4 +108,31 @@ pub fn Study.rules_out(self, solution: Solution) -> Bool {
     other => other.line is some(rival)
       and quick_fit.is_ruled_out(misfit, rival.quality.chi_square.number, line.terms.size)
   )
+}
+
+// The two differ in nothing but the rows of excluded eclipses.
+pub spec fn Solution.agrees_with(self, other: Solution) -> Bool {
+  cycles.have_same_rows_in_use(@rows, other.rows)
+    and identical(self, Solution { ..other, rows: @rows })
+}
+
+// A rival is left out of this, since it keeps its place for a timing that it was made from.
+pub proof fn excluded_eclipses_have_no_part_in_count_a(
+  a: [Eclipse],
+  b: [Eclipse],
+  gaps: [Gap],
+  ephemeris: Ephemeris,
+) {
+  require cycles.have_same_in_use(a, b)
+
+  spec count_a = Rival { letter: :a }
+  claim if solve(count_a, a, gaps, ephemeris) returns x
+      and solve(count_a, b, gaps, ephemeris) returns y {
+    x.agrees_with(y)
+  }
+
+  if solve(count_a, a, gaps, ephemeris) returns x and solve(count_a, b, gaps, ephemeris) returns y {
+    cycles.excluded_eclipses_renumber_no_other(a, b, x.counts, ephemeris)
+    steady.excluded_rows_are_not_fitted(x.rows, y.rows, ephemeris)
+  }
 }

@@ -2,10 +2,11 @@
 // star is only said to have changed when none of them will do.
 import ../sky/sun { Direction }
 import ../working/quantity { Quantity, recipe, work }
+import ./changing { Changing }
 import ./cycles { Row }
 import ./forecast { Model }
 import ./quick_fit { Point }
-import ./study { Solution, Study }
+import ./study { Study }
 
 pub type Verdict =
   | too_few
@@ -44,17 +45,19 @@ const remainder = recipe("Lateness that's left over", "r(O, T) = (O - T) * 1440"
 pub fn reach(found: Study) -> Verdict {
   if found.doubts.standings.any(it => not it.is_trusted) { return :count_in_doubt }
   late = lateness(found) else return :too_few
+  curve = found.adopted.parabola else return :too_few
   used = found.adopted.used_rows()
-  if used.size < 4 or found.adopted.parabola is none { return :too_few }
+  if used.size < 4 { return :too_few }
+  explain(late, used, curve, found.ephemeris.direction)
+}
 
+fn explain(late: Lateness, used: [Row], curve: Changing, direction: Direction) -> Verdict {
   points = quick_fit.points(used)
   is_poor = excess(points) > worst_excess
-  is_bent = bends(found.adopted)
+  is_bent = bends(curve)
   if is_poor or is_bent {
-    allowed = allowed_misfit(found.adopted, is_bent)
-    if wrong_clocks(used, found.ephemeris.direction, allowed) is some(ids) {
-      return :wrong_clock(ids)
-    }
+    allowed = allowed_misfit(curve, is_bent)
+    if wrong_clocks(used, direction, allowed) is some(ids) { return :wrong_clock(ids) }
 
     if stray(points, allowed) is some(position) { return :stray(used[position].eclipse.id) }
     return if is_bent { :changed } else { :scattered }
@@ -64,16 +67,14 @@ pub fn reach(found: Study) -> Verdict {
 }
 
 // Whether a parabola fits, with a bend of at least three standard deviations.
-fn bends(solution: Solution) -> Bool {
-  curve = solution.parabola else return false
+fn bends(curve: Changing) -> Bool {
   fits = curve.quality.scale.number.powi(2) <= worst_excess
   curve.quality.freedom.count() > 0 and curve.significance.number >= convincing and fits
 }
 
 // The χ² that an explanation has to get a steady period down to. To explain a bend away, it also
 // has to do as well as the parabola, to within two standard deviations.
-fn allowed_misfit(solution: Solution, is_bent: Bool) -> F64 {
-  curve = solution.parabola else return 0.0
+fn allowed_misfit(curve: Changing, is_bent: Bool) -> F64 {
   good = good_excess * curve.quality.freedom.number
   if is_bent { min(good, curve.quality.chi_square.number + 4.0) } else { good }
 }
@@ -84,7 +85,7 @@ pub fn Verdict.model(self) -> Model {
 }
 
 pub fn lateness(found: Study, model: Model = :steady) -> Lateness? {
-  row = try found.adopted.rows.last_where(it => not it.eclipse.is_excluded)
+  row = try found.adopted.used_rows().last()
   (fitted, drift_error) = try model.predict(found.adopted, row.cycle)
   expected = work(cycles.calculated, [row.cycle, found.ephemeris.epoch, found.ephemeris.period])
   Lateness {
@@ -128,4 +129,12 @@ fn stray(points: [Point], allowed: F64) -> Int? {
   misfits = List.filled_by(points.size, i => quick_fit.chi_square(points[..i] + points[i + 1..]))
   least = try misfits.min()
   if least <= allowed { misfits.find(least) } else { none }
+}
+
+pub proof fn excluded_rows_sway_no_verdict(a: Study, b: Study, model: Model) {
+  require a.adopted.agrees_with(b.adopted)
+  require identical(a.ephemeris, b.ephemeris), identical(a.doubts, b.doubts)
+
+  claim if lateness(a, model) returns x and lateness(b, model) returns y { identical(x, y) }
+  claim if reach(a) returns x and reach(b) returns y { x == y }
 }
