@@ -175,11 +175,15 @@ test "in every count, excluding timings gives the results that removing them wou
   later: [Entry; 3],
   period: Period,
   slip: (Day, i8),
-  ids: [Id; 2],
+  changes: [(Id, TimeScale); 2],
 ) {
   var subject = star_of(entries, period, 0.000001, slip)
   enter(edit subject, later)
-  for id in ids { subject.toggle(id) }
+  for (id, scale) in changes {
+    subject.toggle(id)
+    subject.relabel(id, scale)
+  }
+
   without = Star { ..subject, observations: subject.observations.filter(it => not it.is_excluded) }
   expect findings(subject) == findings(without)
 }

@@ -45,8 +45,9 @@ pub fn number(rival: Rival, all: [Eclipse], ephemeris: Ephemeris) -> (List<Quant
   claim result.1.size == all.size
   claim every i, eclipse in all { identical(result.1[i].eclipse, eclipse) }
 
-  asides = rival.asides.filter(aside => all.all(it => it.id != aside.id or it.is_excluded))
-  (posts, counts) = stand_posts(rival.marks, asides, all, ephemeris)
+  used = all.filter(it => not it.is_excluded)
+  asides = rival.asides.filter(aside => used.all(it => it.id != aside.id))
+  (posts, counts) = stand_posts(rival.marks, asides, used, ephemeris)
   var numbers = number_around(posts, rival.marks, all, ephemeris)
   for aside in asides {
     detail = "As they stood for this excluded timing, when an earlier workbench saved the star."
@@ -58,18 +59,19 @@ pub fn number(rival: Rival, all: [Eclipse], ephemeris: Ephemeris) -> (List<Quant
   (gap_counts(rows, rival.marks, counts), rows)
 }
 
-// Returns a post for each mark, and the cycles from each to the next.
+// Returns a post for each mark, and the cycles from each to the next. Once a mark's timing is
+// excluded or removed, its post stands at the date that was stored.
 fn stand_posts(
   marked: [Mark],
   asides: [Mark],
-  all: [Eclipse],
+  used: [Eclipse],
   ephemeris: Ephemeris,
 ) -> (List<Post>, List<Quantity>) {
-  timed = Map.of(all, it => (it.id, it.at_sun))
+  timed = Map.of(used, it => (it.id, it.at_sun))
   detail = "This count was made from it, and keeps its place."
   dates = marked.map(
     mark => timed.get(mark.id)
-      else given("A timing that has gone", "{mark.date}", :date(:hjd), :timing, detail)
+      else given("A timing that's not in use", "{mark.date}", :date(:hjd), :timing, detail)
   )
 
   counts = List.filled_by(marked.size - 1, i => {

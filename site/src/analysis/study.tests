@@ -119,3 +119,13 @@ test "a rival with no period of its own counts onward by the starting period" {
   expect add_timing(edit subject, 200.0)
   expect of(subject).adopted.whole_counts() == [extra, 100]
 }
+
+test "the clock of an excluded timing doesn't change how a rival counts the others" {
+  var subject = star_timed_at([0.0, 20.0])
+  use_slipped(edit subject, _ => 1)
+  expect add_timing(edit subject, 20000.0)
+  subject.toggle(2)
+  expect numbers(subject).values() == [0, 11, 11000]
+  subject.relabel(2, :jd)
+  expect numbers(subject).values() == [0, 11, 11000]
+}
