@@ -102,6 +102,21 @@ pub fn number(all: [Eclipse], counts: [Quantity], ephemeris: Ephemeris) -> List<
   )
 
   used = number_used(all.filter(it => not it.is_excluded), counts, ephemeris)
+  with_excluded(all, used, ephemeris, eclipse => aside(eclipse, used, ephemeris))
+}
+
+// Puts a row for each excluded eclipse among the rows of those in use, which stay as they are.
+pub fn with_excluded(
+  all: [Eclipse],
+  used: [Row],
+  ephemeris: Ephemeris,
+  cycle_of: fn(Eclipse) -> Quantity,
+) -> List<Row> {
+  proved require identical(used.map(it => it.eclipse), all.filter(it => not it.is_excluded))
+  claim result.size == all.size
+  claim every i, eclipse in all { identical(result[i].eclipse, eclipse) }
+  claim identical(result.filter(it => not it.eclipse.is_excluded), used)
+
   var numbered = List<Row>(), passed = 0
   for done, eclipse in all {
     invariant numbered.size == done
@@ -110,7 +125,7 @@ pub fn number(all: [Eclipse], counts: [Quantity], ephemeris: Ephemeris) -> List<
     invariant identical(numbered.filter(it => not it.eclipse.is_excluded), used[..passed])
 
     if eclipse.is_excluded {
-      numbered.push(row(eclipse, aside(eclipse, used, ephemeris), ephemeris))
+      numbered.push(row(eclipse, cycle_of(eclipse), ephemeris))
     } else {
       proof place_among_used(all, done)
       prove identical(used[passed].eclipse, eclipse)
@@ -198,17 +213,4 @@ pub proof fn excluded_eclipses_end_no_gap(a: [Eclipse], b: [Eclipse], ephemeris:
 
   claim identical(gaps(a, ephemeris), gaps(b, ephemeris))
   claim identical(epoch_gap(a, ephemeris), epoch_gap(b, ephemeris))
-}
-
-pub proof fn excluded_eclipses_renumber_no_other(
-  a: [Eclipse],
-  b: [Eclipse],
-  counts: [Quantity],
-  ephemeris: Ephemeris,
-) {
-  require have_same_in_use(a, b)
-
-  claim if number(a, counts, ephemeris) returns x and number(b, counts, ephemeris) returns y {
-    have_same_rows_in_use(x, y)
-  }
 }

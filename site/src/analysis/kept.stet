@@ -9,6 +9,9 @@ import ./steady
 // A heliocentric date whose cycle number is settled.
 data Post { date: Quantity, cycle: Quantity }
 
+// A rival's count of just the eclipses in use. `asides` are those of its asides that still hold.
+data Tally { posts: List<Post>, asides: List<Mark>, rows: List<Row>, counts: List<Quantity> }
+
 const slipped_count = recipe("Slipped count", "n(n₀, k) = n₀ + k", "cycles", :places(0))
 const cycles_between = recipe("Cycles in a gap", "n(E₂, E₁) = E₂ - E₁", "cycles", :places(0))
 
@@ -45,18 +48,36 @@ pub fn number(rival: Rival, all: [Eclipse], ephemeris: Ephemeris) -> (List<Quant
   claim result.1.size == all.size
   claim every i, eclipse in all { identical(result.1[i].eclipse, eclipse) }
 
-  used = all.filter(it => not it.is_excluded)
-  asides = rival.asides.filter(aside => used.all(it => it.id != aside.id))
-  (posts, counts) = stand_posts(rival.marks, asides, used, ephemeris)
-  var numbers = number_around(posts, rival.marks, all, ephemeris)
-  for aside in asides {
+  // Those in use get the counts and the rows that they'd have if the others weren't there.
+  spec alone = number_used(rival, all.filter(it => not it.is_excluded), ephemeris)
+  claim identical(result.0, alone.counts)
+  claim identical(result.1.filter(it => not it.eclipse.is_excluded), alone.rows)
+
+  tally = number_used(rival, all.filter(it => not it.is_excluded), ephemeris)
+  if all.all(it => not it.is_excluded) { return (tally.counts, tally.rows) }
+
+  var numbers = number_around(tally.posts, rival.marks, all, ephemeris)
+  for aside in tally.asides {
     detail = "As they stood for this excluded timing, when an earlier workbench saved the star."
     count = given("Cycles counted", "{aside.cycle}", :plain("cycles"), :entered, detail)
-    numbers[aside.id] = work(cycles.count_forward, [count, posts[0].cycle])
+    numbers[aside.id] = work(cycles.count_forward, [count, tally.posts[0].cycle])
   }
 
-  rows = cycles.rows(all, all.map(it => numbers.get(it.id) else panic("not numbered")), ephemeris)
-  (gap_counts(rows, rival.marks, counts), rows)
+  (tally.counts, cycles.with_excluded(all, tally.rows, ephemeris, it => cycle_of(it, numbers)))
+}
+
+fn number_used(rival: Rival, used: [Eclipse], ephemeris: Ephemeris) -> Tally {
+  claim identical(result.rows.map(it => it.eclipse), used)
+
+  asides = rival.asides.filter(aside => used.all(it => it.id != aside.id))
+  (posts, counts) = stand_posts(rival.marks, asides, used, ephemeris)
+  numbers = number_around(posts, rival.marks, used, ephemeris)
+  rows = cycles.rows(used, used.map(it => cycle_of(it, numbers)), ephemeris)
+  Tally { posts, asides, rows, counts: gap_counts(rows, rival.marks, counts) }
+}
+
+fn cycle_of(eclipse: Eclipse, numbers: Map<Int, Quantity>) -> Quantity {
+  numbers.get(eclipse.id) else panic("not numbered")
 }
 
 // Returns a post for each mark, and the cycles from each to the next. Once a mark's timing is

@@ -57,9 +57,11 @@ spec fn has_every_row(solution: Solution, subject: Star, nights: [Night]) -> Boo
 
 fn solve(rival: Rival, all: [Eclipse], gaps: [Gap], ephemeris: Ephemeris) -> Solution {
   claim identical(result.rows.map(it => it.eclipse), all)
-  claim result.letter == rival.letter and identical(result.line, steady.fit(result.rows, ephemeris))
+  claim result.letter == rival.letter
+  claim steady.fit(result.rows, ephemeris) returns _
+    and identical(result.line, steady.fit(result.rows, ephemeris))
   claim if result.line is some(fitted) {
-    identical(result.parabola, changing.fit(fitted))
+    changing.fit(fitted) returns _ and identical(result.parabola, changing.fit(fitted))
   } else {
     result.parabola is none
   }
@@ -67,6 +69,9 @@ fn solve(rival: Rival, all: [Eclipse], gaps: [Gap], ephemeris: Ephemeris) -> Sol
   claim if rival.marks.is_empty() {
     identical(result.counts, gaps.map(it => it.nearest))
       and identical(result.rows, cycles.number(all, result.counts, ephemeris))
+  } else {
+    kept.number(rival, all, ephemeris) returns _
+      and identical((result.counts, result.rows), kept.number(rival, all, ephemeris))
   }
 
   (counts, rows) = if rival.marks.is_empty() {
@@ -116,8 +121,9 @@ pub spec fn Solution.agrees_with(self, other: Solution) -> Bool {
     and identical(self, Solution { ..other, rows: @rows })
 }
 
-// A rival is left out of this, since it keeps its place for a timing that it was made from.
-pub proof fn excluded_eclipses_have_no_part_in_count_a(
+// This covers count A and every rival: their cycles, their O−C and both of their fits.
+pub proof fn excluded_eclipses_have_no_part(
+  rival: Rival,
   a: [Eclipse],
   b: [Eclipse],
   gaps: [Gap],
@@ -125,14 +131,12 @@ pub proof fn excluded_eclipses_have_no_part_in_count_a(
 ) {
   require cycles.have_same_in_use(a, b)
 
-  spec count_a = Rival { letter: :a }
-  claim if solve(count_a, a, gaps, ephemeris) returns x
-      and solve(count_a, b, gaps, ephemeris) returns y {
+  claim if solve(rival, a, gaps, ephemeris) returns x
+      and solve(rival, b, gaps, ephemeris) returns y {
     x.agrees_with(y)
   }
 
-  if solve(count_a, a, gaps, ephemeris) returns x and solve(count_a, b, gaps, ephemeris) returns y {
-    cycles.excluded_eclipses_renumber_no_other(a, b, x.counts, ephemeris)
+  if solve(rival, a, gaps, ephemeris) returns x and solve(rival, b, gaps, ephemeris) returns y {
     steady.excluded_rows_are_not_fitted(x.rows, y.rows, ephemeris)
   }
 }
