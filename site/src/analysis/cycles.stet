@@ -1,6 +1,6 @@
 // Numbers the eclipses. Cycles are counted gap by gap, and not each from the epoch, so that a doubt
 // belongs to the one gap that causes it.
-import ../working/quantity { Quantity, date_recipe, given, recipe, work }
+import ../working/quantity { Quantity, date_recipe, given, recipe, work, work_exactly }
 import ./eclipses { Eclipse, Ephemeris }
 
 // The stretch between two heliocentric dates, measured in starting periods.
@@ -23,7 +23,7 @@ const gap_spread = recipe(
 )
 
 const nearest_count = recipe("Nearest whole count", "n(q) = round(q)", "cycles", :places(0))
-pub const count_forward = recipe("Cycle number", "E(n, E₁) = E₁ + n", "", :places(0))
+const count_forward = recipe("Cycle number", "E(n, E₁) = E₁ + n", "", :places(0))
 const count_back = recipe("Cycle number", "E(n, E₂) = E₂ - n", "", :places(0))
 
 const count_from_epoch = recipe(
@@ -90,10 +90,19 @@ pub fn nearest_between(start: Quantity, end: Quantity, ephemeris: Ephemeris) -> 
   work(nearest_count, [work(gap_span, [end, start, ephemeris.period])])
 }
 
+// From each row to the next, the cycle number goes up by that gap's count.
+pub spec fn step_by(used: [Row], counts: [Quantity]) -> Bool {
+  every i in 1..used.size {
+    used[i].cycle.shown_count() - used[i - 1].cycle.shown_count()
+      == counts.get(i - 1)?.shown_count()
+  }
+}
+
 // `counts` has the cycles in each gap. Every eclipse gets a row, whether or not it's excluded.
 pub fn number(all: [Eclipse], counts: [Quantity], ephemeris: Ephemeris) -> List<Row> {
   claim result.size == all.size
   claim every i, eclipse in all { identical(result[i].eclipse, eclipse) }
+  claim step_by(result.filter(it => not it.eclipse.is_excluded), counts)
 
   // Those in use get the rows that they'd have if the others weren't there.
   claim identical(
@@ -116,6 +125,9 @@ pub fn with_excluded(
   claim result.size == all.size
   claim every i, eclipse in all { identical(result[i].eclipse, eclipse) }
   claim identical(result.filter(it => not it.eclipse.is_excluded), used)
+  claim every made in result {
+    if made.eclipse.is_excluded { identical(made.cycle, cycle_of(made.eclipse)) }
+  }
 
   var numbered = List<Row>(), passed = 0
   for done, eclipse in all {
@@ -149,6 +161,7 @@ proof fn place_among_used(all: [Eclipse], at: Int) {
 
 fn number_used(used: [Eclipse], counts: [Quantity], ephemeris: Ephemeris) -> List<Row> {
   claim identical(result.map(it => it.eclipse), used)
+  claim step_by(result, counts)
 
   if used.is_empty() { return [] }
   start = nearest_to(used, ephemeris.epoch) else panic("a date isn't a number")
@@ -176,13 +189,36 @@ pub fn chain(
   start: Int,
   ephemeris: Ephemeris,
 ) -> List<Quantity> {
+  claim result.size == dates.size
+  claim every i in 1..dates.size { is_step(result, counts, i) }
+
   var cycles = List.filled(dates.size, from_epoch(dates[start], ephemeris))
   for i in start + 1..dates.size {
-    cycles[i] = work(count_forward, [counts[i - 1], cycles[i - 1]])
+    invariant every k in start + 1..i { is_step(cycles, counts, k) }
+
+    cycles[i] = forward(cycles[i - 1], counts[i - 1])
   }
 
-  for i in reverse 0..start { cycles[i] = work(count_back, [counts[i], cycles[i + 1]]) }
+  for i in reverse 0..start {
+    invariant every k in i + 1..dates.size { is_step(cycles, counts, k) }
+
+    cycles[i] = back(cycles[i + 1], counts[i])
+  }
+
   cycles
+}
+
+spec fn is_step(cycles: [Quantity], counts: [Quantity], to: Int) -> Bool {
+  1 <= to < cycles.size
+    and cycles[to].shown_count() - cycles[to - 1].shown_count() == counts.get(to - 1)?.shown_count()
+}
+
+pub fn forward(cycle: Quantity, count: Quantity) -> Quantity {
+  work_exactly(count_forward, [count, cycle], cycle.count() + count.count())
+}
+
+fn back(cycle: Quantity, count: Quantity) -> Quantity {
+  work_exactly(count_back, [count, cycle], cycle.count() - count.count())
 }
 
 fn from_epoch(date: Quantity, ephemeris: Ephemeris) -> Quantity {

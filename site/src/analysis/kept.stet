@@ -1,7 +1,7 @@
 // Numbers the eclipses for a rival count. Its marks keep the cycles that it gave them, and every
 // other timing is fitted in around those, by the count's own period.
-import ../notebook/star { Mark, Rival }
-import ../working/quantity { Quantity, given, recipe, work }
+import ../notebook/star { Mark, Rival, are_distinct }
+import ../working/quantity { Quantity, given, recipe, work, work_exactly }
 import ./cycles { Row }
 import ./eclipses { Eclipse, Ephemeris }
 import ./steady
@@ -33,6 +33,9 @@ const count_onward = recipe(
 
 // The marks of a count that has these cycles in the gaps between these eclipses.
 pub fn marks(used: [Eclipse], counts: [Int]) -> List<Mark> {
+  claim result.map(it => it.id) == used.map(it => it.id)
+  claim every i in 1..result.size { result[i].cycle - result[i - 1].cycle == counts.get(i - 1) }
+
   var all = List<Mark>(), cycle = 0
   for i, eclipse in used {
     if i > 0 { cycle += counts[i - 1] }
@@ -42,11 +45,37 @@ pub fn marks(used: [Eclipse], counts: [Int]) -> List<Mark> {
   all
 }
 
+// Any two timings that the rival was made from are as many cycles apart as it stored.
+pub spec fn keep_cycles_of(rows: [Row], rival: Rival) -> Bool {
+  every first in rows {
+    every second in rows {
+      every from in rival.marks {
+        every to in rival.marks {
+          if is_held(first, from, rival) and is_held(second, to, rival) {
+            second.cycle.shown_count() - first.cycle.shown_count() == to.cycle - from.cycle
+          }
+        }
+      }
+    }
+  }
+}
+
+// A mark holds even for an excluded timing, unless an old save has an aside for that.
+spec fn is_held(row: Row, mark: Mark, rival: Rival) -> Bool {
+  row.eclipse.id == mark.id and not (row.eclipse.is_excluded and has_aside(rival, mark.id))
+}
+
+spec fn has_aside(rival: Rival, id: Int) -> Bool {
+  any aside in rival.asides { aside.id == id }
+}
+
 // Returns the cycles in each gap between the eclipses in use, and a row for every eclipse.
 pub fn number(rival: Rival, all: [Eclipse], ephemeris: Ephemeris) -> (List<Quantity>, List<Row>) {
   require not rival.marks.is_empty()
   claim result.1.size == all.size
   claim every i, eclipse in all { identical(result.1[i].eclipse, eclipse) }
+  claim if are_distinct(rival.marks) { keep_cycles_of(result.1, rival) }
+  claim cycles.step_by(result.1.filter(it => not it.eclipse.is_excluded), result.0)
 
   // Those in use get the counts and the rows that they'd have if the others weren't there.
   spec alone = number_used(rival, all.filter(it => not it.is_excluded), ephemeris)
@@ -58,16 +87,32 @@ pub fn number(rival: Rival, all: [Eclipse], ephemeris: Ephemeris) -> (List<Quant
 
   var numbers = number_around(tally.posts, rival.marks, all, ephemeris)
   for aside in tally.asides {
+    invariant if are_distinct(rival.marks) {
+      every i, mark in rival.marks {
+        has_aside(rival, mark.id) or identical(numbers.get(mark.id), some(tally.posts[i].cycle))
+      }
+    }
+
     detail = "As they stood for this excluded timing, when an earlier workbench saved the star."
     count = given("Cycles counted", "{aside.cycle}", :plain("cycles"), :entered, detail)
-    numbers[aside.id] = work(cycles.count_forward, [count, tally.posts[0].cycle])
+    numbers[aside.id] = cycles.forward(tally.posts[0].cycle, count)
   }
 
-  (tally.counts, cycles.with_excluded(all, tally.rows, ephemeris, it => cycle_of(it, numbers)))
+  rows = cycles.with_excluded(all, tally.rows, ephemeris, it => cycle_of(it, numbers))
+  prove if are_distinct(rival.marks) {
+    are_at_posts(rows.filter(it => not it.eclipse.is_excluded), tally.posts, rival)
+  }
+
+  prove if are_distinct(rival.marks) { are_at_posts(rows, tally.posts, rival) }
+  (tally.counts, rows)
 }
 
 fn number_used(rival: Rival, used: [Eclipse], ephemeris: Ephemeris) -> Tally {
   claim identical(result.rows.map(it => it.eclipse), used)
+  claim stand_at(result.posts, rival.marks)
+  claim every aside in result.asides { has_aside(rival, aside.id) }
+  claim if are_distinct(rival.marks) { are_at_posts(result.rows, result.posts, rival) }
+  claim cycles.step_by(result.rows, result.counts)
 
   asides = rival.asides.filter(aside => used.all(it => it.id != aside.id))
   (posts, counts) = stand_posts(rival.marks, asides, used, ephemeris)
@@ -80,6 +125,20 @@ fn cycle_of(eclipse: Eclipse, numbers: Map<Int, Quantity>) -> Quantity {
   numbers.get(eclipse.id) else panic("not numbered")
 }
 
+spec fn are_at_posts(rows: [Row], posts: [Post], rival: Rival) -> Bool {
+  posts.size == rival.marks.size and every row in rows {
+    every i, mark in rival.marks {
+      if is_held(row, mark, rival) { identical(row.cycle, posts[i].cycle) }
+    }
+  }
+}
+
+spec fn stand_at(posts: [Post], marked: [Mark]) -> Bool {
+  posts.size == marked.size and every i, mark in marked {
+    posts[i].cycle.shown_count() - posts[0].cycle.shown_count() == mark.cycle - marked[0].cycle
+  }
+}
+
 // Returns a post for each mark, and the cycles from each to the next. Once a mark's timing is
 // excluded or removed, its post stands at the date that was stored.
 fn stand_posts(
@@ -88,6 +147,10 @@ fn stand_posts(
   used: [Eclipse],
   ephemeris: Ephemeris,
 ) -> (List<Post>, List<Quantity>) {
+  claim stand_at(result.0, marked)
+  claim result.1.size == marked.size - 1
+  claim every i, count in result.1 { count.shown_count() == marked[i + 1].cycle - marked[i].cycle }
+
   timed = Map.of(used, it => (it.id, it.at_sun))
   detail = "This count was made from it, and keeps its place."
   dates = marked.map(
@@ -113,10 +176,12 @@ fn stand_posts(
 }
 
 fn slipped_to(count: Int, nearest: Quantity) -> Quantity {
+  claim result.shown_count() == count
+
   extra = count - nearest.count()
   if extra == 0 { return nearest }
   slip = given("Slip", "{extra}", :plain("cycles"), :entered, "For the count kept in chapter 4.")
-  work(slipped_count, [nearest, slip])
+  work_exactly(slipped_count, [nearest, slip], count)
 }
 
 // The cycle number of each eclipse, by its id.
@@ -126,9 +191,22 @@ fn number_around(
   all: [Eclipse],
   ephemeris: Ephemeris,
 ) -> Map<Int, Quantity> {
+  require posts.size == marked.size
+  claim if are_distinct(marked) { has_posts(result, posts, marked) }
+
   var numbers = Map<Int, Quantity>(), earlier = List<Eclipse>(), later = List<Eclipse>()
-  for i, mark in marked { numbers[mark.id] = posts[i].cycle }
+  for i, mark in marked {
+    invariant if are_distinct(marked) { has_posts(numbers, posts, marked[..i]) }
+
+    numbers[mark.id] = posts[i].cycle
+  }
+
   for eclipse in all {
+    invariant if are_distinct(marked) { has_posts(numbers, posts, marked) }
+    invariant if are_distinct(marked) {
+      are_unmarked(earlier, marked) and are_unmarked(later, marked)
+    }
+
     if numbers.has(eclipse.id) { continue }
     next = posts.partition_point(it => it.date.number <= eclipse.at_sun.number)
     if next == 0 {
@@ -158,12 +236,27 @@ fn number_around(
   numbers
 }
 
+spec fn has_posts(numbers: Map<Int, Quantity>, posts: [Post], marked: [Mark]) -> Bool {
+  marked.size <= posts.size
+    and every i, mark in marked { identical(numbers.get(mark.id), some(posts[i].cycle)) }
+}
+
+spec fn are_unmarked(all: [Eclipse], marked: [Mark]) -> Bool {
+  every eclipse in all {
+    every mark in marked { eclipse.id != mark.id }
+  }
+}
+
 fn count_outward(
   edit numbers: Map<Int, Quantity>,
   start: Post,
   onward: [Eclipse],
   period: Quantity,
 ) {
+  claim every id: Int {
+    onward.any(it => it.id == id) or identical(numbers.get(id), (old numbers).get(id))
+  }
+
   var from = start
   for eclipse in onward {
     cycle = from.count_to(eclipse, period)
@@ -182,13 +275,18 @@ fn Post.count_to(self, eclipse: Eclipse, period: Quantity) -> Quantity {
 }
 
 // A gap that's still as it was when the count was made opens into its slip.
-fn gap_counts(rows: [Row], marked: [Mark], counts: [Quantity]) -> List<Quantity> {
+fn gap_counts(used: [Row], marked: [Mark], counts: [Quantity]) -> List<Quantity> {
+  claim cycles.step_by(used, result)
+
   var unchanged = Map<(Int, Int), Quantity>()
   for i, count in counts { unchanged[(marked[i].id, marked[i + 1].id)] = count }
-  used = rows.filter(it => not it.eclipse.is_excluded)
   List.filled_by(max(0, used.size - 1), i => {
     (from, to) = (used[i], used[i + 1])
-    unchanged.get((from.eclipse.id, to.eclipse.id))
-      else work(cycles_between, [to.cycle, from.cycle])
+    apart = to.cycle.count() - from.cycle.count()
+    if unchanged.get((from.eclipse.id, to.eclipse.id)) is some(count) and count.count() == apart {
+      return count
+    }
+
+    work_exactly(cycles_between, [to.cycle, from.cycle], apart)
   })
 }

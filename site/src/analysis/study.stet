@@ -33,6 +33,11 @@ pub fn of(subject: Star) -> Study {
   claim every solution in result.solutions { has_every_row(solution, subject, result.nights) }
   claim any solution in result.solutions { identical(solution, result.adopted) }
 
+  // Count A comes first, and then each stored rival, with the cycles that it stored.
+  claim result.solutions.size == subject.rivals.size + 1
+  claim result.solutions[0].follows(Rival { letter: :a })
+  claim every i, rival in subject.rivals { result.solutions[i + 1].follows(rival) }
+
   ephemeris = eclipses.ephemeris(subject.catalog)
   (nights, all) = eclipses.time_all(subject.observations, ephemeris.direction)
   gaps = cycles.gaps(all, ephemeris)
@@ -55,9 +60,15 @@ spec fn has_every_row(solution: Solution, subject: Star, nights: [Night]) -> Boo
   eclipses.account_for(solution.rows.map(it => it.eclipse), nights, subject.observations)
 }
 
+spec fn Solution.follows(self, rival: Rival) -> Bool {
+  @letter == rival.letter
+    and cycles.step_by(@rows.filter(it => not it.eclipse.is_excluded), @counts)
+    and if star.are_distinct(rival.marks) { kept.keep_cycles_of(@rows, rival) }
+}
+
 fn solve(rival: Rival, all: [Eclipse], gaps: [Gap], ephemeris: Ephemeris) -> Solution {
   claim identical(result.rows.map(it => it.eclipse), all)
-  claim result.letter == rival.letter
+  claim result.follows(rival)
   claim steady.fit(result.rows, ephemeris) returns _
     and identical(result.line, steady.fit(result.rows, ephemeris))
   claim if result.line is some(fitted) {
@@ -97,6 +108,9 @@ pub fn Study.letter_of(self, counts: [Int]) -> Letter? {
 
 // The marks of a rival that has these cycles in the gaps.
 pub fn Study.marks_for(self, counts: [Int]) -> List<Mark> {
+  claim result.map(it => it.id) == @adopted.used_rows().map(it => it.eclipse.id)
+  claim every i in 1..result.size { result[i].cycle - result[i - 1].cycle == counts.get(i - 1) }
+
   kept.marks(@adopted.used_rows().map(it => it.eclipse), counts)
 }
 

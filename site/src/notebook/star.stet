@@ -67,6 +67,12 @@ pub data Rival {
   slips: List<Slip> = [],
 }
 
+pub spec fn are_distinct(marks: [Mark]) -> Bool {
+  every i in 0..marks.size {
+    every j in 0..i { marks[i].id != marks[j].id }
+  }
+}
+
 pub data Star {
   name: Text,
   catalog: Catalog,

@@ -150,6 +150,19 @@ pub fn Step.printed(self) -> Text { "{numerals.for_print(@numeral)} {@unit.label
 
 pub fn Step.count(self) -> Int { @number.to_int() else panic("this isn't a whole number") }
 
+// The whole number that's shown, for claims.
+pub spec fn Step.shown_count(self) -> Int { @number.to_int() else 0 }
+
+// Works a sum of whole numbers, which has to come to `total`. No proof follows a number through its
+// printed digits, so that's checked on every call.
+pub fn work_exactly(method: Recipe, take inputs: List<Quantity>, total: Int) -> Quantity {
+  claim result.shown_count() == total
+
+  sum = work(method, inputs)
+  if sum.count() != total { panic("a sum of whole numbers came out wrong") }
+  sum
+}
+
 // One path of inputs from a quantity back to a reading, or else to the nearest source that it has.
 pub fn path_to_source(start: Quantity) -> List<Quantity> {
   var path = List<Quantity>(), current = start
