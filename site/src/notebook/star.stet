@@ -86,9 +86,20 @@ pub Star is Json
 
 // Only a file that was changed by hand can fail this.
 pub fn Star.has_distinct_ids(self) -> Bool {
-  Set.of(@observations.map(it => it.id)).size == @observations.size
-    and @observations.all(it => it.id < @next_id)
+  claim if result {
+    every rival in @rivals { are_distinct(rival.marks) }
+  }
+
+  @gave_out(@observations.map(it => it.id))
     and Set.of([Letter.a] + @rivals.map(it => it.letter)).size == @rivals.size + 1
+    and @rivals.all(
+      rival => @gave_out(rival.marks.map(it => it.id)) and @gave_out(rival.asides.map(it => it.id))
+    )
+}
+
+// Whether these ids all differ, and none is still to be given to an observation.
+fn Star.gave_out(self, ids: [Int]) -> Bool {
+  Set.of(ids).size == ids.size and ids.all(id => id < @next_id)
 }
 
 // Returns false if the star has this evidence already, even on another clock. Counting it twice

@@ -47,3 +47,11 @@ test "there's room for four rivals, and a dropped one frees its letter" {
   star.drop_rival(:c)
   expect star.adopted == :a and star.keep_rival([]) == :c
 }
+
+// Such a mark would give its cycle to another timing, or to the next one that's added.
+test "a rival can't have two marks for one timing, or one for a timing that's still to come" {
+  (second, is_sound) = each((2, true), (1, false), (3, false))
+  marks = [1, second].map(id => Mark { id, date: 2450000.0, cycle: 0 })
+  rival = each(Rival { letter: :b, marks }, Rival { letter: :b, asides: marks })
+  expect Star { ..empty_star(), next_id: 3, rivals: [rival] }.has_distinct_ids() == is_sound
+}
