@@ -18,18 +18,42 @@ pub data Doubts { standings: List<Standing>, plausible: List<List<Int>> }
 // Past this many trial periods on each side, the search stops short and settles nothing.
 const most_trials = 1000
 
-// `adopted` has the cycles in each gap, as they were counted for the rows.
-pub fn assess(gaps: [Gap], adopted: [Int], rows: [Row]) -> Doubts {
+// `adopted` has the cycles in each gap, as they were counted for the rows in use.
+pub fn assess(gaps: [Gap], adopted: [Int], used: [Row]) -> Doubts {
   claim result.standings.size == gaps.size
-
-  points = quick_fit.points(rows.filter(it => not it.eclipse.is_excluded))
-  (stretched, is_complete) = by_trial_periods(gaps)
-  var tried = Set<List<Int>>()
-  for counts in [adopted.list()] + stretched + by_single_slips(gaps, points) {
-    _ = tried.add(counts)
+  claim every i, gap in gaps {
+    if adopted.get(i) is some(count) {
+      is_unopposed = every counts in result.plausible { counts.get(i) == count }
+      is_fair(result.standings[i], gap, count, is_unopposed)
+    }
   }
 
+  // No doubt is hidden by not trying it. If a gap is trusted, each slip of that gap that the
+  // starting period allows fits clearly worse than the best count does.
+  claim not result.plausible.is_empty()
+  spec timings = quick_fit.points(used)
+  claim every i, gap in gaps {
+    every count: Int {
+      if result.standings[i] is :firm | :confirmed
+          and is_allowed_slip(gap, count)
+          and adopted.get(i) != count {
+        any counts: List<Int> {
+          slips_only(counts, gaps, i, count)
+            and fits_clearly_worse(counts, result.plausible[0], timings)
+        }
+      }
+    }
+  }
+
+  points = quick_fit.points(used)
+  (stretched, is_complete) = by_trial_periods(gaps)
+  tried = Set.of([adopted.list()] + stretched + by_single_slips(gaps, points))
   plausible = best_fitting(tried, points)
+  spec slipped = by_single_slips(gaps, points)
+  prove every counts in slipped { tried.has(counts) }
+  prove every counts in slipped {
+    plausible.has(counts) or fits_clearly_worse(counts, plausible[0], points)
+  }
 
   var standings = List<Standing>()
   for i, gap in gaps {
@@ -38,7 +62,48 @@ pub fn assess(gaps: [Gap], adopted: [Int], rows: [Row]) -> Doubts {
     standings.push(standing(is_off_beat(gap), is_contested, is_open, is_complete))
   }
 
+  prove every i in 0..gaps.size {
+    if standings[i] is :firm | :confirmed {
+      every counts in plausible { counts.get(i) == adopted.get(i) }
+    }
+  }
+
   Doubts { standings, plausible }
+}
+
+// What each standing promises. `is_unopposed` says that all the plausible counts have this one.
+spec fn is_fair(given: Standing, gap: Gap, count: Int, is_unopposed: Bool) -> Bool {
+  nearest = gap.nearest.shown_count()
+  is_uneven = (gap.span.number - gap.nearest.number).abs() > 0.2 and not allows(gap, nearest)
+  is_only_choice =
+    count == nearest and not allows(gap, nearest - 1) and not allows(gap, nearest + 1)
+  match given {
+    :off_beat => is_uneven
+    :firm => not is_uneven and is_unopposed and is_only_choice
+    :confirmed => not is_uneven and is_unopposed and not is_only_choice
+    :doubtful => not is_uneven and not (is_unopposed and is_only_choice)
+  }
+}
+
+// The starting period allows a count that's within three standard deviations of the gap's length.
+spec fn allows(gap: Gap, count: Int) -> Bool {
+  Int.min_value() <= count <= Int.max_value()
+    and (F64(count) - gap.span.number).abs() < 3.0 * gap.spread.number
+}
+
+spec fn is_allowed_slip(gap: Gap, count: Int) -> Bool {
+  count >= 0 and (count - gap.nearest.shown_count()).abs() == 1 and allows(gap, count)
+}
+
+// These are the nearest counts, but for `count` in one gap.
+spec fn slips_only(counts: [Int], gaps: [Gap], position: Int, count: Int) -> Bool {
+  counts.size == gaps.size and every i, gap in gaps {
+    counts[i] == if i == position { count } else { gap.nearest.shown_count() }
+  }
+}
+
+spec fn fits_clearly_worse(counts: [Int], best: [Int], points: [Point]) -> Bool {
+  quick_fit.is_ruled_out(misfit_of(counts, points), misfit_of(best, points), points.size)
 }
 
 table standing(is_uneven: Bool, is_contested: Bool, is_open: Bool, is_complete: Bool) -> Standing {
@@ -86,14 +151,30 @@ fn by_trial_periods(gaps: [Gap]) -> (List<List<Int>>, Bool) {
 // A catalog can be too sure of itself, so a slip that it forbids still counts if it fits far
 // better.
 fn by_single_slips(gaps: [Gap], points: [Point]) -> List<List<Int>> {
+  claim every i in 0..gaps.size {
+    every count: Int { has_slip(result, gaps, i, count) }
+  }
+
   nearest = gaps.map(it => it.nearest.count())
   usual = misfit_of(nearest, points)
   var found = List<List<Int>>()
   for i, gap in gaps {
-    for count in [nearest[i] - 1, nearest[i] + 1] {
+    invariant every k in 0..i {
+      has_slip(found, gaps, k, nearest[k] - 1) and has_slip(found, gaps, k, nearest[k] + 1)
+    }
+
+    for side, count in [nearest[i] - 1, nearest[i] + 1] {
+      invariant every k in 0..i {
+        has_slip(found, gaps, k, nearest[k] - 1) and has_slip(found, gaps, k, nearest[k] + 1)
+      }
+
+      invariant side < 1 or has_slip(found, gaps, i, nearest[i] - 1)
+      invariant side < 2 or has_slip(found, gaps, i, nearest[i] + 1)
+
       if count < 0 { continue }
       var counts = copy nearest
       counts[i] = count
+      prove slips_only(counts, gaps, i, count)
       misfit = misfit_of(counts, points)
       is_far_better = misfit < usual / 4.0 and quick_fit.is_ruled_out(usual, misfit, points.size)
       if is_far_better or is_within_reach(gap, count) { found.push(counts) }
@@ -103,30 +184,51 @@ fn by_single_slips(gaps: [Gap], points: [Point]) -> List<List<Int>> {
   found
 }
 
+spec fn has_slip(found: [List<Int>], gaps: [Gap], position: Int, count: Int) -> Bool {
+  if gaps.get(position) is some(gap) and is_allowed_slip(gap, count) {
+    any counts in found { slips_only(counts, gaps, position, count) }
+  }
+}
+
 fn best_fitting(tried: Set<List<Int>>, points: [Point]) -> List<List<Int>> {
+  claim not result.is_empty()
+  claim every counts in tried {
+    result.has(counts) or fits_clearly_worse(counts, result[0], points)
+  }
+
   var candidates = List<Candidate>()
   for counts in tried {
+    invariant every it in candidates {
+      misfit_of(it.counts, points) returns _ and identical(it.misfit, misfit_of(it.counts, points))
+    }
+
+    invariant every done in tried {
+      _rest.has(done) or any it in candidates { it.counts == done }
+    }
+
     candidates.push(Candidate { counts, misfit: misfit_of(counts, points) })
   }
 
   // Rounding leaves equally good counts in the order that they were tried.
   candidates.sort_by(it => it.misfit.round_to(2))
   best = candidates[0].misfit
-  candidates
-    .filter(it => not quick_fit.is_ruled_out(it.misfit, best, points.size))
-    .map(it => it.counts)
+  prove not quick_fit.is_ruled_out(best, best, points.size)
+  prove every it in candidates {
+    misfit_of(it.counts, points) returns _ and identical(it.misfit, misfit_of(it.counts, points))
+  }
+
+  close = candidates.filter(it => not quick_fit.is_ruled_out(it.misfit, best, points.size))
+  prove close.size > 0 and identical(close[0], candidates[0])
+  prove every it in candidates {
+    close.any(other => other.counts == it.counts)
+      or fits_clearly_worse(it.counts, close[0].counts, points)
+  }
+
+  close.map(it => it.counts)
 }
 
 fn misfit_of(counts: [Int], points: [Point]) -> F64 {
   var recounted = points.list()
   for i, count in counts { recounted[i + 1].cycle = recounted[i].cycle + F64(count) }
   quick_fit.chi_square(recounted)
-}
-
-pub proof fn excluded_rows_settle_no_doubt(gaps: [Gap], adopted: [Int], a: [Row], b: [Row]) {
-  require cycles.have_same_rows_in_use(a, b)
-
-  claim if assess(gaps, adopted, a) returns x and assess(gaps, adopted, b) returns y {
-    identical(x, y)
-  }
 }

@@ -29,6 +29,8 @@ pub data Study {
 }
 
 pub fn of(subject: Star) -> Study {
+  claim identical(result.ephemeris, eclipses.ephemeris(subject.catalog))
+
   // Each count has a row for every stored timing and every night that's timed, and no others.
   claim every solution in result.solutions { has_every_row(solution, subject, result.nights) }
   claim any solution in result.solutions { identical(solution, result.adopted) }
@@ -38,13 +40,27 @@ pub fn of(subject: Star) -> Study {
   claim result.solutions[0].follows(Rival { letter: :a })
   claim every i, rival in subject.rivals { result.solutions[i + 1].follows(rival) }
 
+  // The doubts are about the count that was chosen, and the gaps between its timings in use.
+  claim if any solution in result.solutions { solution.letter == subject.adopted } {
+    result.adopted.letter == subject.adopted
+  }
+
+  claim identical(
+    result.gaps,
+    cycles.gaps(result.adopted.rows.map(it => it.eclipse), result.ephemeris),
+  )
+  claim identical(
+    result.doubts,
+    doubt.assess(result.gaps, result.adopted.whole_counts(), result.adopted.used_rows()),
+  )
+
   ephemeris = eclipses.ephemeris(subject.catalog)
   (nights, all) = eclipses.time_all(subject.observations, ephemeris.direction)
   gaps = cycles.gaps(all, ephemeris)
   rivals = [Rival { letter: :a }] + subject.rivals
   solutions = rivals.map(rival => solve(rival, all, gaps, ephemeris))
   adopted = solutions.first_where(it => it.letter == subject.adopted) else solutions[0]
-  doubts = doubt.assess(gaps, adopted.whole_counts(), adopted.rows)
+  doubts = doubt.assess(gaps, adopted.whole_counts(), adopted.used_rows())
   Study {
     ephemeris,
     nights,

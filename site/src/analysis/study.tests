@@ -1,3 +1,4 @@
+import random
 import ../notebook/star { Timing }
 import ./doubt { Standing }
 import ./helpers { epoch, star_timed_at, use_slipped }
@@ -45,6 +46,29 @@ test "a secondary eclipse is called out" {
 
 test "a star with no gaps has no doubts" {
   expect standings(star_timed_at([])).is_empty() and standings(star_timed_at([2.0])).is_empty()
+}
+
+// Each star has three short seasons with long gaps between, and a period that's within two
+// standard deviations of its catalog's.
+test "no gap that's miscounted is trusted" {
+  set_time_limit(120s)
+  var miscounted = 0, confirmed = 0
+  for seed in 0..300 {
+    var rng = random.new(seed)
+    period = 2.0 + 0.0004 * (2.0 * rng.float() - 1.0)
+    true_counts = List.filled_by(8, i => 1 + rng.below(if i % 3 == 2 { 8000 } else { 20 }))
+    days = List.filled_by(9, i => period * F64(true_counts[..i].sum()) + 0.001 * rng.normal())
+    found = of(star_timed_at(days, period_error: 0.0002))
+    for i, count in found.adopted.whole_counts() {
+      standing = found.doubts.standings[i]
+      if standing == :confirmed { confirmed += 1 }
+      if count == true_counts[i] { continue }
+      miscounted += 1
+      expect not standing.is_trusted
+    }
+  }
+
+  expect miscounted > 100 and confirmed > 100
 }
 
 // Each timing's cycle number in the count that's in use, by its id.

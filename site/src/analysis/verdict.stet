@@ -43,6 +43,10 @@ const drift = recipe(
 const remainder = recipe("Lateness that's left over", "r(O, T) = (O - T) * 1440", "min", :places(1))
 
 pub fn reach(found: Study) -> Verdict {
+  // Nothing else is concluded while a gap is in doubt.
+  claim (result == :count_in_doubt)
+    == any standing in found.doubts.standings { standing is :doubtful | :off_beat }
+
   if found.doubts.standings.any(it => not it.is_trusted) { return :count_in_doubt }
   late = lateness(found) else return :too_few
   curve = found.adopted.parabola else return :too_few

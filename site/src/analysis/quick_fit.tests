@@ -1,0 +1,17 @@
+// The claims on doubtful gaps take these two functions on trust.
+import ./helpers { uneven_star }
+import ./study
+
+test "the quick misfit agrees with the normal equations" {
+  expect chi_square(points(study.of(uneven_star()).adopted.rows)).is_near(904.013, 0.02)
+}
+
+// The margin is 9, or 9 times the best fit's χ² for each degree of freedom if that's more.
+test is_ruled_out {
+  10.0, 1.0, 6  => false
+  10.1, 1.0, 6  => true
+  65.0, 20.0, 6 => false
+  65.1, 20.0, 6 => true
+  0.0, 50.0, 6  => false
+  9.1, 0.0, 2   => true
+}
