@@ -15,7 +15,33 @@ pub type Formula =
   | binary(Operator, Formula, Formula)
   | call(Function, List<Formula>)
 
+// What a formula means. This shares no code with `evaluate`, since it's there to check that.
+pub spec fn meaning(formula: Formula, inputs: [F64]) -> F64 {
+  match formula {
+    :number(value) => value
+    :input(position) => inputs.get(position) else F64.nan()
+    :brackets(x) => meaning(x, inputs)
+    :negative(x) => -meaning(x, inputs)
+    :power(x, exponent) => meaning(x, inputs).powi(exponent)
+    :binary(:plus, x, y) => meaning(x, inputs) + meaning(y, inputs)
+    :binary(:minus, x, y) => meaning(x, inputs) - meaning(y, inputs)
+    :binary(:times, x, y) => meaning(x, inputs) * meaning(y, inputs)
+    :binary(:over, x, y) => meaning(x, inputs) / meaning(y, inputs)
+    :call(:sin, [x, ..]) => meaning(x, inputs).to_radians().sin()
+    :call(:cos, [x, ..]) => meaning(x, inputs).to_radians().cos()
+    :call(:asin, [x, ..]) => meaning(x, inputs).clamp(-1.0, 1.0).asin().to_degrees()
+    :call(:sqrt, [x, ..]) => meaning(x, inputs).sqrt()
+    :call(:abs, [x, ..]) => meaning(x, inputs).abs()
+    :call(:round, [x, ..]) => meaning(x, inputs).round()
+    :call(:max, [x, y, ..]) => max(meaning(x, inputs), meaning(y, inputs))
+    :call(:mod, [x, y, ..]) => meaning(x, inputs).floor_mod(meaning(y, inputs))
+    :call(_, _) => F64.nan()
+  }
+}
+
 pub fn evaluate(formula: Formula, inputs: [F64]) -> F64 {
+  claim identical(result, meaning(formula, inputs))
+
   match formula {
     :number(value) => value
     :input(position) => inputs[position]
@@ -24,7 +50,11 @@ pub fn evaluate(formula: Formula, inputs: [F64]) -> F64 {
     :power(base, exponent) => evaluate(base, inputs).powi(exponent)
     :binary(operator, left, right) =>
       operate(operator, evaluate(left, inputs), evaluate(right, inputs))
-    :call(function, arguments) => apply(function, arguments.map(it => evaluate(it, inputs)))
+    :call(function, arguments) => {
+      var values = List<F64>()
+      for argument in arguments { values.push(evaluate(argument, inputs)) }
+      apply(function, values)
+    }
   }
 }
 

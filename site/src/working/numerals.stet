@@ -25,6 +25,15 @@ pub fn write(value: F64, precision: Precision, bulk: F64 = 0.0) -> Text {
   "{with_places(value / 10.0.powi(first), first - last)}e{first}"
 }
 
+// Whether `number`, which the numeral reads as, is within half of its last digit of `value`. The
+// second term is for the floats' own error. This shares no code with `write`, which it checks.
+pub fn is_rounded_from(numeral: Str, number: F64, value: F64) -> Bool {
+  (digits, exponent) = numeral.cut('e')
+  places = digits.cut('.').1?.size else 0
+  last_digit = F64.from_decimal(1, (exponent?.to_int() else 0) - places)
+  (number - value).abs() <= 0.5 * last_digit + 1e-14 * value.abs()
+}
+
 // The power of ten of a number's first digit.
 fn exponent_of(value: F64) -> Int { value.abs().log10().floor().to_int_clamped(-300, 300) }
 

@@ -82,18 +82,33 @@ pub type Step {
   // There are no hidden digits: what later steps use is exactly the numeral that's shown.
   claim identical(@number, read_numeral(@numeral))
   // The numeral shown is what the formula shown makes of the inputs shown, rounded once.
-  claim if @origin is :worked(recipe, rows) { @numeral == answer(recipe, rows) }
+  claim if @origin is :worked(recipe, rows) { @numeral == answer(recipe, rows).0 }
+  // Whatever the evaluator and the rounding do, it's right to within half of its last digit.
+  claim if @origin is :worked(recipe, rows) {
+    numerals.is_rounded_from(@numeral, @number, meaning_of(recipe.formula, rows))
+  }
+
+spec fn meaning_of(shown: Formula, rows: [List<Quantity>]) -> F64 {
+  last = rows.last() else return 0.0
+  meaning_of(shown, rows[..rows.size - 1]) + formula.meaning(shown, last.map(input => input.number))
+}
 
 fn read_numeral(numeral: Str) -> F64 { numeral.to_float() else F64.nan() }
 
-fn answer(method: Method, rows: [List<Quantity>]) -> Text {
+// Returns the numeral, and the value before it was rounded.
+fn answer(method: Method, rows: [List<Quantity>]) -> (Text, F64) {
+  claim identical(result.1, meaning_of(method.formula, rows))
+
   numbers = rows.map(row => row.map(input => input.number))
-  total = numbers.sum(row => formula.evaluate(method.formula, row))
-  numerals.write(
-    total,
-    method.precision,
-    bulk: numbers.sum(row => formula.bulk(method.formula, row)),
-  )
+  var total = 0.0
+  for done, row in numbers {
+    invariant identical(total, meaning_of(method.formula, rows[..done]))
+
+    total += formula.evaluate(method.formula, row)
+  }
+
+  bulk = numbers.sum(row => formula.bulk(method.formula, row))
+  (numerals.write(total, method.precision, bulk: bulk), total)
 }
 
 pub fn given(title: Str, numeral: Str, unit: Unit, source: Source, detail: Str) -> Quantity {
@@ -120,9 +135,10 @@ pub fn add_up(method: Recipe, take rows: List<List<Quantity>>) -> Quantity {
   claim result.unit == method.unit and identical(result.origin, :worked(method, rows))
 
   if rows.any(row => row.size != method.names.size) { panic("a recipe got the wrong inputs") }
-  numeral = answer(method, rows)
+  (numeral, value) = answer(method, rows)
   number = read_numeral(numeral)
   if number.is_nan() { panic("a formula has no answer") }
+  if not numerals.is_rounded_from(numeral, number, value) { panic("an answer was rounded wrongly") }
   source = nearest_source(rows)
   Frozen.of(Step { origin: :worked(method, rows), numeral, number, unit: method.unit, source })
 }
