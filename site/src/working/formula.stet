@@ -4,7 +4,16 @@
 pub type Operator = plus | minus | times | over
 
 // Angles are in degrees.
-pub type Function = sin | cos | asin | sqrt | abs | round | max | mod
+pub table Function | arguments: Int {
+  sin              | 1
+  cos              | 1
+  asin             | 1
+  sqrt             | 1
+  abs              | 1
+  round            | 1
+  max              | 2
+  mod              | 2
+}
 
 pub type Formula =
   | number(F64)
@@ -91,12 +100,13 @@ fn apply(function: Function, arguments: [F64]) -> F64 {
   }
 }
 
-// Reads a formula such as "a + b * sin(c)^2", whose inputs have these names. Formulas are
-// constants of the program, so a mistake in one stops the build.
+pub type Mistake = left_over | cut_short | bad_power | unknown_name | wrong_arguments
+
+// Reads a formula such as "a + b * sin(c)^2", whose inputs have these names.
 pub fn parse(source: Str, names: [Text]) -> Formula {
   var parser = Parser { tokens: split_tokens(source), names }
   formula = parser.sum()
-  if parser.next < parser.tokens.size { panic("a formula has something left over") }
+  if parser.next < parser.tokens.size { fail Mistake.left_over }
   formula
 }
 
@@ -116,7 +126,7 @@ fn Parser.eat(edit self, token: Str) -> Bool {
 
 fn Parser.advance(edit self) -> Text {
   @next += 1
-  @tokens[@next - 1]
+  @tokens.get(@next - 1) else fail Mistake.cut_short
 }
 
 fn Parser.sum(edit self) -> Formula {
@@ -138,23 +148,27 @@ fn Parser.product(edit self) -> Formula {
 fn Parser.power(edit self) -> Formula {
   base = @atom()
   if not @eat("^") { return base }
-  :power(base, @advance().to_int() else panic("a power has to be a whole number"))
+  :power(base, @advance().to_int() else fail Mistake.bad_power)
 }
 
 fn Parser.atom(edit self) -> Formula {
-  if @eat("(") { return :brackets(@until_closed()[0]) }
+  if @eat("(") { return :brackets(@until_closed(1)[0]) }
   token = @advance()
   if token.to_float() is some(value) { return :number(value) }
   if @eat("(") {
-    return :call(Function.from_name(token) else panic("unknown function"), @until_closed())
+    function = Function.from_name(token) else fail Mistake.unknown_name
+    return :call(function, @until_closed(function.arguments))
   }
 
-  :input(@names.find(token) else panic("a formula names an input that it doesn't have"))
+  :input(@names.find(token) else fail Mistake.unknown_name)
 }
 
-fn Parser.until_closed(edit self) -> List<Formula> {
+fn Parser.until_closed(edit self, count: Int) -> List<Formula> {
   var parts: List<Formula> = [@sum()]
   while @eat(",") { parts.push(@sum()) }
-  if not @eat(")") { panic("a bracket isn't closed") }
+  if not @eat(")") { fail Mistake.cut_short }
+
+  // An extra argument would be typeset, but have no part in the answer.
+  if parts.size != count { fail Mistake.wrong_arguments }
   parts
 }

@@ -22,3 +22,18 @@ test "the other functions" {
   expect of_a_and_b("max(a, β₀) - max(1, β₀)") == 9.0
   expect of_a_and_b("mod(-a, 5)") == 3.0
 }
+
+test "a formula with a mistake is refused" {
+  (source, mistake) = each(
+    ("max(a, 1, 20)", Mistake.wrong_arguments),
+    ("max(3)", Mistake.wrong_arguments),
+    ("(a, 2)", Mistake.wrong_arguments),
+    ("0)", Mistake.left_over),
+    ("((a", Mistake.cut_short),
+    ("((", Mistake.cut_short),
+    ("a^(", Mistake.bad_power),
+    ("f", Mistake.unknown_name),
+    ("f(a)", Mistake.unknown_name),
+  )
+  expect of_a_and_b(source) fails found and found == mistake
+}

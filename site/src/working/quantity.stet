@@ -29,7 +29,8 @@ pub data Method {
 
 pub type Recipe = Frozen<Method>
 
-// `definition` is as in "v(d, t) = d / t", or "W(w) = Σ w" for a sum.
+// `definition` is as in "v(d, t) = d / t", or "W(w) = Σ w" for a sum. Recipes are constants of the
+// program, so a mistake in one stops the build.
 pub fn recipe(
   title: Str,
   definition: Str,
@@ -40,11 +41,15 @@ pub fn recipe(
   (head, some(body)) = definition.cut_text(") = ") else panic("a definition needs its `=`")
   (symbol, some(listed)) = head.cut('(') else panic("a definition needs its inputs")
   names = listed.split(',').list().map(name => "{name.trim()}")
+  parsed = formula.parse(body.strip_prefix("Σ") else body, names) catch _ {
+    panic("a formula can't be read")
+  }
+
   Frozen.of(Method {
     title,
     symbol,
     names,
-    formula: formula.parse(body.strip_prefix("Σ") else body, names),
+    formula: parsed,
     is_sum: body.starts_with("Σ"),
     unit: :plain(unit),
     precision,
