@@ -256,8 +256,9 @@ test "bursts don't make a timing seem surer than it is" {
   expect 0.7 < (squares.sum() / 100.0).sqrt() < 1.3
 }
 
-test "a long gap for clouds isn't filled in, even among bursts" (frames: Frames) {
-  starts = evenly(41, 0.01).filter(day => not 0.595 < day < 0.655)
+test "a long gap for clouds isn't filled in, even among bursts" (frames: Frames, is_in_rise: Bool) {
+  (from, to) = if is_in_rise { (0.745, 0.805) } else { (0.595, 0.655) }
+  starts = evenly(41, 0.01).filter(day => not from < day < to)
   found = mirrored(night_of(in_bursts(starts, frames), (_, day) => 10.0 + vee(day, 0.7, 0.15)))
   expect found.best.axis.number.is_near(2461400.7, max(0.0002, 2.0 * found.error.number))
   :worked(_, pairs) = found.best.mismatch.origin else panic("no working")
