@@ -102,6 +102,22 @@ pub fn Model.predict(self, solution: Solution, cycle: Quantity) -> (Quantity, Qu
 }
 
 fn predict(found: Study, solution: Solution, model: Model, number: Int) -> Prediction? {
+  // The time and its uncertainty are for the same cycle, by the fit that was asked for.
+  claim if result is some(next) {
+    match model {
+      :steady => solution.line is some(fit)
+        and identical(
+          (next.at_sun, next.error),
+          (fit.time_of(next.cycle), fit.error_of(next.cycle)),
+        )
+      :changing => solution.parabola is some(fit)
+        and identical(
+          (next.at_sun, next.error),
+          (fit.time_of(next.cycle), fit.error_of(next.cycle)),
+        )
+    }
+  }
+
   cycle = whole("Cycle number", number, "The eclipse that's being predicted.")
   (at_sun, error) = try model.predict(solution, cycle)
   on_earth = correction.to_earth(at_sun, found.ephemeris.direction)

@@ -1,4 +1,5 @@
-import ./helpers { epoch, star_timed_at }
+import random
+import ./helpers { epoch, star_timed_at, uneven_star, use_slipped }
 
 fn from_day(day: F64, days: F64, model: Model = :steady, site: Site? = none) -> Outlook {
   Outlook { start: epoch + day, days, model, site }
@@ -65,4 +66,41 @@ test "of three rivals, the two that are closest set an eclipse's power" {
 
   // 200/102 and 200/103 days differ by 27.41 minutes.
   expect occasions(study.of(timed), from_day(201.0, 2.0))[0].contrast?.minutes.numeral == "27.41"
+}
+
+// These are the figures that the fits' own tests take from the normal equations.
+test "each count is predicted with the model that was asked for, and that model's uncertainty" {
+  (model, error) = each((Model.steady, "5.49 min"), (Model.changing, "1.84 min"))
+  var timed = uneven_star()
+  use_slipped(edit timed, _ => 0)
+  next = occasions(study.of(timed), from_day(5999.0, 2.0, model: model))[0]
+  expect next.adopted.cycle.numeral == "3000" and next.adopted.error.printed() == error
+  expect next.others.map(it => it.error.printed()) == ["{error}"]
+}
+
+test "a prediction's uncertainty matches how far off it is, over many stars" {
+  set_time_limit(120s)
+  (model, bend) = each((Model.steady, 0.0), (Model.changing, 1e-8))
+  squares = List.filled_by(200, seed => {
+    var rng = random.new(seed)
+    days = List.filled_by(12, i => true_day(100 * i, bend) + 0.001 * rng.normal())
+    next = occasions(study.of(star_timed_at(days)), from_day(3999.0, 2.0, model: model))[0].adopted
+    (1440.0 * (next.at_sun.number - epoch - true_day(2000, bend)) / next.error.number).powi(2)
+  })
+
+  expect 0.8 < (squares.sum() / 200.0).sqrt() < 1.1
+}
+
+fn true_day(cycle: Int, bend: F64) -> F64 { 2.00001 * F64(cycle) + bend * F64(cycle * cycle) }
+
+test "an eclipse's power allows for the uncertainty of each rival" {
+  var timed = star_timed_at([0.0, 2.0, 200.0], period_error: 0.01, error: 0.005)
+  _ = timed.keep_rival(study.of(timed).marks_for([1, 100]))
+  next = occasions(study.of(timed), from_day(279.0, 2.0))[0]
+  (own, other) = (next.adopted.error.number, next.others[0].error.number)
+  expect other > 2.0 * own
+
+  // A new timing is taken to be good to 0.005 days, or 7.2 minutes.
+  apart = next.contrast?.minutes.number else panic("no contrast")
+  expect next.power().is_near(apart / (own * own + other * other + 7.2 * 7.2).sqrt(), 0.05)
 }

@@ -36,6 +36,7 @@ test "each tab subtracts its own model" {
   tab.click(role(:tab, "Steady period"))
   expect dot_at(tab, "figure", "[data-id='3']").1.is_near(-1.44, 0.02)
   expect trace_at(tab, "figure", ".band.steady", 0.25).1.is_near(1.02, 0.02)
+  expect trace_at(tab, "figure", ".band.steady", 0.75).1.is_near(-1.02, 0.02)
   tab.click(role(:tab, "Changing period"))
   expect dot_at(tab, "figure", "[data-id='3']").1.is_near(0.0, 0.02)
 }
