@@ -1,5 +1,5 @@
-import ../notebook/star { Star }
-import ./helpers { star_timed_at, use_slipped }
+import ../notebook/star { Star, Timing }
+import ./helpers { epoch, star_timed_at, use_slipped }
 import ./study
 
 // `slips` has the extra cycles in each gap, for a rival count.
@@ -45,4 +45,17 @@ test "a gap's uncertainty grows with its length" {
   // The period's share is 0.3 cycles, and the allowance for wandering 0.1.
   expect gaps(all, ephemeris).map(it => "{it.span.numeral} ± {it.spread.numeral}")
     == ["10000.300 ± 0.32"]
+}
+
+test "a gap's uncertainty allows for the timing at each end" {
+  var timed = star_timed_at([0.0], error: 0.3)
+  expect timed.add("", :hjd, :timing(Timing { time: :julian(epoch + 2.0), error: 0.4 }))
+  expect study.of(timed).gaps.map(it => it.spread.numeral) == ["0.25"]
+}
+
+// The light is 0.0057 days early then, so the timing that was read on Earth is really the later.
+test "eclipses are put in order by their times at the Sun" {
+  var timed = star_timed_at([1492.5, 1492.502])
+  timed.relabel(1, :jd)
+  expect study.of(timed).adopted.rows.map(it => it.eclipse.id) == [2, 1]
 }

@@ -34,6 +34,7 @@ const count_onward = recipe(
 // The marks of a count that has these cycles in the gaps between these eclipses.
 pub fn marks(used: [Eclipse], counts: [Int]) -> List<Mark> {
   claim result.map(it => it.id) == used.map(it => it.id)
+  claim every i, eclipse in used { identical(result[i].date, eclipse.at_sun.number) }
   claim every i in 1..result.size { result[i].cycle - result[i - 1].cycle == counts.get(i - 1) }
 
   var all = List<Mark>(), cycle = 0

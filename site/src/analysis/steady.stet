@@ -76,6 +76,10 @@ const predicted_error = recipe(
 
 // There's no fit unless the timings in use cover at least two cycles, with time between them.
 pub fn fit(all: [Row], ephemeris: Ephemeris) -> Steady? {
+  claim if result is some(line) {
+    line.terms.size == all.count(it => not it.eclipse.is_excluded)
+  }
+
   used = all.filter(it => not it.eclipse.is_excluded)
   if Set.of(used.map(it => it.cycle.count())).size < 2 { return none }
 

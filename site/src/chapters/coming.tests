@@ -65,3 +65,10 @@ test "the next eclipse is also given in the device's own zone, by name" {
   local = tab.texts(css(".next dd"))[0]
   expect local.starts_with("Nov 10, 1999, 8:51") and local.ends_with("AM Asia/Tokyo")
 }
+
+test "a doubtful count is owned up to beside the predictions" {
+  tab = open_tab("/?chapter=coming")
+  expect not tab.is_visible("Compare the rival counts.")
+  tab.type("Star", "V Rangiferi")
+  expect tab.is_visible("Compare the rival counts.")
+}

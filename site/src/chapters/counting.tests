@@ -140,3 +140,16 @@ test "a rival that the first edition saved opens as it was, and then keeps its c
   tab.reload()
   expect cycles_shown(tab) == [0, 500, 1001]
 }
+
+test "a doubtful count from the epoch is owned up to, wherever O−C is shown" {
+  (period_error, date, cautions) =
+    each(("0.00001", "2450200.0", 0), ("0.00001", "2450201.0", 1), ("0.01", "2450200.0", 1))
+  tab = open_tab("/")
+  start_own_star(tab, period_error: period_error)
+  paste_timings(tab, "HJD {date}")
+  for chapter in ["The verdict", "Counting cycles", "Steady or changing"] {
+    tab.click(chapter)
+    expect tab.texts(css(".caution")).count(it => it.contains("from the starting epoch"))
+      == cautions
+  }
+}
