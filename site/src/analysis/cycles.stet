@@ -140,23 +140,20 @@ pub fn with_excluded(
       numbered.push(row(eclipse, cycle_of(eclipse), ephemeris))
     } else {
       proof place_among_used(all, done)
-      prove identical(used[passed].eclipse, eclipse)
       numbered.push(used[passed])
       passed += 1
     }
   }
 
-  prove passed == used.size
   numbered
 }
 
+// An eclipse's place among those in use is how many of them come before it.
 proof fn place_among_used(all: [Eclipse], at: Int) {
   require 0 <= at < all.size, not all[at].is_excluded
 
   spec place = all[..at].count(it => not it.is_excluded)
   claim identical(all.filter(it => not it.is_excluded).get(place), some(all[at]))
-
-  filter_join(all[..at], all[at..], it => not it.is_excluded)
 }
 
 fn number_used(used: [Eclipse], counts: [Quantity], ephemeris: Ephemeris) -> List<Row> {

@@ -159,10 +159,6 @@ fn by_single_slips(gaps: [Gap], points: [Point]) -> List<List<Int>> {
   usual = misfit_of(nearest, points)
   var found = List<List<Int>>()
   for i, gap in gaps {
-    invariant every k in 0..i {
-      has_slip(found, gaps, k, nearest[k] - 1) and has_slip(found, gaps, k, nearest[k] + 1)
-    }
-
     for side, count in [nearest[i] - 1, nearest[i] + 1] {
       invariant every k in 0..i {
         has_slip(found, gaps, k, nearest[k] - 1) and has_slip(found, gaps, k, nearest[k] + 1)

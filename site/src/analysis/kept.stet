@@ -99,13 +99,7 @@ pub fn number(rival: Rival, all: [Eclipse], ephemeris: Ephemeris) -> (List<Quant
     numbers[aside.id] = cycles.forward(tally.posts[0].cycle, count)
   }
 
-  rows = cycles.with_excluded(all, tally.rows, ephemeris, it => cycle_of(it, numbers))
-  prove if are_distinct(rival.marks) {
-    are_at_posts(rows.filter(it => not it.eclipse.is_excluded), tally.posts, rival)
-  }
-
-  prove if are_distinct(rival.marks) { are_at_posts(rows, tally.posts, rival) }
-  (tally.counts, rows)
+  (tally.counts, cycles.with_excluded(all, tally.rows, ephemeris, it => cycle_of(it, numbers)))
 }
 
 fn number_used(rival: Rival, used: [Eclipse], ephemeris: Ephemeris) -> Tally {

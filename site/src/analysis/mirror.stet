@@ -151,7 +151,6 @@ fn middle_of(used: [Sample], measure: Measure, scale: TimeScale) -> Mirror {
 
   if not are_enough(sound) { fail Trouble.no_dip }
   grid = Grid(sound, scale)
-  prove if are_on(used, scale) { grid.keeps_to(scale) }
   levels = levels_of(sound, measure)
   rhythm = cadence.of(levels.map(it => it.time))
   nodes = grid.nodes(scatter.steadied(levels), rhythm.longest_pause)

@@ -30,8 +30,10 @@ pub fn julian_date(written: Notation) -> F64 {
 pub proof fn equals_itself(date: Written) {
   claim date == date
 
-  if date is :modified(days) { prove days + modified_offset >= 2341972.5 }
-  if date is :modified(days) { prove not days.is_nan() }
+  if date is :modified(days) {
+    prove days + modified_offset >= 2341972.5
+    prove not days.is_nan()
+  }
 }
 
 pub fn from_moment(moment: Moment) -> F64 { unix_epoch + F64(moment.ms()) / ms_per_day }

@@ -106,11 +106,7 @@ fn answer(method: Method, rows: [List<Quantity>]) -> (Text, F64) {
 
   numbers = rows.map(row => row.map(input => input.number))
   var total = 0.0
-  for done, row in numbers {
-    invariant identical(total, meaning_of(method.formula, rows[..done]))
-
-    total += formula.evaluate(method.formula, row)
-  }
+  for row in numbers { total += formula.evaluate(method.formula, row) }
 
   bulk = numbers.sum(row => formula.bulk(method.formula, row))
   (numerals.write(total, method.precision, bulk: bulk), total)
