@@ -92,7 +92,8 @@ pub spec fn Night.is_from(self, observation: Observation) -> Bool {
 // Nothing is lost, even if it's excluded, and nothing is made up or counted twice.
 pub spec fn account_for(all: [Eclipse], nights: [Night], observations: [Observation]) -> Bool {
   timings = observations.count(it => it.evidence is :timing(_))
-  all.size == timings + nights.count(it => it.outcome is :timed(_))
+  nights.size == observations.count(it => it.evidence is :curve(_))
+    and all.size == timings + nights.count(it => it.outcome is :timed(_))
     and (every observation in observations { is_listed(observation, all, nights) })
     and (every night in nights {
       night.outcome is :untimed(_) or any eclipse in all { eclipse.is_middle_of(night) }

@@ -84,11 +84,14 @@ fn timing_on(line: Line) -> PastedTiming {
 // Each line has a time and a brightness. Any later columns are ignored.
 pub fn readings(text: Str, chosen: TimeScale?) -> Readings {
   // A night has one clock, and that's the one that was found for each of its readings.
+  spec read = lines.split(with_cells_filled(text), chosen)
   claim every reading in result.found {
-    any line in lines.split(with_cells_filled(text), chosen).0 {
+    any line in read.0 {
       identical(reading.time, line.time) and result.scale == line.scale
     }
   }
+
+  claim result.found.size + result.problems.size == read.0.size + read.1.size
 
   (timed, unread) = lines.split(with_cells_filled(text), chosen)
   var found = List<Reading>(), problems = unread
