@@ -45,3 +45,8 @@ test "a slight bend that many timings share isn't blamed on one of them" {
   days = List.filled_by(100, i => 200.0 * F64(i) + 0.0000015 * F64(i * i))
   expect verdict_on(star_timed_at(days)) == :changed
 }
+
+test "an eclipse that's twenty minutes late isn't lost among a hundred that were on time" {
+  days = List.filled_by(100, i => 40.0 * F64(i) + if i == 99 { 0.0139 } else { 0.0 })
+  expect verdict_on(star_timed_at(days)) == :stray(100)
+}
