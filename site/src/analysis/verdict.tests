@@ -1,3 +1,4 @@
+import random
 import ../notebook/star { Star }
 import ./helpers { star_timed_at }
 
@@ -49,4 +50,40 @@ test "a slight bend that many timings share isn't blamed on one of them" {
 test "an eclipse that's twenty minutes late isn't lost among a hundred that were on time" {
   days = List.filled_by(100, i => 40.0 * F64(i) + if i == 99 { 0.0139 } else { 0.0 })
   expect verdict_on(star_timed_at(days)) == :stray(100)
+}
+
+type Count = Int where 12 <= it <= 400
+
+// A steady star whose timings claim 0.001 days, and really scatter by `scatter`. Those at the
+// positions in `late` are half an hour late.
+fn with_blunders(count: Count, scatter: F64, late: [Int], seed: Int) -> Star {
+  var rng = random.new(seed)
+  star_timed_at(List.filled_by(count, i => {
+    40.0 * F64(i) + scatter * rng.normal() + if late.has(i) { 0.021 } else { 0.0 }
+  }))
+}
+
+test "a blunder is named in a record of any length, if the star is steady without it" (
+  count: Count,
+  place: u8,
+  is_rough: Bool,
+  seed: u8,
+) {
+  late = Int(place) % count
+  var subject = with_blunders(count, if is_rough { 0.0016 } else { 0.001 }, [late], seed)
+  with_it = verdict_on(subject)
+  subject.toggle(late + 1)
+  if verdict_on(subject) is :on_time | :drifted { expect with_it == :stray(late + 1) }
+}
+
+test "two blunders are never passed over, or put down to one" (count: Count, place: u8, seed: u8) {
+  first = Int(place) % (count - 1)
+  expect verdict_on(with_blunders(count, 0.001, [first, first + 1], seed)) == :scattered
+}
+
+// The light is 8 minutes early on day 400, which is 12 times these timings' uncertainty.
+test "a wrong clock is named in a record of any length" (count: Count) {
+  var timed = star_timed_at(List.filled_by(count, i => 40.0 * F64(i)), error: 0.00045)
+  timed.relabel(11, :jd)
+  expect verdict_on(timed) == :wrong_clock([11])
 }
