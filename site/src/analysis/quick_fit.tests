@@ -3,7 +3,9 @@ import ./helpers { uneven_star }
 import ./study
 
 test "the quick misfit agrees with the normal equations" {
-  expect chi_square(points(study.of(uneven_star()).adopted.rows)).is_near(904.013, 0.02)
+  timings = points(study.of(uneven_star()).adopted.rows)
+  expect chi_square(timings).is_near(904.013, 0.02)
+  expect chi_square(timings, :parabola).is_near(19.50, 0.01)
 }
 
 // The margin is 9, or 9 times the best fit's χ² for each degree of freedom if that's more.

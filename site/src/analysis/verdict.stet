@@ -5,7 +5,7 @@ import ../working/quantity { Quantity, recipe, work }
 import ./changing { Changing }
 import ./cycles { Row }
 import ./forecast { Model }
-import ./quick_fit { Point }
+import ./quick_fit { Fit, Point }
 import ./study { Study }
 
 pub type Verdict =
@@ -29,6 +29,9 @@ const good_excess = 2.0
 
 // A bend or a drift is believed at this many standard deviations.
 pub const convincing = 3.0
+
+// A single timing has to be this many out, since a long record gives noise many chances.
+const glaring = 5.0
 
 const most_wrong_clocks = 8
 
@@ -59,12 +62,15 @@ fn explain(late: Lateness, used: [Row], curve: Changing, direction: Direction) -
   points = quick_fit.points(used)
   is_poor = excess(points) > worst_excess
   is_bent = bends(curve)
-  if is_poor or is_bent {
-    allowed = allowed_misfit(curve, is_bent)
-    if wrong_clocks(used, direction, allowed) is some(ids) { return :wrong_clock(ids) }
+  is_spoiled = has_blunder(points)
+  if is_poor or is_bent or is_spoiled {
+    good = allowed_misfit(curve, is_bent, good_excess)
+    if wrong_clocks(used, direction, good) is some(ids) { return :wrong_clock(ids) }
 
+    // A blunder is plain by itself, so the others need only fit as well as any star's do.
+    allowed = if is_spoiled { allowed_misfit(curve, is_bent, worst_excess) } else { good }
     if stray(points, allowed) is some(position) { return :stray(used[position].eclipse.id) }
-    return if is_bent { :changed } else { :scattered }
+    return if is_bent and not owes_bend_to_blunders(points) { :changed } else { :scattered }
   }
 
   if late.drift.number.abs() > convincing * late.drift_error.number { :drifted } else { :on_time }
@@ -76,10 +82,19 @@ fn bends(curve: Changing) -> Bool {
   curve.quality.freedom.count() > 0 and curve.significance.number >= convincing and fits
 }
 
+// Whether the bend goes away without those timings that even the parabola misses glaringly.
+fn owes_bend_to_blunders(points: [Point]) -> Bool {
+  fit = Fit(points, :parabola)
+  variance = quick_fit.excess(points.sum(it => fit.misfit(it)), points.size, :parabola)
+  sound = points.filter(it => fit.misfit(it) <= glaring * glaring * variance)
+  (straight, bent) = (quick_fit.chi_square(sound), quick_fit.chi_square(sound, :parabola))
+  sound.size < points.size and not quick_fit.is_ruled_out(straight, bent, sound.size, :parabola)
+}
+
 // The χ² that an explanation has to get a steady period down to. To explain a bend away, it also
 // has to do as well as the parabola, to within two standard deviations.
-fn allowed_misfit(curve: Changing, is_bent: Bool) -> F64 {
-  good = good_excess * curve.quality.freedom.number
+fn allowed_misfit(curve: Changing, is_bent: Bool, most_excess: F64) -> F64 {
+  good = most_excess * curve.quality.freedom.number
   if is_bent { min(good, curve.quality.chi_square.number + 4.0) } else { good }
 }
 
@@ -115,9 +130,7 @@ fn wrong_clocks(used: [Row], direction: Direction, allowed: F64) -> List<Int>? {
     best = try unmoved.min_by(i => quick_fit.chi_square(shifted(copy points, i, shifts[i])))
     points[best].time += shifts[best]
     moved.push(best)
-    if quick_fit.chi_square(points) <= allowed {
-      return moved.sorted().map(i => used[i].eclipse.id)
-    }
+    if is_steady(points, allowed) { return moved.sorted().map(i => used[i].eclipse.id) }
   }
 
   none
@@ -130,9 +143,26 @@ fn shifted(take points: List<Point>, position: Int, days: F64) -> List<Point> {
 
 // The one timing, if any, without which a steady period would fit.
 fn stray(points: [Point], allowed: F64) -> Int? {
-  misfits = List.filled_by(points.size, i => quick_fit.chi_square(points[..i] + points[i + 1..]))
-  least = try misfits.min()
-  if least <= allowed { misfits.find(least) } else { none }
+  (position, others) = without_worst(points)
+  if is_steady(others, allowed) { position } else { none }
+}
+
+fn is_steady(points: [Point], allowed: F64) -> Bool {
+  quick_fit.chi_square(points) <= allowed and not has_blunder(points)
+}
+
+// Whether one timing is glaringly far from the line through the others, going by their scatter.
+fn has_blunder(points: [Point]) -> Bool {
+  (_, others) = without_worst(points)
+  quick_fit.chi_square(points) - quick_fit.chi_square(others) > glaring * glaring * excess(others)
+}
+
+// Returns the position of the timing that a steady period would do best without, and the others.
+fn without_worst(points: [Point]) -> (Int, List<Point>) {
+  positions = List.filled_by(points.size, i => i)
+  worst = positions.min_by(i => quick_fit.chi_square(points[..i] + points[i + 1..]))
+    else panic("there are no timings")
+  (worst, points[..worst] + points[worst + 1..])
 }
 
 pub proof fn excluded_rows_sway_no_verdict(a: Study, b: Study, model: Model) {

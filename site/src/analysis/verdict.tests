@@ -78,7 +78,12 @@ test "a blunder is named in a record of any length, if the star is steady withou
 
 test "two blunders are never passed over, or put down to one" (count: Count, place: u8, seed: u8) {
   first = Int(place) % (count - 1)
-  expect verdict_on(with_blunders(count, 0.001, [first, first + 1], seed)) == :scattered
+  var subject = with_blunders(count, 0.001, [first, first + 1], seed)
+  with_them = verdict_on(subject)
+  for id in [first + 1, first + 2] { subject.toggle(id) }
+
+  // Noise alone gives one star in some hundreds a bend of three standard deviations.
+  if verdict_on(subject) is :on_time | :drifted { expect with_them == :scattered }
 }
 
 // The light is 8 minutes early on day 400, which is 12 times these timings' uncertainty.
@@ -86,4 +91,11 @@ test "a wrong clock is named in a record of any length" (count: Count) {
   var timed = star_timed_at(List.filled_by(count, i => 40.0 * F64(i)), error: 0.00045)
   timed.relabel(11, :jd)
   expect verdict_on(timed) == :wrong_clock([11])
+}
+
+test "two blunders at one end of a long record aren't a change, and one doesn't hide a change" {
+  expect verdict_on(with_blunders(286, 0.001, [1, 2], 0)) == :scattered
+  days =
+    List.filled_by(200, i => 40.0 * F64(i) + 1e-5 * F64(i * i) + if i == 70 { 0.014 } else { 0.0 })
+  expect verdict_on(star_timed_at(days)) == :changed
 }

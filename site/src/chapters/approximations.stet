@@ -79,6 +79,8 @@ fn statement(topic: Topic) -> Str {
       A model fits if the timings scatter about it by no more than twice their uncertainties. The
       star is said to have changed if a parabola fits, with a bend of three standard deviations, and
       nothing duller will do: a doubtful count, up to eight mislabeled clocks, or one stray timing.
+      However many timings there are, a star isn't called steady while one of them is five standard
+      deviations from the line through the others.
       """
     :coming => """
       An uncertainty holds only if the model and the count are right. An eclipse settles a count if

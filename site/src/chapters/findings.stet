@@ -80,7 +80,7 @@ view Reasons() {
       star has changed, so check how it was written down, and time another.
       """
     :scattered => """
-      The timings stray from both a steady period and an evenly changing one, by over twice their
+      Some timings stray from both a steady period and an evenly changing one, by over twice their
       uncertainties. The period may have jumped or be wobbling, or several timings may be worse than
       they claim.
       """
