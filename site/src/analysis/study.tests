@@ -153,3 +153,19 @@ test "the clock of an excluded timing doesn't change how a rival counts the othe
   subject.relabel(2, :jd)
   expect numbers(subject).values() == [0, 11, 11000]
 }
+
+// The period lengthens by 36 ms a year, which has moved the oldest timings by most of a cycle.
+test "a changing period doesn't settle a wrong count, or rule out the right one" {
+  true_cycles = [-40000, -39500, -39000, -4000, -3000, -1500, 0, 1500, 3000, 4000]
+  days = true_cycles.map(it => 0.4 * F64(it) + 2.25e-10 * F64(it * it))
+  var subject = star_timed_at(days, period: 0.4, period_error: 0.000005)
+  true_counts = List.filled_by(9, i => true_cycles[i + 1] - true_cycles[i])
+  expect subject.keep_rival(of(subject).marks_for(true_counts)) == :b
+  found = of(subject)
+  expect found.slips_for(true_counts) == [1]
+  expect (found.doubts.standings[2], found.solutions.map(it => found.rules_out(it)))
+    == (:doubtful, [true, false])
+
+  subject.adopted = :b
+  expect standings(subject)[2] == :confirmed
+}
