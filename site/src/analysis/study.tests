@@ -169,3 +169,38 @@ test "a changing period doesn't settle a wrong count, or rule out the right one"
   subject.adopted = :b
   expect standings(subject)[2] == :confirmed
 }
+
+// Each has three seasons of four timings. Its period starts at the catalog's, and changes evenly
+// by up to two of the catalog's standard deviations.
+test "no gap of a changing star is trusted if it's miscounted, nor is its true count ruled out" {
+  set_time_limit(120s)
+  var miscounted = 0, confirmed = 0
+  for seed in 0..200 {
+    var rng = random.new(seed)
+    true_counts = List.filled_by(11, i => 1 + rng.below(if i % 4 == 3 { 8000 } else { 200 }))
+    bend = 0.0002 * (2.0 * rng.float() - 1.0) / F64(true_counts.sum())
+    days = List.filled_by(12, i => {
+      cycle = F64(true_counts[..i].sum())
+      2.0 * cycle + bend * cycle * cycle + 0.001 * rng.normal()
+    })
+
+    var subject = star_timed_at(days, period_error: 0.0002)
+    nearest = of(subject)
+    _ = subject.keep_rival(nearest.marks_for(true_counts))
+    subject.adopted =
+      subject.keep_rival(nearest.marks_for(nearest.doubts.plausible[0])) else panic("no room")
+    best = of(subject)
+    for found in [nearest, best] {
+      for i, count in found.adopted.whole_counts() {
+        if found.doubts.standings[i] == :confirmed { confirmed += 1 }
+        if count == true_counts[i] { continue }
+        miscounted += 1
+        expect (seed, found.doubts.standings[i].is_trusted) == (seed, false)
+      }
+    }
+
+    expect not best.rules_out(best.solutions[1])
+  }
+
+  expect miscounted > 50 and confirmed > 100
+}
