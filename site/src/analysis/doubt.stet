@@ -1,6 +1,6 @@
 // Decides which cycle counts can be trusted.
 import ./cycles { Gap, Row }
-import ./quick_fit { Point }
+import ./quick_fit { Point, Shape }
 
 pub table Standing | label: Str           | is_trusted: Bool {
   firm             | "Firm"               | true
@@ -9,14 +9,19 @@ pub table Standing | label: Str           | is_trusted: Bool {
   off_beat         | "Not a whole number" | false
 }
 
-// The cycles in each gap, and how badly a steady period fits if they're right.
+// The cycles in each gap, and how badly a period fits if they're right.
 data Candidate { counts: List<Int>, misfit: F64 }
 
-// `plausible` has the counts that fit about as well as the best does, with that one first.
-pub data Doubts { standings: List<Standing>, plausible: List<List<Int>> }
+// `plausible` has the counts that fit about as well as the best does, with that one first. `shape`
+// is the fit that they were compared by.
+pub data Doubts { standings: List<Standing>, plausible: List<List<Int>>, shape: Shape }
 
 // Past this many trial periods on each side, the search stops short and settles nothing.
 const most_trials = 1000
+
+// With fewer timings than this to spare, a wrong count often fits a parabola by chance. Then that
+// can raise a doubt, but can't settle one.
+const least_spare = 4
 
 // `adopted` has the cycles in each gap, as they were counted for the rows in use.
 pub fn assess(gaps: [Gap], adopted: [Int], used: [Row]) -> Doubts {
@@ -39,7 +44,7 @@ pub fn assess(gaps: [Gap], adopted: [Int], used: [Row]) -> Doubts {
           and adopted.get(i) != count {
         any counts: List<Int> {
           slips_only(counts, gaps, i, count)
-            and fits_clearly_worse(counts, result.plausible[0], timings)
+            and fits_clearly_worse(counts, result.plausible[0], timings, result.shape)
         }
       }
     }
@@ -47,13 +52,7 @@ pub fn assess(gaps: [Gap], adopted: [Int], used: [Row]) -> Doubts {
 
   points = quick_fit.points(used)
   (stretched, is_complete) = by_trial_periods(gaps)
-  tried = Set.of([adopted.list()] + stretched + by_single_slips(gaps, points))
-  plausible = best_fitting(tried, points)
-  spec slipped = by_single_slips(gaps, points)
-  prove every counts in slipped { tried.has(counts) }
-  prove every counts in slipped {
-    plausible.has(counts) or fits_clearly_worse(counts, plausible[0], points)
-  }
+  (shape, plausible) = by_either_shape([adopted.list()] + stretched, gaps, points)
 
   var standings = List<Standing>()
   for i, gap in gaps {
@@ -68,7 +67,60 @@ pub fn assess(gaps: [Gap], adopted: [Int], used: [Row]) -> Doubts {
     }
   }
 
-  Doubts { standings, plausible }
+  Doubts { standings, plausible, shape }
+}
+
+// A wrong count can straighten the bend of a changing star. So if no count fits a steady period,
+// and one fits a changing period far better, they're compared by that.
+fn by_either_shape(
+  proposed: [List<Int>],
+  gaps: [Gap],
+  points: [Point],
+) -> (Shape, List<List<Int>>) {
+  straight = search(proposed, gaps, points, :line)
+  misfit = misfit_of(straight[0], points, :line)
+  spare = points.size - Shape.parabola.unknowns
+  if spare <= 0 or quick_fit.excess(misfit, points.size) <= quick_fit.worst_excess {
+    return (:line, straight)
+  }
+
+  bent = search(proposed, gaps, points, :parabola)
+  if not is_far_better(misfit_of(bent[0], points, :parabola), misfit, points.size, :parabola) {
+    return (:line, straight)
+  }
+
+  if spare >= least_spare { return (:parabola, bent) }
+  others = bent.filter(it => not straight.has(it))
+  (:line, straight + others)
+}
+
+// The best fitting of the proposed counts, and of those that slip one gap.
+fn search(proposed: [List<Int>], gaps: [Gap], points: [Point], shape: Shape) -> List<List<Int>> {
+  claim not result.is_empty()
+  claim every i, gap in gaps {
+    every count: Int {
+      if is_allowed_slip(gap, count) {
+        any counts: List<Int> {
+          slips_only(counts, gaps, i, count)
+            and (result.has(counts) or fits_clearly_worse(counts, result[0], points, shape))
+        }
+      }
+    }
+  }
+
+  spec slipped = by_single_slips(gaps, points, shape)
+  tried = Set.of(proposed + by_single_slips(gaps, points, shape))
+  plausible = best_fitting(tried, points, shape)
+  prove every counts in slipped { tried.has(counts) }
+  prove every counts in slipped {
+    plausible.has(counts) or fits_clearly_worse(counts, plausible[0], points, shape)
+  }
+
+  plausible
+}
+
+fn is_far_better(misfit: F64, usual: F64, count: Int, shape: Shape) -> Bool {
+  misfit < usual / 4.0 and quick_fit.is_ruled_out(usual, misfit, count, shape)
 }
 
 // What each standing promises. `is_unopposed` says that all the plausible counts have this one.
@@ -102,8 +154,9 @@ spec fn slips_only(counts: [Int], gaps: [Gap], position: Int, count: Int) -> Boo
   }
 }
 
-spec fn fits_clearly_worse(counts: [Int], best: [Int], points: [Point]) -> Bool {
-  quick_fit.is_ruled_out(misfit_of(counts, points), misfit_of(best, points), points.size)
+spec fn fits_clearly_worse(counts: [Int], best: [Int], points: [Point], shape: Shape) -> Bool {
+  (misfit, least) = (misfit_of(counts, points, shape), misfit_of(best, points, shape))
+  quick_fit.is_ruled_out(misfit, least, points.size, shape)
 }
 
 table standing(is_uneven: Bool, is_contested: Bool, is_open: Bool, is_complete: Bool) -> Standing {
@@ -150,13 +203,13 @@ fn by_trial_periods(gaps: [Gap]) -> (List<List<Int>>, Bool) {
 
 // A catalog can be too sure of itself, so a slip that it forbids still counts if it fits far
 // better.
-fn by_single_slips(gaps: [Gap], points: [Point]) -> List<List<Int>> {
+fn by_single_slips(gaps: [Gap], points: [Point], shape: Shape) -> List<List<Int>> {
   claim every i in 0..gaps.size {
     every count: Int { has_slip(result, gaps, i, count) }
   }
 
   nearest = gaps.map(it => it.nearest.count())
-  usual = misfit_of(nearest, points)
+  usual = misfit_of(nearest, points, shape)
   var found = List<List<Int>>()
   for i, gap in gaps {
     for side, count in [nearest[i] - 1, nearest[i] + 1] {
@@ -171,9 +224,8 @@ fn by_single_slips(gaps: [Gap], points: [Point]) -> List<List<Int>> {
       var counts = copy nearest
       counts[i] = count
       prove slips_only(counts, gaps, i, count)
-      misfit = misfit_of(counts, points)
-      is_far_better = misfit < usual / 4.0 and quick_fit.is_ruled_out(usual, misfit, points.size)
-      if is_far_better or is_within_reach(gap, count) { found.push(counts) }
+      is_better = is_far_better(misfit_of(counts, points, shape), usual, points.size, shape)
+      if is_better or is_within_reach(gap, count) { found.push(counts) }
     }
   }
 
@@ -186,45 +238,47 @@ spec fn has_slip(found: [List<Int>], gaps: [Gap], position: Int, count: Int) -> 
   }
 }
 
-fn best_fitting(tried: Set<List<Int>>, points: [Point]) -> List<List<Int>> {
+fn best_fitting(tried: Set<List<Int>>, points: [Point], shape: Shape) -> List<List<Int>> {
   claim not result.is_empty()
   claim every counts in tried {
-    result.has(counts) or fits_clearly_worse(counts, result[0], points)
+    result.has(counts) or fits_clearly_worse(counts, result[0], points, shape)
   }
 
   var candidates = List<Candidate>()
   for counts in tried {
     invariant every it in candidates {
-      misfit_of(it.counts, points) returns _ and identical(it.misfit, misfit_of(it.counts, points))
+      misfit_of(it.counts, points, shape) returns _
+        and identical(it.misfit, misfit_of(it.counts, points, shape))
     }
 
     invariant every done in tried {
       _rest.has(done) or any it in candidates { it.counts == done }
     }
 
-    candidates.push(Candidate { counts, misfit: misfit_of(counts, points) })
+    candidates.push(Candidate { counts, misfit: misfit_of(counts, points, shape) })
   }
 
   // Rounding leaves equally good counts in the order that they were tried.
   candidates.sort_by(it => it.misfit.round_to(2))
   best = candidates[0].misfit
-  prove not quick_fit.is_ruled_out(best, best, points.size)
+  prove not quick_fit.is_ruled_out(best, best, points.size, shape)
   prove every it in candidates {
-    misfit_of(it.counts, points) returns _ and identical(it.misfit, misfit_of(it.counts, points))
+    misfit_of(it.counts, points, shape) returns _
+      and identical(it.misfit, misfit_of(it.counts, points, shape))
   }
 
-  close = candidates.filter(it => not quick_fit.is_ruled_out(it.misfit, best, points.size))
+  close = candidates.filter(it => not quick_fit.is_ruled_out(it.misfit, best, points.size, shape))
   prove close.size > 0 and identical(close[0], candidates[0])
   prove every it in candidates {
     close.any(other => other.counts == it.counts)
-      or fits_clearly_worse(it.counts, close[0].counts, points)
+      or fits_clearly_worse(it.counts, close[0].counts, points, shape)
   }
 
   close.map(it => it.counts)
 }
 
-fn misfit_of(counts: [Int], points: [Point]) -> F64 {
+fn misfit_of(counts: [Int], points: [Point], shape: Shape) -> F64 {
   var recounted = points.list()
   for i, count in counts { recounted[i + 1].cycle = recounted[i].cycle + F64(count) }
-  quick_fit.chi_square(recounted)
+  quick_fit.chi_square(recounted, shape)
 }

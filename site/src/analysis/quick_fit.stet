@@ -2,6 +2,9 @@
 // what to warn about. Every figure that's shown comes from steady.stet or changing.stet.
 import ./cycles { Row }
 
+// A model is only rejected if the timings scatter about it by twice what they claim.
+pub const worst_excess = 4.0
+
 pub data Point { cycle: F64, time: F64, weight: F64 }
 
 pub table Shape | unknowns: Int {

@@ -6,7 +6,7 @@ import ./cycles { Gap, Row }
 import ./doubt { Doubts }
 import ./eclipses { Eclipse, Ephemeris, Night }
 import ./kept
-import ./quick_fit
+import ./quick_fit { Shape }
 import ./steady { Steady }
 
 // What follows from one count of the cycles. `counts` has the cycles in each gap.
@@ -135,14 +135,21 @@ pub fn Study.slips_for(self, counts: [Int]) -> List<Int> {
   List.filled_by(@gaps.size, i => counts[i] - @gaps[i].nearest.count()).filter(it => it != 0)
 }
 
-// Whether another of the counts that are kept fits clearly better.
+// Whether the search found this count implausible, and another that's kept fits clearly better.
 pub fn Study.rules_out(self, solution: Solution) -> Bool {
-  line = solution.line else return false
-  misfit = line.quality.chi_square.number
+  if @doubts.plausible.has(solution.whole_counts()) { return false }
+  (shape, count) = (@doubts.shape, @gaps.size + 1)
+  misfit = solution.misfit(shape) else return false
   @solutions.any(
-    other => other.line is some(rival)
-      and quick_fit.is_ruled_out(misfit, rival.quality.chi_square.number, line.terms.size)
+    other => other.misfit(shape) is some(rival)
+      and quick_fit.is_ruled_out(misfit.number, rival.number, count, shape)
   )
+}
+
+// With too few cycles for a parabola, the line fits as well as any would.
+pub fn Solution.misfit(self, shape: Shape) -> Quantity? {
+  if shape == :parabola and @parabola is some(curve) { return curve.quality.chi_square }
+  @line?.quality.chi_square
 }
 
 // The two differ in nothing but the rows of excluded eclipses.

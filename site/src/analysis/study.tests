@@ -175,7 +175,7 @@ test "a changing period doesn't settle a wrong count, or rule out the right one"
 test "no gap of a changing star is trusted if it's miscounted, nor is its true count ruled out" {
   set_time_limit(120s)
   var miscounted = 0, confirmed = 0
-  for seed in 0..200 {
+  for seed in 0..300 {
     var rng = random.new(seed)
     true_counts = List.filled_by(11, i => 1 + rng.below(if i % 4 == 3 { 8000 } else { 200 }))
     bend = 0.0002 * (2.0 * rng.float() - 1.0) / F64(true_counts.sum())
@@ -203,4 +203,14 @@ test "no gap of a changing star is trusted if it's miscounted, nor is its true c
   }
 
   expect miscounted > 50 and confirmed > 100
+}
+
+test "with few timings, a changing period raises a doubt but doesn't settle it" {
+  days = [-40000.0, -39000.0, -4000.0, 0.0, 4000.0].map(it => 0.4 * it + 2.25e-10 * it * it)
+  var subject = star_timed_at(days, period: 0.4, period_error: 0.000005)
+  use_slipped(edit subject, gap => if gap == 1 { 1 } else { 0 })
+  subject.adopted = each(Letter.a, Letter.b)
+  found = of(subject)
+  expect found.doubts.standings[1] == :doubtful
+    and not found.solutions.any(it => found.rules_out(it))
 }

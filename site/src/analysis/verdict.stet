@@ -21,9 +21,6 @@ pub type Verdict =
 // The latest eclipse's O−C, split into what a fitted model explains and what's left, in minutes.
 pub data Lateness { row: Row, drift: Quantity, drift_error: Quantity, remainder: Quantity }
 
-// A model is only rejected if the timings scatter about it by twice what they claim.
-const worst_excess = 4.0
-
 // An explanation has to bring the scatter well under that.
 const good_excess = 2.0
 
@@ -60,7 +57,7 @@ pub fn reach(found: Study) -> Verdict {
 
 fn explain(late: Lateness, used: [Row], curve: Changing, direction: Direction) -> Verdict {
   points = quick_fit.points(used)
-  is_poor = excess(points) > worst_excess
+  is_poor = excess(points) > quick_fit.worst_excess
   is_bent = bends(curve)
   is_spoiled = has_blunder(points)
   if is_poor or is_bent or is_spoiled {
@@ -68,7 +65,7 @@ fn explain(late: Lateness, used: [Row], curve: Changing, direction: Direction) -
     if wrong_clocks(used, direction, good) is some(ids) { return :wrong_clock(ids) }
 
     // A blunder is plain by itself, so the others need only fit as well as any star's do.
-    allowed = if is_spoiled { allowed_misfit(curve, is_bent, worst_excess) } else { good }
+    allowed = if is_spoiled { allowed_misfit(curve, is_bent, quick_fit.worst_excess) } else { good }
     if stray(points, allowed) is some(position) { return :stray(used[position].eclipse.id) }
     return if is_bent and not owes_bend_to_blunders(points) { :changed } else { :scattered }
   }
@@ -78,7 +75,7 @@ fn explain(late: Lateness, used: [Row], curve: Changing, direction: Direction) -
 
 // Whether a parabola fits, with a bend of at least three standard deviations.
 fn bends(curve: Changing) -> Bool {
-  fits = curve.quality.scale.number.powi(2) <= worst_excess
+  fits = curve.quality.scale.number.powi(2) <= quick_fit.worst_excess
   curve.quality.freedom.count() > 0 and curve.significance.number >= convincing and fits
 }
 

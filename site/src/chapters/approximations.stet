@@ -67,8 +67,10 @@ fn statement(topic: Topic) -> Str {
       within three standard deviations, allowing for the period to wander by one part in 100,000.
       Every starting period in that range is tried, and so is a slip of one in each gap. A count is
       ruled out if a steady period's χ² is worse than the best by 9, or by more if the best fits
-      poorly too. A rival keeps the cycles that it counted between the timings it was made from. Any
-      other timing takes the nearest cycle by that rival's own period.
+      poorly too. If no count fits a steady period, and a changing one cuts χ² to a quarter, they're
+      compared by that instead. With four to six timings, a count that's among the best by either
+      stays in the running. A rival keeps the cycles that it counted between the timings it was made
+      from. Any other timing takes the nearest cycle by that rival's own period.
       """
     :fits => """
       Both fits are by weighted least squares, with each timing's error independent of the others'.

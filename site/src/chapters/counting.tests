@@ -153,3 +153,12 @@ test "a doubtful count from the epoch is owned up to, wherever O−C is shown" {
       == cautions
   }
 }
+
+test "the rivals of a changing star show the misfit that they're judged by" {
+  tab = open_tab("/?chapter=periods")
+  misfit = tab.texts(css(".rival.changing dd:nth-of-type(3) .numeral"))[0]
+  tab.click("Counting cycles")
+  expect tab.is_visible("χ² if changing") and tab.texts(css(".count-a dd")).last() == misfit
+  tab.type("Star", "TY Noctuae")
+  expect not tab.is_visible("χ² if changing")
+}

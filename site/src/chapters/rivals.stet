@@ -25,6 +25,9 @@ pub fn keep(counts: [Int]) {
 pub view Rivals() {
   live untried = desk.found.doubts.plausible.filter(it => desk.found.letter_of(it) is none)
 
+  if desk.found.doubts.shape == :parabola {
+    <p>"No count that was tried fits a steady period, so they're judged by a changing one."</p>
+  }
   <div class="rivals">
     for solution in desk.found.solutions { <Rival solution={solution}/> }
   </div>
@@ -57,6 +60,9 @@ view Rival(solution: Solution) {
       if solution.line is some(line) {
         <dt>"Period"</dt><dd><Value of={line.period} error={line.period_error}/></dd>
         <dt>"Misfit, χ²"</dt><dd><Value of={line.quality.chi_square}/></dd>
+      }
+      if desk.found.doubts.shape == :parabola and solution.misfit(:parabola) is some(misfit) {
+        <dt>"χ² if changing"</dt><dd><Value of={misfit}/></dd>
       }
     </dl>
     if solution.line is not none { <Residuals solution={solution}/> }
