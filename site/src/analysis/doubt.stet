@@ -224,12 +224,21 @@ fn by_single_slips(gaps: [Gap], points: [Point], shape: Shape) -> List<List<Int>
       var counts = copy nearest
       counts[i] = count
       prove slips_only(counts, gaps, i, count)
-      is_better = is_far_better(misfit_of(counts, points, shape), usual, points.size, shape)
-      if is_better or is_within_reach(gap, count) { found.push(counts) }
+      if is_within_reach(gap, count) or does_far_better(counts, i, usual, points, shape) {
+        found.push(counts)
+      }
     }
   }
 
   found
+}
+
+// A whole record never fits better than a part of it, so the timings near a slip are tried first.
+fn does_far_better(counts: [Int], slipped: Int, usual: F64, points: [Point], shape: Shape) -> Bool {
+  (first, last) = (max(0, slipped - 3), min(counts.size, slipped + 4))
+  nearby = misfit_of(counts[first..last], points[first..last + 1], shape)
+  is_far_better(nearby, usual, points.size, shape)
+    and is_far_better(misfit_of(counts, points, shape), usual, points.size, shape)
 }
 
 spec fn has_slip(found: [List<Int>], gaps: [Gap], position: Int, count: Int) -> Bool {
