@@ -1,6 +1,6 @@
 import test_tabs { css, open_tab }
 import ../figures/reading { dot_at, number_in }
-import ./visits { keep_two_rivals }
+import ./visits { keep_two_rivals, paste_timings, start_own_star }
 
 with test_tabs
 
@@ -33,4 +33,21 @@ test "V Rangiferi's exercise works as it says" {
   tab.click("Use count B")
   tab.click("The verdict")
   expect tab.is_visible("The star is steady. The ephemeris drifted.")
+}
+
+// Each pair of timings is 1.9970 days apart. That's between the periods of B and C, and far from
+// A's.
+test "no eclipse is recommended by a count that's been ruled out" {
+  tab = open_tab("/")
+  start_own_star(tab, period_error: "0.004")
+  dates = ["2459400.0", "2459401.9970", "2461398.0030", "2461400.0"]
+  paste_timings(tab, dates.map(it => "HJD {it} 0.0001").join("\n"))
+  tab.click("Counting cycles")
+  for step in ["Try one more", "Use count B", "Try one more", "Use count A"] { tab.click(step) }
+  expect tab.texts(css(".rival .badge")) == ["Ruled out", "In the running", "In the running"]
+
+  tab.click("Coming eclipses")
+  expect not tab.has_text(css(".ruling"), "would settle it is at") and tab.count(css(".best")) == 0
+  tab.click("Use count C")
+  expect tab.has_text(css(".ruling"), "would settle it is at") and tab.count(css(".best")) == 1
 }
