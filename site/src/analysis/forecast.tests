@@ -104,3 +104,33 @@ test "an eclipse's power allows for the uncertainty of each rival" {
   apart = next.contrast?.minutes.number else panic("no contrast")
   expect next.power().is_near(apart / (own * own + other * other + 7.2 * 7.2).sqrt(), 0.05)
 }
+
+type Extra = Int where -3 <= it <= 3
+type Place = Int where 0 <= it < 4
+
+// The timings allow `middle` cycles more than count A has, or one more than that.
+test "a recommended time is one when a count that's in the running has an eclipse" (
+  middle: Extra,
+  extras: [Extra; 3],
+  adopted: Place,
+) {
+  period = 200.0 / (100.5 + F64(middle))
+  var timed = star_timed_at([0.0, period, 200.0 - period, 200.0], period_error: 0.03, error: 0.003)
+  for extra in extras {
+    use_slipped(edit timed, gap => if gap == 1 { extra } else { 0 })
+  }
+
+  timed.adopted = Letter.all[adopted]
+  found = study.of(timed)
+  running = found.solutions.filter(it => not found.rules_out(it))
+  advised = most_telling(occasions(found, from_day(221.0, 4.0)))
+  for occasion in advised {
+    expect running.filter_map(it => it.line).any(line => {
+      cycles = (occasion.adopted.at_sun.number - line.epoch.number) / line.period.number
+      cycles.is_near(cycles.round(), 0.00001)
+    })
+  }
+
+  is_open = Set.of(running.map(it => it.whole_counts())).size > 1
+  if is_open and not found.rules_out(found.adopted) { expect not advised.is_empty() }
+}
