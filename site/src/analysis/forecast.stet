@@ -57,7 +57,9 @@ const strength = recipe(
 pub fn occasions(found: Study, outlook: Outlook) -> List<Occasion> {
   line = found.adopted.line else return []
   first = nearest(found, found.adopted, outlook.model, outlook.start) else return []
-  letters = contenders(found)
+
+  // An occasion is at the adopted count's time. If that's ruled out, there'd be nothing to see.
+  letters = if found.rules_out(found.adopted) { [] } else { contenders(found) }
   var all = List<Occasion>(), cycle = first.cycle.count(), after = outlook.start
   if first.on_earth.number < outlook.start { cycle += 1 }
   while all.size < most_occasions {

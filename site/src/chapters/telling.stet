@@ -3,6 +3,7 @@ import ../analysis/forecast { Occasion }
 import ../desk
 import ../figures/axes { Frame }
 import ../figures/plot { Dot, Figure, Plot, Trace }
+import ../notebook/star { Letter }
 import ../parts/working { Value }
 import ../sky/dates
 import ./contents { Link }
@@ -17,17 +18,29 @@ pub view Telling(all: [Occasion]) {
       <p class="ruling">
         "Of the counts that you've kept, only {winner.label} is still in the running. "
         if winner != desk.found.adopted.letter {
-          <button class="primary" on.click={desk.change(it => it.adopted = winner)}>
-            "Use count {winner.label}"
-          </button>
+          <UseButton letter={winner}/>
         } else {
           <Link to={:cycles}>"See how each one fits."</Link>
         }
       </p>
+    } else if desk.found.rules_out(desk.found.adopted) {
+      <p class="ruling">
+        "The times here are by count {desk.found.adopted.letter.label}, which is ruled out. Use "
+        "one that's still in the running to see which eclipses would tell them apart."
+      </p>
+      <div class="row">
+        for letter in forecast.contenders(desk.found) { <UseButton letter={letter}/> }
+      </div>
     } else {
       <Advice all={all}/>
     }
   }
+}
+
+view UseButton(letter: Letter) {
+  <button class="primary" on.click={desk.change(it => it.adopted = letter)}>
+    "Use count {letter.label}"
+  </button>
 }
 
 view Advice(all: [Occasion]) {
