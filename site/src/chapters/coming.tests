@@ -72,3 +72,24 @@ test "a doubtful count is owned up to beside the predictions" {
   tab.type("Star", "V Rangiferi")
   expect tab.is_visible("Compare the rival counts.")
 }
+
+// The timetable from cycle 1200 on, for twelve timings that are 100 cycles apart, and each late by
+// this many days.
+fn predicting_from(days_late: fn(F64) -> F64) -> BrowserTab {
+  tab = open_tab("/")
+  start_own_star(tab)
+  lines = List.filled_by(12, i => {
+    "HJD {(2450000.0 + 200.0 * F64(i) + days_late(F64(i))).to_fixed(4)} 0.001"
+  })
+
+  paste_timings(tab, lines.join("\n"))
+  tab.click("Coming eclipses")
+  tab.type("From (UTC), if not now", "2002-05-05")
+  tab
+}
+
+test "a prediction by a period that doesn't fit says so" {
+  tab = predicting_from(i => 0.001 * i * i + 0.004 * (2.0 * i).sin())
+  expect tab.value("Predict with") == "steady"
+  expect tab.texts(css(".caution")).any(it => it.contains("A steady period doesn't fit"))
+}
