@@ -93,3 +93,24 @@ test "a prediction by a period that doesn't fit says so" {
   expect tab.value("Predict with") == "steady"
   expect tab.texts(css(".caution")).any(it => it.contains("A steady period doesn't fit"))
 }
+
+table Course   | bend: F64 | wobble: F64 | blunder: F64 {
+  steady       | 0.0       | 0.0         | 0.0
+  changing     | 0.001     | 0.0         | 0.0
+  rough_change | 0.001     | 0.01        | 0.0
+  wobbling     | 0.0       | 0.02        | 0.0
+  miscopied    | 0.0       | 0.0         | 0.014
+}
+
+test "predictions come with a warning just when the timings don't follow the chosen period" {
+  course = Course.all[each(0..5)]
+  tab = predicting_from(i => {
+    course.bend * i * i + course.wobble * i.sin() + if i == 11.0 { course.blunder } else { 0.0 }
+  })
+
+  for model in Model.all {
+    tab.type("Predict with", model.label)
+    follows = course == :steady or (course == :changing and model == :changing)
+    expect tab.count(css(".caution")) == if follows { 0 } else { 1 }
+  }
+}
