@@ -100,6 +100,14 @@ pub fn Verdict.model(self) -> Model {
   if self == :changed { :changing } else { :steady }
 }
 
+// Whether the verdict found that this model doesn't account for the timings in use.
+pub table rejects(conclusion: Verdict, model: Model) -> Bool {
+  :wrong_clock(_) or :stray(_) or :scattered | _ => true
+  :changed | :steady => true
+  :changed | :changing => false
+  :too_few or :count_in_doubt or :drifted or :on_time | _ => false
+}
+
 pub fn lateness(found: Study, model: Model = :steady) -> Lateness? {
   row = try found.adopted.used_rows().last()
   (fitted, drift_error) = try model.predict(found.adopted, row.cycle)

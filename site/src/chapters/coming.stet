@@ -3,11 +3,12 @@ import locale
 import storage
 import time
 import ../analysis/forecast { Model, Outlook, Prediction }
+import ../analysis/verdict
 import ../desk
 import ../parts/working { Opens, Value }
 import ../sky/dates { Written }
 import ../sky/horizon { Latitude, Longitude, Site }
-import ./contents { Heading }
+import ./contents { Heading, Link }
 import ./counting { CountDoubt }
 import ./schedule { Schedule, When }
 import ./telling { Telling }
@@ -56,6 +57,13 @@ pub view ComingChapter() {
     "from."
   </Heading>
   <CountDoubt/>
+  if verdict.rejects(desk.conclusion, @model) {
+    <p class="caution">
+      "A {@model.name} period doesn't account for these timings, so its predictions may be out by "
+      "far more than their uncertainties. "
+      <Link to={:verdict}>"See the verdict."</Link>
+    </p>
+  }
   <div class="controls outlook">
     <label>
       "Predict with"

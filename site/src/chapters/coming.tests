@@ -91,7 +91,7 @@ fn predicting_from(days_late: fn(F64) -> F64) -> BrowserTab {
 test "a prediction by a period that doesn't fit says so" {
   tab = predicting_from(i => 0.001 * i * i + 0.004 * (2.0 * i).sin())
   expect tab.value("Predict with") == "steady"
-  expect tab.texts(css(".caution")).any(it => it.contains("A steady period doesn't fit"))
+  expect tab.texts(css(".caution")).any(it => it.contains("A steady period doesn't account for"))
 }
 
 table Course   | bend: F64 | wobble: F64 | blunder: F64 {
