@@ -276,3 +276,8 @@ test "an error that a burst's frames share isn't an eclipse" {
       == none
   }
 }
+
+test "a night with both eclipses in it is timed at the primary" {
+  readings = noisy(60, 0.01, 1, day => 0.8 * vee(day, 0.58, 0.025) + 0.5 * vee(day, 0.66, 0.025))
+  expect days_off(readings, 0.58) < 0.0005
+}
