@@ -281,3 +281,20 @@ test "a night with both eclipses in it is timed at the primary" {
   readings = noisy(60, 0.01, 1, day => 0.8 * vee(day, 0.58, 0.025) + 0.5 * vee(day, 0.66, 0.025))
   expect days_off(readings, 0.58) < 0.0005
 }
+
+type Percent = Int where 0 <= it <= 85
+
+test "of two whole eclipses, the deeper is timed, whichever comes first" (
+  count: Length,
+  secondary: Percent,
+  is_primary_first: Bool,
+  seed: u16,
+) {
+  (deep, shallow) = if is_primary_first { (0.57, 0.66) } else { (0.63, 0.54) }
+  readings = noisy(count, 0.005, seed, day => {
+    vee(day, deep, 0.035) + 0.01 * F64(secondary) * vee(day, shallow, 0.035)
+  })
+
+  // That's less than the time from one reading to the next, in the shortest of these nights.
+  expect days_off(readings, deep) < 0.005
+}
