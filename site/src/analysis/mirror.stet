@@ -154,11 +154,12 @@ fn middle_of(used: [Sample], measure: Measure, scale: TimeScale) -> Mirror {
   levels = levels_of(sound, measure)
   rhythm = cadence.of(levels.map(it => it.time))
   nodes = grid.nodes(scatter.steadied(levels), rhythm.longest_pause)
-  dip = symmetry.find_dip(nodes, scatter.clear_change(levels)) else fail Trouble.no_dip
+  clear_change = scatter.clear_change(levels)
+  dip = symmetry.find_dip(nodes, clear_change) else fail Trouble.no_dip
+  farthest = symmetry.useful_reach(nodes, dip, clear_change)
 
-  // Pairs that are far outside the eclipse add nothing but noise. Mirrors that stand close may
-  // still differ more by noise than by the eclipse, and then they're moved apart.
-  farthest = 3 * dip.width + symmetry.least_pairs
+  // Mirrors that stand close may differ more by noise than by the eclipse, and then they're moved
+  // apart.
   for parts in [8, 4, 2] {
     plan = Plan(nodes, dip.axis, dip.width / parts, farthest, rhythm.frames)
     found = grid.mirror(plan, scale) catch _ { continue }

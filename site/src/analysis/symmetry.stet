@@ -23,10 +23,37 @@ pub fn find_dip(nodes: [Node], clear_change: F64) -> Dip? {
 
   // A blip of haze can be more symmetric than the eclipse, but it's far smaller.
   largest = try first_watched(dips.sorted_by(it => -area(it)), nodes, clear_change)
-  scored = dips
-    .filter(it => area(it) >= area(largest) / 2.0)
+  sizable = dips.filter(it => area(it) >= area(largest) / 2.0)
+
+  // So can a secondary eclipse, but it's shallower.
+  deepest = try first_watched(sizable.sorted_by(it => -it.depth), nodes, clear_change)
+  scored = sizable
+    .filter(it => (it.axis - deepest.axis).abs() <= deepest.width)
     .map(it => (asymmetry(around(nodes, it.axis)), it))
   first_watched(scored.sorted_by(it => it.0).map(it => it.1), nodes, clear_change)
+}
+
+// How many grid steps from a dip's axis are worth mirroring. Pairs that are far outside the eclipse
+// add nothing but noise, and those that land in another dip would pull the middle away from that.
+pub fn useful_reach(nodes: [Node], dip: Dip, clear_change: F64) -> Int {
+  var farthest = 3 * dip.width + least_pairs
+  for side in [nodes[..dip.axis + 1].reversed(), nodes[dip.axis..].list()] {
+    crest = crest_before_fall(side, max(clear_change, dip.depth / 4.0)) else continue
+    farthest = min(farthest, max(crest, dip.width + least_pairs))
+  }
+
+  farthest
+}
+
+// Where the curve is brightest before it first fades by more than `fall`, if it ever does.
+fn crest_before_fall(nodes: [Node], fall: F64) -> Int? {
+  var crest = 0
+  for i, node in nodes {
+    if node.faintness < nodes[crest].faintness { crest = i }
+    if node.faintness - nodes[crest].faintness > fall { return crest }
+  }
+
+  none
 }
 
 fn first_watched(dips: [Dip], nodes: [Node], clear_change: F64) -> Dip? {

@@ -102,9 +102,9 @@ pub fn Verdict.model(self) -> Model {
 
 // Whether the verdict found that this model doesn't account for the timings in use.
 pub table rejects(conclusion: Verdict, model: Model) -> Bool {
-  :wrong_clock(_) or :stray(_) or :scattered | _ => true
-  :changed | :steady => true
-  :changed | :changing => false
+  :wrong_clock(_) or :stray(_) or :scattered | _          => true
+  :changed                                   | :steady    => true
+  :changed                                   | :changing  => false
   :too_few or :count_in_doubt or :drifted or :on_time | _ => false
 }
 
