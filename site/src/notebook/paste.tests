@@ -122,3 +122,13 @@ test "a night is stored on the clock of its heading" {
   expect subject.observations.map(it => (it.label, it.scale))
     == [("Night of 2000-01-01 UTC", scale)]
 }
+
+test "a remark among heliocentric times doesn't get the rest corrected again" {
+  text = "HJD\n2461358.5\n# Cloudy until JD 2461361\n2461362.5"
+  expect scales(text, none) == [:hjd] and scales(text, :hjd) == [:hjd, :hjd]
+}
+
+test "a timing that can't be read isn't taken for a heading, and dropped without a word" {
+  expect reasons("HJD\n2461358.5\nSmith 2026-12-28 02:14", none)
+    == ["3: it doesn't begin with a time"]
+}
