@@ -101,3 +101,33 @@ test "a line's own label wins from anywhere on it, unless it's denied" {
   expect clocks_of("JD 2461360.5 0.001 heliocentric", :jd) == [:hjd]
   expect clocks_of("JD 2461360.5 # no heliocentric correction", none) == [:jd]
 }
+
+// Timings, with this label, that a person could read but the page can't.
+fn odd_rows(label: Str) -> List<Text> {
+  [
+    "{label}=2461360.5", "{label}:2461360.5", "{label} ~2461360.5", "{label} *2461360",
+    "Smith {label} 61360.5", "Smith {label} 2026-12-28 02:14", "{label} Dec 28 2026 2:14",
+  ]
+}
+
+test "no remark, and no row that's left out, gives the times below it another clock" {
+  meaning = TimeScale.all[each(0..3)]
+  label = each("JD", "MJD", "HJD", "BJD", "Geocentric")
+  remarks: List<Text> = [
+    "# {label} 2461360.5 0.001",
+    "# Cloudy until {label} 2461361",
+    "# Seen by JD Smith",
+  ]
+
+  for remark in remarks + odd_rows(label) {
+    text = "{meaning.name}\n2461358.5\n{remark}\n2461362.5\n{remark}\n2461364.5"
+    expect (text, clocks_of(text, none).all(it => it == meaning)) == (text, true)
+  }
+}
+
+test "each row that holds a time is either read or named, unless it's commented out" {
+  for row in odd_rows(each("", "HJD")) {
+    expect (row, split("{row}\n2461358.5\n# {row}\n{row}", :hjd).1.map(it => it.line))
+      == (row, [1, 4])
+  }
+}
