@@ -13,6 +13,8 @@ pub data Unreadable { reason: Text }
 // that tell whether its dates are modified, and in which time.
 data Heading { scale: TimeScale? = none, parts: List<Text> = [] }
 
+const no_time_first = "it doesn't begin with a time"
+
 // `chosen` is the clock that the person picked.
 pub fn split(text: Str, chosen: TimeScale?) -> (List<Line>, List<Problem>) {
   // Each line keeps the clock that `clock_for` gives its own label and the choice, under a heading.
@@ -25,11 +27,20 @@ pub fn split(text: Str, chosen: TimeScale?) -> (List<Line>, List<Problem>) {
   for index, raw in text.lines() {
     words = words_of(raw)
     if is_heading(raw, words) {
+      if holds_time(raw) and not is_comment(raw) {
+        problems.push(Problem { line: index + 1, reason: no_time_first })
+      }
+
       above.push(raw)
       continue
     }
 
-    if read_heading(above) is some(next) { heading = next }
+    if read_heading(above) is some(next) {
+      // A remark among the times may or may not be meant for those below it.
+      is_unsure = next.scale != heading.scale and not lines.is_empty() and above.all(is_remark)
+      heading = Heading { ..next, scale: if is_unsure { none } else { next.scale } }
+    }
+
     above.clear()
     line = read_line(index + 1, words, heading, chosen) catch e {
       problems.push(Problem { line: index + 1, reason: e.reason })
@@ -58,9 +69,24 @@ fn words_of(line: Str) -> List<Text> {
 }
 
 fn is_heading(raw: Str, words: [Text]) -> Bool {
-  if raw.trim().starts_with("#") { return true }
+  if is_comment(raw) { return true }
   first = other_words(words).first() else return true
   not first[0].is_digit() and not words.any(word => (word.to_float() else 0.0) > 2_000_000.0)
+}
+
+fn is_comment(line: Str) -> Bool { line.trim().starts_with("#") }
+
+// Whether there's a Julian date, a modified one or a time of day anywhere in a line.
+fn holds_time(line: Str) -> Bool {
+  shape = line.bytes.map(c => if c.is_digit() { '9' } else { c })
+  ["9999999", "99999.9", "9:99"].any(it => shape.contains(it))
+}
+
+// Whether a line names a clock only in passing, if at all: for a time of its own, or as the plain
+// "JD" that a comment might use for any Julian date.
+fn is_remark(line: Str) -> Bool {
+  holds_time(line)
+    or heading_terms(line).all(it => it == :loose or (it == :plain and is_comment(line)))
 }
 
 // Lines that say nothing of clocks leave the last heading in force, and give none.
@@ -172,7 +198,7 @@ fn clock_for(own: Label, heading: TimeScale?, chosen: TimeScale?) -> TimeScale {
 fn take_time(edit words: List<Text>, is_modified: Bool) -> Notation {
   first = words.remove(0)
   if time.Date.parse(first.first_bytes(10)) is not none { return take_calendar(first, edit words) }
-  days = first.to_float() else refuse("it doesn't begin with a time")
+  days = first.to_float() else refuse(no_time_first)
   if not first.has('.') { refuse("a Julian date needs a decimal point") }
   if is_modified { return :modified(days) }
 
