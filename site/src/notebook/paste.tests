@@ -132,3 +132,13 @@ test "a timing that can't be read isn't taken for a heading, and dropped without
   expect reasons("HJD\n2461358.5\nSmith 2026-12-28 02:14", none)
     == ["3: it doesn't begin with a time"]
 }
+
+test "local times aren't taken for UTC" {
+  text = each("Local time (CET), error\n2026-12-30 21:14 0.001", "2026-12-30 21:14 UTC +1")
+  expect scales(text, :jd).is_empty() and reasons(text, :jd).size == 1
+}
+
+test "a heading's TT isn't lost when it's on another line, or when a time repeats its label" {
+  text = each("# Times are in TT\nJD error\n2461360.5", "HJD (TT)\nHJD 2461360.5")
+  expect scales(text, none).is_empty() and reasons(text, none).size == 1
+}
