@@ -131,3 +131,45 @@ test "each row that holds a time is either read or named, unless it's commented 
       == (row, [1, 4])
   }
 }
+
+// Ways to say which time a date on this clock is kept in.
+fn kept_in(system: Str, clock: Str, date: Str) -> List<Text> {
+  [
+    "{clock} {date} {system}",
+    "{clock} ({system})\n{date}",
+    "{clock} ({system})\n{clock} {date}",
+    "Time ({system}), mag\n{date}",
+    "Date [{system}]\n{clock} {date}",
+    "# Times are in {system}\n{clock} mag\n{date}",
+    "{clock} mag\n# Time system: {system}\n{date}",
+    "# TIMESYS = {system}\n{date}",
+  ]
+}
+
+test "a time is read just if it's kept in its clock's own time, wherever that's said" {
+  scale = TimeScale.all[each(0..3)]
+  right = if scale == :bjd { ["TDB", "TT"] } else { ["UTC", "UT"] }
+  for system in [
+    "UTC", "UT", "TDB", "TT", "CET", "local", "UTC+1", "UTC +1", "UT-5", "GMT -05:00",
+  ] {
+    for text in kept_in(system, scale.name, "2026-12-30 21:14") {
+      expect (text, clocks_of("{text} 0.5", scale).has(scale)) == (text, right.has(system))
+    }
+  }
+}
+
+test "a time of day with an offset, or on a 12-hour clock, is refused" {
+  suffix = each("+01", "-0500", "+01:00", "pm", "p.m.", "A.M.")
+  expect clocks_of("2026-12-30 09:14 {suffix} 0.5", :jd).is_empty()
+}
+
+test "a star's name, a note or a negative brightness isn't taken for a kind of time" {
+  text = each(
+    "# Times of TT Aur\nHJD\n2461360.5",
+    "# Times of AM Leo\nJD 2026-12-30 21:14 UTC -0.25",
+    "# Date: 2026-12-28 UT\n# Start time 21:00 UT\nBJD\n2461360.5",
+    "# Time zone: CET\nJD\n2461360.5",
+    "Time (UT), local time\nJD 2026-12-30 21:14",
+  )
+  expect clocks_of(text, none).size == 1
+}
