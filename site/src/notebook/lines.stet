@@ -4,14 +4,16 @@ import time
 import ../sky/dates { Notation, Written }
 import ../working/clock { TimeScale }
 import ./clock_words { Term, other_words, parts_of, terms_in }
+import ./time_words { System }
 
 pub data Line { number: Int, time: Written, scale: TimeScale, rest: List<Text> }
 pub data Problem { line: Int, reason: Text }
 pub data Unreadable { reason: Text }
 
 // What the heading and comment lines above some times say, taken together. `parts` are the words
-// that tell whether its dates are modified, and in which time.
-data Heading { scale: TimeScale? = none, parts: List<Text> = [] }
+// that tell whether its dates are modified, and in which time. `systems` are the times that any of
+// its lines say that they're kept in.
+data Heading { scale: TimeScale? = none, parts: List<Text> = [], systems: List<System> = [] }
 
 const no_time_first = "it doesn't begin with a time"
 
@@ -41,6 +43,8 @@ pub fn split(text: Str, chosen: TimeScale?) -> (List<Line>, List<Problem>) {
       heading = Heading { ..next, scale: if is_unsure { none } else { next.scale } }
     }
 
+    systems = above.flat_map(it => time_words.stated_by_heading(words_of(it)))
+    if not systems.is_empty() { heading.systems = systems }
     above.clear()
     line = read_line(index + 1, words, heading, chosen) catch e {
       problems.push(Problem { line: index + 1, reason: e.reason })
@@ -114,6 +118,17 @@ fn names_other_time(parts: [Text], scale: TimeScale) -> Bool {
   parts.any(part => if scale == :bjd { part is "utc" | "ut" } else { part is "tdb" | "tt" })
 }
 
+// A heading says nothing about a line that's on another clock.
+fn Heading.states_other_time(self, scale: TimeScale, notation: Notation) -> Bool {
+  // A clock's own name, as in "BJD_TDB", has the last word. And a Julian date has no zone.
+  named = @parts.filter_map(part => time_words.named_by([part])).filter(it => it != :local)
+  zones = @systems.filter(it => it == :local and notation is :calendar(_))
+  others = @systems.filter(it => it != :local)
+  stated = if named.is_empty() or not zones.is_empty() { zones + others } else { named }
+  needed = if scale == :bjd { System.dynamical } else { :universal }
+  (@scale else scale) == scale and not stated.is_empty() and not stated.has(needed)
+}
+
 fn read_line(number: Int, words: [Text], heading: Heading, chosen: TimeScale?) -> Line {
   claim if succeeds {
     result.number == number and result.scale == clock_for(label_of(words), heading.scale, chosen)
@@ -131,11 +146,11 @@ fn read_line(number: Int, words: [Text], heading: Heading, chosen: TimeScale?) -
 
   scale = clock_for(label, heading.scale, chosen)
   said = if own.is_empty() { heading.parts + parts } else { parts }
-  if names_other_time(said, scale) {
+  notation = take_time(edit rest, said.has("mjd"))
+  if names_other_time(said, scale) or heading.states_other_time(scale, notation) {
     refuse("only JD and HJD in UTC, and BJD in TDB, can be used")
   }
 
-  notation = take_time(edit rest, said.has("mjd"))
   written = Written.of(notation) else refuse("the date isn't between the years 1700 and 2200")
   Line { number, time: written, scale, rest }
 }
@@ -207,26 +222,14 @@ fn take_time(edit words: List<Text>, is_modified: Bool) -> Notation {
   :julian(days)
 }
 
-const local_zones = [
-  "am", "pm", "local", "bst", "cet", "cest", "eet", "eest", "est", "edt", "cst", "cdt", "mst",
-  "mdt", "pst", "pdt", "ist", "jst", "aest", "aedt", "nzst", "nzdt",
-]
-
 fn take_calendar(first: Str, edit words: List<Text>) -> Notation {
   var text: Text = first
   if first.size == 10 and not words.is_empty() { text.add("T{words.remove(0)}") }
-  if words.first() is some(next) and is_zone(next.lower_ascii()) {
-    refuse("give the time in UTC, on a 24-hour clock")
-  }
+  if time_words.mark_as_local(words) { refuse("give the time in UTC, on a 24-hour clock") }
 
   bare = text.strip_suffix("Z") else text
   moment = time.parse(text) else time.parse("{bare}Z") else time.parse("{bare}:00Z")
   :calendar(moment else refuse("write a date and its time as 2026-12-30 21:14:05"))
-}
-
-fn is_zone(word: Str) -> Bool {
-  is_offset = (word.starts_with("+") or word.starts_with("-")) and word.has(':')
-  is_offset or local_zones.has(word) or ["utc+", "utc-", "gmt+", "gmt-"].has(word.first_bytes(4))
 }
 
 pub fn refuse(reason: Str) -> never { fail Unreadable { reason } }

@@ -168,6 +168,7 @@ test "a star's name, a note or a negative brightness isn't taken for a kind of t
     "# Times of TT Aur\nHJD\n2461360.5",
     "# Times of AM Leo\nJD 2026-12-30 21:14 UTC -0.25",
     "# Date: 2026-12-28 UT\n# Start time 21:00 UT\nBJD\n2461360.5",
+    "# The camera's time is UTC\nBJD_TDB\n2461360.5",
     "# Time zone: CET\nJD\n2461360.5",
     "Time (UT), local time\nJD 2026-12-30 21:14",
   )
