@@ -142,3 +142,13 @@ test "a heading's TT isn't lost when it's on another line, or when a time repeat
   text = each("# Times are in TT\nJD error\n2461360.5", "HJD (TT)\nHJD 2461360.5")
   expect scales(text, none).is_empty() and reasons(text, none).size == 1
 }
+
+test "a spreadsheet's empty cell, or its decimal comma, doesn't give a wrong brightness" {
+  cells = each("\t0.01", "9,418\t0.01")
+  pasted = readings("2451234.5\t9.5\t0.01\n2451234.6\t{cells}", :jd)
+  expect pasted.found.map(it => it.brightness) == [9.5] and pasted.problems.size == 1
+}
+
+test "an uncertainty of one in the last digit isn't a whole day" {
+  expect timings("2451234.5123(1)", :hjd).found.is_empty()
+}
