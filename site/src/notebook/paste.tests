@@ -152,3 +152,37 @@ test "a spreadsheet's empty cell, or its decimal comma, doesn't give a wrong bri
 test "an uncertainty of one in the last digit isn't a whole day" {
   expect timings("2451234.5123(1)", :hjd).found.is_empty()
 }
+
+test "a brightness is the whole of its own cell, whatever separates the cells" {
+  separator = each("\t", ",", ", ", ";", " ; ", "|", " | ", `","`)
+  good = ["2451234.5", "12000", "35"].join(separator)
+  for cell in ["", " ", `""`, `"12,345.6"`, "9,418", "-0,25"] {
+    if separator == "," and cell is "9,418" | "-0,25" { continue }  // Those are two cells.
+    text = "{good}\n{["2451234.6", cell, "0.01"].join(separator)}"
+    pasted = readings(text, :jd)
+    expect (text, pasted.found.map(it => it.brightness), pasted.problems.size)
+      == (text, [12000.0], 1)
+  }
+}
+
+test "tabs that only line up the columns aren't empty cells" {
+  pasted = readings("JD\tmag\n2451234.5\t\t9.5\t0.01\n2451234.6\t\t9.6\t0.01", none)
+  expect pasted.found.map(it => it.brightness) == [9.5, 9.6]
+}
+
+// None means that the line has to be refused.
+test "an uncertainty is read as the days that were meant, or else refused" {
+  ways: List<(Text, F64?)> = [
+    (" 0.0002", 0.0002), (" (0.0002)", 0.0002), (" 2e-4", 0.0002), ("±0.0002", 0.0002),
+    (" +/-0.0002", 0.0002), (" +-0.0002", 0.0002), (" +- 0.0002", 0.0002), (" 0.0002 d", 0.0002),
+    (" 0.0002 Min I", 0.0002), (" 0.0002 S. Smith", 0.0002), (" 20cm telescope", assumed_error),
+    ("(1)", none), ("(4)", none), (" 1", none), (" 0,0002", none), (" 0.0002d", none),
+    (" 0.5 minutes", none), (" 0.5 min.", none), (" 0.5min", none), (" 30s", none),
+    (" 0.8 seconds", none), (" 0.1 h", none),
+  ]
+
+  for (written, days) in ways {
+    pasted = timings("2451234.5123{written}", :hjd)
+    expect (written, pasted.found.first()?.timing.error) == (written, days)
+  }
+}
