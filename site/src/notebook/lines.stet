@@ -65,11 +65,28 @@ spec fn can_be_on(scale: TimeScale, own: Label, chosen: TimeScale?) -> Bool {
 
 fn words_of(line: Str) -> List<Text> {
   var spaced = line.replace("−", "-")
-  for mark in [",", ";", "|", "#", "(", ")", "\"", "±", "+/-", "\u{a0}", "\u{feff}"] {
+  for mark in [";", "|", "#", "(", ")", "\"", "±", "+/-", "+-", "\u{a0}", "\u{feff}"] {
     spaced = spaced.replace(mark, " ")
   }
 
-  spaced.words().list().map(word => "{word}")
+  spaced.words().list().flat_map(word => cut_at_commas(word))
+}
+
+// A number such as "9,418" is left whole, so that it's refused and not read as 9.
+fn cut_at_commas(word: Str) -> List<Text> {
+  if has_comma_inside(word) { return [word] }
+  word.split(',').list().filter(it => not it.is_empty()).map(it => "{it}")
+}
+
+fn has_comma_inside(number: Str) -> Bool {
+  (whole, some(rest)) = number.cut(',') else return false
+  whole.to_int() is not none and rest.bytes.first() is some('0'..='9')
+}
+
+// The number that a word is, if it's one.
+pub fn number_in(word: Str) -> F64? {
+  if has_comma_inside(word) { refuse("write numbers with a decimal point, and no comma") }
+  word.to_float()
 }
 
 fn is_heading(raw: Str, words: [Text]) -> Bool {
@@ -81,7 +98,7 @@ fn is_heading(raw: Str, words: [Text]) -> Bool {
 fn is_comment(line: Str) -> Bool { line.trim().starts_with("#") }
 
 // Whether there's a Julian date, a modified one or a time of day anywhere in a line.
-fn holds_time(line: Str) -> Bool {
+pub fn holds_time(line: Str) -> Bool {
   shape = line.bytes.map(c => if c.is_digit() { '9' } else { c })
   ["9999999", "99999.9", "9:99"].any(it => shape.contains(it))
 }
@@ -213,7 +230,7 @@ fn clock_for(own: Label, heading: TimeScale?, chosen: TimeScale?) -> TimeScale {
 fn take_time(edit words: List<Text>, is_modified: Bool) -> Notation {
   first = words.remove(0)
   if time.Date.parse(first.first_bytes(10)) is not none { return take_calendar(first, edit words) }
-  days = first.to_float() else refuse(no_time_first)
+  days = number_in(first) else refuse(no_time_first)
   if not first.has('.') { refuse("a Julian date needs a decimal point") }
   if is_modified { return :modified(days) }
 

@@ -69,17 +69,41 @@ spec fn is_stored_as(pasted: PastedTiming, stored: Observation) -> Bool {
 }
 
 fn timing_on(line: Line) -> PastedTiming {
-  stated = line.rest.first()?.to_float()
+  stated = stated_error(line.rest)
   error = TimingError.of(stated else assumed_error)
     else refuse("an uncertainty is in days, from 0.000001 to 1")
   label = line.rest[if stated is none { 0 } else { 1 }..]
-  if stated is not none and label.first() is "s" | "sec" | "m" | "min" {
-    refuse("an uncertainty is in days, from 0.000001 to 1")
-  }
-
   timing = Timing { time: line.time, error, is_error_assumed: stated is none }
   PastedTiming { label: label.join(" "), scale: line.scale, timing }
 }
+
+const short_units = [
+  "s", "sec", "secs", "second", "seconds", "m", "min", "mins", "minute", "minutes", "h", "hr",
+  "hour", "hours",
+]
+
+const figures = ascii_set("0123456789.")
+
+// The uncertainty that these words begin with, if they do.
+fn stated_error(words: [Text]) -> F64? {
+  first = try words.first()
+  stated = lines.number_in(first)
+  number_end = first.bytes.skip(0, figures)
+  is_misleading = if stated is none {
+    number_end > 0 and (is_short_unit(first[number_end..]) or first[number_end..] == "d")
+  } else {
+    // A whole number counts in the time's last digit, as in 2451234.5123(1), or is another column.
+    first.to_int() is not none or is_short_unit(words.get(1) else "")
+  }
+
+  if is_misleading {
+    refuse("write an uncertainty as a plain number of days, such as 0.0005")
+  }
+
+  stated
+}
+
+fn is_short_unit(word: Str) -> Bool { short_units.has(word.strip_suffix(".") else word) }
 
 // Each line has a time and a brightness. Any later columns are ignored.
 pub fn readings(text: Str, chosen: TimeScale?) -> Readings {
@@ -110,7 +134,31 @@ pub fn readings(text: Str, chosen: TimeScale?) -> Readings {
 }
 
 // An empty cell has to keep its place, or the next column would be taken for the brightness.
-fn with_cells_filled(text: Str) -> Text { text.replace(",,", ",?,") }
+fn with_cells_filled(text: Str) -> Text {
+  all = text.lines().map(line => line.trim())
+
+  // If every reading has two tabs or more after its time, they only line up the columns.
+  has_tab_cells = all.any(
+    line => lines.holds_time(line) and line.cut('\t').1 is some(rest) and not rest.starts_with("\t")
+  )
+
+  all.map(line => filled(line, has_tab_cells)).join("\n")
+}
+
+fn filled(line: Str, has_tab_cells: Bool) -> Text {
+  var text: Text = line
+  for separator in [",", ";", "|", "\t"] {
+    if separator == "\t" and not has_tab_cells { continue }
+    var cells = text.split_text(separator).list().map(it => "{it}")
+    for i in 1..cells.size - 1 {
+      if cells[i].replace("\"", "").is_blank() { cells[i] = "?" }
+    }
+
+    text = cells.join(separator)
+  }
+
+  text
+}
 
 pub fn Readings.curve(self, measure: Measure) -> Curve { Curve { measure, readings: @found } }
 
@@ -144,7 +192,8 @@ fn reading_on(line: Line, middle: Line) -> Reading {
     refuse("it's over a day from the others, so paste one eclipse at a time")
   }
 
-  number = line.rest.first()?.to_float() else refuse("there's no brightness after the time")
+  number =
+    lines.number_in(line.rest.first() else "") else refuse("there's no brightness after the time")
   brightness = Brightness.of(number) else refuse("that brightness is too large")
   Reading { time: line.time, brightness, line: line.number }
 }
