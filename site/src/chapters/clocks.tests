@@ -82,3 +82,11 @@ test "a heliocentric time under a heading that says JD isn't corrected again" {
   expect tab.texts(css("td:nth-child(3)")) == ["{light_time}"]
   expect tab.texts(css("td:nth-child(4)")) == ["{at_sun} HJD (UTC)"]
 }
+
+test "timings that are half typed outlast a look at another chapter" {
+  tab = open_tab("/?chapter=clocks")
+  tab.type("Timings to add", "HJD 2451490.5")
+  tab.click("The star")
+  tab.back()
+  expect tab.value("Timings to add") == "HJD 2451490.5"
+}
