@@ -87,3 +87,39 @@ test "clicking and typing at random breaks nothing" {
   tab.visit("/")
   expect tab.count(css("h1")) == 1
 }
+
+test "every field of a half-filled form waits for its own star, wherever the reader goes" {
+  forms: List<(Chapter, Text, Text)> = [
+    (:mirror, "Readings to add", "2461402.5 9.4"),
+    (:mirror, "Clock", "bjd"),
+    (:mirror, "Brightness", "flux"),
+    (:mirror, "Name for the night", "Monday"),
+    (:clocks, "Timings to add", "2451490.5"),
+    (:clocks, "Clock", "hjd"),
+  ]
+
+  tab = open_tab("/")
+  for (chapter, field, typed) in forms {
+    tab.click(chapter.title)
+    tab.type(field, typed)
+  }
+
+  for name in ["V Rangiferi", "RW Felis"] {
+    tab.type("Star", name)
+    for (chapter, field, typed) in forms {
+      tab.click(chapter.title)
+      expect (field, tab.value(field) == typed) == (field, name == "RW Felis")
+    }
+  }
+}
+
+test "a new star doesn't get the half-made paste of one that was deleted" {
+  tab = open_tab("/")
+  for _ in 0..2 {
+    start_own_star(tab)
+    tab.click("Clocks and light time")
+    expect tab.value("Timings to add") == ""
+    tab.type("Timings to add", "HJD 2451490.5")
+    for step in ["The star", "Delete this star", "Delete"] { tab.click(step) }
+  }
+}
