@@ -6,7 +6,16 @@ import ./analysis/old_saves
 import ./analysis/study
 import ./analysis/verdict
 import ./notebook/shelf { Shelf }
-import ./notebook/star { Star }
+import ./notebook/star { Measure, Star }
+import ./working/clock { TimeScale }
+
+pub type Form = timings | readings
+
+// What's been typed into a form, but not yet added to the star. Only readings use the last two.
+pub data Typed { text: Text = "", scale: TimeScale? = none, name: Text = "", measure: Measure = :magnitude }
+
+// These are by the volume's id, and last until the page is closed or reloaded.
+var half_filled = Map<(Int, Form), Typed>()
 
 var history = undo.History<Shelf>.new(max_steps: 100)
 
@@ -54,8 +63,15 @@ pub fn add(new_star: Star) {
   var changed = copy @saved.value
   id = changed.add(new_star)
   save(changed)
+
+  // A star that was deleted may have had this id.
+  @half_filled.retain((place, _) => place.0 != id)
   open(id)
 }
+
+pub fn typed_in(form: Form) -> Typed { @half_filled.get((@volume.id, form)) else Typed {} }
+
+pub fn keep_typed(form: Form, typed: Typed) { @half_filled[(@volume.id, form)] = typed }
 
 pub fn discard(id: Int) {
   var changed = copy @saved.value

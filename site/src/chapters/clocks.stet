@@ -159,9 +159,14 @@ const example = """
   """
 
 view TimingsForm() {
-  var text = ""
-  var scale: TimeScale? = none
-  live pasted = paste.timings(@text, @scale)
+  var typed = desk.typed_in(:timings)
+  live pasted = paste.timings(@typed.text, @typed.scale)
+
+  task remember {
+    restart on @typed
+
+    desk.keep_typed(:timings, @typed)
+  }
 
   fn add() {
     timings = @pasted
@@ -171,15 +176,15 @@ view TimingsForm() {
     toasts.show("Added {(timings.found.size - repeats).with_noun("timing", "timings")}{skipped}.")
 
     // The next paste may be on another clock.
-    (@text, @scale) = ("", none)
+    @typed = desk.Typed {}
   }
 
   <form on.submit={add()}>
     <PasteBox
       label="Timings to add"
       sample={example}
-      text={edit @text}
-      scale={edit @scale}
+      text={edit @typed.text}
+      scale={edit @typed.scale}
       problems={@pasted.problems}
     />
     <div class="row">

@@ -10,7 +10,6 @@ import ../notebook/paste
 import ../notebook/star { Measure }
 import ../parts/paste_box { PasteBox }
 import ../parts/working { Value }
-import ../working/clock { TimeScale }
 import ./clocks
 import ./contents { Heading }
 
@@ -135,18 +134,21 @@ const example =
   "JD             mag\n2461402.52011  9.418\n2461402.52356  9.431\n2461402.52704  9.476"
 
 view ReadingsForm(on.add) {
-  var text = ""
-  var name = ""
-  var scale: TimeScale? = none
-  var measure = Measure.magnitude
-  live pasted = paste.readings(@text, @scale)
-  live is_repeat = desk.subject.has(:curve(@pasted.curve(@measure)))
+  var typed = desk.typed_in(:readings)
+  live pasted = paste.readings(@typed.text, @typed.scale)
+  live is_repeat = desk.subject.has(:curve(@pasted.curve(@typed.measure)))
   live is_enough = @pasted.found.size >= mirror.least_readings
+
+  task remember {
+    restart on @typed
+
+    desk.keep_typed(:readings, @typed)
+  }
 
   fn add() {
     if not @is_enough { return }
-    desk.change(subject => @pasted.add_to(edit subject, @name, @measure))
-    (@text, @name, @scale) = ("", "", none)
+    desk.change(subject => @pasted.add_to(edit subject, @typed.name, @typed.measure))
+    @typed = desk.Typed { measure: @typed.measure }
     on.add()
   }
 
@@ -154,17 +156,17 @@ view ReadingsForm(on.add) {
     <PasteBox
       label="Readings to add"
       sample={example}
-      text={edit @text}
-      scale={edit @scale}
+      text={edit @typed.text}
+      scale={edit @typed.scale}
       problems={@pasted.problems}
     >
       <label>
         "Brightness"
-        <select value={edit @measure}>
+        <select value={edit @typed.measure}>
           for choice in Measure.all { <option value={choice.name}>{choice.label}</option> }
         </select>
       </label>
-      <label>"Name for the night" <input placeholder="Optional" value={edit @name}/></label>
+      <label>"Name for the night" <input placeholder="Optional" value={edit @typed.name}/></label>
     </PasteBox>
     <div class="row">
       <button class="primary" disabled={@is_repeat or not @is_enough}>
