@@ -103,6 +103,7 @@ table Course   | bend: F64 | wobble: F64 | blunder: F64 {
 }
 
 test "predictions come with a warning just when the timings don't follow the chosen period" {
+  set_time_limit(120s)
   course = Course.all[each(0..5)]
   tab = predicting_from(i => {
     course.bend * i * i + course.wobble * i.sin() + if i == 11.0 { course.blunder } else { 0.0 }
