@@ -53,3 +53,11 @@ test "an epoch's own label wins over the choice, and editing the entry keeps tha
   expect catalog.epoch_scale == stored
   expect of(Star { name, catalog }).read() == (name, catalog)
 }
+
+test "a declination that's marked as south isn't put in the north" {
+  expect Draft { ..algol, declination: "16.7 s" }.read() fails Unreadable { .. }
+}
+
+test "a period's exponent isn't counted among its decimals" {
+  expect Draft { ..algol, period: "4.1237E-01" }.read().1.period_error == 0.00005
+}
