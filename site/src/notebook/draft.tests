@@ -61,3 +61,18 @@ test "a declination that's marked as south isn't put in the north" {
 test "a period's exponent isn't counted among its decimals" {
   expect Draft { ..algol, period: "4.1237E-01" }.read().1.period_error == 0.00005
 }
+
+test "no letter for south is read as north, or as seconds that aren't there" {
+  figures = each("16.7", "16.7°", "16 42", "16° 42'", "16 42 58 ", "16° 42' 58\"")
+  letter = each("s", " s", "S", " S")
+  expect Draft { ..algol, declination: figures + letter }.read() fails Unreadable { .. }
+  expect Draft { ..algol, declination: letter + figures }.read() fails Unreadable { .. }
+}
+
+type Digits = Int where 10_000 <= it <= 99_999
+
+test "a period has the same uncertainty however its digits are written" (digits: Digits) {
+  all = "{digits}"
+  period = each("0.{all}", "{all[..1]}.{all[1..]}e-1", "{all}E-05", "0.00{all}e+2")
+  expect Draft { ..algol, period }.read().1.period_error == 0.00005
+}
