@@ -72,7 +72,11 @@ pub fn Draft.read(self) -> (Text, Catalog) {
 }
 
 // Five in the last digit that was written.
-fn implied_error(period: Str) -> F64 { F64.from_decimal(5, -(period.cut('.').1?.size else 0)) }
+fn implied_error(period: Str) -> F64 {
+  written = period.lower_ascii()
+  (digits, exponent) = written.cut('e')
+  F64.from_decimal(5, (exponent?.to_int() else 0) - (digits.cut('.').1?.size else 0))
+}
 
 // A lone number might be hours or degrees, so it has to say which.
 fn read_right_ascension(text: Str) -> RightAscension? {
@@ -93,6 +97,12 @@ fn read_sixtieths(text: Str) -> F64? {
 
   parts = spaced.words().list()
   if not 1 <= parts.size <= 3 { return none }
+
+  // An "s" that doesn't come straight after the seconds may mean south.
+  if text.cut('s') is (before, some(_)) {
+    if parts.size < 3 or before.bytes.last() is not some('0'..='9') { return none }
+  }
+
   var total = 0.0
   for i, part in parts {
     number = try part.to_float()
