@@ -1,6 +1,7 @@
 // Whether an eclipse can be watched from where the observer is.
 import json { Json }
 import ../working/quantity { Quantity, given, recipe, work }
+import ./correction
 import ./sun { Direction }
 
 pub type Latitude = F64 where -90.0 <= it <= 90.0, "Give a latitude from −90 to 90."
@@ -41,6 +42,9 @@ const sun_altitude = recipe(
 )
 
 pub fn sky_at(date: Quantity, star: Direction, site: Site) -> Sky {
+  // The sky turns by the observer's own clock, so this date has no light travel time in it.
+  proved require correction.is_on(date, :jd)
+
   detail = "Entered in chapter 6."
   latitude = given("Your latitude", "{site.latitude}", :plain("°"), :entered, detail)
   longitude = given("Your longitude", "{site.longitude}", :plain("°"), :entered, detail)
