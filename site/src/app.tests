@@ -12,6 +12,17 @@ test "the star that's open is remembered, but two tabs can show two stars" {
   expect second.texts(css("h1")) == ["The star is steady. The ephemeris drifted."]
 }
 
+test "two tabs that take turns keep each other's work, and Undo doesn't erase it" {
+  (first, second) = (open_tab("/"), open_tab("/"))
+  start_own_star(first)
+  second.type("Star", "Mine")
+  for i, tab in [first, second, first, second] { paste_timings(tab, "HJD {2450000 + 2 * i}.0") }
+  expect first.is_disabled("Undo")
+  second.click("Undo")
+  first.reload()
+  expect first.count(css(".dated")) == 3
+}
+
 test "the manual can be read from cover to cover, even for a star with no observations" {
   tab = open_tab("/")
   if each(true, false) { start_own_star(tab) }
