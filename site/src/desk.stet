@@ -12,7 +12,12 @@ import ./working/clock { TimeScale }
 pub type Form = timings | readings
 
 // What's been typed into a form, but not yet added to the star. Only readings use the last two.
-pub data Typed { text: Text = "", scale: TimeScale? = none, name: Text = "", measure: Measure = :magnitude }
+pub data Typed {
+  text: Text = "",
+  scale: TimeScale? = none,
+  name: Text = "",
+  measure: Measure = :magnitude,
+}
 
 // These are by the volume's id, and last until the page is closed or reloaded.
 var half_filled = Map<(Int, Form), Typed>()

@@ -1,4 +1,5 @@
-// What a heading or a line says about the time that its dates are kept in. README.md lists the words.
+// What a heading or a line says about the time that its dates are kept in. README.md lists the
+// words.
 import ./clock_words
 
 pub type System = universal | dynamical | local
@@ -15,8 +16,12 @@ pub fn named_by(words: [Text]) -> System? {
   first = try words.first()
   if first is "tt" | "tdb" { return :dynamical }
   if local_zones.has(first) { return :local }
-  offset = try (first.strip_prefix("utc") else first.strip_prefix("ut") else first.strip_prefix("gmt"))
-  if not offset.is_empty() { return if offset[0] is '+' | '-' { :local } else { none } }
+  offset =
+    try (first.strip_prefix("utc") else first.strip_prefix("ut") else first.strip_prefix("gmt"))
+  if not offset.is_empty() {
+    return if offset[0] is '+' | '-' { :local } else { none }
+  }
+
   if is_offset(words.get(1) else "") { :local } else { :universal }
 }
 
@@ -36,9 +41,7 @@ pub fn mark_as_local(after: [Text]) -> Bool {
 // A heading is prose, and TT can begin a star's name. So a system only counts just after a word for
 // the times, as in "Time (CET)" or "Times are in TT".
 pub fn stated_by_heading(line: [Text]) -> List<System> {
-  words = line
-    .map(word => bare(word))
-    .filter(word => not word.is_empty() and not fillers.has(word))
+  words = line.map(word => bare(word)).filter(word => not word.is_empty() and not fillers.has(word))
   var stated = List<System>()
   for at, word in words {
     is_time = word is "time" | "times" | "timesys" | "date" | "dates"
