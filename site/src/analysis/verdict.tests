@@ -99,3 +99,15 @@ test "two blunders at one end of a long record aren't a change, and one doesn't 
     List.filled_by(200, i => 40.0 * F64(i) + 1e-5 * F64(i * i) + if i == 70 { 0.014 } else { 0.0 })
   expect verdict_on(star_timed_at(days)) == :changed
 }
+
+type Position = Int where 0 <= it < 200
+
+// Without its blunder, this star's bend stands at 17 standard deviations.
+test "a blunder doesn't hide a change that's smaller than itself" (late: Position, seed: u8) {
+  var rng = random.new(seed)
+  days = List.filled_by(200, i => {
+    40.0 * F64(i) + 4e-7 * F64(i * i) + 0.001 * rng.normal() + if i == late { 0.018 } else { 0.0 }
+  })
+
+  expect verdict_on(star_timed_at(days)) == :changed
+}
