@@ -21,7 +21,7 @@ pub type Verdict =
 // The latest eclipse's O−C, split into what a fitted model explains and what's left, in minutes.
 pub data Lateness { row: Row, drift: Quantity, drift_error: Quantity, remainder: Quantity }
 
-// An explanation has to bring the scatter well under that.
+// An explanation has to bring the scatter well under `quick_fit.worst_excess`.
 const good_excess = 2.0
 
 // A bend or a drift is believed at this many standard deviations.
@@ -66,7 +66,10 @@ fn explain(late: Lateness, used: [Row], curve: Changing, direction: Direction) -
 
     // A blunder is plain by itself, so the others need only fit as well as any star's do.
     allowed = if is_spoiled { allowed_misfit(curve, is_bent, quick_fit.worst_excess) } else { good }
-    if stray(points, allowed) is some(position) { return :stray(used[position].eclipse.id) }
+    if stray(points, allowed, is_bent) is some(position) {
+      return :stray(used[position].eclipse.id)
+    }
+
     return if is_bent and not owes_bend_to_blunders(points) { :changed } else { :scattered }
   }
 
@@ -84,8 +87,13 @@ fn owes_bend_to_blunders(points: [Point]) -> Bool {
   fit = Fit(points, :parabola)
   variance = quick_fit.excess(points.sum(it => fit.misfit(it)), points.size, :parabola)
   sound = points.filter(it => fit.misfit(it) <= glaring * glaring * variance)
-  (straight, bent) = (quick_fit.chi_square(sound), quick_fit.chi_square(sound, :parabola))
-  sound.size < points.size and not quick_fit.is_ruled_out(straight, bent, sound.size, :parabola)
+  sound.size < points.size and not is_curved(sound)
+}
+
+// Whether a parabola does better than a line by three standard deviations.
+fn is_curved(points: [Point]) -> Bool {
+  (straight, bent) = (quick_fit.chi_square(points), quick_fit.chi_square(points, :parabola))
+  quick_fit.is_ruled_out(straight, bent, points.size, :parabola)
 }
 
 // The χ² that an explanation has to get a steady period down to. To explain a bend away, it also
@@ -102,10 +110,12 @@ pub fn Verdict.model(self) -> Model {
 
 // Whether the verdict found that this model doesn't account for the timings in use.
 pub table rejects(conclusion: Verdict, model: Model) -> Bool {
-  :wrong_clock(_) or :stray(_) or :scattered | _          => true
-  :changed                                   | :steady    => true
-  :changed                                   | :changing  => false
-  :too_few or :count_in_doubt or :drifted or :on_time | _ => false
+  :wrong_clock(_) or :stray(_) | _         => true
+  :scattered                   | _         => true
+  :changed                     | :steady   => true
+  :changed                     | :changing => false
+  :drifted or :on_time         | _         => false
+  :too_few or :count_in_doubt  | _         => false
 }
 
 pub fn lateness(found: Study, model: Model = :steady) -> Lateness? {
@@ -146,10 +156,11 @@ fn shifted(take points: List<Point>, position: Int, days: F64) -> List<Point> {
   points
 }
 
-// The one timing, if any, without which a steady period would fit.
-fn stray(points: [Point], allowed: F64) -> Int? {
+// The one timing, if any, without which a steady period would fit. If there's a bend, it has to go
+// too.
+fn stray(points: [Point], allowed: F64, is_bent: Bool) -> Int? {
   (position, others) = without_worst(points)
-  if is_steady(others, allowed) { position } else { none }
+  if is_steady(others, allowed) and not (is_bent and is_curved(others)) { position } else { none }
 }
 
 fn is_steady(points: [Point], allowed: F64) -> Bool {
