@@ -162,3 +162,41 @@ test "the rivals of a changing star show the misfit that they're judged by" {
   tab.type("Star", "TY Noctuae")
   expect not tab.is_visible("χ² if changing")
 }
+
+// The catalog's period is 0.5 days, to seven decimals.
+fn with_sure_catalog(dates: [Str]) -> BrowserTab {
+  tab = open_tab("/")
+  start_own_star(tab, period_error: "", period: "0.5000000", declination: "+75")
+  paste_timings(tab, dates.map(it => "HJD {it} 0.0005").join("\n"))
+  tab.click("The verdict")
+  tab
+}
+
+test "a gap that's three cycles out is doubtful, and the count that fits is offered" {
+  tab = with_sure_catalog([
+    "2450000.00", "2450200.03", "2450400.06", "2460401.56", "2460601.59", "2460801.62",
+  ])
+  expect tab.texts(css("h1")) == ["The cycle count is in doubt."]
+  tab.click("Counting cycles")
+  expect tab.texts(css("td"))[2..4] == ["20003", "Doubtful"]
+  tab.click("Keep the best count that you haven't tried")
+  [slips, period, misfit] = tab.texts(css(".count-b dd")) else panic("no fit")
+  expect slips == "−3" and period.starts_with("0.50007500") and misfit == "0.00"
+
+  tab.click("Use count B")
+  expect tab.texts(css("td"))[2..4] == ["20000", "Settled by the fit"]
+  tab.click("The verdict")
+  expect tab.texts(css("h1")) == ["The star is steady. The ephemeris drifted."]
+  tab.click("Coming eclipses")
+  tab.type("From (UTC), if not now", "2027-02-01")
+  expect tab.texts(css(".headline .numeral"))[0] == "2027-02-01 05:07:47"
+}
+
+test "one late timing isn't taken for a slip" {
+  tab = with_sure_catalog([
+    "2450000.00", "2450200.00", "2450400.00", "2460400.00", "2460600.00", "2460800.014",
+  ])
+  expect tab.texts(css("h1")) == ["One timing disagrees with the rest."]
+  tab.click("Counting cycles")
+  expect tab.texts(css("td .badge")) == List.filled(5, "Firm")
+}
