@@ -1,6 +1,7 @@
 // Decides which cycle counts can be trusted.
 import ./cycles { Gap, Row }
 import ./quick_fit { Point, Shape }
+import ./slips
 
 pub table Standing | label: Str           | is_trusted: Bool {
   firm             | "Firm"               | true
@@ -26,9 +27,11 @@ const least_spare = 4
 // `adopted` has the cycles in each gap, as they were counted for the rows in use.
 pub fn assess(gaps: [Gap], adopted: [Int], used: [Row]) -> Doubts {
   claim result.standings.size == gaps.size
+  spec timings = quick_fit.points(used)
   claim every i, gap in gaps {
     if adopted.get(i) is some(count) {
-      is_unopposed = every counts in result.plausible { counts.get(i) == count }
+      is_unopposed = (every counts in result.plausible { counts.get(i) == count })
+        and not is_beaten(adopted, i, timings, result.shape)
       is_fair(result.standings[i], gap, count, is_unopposed)
     }
   }
@@ -36,7 +39,6 @@ pub fn assess(gaps: [Gap], adopted: [Int], used: [Row]) -> Doubts {
   // No doubt is hidden by not trying it. If a gap is trusted, each slip of that gap that the
   // starting period allows fits clearly worse than the best count does.
   claim not result.plausible.is_empty()
-  spec timings = quick_fit.points(used)
   claim every i, gap in gaps {
     every count: Int {
       if result.standings[i] is :firm | :confirmed
@@ -52,15 +54,16 @@ pub fn assess(gaps: [Gap], adopted: [Int], used: [Row]) -> Doubts {
 
   points = quick_fit.points(used)
   (stretched, is_complete) = by_trial_periods(gaps)
-  (shape, plausible) = by_either_shape([adopted.list()] + stretched, gaps, points)
+  (shape, plausible) = by_either_shape(adopted, stretched, gaps, points)
+  beaten = beaten_gaps(adopted, points, shape)
 
   var standings = List<Standing>()
   for i, gap in gaps {
-    is_contested = plausible.any(counts => counts[i] != adopted[i])
-    is_open = has_second_choice(gap) or adopted[i] != gap.nearest.count()
-    standings.push(standing(is_off_beat(gap), is_contested, is_open, is_complete))
+    is_contested = beaten.has(i) or plausible.any(counts => counts[i] != adopted[i])
+    standings.push(standing_of(gap, adopted[i], is_contested, is_complete))
   }
 
+  prove every i in 0..gaps.size { beaten.has(i) == is_beaten(adopted, i, timings, shape) }
   prove every i in 0..gaps.size {
     if standings[i] is :firm | :confirmed {
       every counts in plausible { counts.get(i) == adopted.get(i) }
@@ -73,18 +76,21 @@ pub fn assess(gaps: [Gap], adopted: [Int], used: [Row]) -> Doubts {
 // A wrong count can straighten the bend of a changing star. So if no count fits a steady period,
 // and one fits a changing period far better, they're compared by that.
 fn by_either_shape(
-  proposed: [List<Int>],
+  adopted: [Int],
+  stretched: [List<Int>],
   gaps: [Gap],
   points: [Point],
 ) -> (Shape, List<List<Int>>) {
-  straight = search(proposed, gaps, points, :line)
+  claim weighs_allowed_slips(result.1, gaps, points, result.0)
+
+  straight = search(adopted, stretched, gaps, points, :line)
   misfit = misfit_of(straight[0], points, :line)
   spare = points.size - Shape.parabola.unknowns
   if spare <= 0 or quick_fit.excess(misfit, points.size) <= quick_fit.worst_excess {
     return (:line, straight)
   }
 
-  bent = search(proposed, gaps, points, :parabola)
+  bent = search(adopted, stretched, gaps, points, :parabola)
   if not is_far_better(misfit_of(bent[0], points, :parabola), misfit, points.size, :parabola) {
     return (:line, straight)
   }
@@ -94,22 +100,22 @@ fn by_either_shape(
   (:line, straight + others)
 }
 
-// The best fitting of the proposed counts, and of those that slip one gap.
-fn search(proposed: [List<Int>], gaps: [Gap], points: [Point], shape: Shape) -> List<List<Int>> {
-  claim not result.is_empty()
-  claim every i, gap in gaps {
-    every count: Int {
-      if is_allowed_slip(gap, count) {
-        any counts: List<Int> {
-          slips_only(counts, gaps, i, count)
-            and (result.has(counts) or fits_clearly_worse(counts, result[0], points, shape))
-        }
-      }
-    }
-  }
+// The best fitting of these counts, and of those that slip one gap of count A or the one in use.
+fn search(
+  adopted: [Int],
+  stretched: [List<Int>],
+  gaps: [Gap],
+  points: [Point],
+  shape: Shape,
+) -> List<List<Int>> {
+  claim weighs_allowed_slips(result, gaps, points, shape)
 
-  spec slipped = by_single_slips(gaps, points, shape)
-  tried = Set.of(proposed + by_single_slips(gaps, points, shape))
+  nearest = gaps.map(it => it.nearest.count())
+  var forbidden = by_better_slips(nearest, points, shape)
+  if adopted != nearest { forbidden += by_better_slips(adopted, points, shape) }
+
+  spec slipped = by_allowed_slips(gaps)
+  tried = Set.of([adopted.list()] + stretched + by_allowed_slips(gaps) + forbidden)
   plausible = best_fitting(tried, points, shape)
   prove every counts in slipped { tried.has(counts) }
   prove every counts in slipped {
@@ -119,11 +125,39 @@ fn search(proposed: [List<Int>], gaps: [Gap], points: [Point], shape: Shape) -> 
   plausible
 }
 
+// Each slip that the starting period allows is plausible, or fits clearly worse than the best.
+spec fn weighs_allowed_slips(
+  plausible: [List<Int>],
+  gaps: [Gap],
+  points: [Point],
+  shape: Shape,
+) -> Bool {
+  not plausible.is_empty() and every i, gap in gaps {
+    every count: Int {
+      if is_allowed_slip(gap, count) {
+        any counts: List<Int> {
+          slips_only(counts, gaps, i, count)
+            and (plausible.has(counts) or fits_clearly_worse(counts, plausible[0], points, shape))
+        }
+      }
+    }
+  }
+}
+
 fn is_far_better(misfit: F64, usual: F64, count: Int, shape: Shape) -> Bool {
   misfit < usual / 4.0 and quick_fit.is_ruled_out(usual, misfit, count, shape)
 }
 
-// What each standing promises. `is_unopposed` says that all the plausible counts have this one.
+// Whether some slip of the gap at this position fits far better than these counts do.
+spec fn is_beaten(counts: [Int], position: Int, points: [Point], shape: Shape) -> Bool {
+  any slip in slips.of(counts, points, shape) {
+    slip.position == position
+      and is_far_better(slip.misfit, misfit_of(counts, points, shape), points.size, shape)
+  }
+}
+
+// What each standing promises. `is_unopposed` says that all the plausible counts have this one, and
+// that no slip of it fits far better.
 spec fn is_fair(given: Standing, gap: Gap, count: Int, is_unopposed: Bool) -> Bool {
   nearest = gap.nearest.shown_count()
   is_uneven = (gap.span.number - gap.nearest.number).abs() > 0.2 and not allows(gap, nearest)
@@ -157,6 +191,13 @@ spec fn slips_only(counts: [Int], gaps: [Gap], position: Int, count: Int) -> Boo
 spec fn fits_clearly_worse(counts: [Int], best: [Int], points: [Point], shape: Shape) -> Bool {
   (misfit, least) = (misfit_of(counts, points, shape), misfit_of(best, points, shape))
   quick_fit.is_ruled_out(misfit, least, points.size, shape)
+}
+
+fn standing_of(gap: Gap, count: Int, is_contested: Bool, is_complete: Bool) -> Standing {
+  claim is_fair(result, gap, count, not is_contested)
+
+  is_open = has_second_choice(gap) or count != gap.nearest.count()
+  standing(is_off_beat(gap), is_contested, is_open, is_complete)
 }
 
 table standing(is_uneven: Bool, is_contested: Bool, is_open: Bool, is_complete: Bool) -> Standing {
@@ -201,15 +242,12 @@ fn by_trial_periods(gaps: [Gap]) -> (List<List<Int>>, Bool) {
   (found, needed <= most_trials)
 }
 
-// A catalog can be too sure of itself, so a slip that it forbids still counts if it fits far
-// better.
-fn by_single_slips(gaps: [Gap], points: [Point], shape: Shape) -> List<List<Int>> {
+fn by_allowed_slips(gaps: [Gap]) -> List<List<Int>> {
   claim every i in 0..gaps.size {
     every count: Int { has_slip(result, gaps, i, count) }
   }
 
   nearest = gaps.map(it => it.nearest.count())
-  usual = misfit_of(nearest, points, shape)
   var found = List<List<Int>>()
   for i, gap in gaps {
     for side, count in [nearest[i] - 1, nearest[i] + 1] {
@@ -220,25 +258,38 @@ fn by_single_slips(gaps: [Gap], points: [Point], shape: Shape) -> List<List<Int>
       invariant side < 1 or has_slip(found, gaps, i, nearest[i] - 1)
       invariant side < 2 or has_slip(found, gaps, i, nearest[i] + 1)
 
-      if count < 0 { continue }
+      if count < 0 or not is_within_reach(gap, count) { continue }
       var counts = copy nearest
       counts[i] = count
       prove slips_only(counts, gaps, i, count)
-      if is_within_reach(gap, count) or does_far_better(counts, i, usual, points, shape) {
-        found.push(counts)
-      }
+      found.push(counts)
     }
   }
 
   found
 }
 
-// A whole record never fits better than a part of it, so the timings near a slip are tried first.
-fn does_far_better(counts: [Int], slipped: Int, usual: F64, points: [Point], shape: Shape) -> Bool {
-  (first, last) = (max(0, slipped - 3), min(counts.size, slipped + 4))
-  nearby = misfit_of(counts[first..last], points[first..last + 1], shape)
-  is_far_better(nearby, usual, points.size, shape)
-    and is_far_better(misfit_of(counts, points, shape), usual, points.size, shape)
+// A catalog can be too sure of itself, so a slip that it forbids still counts if it fits far
+// better. Then so do those that fit about as well, or the best would seem settled.
+fn by_better_slips(counts: [Int], points: [Point], shape: Shape) -> List<List<Int>> {
+  all = slips.of(counts, points, shape)
+  least = all.map(it => it.misfit).min() else return []
+  if not is_far_better(least, misfit_of(counts, points, shape), points.size, shape) { return [] }
+  all
+    .filter(it => not quick_fit.is_ruled_out(it.misfit, least, points.size, shape))
+    .map(it => it.applied_to(counts))
+}
+
+// The positions of the gaps that a slip would fit far better, even if it isn't the best slip.
+fn beaten_gaps(counts: [Int], points: [Point], shape: Shape) -> Set<Int> {
+  claim every position: Int {
+    result.has(position) == is_beaten(counts, position, points, shape)
+  }
+
+  usual = misfit_of(counts, points, shape)
+  better = slips.of(counts, points, shape)
+    .filter(it => is_far_better(it.misfit, usual, points.size, shape))
+  Set.of(better.map(it => it.position))
 }
 
 spec fn has_slip(found: [List<Int>], gaps: [Gap], position: Int, count: Int) -> Bool {
@@ -287,7 +338,5 @@ fn best_fitting(tried: Set<List<Int>>, points: [Point], shape: Shape) -> List<Li
 }
 
 fn misfit_of(counts: [Int], points: [Point], shape: Shape) -> F64 {
-  var recounted = points.list()
-  for i, count in counts { recounted[i + 1].cycle = recounted[i].cycle + F64(count) }
-  quick_fit.chi_square(recounted, shape)
+  quick_fit.chi_square(quick_fit.recounted(points, counts), shape)
 }

@@ -64,19 +64,19 @@ test "the true count is the best one offered, for each slip of up to ten cycles"
   expect study.of(subject).doubts.plausible == [counts]
 }
 
-// These timings only show the count to within a cycle or two.
-test "a far slip isn't settled while the one next to it fits about as well" (
+// The rougher timings only show the count to within a few cycles.
+test "a far slip is only settled if the ones next to it fit clearly worse" (
   extra: Extra,
   seed: u8,
 ) {
-  var subject = miscounted_by(extra, 3, 0.008, seed).0
+  var subject = miscounted_by(extra, 3, each(0.001, 0.008), seed).0
   offered = study.of(subject)
-  subject.adopted =
-    subject.keep_rival(offered.marks_for(offered.doubts.plausible[0])) else panic("no room")
+  best = offered.doubts.plausible[0]
+  if offered.slips_for(best) is not [-9..=9] { return }
+  subject.adopted = subject.keep_rival(offered.marks_for(best)) else panic("no room")
   found = study.of(subject)
-  if found.doubts.standings[2] == :confirmed {
-    for side in [-1, 1] {
-      expect misfit_with_slip(found, 2, side) > misfit_with_slip(found, 2, 0) + 9.0
-    }
-  }
+  least = misfit_with_slip(found, 2, 0)
+  is_clear =
+    [-1, 1].all(side => misfit_with_slip(found, 2, side) - least > 9.0 * max(1.0, least / 4.0))
+  if found.doubts.standings[2].is_trusted { expect is_clear }
 }

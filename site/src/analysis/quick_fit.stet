@@ -20,6 +20,13 @@ pub fn points(rows: [Row]) -> List<Point> {
   })
 }
 
+// The same timings, with these cycles in the gaps between them.
+pub fn recounted(all: [Point], counts: [Int]) -> List<Point> {
+  var moved = all.list()
+  for i, count in counts { moved[i + 1].cycle = moved[i].cycle + F64(count) }
+  moved
+}
+
 // This goes through the weighted mean cycle and time. Its bend is fitted as in changing.stet.
 pub type Fit {
   cycle: F64,

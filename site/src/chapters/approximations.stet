@@ -65,12 +65,14 @@ fn statement(topic: Topic) -> Str {
     :cycles => """
       Every timing is taken to be of a primary eclipse. A gap is firm if no second whole number is
       within three standard deviations, allowing for the period to wander by one part in 100,000.
-      Every starting period in that range is tried, and so is a slip of one in each gap. A count is
-      ruled out if a steady period's χ² is worse than the best by 9, or by more if the best fits
-      poorly too. If no count fits a steady period, and a changing one cuts χ² to a quarter, they're
-      compared by that instead. With four to six timings, a count that's among the best by either
-      stays in the running. A rival keeps the cycles that it counted between the timings it was made
-      from. Any other timing takes the nearest cycle by that rival's own period.
+      Every starting period in that range is tried, and so is a slip of up to ten cycles in each
+      gap. One that cuts χ² to a quarter, and rules out the count in use, makes its gap doubtful
+      even if the starting period forbids it. Larger slips aren't tried. A count is ruled out if a
+      steady period's χ² is worse than the best by 9, or by more if the best fits poorly too. If no
+      count fits a steady period, and a changing one cuts χ² to a quarter, they're compared by that
+      instead. With four to six timings, a count that's among the best by either stays in the
+      running. A rival keeps the cycles that it counted between the timings it was made from. Any
+      other timing takes the nearest cycle by that rival's own period.
       """
     :fits => """
       Both fits are by weighted least squares, with each timing's error independent of the others'.

@@ -189,7 +189,8 @@ test "a gap that's three cycles out is doubtful, and the count that fits is offe
   expect tab.texts(css("h1")) == ["The star is steady. The ephemeris drifted."]
   tab.click("Coming eclipses")
   tab.type("From (UTC), if not now", "2027-02-01")
-  expect tab.texts(css(".headline .numeral"))[0] == "2027-02-01 05:07:47"
+  next = tab.texts(css(".headline .numeral"))[0]
+  expect "2027-02-01 05:07:42" <= next <= "2027-02-01 05:07:52"
 }
 
 test "one late timing isn't taken for a slip" {

@@ -1,0 +1,97 @@
+// Measures how each slip of one gap would fit. There are twenty to a gap, so the timings on each
+// side of it are summed up beforehand, and a slip takes no longer in a long record than in a short.
+import ./quick_fit { Point, Shape }
+
+const farthest = 10
+
+// `extra` more cycles in the gap at this position, and the χ² that comes of that.
+pub data Slip { position: Int, extra: Int, misfit: F64 }
+
+// Four rows that any line or parabola fits just as it does a whole run of timings. Their columns
+// are 1, the cycle, its square and the time, and only the upper triangle is ever filled.
+type Summary { rows: [[F64; 4]; 4] = [[0.0; 4]; 4] }
+
+// Givens rotations, which keep the digits that sums of squares would lose.
+fn Summary.add(edit self, take row: [F64; 4]) {
+  for i in 0..4 {
+    length = (@rows[i][i] * @rows[i][i] + row[i] * row[i]).sqrt()
+    if length == 0.0 { continue }
+    (cosine, sine) = (@rows[i][i] / length, row[i] / length)
+    for j in i..4 {
+      kept = cosine * @rows[i][j] + sine * row[j]
+      row[j] = cosine * row[j] - sine * @rows[i][j]
+      @rows[i][j] = kept
+    }
+  }
+}
+
+// A summary of the first timing, then one of the first two, and so on.
+fn running_summaries(points: [Point]) -> List<Summary> {
+  var all = List<Summary>(), summary = Summary {}
+  for point in points {
+    root = point.weight.sqrt()
+    summary.add([root, root * point.cycle, root * point.cycle * point.cycle, root * point.time])
+    all.push(summary)
+  }
+
+  all
+}
+
+// The χ² of both runs together, once the later one's cycle numbers have gone up by `extra`.
+fn joined_misfit(earlier: Summary, later: Summary, extra: F64, unknowns: Int) -> F64 {
+  var both = earlier
+  for [one, cycle, square, time] in later.rows {
+    both.add([one, cycle + extra * one, square + extra * (2.0 * cycle + extra * one), time])
+  }
+
+  both.rows[unknowns..].sum(row => row[3] * row[3])
+}
+
+pub fn of(counts: [Int], points: [Point], shape: Shape) -> List<Slip> {
+  // Each gap is slipped by up to ten cycles either way, though never below zero.
+  claim every position, count in counts {
+    every extra in -10..=10 { is_tried(result, position, count, extra) }
+  }
+
+  recounted = quick_fit.recounted(points, counts)
+  (earlier, later) = (running_summaries(recounted), running_summaries(recounted.reversed()))
+  steps = counts.count(it => it != 0)
+  var all = List<Slip>()
+  for position, count in counts {
+    invariant every done in 0..position {
+      every extra in -10..=10 { is_tried(all, done, counts[done], extra) }
+    }
+
+    other_steps = if count == 0 { steps } else { steps - 1 }
+    for extra in -farthest..=farthest {
+      invariant every done in 0..position {
+        every tried in -10..=10 { is_tried(all, done, counts[done], tried) }
+      }
+
+      invariant every tried in -10..extra { is_tried(all, position, count, tried) }
+
+      if extra == 0 or count + extra < 0 { continue }
+
+      // A fit can't find more unknowns than there are eclipses.
+      eclipses = other_steps + if count + extra == 0 { 1 } else { 2 }
+      misfit = joined_misfit(
+        earlier[position],
+        later[counts.size - 1 - position],
+        F64(extra),
+        min(shape.unknowns, eclipses),
+      )
+      all.push(Slip { position, extra, misfit })
+    }
+  }
+
+  all
+}
+
+spec fn is_tried(all: [Slip], position: Int, count: Int, extra: Int) -> Bool {
+  extra == 0 or count + extra < 0 or any it in all { it.position == position and it.extra == extra }
+}
+
+pub fn Slip.applied_to(self, take counts: List<Int>) -> List<Int> {
+  counts[@position] += @extra
+  counts
+}

@@ -1,0 +1,25 @@
+import ../notebook/star { TimingError }
+
+type Count = Int where 0 <= it <= 3000
+type Step { count: Count, lateness: i8, error: TimingError }
+
+test "each slip has the χ² that fitting it from scratch gives" (
+  steps: [Step],
+  first_cycle: i16,
+  shape: Shape,
+) {
+  var points = [Point { cycle: F64(first_cycle), time: 0.0, weight: 1e6 }].list(), cycles = 0
+  for step in steps {
+    cycles += step.count
+    time = 0.7 * F64(cycles) + 0.001 * F64(step.lateness)
+    points.push(Point { cycle: 0.0, time, weight: step.error.powi(-2) })
+  }
+
+  counts = steps.map(it => Int(it.count))
+  found = of(counts, points, shape)
+  expect found.size == counts.sum(count => 10 + min(10, count))
+  for slip in found {
+    wanted = quick_fit.chi_square(quick_fit.recounted(points, slip.applied_to(counts)), shape)
+    expect slip.misfit.is_near(wanted, 0.01 + 1e-6 * wanted)
+  }
+}
