@@ -90,3 +90,16 @@ test "timings that are half typed outlast a look at another chapter" {
   tab.back()
   expect tab.value("Timings to add") == "HJD 2451490.5"
 }
+
+test "an ephemeris in a comment leaves the clock to the reader" {
+  heading = each("# Epoch JD 2450000.0", "# Min I = HJD 2450000.0 + 2 E\nTime error")
+  (choice, at_sun) = each(("hjd", "2461360.5"), ("jd", "2461360.503153"))
+  tab = open_tab("/")
+  start_own_star(tab, declination: "+75")
+  tab.click("Clocks and light time")
+  tab.paste("Timings to add", "{heading}\n2461360.5000 0.0005")
+  expect tab.is_disabled("Add timings") and tab.has_text(css(".problems"), "so choose one")
+  tab.type("Clock", choice)
+  tab.click("Add 1 timing")
+  expect tab.texts(css("td:nth-child(4)")) == ["{at_sun} HJD (UTC)"]
+}

@@ -186,3 +186,7 @@ test "an uncertainty is read as the days that were meant, or else refused" {
     expect (written, pasted.found.first()?.timing.error) == (written, days)
   }
 }
+
+test "a column's heading still settles the clock below an ephemeris" {
+  expect scales("# Epoch HJD 2450000.0\nHJD error\n2461360.5000 0.0005", none) == [:hjd]
+}
