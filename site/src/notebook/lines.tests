@@ -55,22 +55,93 @@ fn meant(heading: TimeScale?, own: OwnLabel, chosen: TimeScale?) -> TimeScale? {
   if heading is none or chosen is none or heading == chosen { heading else chosen } else { none }
 }
 
-test "a time is read on the clock that was meant, or else refused" {
-  clocks: List<TimeScale?> = [none, :jd, :hjd, :bjd]
-  (meaning, chosen) = (clocks[each(0..4)], clocks[each(0..4)])
-  for heading in headings(meaning) {
-    for own in OwnLabel.all {
-      for line in ["{own.written} 2461360.5 0.5 Smith", "2461360.5 0.5 {own.written} Smith"] {
-        text = "{heading}\n{line}"
-        wanted = meant(meaning, own, chosen)
-        timings = paste.timings(text, chosen)
-        expect (text, timings.found.first()?.scale) == (text, wanted)
-        expect timings.found.size + timings.problems.size == 1
-        expect timings.found.all(it => it.label == "Smith" and it.timing.error == 0.5)
-        expect paste.readings(text, chosen).scale == wanted
-      }
+const clocks: List<TimeScale?> = [none, :jd, :hjd, :bjd]
+
+fn expect_read_as_meant(heading: Str, meaning: TimeScale?, chosen: TimeScale?) {
+  for own in OwnLabel.all {
+    for line in ["{own.written} 2461360.5 0.5 Smith", "2461360.5 0.5 {own.written} Smith"] {
+      text = "{heading}\n{line}"
+      wanted = meant(meaning, own, chosen)
+      timings = paste.timings(text, chosen)
+      expect (text, timings.found.first()?.scale) == (text, wanted)
+      expect timings.found.size + timings.problems.size == 1
+      expect timings.found.all(it => it.label == "Smith" and it.timing.error == 0.5)
+      expect paste.readings(text, chosen).scale == wanted
     }
   }
+}
+
+test "a time is read on the clock that was meant, or else refused" {
+  (meaning, chosen) = (clocks[each(0..4)], clocks[each(0..4)])
+  for heading in headings(meaning) { expect_read_as_meant(heading, meaning, chosen) }
+}
+
+// Comments in which this clock is only the label of a date.
+fn quoting(clock: Str, date: Str) -> List<Text> {
+  [
+    "# Epoch {clock} {date}",
+    "# Min I = {clock} {date} + 2 E\nTime error",
+    "#T0={clock}:{date}, P=2",
+    "# Epoch ({clock}): {date}",
+    "# T0 [{clock}] = {date}",
+    "# {clock} Min. I = {date} + 2.0*E",
+    "# {clock} of primary minimum = {date}",
+    "# Epoch {date} {clock}",
+    "# Min I = {date}(3) + 2.00001(2) × E ({clock})",
+    "# {date} ± 0.001 {clock} Smith",
+    "# Times since {clock} {date}",
+    "# From {clock} {date} to {clock} {date}",
+    "# Epoch {clock} {date}\n# Times are not heliocentric",
+  ]
+}
+
+test "a clock that only labels a date in a heading settles nothing" {
+  set_time_limit(120s)
+  clock =
+    each("JD", "MJD", "HJD", "BJD_TDB", "HJD (UTC)", "JD (helio)", "Barycentric JD", "geocentric")
+  date = each("2450000.0", "2450000", "2,450,000.5", "50000.25", "2026-11-15 12:14")
+  for heading in quoting(clock, date) {
+    for chosen in clocks { expect_read_as_meant(heading, none, chosen) }
+  }
+}
+
+test "a clock that's named in any other way counts, whatever numbers are near it" {
+  scale = TimeScale.all[each(0..3)]
+  clock = scale.name.upper_ascii()
+  for heading in [
+    "# Epoch {clock} 2450000.0\n{clock} error",
+    "# Epoch {clock} 2450000.0, and the times are in {clock} too",
+    "# {clock}, epoch 2450000.0",
+    "# Times are {clock} (epoch 2450000.0)",
+    "# Times in {clock} since 2450000.0",
+    "# Epoch 2450000.0. {clock} times follow",
+    "# Epoch 2450000.0; {clock} error",
+    "# KIC 9832227 {clock} flux",
+    "# HD 20945 {clock} mag",
+    "# {clock} 2026 season",
+    "# {clock} - 2450000 is plotted",
+    "# {clock} 2400000+ is plotted",
+  ] {
+    for chosen in clocks { expect_read_as_meant(heading, scale, chosen) }
+  }
+}
+
+test "a heading with one clock for its epoch and another for its column names two" {
+  heading = each("# Epoch JD 2450000.0\nHJD error", "# Epoch HJD 2450000.0\nJD error")
+  for chosen in clocks { expect_read_as_meant(heading, none, chosen) }
+}
+
+test "the times below a quoted date wait for a choice, even partway down" {
+  text = "JD\n2461358.5\n# Epoch JD 2450000.0\n2461362.5"
+  expect split(text, none).0.map(it => it.number) == [2]
+  expect split(text, :hjd).0.map(it => (it.number, it.scale)) == [(4, :hjd)]
+}
+
+test "short dates below a quoted MJD are still modified, once a clock is chosen" {
+  text = each("# Epoch MJD 50000.0\n61360.0", "# Cloudy until MJD 61361\n61360.0")
+  expect clocks_of(text, none).is_empty()
+  expect split(text, :hjd).0.map(it => (it.time, it.scale)) == [(:modified(61360.0), :hjd)]
+  expect clocks_of("# MJD = JD - 2400000.5\n61360.0", none) == [:jd]
 }
 
 fn clocks_of(text: Str, chosen: TimeScale?) -> List<TimeScale> {
