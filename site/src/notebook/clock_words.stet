@@ -51,8 +51,10 @@ pub fn other_words(words: [Text]) -> List<Text> {
 }
 
 fn is_clock_part(parts: [Text], at: Int) -> Bool {
-  part = parts[at]
-  if needs_jd(part) { return jd_beside(parts, at) is not none }
+  if needs_jd(parts[at]) { jd_beside(parts, at) is not none } else { is_clock_word(parts[at]) }
+}
+
+pub fn is_clock_word(part: Str) -> Bool {
   (date_named(part) else place_named(part)) is not none or part is "utc" | "ut" | "tdb" | "tt"
 }
 
@@ -104,6 +106,8 @@ fn scales_in(terms: [Term]) -> List<TimeScale> {
     it => terms.has(:date(it)) or terms.has(:place(it)) or (it == :jd and terms.has(:plain))
   )
 }
+
+pub fn name_a_clock(terms: [Term]) -> Bool { not scales_in(terms).is_empty() }
 
 // A heading is prose, so it only settles a clock if all that it says points the same way.
 pub fn settled_by_heading(terms: [Term]) -> TimeScale? {

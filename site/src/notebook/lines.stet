@@ -4,6 +4,7 @@ import time
 import ../sky/dates { Notation, Written }
 import ../working/clock { TimeScale }
 import ./clock_words { Term, other_words, parts_of, terms_in }
+import ./date_labels
 import ./time_words { System }
 
 pub data Line { number: Int, time: Written, scale: TimeScale, rest: List<Text> }
@@ -12,8 +13,13 @@ pub data Unreadable { reason: Text }
 
 // What the heading and comment lines above some times say, taken together. `parts` are the words
 // that tell whether its dates are modified, and in which time. `systems` are the times that any of
-// its lines say that they're kept in.
-data Heading { scale: TimeScale? = none, parts: List<Text> = [], systems: List<System> = [] }
+// its lines say that they're kept in. One that only `quotes_mjd` may be above full dates or short.
+data Heading {
+  scale: TimeScale? = none,
+  parts: List<Text> = [],
+  systems: List<System> = [],
+  quotes_mjd: Bool = false,
+}
 
 const no_time_first = "it doesn't begin with a time"
 
@@ -114,6 +120,10 @@ fn is_remark(line: Str) -> Bool {
 fn read_heading(above: [Text]) -> Heading? {
   terms = above.flat_map(line => heading_terms(line))
   if terms.all(it => it == :loose) { return none }
+  if clock_words.name_a_clock(terms) and not above.any(names_clock_of_times) {
+    return Heading { quotes_mjd: parts_of(words_of(above.join(" ")).join(" ")).has("mjd") }
+  }
+
   scale = clock_words.settled_by_heading(terms)
 
   // With two kinds of date, as in "JD_UTC BJD_TDB", there's no telling which words are for which.
@@ -126,9 +136,17 @@ fn read_heading(above: [Text]) -> Heading? {
 }
 
 // Two words aren't beside each other if a comma or the end of a sentence comes between them.
-fn heading_terms(line: Str) -> List<Term> {
+fn phrases_of(line: Str) -> List<List<Text>> {
   phrases = line.replace("JD. ", "JD,").replace("centric. ", "centric,").replace(";", ",")
-  phrases.split(',').list().flat_map(phrase => terms_in(words_of(phrase)))
+  phrases.split(',').list().map(phrase => words_of(phrase))
+}
+
+fn heading_terms(line: Str) -> List<Term> { phrases_of(line).flat_map(phrase => terms_in(phrase)) }
+
+// Whether a line names a clock in some other way than as the label of a date in it.
+fn names_clock_of_times(line: Str) -> Bool {
+  phrases_of(date_labels.without_digit_commas(line))
+    .any(phrase => clock_words.name_a_clock(terms_in(date_labels.other_words(phrase))))
 }
 
 fn names_other_time(parts: [Text], scale: TimeScale) -> Bool {
@@ -163,7 +181,7 @@ fn read_line(number: Int, words: [Text], heading: Heading, chosen: TimeScale?) -
 
   scale = clock_for(label, heading.scale, chosen)
   said = if own.is_empty() { heading.parts + parts } else { parts }
-  notation = take_time(edit rest, said.has("mjd"))
+  notation = take_time(edit rest, said.has("mjd"), own.is_empty() and heading.quotes_mjd)
   if names_other_time(said, scale) or heading.states_other_time(scale, notation) {
     refuse("only JD and HJD in UTC, and BJD in TDB, can be used")
   }
@@ -227,15 +245,16 @@ fn clock_for(own: Label, heading: TimeScale?, chosen: TimeScale?) -> TimeScale {
   scale
 }
 
-fn take_time(edit words: List<Text>, is_modified: Bool) -> Notation {
+fn take_time(edit words: List<Text>, is_modified: Bool, is_modified_if_short: Bool) -> Notation {
   first = words.remove(0)
   if time.Date.parse(first.first_bytes(10)) is not none { return take_calendar(first, edit words) }
   days = number_in(first) else refuse(no_time_first)
   if not first.has('.') { refuse("a Julian date needs a decimal point") }
-  if is_modified { return :modified(days) }
+  is_short = days < 100_000.0
+  if is_modified or (is_short and is_modified_if_short) { return :modified(days) }
 
   // A short date may be modified or only cut down, and those differ by half a day.
-  if days < 100_000.0 { refuse("write the Julian date in full, or label it MJD") }
+  if is_short { refuse("write the Julian date in full, or label it MJD") }
   :julian(days)
 }
 
