@@ -103,3 +103,20 @@ test "an ephemeris in a comment leaves the clock to the reader" {
   tab.click("Add 1 timing")
   expect tab.texts(css("td:nth-child(4)")) == ["{at_sun} HJD (UTC)"]
 }
+
+test "a timing that's pasted again as an MJD or a calendar date is skipped" {
+  tab = open_tab("/")
+  start_own_star(tab, declination: "+75")
+  archive = List.filled_by(11, i => "HJD {2450000 + 1000 * i}.0 0.0005")
+  paste_timings(tab, "{archive.join("\n")}\nJD 2461360.0100 0.0005")
+  tab.click("The verdict")
+  expect tab.texts(css("h1")) == ["One timing disagrees with the rest."]
+  before = tab.texts(css("main"))
+
+  paste_timings(tab, "MJD 61359.5100 0.0005\nJD 2026-11-15 12:14:24 0.0005")
+  expect tab.is_visible("Added 0 timings, and skipped 2 that you had already.")
+  tab.click("The verdict")
+  expect tab.texts(css("main")) == before
+  paste_timings(tab, "JD 2461360.01001 0.0005")
+  expect tab.is_visible("Added 1 timing.")
+}

@@ -90,3 +90,29 @@ test "a night that came already corrected isn't corrected again" {
   expect tab.texts(css("td:nth-child(3)")) == ["already in"]
   expect tab.texts(css("td:nth-child(4)")) == ["{at_sun} HJD (UTC)"]
 }
+
+// From `base` up by 0.80 and back, with a reading every 0.01 days.
+fn tent(base: F64) -> Text {
+  rows = List.filled_by(21, i => {
+    "2461400.{50 + i} {(base + 0.08 * F64(10 - (i - 10).abs())).to_fixed(2)}"
+  })
+
+  "JD mag\n{rows.join("\n")}"
+}
+
+test "a night that's pasted again with one more reading is refused, but another filter's isn't" {
+  tab = with_readings(tent(10.0))
+  tab.type("Name for the night", "Christmas")
+  tab.click("Add 21 readings")
+  tab.paste("Readings to add", "{tent(10.0)}\n2461400.71 9.92")
+  expect tab.is_disabled("Add 22 readings")
+  expect tab.is_visible("It's stored as “Christmas”. To add these readings, remove that first.")
+  tab.click("Clocks and light time")
+  expect tab.count(css(".dated")) == 1
+
+  tab.click("Finding mid-eclipse")
+  tab.type("Readings to add", tent(10.5))
+  tab.click("Add 21 readings")
+  tab.click("Clocks and light time")
+  expect tab.count(css(".dated")) == 2
+}
