@@ -136,8 +136,9 @@ const example =
 view ReadingsForm(on.add) {
   var typed = desk.typed_in(:readings)
   live pasted = paste.readings(@typed.text, @typed.scale)
-  live is_repeat = desk.subject.has(:curve(@pasted.curve(@typed.measure)))
+  live original = desk.subject.original_of(:curve(@pasted.curve(@typed.measure)))?.label
   live is_enough = @pasted.found.size >= mirror.least_readings
+  live can_add = @is_enough and @original is none
 
   task remember {
     restart on @typed
@@ -146,7 +147,7 @@ view ReadingsForm(on.add) {
   }
 
   fn add() {
-    if not @is_enough { return }
+    if not @can_add { return }
     desk.change(subject => @pasted.add_to(edit subject, @typed.name, @typed.measure))
     @typed = desk.Typed { measure: @typed.measure }
     on.add()
@@ -169,13 +170,16 @@ view ReadingsForm(on.add) {
       <label>"Name for the night" <input placeholder="Optional" value={edit @typed.name}/></label>
     </PasteBox>
     <div class="row">
-      <button class="primary" disabled={@is_repeat or not @is_enough}>
+      <button class="primary" disabled={not @can_add}>
         {paste_box.button_text(@pasted.found.size, "reading", @pasted.problems)}
       </button>
       if @pasted.scale is some(kind) {
         <span class="badge">"On {kind.label}, {kind.meaning}"</span>
         if not @is_enough { <span>{mirror.Trouble.too_few.advice}</span> }
-        if @is_repeat { <span>"You have this night already."</span> }
+        if @original is some(name) {
+          <span>"You have this night already."</span>
+          <span>"It's stored as “{name}”. To add these readings, remove that first."</span>
+        }
       }
     </div>
   </form>

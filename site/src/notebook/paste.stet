@@ -2,6 +2,7 @@
 import ../sky/dates
 import ../working/clock { TimeScale }
 import ./lines { Line, Problem, refuse }
+import ./repeats
 import ./star { Brightness, Curve, Measure, Observation, Reading, Star, Timing, TimingError }
 
 // About four minutes, which is usual for a timing made by eye.
@@ -38,28 +39,48 @@ pub fn timings(text: Str, chosen: TimeScale?) -> Timings {
   Timings { found, problems: problems.sorted_by(it => it.line) }
 }
 
-// Returns how many were skipped, since the star had them already.
+// Returns how many were skipped, since the star or the paste had them already.
 pub fn Timings.add_to(self, edit subject: Star) -> Int {
   spec had = old subject.observations
   claim identical(subject.rivals, old subject.rivals)
   claim subject.observations.size == had.size + @found.size - result and result <= @found.size
   claim every i, before in had { identical(subject.observations[i], before) }
 
-  // Each is now in the star, and each that's new there has the clock that was found for it.
-  claim every pasted in @found { subject.has(:timing(pasted.timing)) }
+  // None is lost, and if none is new, nothing changes.
+  claim @adds_nothing_to(subject)
+  claim if @adds_nothing_to(old subject) { identical(subject, old subject) }
+
+  // Each that's new in the star repeats none before it, and has the clock that was found for it.
+  claim every i in had.size..subject.observations.size {
+    every j in 0..i {
+      not repeats.are_one(subject.observations[j].evidence, subject.observations[i].evidence)
+    }
+  }
+
   claim every i in had.size..subject.observations.size {
     any pasted in @found { is_stored_as(pasted, subject.observations[i]) }
   }
 
-  var repeats = 0
+  var skipped = 0
   for done, pasted in @found {
-    invariant every i in 0..done { subject.has(:timing(@found[i].timing)) }
+    invariant every i in 0..done { @is_repeat_at(i) or subject.has(:timing(@found[i].timing)) }
 
-    if not subject.add(pasted.label, pasted.scale, :timing(pasted.timing)) { repeats += 1 }
-    proof dates.equals_itself(pasted.timing.time)
+    if @is_repeat_at(done) or not subject.add(pasted.label, pasted.scale, :timing(pasted.timing)) {
+      skipped += 1
+    }
   }
 
-  repeats
+  skipped
+}
+
+// Whether an earlier timing in the paste is at the same time, even one that's skipped itself.
+fn Timings.is_repeat_at(self, position: Int) -> Bool {
+  time = @found[position].timing.time
+  @found[..position].any(it => repeats.are_at_one_time(it.timing.time, time))
+}
+
+spec fn Timings.adds_nothing_to(self, subject: Star) -> Bool {
+  every i, pasted in @found { @is_repeat_at(i) or subject.has(:timing(pasted.timing)) }
 }
 
 spec fn is_stored_as(pasted: PastedTiming, stored: Observation) -> Bool {

@@ -87,3 +87,12 @@ test "a night is refused just if a stored one shares over half of the shorter on
     expect subject == before
   }
 }
+
+test "a brightness of −0 is the same as one of 0" {
+  var subject = star_timed_at([])
+  for night in ["2461360.1 0.0\n2461360.2 -0.0\n2461360.3 0.0", "2461360.1 -0.0\n2461360.2 0.0"] {
+    paste.readings(night, :jd).add_to(edit subject, "", :magnitude)
+  }
+
+  expect subject.observations.size == 1
+}

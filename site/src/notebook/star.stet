@@ -3,6 +3,7 @@
 import json { Json }
 import ../sky/dates { Written }
 import ../working/clock { TimeScale }
+import ./repeats
 
 pub type RightAscension = F64 where 0.0 <= it < 360.0
 pub type Declination = F64 where -90.0 <= it <= 90.0
@@ -121,19 +122,11 @@ pub fn Star.add(edit self, label: Str, scale: TimeScale, evidence: Evidence) -> 
   true
 }
 
-pub fn Star.has(self, evidence: Evidence) -> Bool {
-  @observations.any(other => is_repeat(other.evidence, evidence))
-}
+pub fn Star.has(self, evidence: Evidence) -> Bool { @original_of(evidence) is not none }
 
-fn is_repeat(first: Evidence, second: Evidence) -> Bool {
-  claim if second is :timing(new) { result == (first is :timing(had) and had.time == new.time) }
-
-  match (first, second) {
-    (:timing(a), :timing(b)) => a.time == b.time
-    (:curve(a), :curve(b)) => a.readings.map(it => (it.time, it.brightness))
-      == b.readings.map(it => (it.time, it.brightness))
-    else => false
-  }
+// The first observation that this evidence would repeat, in use or not.
+pub fn Star.original_of(self, evidence: Evidence) -> read Observation? {
+  @observations.first_where(other => repeats.are_one(other.evidence, evidence))
 }
 
 pub fn Star.remove(edit self, id: Int) {

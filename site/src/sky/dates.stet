@@ -26,16 +26,6 @@ pub fn julian_date(written: Notation) -> F64 {
   }
 }
 
-// A date that's in range holds no NaN.
-pub proof fn equals_itself(date: Written) {
-  claim date == date
-
-  if date is :modified(days) {
-    prove days + modified_offset >= 2341972.5
-    prove not days.is_nan()
-  }
-}
-
 pub fn from_moment(moment: Moment) -> F64 { unix_epoch + F64(moment.ms()) / ms_per_day }
 
 // To the nearest second.
