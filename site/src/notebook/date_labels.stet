@@ -65,10 +65,12 @@ fn is_date(word: Str, follows_clock: Bool) -> Bool {
 
 // The commas in "JD 2,450,000.5" don't end a phrase.
 pub fn without_digit_commas(line: Str) -> Text {
+  pieces = line.split(',').list()
   var joined = ""
-  for i, piece in line.split(',').list() {
-    is_in_number = joined.bytes.last() is some('0'..='9') and piece.bytes.skip(0, digits) == 3
-    joined.add(if i == 0 or is_in_number { "{piece}" } else { ",{piece}" })
+  for i, piece in pieces {
+    follows_digit = (pieces.get(i - 1) else "").bytes.last() is some('0'..='9')
+    if i > 0 and not (follows_digit and piece.bytes.skip(0, digits) == 3) { joined.add(",") }
+    joined.add(piece)
   }
 
   joined
