@@ -1,4 +1,4 @@
-import test_tabs { css, open_tab }
+import test_tabs { BrowserTab, css, open_tab }
 import ../figures/reading { dot_at, number_in }
 import ./visits { keep_two_rivals, paste_timings, start_own_star }
 
@@ -50,4 +50,42 @@ test "no eclipse is recommended by a count that's been ruled out" {
   expect not tab.has_text(css(".ruling"), "would settle it is at") and tab.count(css(".best")) == 0
   tab.click("Use count C")
   expect tab.has_text(css(".ruling"), "would settle it is at") and tab.count(css(".best")) == 1
+}
+
+// Counts A and B, with 30 days to look ahead from 2027-02-01.
+fn with_rivals(epoch: Str, period: Str, period_error: Str, dates: [Str]) -> BrowserTab {
+  tab = open_tab("/")
+  start_own_star(tab, period_error: period_error, period: period, epoch: epoch, declination: "+75")
+  paste_timings(tab, dates.map(it => "HJD {it} 0.001").join("\n"))
+  for step in ["Counting cycles", "Try one more", "Coming eclipses"] { tab.click(step) }
+  tab.type("From (UTC), if not now", "2027-02-01")
+  tab.type("Look ahead", "30 days")
+  tab
+}
+
+fn give_site(tab: BrowserTab) {
+  tab.type("Your latitude, °N", "50")
+  tab.type("Your longitude, °E", "0")
+  tab.press("enter")
+}
+
+test "an eclipse is only recommended if it's in the dark by both counts" {
+  dates = ["2449600.0", "2449601.3", "2459998.7", "2460000.0"]
+  tab = with_rivals("HJD 2449600.0", "1.3", "0.0002", dates)
+  expect tab.has_text(css(".ruling"), "would settle it is at 2027-02-01")
+  give_site(tab)
+  expect tab.has_text(css(".ruling"), "would settle it is at 2027-02-05 04:45")
+  expect tab.has_text(css(".ruling"), "By count B it comes at 2027-02-05 00:26")
+  expect tab.texts(css(".best td:first-child")).map(it => "{it.first_bytes(10)}")
+    == ["2027-02-25", "2027-02-22", "2027-02-18", "2027-02-12", "2027-02-09"]
+  expect tab.texts(css(".best .badge")) == List.filled(10, "Dark and high")
+}
+
+test "if only a rival's eclipses are in the dark, they're recommended at its time" {
+  dates = ["2450000.0", "2450002.0", "2459998.0", "2460000.0"]
+  tab = with_rivals("HJD 2450000.0", "2", "0.0004", dates)
+  give_site(tab)
+  expect tab.has_text(css(".ruling"), "by count B at 2027-02-01 05:03")
+  expect tab.has_text(css(".ruling"), "with the Sun at −24°")
+  expect tab.has_text(css(".ruling"), "Looking can only confirm B or rule it out.")
 }
