@@ -134,3 +134,42 @@ test "a recommended time is one when a count that's in the running has an eclips
   is_open = Set.of(running.map(it => it.whole_counts())).size > 1
   if is_open and not found.rules_out(found.adopted) { expect not advised.is_empty() }
 }
+
+type Hour = Int where 0 <= it < 48
+type Degrees = Int where -60 <= it <= 60
+
+// The counts in the running whose eclipse is still to come, and is in a dark sky at its own time.
+fn dark_by(occasion: Occasion, found: Study, outlook: Outlook) -> List<Letter> {
+  site = outlook.site else panic("no site")
+  ([occasion.adopted] + occasion.others)
+    .filter(it => contenders(found).has(it.letter) and it.on_earth.number >= outlook.start)
+    .filter(it => horizon.sky_at(it.on_earth, found.ephemeris.direction, site).seeing() == :good)
+    .map(it => it.letter)
+}
+
+// The rivals' eclipses are some hours from count A's, and count D is ruled out.
+test "eclipses are recommended if they're dark by every count, or failing that by some" (
+  hour: Hour,
+  east: Degrees,
+  extras: [Extra; 2],
+  adopted: Place,
+) {
+  var timed = star_timed_at([0.0, 2.0, 9998.0, 10000.0], period_error: 0.0004)
+  for extra in [Int(extras[0]), Int(extras[1]), 200] {
+    use_slipped(edit timed, gap => if gap == 1 { extra } else { 0 })
+  }
+
+  timed.adopted = Letter.all[adopted % 3]
+  found = study.of(timed)
+  site = Site { latitude: 40.0, longitude: 3.0 * F64(east) }
+  outlook = from_day(10_620.0 + F64(hour) / 24.0, 12.0, site: site)
+  all = occasions(found, outlook)
+  running = contenders(found).size
+  by_every = all.filter(it => dark_by(it, found, outlook).size == running)
+  by_some = all.filter(it => not dark_by(it, found, outlook).is_empty())
+  wanted = if running < 2 { [] } else if by_every.is_empty() { by_some } else { by_every }
+  expect most_telling(all).map(it => it.adopted.cycle.count()).sorted()
+    == wanted.map(it => it.adopted.cycle.count())
+  expect first_decisive(all)?.adopted.cycle.count()
+    == wanted.first_where(it => it.power() >= 5.0)?.adopted.cycle.count()
+}
