@@ -37,7 +37,9 @@ fn conclusions_of(found: Study) -> List<Quantity> {
     for next in forecast.occasions(found, Outlook { start: 2461413.5, days: 0.0, model, site }) {
       all += [next.adopted.on_earth, next.adopted.error]
       if next.contrast is some(contrast) { all.push(contrast.strength) }
-      if next.sky is some(sky) { all += [sky.star_altitude, sky.sun_altitude] }
+      for prediction in [next.adopted] + next.others {
+        if prediction.sky is some(sky) { all += [sky.star_altitude, sky.sun_altitude] }
+      }
     }
   }
 

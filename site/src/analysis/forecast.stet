@@ -10,13 +10,14 @@ pub table Model | label: Str {
   changing      | "Changing period"
 }
 
-// `error` is in minutes.
+// `error` is in minutes. There's a `sky` if the observer has given a site.
 pub type Prediction {
   pub readonly letter: Letter,
   pub readonly cycle: Quantity,
   pub readonly at_sun: Quantity,
   pub readonly on_earth: Quantity,
   pub readonly error: Quantity,
+  pub readonly sky: Sky?,
 }
   // The time to look is the time at the Sun, with its one light travel time taken off.
   claim correction.is_on(@at_sun, :hjd) and correction.is_on(@on_earth, :jd)
@@ -25,8 +26,16 @@ pub type Prediction {
 // How far apart the two rivals that are hardest to tell apart would be.
 pub data Contrast { minutes: Quantity, strength: Quantity }
 
-// One eclipse by the adopted count, and the nearest one to it by each other count.
-pub data Occasion { adopted: Prediction, others: List<Prediction>, contrast: Contrast?, sky: Sky? }
+// One eclipse by the adopted count, and the nearest one to it by each other count. `watchable` has
+// those by counts in the running that are still to come, in a sky that's known to be good. It
+// `suits_all` if that's every such count, or if there's no site to judge by.
+pub data Occasion {
+  adopted: Prediction,
+  others: List<Prediction>,
+  contrast: Contrast?,
+  watchable: List<Prediction>,
+  suits_all: Bool,
+}
 
 // Starts at a Julian date on Earth, and runs for a number of days.
 pub data Outlook { start: F64, days: F64, model: Model, site: Site? }
@@ -56,32 +65,42 @@ const strength = recipe(
 
 pub fn occasions(found: Study, outlook: Outlook) -> List<Occasion> {
   line = found.adopted.line else return []
-  first = nearest(found, found.adopted, outlook.model, outlook.start) else return []
+  first = nearest(found, found.adopted, outlook, outlook.start) else return []
 
   // An occasion is at the adopted count's time. If that's ruled out, there'd be nothing to see.
   letters = if found.rules_out(found.adopted) { [] } else { contenders(found) }
   var all = List<Occasion>(), cycle = first.cycle.count(), after = outlook.start
   if first.on_earth.number < outlook.start { cycle += 1 }
   while all.size < most_occasions {
-    adopted = predict(found, found.adopted, outlook.model, cycle) else break
+    adopted = predict(found, found.adopted, outlook, cycle) else break
 
     // A long period may have no eclipse in the outlook, so the next one is always given.
     is_too_far = adopted.on_earth.number > outlook.start + outlook.days and not all.is_empty()
     if is_too_far or not 0.0 <= adopted.on_earth.number - after < 2.0 * line.period.number { break }
 
-    others = found.solutions
-      .filter(it => it.letter != adopted.letter)
-      .filter_map(it => nearest(found, it, outlook.model, adopted.at_sun.number))
-    contrast = weakest_contrast(found, ([adopted] + others).filter(it => letters.has(it.letter)))
-    sky = outlook.site.map(
-      site => horizon.sky_at(adopted.on_earth, found.ephemeris.direction, site)
-    )
     after = adopted.on_earth.number
-    all.push(Occasion { adopted, others, contrast, sky })
+    all.push(occasion_of(adopted, found, outlook, letters))
     cycle += 1
   }
 
   all
+}
+
+// `letters` are the counts to tell apart.
+fn occasion_of(adopted: Prediction, found: Study, outlook: Outlook, letters: [Letter]) -> Occasion {
+  others = found.solutions
+    .filter(it => it.letter != adopted.letter)
+    .filter_map(it => nearest(found, it, outlook, adopted.at_sun.number))
+  running = ([adopted] + others).filter(it => letters.has(it.letter))
+  watchable =
+    running.filter(it => it.sky?.seeing() == :good and it.on_earth.number >= outlook.start)
+  Occasion {
+    adopted,
+    others,
+    contrast: weakest_contrast(found, running),
+    watchable,
+    suits_all: outlook.site is none or watchable.size == letters.size,
+  }
 }
 
 // The counts that are worth telling apart: those that differ, and that the timings still allow.
@@ -103,10 +122,10 @@ pub fn Model.predict(self, solution: Solution, cycle: Quantity) -> (Quantity, Qu
   }
 }
 
-fn predict(found: Study, solution: Solution, model: Model, number: Int) -> Prediction? {
+fn predict(found: Study, solution: Solution, outlook: Outlook, number: Int) -> Prediction? {
   // The time and its uncertainty are for the same cycle, by the fit that was asked for.
   claim if result is some(next) {
-    match model {
+    match outlook.model {
       :steady => solution.line is some(fit)
         and identical(
           (next.at_sun, next.error),
@@ -120,18 +139,24 @@ fn predict(found: Study, solution: Solution, model: Model, number: Int) -> Predi
     }
   }
 
+  // Its sky is the one at its own time.
+  claim if result is some(next) and outlook.site is some(site) {
+    identical(next.sky, some(horizon.sky_at(next.on_earth, found.ephemeris.direction, site)))
+  }
+
   cycle = whole("Cycle number", number, "The eclipse that's being predicted.")
-  (at_sun, error) = try model.predict(solution, cycle)
+  (at_sun, error) = try outlook.model.predict(solution, cycle)
   on_earth = correction.to_earth(at_sun, found.ephemeris.direction)
-  Prediction { letter: solution.letter, cycle, at_sun, on_earth, error }
+  sky = outlook.site.map(site => horizon.sky_at(on_earth, found.ephemeris.direction, site))
+  Prediction { letter: solution.letter, cycle, at_sun, on_earth, error, sky }
 }
 
 // A parabola that's carried too far can turn back before it reaches the date. Then this is none.
-fn nearest(found: Study, solution: Solution, model: Model, date: F64) -> Prediction? {
+fn nearest(found: Study, solution: Solution, outlook: Outlook, date: F64) -> Prediction? {
   line = try solution.line
   var cycle = try ((date - line.epoch.number) / line.period.number).round().to_int()
   for _ in 0..6 {
-    guess = try predict(found, solution, model, cycle)
+    guess = try predict(found, solution, outlook, cycle)
     miss = (date - guess.at_sun.number) / line.period.number
     if miss.abs() <= 0.501 { return guess }
     cycle += try miss.round().to_int(-1_000_000, 1_000_000)
@@ -155,17 +180,23 @@ fn weakest_contrast(found: Study, predictions: [Prediction]) -> Contrast? {
   contrasts.min_by(it => it.strength.number)
 }
 
-pub fn Occasion.can_be_watched(self) -> Bool { (@sky?.seeing() else :good) == :good }
-
 pub fn Occasion.power(self) -> F64 { @contrast?.strength.number else 0.0 }
 
-// The eclipses that can be watched, with the most telling first. Of equals, the sooner comes first.
+// The eclipses that can be watched whichever count is right. Failing those, it's the ones that can
+// be if some count is.
+fn recommended(all: [Occasion]) -> List<Occasion> {
+  telling = all.filter(it => it.contrast is not none)
+  is_any_sure = telling.any(it => it.suits_all)
+  telling.filter(it => if is_any_sure { it.suits_all } else { not it.watchable.is_empty() })
+}
+
+// The most telling comes first. Of equals, the sooner does.
 pub fn most_telling(all: [Occasion]) -> List<Occasion> {
-  all.filter(it => it.contrast is not none and it.can_be_watched()).sorted_by(it => -it.power())
+  recommended(all).sorted_by(it => -it.power())
 }
 
 pub fn first_decisive(all: [Occasion]) -> Occasion? {
-  all.first_where(it => it.can_be_watched() and it.power() >= decisive)
+  recommended(all).first_where(it => it.power() >= decisive)
 }
 
 // Whether three standard deviations on each side cover the whole cycle.

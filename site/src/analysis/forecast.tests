@@ -43,9 +43,10 @@ test "an eclipse that can't be watched is never recommended" {
     two_rivals(),
     from_day(201.0, 200.0, site: Site { latitude: 30.0, longitude: -120.0 }),
   )
-  expect not all[0].can_be_watched()
-  expect most_telling(all).size > 0 and most_telling(all).all(it => it.sky?.seeing() == :good)
-  expect first_decisive(all)?.sky?.seeing() == :good
+  expect not all[0].suits_all
+  expect most_telling(all).size > 0
+    and most_telling(all).all(it => it.adopted.sky?.seeing() == :good)
+  expect first_decisive(all)?.adopted.sky?.seeing() == :good
 }
 
 test "a parabola that turns back predicts nothing" {

@@ -89,8 +89,9 @@ fn statement(topic: Topic) -> Str {
     :coming => """
       An uncertainty holds only if the model and the count are right. An eclipse settles a count if
       every two rivals differ by five standard deviations, for a timing as good as your latest. It
-      can be watched if, at mid-eclipse, the star is 20° up and the Sun 12° down. Altitudes ignore
-      refraction and precession, and are good to about a degree.
+      can be watched if, at mid-eclipse, the star is 20° up and the Sun 12° down. It's recommended
+      if that's so by every count in the running, or by at least one if the stretch has no such
+      eclipse. Altitudes ignore refraction and precession, and are good to about a degree.
       """
     :lessons => """
       All five are invented, along with their observations. They're named for constellations that are

@@ -5,9 +5,9 @@ import widgets/toasts
 import ../analysis/forecast { Occasion, Prediction }
 import ../desk
 import ../lessons/lessons { Lesson }
+import ../notebook/star { Letter }
 import ../parts/working { Opens, Value }
 import ../sky/dates
-import ../sky/horizon { Sky }
 
 data Entry is fields.Fields { position: Int, cycle: Int, when: Text, power: F64, sky: Text }
 
@@ -23,7 +23,7 @@ pub view Schedule(label: Str, occasions: [Occasion]) {
       has_data: false,
     ),
     column("power", "Apart by", hidden: occasions.all(it => it.contrast is none)),
-    column("sky", "Your sky", hidden: occasions.all(it => it.sky is none)),
+    column("sky", "Your sky", hidden: occasions.all(it => it.adopted.sky is none)),
     column("observe", "Pretend to", hidden: desk.volume.lesson is none, has_data: false),
   ].filter(it => not it.hidden)
   live table = data_table.table(@entries, it => "{it.cycle}", @columns)
@@ -34,14 +34,15 @@ pub view Schedule(label: Str, occasions: [Occasion]) {
       match field {
         "others" => <div>
           for other in occasion.others key other.letter {
-            <div>
-              <strong class="letter count-{other.letter.name}">"{other.letter.label} "</strong>
-              <When prediction={other}/>
-            </div>
+            <div><Initial letter={other.letter}/><When prediction={other}/></div>
           }
         </div>
         "power" => if occasion.contrast is some(contrast) { <Value of={contrast.strength}/> }
-        "sky" => if occasion.sky is some(sky) { <Conditions sky={sky}/> }
+        "sky" => <div>
+          for prediction in [occasion.adopted] + occasion.others key prediction.letter {
+            <Conditions prediction={prediction} is_lettered={not occasion.others.is_empty()}/>
+          }
+        </div>
         "observe" => if desk.volume.lesson is some(lesson) {
           <button
             class="small"
@@ -64,7 +65,7 @@ fn entry_for(position: Int, occasion: Occasion) -> Entry {
     cycle: occasion.adopted.cycle.count(),
     when: calendar_text(occasion.adopted),
     power: occasion.power(),
-    sky: occasion.sky?.seeing().label else "",
+    sky: occasion.adopted.sky?.seeing().label else "",
   }
 }
 
@@ -80,8 +81,15 @@ pub view When(prediction: Prediction) {
   </span>
 }
 
-view Conditions(sky: Sky) {
+view Initial(letter: Letter) {
+  <strong class="letter count-{letter.name}">"{letter.label} "</strong>
+}
+
+view Conditions(prediction: Prediction, is_lettered: Bool) {
+  sky = prediction.sky else return
+
   <div>
+    if is_lettered { <Initial letter={prediction.letter}/> }
     <span class="badge" class.success={sky.seeing() == :good}>{sky.seeing().label}</span>
     <div>
       <small>"Star "<Value of={sky.star_altitude}/>", Sun "<Value of={sky.sun_altitude}/></small>

@@ -1,5 +1,5 @@
 // The part of chapter 6 that says which eclipses would best tell the rival counts apart.
-import ../analysis/forecast { Occasion }
+import ../analysis/forecast { Occasion, Prediction }
 import ../desk
 import ../figures/axes { Frame }
 import ../figures/plot { Dot, Figure, Plot, Trace }
@@ -46,11 +46,17 @@ view UseButton(letter: Letter) {
 view Advice(all: [Occasion]) {
   live ranked = forecast.most_telling(all)
   live best = @ranked[..min(most_listed, @ranked.size)]
+  live is_one_sided = @best.any(it => not it.suits_all)
 
   <p class="ruling">
+    if @is_one_sided { "None of these eclipses is dark and high by every count. " }
     if forecast.first_decisive(all) is some(occasion) and occasion.contrast is some(contrast) {
-      "The first eclipse that would settle it is at "<When prediction={occasion.adopted}/>
-      ". Even the rivals that are hardest to tell apart differ then by "
+      if occasion.suits_all {
+        <SureLook occasion={occasion}/>
+      } else {
+        <OneSidedLook watchable={occasion.watchable}/>
+      }
+      " Even the rivals that are hardest to tell apart differ then by "
       <Value of={contrast.minutes}/>
       ", or "
       <Value of={contrast.strength}/>"."
@@ -58,13 +64,39 @@ view Advice(all: [Occasion]) {
       "No eclipse that you can watch in this stretch would settle it. Try looking further ahead."
     }
   </p>
-  <Power all={all} best={@best}/>
+  <Power all={all} best={@best} is_one_sided={@is_one_sided}/>
+  if @is_one_sided {
+    <p>
+      "For each of these, look at the time of a count that's in the running and is dark and high. "
+      "That can only confirm it or rule it out."
+    </p>
+  }
   if not @best.is_empty() {
     <div class="best"><Schedule label="The most telling eclipses" occasions={@best}/></div>
   }
 }
 
-view Power(all: [Occasion], best: [Occasion]) {
+view SureLook(occasion: Occasion) {
+  "The first eclipse that would settle it is at "<When prediction={occasion.adopted}/>"."
+  for rival in occasion.watchable if rival.letter != occasion.adopted.letter key rival.letter {
+    " By count {rival.letter.label} it comes at "<When prediction={rival}/>"."
+  }
+}
+
+view OneSidedLook(watchable: [Prediction]) {
+  names = watchable.map(it => it.letter.label).join(" or ")
+
+  "The first that's worth watching comes "
+  for i, prediction in watchable key prediction.letter {
+    if i > 0 { ", or " }
+    "by count {prediction.letter.label} at "<When prediction={prediction}/>
+    if prediction.sky is some(sky) { ", with the Sun at "<Value of={sky.sun_altitude}/> }
+  }
+  ". Looking can only confirm {names} or rule {if watchable.size == 1 { "it" } else { "them" }} out."
+}
+
+view Power(all: [Occasion], best: [Occasion], is_one_sided: Bool) {
+  dark_by = if is_one_sided { "at least one count" } else { "every count that's in the running" }
   start = all.first()?.adopted.on_earth.number else return
   points = all.map(it => (it.adopted.on_earth.number - start, it.power()))
   frame = Frame {
@@ -78,7 +110,7 @@ view Power(all: [Occasion], best: [Occasion]) {
     caption="""
       How clearly each coming eclipse would tell the rivals apart. Any above the dashed line would
       settle it. The dots are the best ones, which are listed below. If you've given your site,
-      they're all in a dark sky.
+      they're in a dark sky by {dark_by}.
       """
   >
     <Plot

@@ -89,3 +89,15 @@ test "if only a rival's eclipses are in the dark, they're recommended at its tim
   expect tab.has_text(css(".ruling"), "with the Sun at −24°")
   expect tab.has_text(css(".ruling"), "Looking can only confirm B or rule it out.")
 }
+
+test "each count has its own sky in the tables, which opens into its working" {
+  dates = ["2450000.0", "2450002.0", "2459998.0", "2460000.0"]
+  tab = with_rivals("HJD 2450000.0", "2", "0.0004", dates)
+  give_site(tab)
+  row = "[aria-label='Timetable'] tbody tr:first-child"
+  expect tab.texts(css("{row} .badge")) == ["Sky too bright", "Dark and high"]
+  expect tab.texts(css("{row} td:last-child .letter")) == ["A", "B"]
+  expect tab.texts(css(".best tbody tr:first-child .badge")) == ["Sky too bright", "Dark and high"]
+  tab.click(css("{row} small .numeral", text: "−24"))
+  expect tab.has_text(css(".working"), "The Sun's altitude")
+}
