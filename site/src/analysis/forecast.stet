@@ -66,9 +66,7 @@ const strength = recipe(
 pub fn occasions(found: Study, outlook: Outlook) -> List<Occasion> {
   line = found.adopted.line else return []
   first = nearest(found, found.adopted, outlook, outlook.start) else return []
-
-  // An occasion is at the adopted count's time. If that's ruled out, there'd be nothing to see.
-  letters = if found.rules_out(found.adopted) { [] } else { contenders(found) }
+  letters = to_tell_apart(found)
   var all = List<Occasion>(), cycle = first.cycle.count(), after = outlook.start
   if first.on_earth.number < outlook.start { cycle += 1 }
   while all.size < most_occasions {
@@ -86,7 +84,24 @@ pub fn occasions(found: Study, outlook: Outlook) -> List<Occasion> {
   all
 }
 
-// `letters` are the counts to tell apart.
+// The occasions to choose advice from. The one before the timetable's first has passed by the count
+// in use, but a rival's eclipse may still be there to watch.
+pub fn candidates(timetable: [Occasion], found: Study, outlook: Outlook) -> List<Occasion> {
+  first = timetable.first() else return []
+  passed = predict(found, found.adopted, outlook, first.adopted.cycle.count() - 1)
+    else return timetable
+
+  // A parabola that turns back can put the cycle before at a later date.
+  if passed.on_earth.number >= outlook.start { return timetable }
+  lingering = occasion_of(passed, found, outlook, to_tell_apart(found))
+  if lingering.watchable.is_empty() { timetable } else { [lingering] + timetable }
+}
+
+// An occasion is at the adopted count's time. If that's ruled out, there'd be nothing to see.
+fn to_tell_apart(found: Study) -> List<Letter> {
+  if found.rules_out(found.adopted) { [] } else { contenders(found) }
+}
+
 fn occasion_of(adopted: Prediction, found: Study, outlook: Outlook, letters: [Letter]) -> Occasion {
   others = found.solutions
     .filter(it => it.letter != adopted.letter)

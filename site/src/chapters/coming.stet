@@ -43,6 +43,7 @@ pub view ComingChapter() {
   })
 
   live all = @outlook.map(it => forecast.occasions(desk.found, it)) else []
+  live candidates = @outlook.map(it => forecast.candidates(@all, desk.found, it)) else []
 
   task keep_time {
     loop {
@@ -89,7 +90,7 @@ pub view ComingChapter() {
   </div>
   if @all.first() is some(first) {
     <Next prediction={first.adopted}/>
-    <Telling all={@all}/>
+    <Telling all={@candidates}/>
     <h2>"The timetable"</h2>
     if @all.size == forecast.most_occasions {
       <p>"Only the first {@all.size} eclipses are considered."</p>

@@ -1,4 +1,4 @@
-import test_tabs { BrowserTab, css, open_tab }
+import test_tabs { BrowserTab, css, open_tab, wait }
 import ../figures/reading { dot_at, number_in }
 import ./visits { keep_two_rivals, paste_timings, start_own_star }
 
@@ -100,4 +100,19 @@ test "each count has its own sky in the tables, which opens into its working" {
   expect tab.texts(css(".best tbody tr:first-child .badge")) == ["Sky too bright", "Dark and high"]
   tab.click(css("{row} small .numeral", text: "−24"))
   expect tab.has_text(css(".working"), "The Sun's altitude")
+}
+
+// With one cycle fewer, eclipses come seven hours after count A's, which are at noon.
+test "a rival's eclipse tonight is recommended, though the count in use has had its own" {
+  dates = ["2450000.0", "2450002.0", "2459998.0", "2460000.0"]
+  tab = with_rivals("HJD 2450000.0", "2", "0.0004", dates)
+  for step in ["Counting cycles", "Drop count B", "Try one fewer"] { tab.click(step) }
+
+  // A test begins at 09:00 on 2027-03-01.
+  tab.close()
+  wait(6h)
+  later = open_tab("/?chapter=coming")
+  give_site(later)
+  expect later.texts(css(".headline"))[0].starts_with("2027-03-03")
+  expect later.has_text(css(".ruling"), "by count B at 2027-03-01 19:0")
 }
