@@ -120,3 +120,19 @@ test "a timing that's pasted again as an MJD or a calendar date is skipped" {
   paste_timings(tab, "JD 2461360.01001 0.0005")
   expect tab.is_visible("Added 1 timing.")
 }
+
+test "a paste with an unreadable line stays in the form until it's mended" {
+  tab = open_tab("/")
+  start_own_star(tab, declination: "+75")
+  tab.click("Clocks and light time")
+  tab.type("Clock", "hjd")
+  text = "2450002.0 0.001\n2450004,0 0.001\n2450006.0 0.001"
+  paste_timings(tab, text)
+  expect tab.count(css(".dated")) == 2
+  expect (tab.value("Timings to add"), tab.value("Clock")) == (text, "hjd")
+
+  tab.type("Timings to add", text.replace(",", "."))
+  tab.click("Add 3 timings")
+  expect tab.is_visible("Added 1 timing, and skipped 2 that you had already.")
+  expect (tab.value("Timings to add"), tab.value("Clock")) == ("", "")
+}
