@@ -134,3 +134,35 @@ test "a new star doesn't get the half-made paste of one that was deleted" {
     for step in ["The star", "Delete this star", "Delete"] { tab.click(step) }
   }
 }
+
+test "either form keeps its text and its choices just if adding them skips an unreadable line" {
+  is_night = each(false, true)
+  (extra, is_kept) = each(
+    ("", false),
+    ("# A remark", false),
+    ("2461402.50 0.5", false),
+    ("2461402,7 0.5", true),
+    ("JD 2461402.7 0.5", true),
+    ("Smith 2026-12-28 02:14", true),
+  )
+  text = "{List.filled_by(12, i => "2461402.{50 + i} 0.5").join("\n")}\n{extra}"
+  (chapter, box) = if is_night {
+    ("mirror", "Readings to add")
+  } else {
+    ("clocks", "Timings to add")
+  }
+
+  var fields: List<(Text, Text)> = [(box, text), ("Clock", "hjd")]
+  if is_night { fields.push(("Name for the night", "Monday")) }
+
+  tab = open_tab("/?chapter={chapter}")
+  for (field, typed) in fields { tab.type(field, typed) }
+  if is_night { tab.type("Brightness", "flux") }
+  tab.click(css("form .primary"))
+  expect not tab.is_disabled("Undo")
+  for (field, typed) in fields {
+    expect tab.value(field) == if is_kept { typed } else { "" }
+  }
+
+  if is_night { expect tab.value("Brightness") == "flux" }
+}
