@@ -175,8 +175,9 @@ view TimingsForm() {
     skipped = if repeats > 0 { ", and skipped {repeats} that you had already" } else { "" }
     toasts.show("Added {(timings.found.size - repeats).with_noun("timing", "timings")}{skipped}.")
 
-    // The next paste may be on another clock.
-    @typed = desk.Typed {}
+    // A line that can't be read stays to be mended. Otherwise the next paste may be on another
+    // clock.
+    if timings.problems.is_empty() { @typed = desk.Typed {} }
   }
 
   <form on.submit={add()}>

@@ -39,7 +39,7 @@ test "a paste needs a clock, and says what it skips" {
   expect tab.texts(css(".badge")) == ["2 on HJD (UTC), already corrected to the Sun"]
   tab.click("Add 2 timings, skipping 1 line")
   expect tab.is_visible("Added 1 timing, and skipped 1 that you had already.")
-  expect tab.value("Clock") == "" and tab.count(css(".dated")) == 19
+  expect tab.value("Clock") == "hjd" and tab.count(css(".dated")) == 19
   tab.click("Remove 2451490.5 HJD (UTC)")
   expect tab.count(css(".dated")) == 18
 }

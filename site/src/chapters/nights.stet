@@ -149,7 +149,7 @@ view ReadingsForm(on.add) {
   fn add() {
     if not @can_add { return }
     desk.change(subject => @pasted.add_to(edit subject, @typed.name, @typed.measure))
-    @typed = desk.Typed { measure: @typed.measure }
+    if @pasted.problems.is_empty() { @typed = desk.Typed { measure: @typed.measure } }
     on.add()
   }
 
