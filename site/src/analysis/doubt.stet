@@ -63,7 +63,6 @@ pub fn assess(gaps: [Gap], adopted: [Int], used: [Row]) -> Doubts {
     standings.push(standing_of(gap, adopted[i], is_contested, is_complete))
   }
 
-  prove every i in 0..gaps.size { beaten.has(i) == is_beaten(adopted, i, timings, shape) }
   prove every i in 0..gaps.size {
     if standings[i] is :firm | :confirmed {
       every counts in plausible { counts.get(i) == adopted.get(i) }

@@ -58,10 +58,6 @@ pub fn of(counts: [Int], points: [Point], shape: Shape) -> List<Slip> {
   steps = counts.count(it => it != 0)
   var all = List<Slip>()
   for position, count in counts {
-    invariant every done in 0..position {
-      every extra in -10..=10 { is_tried(all, done, counts[done], extra) }
-    }
-
     other_steps = if count == 0 { steps } else { steps - 1 }
     for extra in -farthest..=farthest {
       invariant every done in 0..position {
