@@ -136,3 +136,24 @@ test "a paste with an unreadable line stays in the form until it's mended" {
   expect tab.is_visible("Added 1 timing, and skipped 2 that you had already.")
   expect (tab.value("Timings to add"), tab.value("Clock")) == ("", "")
 }
+
+const star_with_repeat = `{"name":"Old","catalog":{"right_ascension":45,"declination":15,`
+  + `"epoch":{"julian":2450000},"epoch_scale":"hjd","period":2,"period_error":0.002},`
+  + `"observations":[{"id":1,"label":"","scale":"jd",`
+  + `"evidence":{"timing":{"time":{"julian":2461360.01},"error":0.003}}},`
+  + `{"id":2,"label":"","scale":"jd",`
+  + `"evidence":{"timing":{"time":{"modified":61359.51},"error":0.003}}}],"next_id":3}`
+
+test "a star that was saved with a repeat opens with both timings" {
+  tab = open_tab("/?chapter=star")
+  if each(true, false) {
+    tab.store(:local, "shelf", `{"volumes":[{"id":0,"star":` + star_with_repeat + `}]}`)
+    tab.reload()
+  } else {
+    tab.add_file("old.json", "application/json", star_with_repeat.bytes)
+    tab.type(css("input[type=file]"), "old.json")
+  }
+
+  tab.click("Clocks and light time")
+  expect tab.count(css(".dated")) == 2
+}
