@@ -37,6 +37,12 @@ fn running_summaries(points: [Point]) -> List<Summary> {
   all
 }
 
+// The squares of cycles that are far from the weightiest timings would drown their bend.
+fn centered(points: [Point]) -> List<Point> {
+  middle = (points.sum(it => it.weight * it.cycle) / points.sum(it => it.weight)).round()
+  points.map(it => Point { ..it, cycle: it.cycle - middle })
+}
+
 // The χ² of both runs together, once the later one's cycle numbers have gone up by `extra`.
 fn joined_misfit(earlier: Summary, later: Summary, extra: F64, unknowns: Int) -> F64 {
   var both = earlier
@@ -53,7 +59,7 @@ pub fn of(counts: [Int], points: [Point], shape: Shape) -> List<Slip> {
     every extra in -10..=10 { is_tried(result, position, count, extra) }
   }
 
-  recounted = quick_fit.recounted(points, counts)
+  recounted = centered(quick_fit.recounted(points, counts))
   (earlier, later) = (running_summaries(recounted), running_summaries(recounted.reversed()))
   steps = counts.count(it => it != 0)
   var all = List<Slip>()

@@ -3,11 +3,7 @@ import ../notebook/star { TimingError }
 type Count = Int where 0 <= it <= 3000
 type Step { count: Count, lateness: i8, error: TimingError }
 
-test "each slip has the χ² that fitting it from scratch gives" (
-  steps: [Step],
-  first_cycle: i16,
-  shape: Shape,
-) {
+fn expect_as_from_scratch(steps: [Step], first_cycle: Int, shape: Shape) {
   var points = [Point { cycle: F64(first_cycle), time: 0.0, weight: 1e6 }].list(), cycles = 0
   for step in steps {
     cycles += step.count
@@ -22,4 +18,22 @@ test "each slip has the χ² that fitting it from scratch gives" (
     wanted = quick_fit.chi_square(quick_fit.recounted(points, slip.applied_to(counts)), shape)
     expect slip.misfit.is_near(wanted, 0.01 + 1e-6 * wanted)
   }
+}
+
+test "each slip has the χ² that fitting it from scratch gives" (
+  steps: [Step],
+  first_cycle: i16,
+  shape: Shape,
+) {
+  expect_as_from_scratch(steps, first_cycle, shape)
+}
+
+test "no digits are lost for very sharp timings that are far from the epoch" {
+  sharp = Step { count: 1, lateness: 0, error: 0.000001 }
+  steps = [
+    sharp,
+    Step { ..sharp, count: 0, lateness: -1 },
+    Step { count: 0, lateness: 0, error: 0.8 },
+  ]
+  expect_as_from_scratch(steps, -2173, :parabola)
 }
