@@ -88,8 +88,8 @@ pub fn occasions(found: Study, outlook: Outlook) -> List<Occasion> {
 // in use, but a rival's eclipse may still be there to watch.
 pub fn candidates(timetable: [Occasion], found: Study, outlook: Outlook) -> List<Occasion> {
   first = timetable.first() else return []
-  passed = predict(found, found.adopted, outlook, first.adopted.cycle.count() - 1)
-    else return timetable
+  passed =
+    predict(found, found.adopted, outlook, first.adopted.cycle.count() - 1) else return timetable
 
   // A parabola that turns back can put the cycle before at a later date.
   if passed.on_earth.number >= outlook.start { return timetable }
