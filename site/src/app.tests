@@ -136,6 +136,7 @@ test "a new star doesn't get the half-made paste of one that was deleted" {
 }
 
 test "either form keeps its text and its choices just if adding them skips an unreadable line" {
+  set_time_limit(120s)
   is_night = each(false, true)
   (extra, is_kept) = each(
     ("", false),
