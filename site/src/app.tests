@@ -103,10 +103,12 @@ test "every field of a half-filled form waits for its own star, wherever the rea
   forms: List<(Chapter, Text, Text)> = [
     (:mirror, "Readings to add", "2461402.5 9.4"),
     (:mirror, "Clock", "bjd"),
+    (:mirror, "Kind of eclipse", "secondary"),
     (:mirror, "Brightness", "flux"),
     (:mirror, "Name for the night", "Monday"),
     (:clocks, "Timings to add", "2451490.5"),
     (:clocks, "Clock", "hjd"),
+    (:clocks, "Kind of eclipse", "secondary"),
   ]
 
   tab = open_tab("/")
@@ -159,11 +161,13 @@ test "either form keeps its text and its choices just if adding them skips an un
   tab = open_tab("/?chapter={chapter}")
   for (field, typed) in fields { tab.type(field, typed) }
   if is_night { tab.type("Brightness", "flux") }
+  tab.type("Kind of eclipse", "secondary")
   tab.click(css("form .primary"))
   expect not tab.is_disabled("Undo")
   for (field, typed) in fields {
     expect tab.value(field) == if is_kept { typed } else { "" }
   }
 
+  expect tab.value("Kind of eclipse") == if is_kept { "secondary" } else { "primary" }
   if is_night { expect tab.value("Brightness") == "flux" }
 }

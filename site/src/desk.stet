@@ -6,7 +6,7 @@ import ./analysis/old_saves
 import ./analysis/study
 import ./analysis/verdict
 import ./notebook/shelf { Shelf }
-import ./notebook/star { Measure, Star }
+import ./notebook/star { Kind, Measure, Star }
 import ./working/clock { TimeScale }
 
 pub type Form = timings | readings
@@ -15,6 +15,7 @@ pub type Form = timings | readings
 pub data Typed {
   text: Text = "",
   scale: TimeScale? = none,
+  kind: Kind = :primary,
   name: Text = "",
   measure: Measure = :magnitude,
 }

@@ -8,6 +8,7 @@ import ../desk
 import ../figures/orbit { Orbit, YearlySwing }
 import ../figures/plot { Figure }
 import ../notebook/paste
+import ../notebook/star { Kind }
 import ../parts/paste_box { PasteBox }
 import ../parts/working { Value }
 import ../sky/correction
@@ -30,8 +31,10 @@ pub view ClocksChapter() {
   <Timings all={@all}/>
   <h2>"Add earlier timings"</h2>
   <p>
-    "Give each line a time of primary eclipse, and then, if you have them, its uncertainty in days "
-    "and a label. A timing with no uncertainty is given {paste.assumed_error} d."
+    "Give each line a time of mid-eclipse, and then, if you have them, its uncertainty in days, a "
+    "mark for its kind and a label. The marks are I, Min I, p, pri or primary, and II, Min II, s, "
+    "sec or secondary. A line with no mark is of the kind that you choose, and one with no "
+    "uncertainty is given {paste.assumed_error} d."
   </p>
   <TimingsForm/>
 }
@@ -154,13 +157,19 @@ pub fn remove(id: Int) {
 
 const example = """
   HJD 2451204.4132  0.0005  Archive
-  BJD 2458512.49102  0.0002  Satellite
+  BJD 2458512.49102  0.0002  II  Satellite
   Geocentric 2026-12-28 02:14:05  0.001  My notebook
   """
 
+fn kinds_text(pasted: paste.Timings) -> Text {
+  Kind.all
+    .map(kind => pasted.found.count(it => it.kind == kind).with_noun(kind.name, kind.plural))
+    .join(" and ")
+}
+
 view TimingsForm() {
   var typed = desk.typed_in(:timings)
-  live pasted = paste.timings(@typed.text, @typed.scale)
+  live pasted = paste.timings(@typed.text, @typed.scale, unmarked: @typed.kind)
 
   task remember {
     restart on @typed
@@ -186,6 +195,7 @@ view TimingsForm() {
       sample={example}
       text={edit @typed.text}
       scale={edit @typed.scale}
+      kind={edit @typed.kind}
       problems={@pasted.problems}
     />
     <div class="row">
@@ -198,6 +208,7 @@ view TimingsForm() {
           <span class="badge">"{count} on {kind.label}, {kind.meaning}"</span>
         }
       }
+      if not @pasted.found.is_empty() { <span class="kinds">{kinds_text(@pasted)}</span> }
     </div>
   </form>
 }

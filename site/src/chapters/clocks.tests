@@ -157,3 +157,25 @@ test "a star that was saved with a repeat opens with both timings" {
   tab.click("Clocks and light time")
   expect tab.count(css(".dated")) == 2
 }
+
+const both_kinds = """
+  # Secondary minima included
+  2450000.0 0.001 I
+  2450003.0 0.001 s CCD
+  2450005.0 II 0.002
+  2450008.0 0.001 S. Jones
+  2450011.0 Min II
+  2450013.0 0.5 s
+  """
+
+test "the form counts each kind, and the choice is only for lines with no mark" {
+  tab = open_tab("/?chapter=clocks")
+  expect tab.value("Kind of eclipse") == "primary"
+  tab.type("Clock", "hjd")
+  tab.paste("Timings to add", both_kinds)
+  expect tab.texts(css(".kinds")) == ["2 primaries and 3 secondaries"]
+  expect tab.texts(css(".problems li"))
+    == ["Line 7: write an uncertainty as a plain number of days, such as 0.0005."]
+  tab.type("Kind of eclipse", "Secondary")
+  expect tab.texts(css(".kinds")) == ["1 primary and 4 secondaries"]
+}

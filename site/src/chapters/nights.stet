@@ -35,8 +35,8 @@ pub view NightsChapter() {
   }
   <h2>"Add a night of readings"</h2>
   <p>
-    "Give each line a time and a brightness, covering both the fall and the rise of one primary "
-    "eclipse. Any later columns are ignored."
+    "Give each line a time and a brightness, covering both the fall and the rise of one "
+    "eclipse, and say which kind it is. Any later columns are ignored."
   </p>
   <ReadingsForm
     on.add={
@@ -148,7 +148,7 @@ view ReadingsForm(on.add) {
 
   fn add() {
     if not @can_add { return }
-    desk.change(subject => @pasted.add_to(edit subject, @typed.name, @typed.measure))
+    desk.change(subject => @pasted.add_to(edit subject, @typed.name, @typed.measure, kind: @typed.kind))
     if @pasted.problems.is_empty() { @typed = desk.Typed { measure: @typed.measure } }
     on.add()
   }
@@ -159,6 +159,7 @@ view ReadingsForm(on.add) {
       sample={example}
       text={edit @typed.text}
       scale={edit @typed.scale}
+      kind={edit @typed.kind}
       problems={@pasted.problems}
     >
       <label>

@@ -1,9 +1,10 @@
 // Reads pasted timings and brightness readings, and adds them to a star.
 import ../sky/dates
 import ../working/clock { TimeScale }
+import ./kind_words
 import ./lines { Line, Problem, refuse }
 import ./repeats
-import ./star { Brightness, Curve, Measure, Observation, Reading, Star, Timing, TimingError }
+import ./star { Brightness, Curve, Kind, Measure, Observation, Reading, Star, Timing, TimingError }
 
 // About four minutes, which is usual for a timing made by eye.
 pub const assumed_error = 0.003
@@ -11,12 +12,12 @@ pub const assumed_error = 0.003
 // A curve is of one eclipse, so it can't run on for longer than this, in days.
 const longest_curve = 2.0
 
-pub data PastedTiming { label: Text, scale: TimeScale, timing: Timing }
+pub data PastedTiming { label: Text, scale: TimeScale, timing: Timing, kind: Kind = :primary }
 pub data Timings { found: List<PastedTiming>, problems: List<Problem> }
 pub data Readings { scale: TimeScale?, found: List<Reading>, problems: List<Problem> }
 
-// Each line has a time, and may go on with an uncertainty in days and a label.
-pub fn timings(text: Str, chosen: TimeScale?) -> Timings {
+// Each line has a time, and may go on with an uncertainty in days, a mark for its kind and a label.
+pub fn timings(text: Str, chosen: TimeScale?, unmarked: Kind = :primary) -> Timings {
   // Each timing has the time and the clock of one and the same line, and no line goes unmentioned.
   spec read = lines.split(text, chosen)
   claim every pasted in result.found {
@@ -30,7 +31,7 @@ pub fn timings(text: Str, chosen: TimeScale?) -> Timings {
   (timed, unread) = lines.split(text, chosen)
   var found = List<PastedTiming>(), problems = unread
   for line in timed {
-    found.push(timing_on(line) catch e {
+    found.push(timing_on(line, unmarked) catch e {
       problems.push(Problem { line: line.number, reason: e.reason })
       continue
     })
@@ -50,7 +51,8 @@ pub fn Timings.add_to(self, edit subject: Star) -> Int {
   claim @adds_nothing_to(subject)
   claim if @adds_nothing_to(old subject) { identical(subject, old subject) }
 
-  // Each that's new in the star repeats none before it, and has the clock that was found for it.
+  // Each that's new in the star repeats none before it, and has the clock and the kind that were
+  // found for it.
   claim every i in had.size..subject.observations.size {
     every j in 0..i {
       not repeats.are_one(subject.observations[j].evidence, subject.observations[i].evidence)
@@ -65,7 +67,8 @@ pub fn Timings.add_to(self, edit subject: Star) -> Int {
   for done, pasted in @found {
     invariant every i in 0..done { @is_repeat_at(i) or subject.has(:timing(@found[i].timing)) }
 
-    if @is_repeat_at(done) or not subject.add(pasted.label, pasted.scale, :timing(pasted.timing)) {
+    if @is_repeat_at(done)
+        or not subject.add(pasted.label, pasted.scale, :timing(pasted.timing), kind: pasted.kind) {
       skipped += 1
     }
   }
@@ -86,16 +89,20 @@ spec fn Timings.adds_nothing_to(self, subject: Star) -> Bool {
 spec fn is_stored_as(pasted: PastedTiming, stored: Observation) -> Bool {
   identical(stored.evidence, :timing(pasted.timing))
     and stored.scale == pasted.scale
+    and stored.kind == pasted.kind
     and not stored.is_excluded
 }
 
-fn timing_on(line: Line) -> PastedTiming {
-  stated = stated_error(line.rest)
+fn timing_on(line: Line, unmarked: Kind) -> PastedTiming {
+  var words = copy line.rest
+  leading = kind_words.take_mark(edit words)
+  stated = stated_error(words)
   error = TimingError.of(stated else assumed_error)
     else refuse("an uncertainty is in days, from 0.000001 to 1")
-  label = line.rest[if stated is none { 0 } else { 1 }..]
+  if stated is not none { _ = words.remove(0) }
+  kind = leading else kind_words.take_mark_after_error(edit words) else unmarked
   timing = Timing { time: line.time, error, is_error_assumed: stated is none }
-  PastedTiming { label: label.join(" "), scale: line.scale, timing }
+  PastedTiming { label: words.join(" "), scale: line.scale, timing, kind }
 }
 
 const short_units = [
@@ -110,11 +117,11 @@ fn stated_error(words: [Text]) -> F64? {
   first = try words.first()
   stated = lines.number_in(first)
   number_end = first.bytes.skip(0, figures)
-  is_misleading = if stated is none {
-    number_end > 0 and (is_short_unit(first[number_end..]) or first[number_end..] == "d")
-  } else {
+  is_misleading = if stated is some(number) {
     // A whole number counts in the time's last digit, as in 2451234.5123(1), or is another column.
-    first.to_int() is not none or is_short_unit(words.get(1) else "")
+    first.to_int() is not none or is_unit_of(number, words.get(1) else "")
+  } else {
+    number_end > 0 and (is_short_unit(first[number_end..]) or first[number_end..] == "d")
   }
 
   if is_misleading {
@@ -122,6 +129,11 @@ fn stated_error(words: [Text]) -> F64? {
   }
 
   stated
+}
+
+// No timing is good to under a tenth of a second, so after a smaller number, "s" marks a secondary.
+fn is_unit_of(number: F64, word: Str) -> Bool {
+  if word.lower_ascii() is "s" | "sec" { number >= 0.1 } else { is_short_unit(word) }
 }
 
 fn is_short_unit(word: Str) -> Bool { short_units.has(word.strip_suffix(".") else word) }
@@ -184,7 +196,13 @@ fn filled(line: Str, has_tab_cells: Bool) -> Text {
 pub fn Readings.curve(self, measure: Measure) -> Curve { Curve { measure, readings: @found } }
 
 // A night with a blank name is called after its date.
-pub fn Readings.add_to(self, edit subject: Star, name: Str, measure: Measure) {
+pub fn Readings.add_to(
+  self,
+  edit subject: Star,
+  name: Str,
+  measure: Measure,
+  kind: Kind = :primary,
+) {
   spec had = old subject.observations
   spec night = star.Evidence.curve(Curve { measure, readings: @found })
   claim identical(subject.rivals, old subject.rivals)
@@ -195,6 +213,7 @@ pub fn Readings.add_to(self, edit subject: Star, name: Str, measure: Measure) {
       and identical(subject.observations, had + [stored])
       and identical(stored.evidence, night)
       and stored.scale == @scale
+      and stored.kind == kind
   }
 
   (some(scale), some(first)) = (@scale, @found.first()) else return
@@ -204,7 +223,7 @@ pub fn Readings.add_to(self, edit subject: Star, name: Str, measure: Measure) {
     "{name.trim()}"
   }
 
-  _ = subject.add(label, scale, :curve(@curve(measure)))
+  _ = subject.add(label, scale, :curve(@curve(measure)), kind: kind)
 }
 
 fn reading_on(line: Line, middle: Line) -> Reading {

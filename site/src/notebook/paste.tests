@@ -190,3 +190,63 @@ test "an uncertainty is read as the days that were meant, or else refused" {
 test "a column's heading still settles the clock below an ephemeris" {
   expect scales("# Epoch HJD 2450000.0\nHJD error\n2461360.5000 0.0005", none) == [:hjd]
 }
+
+test "a mark wins over the choice, on either side of the uncertainty and in any capitals" (
+  chosen: Kind,
+  is_upper: Bool,
+) {
+  marks: List<(Kind, List<Text>)> = [
+    (:primary, ["I", "i", "Min I", "p", "pri", "Primary"]),
+    (:secondary, ["II", "ii", "Min II", "s", "sec", "Secondary"]),
+  ]
+  places: List<(Text, F64)> = [
+    ("_", assumed_error), ("0.002 _", 0.002), ("_ 0.002", 0.002), ("HJD (_) ± 0.002", 0.002),
+    (", 0.002, _,", 0.002), ("0.002 d _", 0.002),
+  ]
+
+  for (kind, words) in marks {
+    for word in words {
+      for (place, error) in places {
+        mark = if is_upper { word.upper_ascii() } else { word }
+        text = "2450003.0 {place.replace("_", mark)} CCD"
+        found = timings(text, :hjd, unmarked: chosen).found
+        expect (text, found.map(it => (it.kind, it.timing.error, it.label)))
+          == (text, [(kind, error, "CCD")])
+      }
+    }
+  }
+}
+
+test "a word that's elsewhere, or only like a mark, stays in the label" (chosen: Kind) {
+  for label in ["S. Jones", "Smith II", "III", "Min", "Min III", "I.", "Prime", "d Smith"] {
+    text = "# Secondary minima\nHJD Min II\n2450003.0 0.001 {label}\n2450005.0 {label}"
+    found = timings(text, :hjd, unmarked: chosen).found
+    expect found.map(it => (it.kind, it.label)) == [(chosen, "{label}"), (chosen, "{label}")]
+  }
+}
+
+// None means that the line has to be refused.
+test "a unit isn't taken for a mark, and only a line's first mark counts" {
+  ways: List<(Text, Kind?)> = [
+    ("0.099 s", :secondary), ("0.1 s", none), ("0.5 sec", none), ("0.5 S", none), ("30 s", none),
+    ("0.001 s.", none), ("0.001s", none), ("0.001 seconds", none), ("0.5 II", :secondary),
+    ("0.001 min II", none), ("min II", :secondary), ("II 0.5 s", none), ("II 0.5 min", none),
+    ("II 4", none), ("II 0.002 I", :secondary),
+  ]
+
+  for (written, kind) in ways {
+    pasted = timings("2450003.0 {written}", :hjd)
+    expect (written, pasted.found.first()?.kind) == (written, kind)
+  }
+}
+
+test "timings and nights are stored with their kinds, and a repeat doesn't change one" {
+  var subject = star_timed_at([])
+  expect timings("2450003.0\n2450004.0 I", :hjd, unmarked: :secondary).add_to(edit subject) == 0
+  expect timings("2450003.0 I\n2450004.0 II", :hjd).add_to(edit subject) == 2
+  for kind in [Kind.secondary, :primary] {
+    readings("2451544.6 9.5 I", :jd).add_to(edit subject, "", :flux, kind: kind)
+  }
+
+  expect subject.observations.map(it => it.kind) == [:secondary, :primary, :secondary]
+}

@@ -32,6 +32,12 @@ pub data Curve { measure: Measure, readings: List<Reading> }
 pub data Timing { time: Written, error: TimingError, is_error_assumed: Bool = false }
 pub type Evidence = timing(Timing) | curve(Curve)
 
+// The two eclipses of an orbit.
+pub table Kind | label: Str  | plural: Str {
+  primary      | "Primary"   | "primaries"
+  secondary    | "Secondary" | "secondaries"
+}
+
 // One eclipse that somebody watched.
 pub data Observation {
   id: Int,
@@ -39,6 +45,7 @@ pub data Observation {
   scale: TimeScale,
   evidence: Evidence,
   is_excluded: Bool = false,
+  kind: Kind = :primary,
 }
 
 pub type JulianDate = F64 where 2_300_000.0 <= it <= 2_600_000.0
@@ -103,21 +110,21 @@ fn Star.gave_out(self, ids: [Int]) -> Bool {
   Set.of(ids).size == ids.size and ids.all(id => id < @next_id)
 }
 
-// Returns false if the star has this evidence already, even on another clock. Counting it twice
-// would make the period look better known than it is.
-pub fn Star.add(edit self, label: Str, scale: TimeScale, evidence: Evidence) -> Bool {
+// Returns false if the star has this evidence already, even on another clock or as the other
+// kind. Counting it twice would make the period look better known than it is.
+pub fn Star.add(edit self, label: Str, scale: TimeScale, evidence: Evidence, kind: Kind = :primary) -> Bool {
   claim identical(self, Star { ..old self, observations: @observations, next_id: @next_id })
   claim result == not (old self).has(evidence)
   claim if not result { identical(self, old self) }
 
   // It's stored as it was given, on that clock, in use, and under an id that's not given out again.
   claim if result {
-    added = Observation { id: old @next_id, label, scale, evidence, is_excluded: false }
+    added = Observation { id: old @next_id, label, scale, evidence, is_excluded: false, kind }
     identical(@observations, old @observations + [added]) and @next_id > added.id
   }
 
   if @has(evidence) { return false }
-  @observations.push(Observation { id: @next_id, label, scale, evidence })
+  @observations.push(Observation { id: @next_id, label, scale, evidence, kind })
   @next_id += 1
   true
 }

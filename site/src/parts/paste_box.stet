@@ -1,5 +1,6 @@
 // The parts that the forms for pasting timings and readings share.
 import ../notebook/lines { Problem }
+import ../notebook/star { Kind }
 import ../working/clock { TimeScale }
 import ./star_form { ClockChoice }
 
@@ -10,6 +11,7 @@ pub view PasteBox(
   sample: Str,
   edit text: Text,
   edit scale: TimeScale?,
+  edit kind: Kind,
   problems: [Problem],
   children: view(),
 ) {
@@ -18,6 +20,12 @@ pub view PasteBox(
   </label>
   <div class="controls">
     <label>"Clock" <ClockChoice scale={edit @scale} blank="As the text says"/></label>
+    <label>
+      "Kind of eclipse"
+      <select value={edit @kind}>
+        for choice in Kind.all { <option value={choice.name}>{choice.label}</option> }
+      </select>
+    </label>
     children()
   </div>
   if not problems.is_empty() {
