@@ -1,13 +1,38 @@
 // Numbers the eclipses. Cycles are counted gap by gap, and not each from the epoch, so that a doubt
-// belongs to the one gap that causes it.
-import ../working/quantity { Quantity, date_recipe, given, recipe, work, work_exactly }
+// belongs to the one gap that causes it. The counting is all in whole cycles, from the primary
+// that begins each orbit, and a secondary's phase is added last.
+import ../notebook/star { Kind }
+import ../working/quantity { Quantity, Recipe, date_recipe, given, recipe, work, work_exactly }
 import ./eclipses { Eclipse, Ephemeris }
 
-// The stretch between two heliocentric dates, measured in starting periods.
-pub data Gap { from: F64, to: F64, span: Quantity, spread: Quantity, nearest: Quantity }
+// The kinds of eclipse at the two ends of a gap.
+pub data Ends { from: Kind, to: Kind }
 
-// An eclipse with its cycle number. `offset` is its O−C in days, and `minutes` is the same.
-pub data Row { eclipse: Eclipse, cycle: Quantity, offset: Quantity, minutes: Quantity }
+// The stretch between two heliocentric dates, measured in starting periods. Its count is a whole
+// number, such as `nearest`, plus `fraction`, which is the phase at its end less that at its start.
+pub data Gap {
+  from: F64,
+  to: F64,
+  ends: Ends,
+  fraction: F64,
+  span: Quantity,
+  spread: Quantity,
+  nearest: Quantity,
+}
+
+// An eclipse with its cycle number, which is the whole number `orbit` plus `phase`. `offset` is its
+// O−C in days, and `minutes` is the same.
+pub data Row {
+  eclipse: Eclipse,
+  orbit: Quantity,
+  phase: F64,
+  cycle: Quantity,
+  offset: Quantity,
+  minutes: Quantity,
+}
+
+// An eclipse at a heliocentric date, whose whole cycles are settled.
+pub data Post { date: Quantity, kind: Kind, orbit: Quantity }
 
 const gap_span = recipe("Periods in a gap", "q(t₂, t₁, P₀) = (t₂ - t₁) / P₀", "cycles", :places(3))
 
@@ -25,6 +50,53 @@ const gap_spread = recipe(
 const nearest_count = recipe("Nearest whole count", "n(q) = round(q)", "cycles", :places(0))
 const count_forward = recipe("Cycle number", "E(n, E₁) = E₁ + n", "", :places(0))
 const count_back = recipe("Cycle number", "E(n, E₂) = E₂ - n", "", :places(0))
+
+const whole_cycles = "Whole cycles"
+
+const nearest_to_secondary = recipe(
+  whole_cycles,
+  "n(q, φ) = max(0, round(q - φ))",
+  "cycles",
+  :places(0),
+  note: "From a primary to a secondary is a whole number of cycles, and the phase.",
+)
+
+const nearest_to_primary = recipe(
+  whole_cycles,
+  "n(q, φ) = max(1, round(q + φ))",
+  "cycles",
+  :places(0),
+  note: "From a secondary to a primary is a whole number of cycles, less the phase.",
+)
+
+const nearest_from_epoch = recipe(whole_cycles, "n(q, φ) = round(q - φ)", "cycles", :places(0))
+const gap_to_secondary = recipe("Cycles in a gap", "m(n, φ) = n + φ", "cycles", :places(0))
+const gap_to_primary = recipe("Cycles in a gap", "m(n, φ) = n - φ", "cycles", :places(0))
+const secondary_cycle = recipe("Cycle number", "E(N, φ) = N + φ", "", :places(0))
+
+const count_to_secondary = recipe(
+  whole_cycles,
+  "N(t, t₁, E₁, P, φ) = E₁ + round((t - t₁) / P - φ)",
+  "",
+  :places(0),
+  note: "This takes the nearest secondary, counting from a primary.",
+)
+
+const count_to_primary = recipe(
+  "Cycle number",
+  "E(t, t₁, N₁, P, φ) = N₁ + round((t - t₁) / P + φ)",
+  "",
+  :places(0),
+  note: "This takes the nearest primary, counting from a secondary.",
+)
+
+const secondary_from_epoch = recipe(
+  whole_cycles,
+  "N(t, T₀, P₀, φ) = round((t - T₀) / P₀ - φ)",
+  "",
+  :places(0),
+  note: "Counting starts from the timing that's nearest to the epoch.",
+)
 
 const count_from_epoch = recipe(
   "Cycle number",
@@ -53,7 +125,7 @@ pub fn gaps(all: [Eclipse], ephemeris: Ephemeris) -> List<Gap> {
   used = all.filter(it => not it.is_excluded)
   List.filled_by(
     max(0, used.size - 1),
-    i => gap(used[i].at_sun, used[i].error, used[i + 1], ephemeris),
+    i => gap(used[i].at_sun, used[i].error, used[i].kind, used[i + 1], ephemeris),
   )
 }
 
@@ -61,14 +133,28 @@ pub fn gaps(all: [Eclipse], ephemeris: Ephemeris) -> List<Gap> {
 pub fn epoch_gap(all: [Eclipse], ephemeris: Ephemeris) -> Gap? {
   used = all.filter(it => not it.is_excluded)
   no_error = given("Uncertainty of the epoch", "0", :plain("d"), :chosen, "It's taken as exact.")
-  gap(ephemeris.epoch, no_error, used[try nearest_to(used, ephemeris.epoch)], ephemeris)
+  end = used[try nearest_to(used, ephemeris.epoch)]
+  found = gap(ephemeris.epoch, no_error, :primary, end, ephemeris)
+  if end.kind == :primary { return found }
+
+  // Unlike the others, this gap may run backward.
+  Gap { ..found, nearest: work(nearest_from_epoch, [found.span, ephemeris.phase]) }
 }
 
-fn gap(start: Quantity, start_error: Quantity, end: Eclipse, ephemeris: Ephemeris) -> Gap {
+fn gap(
+  start: Quantity,
+  start_error: Quantity,
+  start_kind: Kind,
+  end: Eclipse,
+  ephemeris: Ephemeris,
+) -> Gap {
   span = work(gap_span, [end.at_sun, start, ephemeris.period])
+  ends = Ends { from: start_kind, to: end.kind }
   Gap {
     from: start.number,
     to: end.at_sun.number,
+    ends,
+    fraction: ephemeris.phase_of(ends.to) - ephemeris.phase_of(ends.from),
     span,
     spread: work(gap_spread, [
       span,
@@ -77,8 +163,45 @@ fn gap(start: Quantity, start_error: Quantity, end: Eclipse, ephemeris: Ephemeri
       end.error,
       ephemeris.period,
     ]),
-    nearest: work(nearest_count, [span]),
+    nearest: nearest_allowed(span, ends, ephemeris),
   }
+}
+
+fn nearest_allowed(span: Quantity, ends: Ends, ephemeris: Ephemeris) -> Quantity {
+  match (ends.from, ends.to) {
+    (:primary, :secondary) => work(nearest_to_secondary, [span, ephemeris.phase])
+    (:secondary, :primary) => work(nearest_to_primary, [span, ephemeris.phase])
+    else => work(nearest_count, [span])
+  }
+}
+
+// The fewest whole cycles that don't take a gap's count below zero.
+pub fn Ends.fewest(self) -> Int {
+  if @from == :secondary and @to == :primary { 1 } else { 0 }
+}
+
+// The gap's count as it's shown, given its whole cycles.
+pub fn Gap.counted_as(self, whole: Quantity, ephemeris: Ephemeris) -> Quantity {
+  match (@ends.from, @ends.to) {
+    (:primary, :secondary) => with_phase(gap_to_secondary, whole, ephemeris)
+    (:secondary, :primary) => with_phase(gap_to_primary, whole, ephemeris)
+    else => whole
+  }
+}
+
+// The cycle number of this kind of eclipse in an orbit.
+pub fn cycle_in(orbit: Quantity, kind: Kind, ephemeris: Ephemeris) -> Quantity {
+  if kind == :primary { orbit } else { with_phase(secondary_cycle, orbit, ephemeris) }
+}
+
+// The answer has as many places as the phase was entered with.
+fn with_phase(method: Recipe, whole: Quantity, ephemeris: Ephemeris) -> Quantity {
+  work(quantity.to_places(method, ephemeris.phase_places()), [whole, ephemeris.phase])
+}
+
+// What's counted for a primary is its cycle number, but for a secondary it's only the whole part.
+pub fn for_kind(method: Recipe, kind: Kind) -> Recipe {
+  if kind == :primary { method } else { quantity.retitled(method, whole_cycles) }
 }
 
 fn nearest_to(used: [Eclipse], date: Quantity) -> Int? {
@@ -86,19 +209,25 @@ fn nearest_to(used: [Eclipse], date: Quantity) -> Int? {
   distances.find(try distances.min())
 }
 
-pub fn nearest_between(start: Quantity, end: Quantity, ephemeris: Ephemeris) -> Quantity {
-  work(nearest_count, [work(gap_span, [end, start, ephemeris.period])])
+pub fn nearest_between(
+  start: Quantity,
+  end: Quantity,
+  ends: Ends,
+  ephemeris: Ephemeris,
+) -> Quantity {
+  nearest_allowed(work(gap_span, [end, start, ephemeris.period]), ends, ephemeris)
 }
 
-// From each row to the next, the cycle number goes up by that gap's count.
+// From each row to the next, the whole cycles go up by those of that gap's count.
 pub spec fn step_by(used: [Row], counts: [Quantity]) -> Bool {
   every i in 1..used.size {
-    used[i].cycle.shown_count() - used[i - 1].cycle.shown_count()
+    used[i].orbit.shown_count() - used[i - 1].orbit.shown_count()
       == counts.get(i - 1)?.shown_count()
   }
 }
 
-// `counts` has the cycles in each gap. Every eclipse gets a row, whether or not it's excluded.
+// `counts` has the whole cycles in each gap. Every eclipse gets a row, whether or not it's
+// excluded.
 pub fn number(all: [Eclipse], counts: [Quantity], ephemeris: Ephemeris) -> List<Row> {
   claim result.size == all.size
   claim every i, eclipse in all { identical(result[i].eclipse, eclipse) }
@@ -119,14 +248,14 @@ pub fn with_excluded(
   all: [Eclipse],
   used: [Row],
   ephemeris: Ephemeris,
-  cycle_of: fn(Eclipse) -> Quantity,
+  orbit_of: fn(Eclipse) -> Quantity,
 ) -> List<Row> {
   proved require identical(used.map(it => it.eclipse), all.filter(it => not it.is_excluded))
   claim result.size == all.size
   claim every i, eclipse in all { identical(result[i].eclipse, eclipse) }
   claim identical(result.filter(it => not it.eclipse.is_excluded), used)
   claim every made in result {
-    if made.eclipse.is_excluded { identical(made.cycle, cycle_of(made.eclipse)) }
+    if made.eclipse.is_excluded { identical(made.orbit, orbit_of(made.eclipse)) }
   }
 
   var numbered = List<Row>(), passed = 0
@@ -137,7 +266,7 @@ pub fn with_excluded(
     invariant identical(numbered.filter(it => not it.eclipse.is_excluded), used[..passed])
 
     if eclipse.is_excluded {
-      numbered.push(row(eclipse, cycle_of(eclipse), ephemeris))
+      numbered.push(row(eclipse, orbit_of(eclipse), ephemeris))
     } else {
       proof place_among_used(all, done)
       numbered.push(used[passed])
@@ -162,17 +291,24 @@ fn number_used(used: [Eclipse], counts: [Quantity], ephemeris: Ephemeris) -> Lis
 
   if used.is_empty() { return [] }
   start = nearest_to(used, ephemeris.epoch) else panic("a date isn't a number")
-  rows(used, chain(used.map(it => it.at_sun), counts, start, ephemeris), ephemeris)
+  rows(
+    used,
+    chain(used.map(it => it.at_sun), used.map(it => it.kind), counts, start, ephemeris),
+    ephemeris,
+  )
 }
 
 pub fn rows(all: [Eclipse], numbers: [Quantity], ephemeris: Ephemeris) -> List<Row> {
   List.filled_by(all.size, i => row(all[i], numbers[i], ephemeris))
 }
 
-fn row(eclipse: Eclipse, cycle: Quantity, ephemeris: Ephemeris) -> Row {
+fn row(eclipse: Eclipse, orbit: Quantity, ephemeris: Ephemeris) -> Row {
+  cycle = cycle_in(orbit, eclipse.kind, ephemeris)
   expected = work(calculated, [cycle, ephemeris.epoch, ephemeris.period])
   Row {
     eclipse,
+    orbit,
+    phase: ephemeris.phase_of(eclipse.kind),
     cycle,
     offset: work(late_by, [eclipse.at_sun, expected]),
     minutes: work(late_by_minutes, [eclipse.at_sun, expected]),
@@ -182,6 +318,7 @@ fn row(eclipse: Eclipse, cycle: Quantity, ephemeris: Ephemeris) -> Row {
 // Numbers the date at `start` from the epoch, and the others from that by the cycles between them.
 pub fn chain(
   dates: [Quantity],
+  kinds: [Kind],
   counts: [Quantity],
   start: Int,
   ephemeris: Ephemeris,
@@ -189,17 +326,17 @@ pub fn chain(
   claim result.size == dates.size
   claim every i in 1..dates.size { is_step(result, counts, i) }
 
-  var cycles = List.filled(dates.size, from_epoch(dates[start], ephemeris))
+  var cycles = List.filled(dates.size, from_epoch(dates[start], kinds[start], ephemeris))
   for i in start + 1..dates.size {
     invariant every k in start + 1..i { is_step(cycles, counts, k) }
 
-    cycles[i] = forward(cycles[i - 1], counts[i - 1])
+    cycles[i] = forward(cycles[i - 1], counts[i - 1], kinds[i])
   }
 
   for i in reverse 0..start {
     invariant every k in i + 1..dates.size { is_step(cycles, counts, k) }
 
-    cycles[i] = back(cycles[i + 1], counts[i])
+    cycles[i] = back(cycles[i + 1], counts[i], kinds[i])
   }
 
   cycles
@@ -210,27 +347,48 @@ spec fn is_step(cycles: [Quantity], counts: [Quantity], to: Int) -> Bool {
     and cycles[to].shown_count() - cycles[to - 1].shown_count() == counts.get(to - 1)?.shown_count()
 }
 
-pub fn forward(cycle: Quantity, count: Quantity) -> Quantity {
-  work_exactly(count_forward, [count, cycle], cycle.count() + count.count())
+pub fn forward(cycle: Quantity, count: Quantity, kind: Kind) -> Quantity {
+  work_exactly(for_kind(count_forward, kind), [count, cycle], cycle.count() + count.count())
 }
 
-fn back(cycle: Quantity, count: Quantity) -> Quantity {
-  work_exactly(count_back, [count, cycle], cycle.count() - count.count())
+fn back(cycle: Quantity, count: Quantity, kind: Kind) -> Quantity {
+  work_exactly(for_kind(count_back, kind), [count, cycle], cycle.count() - count.count())
 }
 
-fn from_epoch(date: Quantity, ephemeris: Ephemeris) -> Quantity {
-  work(count_from_epoch, [date, ephemeris.epoch, ephemeris.period])
+fn from_epoch(date: Quantity, kind: Kind, ephemeris: Ephemeris) -> Quantity {
+  match kind {
+    :primary => work(count_from_epoch, [date, ephemeris.epoch, ephemeris.period])
+    :secondary =>
+      work(secondary_from_epoch, [date, ephemeris.epoch, ephemeris.period, ephemeris.phase])
+  }
 }
 
 fn aside(eclipse: Eclipse, used: [Row], ephemeris: Ephemeris) -> Quantity {
   neighbor = nearest_to(used.map(it => it.eclipse), eclipse.at_sun)
-    else return from_epoch(eclipse.at_sun, ephemeris)
-  work(count_aside, [
-    eclipse.at_sun,
-    used[neighbor].eclipse.at_sun,
-    used[neighbor].cycle,
-    ephemeris.period,
-  ])
+    else return from_epoch(eclipse.at_sun, eclipse.kind, ephemeris)
+  post(used[neighbor].eclipse, used[neighbor].orbit)
+    .count_to(eclipse, ephemeris.period, count_aside, ephemeris)
+}
+
+pub fn post(eclipse: Eclipse, orbit: Quantity) -> Post {
+  Post { date: eclipse.at_sun, kind: eclipse.kind, orbit }
+}
+
+// The whole cycles of the nearest eclipse of the right kind. `alike` is the recipe for two of one
+// kind.
+pub fn Post.count_to(
+  self,
+  eclipse: Eclipse,
+  period: Quantity,
+  alike: Recipe,
+  ephemeris: Ephemeris,
+) -> Quantity {
+  inputs: List<Quantity> = [eclipse.at_sun, @date, @orbit, period]
+  match (@kind, eclipse.kind) {
+    (:primary, :secondary) => work(count_to_secondary, inputs + [ephemeris.phase])
+    (:secondary, :primary) => work(count_to_primary, inputs + [ephemeris.phase])
+    else => work(for_kind(alike, @kind), inputs)
+  }
 }
 
 pub spec fn have_same_in_use(a: [Eclipse], b: [Eclipse]) -> Bool {

@@ -1,6 +1,7 @@
-import ../notebook/star { Star, Timing }
-import ./helpers { epoch, star_timed_at, use_slipped }
+import ../notebook/star { Phase, Star, Timing }
+import ./helpers { epoch, star_timed_at, use_slipped, with_secondaries }
 import ./study
+import ./doubt
 
 // `slips` has the extra cycles in each gap, for a rival count.
 fn rows_of(take timed: Star, slips: [Int] = []) -> List<Text> {
@@ -58,4 +59,59 @@ test "eclipses are put in order by their times at the Sun" {
   var timed = star_timed_at([1492.5, 1492.502])
   timed.relabel(1, :jd)
   expect study.of(timed).adopted.rows.map(it => it.eclipse.id) == [2, 1]
+}
+
+fn counts_of(subject: Star) -> List<Text> {
+  found = study.of(subject)
+  List.filled_by(
+    found.gaps.size,
+    i => found.gaps[i].counted_as(found.adopted.counts[i], found.ephemeris).numeral,
+  )
+}
+
+test "a secondary's cycle number is a whole number plus the phase, on either side of the epoch" {
+  timed = with_secondaries(star_timed_at([-3.3, -1.29, 2.0, 10000.7]), [1, 2, 4], phase: 0.35)
+  expect rows_of(timed) == ["-1.65: 0.0", "-0.65: 14.4", "1: 0.0", "5000.35: 0.0"]
+  expect counts_of(timed) == ["1", "1.65", "4999.35"]
+  expect study.of(timed).doubts.standings.all(it => it == :firm)
+  expect study.of(timed).epoch_gap is some(gap) and not doubt.is_off_beat(gap)
+}
+
+test "an excluded timing takes the nearest cycle of its own kind" {
+  var timed = with_secondaries(star_timed_at([0.0, 1.8, 21.8, 22.0]), [2, 3], phase: 0.9)
+  for id in each([2, 4].list(), [1, 3].list(), [1, 2, 3, 4].list()) { timed.toggle(id) }
+  expect rows_of(timed) == ["0: 0.0", "0.9: 0.0", "10.9: 0.0", "11: 0.0"]
+}
+
+test "a gap isn't counted below zero, even if that would be nearer" {
+  expect counts_of(with_secondaries(star_timed_at([0.0, 0.02]), [2], phase: 0.9)) == ["0.9"]
+  expect counts_of(with_secondaries(star_timed_at([0.0, 0.02]), [1], phase: 0.1)) == ["0.9"]
+}
+
+type Step = Int where 1 <= it <= 500
+
+test "each gap takes the nearest count that its kinds allow, and its standing is measured from that" (
+  steps: [(Step, Bool); 4],
+  phase: Phase,
+) {
+  days = List.filled_by(4, i => 0.014 * F64(steps[..i + 1].sum(it => Int(it.0))))
+  found = study.of(
+    with_secondaries(star_timed_at(days), [1, 2, 3, 4].filter(id => steps[id - 1].1), phase: phase)
+  )
+  phases = steps.map(it => if it.1 { F64(phase) } else { 0.0 })
+  for i, gap in found.gaps {
+    length = (days[i + 1] - days[i]) / 2.0
+    allowed = List.filled_by(8, n => F64(n - 2) + phases[i + 1] - phases[i]).filter(it => it >= 0.0)
+    miss = allowed.map(it => (it - length).abs()).min() else panic("none is allowed")
+    count = gap.counted_as(found.adopted.counts[i], found.ephemeris).number
+    expect allowed.any(it => it.is_near(count, 1e-11))
+      and (count - length).abs().is_near(miss, 1e-9)
+    expect count.is_near(
+      found.adopted.rows[i + 1].cycle.number - found.adopted.rows[i].cycle.number,
+      1e-10,
+    )
+    if not miss.is_near(0.2, 1e-9) {
+      expect (found.doubts.standings[i] == :off_beat) == (miss > 0.2)
+    }
+  }
 }

@@ -1,4 +1,5 @@
-// Decides which cycle counts can be trusted.
+// Decides which cycle counts can be trusted. A count here is a gap's whole cycles, to which the gap
+// adds its own fraction if its ends are of two kinds.
 import ./cycles { Gap, Row }
 import ./quick_fit { Point, Shape }
 import ./slips
@@ -159,7 +160,8 @@ spec fn is_beaten(counts: [Int], position: Int, points: [Point], shape: Shape) -
 // that no slip of it fits far better.
 spec fn is_fair(given: Standing, gap: Gap, count: Int, is_unopposed: Bool) -> Bool {
   nearest = gap.nearest.shown_count()
-  is_uneven = (gap.span.number - gap.nearest.number).abs() > 0.2 and not allows(gap, nearest)
+  is_uneven =
+    (gap.span.number - (gap.nearest.number + gap.fraction)).abs() > 0.2 and not allows(gap, nearest)
   is_only_choice =
     count == nearest and not allows(gap, nearest - 1) and not allows(gap, nearest + 1)
   match given {
@@ -173,11 +175,13 @@ spec fn is_fair(given: Standing, gap: Gap, count: Int, is_unopposed: Bool) -> Bo
 // The starting period allows a count that's within three standard deviations of the gap's length.
 spec fn allows(gap: Gap, count: Int) -> Bool {
   Int.min_value() <= count <= Int.max_value()
-    and (F64(count) - gap.span.number).abs() < 3.0 * gap.spread.number
+    and (F64(count) + gap.fraction - gap.span.number).abs() < 3.0 * gap.spread.number
 }
 
 spec fn is_allowed_slip(gap: Gap, count: Int) -> Bool {
-  count >= 0 and (count - gap.nearest.shown_count()).abs() == 1 and allows(gap, count)
+  count >= gap.ends.fewest()
+    and (count - gap.nearest.shown_count()).abs() == 1
+    and allows(gap, count)
 }
 
 // These are the nearest counts, but for `count` in one gap.
@@ -208,7 +212,7 @@ table standing(is_uneven: Bool, is_contested: Bool, is_open: Bool, is_complete: 
 }
 
 fn is_within_reach(gap: Gap, count: Int) -> Bool {
-  (F64(count) - gap.span.number).abs() < 3.0 * gap.spread.number
+  (F64(count) + gap.fraction - gap.span.number).abs() < 3.0 * gap.spread.number
 }
 
 // Whether the starting period allows some count other than the nearest.
@@ -217,7 +221,7 @@ pub fn has_second_choice(gap: Gap) -> Bool {
 }
 
 pub fn is_off_beat(gap: Gap) -> Bool {
-  (gap.span.number - gap.nearest.number).abs() > 0.2
+  (gap.span.number - (gap.nearest.number + gap.fraction)).abs() > 0.2
     and not is_within_reach(gap, gap.nearest.count())
 }
 
@@ -233,8 +237,12 @@ fn by_trial_periods(gaps: [Gap]) -> (List<List<Int>>, Bool) {
   found = List.filled_by(2 * trials + 1, i => {
     stretch = 1.0 + F64(i - trials) * step
     gaps.map(gap => {
-      count = (gap.span.number * stretch).round().to_int_clamped()
-      if is_within_reach(gap, count) { count } else { gap.nearest.count() }
+      count = (gap.span.number * stretch - gap.fraction).round().to_int_clamped()
+      if count >= gap.ends.fewest() and is_within_reach(gap, count) {
+        count
+      } else {
+        gap.nearest.count()
+      }
     })
   })
 
@@ -257,7 +265,7 @@ fn by_allowed_slips(gaps: [Gap]) -> List<List<Int>> {
       invariant side < 1 or has_slip(found, gaps, i, nearest[i] - 1)
       invariant side < 2 or has_slip(found, gaps, i, nearest[i] + 1)
 
-      if count < 0 or not is_within_reach(gap, count) { continue }
+      if count < gap.ends.fewest() or not is_within_reach(gap, count) { continue }
       var counts = copy nearest
       counts[i] = count
       prove slips_only(counts, gaps, i, count)

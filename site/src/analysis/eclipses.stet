@@ -1,5 +1,5 @@
 // Turns a star's observations into times of eclipse, all on one clock.
-import ../notebook/star { Catalog, Measure, Observation, Timing }
+import ../notebook/star { Catalog, Kind, Measure, Observation, Timing }
 import ../sky/correction
 import ../sky/dates
 import ../sky/sun { Direction }
@@ -12,13 +12,22 @@ pub type Ephemeris {
   pub readonly epoch: Quantity,
   pub readonly period: Quantity,
   pub readonly period_error: Quantity,
+  pub readonly phase: Quantity,
   pub readonly direction: Direction,
 }
   claim correction.is_on(@epoch, :hjd)
 
+// What an eclipse of this kind adds to a whole cycle number.
+pub fn Ephemeris.phase_of(self, kind: Kind) -> F64 {
+  if kind == :primary { 0.0 } else { @phase.number }
+}
+
+pub fn Ephemeris.phase_places(self) -> Int { @phase.numeral.size - "0.".size }
+
 pub type Eclipse {
   pub readonly id: Int,
   pub readonly label: Text,
+  pub readonly kind: Kind,
   pub readonly scale: TimeScale,
   pub readonly seen: Quantity,
   pub readonly at_sun: Quantity,
@@ -36,6 +45,7 @@ pub type Outcome = timed(Mirror) | untimed(Trouble)
 pub data Night {
   id: Int,
   label: Text,
+  kind: Kind,
   scale: TimeScale,
   measure: Measure,
   samples: List<Sample>,
@@ -62,6 +72,7 @@ pub fn ephemeris(catalog: Catalog) -> Ephemeris {
       catalog.period_error.without_exponent(),
       "d",
     ),
+    phase: entered("Phase of the secondary", catalog.phase.without_exponent(), ""),
     direction,
   }
 }
@@ -72,10 +83,11 @@ fn entered(title: Str, numeral: Str, unit: Str) -> Quantity {
   given(title, numeral, :plain(unit), :entered, chapter_one)
 }
 
-// The eclipse is this observation's, with its clock and its mark. A timing's has the time and the
-// uncertainty that were stored.
+// The eclipse is this observation's, with its clock, its kind and its mark. A timing's has the time
+// and the uncertainty that were stored.
 pub spec fn Eclipse.is_from(self, observation: Observation) -> Bool {
   (@id, @scale, @is_excluded) == (observation.id, observation.scale, observation.is_excluded)
+    and @kind == observation.kind
     and if observation.evidence is :timing(timing) {
       dates.is_worked_from(@seen, timing.time) and @error.numeral == timing.error.without_exponent()
     }
@@ -83,7 +95,7 @@ pub spec fn Eclipse.is_from(self, observation: Observation) -> Bool {
 
 // The night is this observation's, with a sample for every reading, and is mirrored from those.
 pub spec fn Night.is_from(self, observation: Observation) -> Bool {
-  (@id, @scale) == (observation.id, observation.scale)
+  (@id, @scale, @kind) == (observation.id, observation.scale, observation.kind)
     and observation.evidence is :curve(curve)
     and mirror.are_samples_of(@samples, curve)
     and identical(@outcome, outcome_of(@samples, curve.measure, @scale))
@@ -123,7 +135,7 @@ pub fn time_all(observations: [Observation], direction: Direction) -> (List<Nigh
 
   var nights = List<Night>(), eclipses = List<Eclipse>()
   for observation in observations {
-    Observation { id, label, scale, .. } = observation
+    Observation { id, label, kind, scale, .. } = observation
     match observation.evidence {
       :timing(timing) => eclipses.push(from_timing(observation, timing, direction))
       :curve(curve) => {
@@ -133,7 +145,7 @@ pub fn time_all(observations: [Observation], direction: Direction) -> (List<Nigh
           eclipses.push(corrected(observation, found.best.axis, found.error, direction))
         }
 
-        nights.push(Night { id, label, scale, measure: curve.measure, samples, outcome })
+        nights.push(Night { id, label, kind, scale, measure: curve.measure, samples, outcome })
       }
     }
   }
@@ -176,8 +188,17 @@ fn corrected(
 ) -> Eclipse {
   proved require correction.is_on(seen, observation.scale)
 
-  Observation { id, label, scale, is_excluded, .. } = observation
-  Eclipse { id, label, scale, seen, at_sun: correction.to_sun(seen, direction), error, is_excluded }
+  Observation { id, label, kind, scale, is_excluded, .. } = observation
+  Eclipse {
+    id,
+    label,
+    kind,
+    scale,
+    seen,
+    at_sun: correction.to_sun(seen, direction),
+    error,
+    is_excluded,
+  }
 }
 
 // Two nights with the same readings in use get the same time and working, or the same refusal.

@@ -1,4 +1,4 @@
-import ../notebook/star { Catalog, Period, PeriodError, Star, Timing, TimingError }
+import ../notebook/star { Catalog, Kind, Period, PeriodError, Phase, Star, Timing, TimingError }
 import ./cycles
 import ./eclipses
 import ./steady { Steady }
@@ -30,10 +30,23 @@ pub fn star_timed_at(
   made
 }
 
+// The same, but the timings with these ids are secondaries.
+pub fn with_secondaries(take subject: Star, ids: [Int], phase: Phase = 0.5) -> Star {
+  subject.catalog.phase = phase
+  for edit it in subject.observations {
+    if ids.has(it.id) { it.kind = Kind.secondary }
+  }
+
+  subject
+}
+
 // Keeps a rival that has this many more cycles than count A in each gap, and uses it.
 pub fn use_slipped(edit subject: Star, extra: fn(Int) -> Int) {
   found = study.of(subject)
-  counts = List.filled_by(found.gaps.size, i => max(0, found.gaps[i].nearest.count() + extra(i)))
+  counts = List.filled_by(
+    found.gaps.size,
+    i => max(found.gaps[i].ends.fewest(), found.gaps[i].nearest.count() + extra(i)),
+  )
   subject.adopted = subject.keep_rival(found.marks_for(counts)) else panic("no room")
 }
 

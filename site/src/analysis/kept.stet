@@ -2,12 +2,9 @@
 // other timing is fitted in around those, by the count's own period.
 import ../notebook/star { Mark, Rival, are_distinct }
 import ../working/quantity { Quantity, given, recipe, work, work_exactly }
-import ./cycles { Row }
+import ./cycles { Ends, Post, Row }
 import ./eclipses { Eclipse, Ephemeris }
 import ./steady
-
-// A heliocentric date whose cycle number is settled.
-data Post { date: Quantity, cycle: Quantity }
 
 // A rival's count of just the eclipses in use. `asides` are those of its asides that still hold.
 data Tally { posts: List<Post>, asides: List<Mark>, rows: List<Row>, counts: List<Quantity> }
@@ -31,29 +28,35 @@ const count_onward = recipe(
   note: "This count wasn't made from this timing, so it takes the nearest cycle.",
 )
 
-// The marks of a count that has these cycles in the gaps between these eclipses.
+// The marks of a count that has these whole cycles in the gaps between these eclipses.
 pub fn marks(used: [Eclipse], counts: [Int]) -> List<Mark> {
   claim result.map(it => it.id) == used.map(it => it.id)
   claim every i, eclipse in used { identical(result[i].date, eclipse.at_sun.number) }
+  claim every i, eclipse in used { result[i].kind == eclipse.kind }
   claim every i in 1..result.size { result[i].cycle - result[i - 1].cycle == counts.get(i - 1) }
 
   var all = List<Mark>(), cycle = 0
   for i, eclipse in used {
     if i > 0 { cycle += counts[i - 1] }
-    all.push(Mark { id: eclipse.id, date: eclipse.at_sun.number, cycle: i32(cycle) })
+    all.push(Mark {
+      id: eclipse.id,
+      date: eclipse.at_sun.number,
+      cycle: i32(cycle),
+      kind: eclipse.kind,
+    })
   }
 
   all
 }
 
-// Any two timings that the rival was made from are as many cycles apart as it stored.
+// Any two timings that the rival was made from are as many whole cycles apart as it stored.
 pub spec fn keep_cycles_of(rows: [Row], rival: Rival) -> Bool {
   every first in rows {
     every second in rows {
       every from in rival.marks {
         every to in rival.marks {
           if is_held(first, from, rival) and is_held(second, to, rival) {
-            second.cycle.shown_count() - first.cycle.shown_count() == to.cycle - from.cycle
+            second.orbit.shown_count() - first.orbit.shown_count() == to.cycle - from.cycle
           }
         }
       }
@@ -70,7 +73,7 @@ spec fn has_aside(rival: Rival, id: Int) -> Bool {
   any aside in rival.asides { aside.id == id }
 }
 
-// Returns the cycles in each gap between the eclipses in use, and a row for every eclipse.
+// Returns the whole cycles in each gap between the eclipses in use, and a row for every eclipse.
 pub fn number(rival: Rival, all: [Eclipse], ephemeris: Ephemeris) -> (List<Quantity>, List<Row>) {
   require not rival.marks.is_empty()
   claim result.1.size == all.size
@@ -90,16 +93,16 @@ pub fn number(rival: Rival, all: [Eclipse], ephemeris: Ephemeris) -> (List<Quant
   for aside in tally.asides {
     invariant if are_distinct(rival.marks) {
       every i, mark in rival.marks {
-        has_aside(rival, mark.id) or identical(numbers.get(mark.id), some(tally.posts[i].cycle))
+        has_aside(rival, mark.id) or identical(numbers.get(mark.id), some(tally.posts[i].orbit))
       }
     }
 
     detail = "As they stood for this excluded timing, when an earlier workbench saved the star."
     count = given("Cycles counted", "{aside.cycle}", :plain("cycles"), :entered, detail)
-    numbers[aside.id] = cycles.forward(tally.posts[0].cycle, count)
+    numbers[aside.id] = cycles.forward(tally.posts[0].orbit, count, aside.kind)
   }
 
-  (tally.counts, cycles.with_excluded(all, tally.rows, ephemeris, it => cycle_of(it, numbers)))
+  (tally.counts, cycles.with_excluded(all, tally.rows, ephemeris, it => orbit_of(it, numbers)))
 }
 
 fn number_used(rival: Rival, used: [Eclipse], ephemeris: Ephemeris) -> Tally {
@@ -112,25 +115,25 @@ fn number_used(rival: Rival, used: [Eclipse], ephemeris: Ephemeris) -> Tally {
   asides = rival.asides.filter(aside => used.all(it => it.id != aside.id))
   (posts, counts) = stand_posts(rival.marks, asides, used, ephemeris)
   numbers = number_around(posts, rival.marks, used, ephemeris)
-  rows = cycles.rows(used, used.map(it => cycle_of(it, numbers)), ephemeris)
+  rows = cycles.rows(used, used.map(it => orbit_of(it, numbers)), ephemeris)
   Tally { posts, asides, rows, counts: gap_counts(rows, rival.marks, counts) }
 }
 
-fn cycle_of(eclipse: Eclipse, numbers: Map<Int, Quantity>) -> Quantity {
+fn orbit_of(eclipse: Eclipse, numbers: Map<Int, Quantity>) -> Quantity {
   numbers.get(eclipse.id) else panic("not numbered")
 }
 
 spec fn are_at_posts(rows: [Row], posts: [Post], rival: Rival) -> Bool {
   posts.size == rival.marks.size and every row in rows {
     every i, mark in rival.marks {
-      if is_held(row, mark, rival) { identical(row.cycle, posts[i].cycle) }
+      if is_held(row, mark, rival) { identical(row.orbit, posts[i].orbit) }
     }
   }
 }
 
 spec fn stand_at(posts: [Post], marked: [Mark]) -> Bool {
   posts.size == marked.size and every i, mark in marked {
-    posts[i].cycle.shown_count() - posts[0].cycle.shown_count() == mark.cycle - marked[0].cycle
+    posts[i].orbit.shown_count() - posts[0].orbit.shown_count() == mark.cycle - marked[0].cycle
   }
 }
 
@@ -154,7 +157,8 @@ fn stand_posts(
   )
 
   counts = List.filled_by(marked.size - 1, i => {
-    nearest = cycles.nearest_between(dates[i], dates[i + 1], ephemeris)
+    ends = Ends { from: marked[i].kind, to: marked[i + 1].kind }
+    nearest = cycles.nearest_between(dates[i], dates[i + 1], ends, ephemeris)
     slipped_to(Int(marked[i + 1].cycle) - marked[i].cycle, nearest)
   })
 
@@ -166,8 +170,16 @@ fn stand_posts(
         (marked[i].date - ephemeris.epoch.number).abs(),
       )
     )
-  numbers = cycles.chain(dates, counts, start else panic("no marks"), ephemeris)
-  (List.filled_by(dates.size, i => Post { date: dates[i], cycle: numbers[i] }), counts)
+  numbers =
+    cycles.chain(dates, marked.map(it => it.kind), counts, start else panic("no marks"), ephemeris)
+  (
+    List.filled_by(dates.size, i => Post {
+      date: dates[i],
+      kind: marked[i].kind,
+      orbit: numbers[i],
+    }),
+    counts,
+  )
 }
 
 fn slipped_to(count: Int, nearest: Quantity) -> Quantity {
@@ -179,7 +191,7 @@ fn slipped_to(count: Int, nearest: Quantity) -> Quantity {
   work_exactly(slipped_count, [nearest, slip], count)
 }
 
-// The cycle number of each eclipse, by its id.
+// The whole cycles of each eclipse, by its id.
 fn number_around(
   posts: [Post],
   marked: [Mark],
@@ -193,7 +205,7 @@ fn number_around(
   for i, mark in marked {
     invariant if are_distinct(marked) { has_posts(numbers, posts, marked[..i]) }
 
-    numbers[mark.id] = posts[i].cycle
+    numbers[mark.id] = posts[i].orbit
   }
 
   for eclipse in all {
@@ -210,14 +222,16 @@ fn number_around(
       later.push(eclipse)
     } else {
       before = posts[next - 1]
-      period = period_between(before, posts[next])
-      numbers[eclipse.id] = period.map(it => before.count_to(eclipse, it)) else before.cycle
+      period = period_between(before, posts[next], ephemeris)
+      numbers[eclipse.id] =
+        period.map(it => before.count_to(eclipse, it, count_onward, ephemeris)) else before.orbit
     }
   }
 
   // Beyond the marks, counting goes on gap by gap. As in count A, it's only from timings in use.
   (first, last) = (posts[0], posts[posts.size - 1])
-  period = if period_between(first, last) is some(own) and steady.is_credible(own, ephemeris) {
+  period = if period_between(first, last, ephemeris) is some(own)
+      and steady.is_credible(own, ephemeris) {
     own
   } else {
     ephemeris.period
@@ -225,15 +239,15 @@ fn number_around(
 
   used = all
     .filter(it => not it.is_excluded)
-    .filter_map(it => numbers.get(it.id).map(cycle => Post { date: it.at_sun, cycle }))
-  count_outward(edit numbers, used.first() else first, earlier.reversed(), period)
-  count_outward(edit numbers, used.last() else last, later, period)
+    .filter_map(it => numbers.get(it.id).map(orbit => cycles.post(it, orbit)))
+  count_outward(edit numbers, used.first() else first, earlier.reversed(), period, ephemeris)
+  count_outward(edit numbers, used.last() else last, later, period, ephemeris)
   numbers
 }
 
 spec fn has_posts(numbers: Map<Int, Quantity>, posts: [Post], marked: [Mark]) -> Bool {
   marked.size <= posts.size
-    and every i, mark in marked { identical(numbers.get(mark.id), some(posts[i].cycle)) }
+    and every i, mark in marked { identical(numbers.get(mark.id), some(posts[i].orbit)) }
 }
 
 spec fn are_unmarked(all: [Eclipse], marked: [Mark]) -> Bool {
@@ -247,6 +261,7 @@ fn count_outward(
   start: Post,
   onward: [Eclipse],
   period: Quantity,
+  ephemeris: Ephemeris,
 ) {
   claim every id: Int {
     onward.any(it => it.id == id) or identical(numbers.get(id), (old numbers).get(id))
@@ -254,19 +269,17 @@ fn count_outward(
 
   var from = start
   for eclipse in onward {
-    cycle = from.count_to(eclipse, period)
-    numbers[eclipse.id] = cycle
-    if not eclipse.is_excluded { from = Post { date: eclipse.at_sun, cycle } }
+    orbit = from.count_to(eclipse, period, count_onward, ephemeris)
+    numbers[eclipse.id] = orbit
+    if not eclipse.is_excluded { from = cycles.post(eclipse, orbit) }
   }
 }
 
-fn period_between(first: Post, last: Post) -> Quantity? {
-  if last.cycle.number <= first.cycle.number { return none }
-  work(own_period, [last.date, first.date, last.cycle, first.cycle])
-}
-
-fn Post.count_to(self, eclipse: Eclipse, period: Quantity) -> Quantity {
-  work(count_onward, [eclipse.at_sun, @date, @cycle, period])
+fn period_between(first: Post, last: Post, ephemeris: Ephemeris) -> Quantity? {
+  from = cycles.cycle_in(first.orbit, first.kind, ephemeris)
+  to = cycles.cycle_in(last.orbit, last.kind, ephemeris)
+  if to.number <= from.number { return none }
+  work(own_period, [last.date, first.date, to, from])
 }
 
 // A gap that's still as it was when the count was made opens into its slip.
@@ -277,11 +290,11 @@ fn gap_counts(used: [Row], marked: [Mark], counts: [Quantity]) -> List<Quantity>
   for i, count in counts { unchanged[(marked[i].id, marked[i + 1].id)] = count }
   List.filled_by(max(0, used.size - 1), i => {
     (from, to) = (used[i], used[i + 1])
-    apart = to.cycle.count() - from.cycle.count()
+    apart = to.orbit.count() - from.orbit.count()
     if unchanged.get((from.eclipse.id, to.eclipse.id)) is some(count) and count.count() == apart {
       return count
     }
 
-    work_exactly(cycles_between, [to.cycle, from.cycle], apart)
+    work_exactly(cycles_between, [to.orbit, from.orbit], apart)
   })
 }

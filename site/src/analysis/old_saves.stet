@@ -40,11 +40,11 @@ fn with_marks(take rival: Rival, all: [Eclipse], ephemeris: Ephemeris) -> Rival 
   known = if used.is_empty() { numbered(made_from, rival.slips, ephemeris) } else { copy shown }
   row = known.first_where(it => not it.eclipse.is_excluded) else return Rival { ..rival, slips: [] }
   mark = marks.first_where(it => it.id == row.eclipse.id) else panic("a timing in use has a mark")
-  first = row.cycle.count() - mark.cycle
+  first = row.orbit.count() - mark.cycle
   asides = shown.filter(it => it.eclipse.is_excluded).map(it => Mark {
     id: it.eclipse.id,
     date: it.eclipse.at_sun.number,
-    cycle: i32(it.cycle.count() - first),
+    cycle: i32(it.orbit.count() - first),
   })
 
   Rival { ..rival, marks, asides, slips: [] }

@@ -1,11 +1,17 @@
 // Lines and parabolas in plain numbers, for searches that try thousands of them. These only decide
 // what to warn about. Every figure that's shown comes from steady.stet or changing.stet.
+import ../notebook/star { Kind }
 import ./cycles { Row }
 
 // A model is only rejected if the timings scatter about it by twice what they claim.
 pub const worst_excess = 4.0
 
-pub data Point { cycle: F64, time: F64, weight: F64 }
+// `phase` is what `cycle` has over a whole number, which is nothing for a primary.
+pub data Point { cycle: F64, time: F64, weight: F64, phase: F64 = 0.0 }
+
+pub fn Point.kind(self) -> Kind {
+  if @phase == 0.0 { :primary } else { :secondary }
+}
 
 pub table Shape | unknowns: Int {
   line          | 2
@@ -14,16 +20,22 @@ pub table Shape | unknowns: Int {
 
 pub fn points(rows: [Row]) -> List<Point> {
   rows.map(row => Point {
-    cycle: row.cycle.number,
+    cycle: row.orbit.number + row.phase,
     time: row.eclipse.at_sun.number - rows[0].eclipse.at_sun.number,
     weight: row.eclipse.error.number.powi(-2),
+    phase: row.phase,
   })
 }
 
-// The same timings, with these cycles in the gaps between them.
+// The same timings, with these whole cycles in the gaps between them.
 pub fn recounted(all: [Point], counts: [Int]) -> List<Point> {
-  var moved = all.list()
-  for i, count in counts { moved[i + 1].cycle = moved[i].cycle + F64(count) }
+  first = all.first() else return []
+  var moved = all.list(), orbit = (first.cycle - first.phase).round()
+  for i, count in counts {
+    orbit += F64(count)
+    moved[i + 1].cycle = orbit + moved[i + 1].phase
+  }
+
   moved
 }
 

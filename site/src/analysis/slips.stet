@@ -1,5 +1,6 @@
 // Measures how each slip of one gap would fit. There are twenty to a gap, so the timings on each
 // side of it are summed up beforehand, and a slip takes no longer in a long record than in a short.
+import ./cycles { Ends }
 import ./quick_fit { Point, Shape }
 
 const farthest = 10
@@ -56,26 +57,27 @@ fn joined_misfit(earlier: Summary, later: Summary, extra: F64, unknowns: Int) ->
 pub fn of(counts: [Int], points: [Point], shape: Shape) -> List<Slip> {
   // Each gap is slipped by up to ten cycles either way, though never below zero.
   claim every position, count in counts {
-    every extra in -10..=10 { is_tried(result, position, count, extra) }
+    every extra in -10..=10 { is_tried(result, points, position, count, extra) }
   }
 
   recounted = centered(quick_fit.recounted(points, counts))
   (earlier, later) = (running_summaries(recounted), running_summaries(recounted.reversed()))
-  steps = counts.count(it => it != 0)
+  steps = List.filled_by(counts.size, i => steps_in(ends_of(points, i), counts[i])).sum()
   var all = List<Slip>()
   for position, count in counts {
-    other_steps = if count == 0 { steps } else { steps - 1 }
+    ends = ends_of(points, position)
+    other_steps = steps - steps_in(ends, count)
     for extra in -farthest..=farthest {
       invariant every done in 0..position {
-        every tried in -10..=10 { is_tried(all, done, counts[done], tried) }
+        every tried in -10..=10 { is_tried(all, points, done, counts[done], tried) }
       }
 
-      invariant every tried in -10..extra { is_tried(all, position, count, tried) }
+      invariant every tried in -10..extra { is_tried(all, points, position, count, tried) }
 
-      if extra == 0 or count + extra < 0 { continue }
+      if extra == 0 or count + extra < ends.fewest() { continue }
 
       // A fit can't find more unknowns than there are eclipses.
-      eclipses = other_steps + if count + extra == 0 { 1 } else { 2 }
+      eclipses = other_steps + steps_in(ends, count + extra) + 1
       misfit = joined_misfit(
         earlier[position],
         later[counts.size - 1 - position],
@@ -89,8 +91,19 @@ pub fn of(counts: [Int], points: [Point], shape: Shape) -> List<Slip> {
   all
 }
 
-spec fn is_tried(all: [Slip], position: Int, count: Int, extra: Int) -> Bool {
-  extra == 0 or count + extra < 0 or any it in all { it.position == position and it.extra == extra }
+fn ends_of(points: [Point], position: Int) -> Ends {
+  Ends { from: points[position].kind(), to: points[position + 1].kind() }
+}
+
+// This is 1 if a gap with these whole cycles goes on to another eclipse, and otherwise 0.
+fn steps_in(ends: Ends, count: Int) -> Int {
+  if count == 0 and ends.from == ends.to { 0 } else { 1 }
+}
+
+spec fn is_tried(all: [Slip], points: [Point], position: Int, count: Int, extra: Int) -> Bool {
+  extra == 0
+    or count + extra < ends_of(points, position).fewest()
+    or any it in all { it.position == position and it.extra == extra }
 }
 
 pub fn Slip.applied_to(self, take counts: List<Int>) -> List<Int> {

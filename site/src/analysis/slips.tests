@@ -1,19 +1,22 @@
 import ../notebook/star { TimingError }
 
 type Count = Int where 0 <= it <= 3000
-type Step { count: Count, lateness: i8, error: TimingError }
+type Step { count: Count, lateness: i8, error: TimingError, is_secondary: Bool = false }
 
 fn expect_as_from_scratch(steps: [Step], first_cycle: Int, shape: Shape) {
-  var points = [Point { cycle: F64(first_cycle), time: 0.0, weight: 1e6 }].list(), cycles = 0
+  var points = [Point { cycle: F64(first_cycle), time: 0.0, weight: 1e6 }].list()
+  var counts = List<Int>()
   for step in steps {
-    cycles += step.count
-    time = 0.7 * F64(cycles) + 0.001 * F64(step.lateness)
-    points.push(Point { cycle: 0.0, time, weight: step.error.powi(-2) })
+    // After a secondary, the next primary is in a later orbit.
+    is_back = points[points.size - 1].phase > 0.0 and not step.is_secondary
+    counts.push(step.count + if is_back { 1 } else { 0 })
+    phase = if step.is_secondary { 0.35 } else { 0.0 }
+    time = 0.7 * (F64(counts.sum()) + phase) + 0.001 * F64(step.lateness)
+    points.push(Point { cycle: 0.0, time, weight: step.error.powi(-2), phase })
   }
 
-  counts = steps.map(it => Int(it.count))
   found = of(counts, points, shape)
-  expect found.size == counts.sum(count => 10 + min(10, count))
+  expect found.size == steps.sum(it => 10 + min(10, it.count))
   for slip in found {
     wanted = quick_fit.chi_square(quick_fit.recounted(points, slip.applied_to(counts)), shape)
     expect slip.misfit.is_near(wanted, 0.01 + 1e-6 * wanted)

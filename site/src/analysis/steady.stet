@@ -81,7 +81,7 @@ pub fn fit(all: [Row], ephemeris: Ephemeris) -> Steady? {
   }
 
   used = all.filter(it => not it.eclipse.is_excluded)
-  if Set.of(used.map(it => it.cycle.count())).size < 2 { return none }
+  if Set.of(used.map(it => it.cycle.numeral)).size < 2 { return none }
 
   rows = used.map(row => (work(weight, [row.eclipse.error]), row))
   total = add_up(total_weight, rows.map(((w, _)) => [w]))

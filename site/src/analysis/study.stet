@@ -9,7 +9,7 @@ import ./kept
 import ./quick_fit { Shape }
 import ./steady { Steady }
 
-// What follows from one count of the cycles. `counts` has the cycles in each gap.
+// What follows from one count of the cycles. `counts` has the whole cycles in each gap.
 pub data Solution {
   key letter: Letter,
   counts: List<Quantity>,

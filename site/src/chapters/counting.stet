@@ -26,9 +26,10 @@ pub view CountingChapter() {
   live worst = @entries.sorted_by(it => (-Int(it.standing), -it.span))
 
   <Heading of={:cycles}>
-    "Between two timings lies a whole number of eclipses. Dividing by the period finds it, unless "
-    "the gap is so long that the period's uncertainty adds up to much of a cycle. Then two counts "
-    "can both look right, and each gives its own period."
+    "Between two timings lies a whole number of cycles, give or take the phase if just one is a "
+    "secondary. Dividing by the period finds it, unless the gap is so long that the period's "
+    "uncertainty adds up to much of a cycle. Then two counts can both look right, and each gives "
+    "its own period."
   </Heading>
   <EpochDoubt/>
 
@@ -51,7 +52,7 @@ pub view CountingChapter() {
 fn explanation(standing: Standing) -> Str {
   match standing {
     :firm => """
-      The bell shows where the starting period puts this gap. Only one whole number is near it.
+      The bell shows where the starting period puts this gap. Only one count is near it.
       """
     :confirmed => """
       The starting period alone doesn't settle this gap, but the other counts that it allows fit the
@@ -62,8 +63,8 @@ fn explanation(standing: Standing) -> Str {
       single out the count in use.
       """
     :off_beat => """
-      This gap is far from any whole number. One end may be a secondary eclipse or a slip of the
-      pen, or the starting period may be less certain than it claims.
+      This gap is far from any count that its ends allow. One end may be the other kind of eclipse
+      or a slip of the pen, or the phase or the starting period may be off.
       """
   }
 }
@@ -76,13 +77,14 @@ view GapFigure(number: Int, entry: Entry) {
     <Ruler
       gap={gap}
       kept={desk.found.solutions.map(it => (it.letter, it.counts[entry.position].count()))}
+      ephemeris={desk.found.ephemeris}
     />
     <div class="picked">
       <span>
         "Measured as "
         <Value of={gap.span} error={gap.spread}/>
         ", and counted as "
-        <Value of={desk.found.adopted.counts[entry.position]} shows_unit={false}/>"."
+        <Counted position={entry.position}/>"."
       </span>
       <span class="row">
         <SlipButton position={entry.position} by={-1}>"Try one fewer"</SlipButton>
@@ -90,6 +92,13 @@ view GapFigure(number: Int, entry: Entry) {
       </span>
     </div>
   </Figure>
+}
+
+view Counted(position: Int) {
+  gap = desk.found.gaps.get(position) else return
+  count = gap.counted_as(desk.found.adopted.counts[position], desk.found.ephemeris)
+
+  <Value of={count} shows_unit={false}/>
 }
 
 fn span_text(gap: Gap) -> Text { "{dates.day_text(gap.from)} to {dates.day_text(gap.to)} UTC" }
@@ -112,7 +121,8 @@ fn slip(position: Int, cycles: Int) {
 
 view SlipButton(position: Int, by: Int, children: view(), ...button) {
   gap = desk.found.gaps.get(position) else return
-  is_possible = gap.from < gap.to and desk.found.adopted.counts[position].count() + by >= 0
+  is_possible =
+    gap.from < gap.to and desk.found.adopted.counts[position].count() + by >= gap.ends.fewest()
   <button class="small" disabled={not is_possible} on.click={slip(position, by)} ...>
     children()
   </button>
@@ -135,7 +145,7 @@ view Gaps() {
       match field {
         "from" => "{span_text(gap)}"
         "span" => <Value of={gap.span} error={gap.spread} shows_unit={false}/>
-        "count" => <Value of={desk.found.adopted.counts[entry.position]} shows_unit={false}/>
+        "count" => <Counted position={entry.position}/>
         "standing" => <Badge standing={entry.standing}/>
         else => <span>
           <SlipButton

@@ -148,7 +148,9 @@ view ReadingsForm(on.add) {
 
   fn add() {
     if not @can_add { return }
-    desk.change(subject => @pasted.add_to(edit subject, @typed.name, @typed.measure, kind: @typed.kind))
+    desk.change(
+      subject => @pasted.add_to(edit subject, @typed.name, @typed.measure, kind: @typed.kind)
+    )
     if @pasted.problems.is_empty() { @typed = desk.Typed { measure: @typed.measure } }
     on.add()
   }

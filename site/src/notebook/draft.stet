@@ -3,8 +3,9 @@ import time
 import ../sky/dates { Written }
 import ../working/clock { TimeScale }
 import ./lines { refuse }
-import ./star { Catalog, Declination, Period, PeriodError, RightAscension, Star }
+import ./star { Catalog, Declination, Period, PeriodError, Phase, RightAscension, Star }
 
+// The phase isn't typed with the rest, and is only carried along.
 pub data Draft {
   name: Text = "",
   right_ascension: Text = "",
@@ -13,6 +14,7 @@ pub data Draft {
   epoch_scale: TimeScale? = none,
   period: Text = "",
   period_error: Text = "",
+  phase: Phase = 0.5,
 }
 
 pub fn of(subject: Star) -> Draft {
@@ -25,6 +27,7 @@ pub fn of(subject: Star) -> Draft {
     epoch_scale: catalog.epoch_scale,
     period: catalog.period.without_exponent(),
     period_error: catalog.period_error.without_exponent(),
+    phase: catalog.phase,
   }
 }
 
@@ -67,6 +70,7 @@ pub fn Draft.read(self) -> (Text, Catalog) {
       epoch_scale: epoch.scale,
       period,
       period_error,
+      phase: @phase,
     },
   )
 }

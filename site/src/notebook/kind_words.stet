@@ -2,9 +2,9 @@
 import ./star { Kind }
 
 table kind_named(words: Str) -> Kind? {
-  "i" or "min i" or "p" or "pri" or "primary"     => :primary
+  "i" or "min i" or "p" or "pri" or "primary" => :primary
   "ii" or "min ii" or "s" or "sec" or "secondary" => :secondary
-  else                                            => none
+  else                                        => none
 }
 
 // Takes off the mark that these words begin with, if they do.

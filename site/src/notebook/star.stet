@@ -9,10 +9,12 @@ pub type RightAscension = F64 where 0.0 <= it < 360.0
 pub type Declination = F64 where -90.0 <= it <= 90.0
 pub type Period = F64 where 0.02 <= it <= 10_000.0
 pub type PeriodError = F64 where 1e-15 <= it <= 1000.0
+pub type Phase = F64 where 0.05 <= it <= 0.95
 pub type TimingError = F64 where 0.000001 <= it <= 1.0
 pub type Brightness = F64 where -1e12 <= it <= 1e12
 
-// Where the star is, in degrees, and the ephemeris to start from, in days.
+// Where the star is, in degrees, and the ephemeris to start from, in days. The epoch is a
+// primary's, and `phase` is the share of a period by which a secondary follows one.
 pub data Catalog {
   right_ascension: RightAscension,
   declination: Declination,
@@ -20,6 +22,7 @@ pub data Catalog {
   epoch_scale: TimeScale,
   period: Period,
   period_error: PeriodError,
+  phase: Phase = 0.5,
 }
 
 pub table Measure | label: Str                       | unit: Str {
@@ -50,9 +53,9 @@ pub data Observation {
 
 pub type JulianDate = F64 where 2_300_000.0 <= it <= 2_600_000.0
 
-// A timing that a count was made from, with its heliocentric date then, and its cycles from the
-// count's first mark.
-pub data Mark { id: Int, date: JulianDate, cycle: i32 }
+// A timing that a count was made from, with its heliocentric date and its kind then, and its whole
+// cycles from the count's first mark.
+pub data Mark { id: Int, date: JulianDate, cycle: i32, kind: Kind = :primary }
 
 // Extra cycles, or fewer, in whichever gap between timings has this heliocentric date in it.
 pub data Slip { date: F64, cycles: i32 }
@@ -112,7 +115,13 @@ fn Star.gave_out(self, ids: [Int]) -> Bool {
 
 // Returns false if the star has this evidence already, even on another clock or as the other
 // kind. Counting it twice would make the period look better known than it is.
-pub fn Star.add(edit self, label: Str, scale: TimeScale, evidence: Evidence, kind: Kind = :primary) -> Bool {
+pub fn Star.add(
+  edit self,
+  label: Str,
+  scale: TimeScale,
+  evidence: Evidence,
+  kind: Kind = :primary,
+) -> Bool {
   claim identical(self, Star { ..old self, observations: @observations, next_id: @next_id })
   claim result == not (old self).has(evidence)
   claim if not result { identical(self, old self) }

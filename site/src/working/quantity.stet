@@ -68,6 +68,12 @@ pub fn on_clock(base: Recipe, scale: TimeScale) -> Recipe {
   Frozen.of(Method { ..base.value, unit: :date(scale) })
 }
 
+pub fn retitled(base: Recipe, title: Str) -> Recipe { Frozen.of(Method { ..base.value, title }) }
+
+pub fn to_places(base: Recipe, places: Int) -> Recipe {
+  Frozen.of(Method { ..base.value, precision: :places(places) })
+}
+
 // Where a number that wasn't worked out came from, in order of nearness to the telescope.
 pub type Source = chosen | entered | timing | reading
 
