@@ -31,6 +31,7 @@ polyline.fit.steady { stroke-dasharray: 7 4 }
 polyline.band { fill: var(--ink); fill-opacity: 0.11; stroke: none }
 .dot line { stroke: var(--ink, var(--foreground)) }
 .dot .mark { fill: var(--ink, var(--foreground)) }
+.dot svg { overflow: visible }
 .dot .halo { fill: transparent }
 .dot.excluded { --ink: var(--muted-foreground) }
 .dot.excluded .mark { fill: var(--card); stroke: var(--ink); stroke-width: 1.5 }
@@ -41,6 +42,9 @@ polyline.band { fill: var(--ink); fill-opacity: 0.11; stroke: none }
 .key span::before { content: ""; display: inline-block; width: 1.1rem; margin-right: 0.35rem; border-top: 2px solid var(--ink); vertical-align: middle }
 .key .steady::before { border-top-style: dashed }
 .key.dots span::before { width: 0.5rem; border-top-width: 0.5rem; border-radius: 50% }
+.key .shape::before { width: 0.5rem; height: 0.5rem; border: 0; background: var(--foreground) }
+.key .shape.primary::before { border-radius: 50% }
+.key .shape.secondary::before { rotate: 45deg }
 .slider { display: flex; flex: 1 1 18rem; align-items: center; gap: 1rem; white-space: nowrap }
 .slider input { flex: 1 }
 .picked output { width: 9rem; text-align: center }

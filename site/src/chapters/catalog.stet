@@ -21,7 +21,7 @@ pub view CatalogChapter() {
   live entry = draft.of(desk.subject)
 
   <Heading of={:star}>
-    "An ephemeris is a promise that eclipse number "
+    "An ephemeris is a promise that primary eclipse number "
     <var>"E"</var>
     " will come at "
     <var>"T₀ + P₀ × E"</var>
@@ -38,11 +38,12 @@ pub view CatalogChapter() {
     </dl>
     <div><button class="primary" on.click={@is_editing = true}>"Edit this entry"</button></div>
   </section>
+  <PhaseForm/>
   <Figure
     number="1"
     caption="""
-      Once in each orbit, the dimmer star hides the brighter. These are the first three eclipses
-      that the starting ephemeris calls for.
+      Once in each orbit, the dimmer star hides the brighter. These are the first three primary
+      eclipses that the starting ephemeris calls for.
       """
   >
     <div class="eclipses">
@@ -58,6 +59,40 @@ pub view CatalogChapter() {
       on.close={@is_editing = false}
     />
   }
+}
+
+// This is apart from the entry's form, which would round the position as it saved the phase.
+view PhaseForm() {
+  live phase = desk.found.ephemeris.phase.numeral
+  var typed = @phase
+  var is_refused = false
+
+  task follow {
+    restart on @phase
+
+    (@typed, @is_refused) = (@phase, false)
+  }
+
+  fn submit() {
+    entered = draft.read_phase(@typed)
+    @is_refused = entered is none
+    if entered is some(new) { desk.change(it => it.catalog.phase = new) }
+  }
+
+  <form class="card stack phase" on.submit={submit()}>
+    <p>
+      "The epoch is a primary's, and each secondary eclipse follows a primary by "
+      <Value of={desk.found.ephemeris.phase}/>
+      " of a period. That's its phase, which is 0.5 if the orbit is a circle."
+    </p>
+    <div class="controls">
+      <label>"Secondary's phase" <input placeholder="0.5" value={edit @typed}/></label>
+      <div><button>"Set the phase"</button></div>
+    </div>
+    if @is_refused {
+      <p role="alert" class="alert danger">"Give a phase from 0.05 to 0.95."</p>
+    }
+  </form>
 }
 
 view Promised(cycle: Int) {

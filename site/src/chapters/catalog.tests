@@ -1,5 +1,5 @@
 import test_tabs { css, open_tab }
-import ./visits { start_own_star }
+import ./visits { by_timing, enter_phase, start_own_star, start_star_with }
 
 with test_tabs
 
@@ -64,4 +64,39 @@ test "a teaching star can be reset" {
   tab.click("Reset this teaching star")
   tab.click("Reset")
   expect tab.texts(css(".facts")) == before
+}
+
+const eccentric = ["2450000.0", "2450000.7 II", "2450002.0", "2460000.7 II"]
+
+test "the phase that's entered goes into the cycle numbers and the gaps" {
+  tab = open_tab("/")
+  start_star_with(tab, eccentric, phase: "0.35")
+  tab.reload()
+  expect by_timing(tab, 2) == ["0", "0.35", "1", "5000.35"]
+  tab.click("Counting cycles")
+  expect tab.texts(css("td:nth-child(3)")) == ["0.35", "0.65", "4999.35"]
+  expect tab.texts(css("td:nth-child(4)")) == List.filled(3, "Firm")
+  expect tab.texts(css("td:nth-child(5)"))[..2] == ["Primary to secondary", "Secondary to primary"]
+  expect tab.texts(css(".ruler .x-tick")) == ["4997.35", "4998.35", "4999.35", "5000.35", "5001.35"]
+}
+
+test "a phase is refused outside its limits, outlasts an edit of the entry, and can be undone" {
+  tab = open_tab("/")
+  start_own_star(tab)
+  ways: List<(Text, Text)> = [
+    ("0.05", "0.05"), ("0.04", "0.05"), ("0.95", "0.95"), ("1", "0.95"), ("half", "0.95"),
+    ("0.35", "0.35"),
+  ]
+
+  for (typed, kept) in ways {
+    enter_phase(tab, typed)
+    expect tab.texts(css(".phase .numeral")) == [kept]
+    expect tab.is_visible("Give a phase from 0.05 to 0.95.") == (typed != kept)
+  }
+
+  tab.click("Edit this entry")
+  tab.click("Save")
+  expect tab.texts(css(".phase .numeral")) == ["0.35"]
+  tab.click("Undo")
+  expect tab.value("Secondary's phase") == "0.95"
 }

@@ -1,6 +1,6 @@
 import test_tabs { css, open_tab }
 import ../figures/reading { dot_at, number_in }
-import ./visits { paste_timings, start_own_star }
+import ./visits { by_timing, paste_timings, start_own_star }
 
 with test_tabs
 
@@ -178,4 +178,35 @@ test "the form counts each kind, and the choice is only for lines with no mark" 
     == ["Line 7: write an uncertainty as a plain number of days, such as 0.0005."]
   tab.type("Kind of eclipse", "Secondary")
   expect tab.texts(css(".kinds")) == ["1 primary and 4 secondaries"]
+}
+
+test "a paste of both kinds is counted in half cycles, and a repeat doesn't change a kind" {
+  tab = open_tab("/")
+  start_own_star(tab, declination: "+75")
+  tab.click("Clocks and light time")
+  tab.type("Clock", "hjd")
+  paste_timings(tab, both_kinds)
+  expect by_timing(tab, 2) == ["0", "1.5", "2.5", "4", "5.5"]
+  expect by_timing(tab, 4) == ["0.001 d", "0.001 d", "0.002 d", "0.001 d", "0.003 d"]
+  expect tab.texts(css(".steady dd .numeral"))[0] == "2.00000000000"
+  tab.click("Counting cycles")
+  expect tab.texts(css("td .badge")) == List.filled(4, "Firm")
+
+  tab.click("Clocks and light time")
+  tab.type("Timings to add", "HJD 2450003.0 0.001 I")
+  tab.click("Add 1 timing")
+  expect tab.is_visible("Added 0 timings, and skipped 1 that you had already.")
+  expect by_timing(tab, 5) == ["Primary", "Secondary", "Secondary", "Primary", "Secondary"]
+}
+
+const star_with_label = `{"name":"Old","catalog":{"right_ascension":45,"declination":75,`
+  + `"epoch":{"julian":2450000},"epoch_scale":"hjd","period":2,"period_error":0.00001},`
+  + `"observations":[{"id":1,"label":"II","scale":"hjd",`
+  + `"evidence":{"timing":{"time":{"julian":2450003},"error":0.001}}}],"next_id":2}`
+
+test "a timing that was saved with the label II opens as a primary, with the figures that it had" {
+  tab = open_tab("/")
+  tab.store(:local, "shelf", `{"volumes":[{"id":0,"star":` + star_with_label + `}]}`)
+  tab.reload()
+  expect [2, 3, 5].flat_map(column => by_timing(tab, column)) == ["2", "−1440.0 min", "Primary"]
 }

@@ -133,6 +133,7 @@ const columns = [
   column("span", "Cycles measured"),
   column("count", "Counted", numeric: true, has_data: false),
   column("standing", "Standing"),
+  column("ends", "Ends", has_data: false),
   column("slip", "Slip", has_data: false),
 ]
 
@@ -147,6 +148,7 @@ view Gaps() {
         "span" => <Value of={gap.span} error={gap.spread} shows_unit={false}/>
         "count" => <Counted position={entry.position}/>
         "standing" => <Badge standing={entry.standing}/>
+        "ends" => "{gap.ends.from.label} to {gap.ends.to.name}"
         else => <span>
           <SlipButton
             position={entry.position}

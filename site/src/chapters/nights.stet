@@ -29,6 +29,7 @@ pub view NightsChapter() {
           <option value="{other.id}">{other.label}</option>
         }
       </select>
+      <span class="kind">"{night.kind.label} eclipse"</span>
       <button class="ghost end" on.click={clocks.remove(night.id)}>"Remove this night"</button>
     </div>
     <OneNight key={night.id} night={night}/>

@@ -1,6 +1,6 @@
 import test_tabs { BrowserTab, css, open_tab }
 import ../figures/reading { dot_at, number_in, trace_at }
-import ./visits { start_own_star }
+import ./visits { by_timing, start_own_star }
 
 with test_tabs
 
@@ -115,4 +115,22 @@ test "a night that's pasted again with one more reading is refused, but another 
   tab.click("Add 21 readings")
   tab.click("Clocks and light time")
   expect tab.count(css(".dated")) == 2
+}
+
+test "a night can be of a secondary, and still is after a reload" {
+  tab = open_tab("/")
+  start_own_star(tab, declination: "+75")
+  tab.click("Finding mid-eclipse")
+  tab.type("Kind of eclipse", "Secondary")
+  rows = List.filled_by(21, i => {
+    "JD {(2461400.9 + 0.01 * F64(i)).to_fixed(2)} {(10.8 - 0.08 * F64((i - 10).abs())).to_fixed(2)}"
+  })
+
+  tab.paste("Readings to add", rows.join("\n"))
+  tab.click("Add 21 readings")
+  tab.reload()
+  expect tab.is_visible("Secondary eclipse")
+  expect [2, 3, 5].flat_map(column => by_timing(tab, column)) == ["5700.5", "4.4 min", "Secondary"]
+  tab.click("Clocks and light time")
+  expect tab.texts(css("td:nth-child(4)")) == ["2461401.003049 HJD (UTC)"]
 }

@@ -114,6 +114,7 @@ const columns = [
   column("cycle", "Cycle", numeric: true, has_data: false),
   column("minutes", "O−C"),
   column("error", "Uncertainty"),
+  column("kind", "Kind", has_data: false),
   column("use", "Use", has_data: false),
 ]
 
@@ -143,6 +144,7 @@ view Offsets() {
         "cycle" => <Value of={row.cycle}/>
         "minutes" => <Value of={row.minutes}/>
         "error" => <Value of={row.eclipse.error}/>
+        "kind" => "{row.eclipse.kind.label}"
         else => <UseBox eclipse={row.eclipse}/>
       }
     }

@@ -109,6 +109,7 @@ view Residuals(solution: Solution) {
         y={spot.minutes}
         error={spot.error}
         is_excluded={row.eclipse.is_excluded}
+        is_diamond={row.eclipse.kind == :secondary}
         data-id="{row.eclipse.id}"
       />
     }

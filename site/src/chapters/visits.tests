@@ -25,6 +25,36 @@ pub fn paste_timings(tab: BrowserTab, text: Str) {
   tab.click(css("form .primary"))
 }
 
+// The star of the cases for secondaries. Each line is an HJD, and may go on with a mark.
+pub fn start_star_with(
+  tab: BrowserTab,
+  lines: [Str],
+  period: Str = "2",
+  period_error: Str = "0.00001",
+  phase: Str? = none,
+) {
+  start_own_star(tab, period_error: period_error, period: period, declination: "+75")
+  if phase is some(typed) { enter_phase(tab, typed) }
+  paste_timings(tab, lines.map(it => "HJD {it} 0.001").join("\n"))
+}
+
+pub fn enter_phase(tab: BrowserTab, phase: Str) {
+  tab.click("The star")
+  tab.type("Secondary's phase", phase)
+  tab.click("Set the phase")
+}
+
+// A column of chapter 5's table, from the earliest timing on.
+pub fn by_timing(tab: BrowserTab, column: Int) -> List<Text> {
+  tab.click("Steady or changing")
+  tab.texts(css("tr:has(.dated) td:nth-child({column})")).reversed()
+}
+
+pub fn verdict_shown(tab: BrowserTab) -> Text {
+  tab.click("The verdict")
+  tab.texts(css("h1"))[0]
+}
+
 // Two timings 200 days apart, with count A of 100 cycles between them, and count B of 101.
 pub fn keep_two_rivals(tab: BrowserTab) {
   start_own_star(tab, period_error: "0.01")

@@ -2,6 +2,7 @@
 import ../analysis/cycles { Row }
 import ../analysis/forecast { Model }
 import ../desk
+import ../notebook/star { Kind }
 import ../parts/working { Value }
 import ../sky/dates
 import ./offsets { Baseline }
@@ -16,6 +17,9 @@ pub view Diagram(baseline: Baseline = :starting) {
   <div class="key">
     if @solution.line is not none { <span class="steady">"Steady period"</span> }
     if @solution.parabola is not none { <span class="changing">"Changing period"</span> }
+    if @solution.rows.any(it => it.eclipse.kind == :secondary) {
+      for kind in Kind.all { <span class="shape {kind.name}">{kind.label}</span> }
+    }
   </div>
   <Plot frame={@frame} x_label="Year" y_label="O−C in minutes (late is up)">
     for model in Model.all {
@@ -35,6 +39,7 @@ pub view Diagram(baseline: Baseline = :starting) {
         error={spot.error}
         is_excluded={row.eclipse.is_excluded}
         is_chosen={@chosen == row.eclipse.id}
+        is_diamond={row.eclipse.kind == :secondary}
         class="pickable"
         data-id="{row.eclipse.id}"
         on.click={@chosen = row.eclipse.id}
@@ -47,7 +52,8 @@ pub view Diagram(baseline: Baseline = :starting) {
 view Picked(row: Row) {
   <div class="picked">
     <span>
-      "{dates.day_text(row.eclipse.seen.number)} UTC, cycle "<Value of={row.cycle}/>", "
+      "{dates.day_text(row.eclipse.seen.number)} UTC, {row.eclipse.kind.name}, cycle "
+      <Value of={row.cycle}/>", "
       <Value of={row.minutes}/>" from the starting ephemeris. "<em>{row.eclipse.label}</em>
     </span>
     <button class="small" on.click={desk.change(it => it.toggle(row.eclipse.id))}>

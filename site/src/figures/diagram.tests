@@ -1,4 +1,5 @@
 import test_tabs { css, open_tab }
+import ../chapters/visits { start_star_with }
 import ./reading { dot_at, trace_at }
 
 with test_tabs
@@ -44,4 +45,16 @@ test "two tabs keep each other's changes, and neither can undo the other's" {
   first.click("Exclude this timing")
   second.click("Exclude this timing")
   expect first.count(css(".excluded")) == 2 and first.is_disabled("Undo")
+}
+
+test "a secondary is drawn as a diamond, whether or not it's excluded" {
+  tab = open_tab("/")
+  expect tab.count(css(".key .shape")) == 0
+  start_star_with(tab, ["2450000.0", "2450201.0 II", "2450400.0"])
+  tab.click("The verdict")
+  expect tab.texts(css(".key .shape")) == ["Primary", "Secondary"]
+  tab.click(css("[data-id='2'] .diamond"))
+  expect tab.has_text(css(".picked"), "secondary, cycle 100.5, 0.0 min")
+  tab.click("Exclude this timing")
+  expect tab.count(css(".excluded .diamond")) == 1 and tab.count(css("circle.mark")) == 2
 }

@@ -57,6 +57,7 @@ pub view Dot(
   error: F64 = 0.0,
   is_excluded: Bool = false,
   is_chosen: Bool = false,
+  is_diamond: Bool = false,
   ...g,
 ) {
   (across, down) = (frame.across(x), frame.down(y).clamp(0.0, 100.0))
@@ -71,7 +72,13 @@ pub view Dot(
       />
     }
     <circle class="halo" cx="{across}%" cy="{down}%" r="8"/>
-    <circle class="mark" cx="{across}%" cy="{down}%" r="3.5"/>
+    if is_diamond {
+      <svg x="{across}%" y="{down}%">
+        <path class="mark diamond" d="M0 -5.5 L5.5 0 L0 5.5 L-5.5 0 Z"/>
+      </svg>
+    } else {
+      <circle class="mark" cx="{across}%" cy="{down}%" r="3.5"/>
+    }
     if down != frame.down(y) {
       <text x="{across}%" y="{down}%" dx="8" dy="-4">"off scale"</text>
     }

@@ -75,6 +75,11 @@ pub fn Draft.read(self) -> (Text, Catalog) {
   )
 }
 
+// None if it isn't a phase. A blank is the usual one.
+pub fn read_phase(text: Str) -> Phase? {
+  if text.is_blank() { 0.5 } else { Phase.of(try text.trim().to_float()) }
+}
+
 // Five in the last digit that was written.
 fn implied_error(period: Str) -> F64 {
   written = period.lower_ascii()

@@ -41,6 +41,7 @@ pub view StarForm(title: Str, start: Draft, on.save: (Text, Catalog), on.close) 
           <input placeholder="5 in its last digit" value={edit @typed.period_error}/>
         </label>
       </div>
+      <p class="muted">"The epoch has to be that of a primary eclipse."</p>
       if not @complaint.is_empty() { <p role="alert" class="alert danger">{@complaint}</p> }
       <footer>
         <button type="button" on.click={on.close()}>"Cancel"</button>
