@@ -69,4 +69,5 @@ main form { max-width: none }
 .dated small { max-width: 9rem; overflow: hidden; color: var(--muted-foreground); text-overflow: ellipsis }
 .struck { text-decoration: line-through }
 tr:has(.struck) { --row-background: var(--secondary) }
-select.clock { width: 6.4rem; min-height: 1.75rem; height: 1.75rem; padding-block: 0 }
+select.clock, select.kind { width: 6.4rem; min-height: 1.75rem; height: 1.75rem; padding-block: 0 }
+select.kind { font-size: 0.75rem }

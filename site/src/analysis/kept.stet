@@ -12,6 +12,14 @@ data Tally { posts: List<Post>, asides: List<Mark>, rows: List<Row>, counts: Lis
 const slipped_count = recipe("Slipped count", "n(n₀, k) = n₀ + k", "cycles", :places(0))
 const cycles_between = recipe("Cycles in a gap", "n(E₂, E₁) = E₂ - E₁", "cycles", :places(0))
 
+const moved_count = recipe(
+  "Cycle number",
+  "E(E₀, k) = E₀ + k",
+  "",
+  :places(0),
+  note: "The nearest cycle would have left a gap beside this timing with a count below zero.",
+)
+
 const own_period = recipe(
   "This count's own period",
   "P(t₂, t₁, E₂, E₁) = (t₂ - t₁) / (E₂ - E₁)",
@@ -98,7 +106,13 @@ pub fn number(rival: Rival, all: [Eclipse], ephemeris: Ephemeris) -> (List<Quant
     }
 
     detail = "As they stood for this excluded timing, when an earlier workbench saved the star."
-    count = given("Cycles counted", "{aside.cycle}", :plain("cycles"), :entered, detail)
+    count = given(
+      "Cycles counted",
+      "{Int(aside.cycle) - rival.marks[0].cycle}",
+      :plain("cycles"),
+      :entered,
+      detail,
+    )
     numbers[aside.id] = cycles.forward(tally.posts[0].orbit, count, aside.kind)
   }
 
@@ -115,12 +129,49 @@ fn number_used(rival: Rival, used: [Eclipse], ephemeris: Ephemeris) -> Tally {
   asides = rival.asides.filter(aside => used.all(it => it.id != aside.id))
   (posts, counts) = stand_posts(rival.marks, asides, used, ephemeris)
   numbers = number_around(posts, rival.marks, used, ephemeris)
-  rows = cycles.rows(used, used.map(it => orbit_of(it, numbers)), ephemeris)
+  rows =
+    cycles.rows(used, in_order(used, used.map(it => orbit_of(it, numbers)), rival.marks), ephemeris)
   Tally { posts, asides, rows, counts: gap_counts(rows, rival.marks, counts) }
 }
 
 fn orbit_of(eclipse: Eclipse, numbers: Map<Int, Quantity>) -> Quantity {
   numbers.get(eclipse.id) else panic("not numbered")
+}
+
+// The nearest cycles of two kinds can cross. Then the timings with no mark make way.
+fn in_order(used: [Eclipse], nearest: [Quantity], marked: [Mark]) -> List<Quantity> {
+  require nearest.size == used.size
+  claim result.size == used.size
+  claim every i, eclipse in used {
+    every mark in marked { eclipse.id != mark.id or identical(result[i], nearest[i]) }
+  }
+
+  if used.all(it => it.kind == :primary) { return nearest }
+  held = Set.of(marked.map(it => it.id))
+  orbits = uncrossed(used, nearest.map(it => it.count()), held)
+  List.filled_by(used.size, i => {
+    if held.has(used[i].id) or orbits[i] == nearest[i].count() { return nearest[i] }
+    extra = quantity.whole(
+      "Cycles moved",
+      orbits[i] - nearest[i].count(),
+      "To keep the eclipses in order.",
+    )
+    work_exactly(cycles.for_kind(moved_count, used[i].kind), [nearest[i], extra], orbits[i])
+  })
+}
+
+fn uncrossed(used: [Eclipse], take orbits: List<Int>, held: Set<Int>) -> List<Int> {
+  fewest =
+    List.filled_by(used.size - 1, i => Ends { from: used[i].kind, to: used[i + 1].kind }.fewest())
+  for i, count in fewest {
+    if not held.has(used[i + 1].id) { orbits[i + 1] = max(orbits[i + 1], orbits[i] + count) }
+  }
+
+  for i, count in reverse fewest {
+    if not held.has(used[i].id) { orbits[i] = min(orbits[i], orbits[i + 1] - count) }
+  }
+
+  orbits
 }
 
 spec fn are_at_posts(rows: [Row], posts: [Post], rival: Rival) -> Bool {

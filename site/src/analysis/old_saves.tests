@@ -63,3 +63,12 @@ test "an old rival was counted through just the nights that the first edition co
   expect subject.add("", :hjd, :curve(Curve { measure: :magnitude, readings }))
   expect numbers(opened(subject, 1000.3)) == [0, 500, last]
 }
+
+test "an old rival's excluded timing keeps its number when another timing's kind is changed" {
+  var subject = star_timed_at([0.0, 2.0, 2000.8, 3001.2])
+  subject.toggle(3)
+  subject = opened(subject, 1000.4)
+  expect numbers(subject) == [0, 1, 1002, 1502]
+  subject.switch_kind(1)
+  expect study.of(subject).adopted.rows[1..].map(it => it.cycle.count()) == [1, 1002, 1502]
+}

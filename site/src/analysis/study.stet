@@ -38,7 +38,7 @@ pub fn of(subject: Star) -> Study {
   // Count A comes first, and then each stored rival, with the cycles that it stored.
   claim result.solutions.size == subject.rivals.size + 1
   claim result.solutions[0].follows(Rival { letter: :a })
-  claim every i, rival in subject.rivals { result.solutions[i + 1].follows(rival) }
+  claim every i, rival in subject.rivals { result.solutions[i + 1].follows(rival.in_force()) }
 
   // The doubts are about the count that was chosen, and the gaps between its timings in use.
   claim if any solution in result.solutions { solution.letter == subject.adopted } {
@@ -57,7 +57,7 @@ pub fn of(subject: Star) -> Study {
   ephemeris = eclipses.ephemeris(subject.catalog)
   (nights, all) = eclipses.time_all(subject.observations, ephemeris.direction)
   gaps = cycles.gaps(all, ephemeris)
-  rivals = [Rival { letter: :a }] + subject.rivals
+  rivals = [Rival { letter: :a }] + subject.rivals.map(it => it.in_force())
   solutions = rivals.map(rival => solve(rival, all, gaps, ephemeris))
   adopted = solutions.first_where(it => it.letter == subject.adopted) else solutions[0]
   doubts = doubt.assess(gaps, adopted.whole_counts(), adopted.used_rows())

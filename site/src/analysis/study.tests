@@ -1,7 +1,7 @@
 import random
-import ../notebook/star { Timing }
+import ../notebook/star { Kind, Phase, Timing }
 import ./doubt { Standing }
-import ./helpers { epoch, star_timed_at, use_slipped }
+import ./helpers { epoch, star_timed_at, use_slipped, with_secondaries }
 
 fn standings(subject: Star) -> List<Standing> { of(subject).doubts.standings }
 
@@ -213,4 +213,78 @@ test "with few timings, a changing period raises a doubt but doesn't settle it" 
   found = of(subject)
   expect found.doubts.standings[1] == :doubtful
     and not found.solutions.any(it => found.rules_out(it))
+}
+
+// Five timings, of which those that are flagged are secondaries, with a rival in use.
+fn with_mixed_rival(timings: [(i16, Bool)], phase: Phase, extras: [Extra]) -> Star {
+  ids = List.filled_by(timings.size, i => i + 1).filter(id => timings[id - 1].1)
+  var subject =
+    with_secondaries(star_timed_at(timings.map(it => 0.37 * F64(it.0))), ids, phase: phase)
+  use_slipped(edit subject, gap => extras[gap])
+  subject
+}
+
+fn cycles_of(subject: Star) -> List<Text> { of(subject).adopted.rows.map(it => it.cycle.numeral) }
+
+test "a rival keeps its whole cycles when the phase is edited" (
+  timings: [(i16, Bool); 5],
+  phases: [Phase; 2],
+  extras: [Extra; 4],
+) {
+  var subject = with_mixed_rival(timings, phases[0], extras)
+  before = of(subject).adopted.whole_counts()
+  subject.catalog.phase = phases[1]
+  expect of(subject).adopted.whole_counts() == before
+}
+
+test "while a timing's kind is changed, a rival is as if made without it, even once it's gone" (
+  timings: [(i16, Bool); 5],
+  phase: Phase,
+  extras: [Extra; 4],
+  id: Id,
+  change: Change,
+) {
+  var subject = with_mixed_rival(timings, phase, extras)
+  var without = copy subject
+  without.rivals[0].marks.retain(it => it.id != id)
+  var both = [subject, without]
+  for edit it in both {
+    it.switch_kind(id)
+    match change {
+      :add(date) => _ = add_timing(edit it, 0.37 * F64(date))
+      :toggle(_) => it.toggle(id)
+      :remove(_) => it.remove(id)
+    }
+  }
+
+  expect cycles_of(both[0]) == cycles_of(both[1])
+}
+
+type Tenth = Int where -60 <= it <= 260
+
+test "a rival counts no gap below zero, wherever timings of either kind are added" (
+  added: [(Tenth, Kind); 5],
+  phase: Phase,
+) {
+  var subject = with_secondaries(star_timed_at([0.0, 20.0]), [], phase: phase)
+  use_slipped(edit subject, _ => 1)
+  for (tenths, kind) in added {
+    time = epoch + 0.1 * F64(tenths)
+    _ = subject.add("", :hjd, :timing(Timing { time: :julian(time), error: 0.001 }), kind: kind)
+  }
+
+  rows = of(subject).adopted.rows
+  for i in 1..rows.size { expect rows[i].cycle.number >= rows[i - 1].cycle.number }
+  expect rows.filter(it => it.eclipse.id <= 2).map(it => it.cycle.numeral) == ["0", "11"]
+}
+
+test "a secondary that a rival wasn't made from takes the nearest one by the rival's period" {
+  var subject = with_secondaries(star_timed_at([0.0, 22.0]), [], phase: 0.9)
+  use_slipped(edit subject, _ => -1)
+  for cycle in [-20.1, 4.9, 21.9] {
+    expect add_timing(edit subject, 2.2 * cycle)
+    subject.switch_kind(subject.next_id - 1)
+  }
+
+  expect cycles_of(subject) == ["-20.1", "0", "4.9", "10", "21.9"]
 }

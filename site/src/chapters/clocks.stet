@@ -78,6 +78,7 @@ const columns = [
   column("seen", "As observed", has_data: false),
   column("light", "Light time", numeric: true, has_data: false),
   column("sun", "At the Sun", has_data: false),
+  column("kind", "Kind", has_data: false),
   column("use", "Use", has_data: false),
 ]
 
@@ -108,6 +109,7 @@ view Timings(all: [Eclipse]) {
           <span class="muted">"already in"</span>
         }
         "sun" => <Value of={eclipse.at_sun}/>
+        "kind" => <KindChoice eclipse={eclipse}/>
         else => <span class="spread">
           <UseBox eclipse={eclipse}/>
           <button
@@ -147,6 +149,17 @@ view Relabel(eclipse: Eclipse) {
     on.change={desk.change(it => it.relabel(eclipse.id, value))}
   >
     for scale in TimeScale.all { <option value={scale.name}>{scale.label}</option> }
+  </select>
+}
+
+view KindChoice(eclipse: Eclipse) {
+  <select
+    class="kind"
+    aria-label="Kind of {eclipse.seen.printed()}"
+    value={eclipse.kind}
+    on.change={if value != eclipse.kind { desk.change(it => it.switch_kind(eclipse.id)) }}
+  >
+    for kind in Kind.all { <option value={kind.name}>{kind.label}</option> }
   </select>
 }
 

@@ -56,7 +56,7 @@ test "SZ Vespae's exercise works as it says" {
   tab.type("Star", "SZ Vespae")
   expect tab.is_visible("A clock seems to be mislabeled.")
   tab.click("Clocks and light time")
-  tab.type(css("tbody tr:first-child select"), "HJD (UTC)")
+  tab.type(css("tbody tr:first-child select.clock"), "HJD (UTC)")
   tab.click("The verdict")
   expect tab.is_visible("The star is keeping time.")
 }

@@ -1,6 +1,9 @@
 import test_tabs { BrowserTab, css, open_tab }
 import ../figures/reading { dot_at, trace_at, value_at }
-import ./visits { keep_two_rivals, paste_timings, start_own_star }
+import ./visits {
+  by_timing, change_kind, enter_phase, every_figure, keep_two_rivals, paste_timings, start_own_star,
+  start_star_with,
+}
 
 with test_tabs
 
@@ -200,4 +203,26 @@ test "one late timing isn't taken for a slip" {
   expect tab.texts(css("h1")) == ["One timing disagrees with the rest."]
   tab.click("Counting cycles")
   expect tab.texts(css("td .badge")) == List.filled(5, "Firm")
+}
+
+test "a rival keeps its whole cycles through a change of phase, and does without a changed kind" {
+  set_time_limit(120s)
+  tab = open_tab("/")
+  dates = ["2450000.0", "2450001.5 II", "2461098.5 II", "2461100.0"]
+  start_star_with(tab, dates, period: "3", period_error: "0.0008")
+  expect by_timing(tab, 2) == ["0", "0.5", "3699.5", "3700"]
+  for step in ["Counting cycles", "Try one more", "Use count B"] { tab.click(step) }
+  expect by_timing(tab, 2) == ["0", "0.5", "3700.5", "3701"]
+  before = every_figure(tab)
+
+  enter_phase(tab, "0.52")
+  expect by_timing(tab, 2) == ["0", "0.52", "3700.52", "3701"]
+  enter_phase(tab, "0.5")
+  change_kind(tab, "2461098.5", "Primary")
+  tab.reload()
+  expect by_timing(tab, 2) == ["0", "0.5", "3700", "3701"]
+  change_kind(tab, "2461098.5", "Secondary")
+  expect every_figure(tab) == before
+  tab.click("Undo")
+  expect by_timing(tab, 5) == ["Primary", "Secondary", "Primary", "Primary"]
 }

@@ -44,6 +44,19 @@ pub fn enter_phase(tab: BrowserTab, phase: Str) {
   tab.click("Set the phase")
 }
 
+pub fn change_kind(tab: BrowserTab, date: Str, kind: Str) {
+  tab.click("Clocks and light time")
+  tab.type("Kind of {date} HJD (UTC)", kind)
+}
+
+// All that the chapters with results say.
+pub fn every_figure(tab: BrowserTab) -> List<Text> {
+  ["The verdict", "Counting cycles", "Steady or changing", "Coming eclipses"].flat_map(chapter => {
+    tab.click(chapter)
+    tab.texts(css("main"))
+  })
+}
+
 // A column of chapter 5's table, from the earliest timing on.
 pub fn by_timing(tab: BrowserTab, column: Int) -> List<Text> {
   tab.click("Steady or changing")

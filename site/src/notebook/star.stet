@@ -41,6 +41,10 @@ pub table Kind | label: Str  | plural: Str {
   secondary    | "Secondary" | "secondaries"
 }
 
+pub fn Kind.other(self) -> Kind {
+  if self == :primary { :secondary } else { :primary }
+}
+
 // One eclipse that somebody watched.
 pub data Observation {
   id: Int,
@@ -54,8 +58,15 @@ pub data Observation {
 pub type JulianDate = F64 where 2_300_000.0 <= it <= 2_600_000.0
 
 // A timing that a count was made from, with its heliocentric date and its kind then, and its whole
-// cycles from the count's first mark.
-pub data Mark { id: Int, date: JulianDate, cycle: i32, kind: Kind = :primary }
+// cycles from the count's first mark. It `is_lapsed` while the timing is of the other kind. That's
+// stored here, since the timing may be removed.
+pub data Mark {
+  id: Int,
+  date: JulianDate,
+  cycle: i32,
+  kind: Kind = :primary,
+  is_lapsed: Bool = false,
+}
 
 // Extra cycles, or fewer, in whichever gap between timings has this heliocentric date in it.
 pub data Slip { date: F64, cycles: i32 }
@@ -76,6 +87,15 @@ pub data Rival {
   marks: List<Mark> = [],
   asides: List<Mark> = [],
   slips: List<Slip> = [],
+}
+
+// The rival as if it had been made without the timings whose kinds have since been changed.
+pub fn Rival.in_force(self) -> Rival {
+  Rival {
+    ..self,
+    marks: @marks.filter(it => not it.is_lapsed),
+    asides: @asides.filter(it => not it.is_lapsed),
+  }
 }
 
 pub spec fn are_distinct(marks: [Mark]) -> Bool {
@@ -195,6 +215,46 @@ pub fn Star.relabel(edit self, id: Int, scale: TimeScale) {
   }
 }
 
+// Makes a primary a secondary, or a secondary a primary.
+pub fn Star.switch_kind(edit self, id: Int) {
+  claim identical(self, Star { ..old self, observations: @observations, rivals: @rivals })
+  claim @observations.size == old @observations.size
+  claim every i, before in old @observations {
+    (@observations[i].kind != before.kind) == (before.id == id)
+      and identical(@observations[i], Observation { ..before, kind: @observations[i].kind })
+  }
+
+  // No rival's cycles change. Its mark for this timing lapses, or comes back.
+  claim @rivals.size == old @rivals.size
+  claim every i, before in old @rivals {
+    identical(@rivals[i], Rival { ..before, marks: @rivals[i].marks, asides: @rivals[i].asides })
+      and differ_by_lapse(@rivals[i].marks, before.marks, id)
+      and differ_by_lapse(@rivals[i].asides, before.asides, id)
+  }
+
+  for edit observation in @observations {
+    if observation.id == id { observation.kind = observation.kind.other() }
+  }
+
+  for edit rival in @rivals {
+    rival = Rival {
+      ..rival,
+      marks: with_lapse(rival.marks, id),
+      asides: with_lapse(rival.asides, id),
+    }
+  }
+}
+
+fn with_lapse(marks: [Mark], id: Int) -> List<Mark> {
+  marks.map(it => if it.id == id { Mark { ..it, is_lapsed: not it.is_lapsed } } else { it })
+}
+
+spec fn differ_by_lapse(after: [Mark], before: [Mark], id: Int) -> Bool {
+  after.size == before.size and every i, was in before {
+    identical(after[i], Mark { ..was, is_lapsed: was.is_lapsed != (was.id == id) })
+  }
+}
+
 // Excludes an observation, or restores it if it was excluded.
 pub fn Star.toggle(edit self, id: Int) {
   claim identical(self, Star { ..old self, observations: @observations })
@@ -255,6 +315,10 @@ pub proof fn restoring_a_reading_is_exact(star: Star, id: Int, position: Int) {
   claim identical(reading_toggled(reading_toggled(star, id, position), id, position), star)
 }
 
+pub proof fn switching_a_kind_back_is_exact(star: Star, id: Int) {
+  claim identical(switched(switched(star, id), id), star)
+}
+
 // So timings can be restored in any order.
 pub proof fn exclusions_commute(star: Star, first: Int, second: Int) {
   claim identical(toggled(toggled(star, first), second), toggled(toggled(star, second), first))
@@ -267,6 +331,11 @@ pub proof fn only_the_last_label_counts(star: Star, id: Int, tried: TimeScale, l
 
 fn relabeled(take star: Star, id: Int, scale: TimeScale) -> Star {
   star.relabel(id, scale)
+  star
+}
+
+fn switched(take star: Star, id: Int) -> Star {
+  star.switch_kind(id)
   star
 }
 
