@@ -67,6 +67,7 @@ main form { max-width: none }
 .spread { display: flex; align-items: center; justify-content: space-between; gap: 0.5rem }
 .dated { display: inline-flex; align-items: baseline; gap: 0.5rem }
 .dated small { max-width: 9rem; overflow: hidden; color: var(--muted-foreground); text-overflow: ellipsis }
+.offers { gap: 0.4rem; margin-top: 0.5rem }
 .struck { text-decoration: line-through }
 tr:has(.struck) { --row-background: var(--secondary) }
 select.clock, select.kind { width: 6.4rem; min-height: 1.75rem; height: 1.75rem; padding-block: 0 }

@@ -154,7 +154,7 @@ fn gap(
     from: start.number,
     to: end.at_sun.number,
     ends,
-    fraction: ephemeris.phase_of(ends.to) - ephemeris.phase_of(ends.from),
+    fraction: ends.fraction(ephemeris),
     span,
     spread: work(gap_spread, [
       span,
@@ -165,6 +165,20 @@ fn gap(
     ]),
     nearest: nearest_allowed(span, ends, ephemeris),
   }
+}
+
+// The same stretch, if its ends were of these kinds.
+pub fn Gap.between(self, ends: Ends, ephemeris: Ephemeris) -> Gap {
+  Gap {
+    ..self,
+    ends,
+    fraction: ends.fraction(ephemeris),
+    nearest: nearest_allowed(@span, ends, ephemeris),
+  }
+}
+
+fn Ends.fraction(self, ephemeris: Ephemeris) -> F64 {
+  ephemeris.phase_of(@to) - ephemeris.phase_of(@from)
 }
 
 fn nearest_allowed(span: Quantity, ends: Ends, ephemeris: Ephemeris) -> Quantity {

@@ -2,7 +2,7 @@
 import ../notebook/star { Letter, Mark, Rival, Star }
 import ../working/quantity { Quantity }
 import ./changing { Changing }
-import ./cycles { Gap, Row }
+import ./cycles { Ends, Gap, Row }
 import ./doubt { Doubts }
 import ./eclipses { Eclipse, Ephemeris, Night }
 import ./kept
@@ -133,6 +133,18 @@ pub fn Study.marks_for(self, counts: [Int]) -> List<Mark> {
 // How many more cycles these are than count A has, in each gap where they differ.
 pub fn Study.slips_for(self, counts: [Int]) -> List<Int> {
   List.filled_by(@gaps.size, i => counts[i] - @gaps[i].nearest.count()).filter(it => it != 0)
+}
+
+// The ends of a gap that's not a whole number, each of which would mend it by being the other kind.
+pub fn Study.ends_to_switch(self, position: Int) -> List<Eclipse> {
+  gap = @gaps[position]
+  if not doubt.is_off_beat(gap) { return [] }
+  used = @adopted.used_rows()
+  choices = [
+    (used[position].eclipse, Ends { ..gap.ends, from: gap.ends.from.other() }),
+    (used[position + 1].eclipse, Ends { ..gap.ends, to: gap.ends.to.other() }),
+  ]
+  choices.filter(it => not doubt.is_off_beat(gap.between(it.1, @ephemeris))).map(it => it.0)
 }
 
 // Whether the search found this count implausible, and another that's kept fits clearly better.

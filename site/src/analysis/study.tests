@@ -288,3 +288,21 @@ test "a secondary that a rival wasn't made from takes the nearest one by the riv
 
   expect cycles_of(subject) == ["-20.1", "0", "4.9", "10", "21.9"]
 }
+
+test "only an end that would mend its gap is offered" {
+  ways: List<(F64, List<Int>, List<Int>)> = [
+    (20.0, [], []),
+    (20.6, [], [2]),
+    (21.4, [], [1]),
+    (20.0, [2], [1, 2]),
+    (21.4, [1, 2], [2]),
+  ]
+
+  for (day, secondaries, ids) in ways {
+    found = of(with_secondaries(star_timed_at([0.0, day]), secondaries, phase: 0.3))
+    expect (day, found.ends_to_switch(0).map(it => it.id)) == (day, ids)
+  }
+
+  found = of(with_secondaries(star_timed_at([0.0, 21.0]), [], phase: 0.1))
+  expect found.doubts.standings == [:off_beat] and found.ends_to_switch(0).is_empty()
+}

@@ -91,6 +91,7 @@ view GapFigure(number: Int, entry: Entry) {
         <SlipButton position={entry.position} by={1}>"Try one more"</SlipButton>
       </span>
     </div>
+    <KindOffers position={entry.position}/>
   </Figure>
 }
 
@@ -99,6 +100,22 @@ view Counted(position: Int) {
   count = gap.counted_as(desk.found.adopted.counts[position], desk.found.ephemeris)
 
   <Value of={count} shows_unit={false}/>
+}
+
+view KindOffers(position: Int) {
+  if position >= desk.found.gaps.size { return }
+
+  ends = desk.found.ends_to_switch(position)
+
+  if not ends.is_empty() {
+    <div class="row offers">
+      for end in ends key end.id {
+        <button class="small" on.click={desk.change(it => it.switch_kind(end.id))}>
+          "Make {end.seen.printed()} a {end.kind.other().name}"
+        </button>
+      }
+    </div>
+  }
 }
 
 fn span_text(gap: Gap) -> Text { "{dates.day_text(gap.from)} to {dates.day_text(gap.to)} UTC" }
@@ -148,7 +165,9 @@ view Gaps() {
         "span" => <Value of={gap.span} error={gap.spread} shows_unit={false}/>
         "count" => <Counted position={entry.position}/>
         "standing" => <Badge standing={entry.standing}/>
-        "ends" => "{gap.ends.from.label} to {gap.ends.to.name}"
+        "ends" => <div>
+          "{gap.ends.from.label} to {gap.ends.to.name}"<KindOffers position={entry.position}/>
+        </div>
         else => <span>
           <SlipButton
             position={entry.position}

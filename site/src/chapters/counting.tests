@@ -2,7 +2,7 @@ import test_tabs { BrowserTab, css, open_tab }
 import ../figures/reading { dot_at, trace_at, value_at }
 import ./visits {
   by_timing, change_kind, enter_phase, every_figure, keep_two_rivals, paste_timings, start_own_star,
-  start_star_with,
+  start_star_with, verdict_shown,
 }
 
 with test_tabs
@@ -225,4 +225,23 @@ test "a rival keeps its whole cycles through a change of phase, and does without
   expect every_figure(tab) == before
   tab.click("Undo")
   expect by_timing(tab, 5) == ["Primary", "Secondary", "Primary", "Primary"]
+}
+
+test "a gap that's half a cycle out offers to change either end, and the change can be taken back" {
+  set_time_limit(120s)
+  tab = open_tab("/")
+  start_star_with(tab, ["2450000.0", "2450200.0", "2450401.0", "2450600.0", "2450800.0"])
+  expect verdict_shown(tab) == "The cycle count is in doubt."
+  before = every_figure(tab)
+  tab.click("Counting cycles")
+  expect tab.texts(css("td .badge"))[..2] == List.filled(2, "Not a whole number")
+  expect tab.texts(css("td .offers button"))
+    == [2450200, 2450401, 2450401, 2450600].map(it => "Make {it} HJD (UTC) a secondary")
+
+  tab.click(css("figure:first-of-type .offers button", text: "Make 2450401 HJD (UTC) a secondary"))
+  expect tab.texts(css("td .badge")) == List.filled(4, "Firm") and tab.count(css(".offers")) == 0
+  expect by_timing(tab, 2) == ["0", "100", "200.5", "300", "400"]
+  expect verdict_shown(tab) == "The star is keeping time."
+  change_kind(tab, "2450401", "Primary")
+  expect every_figure(tab) == before
 }
