@@ -1,4 +1,5 @@
-import ./helpers { line_through, star_timed_at, uneven_star }
+import ../notebook/star { Star }
+import ./helpers { eccentric_star, line_through, star_timed_at, uneven_star, with_secondaries }
 
 test "the parabola agrees with the normal equations" {
   curve = fit(line_through(uneven_star()) else panic("no line")) else panic("no parabola")
@@ -13,4 +14,31 @@ test "the parabola agrees with the normal equations" {
 
 test "two eclipses give no parabola" {
   expect fit(line_through(star_timed_at([0.0, 0.001, 20.0])) else panic("no line")) is none
+}
+
+test "with the phase fitted, the parabola and its shift agree with the normal equations" {
+  curve = fit(line_through(eccentric_star()) else panic("no line")) else panic("no parabola")
+  expect curve.rate.numeral == "384.4" and curve.rate_error.numeral == "27"
+  expect curve.significance.numeral == "14.3" and curve.quality.chi_square.numeral == "20.01"
+  found = curve.shift else panic("no shift")
+  expect [found.minutes, found.minutes_error, found.phase, found.phase_error].map(it => it.numeral)
+    == ["28.2", "1.9", "0.35978", "0.00065"]
+  (then, margin) = curve.period_at(quantity.whole("", 3000, ""))
+  expect then.number.is_near(2.00007473397, 1e-10) and margin.numeral == "0.00000253"
+
+  (kind, cycle, time, error) = each(
+    (Kind.primary, "3000", 2456000.1159809, "1.55"),
+    (Kind.secondary, "3000.35", 2456000.8355652, "2.88"),
+  )
+  number = quantity.given("", cycle, :plain(""), :chosen, "")
+  expect curve.time_of(number, kind: kind).number.is_near(time, 0.0000015)
+  expect curve.error_of(number, kind: kind).numeral == error
+}
+
+test "two pairs of eclipses with one middle can't tell a bend from a shift" {
+  (last, has_fit) = each((602.0, false), (604.0, true))
+  var timed = with_secondaries(star_timed_at([0.0, 201.01, 401.0, last]), [2, 3])
+  expect timed.add("", :hjd, :timing(star.Timing { time: :julian(2450000.001), error: 0.0007 }))
+  line = line_through(Star { ..timed, fits_phase: true }) else panic("no line")
+  expect (fit(line) is not none) == has_fit
 }

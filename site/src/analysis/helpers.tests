@@ -54,7 +54,7 @@ pub fn line_through(timed: Star) -> Steady? {
   ephemeris = eclipses.ephemeris(timed.catalog)
   (_, all) = eclipses.time_all(timed.observations, ephemeris.direction)
   counts = cycles.gaps(all, ephemeris).map(it => it.nearest)
-  steady.fit(cycles.number(all, counts, ephemeris), ephemeris)
+  steady.fit(cycles.number(all, counts, ephemeris), ephemeris, fits_phase: timed.fits_phase)
 }
 
 // Six timings of unequal weight. The fits' tests compare with the answers of the normal equations
@@ -69,5 +69,18 @@ pub fn uneven_star() -> Star {
     _ = made.add("", :hjd, :timing(Timing { time: :julian(epoch + day), error }))
   }
 
+  made
+}
+
+// The same, with three secondaries among eight timings, and their phase fitted.
+pub fn eccentric_star() -> Star {
+  var made = uneven_star()
+  made.toggle(3)
+  secondaries: List<(F64, TimingError)> = [(80.722, 0.002), (3500.761, 0.0005), (4400.784, 0.001)]
+  for (day, error) in secondaries {
+    _ = made.add("", :hjd, :timing(Timing { time: :julian(epoch + day), error }), kind: :secondary)
+  }
+
+  (made.catalog.phase, made.fits_phase) = (0.35, true)
   made
 }

@@ -1,24 +1,39 @@
 // Fits a steady period: a weighted straight line through O−C against cycle number. Cycles are
 // measured from their weighted mean, which makes the line's level and slope independent. So their
-// uncertainties combine with no matrix, in working that can be followed by hand.
+// uncertainties combine with no matrix, in working that can be followed by hand. If the phase is
+// fitted, each kind has a mean and a level of its own, and they share the slope.
+import ../notebook/star { Kind }
 import ../sky/correction
-import ../working/quantity { Quantity, add_up, date_recipe, recipe, whole, work }
+import ../working/quantity { Quantity, Recipe, add_up, date_recipe, recipe, whole, work }
 import ./cycles { Row }
 import ./eclipses { Ephemeris }
+import ./shift { Shift }
 
 // One timing's part in the fit.
-pub data Term { weight: Quantity, centered: Quantity, residual: Quantity }
+pub data Term {
+  kind: Kind,
+  cycle: Quantity,
+  weight: Quantity,
+  centered: Quantity,
+  residual: Quantity,
+}
+
+// The weighted middle of some timings, which the line goes through.
+pub data Center { total_weight: Quantity, mean_cycle: Quantity, level: Quantity }
+
+// What a fitted phase adds. `distance` is from the primaries' mean cycle to the secondaries'.
+pub data Split { secondaries: Center, distance: Quantity, entered_phase: Quantity, shift: Shift }
 
 // How well a model fits, and the factor by which that widens its uncertainties.
 pub data Quality { chi_square: Quantity, freedom: Quantity, scale: Quantity }
 
+// With a `split`, the center and the epoch are the primaries' alone.
 pub type Steady {
   pub readonly terms: List<Term>,
-  pub readonly total_weight: Quantity,
-  pub readonly mean_cycle: Quantity,
+  pub readonly center: Center,
+  pub readonly split: Split?,
   pub readonly leverage: Quantity,
   pub readonly quality: Quality,
-  pub readonly level_error: Quantity,
   pub readonly epoch: Quantity,
   pub readonly period: Quantity,
   pub readonly period_error: Quantity,
@@ -41,6 +56,28 @@ const period_error = recipe("Uncertainty of the period", "σₚ(s, S) = s / sqrt
 const epoch = date_recipe("Fitted epoch", "T₁(T₀, a, b, Ē) = T₀ + a - b * Ē", :hjd)
 const predicted = date_recipe("Time by the steady period", "T(T₁, P, E) = T₁ + P * E", :hjd)
 const freedom = recipe("Degrees of freedom", "ν(N, p) = N - p", "", :places(0))
+
+const distance =
+  recipe("Cycles between the two kinds' means", "D(Ē₂, Ē₁) = Ē₂ - Ē₁", "", :places(6))
+
+const shift_days = recipe(
+  "Shift of the secondaries, by the steady period",
+  "δ(a₂, a₁, b, D) = a₂ - a₁ - b * D",
+  "d",
+  :places(8),
+  note: "This is how far the secondaries' level is above the primaries' line.",
+)
+
+const shift_error = recipe(
+  "Uncertainty of the shift",
+  "σ(s, W₁, W₂, D, S) = s * sqrt(1 / W₁ + 1 / W₂ + D^2 / S)",
+  "d",
+  :figures(4),
+  note: "The three terms are the shares of each kind's level, and of the slope.",
+)
+
+const shifted =
+  date_recipe("Time of a secondary by the steady period", "T(T₁, P, E, δ) = T₁ + P * E + δ", :hjd)
 
 const period = recipe(
   "Steady period",
@@ -75,42 +112,83 @@ const predicted_error = recipe(
 )
 
 // There's no fit unless the timings in use cover at least two cycles, with time between them.
-pub fn fit(all: [Row], ephemeris: Ephemeris) -> Steady? {
+pub fn fit(all: [Row], ephemeris: Ephemeris, fits_phase: Bool = false) -> Steady? {
   claim if result is some(line) {
     line.terms.size == all.count(it => not it.eclipse.is_excluded)
+  }
+
+  claim if result is some(line) {
+    (line.split is not none)
+      == (fits_phase and shift.can_be_fitted(all.filter(it => not it.eclipse.is_excluded)))
   }
 
   used = all.filter(it => not it.eclipse.is_excluded)
   if Set.of(used.map(it => it.cycle.numeral)).size < 2 { return none }
 
   rows = used.map(row => (work(weight, [row.eclipse.error]), row))
-  total = add_up(total_weight, rows.map(((w, _)) => [w]))
-  mean = work(mean_cycle, [add_up(weighted_cycles, rows.map(((w, row)) => [w, row.cycle])), total])
-  points = rows.map(((w, row)) => (w, work(centered, [row.cycle, mean]), row.offset))
-  spread = add_up(leverage, points.map(((w, x, _)) => [w, x]))
-  a = work(level, [add_up(weighted_offsets, points.map(((w, _, y)) => [w, y])), total])
-  b = work(slope, [add_up(trend, points.map(((w, x, y)) => [w, x, y, a])), spread])
-
-  fitted = work(period, [ephemeris.period, b])
-  if not is_credible(fitted, ephemeris) { return none }
-  terms = points.map(((w, x, y)) => Term {
-    weight: w,
-    centered: x,
-    residual: work(residual, [y, a, b, x]),
+  is_split = fits_phase and shift.can_be_fitted(used)
+  first = center_of(rows, if is_split { :primary } else { none })
+  second = if is_split { center_of(rows, :secondary) } else { first }
+  points = rows.map(((w, row)) => {
+    own = if row.eclipse.kind == :primary { first } else { second }
+    (w, work(centered, [row.cycle, own.mean_cycle]), own.level, row)
   })
 
-  quality = judge(terms.map(it => [it.weight, it.residual]), 2)
+  spread = add_up(leverage, points.map(((w, x, _, _)) => [w, x]))
+  b = work(slope, [add_up(trend, points.map(((w, x, a, row)) => [w, x, row.offset, a])), spread])
+  fitted = work(period, [ephemeris.period, b])
+  if not is_credible(fitted, ephemeris) { return none }
+  terms = points.map(((w, x, a, row)) => Term {
+    kind: row.eclipse.kind,
+    cycle: row.cycle,
+    weight: w,
+    centered: x,
+    residual: work(residual, [row.offset, a, b, x]),
+  })
+
+  quality = judge(terms.map(it => [it.weight, it.residual]), 2, is_split)
+  var split: Split? = none
+  if is_split {
+    d = work(distance, [second.mean_cycle, first.mean_cycle])
+    days = work(shift_days, [second.level, first.level, b, d])
+    error = work(shift_error, [quality.scale, first.total_weight, second.total_weight, d, spread])
+    split = Split {
+      secondaries: second,
+      distance: d,
+      entered_phase: ephemeris.phase,
+      shift: shift.of(days, error, ephemeris.phase, fitted),
+    }
+  }
+
   Steady {
     terms,
-    total_weight: total,
-    mean_cycle: mean,
+    center: first,
+    split,
     leverage: spread,
     quality,
-    level_error: work(level_error, [quality.scale, total]),
-    epoch: work(epoch, [ephemeris.epoch, a, b, mean]),
+    epoch: work(epoch, [ephemeris.epoch, first.level, b, first.mean_cycle]),
     period: fitted,
     period_error: work(period_error, [quality.scale, spread]),
   }
+}
+
+// The center of one kind's timings, or of them all. Each row comes with its weight.
+fn center_of(all: [(Quantity, Row)], kind: Kind?) -> Center {
+  rows = all.filter(it => kind is none or kind == it.1.eclipse.kind)
+  total = add_up(among(kind, total_weight), rows.map(((w, _)) => [w]))
+  cycle_sum = add_up(among(kind, weighted_cycles), rows.map(((w, row)) => [w, row.cycle]))
+  offset_sum = add_up(among(kind, weighted_offsets), rows.map(((w, row)) => [w, row.offset]))
+  Center {
+    total_weight: total,
+    mean_cycle: work(among(kind, mean_cycle), [cycle_sum, total]),
+    level: work(among(kind, level), [offset_sum, total]),
+  }
+}
+
+// Says in a recipe's title that it's for just one kind, if it is.
+pub fn among(kind: Kind?, method: Recipe) -> Recipe {
+  only = kind else return method
+  quantity.retitled(method, "{method.title}, for the {only.plural}")
 }
 
 // Slipping the gap between two timings of one eclipse gives a period of next to nothing.
@@ -118,33 +196,58 @@ pub fn is_credible(found: Quantity, ephemeris: Ephemeris) -> Bool {
   found.number >= ephemeris.period.number / 10.0
 }
 
-// Each row has a timing's weight and its residual.
-pub fn judge(take rows: List<List<Quantity>>, unknowns: Int) -> Quality {
+// Each row has a timing's weight and its residual. `unknowns` leaves out the shift.
+pub fn judge(take rows: List<List<Quantity>>, unknowns: Int, has_shift: Bool) -> Quality {
+  (count, reason) = if has_shift {
+    (unknowns + 1, "With the secondaries' shift, a line has three, and a parabola four.")
+  } else {
+    (unknowns, "A line has two, and a parabola three.")
+  }
+
   spare = work(freedom, [
     whole("Timings in use", rows.size, "Those that aren't excluded."),
-    whole("Unknowns in the model", unknowns, "A line has two, and a parabola three."),
+    whole("Unknowns in the model", count, reason),
   ])
   misfit = add_up(chi_square, rows)
   Quality { chi_square: misfit, freedom: spare, scale: work(scale, [misfit, spare]) }
 }
 
-pub fn Steady.from_mean(self, cycle: Quantity) -> Quantity { work(centered, [cycle, @mean_cycle]) }
+pub fn Steady.center_for(self, kind: Kind) -> Center {
+  if kind == :secondary and @split is some(split) { split.secondaries } else { @center }
+}
 
-pub fn Steady.time_of(self, cycle: Quantity) -> Quantity {
+pub fn Steady.from_mean(self, cycle: Quantity, kind: Kind) -> Quantity {
+  work(centered, [cycle, @center_for(kind).mean_cycle])
+}
+
+pub fn Steady.time_of(self, cycle: Quantity, kind: Kind = :primary) -> Quantity {
+  if kind == :secondary and @split is some(split) {
+    return work(shifted, [@epoch, @period, cycle, split.shift.days])
+  }
+
   work(predicted, [@epoch, @period, cycle])
 }
 
-// In minutes.
-pub fn Steady.error_of(self, cycle: Quantity) -> Quantity {
-  work(predicted_error, [@level_error, @period_error, @from_mean(cycle)])
+// In minutes. Going by a kind's own center allows for the shift's uncertainty.
+pub fn Steady.error_of(self, cycle: Quantity, kind: Kind = :primary) -> Quantity {
+  of_level = work(level_error, [@quality.scale, @center_for(kind).total_weight])
+  work(predicted_error, [of_level, @period_error, @from_mean(cycle, kind)])
 }
 
 pub fn Steady.epoch_error(self) -> Quantity {
   @error_of(whole("Cycle number", 0, "The eclipse at the epoch is number 0."))
 }
 
-pub proof fn excluded_rows_are_not_fitted(a: [Row], b: [Row], ephemeris: Ephemeris) {
+pub proof fn excluded_rows_are_not_fitted(
+  a: [Row],
+  b: [Row],
+  ephemeris: Ephemeris,
+  fits_phase: Bool,
+) {
   require cycles.have_same_rows_in_use(a, b)
 
-  claim if fit(a, ephemeris) returns x and fit(b, ephemeris) returns y { identical(x, y) }
+  claim if fit(a, ephemeris, fits_phase: fits_phase) returns x
+      and fit(b, ephemeris, fits_phase: fits_phase) returns y {
+    identical(x, y)
+  }
 }

@@ -58,7 +58,7 @@ pub fn of(subject: Star) -> Study {
   (nights, all) = eclipses.time_all(subject.observations, ephemeris.direction)
   gaps = cycles.gaps(all, ephemeris)
   rivals = [Rival { letter: :a }] + subject.rivals.map(it => it.in_force())
-  solutions = rivals.map(rival => solve(rival, all, gaps, ephemeris))
+  solutions = rivals.map(rival => solve(rival, all, gaps, ephemeris, subject.fits_phase))
   adopted = solutions.first_where(it => it.letter == subject.adopted) else solutions[0]
   doubts = doubt.assess(gaps, adopted.whole_counts(), adopted.used_rows())
   Study {
@@ -82,11 +82,17 @@ spec fn Solution.follows(self, rival: Rival) -> Bool {
     and if star.are_distinct(rival.marks) { kept.keep_cycles_of(@rows, rival) }
 }
 
-fn solve(rival: Rival, all: [Eclipse], gaps: [Gap], ephemeris: Ephemeris) -> Solution {
+fn solve(
+  rival: Rival,
+  all: [Eclipse],
+  gaps: [Gap],
+  ephemeris: Ephemeris,
+  fits_phase: Bool,
+) -> Solution {
   claim identical(result.rows.map(it => it.eclipse), all)
   claim result.follows(rival)
-  claim steady.fit(result.rows, ephemeris) returns _
-    and identical(result.line, steady.fit(result.rows, ephemeris))
+  claim steady.fit(result.rows, ephemeris, fits_phase: fits_phase) returns _
+    and identical(result.line, steady.fit(result.rows, ephemeris, fits_phase: fits_phase))
   claim if result.line is some(fitted) {
     changing.fit(fitted) returns _ and identical(result.parabola, changing.fit(fitted))
   } else {
@@ -108,7 +114,7 @@ fn solve(rival: Rival, all: [Eclipse], gaps: [Gap], ephemeris: Ephemeris) -> Sol
     kept.number(rival, all, ephemeris)
   }
 
-  line = steady.fit(rows, ephemeris)
+  line = steady.fit(rows, ephemeris, fits_phase: fits_phase)
   parabola = if line is some(fitted) { changing.fit(fitted) } else { none }
   Solution { letter: rival.letter, counts, rows, line, parabola }
 }
@@ -177,15 +183,17 @@ pub proof fn excluded_eclipses_have_no_part(
   b: [Eclipse],
   gaps: [Gap],
   ephemeris: Ephemeris,
+  fits_phase: Bool,
 ) {
   require cycles.have_same_in_use(a, b)
 
-  claim if solve(rival, a, gaps, ephemeris) returns x
-      and solve(rival, b, gaps, ephemeris) returns y {
+  claim if solve(rival, a, gaps, ephemeris, fits_phase) returns x
+      and solve(rival, b, gaps, ephemeris, fits_phase) returns y {
     x.agrees_with(y)
   }
 
-  if solve(rival, a, gaps, ephemeris) returns x and solve(rival, b, gaps, ephemeris) returns y {
-    steady.excluded_rows_are_not_fitted(x.rows, y.rows, ephemeris)
+  if solve(rival, a, gaps, ephemeris, fits_phase) returns x
+      and solve(rival, b, gaps, ephemeris, fits_phase) returns y {
+    steady.excluded_rows_are_not_fitted(x.rows, y.rows, ephemeris, fits_phase)
   }
 }

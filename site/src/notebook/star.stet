@@ -111,6 +111,7 @@ pub data Star {
   next_id: Int = 1,
   rivals: List<Rival> = [],
   adopted: Letter = :a,
+  fits_phase: Bool = false,
 }
 
 pub Star is Json
