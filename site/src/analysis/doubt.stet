@@ -25,8 +25,10 @@ const most_trials = 1000
 // can raise a doubt, but can't settle one.
 const least_spare = 4
 
-// `adopted` has the cycles in each gap, as they were counted for the rows in use.
-pub fn assess(gaps: [Gap], adopted: [Int], used: [Row]) -> Doubts {
+// `adopted` has the cycles in each gap, as they were counted for the rows in use. `line` is the
+// shape of a steady period, with the shift if that's fitted.
+pub fn assess(gaps: [Gap], adopted: [Int], used: [Row], line: Shape) -> Doubts {
+  claim result.shape.has_shift == line.has_shift
   claim result.standings.size == gaps.size
   spec timings = quick_fit.points(used)
   claim every i, gap in gaps {
@@ -55,7 +57,7 @@ pub fn assess(gaps: [Gap], adopted: [Int], used: [Row]) -> Doubts {
 
   points = quick_fit.points(used)
   (stretched, is_complete) = by_trial_periods(gaps)
-  (shape, plausible) = by_either_shape(adopted, stretched, gaps, points)
+  (shape, plausible) = by_either_shape(adopted, stretched, gaps, points, line)
   beaten = beaten_gaps(adopted, points, shape)
 
   var standings = List<Standing>()
@@ -80,24 +82,26 @@ fn by_either_shape(
   stretched: [List<Int>],
   gaps: [Gap],
   points: [Point],
+  line: Shape,
 ) -> (Shape, List<List<Int>>) {
   claim weighs_allowed_slips(result.1, gaps, points, result.0)
 
-  straight = search(adopted, stretched, gaps, points, :line)
-  misfit = misfit_of(straight[0], points, :line)
-  spare = points.size - Shape.parabola.unknowns
-  if spare <= 0 or quick_fit.excess(misfit, points.size) <= quick_fit.worst_excess {
-    return (:line, straight)
+  parabola = line.bent()
+  straight = search(adopted, stretched, gaps, points, line)
+  misfit = misfit_of(straight[0], points, line)
+  spare = points.size - parabola.unknowns
+  if spare <= 0 or quick_fit.excess(misfit, points.size, line) <= quick_fit.worst_excess {
+    return (line, straight)
   }
 
-  bent = search(adopted, stretched, gaps, points, :parabola)
-  if not is_far_better(misfit_of(bent[0], points, :parabola), misfit, points.size, :parabola) {
-    return (:line, straight)
+  bent = search(adopted, stretched, gaps, points, parabola)
+  if not is_far_better(misfit_of(bent[0], points, parabola), misfit, points.size, parabola) {
+    return (line, straight)
   }
 
-  if spare >= least_spare { return (:parabola, bent) }
+  if spare >= least_spare { return (parabola, bent) }
   others = bent.filter(it => not straight.has(it))
-  (:line, straight + others)
+  (line, straight + others)
 }
 
 // The best fitting of these counts, and of those that slip one gap of count A or the one in use.

@@ -1,6 +1,6 @@
 import random
 import ../notebook/star { Star }
-import ./helpers { star_timed_at, use_slipped }
+import ./helpers { star_timed_at, use_slipped, with_secondaries }
 import ./study { Study }
 
 type Extra = Int where -10 <= it <= 10
@@ -30,7 +30,7 @@ fn expect_no_trusted_gap_is_beaten(found: Study) {
   for gap, count in found.adopted.whole_counts() {
     if not found.doubts.standings[gap].is_trusted { continue }
     usual = misfit_with_slip(found, gap, 0)
-    for extra in max(-10, -count)..=10 {
+    for extra in max(-10, found.gaps[gap].ends.fewest() - count)..=10 {
       misfit = misfit_with_slip(found, gap, extra)
       is_beaten = misfit < usual / 4.0 and usual - misfit > 9.0 * max(1.0, misfit / F64(freedom))
       expect (gap, extra, is_beaten) == (gap, extra, false)
@@ -79,4 +79,27 @@ test "a far slip is only settled if the ones next to it fit clearly worse" (
   is_clear =
     [-1, 1].all(side => misfit_with_slip(found, 2, side) - least > 9.0 * max(1.0, least / 4.0))
   if found.doubts.standings[2].is_trusted { expect is_clear }
+}
+
+test "nor is one among both kinds, with the phase held or fitted" (
+  dates: [i16; 7],
+  extras: [Extra; 3],
+  fits_phase: Bool,
+) {
+  days = List.filled_by(7, i => 2.0003 * F64(dates[i]) + if i < 3 { 0.73 } else { 0.0 })
+  var subject = Star { ..with_secondaries(star_timed_at(days), [1, 2, 3], phase: 0.35), fits_phase }
+  expect_no_trusted_gap_is_beaten(study.of(subject))
+  use_slipped(edit subject, gap => extras.get(gap) else 0)
+  expect_no_trusted_gap_is_beaten(study.of(subject))
+}
+
+// The early season has only primaries, and the late one only secondaries.
+test "a gap that only a held phase could settle is doubtful once the phase is fitted" {
+  days = [0.0, 1000.0, 2000.0, 20001.0, 21001.0, 22001.0]
+  var subject = with_secondaries(star_timed_at(days, period_error: 0.0001), [4, 5, 6])
+  use_slipped(edit subject, gap => if gap == 2 { 1 } else { 0 })
+  (subject.adopted, subject.fits_phase) = (:a, each(false, true))
+  found = study.of(subject)
+  expect found.doubts.standings[2] == if subject.fits_phase { :doubtful } else { :confirmed }
+  expect found.rules_out(found.solutions[1]) != subject.fits_phase
 }

@@ -1,8 +1,9 @@
 // Predicts eclipses, and finds those that would best tell rival counts apart.
-import ../notebook/star { Letter }
+import ../notebook/star { Kind, Letter }
 import ../sky/correction
 import ../sky/horizon { Site, Sky }
 import ../working/quantity { Quantity, recipe, whole, work }
+import ./shift { Shift }
 import ./study { Solution, Study }
 
 pub table Model | label: Str {
@@ -130,10 +131,25 @@ pub fn contenders(found: Study) -> List<Letter> {
 }
 
 // A cycle's heliocentric date, and its uncertainty in minutes.
-pub fn Model.predict(self, solution: Solution, cycle: Quantity) -> (Quantity, Quantity)? {
+pub fn Model.predict(
+  self,
+  solution: Solution,
+  cycle: Quantity,
+  kind: Kind,
+) -> (Quantity, Quantity)? {
   match self {
-    :steady => solution.line.map(it => (it.time_of(cycle), it.error_of(cycle)))
-    :changing => solution.parabola.map(it => (it.time_of(cycle), it.error_of(cycle)))
+    :steady =>
+      solution.line.map(it => (it.time_of(cycle, kind: kind), it.error_of(cycle, kind: kind)))
+    :changing =>
+      solution.parabola.map(it => (it.time_of(cycle, kind: kind), it.error_of(cycle, kind: kind)))
+  }
+}
+
+// There's only one if the phase is fitted.
+pub fn Model.shift_in(self, solution: Solution) -> Shift? {
+  match self {
+    :steady => solution.line?.split?.shift
+    :changing => solution.parabola?.shift
   }
 }
 
@@ -160,7 +176,7 @@ fn predict(found: Study, solution: Solution, outlook: Outlook, number: Int) -> P
   }
 
   cycle = whole("Cycle number", number, "The eclipse that's being predicted.")
-  (at_sun, error) = try outlook.model.predict(solution, cycle)
+  (at_sun, error) = try outlook.model.predict(solution, cycle, :primary)
   on_earth = correction.to_earth(at_sun, found.ephemeris.direction)
   sky = outlook.site.map(site => horizon.sky_at(on_earth, found.ephemeris.direction, site))
   Prediction { letter: solution.letter, cycle, at_sun, on_earth, error, sky }
@@ -224,10 +240,11 @@ pub proof fn excluded_rows_move_no_prediction(
   b: Solution,
   model: Model,
   cycle: Quantity,
+  kind: Kind,
 ) {
   require a.agrees_with(b)
 
-  claim if model.predict(a, cycle) returns x and model.predict(b, cycle) returns y {
+  claim if model.predict(a, cycle, kind) returns x and model.predict(b, cycle, kind) returns y {
     identical(x, y)
   }
 }

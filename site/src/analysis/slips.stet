@@ -8,17 +8,21 @@ const farthest = 10
 // `extra` more cycles in the gap at this position, and the χ² that comes of that.
 pub data Slip { position: Int, extra: Int, misfit: F64 }
 
-// Four rows that any line or parabola fits just as it does a whole run of timings. Their columns
-// are 1, the cycle, its square and the time, and only the upper triangle is ever filled.
-type Summary { rows: [[F64; 4]; 4] = [[0.0; 4]; 4] }
+// Five rows that any line or parabola fits just as it does a whole run of timings. Their columns
+// are the shift's, 1, the cycle, its square and the time, and only the upper triangle is ever
+// filled. With no shift, the first row and column stay empty.
+type Summary { rows: [[F64; 5]; 5] = [[0.0; 5]; 5] }
+
+const square_column = 3
 
 // Givens rotations, which keep the digits that sums of squares would lose.
-fn Summary.add(edit self, take row: [F64; 4]) {
-  for i in 0..4 {
+fn Summary.add(edit self, take row: [F64; 5]) {
+  for i in 0..5 {
+    if row[i] == 0.0 { continue }
     length = (@rows[i][i] * @rows[i][i] + row[i] * row[i]).sqrt()
     if length == 0.0 { continue }
     (cosine, sine) = (@rows[i][i] / length, row[i] / length)
-    for j in i..4 {
+    for j in i..5 {
       kept = cosine * @rows[i][j] + sine * row[j]
       row[j] = cosine * row[j] - sine * @rows[i][j]
       @rows[i][j] = kept
@@ -27,11 +31,18 @@ fn Summary.add(edit self, take row: [F64; 4]) {
 }
 
 // A summary of the first timing, then one of the first two, and so on.
-fn running_summaries(points: [Point]) -> List<Summary> {
+fn running_summaries(points: [Point], shape: Shape) -> List<Summary> {
   var all = List<Summary>(), summary = Summary {}
   for point in points {
     root = point.weight.sqrt()
-    summary.add([root, root * point.cycle, root * point.cycle * point.cycle, root * point.time])
+    shift = if shape.has_shift and point.kind() == :secondary { root } else { 0.0 }
+    summary.add([
+      shift,
+      root,
+      root * point.cycle,
+      root * point.cycle * point.cycle,
+      root * point.time,
+    ])
     all.push(summary)
   }
 
@@ -45,13 +56,21 @@ fn centered(points: [Point]) -> List<Point> {
 }
 
 // The χ² of both runs together, once the later one's cycle numbers have gone up by `extra`.
-fn joined_misfit(earlier: Summary, later: Summary, extra: F64, unknowns: Int) -> F64 {
+fn joined_misfit(earlier: Summary, later: Summary, extra: F64, shape: Shape, eclipses: Int) -> F64 {
   var both = earlier
-  for [one, cycle, square, time] in later.rows {
-    both.add([one, cycle + extra * one, square + extra * (2.0 * cycle + extra * one), time])
+  for [shift, one, cycle, square, time] in later.rows {
+    both.add([shift, one, cycle + extra * one, square + extra * (2.0 * cycle + extra * one), time])
   }
 
-  both.rows[unknowns..].sum(row => row[3] * row[3])
+  // A fit can't find more unknowns than there are eclipses.
+  var columns = min(shape.unknowns, eclipses) + if shape.has_shift { 0 } else { 1 }
+  if shape.has_shift and eclipses == 4 and both.hides_bend() { columns = square_column }
+  both.rows[columns..].sum(row => row[4] * row[4])
+}
+
+fn Summary.hides_bend(self) -> Bool {
+  squares = @rows.map(row => row[square_column] * row[square_column])
+  squares[square_column] <= quick_fit.rounding_share * squares.sum()
 }
 
 pub fn of(counts: [Int], points: [Point], shape: Shape) -> List<Slip> {
@@ -61,7 +80,8 @@ pub fn of(counts: [Int], points: [Point], shape: Shape) -> List<Slip> {
   }
 
   recounted = centered(quick_fit.recounted(points, counts))
-  (earlier, later) = (running_summaries(recounted), running_summaries(recounted.reversed()))
+  (earlier, later) =
+    (running_summaries(recounted, shape), running_summaries(recounted.reversed(), shape))
   steps = List.filled_by(counts.size, i => steps_in(ends_of(points, i), counts[i])).sum()
   var all = List<Slip>()
   for position, count in counts {
@@ -76,13 +96,13 @@ pub fn of(counts: [Int], points: [Point], shape: Shape) -> List<Slip> {
 
       if extra == 0 or count + extra < ends.fewest() { continue }
 
-      // A fit can't find more unknowns than there are eclipses.
       eclipses = other_steps + steps_in(ends, count + extra) + 1
       misfit = joined_misfit(
         earlier[position],
         later[counts.size - 1 - position],
         F64(extra),
-        min(shape.unknowns, eclipses),
+        shape,
+        eclipses,
       )
       all.push(Slip { position, extra, misfit })
     }

@@ -15,6 +15,8 @@ fn expect_as_from_scratch(steps: [Step], first_cycle: Int, shape: Shape) {
     points.push(Point { cycle: 0.0, time, weight: step.error.powi(-2), phase })
   }
 
+  // A shift is only fitted if both kinds are there.
+  if shape.has_shift and steps.all(it => not it.is_secondary) { return }
   found = of(counts, points, shape)
   expect found.size == steps.sum(it => 10 + min(10, it.count))
   for slip in found {
@@ -39,4 +41,18 @@ test "no digits are lost for very sharp timings that are far from the epoch" {
     Step { count: 0, lateness: 0, error: 0.8 },
   ]
   expect_as_from_scratch(steps, -2173, :parabola)
+}
+
+// With one cycle more in the last gap, the primaries and the secondaries have the same middle.
+test "a slip that makes a bend look like a shift fits no better for it" {
+  points = [(0.0, 0.0, 0.0), (7.5, 7.51, 0.5), (20.5, 20.53, 0.5), (27.0, 28.0, 0.0)].map(
+    ((cycle, time, phase)) => Point { cycle, time, weight: 1e6 / (1.1 + cycle), phase }
+  )
+  slip = of([7, 13, 7], points, :shifted_parabola)
+      .first_where(it => (it.position, it.extra) == (2, 1))
+    else panic("not tried")
+  slipped = quick_fit.recounted(points, [7, 13, 8])
+  wanted = quick_fit.chi_square(slipped, :shifted_line)
+  expect wanted > 1.0 and slip.misfit.is_near(wanted, 1e-6)
+  expect quick_fit.chi_square(slipped, :shifted_parabola).is_near(wanted, 1e-6)
 }

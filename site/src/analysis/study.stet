@@ -51,7 +51,12 @@ pub fn of(subject: Star) -> Study {
   )
   claim identical(
     result.doubts,
-    doubt.assess(result.gaps, result.adopted.whole_counts(), result.adopted.used_rows()),
+    doubt.assess(
+      result.gaps,
+      result.adopted.whole_counts(),
+      result.adopted.used_rows(),
+      result.adopted.line_shape(),
+    ),
   )
 
   ephemeris = eclipses.ephemeris(subject.catalog)
@@ -60,7 +65,7 @@ pub fn of(subject: Star) -> Study {
   rivals = [Rival { letter: :a }] + subject.rivals.map(it => it.in_force())
   solutions = rivals.map(rival => solve(rival, all, gaps, ephemeris, subject.fits_phase))
   adopted = solutions.first_where(it => it.letter == subject.adopted) else solutions[0]
-  doubts = doubt.assess(gaps, adopted.whole_counts(), adopted.used_rows())
+  doubts = doubt.assess(gaps, adopted.whole_counts(), adopted.used_rows(), adopted.line_shape())
   Study {
     ephemeris,
     nights,
@@ -121,6 +126,12 @@ fn solve(
 
 pub fn Solution.whole_counts(self) -> List<Int> { @counts.map(it => it.count()) }
 
+pub fn Solution.is_phase_fitted(self) -> Bool { @line?.split is not none }
+
+pub fn Solution.line_shape(self) -> Shape {
+  if @is_phase_fitted() { :shifted_line } else { :line }
+}
+
 pub fn Solution.used_rows(self) -> List<Row> { @rows.filter(it => not it.eclipse.is_excluded) }
 
 // The letter of the rival that has these cycles in its gaps, if one is kept.
@@ -166,7 +177,7 @@ pub fn Study.rules_out(self, solution: Solution) -> Bool {
 
 // With too few cycles for a parabola, the line fits as well as any would.
 pub fn Solution.misfit(self, shape: Shape) -> Quantity? {
-  if shape == :parabola and @parabola is some(curve) { return curve.quality.chi_square }
+  if shape.is_bent and @parabola is some(curve) { return curve.quality.chi_square }
   @line?.quality.chi_square
 }
 

@@ -5,7 +5,8 @@ import ../working/quantity { Quantity, recipe, work }
 import ./changing { Changing }
 import ./cycles { Row }
 import ./forecast { Model }
-import ./quick_fit { Fit, Point }
+import ./quick_fit { Fit, Point, Shape }
+import ./shift { Shift }
 import ./study { Study }
 
 pub type Verdict =
@@ -19,7 +20,14 @@ pub type Verdict =
   | on_time
 
 // The latest eclipse's O−C, split into what a fitted model explains and what's left, in minutes.
-pub data Lateness { row: Row, drift: Quantity, drift_error: Quantity, remainder: Quantity }
+// A secondary's fitted shift is kept apart from the drift, since it's no fault of the period.
+pub data Lateness {
+  row: Row,
+  drift: Quantity,
+  drift_error: Quantity,
+  shift: Shift?,
+  remainder: Quantity,
+}
 
 // An explanation has to bring the scatter well under `quick_fit.worst_excess`.
 const good_excess = 2.0
@@ -50,27 +58,34 @@ pub fn reach(found: Study) -> Verdict {
   if found.doubts.standings.any(it => not it.is_trusted) { return :count_in_doubt }
   late = lateness(found) else return :too_few
   curve = found.adopted.parabola else return :too_few
-  used = found.adopted.used_rows()
-  if used.size < 4 { return :too_few }
-  explain(late, used, curve, found.ephemeris.direction)
+  (used, line) = (found.adopted.used_rows(), found.adopted.line_shape())
+  if used.size <= line.bent().unknowns { return :too_few }
+  explain(late, used, curve, found.ephemeris.direction, line)
 }
 
-fn explain(late: Lateness, used: [Row], curve: Changing, direction: Direction) -> Verdict {
+// Here and below, `line` is the shape of a steady period, with the shift if that's fitted.
+fn explain(
+  late: Lateness,
+  used: [Row],
+  curve: Changing,
+  direction: Direction,
+  line: Shape,
+) -> Verdict {
   points = quick_fit.points(used)
-  is_poor = excess(points) > quick_fit.worst_excess
+  is_poor = excess(points, line) > quick_fit.worst_excess
   is_bent = bends(curve)
-  is_spoiled = has_blunder(points)
+  is_spoiled = has_blunder(points, line)
   if is_poor or is_bent or is_spoiled {
     good = allowed_misfit(curve, is_bent, good_excess)
-    if wrong_clocks(used, direction, good) is some(ids) { return :wrong_clock(ids) }
+    if wrong_clocks(used, direction, good, line) is some(ids) { return :wrong_clock(ids) }
 
     // A blunder is plain by itself, so the others need only fit as well as any star's do.
     allowed = if is_spoiled { allowed_misfit(curve, is_bent, quick_fit.worst_excess) } else { good }
-    if stray(points, allowed, is_bent) is some(position) {
+    if stray(points, allowed, is_bent, line) is some(position) {
       return :stray(used[position].eclipse.id)
     }
 
-    return if is_bent and not owes_bend_to_blunders(points) { :changed } else { :scattered }
+    return if is_bent and not owes_bend_to_blunders(points, line) { :changed } else { :scattered }
   }
 
   if late.drift.number.abs() > convincing * late.drift_error.number { :drifted } else { :on_time }
@@ -83,17 +98,17 @@ fn bends(curve: Changing) -> Bool {
 }
 
 // Whether the bend goes away without those timings that even the parabola misses glaringly.
-fn owes_bend_to_blunders(points: [Point]) -> Bool {
-  fit = Fit(points, :parabola)
-  variance = quick_fit.excess(points.sum(it => fit.misfit(it)), points.size, :parabola)
+fn owes_bend_to_blunders(points: [Point], line: Shape) -> Bool {
+  fit = Fit(points, line.bent())
+  variance = quick_fit.excess(points.sum(it => fit.misfit(it)), points.size, line.bent())
   sound = points.filter(it => fit.misfit(it) <= glaring * glaring * variance)
-  sound.size < points.size and not is_curved(sound)
+  sound.size < points.size and not is_curved(sound, line)
 }
 
 // Whether a parabola does better than a line by three standard deviations.
-fn is_curved(points: [Point]) -> Bool {
-  (straight, bent) = (quick_fit.chi_square(points), quick_fit.chi_square(points, :parabola))
-  quick_fit.is_ruled_out(straight, bent, points.size, :parabola)
+fn is_curved(points: [Point], line: Shape) -> Bool {
+  (straight, bent) = (quick_fit.chi_square(points, line), quick_fit.chi_square(points, line.bent()))
+  quick_fit.is_ruled_out(straight, bent, points.size, line.bent())
 }
 
 // The χ² that an explanation has to get a steady period down to. To explain a bend away, it also
@@ -120,20 +135,24 @@ pub table rejects(conclusion: Verdict, model: Model) -> Bool {
 
 pub fn lateness(found: Study, model: Model = :steady) -> Lateness? {
   row = try found.adopted.used_rows().last()
-  (fitted, drift_error) = try model.predict(found.adopted, row.cycle)
+  (unshifted, drift_error) = try model.predict(found.adopted, row.cycle, :primary)
+  (fitted, _) = try model.predict(found.adopted, row.cycle, row.eclipse.kind)
   expected = work(cycles.calculated, [row.cycle, found.ephemeris.epoch, found.ephemeris.period])
   Lateness {
     row,
-    drift: work(drift, [fitted, expected]),
+    drift: work(drift, [unshifted, expected]),
     drift_error,
+    shift: if row.eclipse.kind == :secondary { model.shift_in(found.adopted) } else { none },
     remainder: work(remainder, [row.eclipse.at_sun, fitted]),
   }
 }
 
-fn excess(points: [Point]) -> F64 { quick_fit.excess(quick_fit.chi_square(points), points.size) }
+fn excess(points: [Point], line: Shape) -> F64 {
+  quick_fit.excess(quick_fit.chi_square(points, line), points.size, line)
+}
 
 // The few timings, if any, that a steady period would fit if they'd been on the other clock.
-fn wrong_clocks(used: [Row], direction: Direction, allowed: F64) -> List<Int>? {
+fn wrong_clocks(used: [Row], direction: Direction, allowed: F64, line: Shape) -> List<Int>? {
   shifts = used.map(row => {
     days = sun.light_time(row.eclipse.seen, direction).number / 86400.0
     if row.eclipse.scale.is_corrected { days } else { -days }
@@ -142,10 +161,10 @@ fn wrong_clocks(used: [Row], direction: Direction, allowed: F64) -> List<Int>? {
   var points = quick_fit.points(used), moved = List<Int>()
   for _ in 0..min(most_wrong_clocks, (used.size - 1) / 4) {
     unmoved = List.filled_by(used.size, i => i).filter(i => not moved.has(i))
-    best = try unmoved.min_by(i => quick_fit.chi_square(shifted(copy points, i, shifts[i])))
+    best = try unmoved.min_by(i => quick_fit.chi_square(shifted(copy points, i, shifts[i]), line))
     points[best].time += shifts[best]
     moved.push(best)
-    if is_steady(points, allowed) { return moved.sorted().map(i => used[i].eclipse.id) }
+    if is_steady(points, allowed, line) { return moved.sorted().map(i => used[i].eclipse.id) }
   }
 
   none
@@ -158,27 +177,42 @@ fn shifted(take points: List<Point>, position: Int, days: F64) -> List<Point> {
 
 // The one timing, if any, without which a steady period would fit. If there's a bend, it has to go
 // too.
-fn stray(points: [Point], allowed: F64, is_bent: Bool) -> Int? {
-  (position, others) = without_worst(points)
-  if is_steady(others, allowed) and not (is_bent and is_curved(others)) { position } else { none }
+fn stray(points: [Point], allowed: F64, is_bent: Bool, line: Shape) -> Int? {
+  (position, others) = without_worst(points, line)
+  if not is_steady(others, allowed, line) or (is_bent and is_curved(others, line)) { return none }
+  if not line.has_shift { return position }
+
+  // Of a kind's only two timings, the shift could absorb either. So the entered phase decides.
+  alike =
+    List.filled_by(points.size, i => i).filter(i => points[i].kind() == points[position].kind())
+  if alike.size > 2 {
+    position
+  } else {
+    alike.min_by(i => quick_fit.chi_square(without(points, i)))
+  }
 }
 
-fn is_steady(points: [Point], allowed: F64) -> Bool {
-  quick_fit.chi_square(points) <= allowed and not has_blunder(points)
+fn is_steady(points: [Point], allowed: F64, line: Shape) -> Bool {
+  quick_fit.chi_square(points, line) <= allowed and not has_blunder(points, line)
 }
 
 // Whether one timing is glaringly far from the line through the others, going by their scatter.
-fn has_blunder(points: [Point]) -> Bool {
-  (_, others) = without_worst(points)
-  quick_fit.chi_square(points) - quick_fit.chi_square(others) > glaring * glaring * excess(others)
+fn has_blunder(points: [Point], line: Shape) -> Bool {
+  (_, others) = without_worst(points, line)
+  gain = quick_fit.chi_square(points, line) - quick_fit.chi_square(others, line)
+  gain > glaring * glaring * excess(others, line)
 }
 
 // Returns the position of the timing that a steady period would do best without, and the others.
-fn without_worst(points: [Point]) -> (Int, List<Point>) {
+fn without_worst(points: [Point], line: Shape) -> (Int, List<Point>) {
   positions = List.filled_by(points.size, i => i)
-  worst = positions.min_by(i => quick_fit.chi_square(points[..i] + points[i + 1..]))
+  worst = positions.min_by(i => quick_fit.chi_square(without(points, i), line))
     else panic("there are no timings")
-  (worst, points[..worst] + points[worst + 1..])
+  (worst, without(points, worst))
+}
+
+fn without(points: [Point], position: Int) -> List<Point> {
+  points[..position] + points[position + 1..]
 }
 
 pub proof fn excluded_rows_sway_no_verdict(a: Study, b: Study, model: Model) {

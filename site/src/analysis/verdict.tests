@@ -1,6 +1,6 @@
 import random
 import ../notebook/star { Star }
-import ./helpers { star_timed_at }
+import ./helpers { star_timed_at, with_secondaries }
 
 // Twelve timings, 100 cycles apart, each late by this many days.
 fn star_late_by(days: fn(F64) -> F64) -> Star {
@@ -110,4 +110,53 @@ test "a blunder doesn't hide a change that's smaller than itself" (late: Positio
   })
 
   expect verdict_on(star_timed_at(days)) == :changed
+}
+
+// The same twelve, but those with these ids are secondaries that come `shift` days after phase 0.5.
+fn eccentric(ids: [Int], shift: F64, days: fn(F64) -> F64) -> Star {
+  timed =
+    star_late_by(i => days(i) + if ids.any(id => F64(id - 1) == i) { 1.0 + shift } else { 0.0 })
+  with_secondaries(timed, ids)
+}
+
+fn fitted(subject: Star) -> Star { Star { ..subject, fits_phase: true } }
+
+test "with the phase fitted, each shape of O−C gets its own verdict, whatever the shift" {
+  (ids, shift) = (each([2, 5, 6, 9].list(), [10, 11, 12].list()), each(0.0, 0.05))
+  expect verdict_on(fitted(eccentric(ids, shift, _ => 0.0))) == :on_time
+  expect verdict_on(fitted(eccentric(ids, shift, i => 0.001 * i))) == :drifted
+  expect verdict_on(fitted(eccentric(ids, shift, i => 0.0005 * i * i))) == :changed
+  expect verdict_on(fitted(eccentric(ids, shift, i => 0.02 * (2.0 * i).sin()))) == :scattered
+  late = each(4, 10)
+  expect verdict_on(fitted(eccentric(ids, shift, i => if i == F64(late) { 0.014 } else { 0.0 })))
+    == :stray(late + 1)
+}
+
+test "a wrong clock is found out among displaced secondaries" {
+  days = List.filled_by(12, i => 200.0 * F64(i) + if i % 3 == 0 { 1.03 } else { 0.0 })
+  var timed = fitted(with_secondaries(star_timed_at(days, error: 0.0002), [1, 4, 7, 10]))
+  timed.relabel(4, :jd)
+  expect verdict_on(timed) == :wrong_clock([4])
+}
+
+test "of the only two secondaries, it's the one that's far from the entered phase that's the stray" {
+  late = each(3, 8)
+  subject = fitted(eccentric([4, 9], 0.0, i => if i == F64(late) { 0.02 } else { 0.0 }))
+  expect verdict_on(subject) == :stray(late + 1)
+}
+
+test "a fitted phase takes one more timing to test the period" {
+  four = with_secondaries(star_timed_at([0.0, 21.0, 61.0, 100.0]), [2, 3])
+  five = with_secondaries(star_timed_at([0.0, 21.0, 61.0, 100.0, 120.0]), [2, 3])
+  expect [four, fitted(four), fitted(five)].map(verdict_on) == [:on_time, :too_few, :on_time]
+}
+
+test "a late secondary's lateness is split between the drift, the shift and what's left" {
+  late = lateness(study.of(fitted(eccentric([3, 12], 0.01, i => 0.001 * i)))) else panic("no fit")
+  expect (
+    late.row.minutes.numeral,
+    late.drift.numeral,
+    late.shift?.minutes.numeral,
+    late.remainder.numeral,
+  ) == ("30.2", "15.8", "14.4", "0.0")
 }

@@ -25,7 +25,7 @@ pub fn keep(counts: [Int]) {
 pub view Rivals() {
   live untried = desk.found.doubts.plausible.filter(it => desk.found.letter_of(it) is none)
 
-  if desk.found.doubts.shape == :parabola {
+  if desk.found.doubts.shape.is_bent {
     <p>"No count that was tried fits a steady period, so they're judged by a changing one."</p>
   }
   <div class="rivals">
@@ -61,7 +61,7 @@ view Rival(solution: Solution) {
         <dt>"Period"</dt><dd><Value of={line.period} error={line.period_error}/></dd>
         <dt>"Misfit, χ²"</dt><dd><Value of={line.quality.chi_square}/></dd>
       }
-      if desk.found.doubts.shape == :parabola and solution.misfit(:parabola) is some(misfit) {
+      if desk.found.doubts.shape.is_bent and solution.misfit(:parabola) is some(misfit) {
         <dt>"χ² if changing"</dt><dd><Value of={misfit}/></dd>
       }
     </dl>

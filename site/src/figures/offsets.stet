@@ -3,6 +3,7 @@ import ../analysis/cycles { Row }
 import ../analysis/eclipses { Ephemeris }
 import ../analysis/forecast { Model }
 import ../analysis/study { Solution }
+import ../notebook/star { Kind }
 import ../sky/dates
 import ../working/quantity { Quantity, whole, work }
 import ./axes { Axis, Frame }
@@ -23,7 +24,8 @@ pub data Spot { year: F64, minutes: F64, error: F64 }
 pub fn spots(ephemeris: Ephemeris, solution: Solution, baseline: Baseline) -> List<(Row, Spot)> {
   solution.rows.map(row => {
     time = row.eclipse.at_sun.number
-    minutes = (time - calculated(ephemeris, solution, baseline, row.cycle)) * minutes_per_day
+    minutes = (time - calculated(ephemeris, solution, baseline, row.cycle, row.eclipse.kind))
+      * minutes_per_day
     (
       row,
       Spot { year: dates.year(time), minutes, error: row.eclipse.error.number * minutes_per_day },
@@ -31,20 +33,22 @@ pub fn spots(ephemeris: Ephemeris, solution: Solution, baseline: Baseline) -> Li
   })
 }
 
-// A fitted model's path across these years. It's empty if that model has no fit.
+// A fitted model's path across these years, for one kind. It's empty if that model has no fit.
 pub fn course(
   ephemeris: Ephemeris,
   solution: Solution,
   baseline: Baseline,
   model: Model,
   years: Axis,
+  kind: Kind = :primary,
 ) -> List<Spot> {
   line = solution.line else return []
   years.samples(curve_steps).filter_map(year => {
     number = ((dates.from_year(year) - line.epoch.number) / line.period.number).round()
     cycle = whole("Cycle number", number.to_int_clamped(), "")
-    (time, error) = try model.predict(solution, cycle)
-    minutes = (time.number - calculated(ephemeris, solution, baseline, cycle)) * minutes_per_day
+    (time, error) = try model.predict(solution, cycle, kind)
+    minutes =
+      (time.number - calculated(ephemeris, solution, baseline, cycle, kind)) * minutes_per_day
     Spot { year: dates.year(time.number), minutes, error: error.number }
   })
 }
@@ -73,7 +77,8 @@ fn calculated(
   solution: Solution,
   baseline: Baseline,
   cycle: Quantity,
+  kind: Kind,
 ) -> F64 {
-  if baseline.model?.predict(solution, cycle) is some((time, _)) { return time.number }
+  if baseline.model?.predict(solution, cycle, kind) is some((time, _)) { return time.number }
   work(cycles.calculated, [cycle, ephemeris.epoch, ephemeris.period]).number
 }
