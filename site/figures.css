@@ -28,6 +28,7 @@ svg text { fill: var(--muted-foreground); font-size: 0.72rem }
 .count-e { --ink: light-dark(#b52f62, #f293b8) }
 polyline { fill: none; stroke: var(--ink, var(--primary-text)); stroke-width: 1.75; stroke-linejoin: round; vector-effect: non-scaling-stroke }
 polyline.fit.steady { stroke-dasharray: 7 4 }
+polyline.shifted { stroke-width: 1.5; stroke-dasharray: 1.5 3 }
 polyline.band { fill: var(--ink); fill-opacity: 0.11; stroke: none }
 .dot line { stroke: var(--ink, var(--foreground)) }
 .dot .mark { fill: var(--ink, var(--foreground)) }
@@ -41,6 +42,7 @@ polyline.band { fill: var(--ink); fill-opacity: 0.11; stroke: none }
 .key { display: flex; flex-wrap: wrap; gap: 0 1rem; float: right; font-size: 0.8rem }
 .key span::before { content: ""; display: inline-block; width: 1.1rem; margin-right: 0.35rem; border-top: 2px solid var(--ink); vertical-align: middle }
 .key .steady::before { border-top-style: dashed }
+.key .shifted::before { border-top-style: dotted }
 .key.dots span::before { width: 0.5rem; border-top-width: 0.5rem; border-radius: 50% }
 .key .shape::before { width: 0.5rem; height: 0.5rem; border: 0; background: var(--foreground) }
 .key .shape.primary::before { border-radius: 50% }

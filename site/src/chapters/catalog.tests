@@ -66,7 +66,7 @@ test "a teaching star can be reset" {
   expect tab.texts(css(".facts")) == before
 }
 
-const eccentric = ["2450000.0", "2450000.7 II", "2450002.0", "2460000.7 II"]
+const eccentric: List<Text> = ["2450000.0", "2450000.7 II", "2450002.0", "2460000.7 II"]
 
 test "the phase that's entered goes into the cycle numbers and the gaps" {
   tab = open_tab("/")

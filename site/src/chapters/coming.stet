@@ -10,6 +10,7 @@ import ../sky/dates { Written }
 import ../sky/horizon { Latitude, Longitude, Site }
 import ./contents { Heading, Link }
 import ./counting { CountDoubt }
+import ./phase { PhaseHeld }
 import ./schedule { Schedule, When }
 import ./telling { Telling }
 
@@ -58,6 +59,7 @@ pub view ComingChapter() {
     "from."
   </Heading>
   <CountDoubt/>
+  <PhaseHeld/>
   if verdict.rejects(desk.conclusion, @model) {
     <p class="caution">
       "A {@model.name} period doesn't account for these timings, so its predictions may be out by "

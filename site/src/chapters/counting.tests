@@ -208,7 +208,7 @@ test "one late timing isn't taken for a slip" {
 test "a rival keeps its whole cycles through a change of phase, and does without a changed kind" {
   set_time_limit(120s)
   tab = open_tab("/")
-  dates = ["2450000.0", "2450001.5 II", "2461098.5 II", "2461100.0"]
+  dates: List<Text> = ["2450000.0", "2450001.5 II", "2461098.5 II", "2461100.0"]
   start_star_with(tab, dates, period: "3", period_error: "0.0008")
   expect by_timing(tab, 2) == ["0", "0.5", "3699.5", "3700"]
   for step in ["Counting cycles", "Try one more", "Use count B"] { tab.click(step) }

@@ -9,6 +9,7 @@ import ../parts/working { Value }
 import ../sky/dates
 import ./contents { Chapter, Link }
 import ./counting { EpochDoubt }
+import ./phase { PhaseHeld }
 
 table headline(conclusion: Verdict) -> Str {
   :too_few        => "There are too few timings to say."
@@ -41,6 +42,7 @@ pub view Findings() {
   </hgroup>
   if @lateness is some(late) { <Balance late={late}/> }
   <EpochDoubt/>
+  <PhaseHeld/>
   if not desk.found.adopted.rows.is_empty() {
     <Figure
       number="0"
@@ -62,6 +64,10 @@ view Reasons() {
   Solution { line, parabola, .. } = desk.found.adopted
 
   match desk.conclusion {
+    :too_few if desk.found.adopted.is_phase_fitted() => """
+      With the phase fitted, it takes five timings to test whether the period is steady, of eclipses
+      that can tell a bend from the secondaries' shift.
+      """
     :too_few => """
       Two eclipses give a period. It takes four timings, of at least three eclipses, to test whether
       that's steady.
@@ -118,6 +124,13 @@ view Balance(late: Lateness) {
       <dd><Value of={late.drift} error={late.drift_error}/></dd>
       <dd>"when fitted to all the timings in use"</dd>
     </div>
+    if late.shift is some(shift) {
+      <div>
+        <dt>"The secondaries' shift explains"</dt>
+        <dd><Value of={shift.minutes} error={shift.minutes_error}/></dd>
+        <dd>"since that eclipse was one of them"</dd>
+      </div>
+    }
     <div>
       <dt>"That leaves"</dt>
       <dd><Value of={late.remainder}/></dd>

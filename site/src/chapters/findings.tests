@@ -1,5 +1,5 @@
 import test_tabs { css, open_tab }
-import ./visits { paste_timings, start_own_star }
+import ./visits { displaced, fit_phase, paste_timings, start_own_star, start_star_with }
 
 with test_tabs
 
@@ -29,4 +29,12 @@ test "a stray timing is named by its date" {
   expect tab.has_text(css(".lede"), "every timing but that of 2023-05-2")
   tab.click("Go through the timings.")
   expect tab.texts(css("h1")) == ["Steady or changing"]
+}
+
+test "a fitted shift accounts for a last eclipse that's a secondary" {
+  tab = open_tab("/")
+  start_star_with(tab, displaced[..6])
+  fit_phase(tab)
+  tab.click("The verdict")
+  expect tab.texts(css(".balance .value > .numeral")) == ["7.2", "0.0", "7.2", "0.0"]
 }

@@ -14,6 +14,7 @@ import ../sky/dates
 import ./clocks { Dated, UseBox }
 import ./contents { Heading }
 import ./counting { CountDoubt, EpochDoubt }
+import ./phase { PhaseChoice, PhaseHeld, ShiftFacts }
 
 live solution = desk.found.adopted
 
@@ -26,6 +27,8 @@ pub view PeriodsChapter() {
   <CountDoubt/>
   <EpochDoubt/>
   if not @solution.rows.is_empty() { <Comparison/> }
+  <PhaseChoice/>
+  <PhaseHeld/>
   <div class="side-by-side">
     <section class="card stack rival steady">
       <h3>"If the period is steady"</h3>
@@ -39,6 +42,10 @@ pub view PeriodsChapter() {
       <h3>"If the period is changing"</h3>
       if @solution.parabola is some(curve) {
         <ChangingFacts curve={curve}/>
+      } else if @solution.is_phase_fitted() {
+        <p>
+          "With the phase fitted, a bend would look just like the shift. This needs one more eclipse."
+        </p>
       } else {
         <p>"This needs timings of three eclipses."</p>
       }
@@ -82,6 +89,7 @@ view SteadyFacts(line: Steady) {
   <dl class="facts">
     <dt>"Period"</dt><dd><Value of={line.period} error={line.period_error}/></dd>
     <dt>"Epoch"</dt><dd><Value of={line.epoch} error={line.epoch_error()}/></dd>
+    <ShiftFacts of={line.split?.shift}/>
     <Misfit quality={line.quality}/>
   </dl>
 }
@@ -93,6 +101,7 @@ view ChangingFacts(curve: Changing) {
   <dl class="facts">
     <dt>"Latest period"</dt><dd><Value of={period} error={error}/></dd>
     <dt>"Rate"</dt><dd><Value of={curve.rate} error={curve.rate_error}/></dd>
+    <ShiftFacts of={curve.shift}/>
     <Misfit quality={curve.quality}/>
     <dt>"Evidence"</dt>
     <dd>

@@ -1,6 +1,9 @@
 import test_tabs { BrowserTab, css, open_tab, role }
 import ../figures/reading { dot_at, trace_at }
-import ./visits { paste_timings, start_own_star }
+import ./visits {
+  by_timing, changing_with, displaced, every_figure, fit_phase, paste_timings, start_own_star,
+  start_star_with, verdict_shown,
+}
 
 with test_tabs
 
@@ -57,4 +60,58 @@ test "a doubtful count is owned up to beside the periods" {
   expect not tab.is_visible("Compare the rival counts.")
   tab.type("Star", "V Rangiferi")
   expect tab.is_visible("Compare the rival counts.")
+}
+
+test "fitting the phase takes the secondaries' shift out of the bend" {
+  tab = open_tab("/")
+  start_star_with(tab, displaced)
+  tab.click("Steady or changing")
+  expect tab.value("The secondary's phase") == "held"
+  expect tab.texts(css(".steady dd"))[2..] == ["50.00, where 7 is par"]
+  expect tab.texts(css(".changing dd"))[2..] == ["16.75, where 6 is par", "3.5 σ"]
+
+  fit_phase(tab)
+  tab.reload()
+  [period, _, minutes, phase, misfit] = tab.texts(css(".steady dd")) else panic("no shift")
+  expect [period, minutes, phase, misfit] == [
+    "2.00000000000 ± 0.000000198 d",
+    "7.2 ± 1.0 min",
+    "0.50250 ± 0.00035",
+    "0.00, where 6 is par",
+  ]
+  expect trace_at(tab, "figure", ".shifted.steady", 0.5).1.is_near(7.2, 0.05)
+  expect by_timing(tab, 2)[3] == "2000.5" and by_timing(tab, 3)[3] == "7.2 min"
+  tab.click(css(".steady .numeral", text: "7.2"))
+  expect tab.texts(css(".filled .numeral")) == ["0.00500000"]
+  tab.click("Close the working")
+  expect verdict_shown(tab) == "The star is keeping time."
+}
+
+test "with too few secondaries the phase is held, until they're restored" {
+  set_time_limit(120s)
+  tab = open_tab("/")
+  start_star_with(tab, displaced)
+  fit_phase(tab)
+  before = every_figure(tab)
+  for notices in [3, 0] {
+    tab.click("Steady or changing")
+    for date in ["2454001.005", "2455001.005"] { tab.click("Use {date} HJD (UTC)") }
+    expect tab.is_visible("Shift") == (notices == 0)
+    expect every_figure(tab).count(it => it.contains("The phase is held at 0.5.")) == notices
+  }
+
+  expect every_figure(tab) == before
+  for _ in 0..5 { tab.click("Undo") }
+  tab.click("Steady or changing")
+  expect tab.value("The secondary's phase") == "held"
+}
+
+test "a changing star has the same rate with its phase fitted, wherever its secondaries are" {
+  (shift, minutes) = each((0.0, "0.0 ± 1.0 min"), (0.02, "28.8 ± 1.0 min"))
+  tab = open_tab("/")
+  start_star_with(tab, changing_with(shift))
+  fit_phase(tab)
+  expect tab.texts(css(".changing dd"))[2] == minutes
+  expect verdict_shown(tab) == "The star changed."
+    and tab.texts(css(".lede .numeral"))[0] == "126.2"
 }

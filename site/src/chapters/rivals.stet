@@ -6,6 +6,7 @@ import ../figures/axes { Axis, Frame }
 import ../figures/offsets
 import ../figures/plot { Dot, Plot }
 import ../parts/working { Value }
+import ./phase { ShiftFacts }
 
 // Keeps these counts of the gaps as a rival, or says why not.
 pub fn keep(counts: [Int]) {
@@ -59,6 +60,7 @@ view Rival(solution: Solution) {
       <dt>"Slips"</dt><dd>{slips_text(solution)}</dd>
       if solution.line is some(line) {
         <dt>"Period"</dt><dd><Value of={line.period} error={line.period_error}/></dd>
+        <ShiftFacts of={line.split?.shift}/>
         <dt>"Misfit, χ²"</dt><dd><Value of={line.quality.chi_square}/></dd>
       }
       if desk.found.doubts.shape.is_bent and solution.misfit(:parabola) is some(misfit) {

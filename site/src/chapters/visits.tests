@@ -28,7 +28,7 @@ pub fn paste_timings(tab: BrowserTab, text: Str) {
 // The star of the cases for secondaries. Each line is an HJD, and may go on with a mark.
 pub fn start_star_with(
   tab: BrowserTab,
-  lines: [Str],
+  lines: [Text],
   period: Str = "2",
   period_error: Str = "0.00001",
   phase: Str? = none,
@@ -47,6 +47,24 @@ pub fn enter_phase(tab: BrowserTab, phase: Str) {
 pub fn change_kind(tab: BrowserTab, date: Str, kind: Str) {
   tab.click("Clocks and light time")
   tab.type("Kind of {date} HJD (UTC)", kind)
+}
+
+pub fn fit_phase(tab: BrowserTab) {
+  tab.click("Steady or changing")
+  tab.type("The secondary's phase", "Fit it")
+}
+
+// A steady star whose secondaries are 0.005 days late.
+pub const displaced: List<Text> = [
+  "2450000.0", "2451000.0", "2452000.0", "2454001.005 II", "2455001.005 II", "2456001.005 II",
+  "2458000.0", "2459000.0", "2460000.0",
+]
+
+// A changing star, whose secondaries come this many days after phase 0.5.
+pub fn changing_with(shift: F64) -> List<Text> {
+  ["2450000.0", "2452000.004", "2454000.016", "2456000.036", "2458000.064", "2460000.1"].map(
+    it => "{it}"
+  ) + [2451001.001, 2455001.025, 2459001.081].map(it => "{(it + shift).to_fixed(3)} II")
 }
 
 // All that the chapters with results say.

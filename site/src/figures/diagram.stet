@@ -20,6 +20,7 @@ pub view Diagram(baseline: Baseline = :starting) {
     if @solution.rows.any(it => it.eclipse.kind == :secondary) {
       for kind in Kind.all { <span class="shape {kind.name}">{kind.label}</span> }
     }
+    if @solution.is_phase_fitted() { <span class="shifted real">"With the shift"</span> }
   </div>
   <Plot frame={@frame} x_label="Year" y_label="O−C in minutes (late is up)">
     for model in Model.all {
@@ -30,6 +31,21 @@ pub view Diagram(baseline: Baseline = :starting) {
         points={course.map(it => (it.year, it.minutes))}
         class="fit {model.name}"
       />
+      if @solution.is_phase_fitted() {
+        shifted = offsets.course(
+          desk.found.ephemeris,
+          @solution,
+          baseline,
+          model,
+          @frame.x,
+          kind: :secondary,
+        )
+        <Trace
+          frame={@frame}
+          points={shifted.map(it => (it.year, it.minutes))}
+          class="shifted {model.name}"
+        />
+      }
     }
     for (row, spot) in @spots key row.eclipse.id {
       <Dot
