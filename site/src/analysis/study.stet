@@ -126,6 +126,13 @@ fn solve(
 
 pub fn Solution.whole_counts(self) -> List<Int> { @counts.map(it => it.count()) }
 
+// The same count, as it would be if the person chose to fit the phase.
+pub fn Solution.with_phase_fitted(self, ephemeris: Ephemeris) -> Solution {
+  line = steady.fit(@rows, ephemeris, fits_phase: true)
+  parabola = if line is some(fitted) { changing.fit(fitted) } else { none }
+  Solution { ..self, line, parabola }
+}
+
 pub fn Solution.is_phase_fitted(self) -> Bool { @line?.split is not none }
 
 pub fn Solution.line_shape(self) -> Shape {

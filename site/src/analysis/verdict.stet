@@ -4,16 +4,20 @@ import ../sky/sun { Direction }
 import ../working/quantity { Quantity, recipe, work }
 import ./changing { Changing }
 import ./cycles { Row }
+import ./eclipses { Ephemeris }
 import ./forecast { Model }
 import ./quick_fit { Fit, Point, Shape }
 import ./shift { Shift }
-import ./study { Study }
+import ./study { Solution, Study }
+import ./doubt
+import ./steady
 
 pub type Verdict =
   | too_few
   | count_in_doubt
   | wrong_clock(ids: List<Int>)
   | stray(id: Int)
+  | displaced(by: Model)
   | changed
   | scattered
   | drifted
@@ -55,12 +59,50 @@ pub fn reach(found: Study) -> Verdict {
   claim (result == :count_in_doubt)
     == any standing in found.doubts.standings { standing is :doubtful | :off_beat }
 
+  // The secondaries are only blamed while their phase is held, and for a shift that's convincing.
+  claim if result is :displaced(model) {
+    not found.adopted.is_phase_fitted()
+      and model.shift_in(found.adopted.with_phase_fitted(found.ephemeris)) is some(fitted)
+      and fitted.days.number.abs() > 3.0 * fitted.days_error.number
+  }
+
   if found.doubts.standings.any(it => not it.is_trusted) { return :count_in_doubt }
-  late = lateness(found) else return :too_few
-  curve = found.adopted.parabola else return :too_few
-  (used, line) = (found.adopted.used_rows(), found.adopted.line_shape())
+  usual = judge(found.adopted, found.ephemeris)
+  if usual is not :changed | :scattered { return usual }
+  if displacement(found, usual) is some(model) { :displaced(model) } else { usual }
+}
+
+// The model, if any, by which a shift of the secondaries would undo or soften this verdict.
+fn displacement(found: Study, held: Verdict) -> Model? {
+  if found.adopted.is_phase_fitted() or not shift.can_be_fitted(found.adopted.used_rows()) {
+    return none
+  }
+
+  trial = found.adopted.with_phase_fitted(found.ephemeris)
+  model = match judge(trial, found.ephemeris) {
+    :on_time | :drifted => Model.steady
+    :changed if held == :scattered => :changing
+    else => return none
+  }
+
+  fitted = try model.shift_in(trial)
+  is_convincing = fitted.days.number.abs() > convincing * fitted.days_error.number
+  if not is_convincing { return none }
+
+  // A fitted shift can take up a slip, and then the count would be in doubt.
+  doubts = doubt.assess(found.gaps, trial.whole_counts(), trial.used_rows(), trial.line_shape())
+  if doubts.standings.all(it => it.is_trusted) { model } else { none }
+}
+
+// The verdict on a count that's trusted, by its own fits.
+fn judge(solution: Solution, ephemeris: Ephemeris) -> Verdict {
+  claim result is not :count_in_doubt | :displaced(_)
+
+  late = lateness_in(solution, ephemeris, :steady) else return :too_few
+  curve = solution.parabola else return :too_few
+  (used, line) = (solution.used_rows(), solution.line_shape())
   if used.size <= line.bent().unknowns { return :too_few }
-  explain(late, used, curve, found.ephemeris.direction, line)
+  explain(late, used, curve, ephemeris.direction, line)
 }
 
 // Here and below, `line` is the shape of a steady period, with the shift if that's fitted.
@@ -120,13 +162,17 @@ fn allowed_misfit(curve: Changing, is_bent: Bool, most_excess: F64) -> F64 {
 
 // The model to predict with, unless the person picks the other.
 pub fn Verdict.model(self) -> Model {
-  if self == :changed { :changing } else { :steady }
+  match self {
+    :changed => :changing
+    :displaced(model) => model
+    else => :steady
+  }
 }
 
 // Whether the verdict found that this model doesn't account for the timings in use.
 pub table rejects(conclusion: Verdict, model: Model) -> Bool {
   :wrong_clock(_) or :stray(_) | _         => true
-  :scattered                   | _         => true
+  :scattered or :displaced(_)  | _         => true
   :changed                     | :steady   => true
   :changed                     | :changing => false
   :drifted or :on_time         | _         => false
@@ -134,15 +180,19 @@ pub table rejects(conclusion: Verdict, model: Model) -> Bool {
 }
 
 pub fn lateness(found: Study, model: Model = :steady) -> Lateness? {
-  row = try found.adopted.used_rows().last()
-  (unshifted, drift_error) = try model.predict(found.adopted, row.cycle, :primary)
-  (fitted, _) = try model.predict(found.adopted, row.cycle, row.eclipse.kind)
-  expected = work(cycles.calculated, [row.cycle, found.ephemeris.epoch, found.ephemeris.period])
+  lateness_in(found.adopted, found.ephemeris, model)
+}
+
+fn lateness_in(solution: Solution, ephemeris: Ephemeris, model: Model) -> Lateness? {
+  row = try solution.used_rows().last()
+  (unshifted, drift_error) = try model.predict(solution, row.cycle, :primary)
+  (fitted, _) = try model.predict(solution, row.cycle, row.eclipse.kind)
+  expected = work(cycles.calculated, [row.cycle, ephemeris.epoch, ephemeris.period])
   Lateness {
     row,
     drift: work(drift, [unshifted, expected]),
     drift_error,
-    shift: if row.eclipse.kind == :secondary { model.shift_in(found.adopted) } else { none },
+    shift: if row.eclipse.kind == :secondary { model.shift_in(solution) } else { none },
     remainder: work(remainder, [row.eclipse.at_sun, fitted]),
   }
 }
@@ -217,8 +267,12 @@ fn without(points: [Point], position: Int) -> List<Point> {
 
 pub proof fn excluded_rows_sway_no_verdict(a: Study, b: Study, model: Model) {
   require a.adopted.agrees_with(b.adopted)
-  require identical(a.ephemeris, b.ephemeris), identical(a.doubts, b.doubts)
+  require identical(a.ephemeris, b.ephemeris),
+    identical(a.gaps, b.gaps),
+    identical(a.doubts, b.doubts)
 
   claim if lateness(a, model) returns x and lateness(b, model) returns y { identical(x, y) }
   claim if reach(a) returns x and reach(b) returns y { x == y }
+
+  steady.excluded_rows_are_not_fitted(a.adopted.rows, b.adopted.rows, a.ephemeris, true)
 }

@@ -160,3 +160,45 @@ test "a late secondary's lateness is split between the drift, the shift and what
     late.remainder.numeral,
   ) == ("30.2", "15.8", "14.4", "0.0")
 }
+
+test "a displacement is told from a change, and doesn't hide one" {
+  (middle, spread) = ([5, 6, 7, 8], [2, 5, 8, 11])
+  expect verdict_on(eccentric(middle, 0.005, _ => 0.0)) == :displaced(:steady)
+  expect verdict_on(eccentric(spread, -0.02, i => 0.001 * i)) == :displaced(:steady)
+  expect verdict_on(eccentric(spread, 0.02, i => 0.0003 * i * i)) == :displaced(:changing)
+  expect verdict_on(eccentric(spread, 0.003, i => 0.0003 * i * i)) == :changed
+  expect verdict_on(eccentric(spread, 0.02, i => 0.02 * (2.0 * i).sin())) == :scattered
+  expect verdict_on(eccentric(spread, 0.002, _ => 0.0)) == :on_time
+  expect verdict_on(eccentric([5], 0.02, _ => 0.0)) == :stray(5)
+}
+
+test "a shift isn't blamed if fitting it would leave the count in doubt" {
+  (period_error, wanted) = each((0.000001, Verdict.displaced(:steady)), (0.0001, Verdict.scattered))
+  days = [0.0, 1000.0, 2000.0, 3000.0, 20001.05, 21001.05, 22001.05, 23001.05]
+  held = verdict_on(with_secondaries(star_timed_at(days, period_error: period_error), [5, 6, 7, 8]))
+  expect held == wanted
+}
+
+type Tenths = Int where -100 <= it <= 100
+
+test "the secondaries are displaced just when fitting their phase would show it" (
+  shift: Tenths,
+  bend: Tenths,
+  seed: u8,
+) {
+  var rng = random.new(seed)
+  noise = List.filled_by(12, _ => 0.001 * rng.normal())
+  subject = eccentric(
+    [4, 6, 7, 9],
+    0.0001 * F64(shift),
+    i => 0.000003 * F64(bend) * i * i + noise[i.to_int_clamped()],
+  )
+  trial = study.of(fitted(subject))
+  (held, then) = (judge(study.of(subject).adopted, trial.ephemeris), reach(trial))
+  is_better = (held is :changed | :scattered and then is :on_time | :drifted)
+    or (held == :scattered and then == :changed)
+  found = then.model().shift_in(trial.adopted) else panic("no shift")
+  is_shifted = found.days.number.abs() > 3.0 * found.days_error.number
+  expect verdict_on(subject)
+    == if is_better and is_shifted { :displaced(then.model()) } else { held }
+}

@@ -10,7 +10,7 @@ import ../sky/dates { Written }
 import ../sky/horizon { Latitude, Longitude, Site }
 import ./contents { Heading, Link }
 import ./counting { CountDoubt }
-import ./phase { PhaseHeld }
+import ./phase { FitButton, PhaseHeld }
 import ./schedule { Schedule, When }
 import ./telling { Telling }
 
@@ -62,11 +62,15 @@ pub view ComingChapter() {
   <PhaseHeld/>
   if verdict.rejects(desk.conclusion, @model) {
     <p class="caution">
+      if desk.conclusion is :displaced(_) {
+        "The secondary eclipses are displaced, and their phase is held. "
+      }
       "A {@model.name} period doesn't account for these timings, so its predictions may be out by "
       "far more than their uncertainties. "
       <Link to={:verdict}>"See the verdict."</Link>
     </p>
   }
+  if desk.conclusion is :displaced(_) { <div><FitButton/></div> }
   <div class="controls outlook">
     <label>
       "Predict with"

@@ -9,13 +9,14 @@ import ../parts/working { Value }
 import ../sky/dates
 import ./contents { Chapter, Link }
 import ./counting { EpochDoubt }
-import ./phase { PhaseHeld }
+import ./phase { FitButton, PhaseHeld }
 
 table headline(conclusion: Verdict) -> Str {
   :too_few        => "There are too few timings to say."
   :count_in_doubt => "The cycle count is in doubt."
   :wrong_clock(_) => "A clock seems to be mislabeled."
   :stray(_)       => "One timing disagrees with the rest."
+  :displaced(_)   => "The secondary eclipses are displaced."
   :changed        => "The star changed."
   :scattered      => "No simple period fits."
   :drifted        => "The star is steady. The ephemeris drifted."
@@ -27,6 +28,7 @@ table next_step(conclusion: Verdict) -> (Chapter, Str) {
   :count_in_doubt                  => (:cycles, "Try the other counts")
   :wrong_clock(_)                  => (:clocks, "Check the clocks")
   :stray(_) or :scattered          => (:periods, "Go through the timings")
+  :displaced(_)                    => (:periods, "See them on the diagram")
   :changed or :drifted or :on_time => (:coming, "See when to look next")
 }
 
@@ -40,6 +42,7 @@ pub view Findings() {
     <h1>{headline(desk.conclusion)}</h1>
     <p class="lede"><Reasons/>" "<Link to={chapter}>"{advice}."</Link></p>
   </hgroup>
+  if desk.conclusion is :displaced(_) { <div><FitButton/></div> }
   if @lateness is some(late) { <Balance late={late}/> }
   <EpochDoubt/>
   <PhaseHeld/>
@@ -90,6 +93,15 @@ view Reasons() {
       uncertainties. The period may have jumped or be wobbling, or several timings may be worse than
       they claim.
       """
+    :displaced(model) => if model.shift_in(
+      desk.found.adopted.with_phase_fitted(desk.found.ephemeris)
+    ) is some(shift) {
+      "A {model.name} period fits if they're all shifted by "
+      <Value of={shift.minutes} error={shift.minutes_error}/>
+      ", to phase "<Value of={shift.phase} error={shift.phase_error}/>
+      ", as an eccentric orbit would have them. Until the phase is fitted, the figures below don't "
+      "allow for that."
+    }
     :changed => if parabola is some(curve) {
       "Its period is {if curve.rate.number > 0.0 { "lengthening" } else { "shortening" }}, at "
       <Value of={curve.rate} error={curve.rate_error}/>

@@ -1,5 +1,8 @@
 import test_tabs { css, open_tab }
-import ./visits { displaced, fit_phase, paste_timings, start_own_star, start_star_with }
+import ./visits {
+  changing_with, displaced, fit_phase, paste_timings, start_own_star, start_star_with,
+  verdict_shown,
+}
 
 with test_tabs
 
@@ -37,4 +40,41 @@ test "a fitted shift accounts for a last eclipse that's a secondary" {
   fit_phase(tab)
   tab.click("The verdict")
   expect tab.texts(css(".balance .value > .numeral")) == ["7.2", "0.0", "7.2", "0.0"]
+}
+
+test "displaced secondaries are named, and predictions carry a warning until the phase is fitted" {
+  (lines, shift, then) = each(
+    (
+      displaced,
+      "A steady period fits if they're all shifted by 7.2 ± 1.0 min",
+      "The star is keeping time.",
+    ),
+    (
+      changing_with(0.02),
+      "A changing period fits if they're all shifted by 28.8 ± 1.0 min",
+      "The star changed.",
+    ),
+  )
+  tab = open_tab("/")
+  start_star_with(tab, lines)
+  expect verdict_shown(tab) == "The secondary eclipses are displaced."
+    and tab.has_text(css(".lede"), shift)
+  tab.click("Coming eclipses")
+  for model in ["Steady period", "Changing period"] {
+    tab.type("Predict with", model)
+    expect tab.has_text(css(".caution"), "The secondary eclipses are displaced")
+  }
+
+  tab.click("The verdict")
+  tab.click("Fit the phase")
+  expect tab.texts(css("h1")) == ["{then}"] and not tab.is_visible("Fit the phase")
+  tab.click("Coming eclipses")
+  expect tab.count(css(".caution")) == 0
+}
+
+test "a star that changed is called that, though its phase is held" {
+  tab = open_tab("/")
+  start_star_with(tab, changing_with(0.0))
+  expect verdict_shown(tab) == "The star changed."
+    and tab.texts(css(".lede .numeral"))[0] == "126.2"
 }

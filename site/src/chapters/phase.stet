@@ -41,3 +41,9 @@ pub view ShiftFacts(of: Shift?) {
     <dt>"Phase"</dt><dd><Value of={found.phase} error={found.phase_error}/></dd>
   }
 }
+
+pub view FitButton() {
+  <button class="primary" on.click={desk.change(it => it.fits_phase = true)}>
+    "Fit the phase"
+  </button>
+}
