@@ -3,6 +3,7 @@ import ../notebook/star { Kind, Letter }
 import ../sky/correction
 import ../sky/horizon { Site, Sky }
 import ../working/quantity { Quantity, recipe, whole, work }
+import ./cycles
 import ./shift { Shift }
 import ./study { Solution, Study }
 
@@ -11,9 +12,23 @@ pub table Model | label: Str {
   changing      | "Changing period"
 }
 
-// `error` is in minutes. There's a `sky` if the observer has given a site.
+// The kinds of eclipse to predict.
+pub table Shown | label: Str    | only: Kind? {
+  primaries     | "Primaries"   | :primary
+  secondaries   | "Secondaries" | :secondary
+  both          | "Both kinds"  | none
+}
+
+pub fn Shown.has(self, kind: Kind) -> Bool { @only is none or @only == kind }
+
+fn Shown.kinds(self) -> List<Kind> { Kind.all.filter(it => @has(it)) }
+
+// `orbit` is the whole part of `cycle`. `error` is in minutes. There's a `sky` if the observer has
+// given a site.
 pub type Prediction {
   pub readonly letter: Letter,
+  pub readonly kind: Kind,
+  pub readonly orbit: Int,
   pub readonly cycle: Quantity,
   pub readonly at_sun: Quantity,
   pub readonly on_earth: Quantity,
@@ -27,8 +42,8 @@ pub type Prediction {
 // How far apart the two rivals that are hardest to tell apart would be.
 pub data Contrast { minutes: Quantity, strength: Quantity }
 
-// One eclipse by the adopted count, and the nearest one to it by each other count. `watchable` has
-// those by counts in the running that are still to come, in a sky that's known to be good. It
+// One eclipse by the adopted count, and the nearest of its kind by each other count. `watchable`
+// has those by counts in the running that are still to come, in a sky that's known to be good. It
 // `suits_all` if that's every such count, or if there's no site to judge by.
 pub data Occasion {
   adopted: Prediction,
@@ -38,8 +53,12 @@ pub data Occasion {
   suits_all: Bool,
 }
 
+spec fn Occasion.is_of_one_kind(self) -> Bool {
+  every other in @others { other.kind == @adopted.kind }
+}
+
 // Starts at a Julian date on Earth, and runs for a number of days.
-pub data Outlook { start: F64, days: F64, model: Model, site: Site? }
+pub data Outlook { start: F64, days: F64, model: Model, site: Site?, shown: Shown = :primaries }
 
 pub const most_occasions = 1200
 
@@ -64,38 +83,66 @@ const strength = recipe(
     """,
 )
 
+// The eclipses of the kinds that are shown, in order of time.
 pub fn occasions(found: Study, outlook: Outlook) -> List<Occasion> {
-  line = found.adopted.line else return []
-  first = nearest(found, found.adopted, outlook, outlook.start) else return []
+  claim every occasion in result {
+    outlook.shown.has(occasion.adopted.kind) and occasion.is_of_one_kind()
+  }
+
   letters = to_tell_apart(found)
-  var all = List<Occasion>(), cycle = first.cycle.count(), after = outlook.start
-  if first.on_earth.number < outlook.start { cycle += 1 }
-  while all.size < most_occasions {
-    adopted = predict(found, found.adopted, outlook, cycle) else break
-
-    // A long period may have no eclipse in the outlook, so the next one is always given.
-    is_too_far = adopted.on_earth.number > outlook.start + outlook.days and not all.is_empty()
-    if is_too_far or not 0.0 <= adopted.on_earth.number - after < 2.0 * line.period.number { break }
-
-    after = adopted.on_earth.number
+  var all = List<Occasion>()
+  for adopted in in_order(outlook.shown.kinds().flat_map(kind => coming(found, outlook, kind))) {
+    if all.size == most_occasions or (outlook.is_over_by(adopted) and not all.is_empty()) { break }
     all.push(occasion_of(adopted, found, outlook, letters))
-    cycle += 1
   }
 
   all
 }
 
-// The occasions to choose advice from. The one before the timetable's first has passed by the count
-// in use, but a rival's eclipse may still be there to watch.
+fn in_order(all: [Prediction]) -> List<Prediction> { all.sorted_by(it => it.on_earth.number) }
+
+fn Outlook.is_over_by(self, next: Prediction) -> Bool { next.on_earth.number > @start + @days }
+
+// The eclipses of one kind, by the count in use.
+fn coming(found: Study, outlook: Outlook, kind: Kind) -> List<Prediction> {
+  claim every next in result { next.kind == kind }
+
+  line = found.adopted.line else return []
+  var orbit = next_orbit(found, outlook, kind) else return []
+  var all = List<Prediction>(), after = outlook.start
+  while all.size < most_occasions {
+    next = predict(found, found.adopted, outlook, orbit, kind) else break
+
+    // A long period may have no eclipse in the outlook, so the next one is always given.
+    is_too_far = outlook.is_over_by(next) and not all.is_empty()
+    if is_too_far or not 0.0 <= next.on_earth.number - after < 2.0 * line.period.number { break }
+
+    after = next.on_earth.number
+    all.push(next)
+    orbit += 1
+  }
+
+  all
+}
+
+// The whole cycles of the first eclipse of this kind that's still to come.
+fn next_orbit(found: Study, outlook: Outlook, kind: Kind) -> Int? {
+  first = try nearest(found, found.adopted, outlook, outlook.start, kind)
+  first.orbit + if first.on_earth.number < outlook.start { 1 } else { 0 }
+}
+
+// The occasions to choose advice from. The last of each kind has passed by the count in use, but a
+// rival's eclipse may still be there to watch.
 pub fn candidates(timetable: [Occasion], found: Study, outlook: Outlook) -> List<Occasion> {
-  first = timetable.first() else return []
-  passed =
-    predict(found, found.adopted, outlook, first.adopted.cycle.count() - 1) else return timetable
+  if timetable.is_empty() { return [] }
+  passed = outlook.shown.kinds().filter_map(
+    kind => predict(found, found.adopted, outlook, (try next_orbit(found, outlook, kind)) - 1, kind)
+  )
 
   // A parabola that turns back can put the cycle before at a later date.
-  if passed.on_earth.number >= outlook.start { return timetable }
-  lingering = occasion_of(passed, found, outlook, to_tell_apart(found))
-  if lingering.watchable.is_empty() { timetable } else { [lingering] + timetable }
+  lingering = in_order(passed.filter(it => it.on_earth.number < outlook.start))
+    .map(it => occasion_of(it, found, outlook, to_tell_apart(found)))
+  lingering.filter(it => not it.watchable.is_empty()) + timetable
 }
 
 // An occasion is at the adopted count's time. If that's ruled out, there'd be nothing to see.
@@ -104,9 +151,11 @@ fn to_tell_apart(found: Study) -> List<Letter> {
 }
 
 fn occasion_of(adopted: Prediction, found: Study, outlook: Outlook, letters: [Letter]) -> Occasion {
+  claim identical(result.adopted, adopted) and result.is_of_one_kind()
+
   others = found.solutions
     .filter(it => it.letter != adopted.letter)
-    .filter_map(it => nearest(found, it, outlook, adopted.at_sun.number))
+    .filter_map(it => nearest(found, it, outlook, adopted.at_sun.number, adopted.kind))
   running = ([adopted] + others).filter(it => letters.has(it.letter))
   watchable =
     running.filter(it => it.sky?.seeing() == :good and it.on_earth.number >= outlook.start)
@@ -153,19 +202,27 @@ pub fn Model.shift_in(self, solution: Solution) -> Shift? {
   }
 }
 
-fn predict(found: Study, solution: Solution, outlook: Outlook, number: Int) -> Prediction? {
-  // The time and its uncertainty are for the same cycle, by the fit that was asked for.
+fn predict(
+  found: Study,
+  solution: Solution,
+  outlook: Outlook,
+  orbit: Int,
+  kind: Kind,
+) -> Prediction? {
+  claim if result is some(next) { next.kind == kind }
+
+  // The time and its uncertainty are for the same cycle and kind, by the fit that was asked for.
   claim if result is some(next) {
     match outlook.model {
       :steady => solution.line is some(fit)
         and identical(
           (next.at_sun, next.error),
-          (fit.time_of(next.cycle), fit.error_of(next.cycle)),
+          (fit.time_of(next.cycle, kind: kind), fit.error_of(next.cycle, kind: kind)),
         )
       :changing => solution.parabola is some(fit)
         and identical(
           (next.at_sun, next.error),
-          (fit.time_of(next.cycle), fit.error_of(next.cycle)),
+          (fit.time_of(next.cycle, kind: kind), fit.error_of(next.cycle, kind: kind)),
         )
     }
   }
@@ -175,22 +232,37 @@ fn predict(found: Study, solution: Solution, outlook: Outlook, number: Int) -> P
     identical(next.sky, some(horizon.sky_at(next.on_earth, found.ephemeris.direction, site)))
   }
 
-  cycle = whole("Cycle number", number, "The eclipse that's being predicted.")
-  (at_sun, error) = try outlook.model.predict(solution, cycle, :primary)
+  number = if kind == :primary {
+    whole("Cycle number", orbit, "The eclipse that's being predicted.")
+  } else {
+    whole("Whole cycles", orbit, "The primary before the eclipse that's being predicted.")
+  }
+
+  cycle = cycles.cycle_in(number, kind, found.ephemeris)
+  (at_sun, error) = try outlook.model.predict(solution, cycle, kind)
   on_earth = correction.to_earth(at_sun, found.ephemeris.direction)
   sky = outlook.site.map(site => horizon.sky_at(on_earth, found.ephemeris.direction, site))
-  Prediction { letter: solution.letter, cycle, at_sun, on_earth, error, sky }
+  Prediction { letter: solution.letter, kind, orbit, cycle, at_sun, on_earth, error, sky }
 }
 
 // A parabola that's carried too far can turn back before it reaches the date. Then this is none.
-fn nearest(found: Study, solution: Solution, outlook: Outlook, date: F64) -> Prediction? {
+fn nearest(
+  found: Study,
+  solution: Solution,
+  outlook: Outlook,
+  date: F64,
+  kind: Kind,
+) -> Prediction? {
+  claim if result is some(next) { next.kind == kind }
+
   line = try solution.line
-  var cycle = try ((date - line.epoch.number) / line.period.number).round().to_int()
+  phase = found.ephemeris.phase_of(kind)
+  var orbit = try ((date - line.epoch.number) / line.period.number - phase).round().to_int()
   for _ in 0..6 {
-    guess = try predict(found, solution, outlook, cycle)
+    guess = try predict(found, solution, outlook, orbit, kind)
     miss = (date - guess.at_sun.number) / line.period.number
     if miss.abs() <= 0.501 { return guess }
-    cycle += try miss.round().to_int(-1_000_000, 1_000_000)
+    orbit += try miss.round().to_int(-1_000_000, 1_000_000)
   }
 
   none

@@ -1,5 +1,6 @@
 import random
-import ./helpers { epoch, star_timed_at, uneven_star, use_slipped }
+import ../notebook/star { Phase, Star }
+import ./helpers { epoch, star_timed_at, uneven_star, use_slipped, with_secondaries }
 
 fn from_day(day: F64, days: F64, model: Model = :steady, site: Site? = none) -> Outlook {
   Outlook { start: epoch + day, days, model, site }
@@ -173,4 +174,85 @@ test "eclipses are recommended if they're dark by every count, or failing that b
     == wanted.map(it => it.adopted.cycle.count())
   expect first_decisive(all)?.adopted.cycle.count()
     == wanted.first_where(it => it.power() >= 5.0)?.adopted.cycle.count()
+}
+
+test "the timetable has each eclipse of the kinds that are shown, in order of time" (
+  phase: Phase,
+  hour: Hour,
+  shown: Shown,
+) {
+  found = study.of(with_secondaries(star_timed_at([0.0, 200.0]), [], phase: phase))
+  outlook = Outlook { ..from_day(400.0 + F64(hour) / 24.0, 5.0), shown }
+  wanted = List
+    .filled_by(20, i => (Kind.all[i % 2], 396.0 + 2.0 * F64(i / 2) + 2.0 * phase * F64(i % 2)))
+    .filter(it => shown == :both or (shown == :primaries) == (it.0 == :primary))
+    .filter(((_, day)) => {
+      at_sun = quantity.given("", "{epoch + day}", :date(:hjd), :chosen, "")
+      0.0 <= correction.to_earth(at_sun, found.ephemeris.direction).number - outlook.start <= 5.0
+    })
+
+  listed = occasions(found, outlook).map(it => it.adopted)
+  expect listed.map(it => it.kind) == wanted.map(it => it.0)
+  for i, next in listed {
+    expect next.at_sun.number.is_near(epoch + wanted[i].1, 0.000001)
+  }
+}
+
+test "with both kinds shown, the limits are on the whole timetable" {
+  long = study.of(star_timed_at([0.0, 200.0], period: 100.0))
+  next = occasions(long, Outlook { ..from_day(210.0, 30.0), shown: :both })
+  expect next.map(it => it.adopted.cycle.numeral) == ["2.5"]
+  short = study.of(star_timed_at([0.0, 2.0], period: 0.02))
+  all = occasions(short, Outlook { ..from_day(10.0, 30.0), shown: :both })
+  expect all.size == 1200 and all[1199].adopted.cycle.number - all[0].adopted.cycle.number == 599.5
+}
+
+// By then, count B's primaries come with count A's secondaries.
+test "rivals are compared by eclipses of the same kind" {
+  all = occasions(two_rivals(), Outlook { ..from_day(299.5, 2.0), shown: :both })
+  expect all.map(it => it.adopted.cycle.numeral) == ["150", "150.5"]
+  expect all.all(
+    it => it.others.map(other => other.kind) == [it.adopted.kind] and it.power() > 100.0
+  )
+}
+
+test "a rival's secondary tonight is a candidate, though the count in use has had its own" {
+  var timed = star_timed_at([1.0, 3.0, 9999.0, 10001.0], period_error: 0.0004)
+  timed = with_secondaries(timed, [1, 2, 3, 4])
+  use_slipped(edit timed, gap => if gap == 1 { -1 } else { 0 })
+  found = study.of(Star { ..timed, adopted: :a })
+  (shown, first) =
+    each((Shown.primaries, "5734"), (Shown.secondaries, "5733.5"), (Shown.both, "5733.5"))
+  outlook = Outlook {
+    ..from_day(11_467.125, 3.0, site: Site { latitude: 20.0, longitude: 0.0 }),
+    shown,
+  }
+
+  expect candidates(occasions(found, outlook), found, outlook)[0].adopted.cycle.numeral == first
+}
+
+test "with the phase fitted, a secondary's uncertainty matches how far off it is" {
+  set_time_limit(120s)
+  (model, bend) = each((Model.steady, 0.0), (Model.changing, 1e-8))
+  squares = List.filled_by(200, seed => {
+    var rng = random.new(seed)
+    days = List.filled_by(12, i => {
+      (if i < 2 { true_secondary(100 * i, bend) } else { true_day(100 * i, bend) })
+        + 0.001 * rng.normal()
+    })
+
+    found = study.of(Star { ..with_secondaries(star_timed_at(days), [1, 2]), fits_phase: true })
+    next = occasions(found, Outlook {
+      ..from_day(1600.0, 2.0, model: model),
+      shown: :secondaries,
+    })[0].adopted
+
+    (1440.0 * (next.at_sun.number - epoch - true_secondary(800, bend)) / next.error.number).powi(2)
+  })
+
+  expect 0.8 < (squares.sum() / 200.0).sqrt() < 1.1
+}
+
+fn true_secondary(orbit: Int, bend: F64) -> F64 {
+  (true_day(orbit, bend) + true_day(orbit + 1, bend)) / 2.0 + 0.03
 }

@@ -2,7 +2,7 @@
 import locale
 import storage
 import time
-import ../analysis/forecast { Model, Outlook, Prediction }
+import ../analysis/forecast { Model, Outlook, Prediction, Shown }
 import ../analysis/verdict
 import ../desk
 import ../parts/working { Opens, Value }
@@ -32,6 +32,7 @@ pub view ComingChapter() {
   var now = Clock.now()
   var from: time.Date? = none
   var span = Span.season
+  var shown = Shown.primaries
   var chosen: Model? = none
 
   live model = @chosen else desk.conclusion.model()
@@ -41,6 +42,7 @@ pub view ComingChapter() {
     days: @span.days,
     model: @model,
     site: @site,
+    shown: @shown,
   })
 
   live all = @outlook.map(it => forecast.occasions(desk.found, it)) else []
@@ -78,6 +80,12 @@ pub view ComingChapter() {
         for choice in Model.all { <option value={choice.name}>{choice.label}</option> }
       </select>
     </label>
+    <label>
+      "Show"
+      <select value={edit @shown}>
+        for choice in Shown.all { <option value={choice.name}>{choice.label}</option> }
+      </select>
+    </label>
     <label>"From (UTC), if not now" <input type="date" value={edit @from}/></label>
     <label>
       "Look ahead"
@@ -95,6 +103,12 @@ pub view ComingChapter() {
     </label>
   </div>
   if @all.first() is some(first) {
+    if @shown.has(:secondary) and not desk.found.adopted.is_phase_fitted() {
+      <p>
+        "Secondaries are put at phase "<Value of={desk.found.ephemeris.phase}/>
+        ", and their uncertainties take that as exact."
+      </p>
+    }
     <Next prediction={first.adopted}/>
     <Telling all={@candidates}/>
     <h2>"The timetable"</h2>
@@ -119,7 +133,7 @@ view Next(prediction: Prediction) {
   moment = dates.to_moment(prediction.on_earth.number)
 
   <section class="card stack next">
-    <h3>"The next eclipse"</h3>
+    <h3>"The next {prediction.kind.name} eclipse"</h3>
     <p class="headline"><When prediction={prediction}/></p>
     <dl class="facts">
       <dt>"Local time"</dt>

@@ -1,5 +1,7 @@
 import test_tabs { BrowserTab, css, open_blank_tab, open_tab }
-import ./visits { paste_timings, start_own_star }
+import ./visits {
+  changing_with, displaced, fit_phase, give_site, paste_timings, start_own_star, start_star_with,
+}
 
 with test_tabs
 
@@ -114,4 +116,59 @@ test "predictions come with a warning just when the timings don't follow the cho
     follows = course == :steady or (course == :changing and model == :changing)
     expect tab.count(css(".caution")) == if follows { 0 } else { 1 }
   }
+}
+
+// The first two rows of the timetable from 2027-02-01, each with its time and its kind. The
+// ticket's times are good to 2 s, and have 11:57:39 where the page has 11:57:38.
+fn next_two(tab: BrowserTab, shown: Str) -> List<Text> {
+  tab.click("Coming eclipses")
+  tab.type("From (UTC), if not now", "2027-02-01")
+  tab.type("Show", shown)
+  [1, 2].map(row => tab.texts(css("tbody tr:nth-child({row}) td"))[..2].join(" "))
+}
+
+test "a secondary is predicted with its fitted shift, and that shift's uncertainty" {
+  tab = open_tab("/")
+  start_star_with(tab, displaced)
+  fit_phase(tab)
+  (primary, secondary) =
+    ("2027-02-01 11:57:38 UTC ± 1.09 min Primary", "2027-02-02 12:04:55 UTC ± 1.24 min Secondary")
+  expect next_two(tab, "Both kinds") == ["{primary}", "{secondary}"]
+  expect next_two(tab, "Secondaries")[0] == secondary
+    and tab.is_visible("The next secondary eclipse")
+  expect next_two(tab, "Primaries").all(it => it.ends_with("Primary"))
+}
+
+test "displacing a changing star's secondaries moves only their predictions" {
+  (shift, secondary) = each((0.0, "15:06:08"), (0.02, "15:34:56"))
+  tab = open_tab("/")
+  start_star_with(tab, changing_with(shift))
+  fit_phase(tab)
+  expect next_two(tab, "Both kinds") == [
+    "2027-02-01 15:06:02 UTC ± 1.89 min Primary",
+    "2027-02-02 {secondary} UTC ± 2.02 min Secondary",
+  ]
+}
+
+test "a held phase puts each secondary in its place, under its own sky" {
+  tab = open_tab("/")
+  start_star_with(tab, ["2450000.0", "2450000.7 II", "2450002.0", "2460000.7 II"], phase: "0.35")
+  tab.click("Coming eclipses")
+  expect tab.value("Show") == "primaries"
+  give_site(tab)
+  expect next_two(tab, "Both kinds") == [
+    "2027-02-01 11:57:38 UTC ± 1.65 min Primary",
+    "2027-02-02 04:45:42 UTC ± 1.65 min Secondary",
+  ]
+  expect tab.texts(css("td .badge"))[..2] == ["Sky too bright", "Dark and high"]
+  expect tab.texts(css("td small"))[1].ends_with("Sun −27°")
+}
+
+test "pretending to observe a secondary adds a secondary" {
+  tab = open_tab("/?chapter=coming")
+  tab.type("Star", "TY Noctuae")
+  tab.type("Show", "Secondaries")
+  tab.click(css("tbody tr:first-child button.small"))
+  expect visits.by_timing(tab, 5).last() == "Secondary"
+  expect visits.verdict_shown(tab) == "The star is steady. The ephemeris drifted."
 }

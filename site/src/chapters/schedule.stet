@@ -9,7 +9,7 @@ import ../notebook/star { Letter }
 import ../parts/working { Opens, Value }
 import ../sky/dates
 
-data Entry is fields.Fields { position: Int, cycle: Int, when: Text, power: F64, sky: Text }
+data Entry is fields.Fields { position: Int, cycle: Text, when: Text, power: F64, sky: Text }
 
 pub view Schedule(label: Str, occasions: [Occasion]) {
   live entries =
@@ -23,6 +23,7 @@ pub view Schedule(label: Str, occasions: [Occasion]) {
       has_data: false,
     ),
     column("power", "Apart by", hidden: occasions.all(it => it.contrast is none)),
+    column("kind", "Kind", has_data: false),
     column("sky", "Your sky", hidden: occasions.all(it => it.adopted.sky is none)),
     column("observe", "Pretend to", hidden: desk.volume.lesson is none, has_data: false),
   ].filter(it => not it.hidden)
@@ -38,6 +39,7 @@ pub view Schedule(label: Str, occasions: [Occasion]) {
           }
         </div>
         "power" => if occasion.contrast is some(contrast) { <Value of={contrast.strength}/> }
+        "kind" => "{occasion.adopted.kind.label}"
         "sky" => <div>
           for prediction in [occasion.adopted] + occasion.others key prediction.letter {
             <Conditions prediction={prediction} is_lettered={not occasion.others.is_empty()}/>
@@ -62,7 +64,7 @@ pub view Schedule(label: Str, occasions: [Occasion]) {
 fn entry_for(position: Int, occasion: Occasion) -> Entry {
   Entry {
     position,
-    cycle: occasion.adopted.cycle.count(),
+    cycle: occasion.adopted.cycle.numeral,
     when: calendar_text(occasion.adopted),
     power: occasion.power(),
     sky: occasion.adopted.sky?.seeing().label else "",
@@ -98,8 +100,8 @@ view Conditions(prediction: Prediction, is_lettered: Bool) {
 }
 
 fn observe(lesson: Lesson, prediction: Prediction) {
-  timing = lesson.observe(prediction.at_sun.number) else return
+  timing = lesson.observe(prediction.at_sun.number, kind: prediction.kind) else return
   if desk.subject.has(timing) { return toasts.show("You've observed that one already.") }
-  desk.change(it => _ = it.add("Pretend observation", :hjd, timing))
+  desk.change(it => _ = it.add("Pretend observation", :hjd, timing, kind: prediction.kind))
   toasts.show("A made-up timing of that eclipse was added to chapter 3.")
 }

@@ -3,7 +3,7 @@ import ../analysis/forecast { Occasion, Prediction }
 import ../desk
 import ../figures/axes { Frame }
 import ../figures/plot { Dot, Figure, Plot, Trace }
-import ../notebook/star { Letter }
+import ../notebook/star { Kind, Letter }
 import ../parts/working { Value }
 import ../sky/dates
 import ./contents { Link }
@@ -54,7 +54,7 @@ view Advice(all: [Occasion]) {
       if occasion.suits_all {
         <SureLook occasion={occasion}/>
       } else {
-        <OneSidedLook watchable={occasion.watchable}/>
+        <OneSidedLook watchable={occasion.watchable} kind={occasion.adopted.kind}/>
       }
       " Even the rivals that are hardest to tell apart differ then by "
       <Value of={contrast.minutes}/>
@@ -77,16 +77,17 @@ view Advice(all: [Occasion]) {
 }
 
 view SureLook(occasion: Occasion) {
-  "The first eclipse that would settle it is at "<When prediction={occasion.adopted}/>"."
+  "The first eclipse that would settle it is at "<When prediction={occasion.adopted}/>
+  ", and is a {occasion.adopted.kind.name}."
   for rival in occasion.watchable if rival.letter != occasion.adopted.letter key rival.letter {
     " By count {rival.letter.label} it comes at "<When prediction={rival}/>"."
   }
 }
 
-view OneSidedLook(watchable: [Prediction]) {
+view OneSidedLook(watchable: [Prediction], kind: Kind) {
   names = watchable.map(it => it.letter.label).join(" or ")
 
-  "The first that's worth watching comes "
+  "The first that's worth watching is a {kind.name}, and comes "
   for i, prediction in watchable key prediction.letter {
     if i > 0 { ", or " }
     "by count {prediction.letter.label} at "<When prediction={prediction}/>
@@ -129,6 +130,7 @@ view Power(all: [Occasion], best: [Occasion], is_one_sided: Bool) {
           frame={frame}
           x={occasion.adopted.on_earth.number - start}
           y={occasion.power()}
+          is_diamond={occasion.adopted.kind == :secondary}
           data-rank="{i + 1}"
         />
       }

@@ -1,6 +1,6 @@
 import test_tabs { BrowserTab, css, open_tab, wait }
 import ../figures/reading { dot_at, number_in }
-import ./visits { keep_two_rivals, paste_timings, start_own_star }
+import ./visits { give_site, keep_two_rivals, paste_timings, start_own_star, start_star_with }
 
 with test_tabs
 
@@ -63,12 +63,6 @@ fn with_rivals(epoch: Str, period: Str, period_error: Str, dates: [Str]) -> Brow
   tab
 }
 
-fn give_site(tab: BrowserTab) {
-  tab.type("Your latitude, °N", "50")
-  tab.type("Your longitude, °E", "0")
-  tab.press("enter")
-}
-
 test "an eclipse is only recommended if it's in the dark by both counts" {
   dates = ["2449600.0", "2449601.3", "2459998.7", "2460000.0"]
   tab = with_rivals("HJD 2449600.0", "1.3", "0.0002", dates)
@@ -115,4 +109,29 @@ test "a rival's eclipse tonight is recommended, though the count in use has had 
   give_site(later)
   expect later.texts(css(".headline"))[0].starts_with("2027-03-03")
   expect later.has_text(css(".ruling"), "by count B at 2027-03-01 19:0")
+}
+
+test "a secondary is recommended if it's shown, where no primary can be watched" {
+  tab = open_tab("/")
+  start_star_with(
+    tab,
+    ["2450000.0", "2450001.5 II", "2461098.5 II", "2461100.0"],
+    period: "3",
+    period_error: "0.0008",
+  )
+  for step in ["Counting cycles", "Try one more", "Coming eclipses"] { tab.click(step) }
+  tab.type("From (UTC), if not now", "2027-02-01")
+  tab.type("Look ahead", "30 days")
+  give_site(tab)
+  expect tab.has_text(
+    css(".ruling"),
+    "No eclipse that you can watch in this stretch would settle it.",
+  )
+  tab.type("Show", "Both kinds")
+  expect tab.has_text(css(".ruling"), "would settle it is at 2027-02-03 23:57:50")
+  expect tab.has_text(
+    css(".ruling"),
+    "and is a secondary. By count B it comes at 2027-02-03 21:45:02",
+  )
+  expect tab.texts(css(".best td:nth-child(4)")) == List.filled(5, "Secondary")
 }

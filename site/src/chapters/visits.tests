@@ -93,3 +93,9 @@ pub fn keep_two_rivals(tab: BrowserTab) {
   tab.click("Counting cycles")
   tab.click("Try one more")
 }
+
+pub fn give_site(tab: BrowserTab) {
+  tab.type("Your latitude, °N", "50")
+  tab.type("Your longitude, °E", "0")
+  tab.press("enter")
+}

@@ -1,17 +1,19 @@
 // Makes up observations of a star whose true behavior is known.
 import random { Rng }
 import ../analysis/eclipses
-import ../notebook/star { Curve, Reading, Star, Timing, TimingError }
+import ../notebook/star { Curve, Kind, Reading, Star, Timing, TimingError }
 import ../sky/correction
 import ../sky/dates
 import ../working/clock { TimeScale }
 import ../working/quantity { given }
 
-// Eclipse E really happens at epoch + period × E + bend × E², as a heliocentric date.
+// Eclipse E really happens at epoch + period × E + bend × E², as a heliocentric date. The orbit is
+// a circle, so a secondary's E is a whole number and a half.
 pub data Truth { epoch: F64, period: F64, bend: F64 = 0.0 }
 
-pub fn Truth.eclipse_near(self, date: F64) -> F64 {
-  cycle = ((date - @epoch) / @period).round()
+pub fn Truth.eclipse_near(self, date: F64, kind: Kind = :primary) -> F64 {
+  phase = if kind == :primary { 0.0 } else { 0.5 }
+  cycle = ((date - @epoch) / @period - phase).round() + phase
   @epoch + @period * cycle + @bend * cycle * cycle
 }
 

@@ -1,6 +1,6 @@
 // The teaching stars. All are invented, and named for constellations that are no longer in use.
 import json { Json }
-import ../notebook/star { Catalog, Declination, Evidence, Period, PeriodError, Star, Timing }
+import ../notebook/star { Catalog, Declination, Evidence, Kind, Period, PeriodError, Star, Timing }
 import ../sky/dates { Written }
 import ./invent { Dip, Inventor, Truth }
 
@@ -80,8 +80,8 @@ pub fn Lesson.star(self) -> Star {
 }
 
 // What someone would find if they watched this star around a heliocentric date.
-pub fn Lesson.observe(self, date: F64) -> Evidence? {
-  time = try Written.of(:julian(truth(self).eclipse_near(date).round_to(5)))
+pub fn Lesson.observe(self, date: F64, kind: Kind = :primary) -> Evidence? {
+  time = try Written.of(:julian(truth(self).eclipse_near(date, kind: kind).round_to(5)))
   :timing(Timing { time, error: 0.0001 })
 }
 
