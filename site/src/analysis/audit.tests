@@ -1,7 +1,7 @@
 // Checks the page's rules through the whole analysis, on teaching stars and on generated ones.
 import ../lessons/lessons { Lesson }
 import ../notebook/star {
-  Brightness, Curve, Period, PeriodError, Reading, Star, Timing, TimingError,
+  Brightness, Curve, Kind, Period, PeriodError, Phase, Reading, Star, Timing, TimingError,
 }
 import ../sky/dates { Notation }
 import ../sky/horizon { Site }
@@ -12,14 +12,21 @@ import ../working/quantity { Quantity }
 import ../working/typeset { Piece }
 import ./doubt { Doubts }
 import ./forecast { Model, Outlook }
-import ./helpers { epoch, star_timed_at, use_slipped }
+import ./helpers { epoch, star_timed_at, use_slipped, with_secondaries }
 import ./study { Study }
 import ./verdict { Verdict }
 
 fn results_of(subject: Star) -> List<Quantity> {
   found = study.of(subject)
   _ = verdict.reach(found)
-  found.gaps.map(it => it.spread) + found.adopted.rows.map(it => it.minutes) + conclusions_of(found)
+  counts = List.filled_by(
+    found.gaps.size,
+    i => found.gaps[i].counted_as(found.adopted.counts[i], found.ephemeris),
+  )
+  found.gaps.map(it => it.spread)
+    + counts
+    + found.adopted.rows.map(it => it.minutes)
+    + conclusions_of(found)
 }
 
 fn conclusions_of(found: Study) -> List<Quantity> {
@@ -33,8 +40,14 @@ fn conclusions_of(found: Study) -> List<Quantity> {
   }
 
   for model in Model.all {
+    if model.shift_in(found.adopted) is some(shift) {
+      all += [shift.minutes, shift.minutes_error, shift.phase, shift.phase_error]
+    }
+
     site = Site { latitude: 51.5, longitude: -0.1 }
-    for next in forecast.occasions(found, Outlook { start: 2461413.5, days: 0.0, model, site }) {
+    outlook = Outlook { start: 2461413.5, days: 0.0, model, site }
+    secondaries = forecast.occasions(found, Outlook { ..outlook, shown: :secondaries })
+    for next in forecast.occasions(found, outlook) + secondaries {
       all += [next.adopted.on_earth, next.adopted.error]
       if next.contrast is some(contrast) { all.push(contrast.strength) }
       for prediction in [next.adopted] + next.others {
@@ -101,18 +114,41 @@ test "on a calculator, every step of a teaching star's working gives the answer 
 }
 
 type Day = Int where -30_000 <= it <= 30_000
-type Entry { day: Day, fraction: u8, error: TimingError, scale: TimeScale, is_excluded: Bool }
+
+type Entry {
+  day: Day,
+  fraction: u8,
+  error: TimingError,
+  scale: TimeScale,
+  is_excluded: Bool,
+  kind: Kind = :primary,
+}
 
 fn enter(edit made: Star, entries: [Entry]) {
   for entry in entries {
     date = epoch + F64(entry.day) + F64(entry.fraction) / 256.0
-    is_new = made.add("", entry.scale, :timing(Timing { time: :julian(date), error: entry.error }))
+    is_new = made.add(
+      "",
+      entry.scale,
+      :timing(Timing { time: :julian(date), error: entry.error }),
+      kind: entry.kind,
+    )
     if is_new and entry.is_excluded { made.toggle(made.next_id - 1) }
   }
 }
 
-fn star_of(entries: [Entry], period: Period, period_error: PeriodError, slip: (Day, i8)) -> Star {
+// The entered phase, and whether it's fitted.
+type Phasing { phase: Phase = 0.5, is_fitted: Bool = false }
+
+fn star_of(
+  entries: [Entry],
+  period: Period,
+  period_error: PeriodError,
+  slip: (Day, i8),
+  phasing: Phasing = Phasing {},
+) -> Star {
   var made = star_timed_at([], period: period, period_error: period_error)
+  (made.catalog.phase, made.fits_phase) = (phasing.phase, phasing.is_fitted)
   enter(edit made, entries)
   slip_at(edit made, epoch + F64(slip.0), slip.1)
   made
@@ -123,8 +159,11 @@ test "any timings at all can be worked, and their working holds" (
   period: Period,
   period_error: PeriodError,
   slip: (Day, i8),
+  phasing: Phasing,
+  is_all_primary: Bool,
 ) {
-  subject = star_of(entries, period, period_error, slip)
+  timings = entries.map(it => if is_all_primary { Entry { ..it, kind: :primary } } else { it })
+  subject = star_of(timings, period, period_error, slip, phasing: phasing)
   expect audit(subject) >= subject.observations.size
 }
 
@@ -133,8 +172,10 @@ test "a rival's working still holds after timings have come and gone" (
   later: [Entry],
   period: Period,
   slip: (Day, i8),
+  phasing: Phasing,
 ) {
-  var subject = star_of(entries, period, 0.001, slip)
+  var subject = star_of(entries, period, 0.001, slip, phasing: phasing)
+  subject.switch_kind(4)
   subject.remove(1)
   subject.toggle(2)
   subject.relabel(3, :jd)
@@ -178,8 +219,11 @@ test "in every count, excluding timings gives the results that removing them wou
   period: Period,
   slip: (Day, i8),
   changes: [(Id, TimeScale); 2],
+  switched: Id?,
+  phasing: Phasing,
 ) {
-  var subject = star_of(entries, period, 0.000001, slip)
+  var subject = star_of(entries, period, 0.000001, slip, phasing: phasing)
+  if switched is some(id) { subject.switch_kind(id) }
   enter(edit subject, later)
   for (id, scale) in changes {
     subject.toggle(id)
@@ -237,4 +281,77 @@ test "the starting epoch is corrected by its own clock" {
   (subject.catalog.epoch, subject.catalog.epoch_scale) = (:julian(2451492.5), scale)
   expect study.of(subject).ephemeris.epoch.printed() == "{at_sun} HJD (UTC)"
   expect audit(subject) > 20
+}
+
+test "changing a kind and the phase, and changing them back, brings back every digit" (
+  entries: [Entry; 6],
+  slip: (Day, i8),
+  phasing: Phasing,
+  id: Id,
+  tried: Phase,
+) {
+  var subject = star_of(entries, 1.7, 0.000001, slip, phasing: phasing)
+  before = findings(subject)
+  for phase in [tried, phasing.phase] {
+    subject.switch_kind(id)
+    subject.catalog.phase = phase
+  }
+
+  expect findings(subject) == before
+}
+
+test "a star with no secondaries has the same figures whatever is said of their phase" (
+  phasing: Phasing,
+) {
+  var subject = Lesson.all[each(0..5)].star()
+  slip_at(edit subject, 2450000.0, 1)
+  subject.adopted = :a
+  before = (primary_figures(subject), verdict.reach(study.of(subject)))
+  (subject.catalog.phase, subject.fits_phase) = (phasing.phase, phasing.is_fitted)
+  expect (primary_figures(subject), verdict.reach(study.of(subject))) == before
+}
+
+// Both periods, the rate and each model's next primary, each with its uncertainty.
+fn primary_figures(subject: Star) -> List<(F64, F64)> {
+  found = study.of(subject)
+  curve = found.adopted.parabola else panic("no fit")
+  var all = [(curve.line.period, curve.line.period_error), (curve.rate, curve.rate_error)].list()
+  all.push(curve.period_at(quantity.whole("", 1000, "")))
+  var figures = all.map(((value, error)) => (value.number, error.number))
+  for model in Model.all {
+    next = forecast.occasions(found, Outlook { start: 2461412.3, days: 0.0, model, site: none })[0]
+    figures.push((1440.0 * next.adopted.on_earth.number, next.adopted.error.number))
+  }
+
+  figures
+}
+
+type Apart = Int where 300 <= it <= 700
+type Shift = Int where -300_000 <= it <= 300_000
+
+test "with the phase fitted, moving every secondary alike changes no period, rate or primary" (
+  steps: [(Apart, i8); 9],
+  others: [Id; 3],
+  phase: Phase,
+  shift: Shift,
+) {
+  // The third and the seventh are always secondaries, and the first and the last never are.
+  ids = [3, 7] + others.map(it => max(2, it))
+  [before, after] = [0, shift].map(millionths => {
+    days = List.filled_by(9, i => {
+      orbit = F64(steps[..i].sum(it => Int(it.0)))
+      late = 0.00002 * F64(steps[i].1) + 2e-9 * orbit * orbit
+      (2.0 * orbit + late + if ids.has(i + 1) { 2.0 * phase } else { 0.0 }).round_to(6)
+        + if ids.has(i + 1) { 0.000001 * F64(millionths) } else { 0.0 }
+    })
+
+    primary_figures(Star {
+      ..with_secondaries(star_timed_at(days), ids, phase: phase),
+      fits_phase: true,
+    })
+  }) else panic("two")
+
+  for i, (value, error) in before {
+    expect after[i].0.is_near(value, 0.01 * error) and after[i].1.is_near(error, 0.01 * error)
+  }
 }
