@@ -19,9 +19,26 @@ const phase_error = recipe("Uncertainty of the phase", "σ₁(σ, P) = σ / P", 
 
 // It takes two different eclipses of each kind. With one, the shift would hide any mistake in it.
 pub fn can_be_fitted(used: [Row]) -> Bool {
-  Kind.all.all(kind => {
-    Set.of(used.filter(it => it.eclipse.kind == kind).map(it => it.orbit.count())).size >= 2
-  })
+  claim result == (has_two(used, :primary) and has_two(used, :secondary))
+
+  differ(used, :primary) and differ(used, :secondary)
+}
+
+fn differ(used: [Row], kind: Kind) -> Bool {
+  claim result == has_two(used, kind)
+
+  first = used.first_where(it => it.eclipse.kind == kind) else return false
+  used.any(it => it.eclipse.kind == kind and it.orbit.count() != first.orbit.count())
+}
+
+spec fn has_two(used: [Row], kind: Kind) -> Bool {
+  any a in used {
+    any b in used {
+      a.eclipse.kind == kind
+        and b.eclipse.kind == kind
+        and a.orbit.shown_count() != b.orbit.shown_count()
+    }
+  }
 }
 
 pub fn of(

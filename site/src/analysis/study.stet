@@ -7,6 +7,7 @@ import ./doubt { Doubts }
 import ./eclipses { Eclipse, Ephemeris, Night }
 import ./kept
 import ./quick_fit { Shape }
+import ./shift
 import ./steady { Steady }
 
 // What follows from one count of the cycles. `counts` has the whole cycles in each gap.
@@ -39,6 +40,13 @@ pub fn of(subject: Star) -> Study {
   claim result.solutions.size == subject.rivals.size + 1
   claim result.solutions[0].follows(Rival { letter: :a })
   claim every i, rival in subject.rivals { result.solutions[i + 1].follows(rival.in_force()) }
+
+  // A count's phase is fitted just if that was chosen, and it has the eclipses for it.
+  claim every solution in result.solutions {
+    solution.line is none
+      or solution.is_phase_fitted()
+        == (subject.fits_phase and shift.can_be_fitted(solution.used_rows()))
+  }
 
   // The doubts are about the count that was chosen, and the gaps between its timings in use.
   claim if any solution in result.solutions { solution.letter == subject.adopted } {
@@ -96,6 +104,8 @@ fn solve(
 ) -> Solution {
   claim identical(result.rows.map(it => it.eclipse), all)
   claim result.follows(rival)
+  claim result.line is none
+    or result.is_phase_fitted() == (fits_phase and shift.can_be_fitted(result.used_rows()))
   claim steady.fit(result.rows, ephemeris, fits_phase: fits_phase) returns _
     and identical(result.line, steady.fit(result.rows, ephemeris, fits_phase: fits_phase))
   claim if result.line is some(fitted) {
@@ -140,6 +150,8 @@ pub fn Solution.line_shape(self) -> Shape {
 }
 
 pub fn Solution.used_rows(self) -> List<Row> { @rows.filter(it => not it.eclipse.is_excluded) }
+
+pub fn Solution.in_use(self) -> Solution { Solution { ..self, rows: @used_rows() } }
 
 // The letter of the rival that has these cycles in its gaps, if one is kept.
 pub fn Study.letter_of(self, counts: [Int]) -> Letter? {

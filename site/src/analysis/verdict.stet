@@ -3,14 +3,13 @@
 import ../sky/sun { Direction }
 import ../working/quantity { Quantity, recipe, work }
 import ./changing { Changing }
-import ./cycles { Row }
+import ./cycles { Gap, Row }
 import ./eclipses { Ephemeris }
 import ./forecast { Model }
 import ./quick_fit { Fit, Point, Shape }
 import ./shift { Shift }
 import ./study { Solution, Study }
 import ./doubt
-import ./steady
 
 pub type Verdict =
   | too_few
@@ -61,25 +60,45 @@ pub fn reach(found: Study) -> Verdict {
 
   // The secondaries are only blamed while their phase is held, and for a shift that's convincing.
   claim if result is :displaced(model) {
-    not found.adopted.is_phase_fitted()
-      and model.shift_in(found.adopted.with_phase_fitted(found.ephemeris)) is some(fitted)
-      and fitted.days.number.abs() > 3.0 * fitted.days_error.number
+    is_shifted(found.adopted.in_use(), found.ephemeris, model)
+  }
+
+  // Any other verdict goes by the timings in use alone.
+  claim if result != :count_in_doubt {
+    conclude(found.adopted.in_use(), found.gaps, found.ephemeris) returns _
+      and result == conclude(found.adopted.in_use(), found.gaps, found.ephemeris)
   }
 
   if found.doubts.standings.any(it => not it.is_trusted) { return :count_in_doubt }
-  usual = judge(found.adopted, found.ephemeris)
-  if usual is not :changed | :scattered { return usual }
-  if displacement(found, usual) is some(model) { :displaced(model) } else { usual }
+  conclude(found.adopted.in_use(), found.gaps, found.ephemeris)
 }
 
-// The model, if any, by which a shift of the secondaries would undo or soften this verdict.
-fn displacement(found: Study, held: Verdict) -> Model? {
-  if found.adopted.is_phase_fitted() or not shift.can_be_fitted(found.adopted.used_rows()) {
-    return none
-  }
+spec fn is_shifted(solution: Solution, ephemeris: Ephemeris, model: Model) -> Bool {
+  not solution.is_phase_fitted()
+    and model.shift_in(solution.with_phase_fitted(ephemeris)) is some(fitted)
+    and fitted.days.number.abs() > 3.0 * fitted.days_error.number
+}
 
-  trial = found.adopted.with_phase_fitted(found.ephemeris)
-  model = match judge(trial, found.ephemeris) {
+fn conclude(solution: Solution, gaps: [Gap], ephemeris: Ephemeris) -> Verdict {
+  claim result != :count_in_doubt
+  claim if result is :displaced(model) { is_shifted(solution, ephemeris, model) }
+
+  usual = judge(solution, ephemeris)
+  if usual is not :changed | :scattered { return usual }
+  if displacement(solution, gaps, ephemeris, usual) is some(model) {
+    :displaced(model)
+  } else {
+    usual
+  }
+}
+
+// The model, if any, by which a shift of the secondaries would undo or soften the held verdict.
+fn displacement(solution: Solution, gaps: [Gap], ephemeris: Ephemeris, held: Verdict) -> Model? {
+  claim if result is some(model) { is_shifted(solution, ephemeris, model) }
+
+  if solution.is_phase_fitted() or not shift.can_be_fitted(solution.used_rows()) { return none }
+  trial = solution.with_phase_fitted(ephemeris)
+  model = match judge(trial, ephemeris) {
     :on_time | :drifted => Model.steady
     :changed if held == :scattered => :changing
     else => return none
@@ -90,7 +109,7 @@ fn displacement(found: Study, held: Verdict) -> Model? {
   if not is_convincing { return none }
 
   // A fitted shift can take up a slip, and then the count would be in doubt.
-  doubts = doubt.assess(found.gaps, trial.whole_counts(), trial.used_rows(), trial.line_shape())
+  doubts = doubt.assess(gaps, trial.whole_counts(), trial.used_rows(), trial.line_shape())
   if doubts.standings.all(it => it.is_trusted) { model } else { none }
 }
 
@@ -273,6 +292,4 @@ pub proof fn excluded_rows_sway_no_verdict(a: Study, b: Study, model: Model) {
 
   claim if lateness(a, model) returns x and lateness(b, model) returns y { identical(x, y) }
   claim if reach(a) returns x and reach(b) returns y { x == y }
-
-  steady.excluded_rows_are_not_fitted(a.adopted.rows, b.adopted.rows, a.ephemeris, true)
 }
