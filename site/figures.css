@@ -45,8 +45,8 @@ polyline.band { fill: var(--ink); fill-opacity: 0.11; stroke: none }
 .key .shifted::before { border-top-style: dotted }
 .key.dots span::before { width: 0.5rem; border-top-width: 0.5rem; border-radius: 50% }
 .key .shape::before { width: 0.5rem; height: 0.5rem; border: 0; background: var(--foreground) }
-.key .shape.primary::before { border-radius: 50% }
-.key .shape.secondary::before { rotate: 45deg }
+.key .shape-primary::before { border-radius: 50% }
+.key .shape-secondary::before { rotate: 45deg }
 .slider { display: flex; flex: 1 1 18rem; align-items: center; gap: 1rem; white-space: nowrap }
 .slider input { flex: 1 }
 .picked output { width: 9rem; text-align: center }

@@ -68,6 +68,8 @@ main form { max-width: none }
 .dated { display: inline-flex; align-items: baseline; gap: 0.5rem }
 .dated small { max-width: 9rem; overflow: hidden; color: var(--muted-foreground); text-overflow: ellipsis }
 .offers { gap: 0.4rem; margin-top: 0.5rem }
+.offers button { max-width: 100%; height: auto; padding-block: 0.25rem; white-space: normal }
+td .offers { max-width: 12rem; margin-bottom: 0.4rem }
 .struck { text-decoration: line-through }
 tr:has(.struck) { --row-background: var(--secondary) }
 select.clock, select.kind { width: 6.4rem; min-height: 1.75rem; height: 1.75rem; padding-block: 0 }

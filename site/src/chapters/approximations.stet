@@ -9,6 +9,7 @@ table Topic | title: Str {
   nights    | "Which nights are timed"
   cycles    | "Cycle counts"
   fits      | "Periods"
+  secondary | "Secondary eclipses"
   verdict   | "The verdict"
   coming    | "Predictions"
   lessons   | "The teaching stars"
@@ -63,28 +64,37 @@ fn statement(topic: Topic) -> Str {
       pure noise in a thousand gets through. A real eclipse that's fainter than this is refused.
       """
     :cycles => """
-      Every timing is taken to be of a primary eclipse. A gap is firm if no second whole number is
-      within three standard deviations, allowing for the period to wander by one part in 100,000.
-      Every starting period in that range is tried, and so is a slip of up to ten cycles in each
-      gap. One that cuts χ² to a quarter, and rules out the count in use, makes its gap doubtful
-      even if the starting period forbids it. Larger slips aren't tried. A count is ruled out if a
-      steady period's χ² is worse than the best by 9, or by more if the best fits poorly too. If no
-      count fits a steady period, and a changing one cuts χ² to a quarter, they're compared by that
-      instead. With four to six timings, a count that's among the best by either stays in the
-      running. A rival keeps the cycles that it counted between the timings it was made from. Any
-      other timing takes the nearest cycle by that rival's own period.
+      A gap is counted in whole cycles, give or take the entered phase if just one of its ends is a
+      secondary. It's firm if no second count is within three standard deviations, allowing for the
+      period to wander by one part in 100,000. Every starting period in that range is tried, and so
+      is a slip of up to ten cycles in each gap. One that cuts χ² to a quarter, and rules out the
+      count in use, makes its gap doubtful even if the starting period forbids it. Larger slips
+      aren't tried. A count is ruled out if a steady period's χ² is worse than the best by 9, or by
+      more if the best fits poorly too. If no count fits a steady period, and a changing one cuts χ²
+      to a quarter, they're compared by that instead. With four to six timings, a count that's among
+      the best by either stays in the running. A rival keeps the cycles that it counted between the
+      timings it was made from. Any other timing takes the nearest cycle by that rival's own period.
       """
     :fits => """
       Both fits are by weighted least squares, with each timing's error independent of the others'.
       A changing period changes at an even rate. Sudden jumps, and the wobble from a third star,
       aren't modeled, and part of either can pass for a parabola.
       """
+    :secondary => """
+      Each timing is of the kind that you gave it, and the epoch is a primary's. A held phase is taken
+      as exact. A fitted one is a single shift that all the secondaries share, so an orbit that turns
+      over the years isn't modeled. Fitting it needs two different eclipses of each kind in use, and
+      cycle numbers keep the entered phase. If you change a timing's kind, a rival acts as if it had
+      been made without that timing. The advice assumes that you can tell the two kinds apart.
+      """
     :verdict => """
       A model fits if the timings scatter about it by no more than twice their uncertainties. The
       star is said to have changed if a parabola fits, with a bend of three standard deviations, and
       nothing duller will do: a doubtful count, up to eight mislabeled clocks, or one stray timing.
-      However many timings there are, a star isn't called steady while one of them is five standard
-      deviations from the line through the others.
+      A held phase is tried as a fitted one too, and the secondaries are said to be displaced if
+      that does better with a shift of over three standard deviations. However many timings there
+      are, a star isn't called steady while one of them is five standard deviations from the line
+      through the others.
       """
     :coming => """
       An uncertainty holds only if the model and the count are right. An eclipse settles a count if

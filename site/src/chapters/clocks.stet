@@ -22,7 +22,7 @@ pub view ClocksChapter() {
   <Heading of={:clocks}>
     "As the Earth circles the Sun, it meets the star's light up to eight minutes early or late. So "
     "each time is moved to when the light passed the Sun. A time that has been moved already is "
-    "left alone, and its clock says which kind it is."
+    "left alone, and its clock says whether it has."
   </Heading>
   if (@all.last_where(it => it.scale == :jd) else @all.last()) is some(eclipse) {
     <Example eclipse={eclipse}/>

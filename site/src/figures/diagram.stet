@@ -18,7 +18,7 @@ pub view Diagram(baseline: Baseline = :starting) {
     if @solution.line is not none { <span class="steady">"Steady period"</span> }
     if @solution.parabola is not none { <span class="changing">"Changing period"</span> }
     if @solution.rows.any(it => it.eclipse.kind == :secondary) {
-      for kind in Kind.all { <span class="shape {kind.name}">{kind.label}</span> }
+      for kind in Kind.all { <span class="shape shape-{kind.name}">{kind.label}</span> }
     }
     if @solution.is_phase_fitted() { <span class="shifted real">"With the shift"</span> }
   </div>
