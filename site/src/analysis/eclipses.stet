@@ -1,5 +1,5 @@
 // Turns a star's observations into times of eclipse, all on one clock.
-import ../notebook/star { Catalog, Kind, Measure, Observation, Timing }
+import ../notebook/star { Catalog, Kind, Measure, Observation, Phase, Timing }
 import ../sky/correction
 import ../sky/dates
 import ../sky/sun { Direction }
@@ -20,6 +20,16 @@ pub type Ephemeris {
 // What an eclipse of this kind adds to a whole cycle number.
 pub fn Ephemeris.phase_of(self, kind: Kind) -> F64 {
   if kind == :primary { 0.0 } else { @phase.number }
+}
+
+// The same, with the phase that it had when a count was kept.
+pub fn Ephemeris.as_kept(self, phase: Phase) -> Ephemeris {
+  if phase == @phase.number { return self }
+  detail = "As it was when this count was kept."
+  Ephemeris {
+    ..self,
+    phase: given(@phase.title(), phase.without_exponent(), @phase.unit, :entered, detail),
+  }
 }
 
 pub fn Ephemeris.phase_places(self) -> Int { @phase.numeral.size - "0.".size }

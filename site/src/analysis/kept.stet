@@ -127,7 +127,7 @@ fn number_used(rival: Rival, used: [Eclipse], ephemeris: Ephemeris) -> Tally {
   claim cycles.step_by(result.rows, result.counts)
 
   asides = rival.asides.filter(aside => used.all(it => it.id != aside.id))
-  (posts, counts) = stand_posts(rival.marks, asides, used, ephemeris)
+  (posts, counts) = stand_posts(rival.marks, asides, used, ephemeris.as_kept(rival.phase))
   numbers = number_around(posts, rival.marks, used, ephemeris)
   rows =
     cycles.rows(used, in_order(used, used.map(it => orbit_of(it, numbers)), rival.marks), ephemeris)

@@ -232,9 +232,19 @@ test "a rival keeps its whole cycles when the phase is edited" (
   extras: [Extra; 4],
 ) {
   var subject = with_mixed_rival(timings, phases[0], extras)
-  before = of(subject).adopted.whole_counts()
+  before = of(subject).adopted
   subject.catalog.phase = phases[1]
-  expect of(subject).adopted.whole_counts() == before
+  after = of(subject).adopted
+  expect after.whole_counts() == before.whole_counts()
+  expect after.rows.map(it => it.cycle.number.floor())
+    == before.rows.map(it => it.cycle.number.floor())
+}
+
+test "a phase that's far from the old one doesn't renumber a rival that starts at a secondary" {
+  var subject = with_secondaries(star_timed_at([0.7, 2.0]), [1], phase: 0.35)
+  use_slipped(edit subject, _ => 1)
+  subject.catalog.phase = 0.9
+  expect cycles_of(subject) == ["0.9", "2"]
 }
 
 test "while a timing's kind is changed, a rival is as if made without it, even once it's gone" (

@@ -82,11 +82,13 @@ pub table Letter | label: Str {
 
 // Only the first edition saved `slips`, and old_saves.stet turns them into marks as a star is read.
 // `asides` has the cycles that it showed for excluded timings, which hold while they're excluded.
+// `phase` is the star's when the rival was kept, which it still counts from the epoch by.
 pub data Rival {
   letter: Letter,
   marks: List<Mark> = [],
   asides: List<Mark> = [],
   slips: List<Slip> = [],
+  phase: Phase = 0.5,
 }
 
 // The rival as if it had been made without the timings whose kinds have since been changed.
@@ -177,7 +179,7 @@ pub fn Star.remove(edit self, id: Int) {
 pub fn Star.keep_rival(edit self, marks: [Mark]) -> Letter? {
   claim identical(self, Star { ..old self, rivals: @rivals })
   claim if result is some(letter) {
-    is_permutation(@rivals, old @rivals + [Rival { letter, marks }])
+    is_permutation(@rivals, old @rivals + [Rival { letter, marks, phase: @catalog.phase }])
       and letter != :a
       and every other in old @rivals { other.letter != letter }
   } else {
@@ -187,7 +189,7 @@ pub fn Star.keep_rival(edit self, marks: [Mark]) -> Letter? {
 
   taken = @rivals.map(it => it.letter)
   letter = try Letter.all.first_where(it => it != :a and not taken.has(it))
-  @rivals.push(Rival { letter, marks })
+  @rivals.push(Rival { letter, marks, phase: @catalog.phase })
   @rivals.sort_by(it => Int(it.letter))
   letter
 }
