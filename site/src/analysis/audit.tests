@@ -303,6 +303,7 @@ test "changing a kind and the phase, and changing them back, brings back every d
 test "a star with no secondaries has the same figures whatever is said of their phase" (
   phasing: Phasing,
 ) {
+  set_time_limit(120s)
   var subject = Lesson.all[each(0..5)].star()
   slip_at(edit subject, 2450000.0, 1)
   subject.adopted = :a

@@ -22,14 +22,15 @@ pub data Gap {
 
 // An eclipse with its cycle number, which is the whole number `orbit` plus `phase`. `offset` is its
 // O−C in days, and `minutes` is the same.
-pub data Row {
-  eclipse: Eclipse,
-  orbit: Quantity,
-  phase: F64,
-  cycle: Quantity,
-  offset: Quantity,
-  minutes: Quantity,
+pub type Row {
+  pub readonly eclipse: Eclipse,
+  pub readonly orbit: Quantity,
+  pub readonly phase: F64,
+  pub readonly cycle: Quantity,
+  pub readonly offset: Quantity,
+  pub readonly minutes: Quantity,
 }
+  claim if @eclipse.kind == :primary { identical(@cycle, @orbit) }
 
 // An eclipse at a heliocentric date, whose whole cycles are settled.
 pub data Post { date: Quantity, kind: Kind, orbit: Quantity }
@@ -196,6 +197,8 @@ pub fn Ends.fewest(self) -> Int {
 
 // The gap's count as it's shown, given its whole cycles.
 pub fn Gap.counted_as(self, whole: Quantity, ephemeris: Ephemeris) -> Quantity {
+  claim if @ends.from == @ends.to { identical(result, whole) }
+
   match (@ends.from, @ends.to) {
     (:primary, :secondary) => with_phase(gap_to_secondary, whole, ephemeris)
     (:secondary, :primary) => with_phase(gap_to_primary, whole, ephemeris)
