@@ -1,6 +1,7 @@
 // All that a person has entered or chosen for one star. No result is kept here: each is worked out
 // afresh from a Star, so an equal Star always gives equal results.
 import json { Json }
+import time
 import ../sky/dates { Written }
 import ../working/clock { TimeScale }
 import ./repeats
@@ -106,6 +107,10 @@ pub spec fn are_distinct(marks: [Mark]) -> Bool {
   }
 }
 
+// Earlier timings were excluded at a stroke. `ids` has those that were in use until then, even if
+// they've been ticked again or removed since.
+pub data Cutoff { day: time.Date, ids: Set<Int> }
+
 pub data Star {
   name: Text,
   catalog: Catalog,
@@ -114,6 +119,7 @@ pub data Star {
   rivals: List<Rival> = [],
   adopted: Letter = :a,
   fits_phase: Bool = false,
+  cutoff: Cutoff? = none,
 }
 
 pub Star is Json
@@ -125,6 +131,7 @@ pub fn Star.has_distinct_ids(self) -> Bool {
   }
 
   @gave_out(@observations.map(it => it.id))
+    and (@cutoff?.ids.all(id => id < @next_id) else true)
     and Set.of([Letter.a] + @rivals.map(it => it.letter)).size == @rivals.size + 1
     and @rivals.all(
       rival => @gave_out(rival.marks.map(it => it.id)) and @gave_out(rival.asides.map(it => it.id))
@@ -308,6 +315,25 @@ fn Observation.with_toggled(self, position: Int) -> Observation {
   var readings = copy curve.readings
   readings[position] = Reading { ..reading, is_excluded: not reading.is_excluded }
   Observation { ..self, evidence: :curve(Curve { ..curve, readings }) }
+}
+
+// Puts the cutoff at this day, in place of any other. `earlier` has the ids that are dated before
+// it.
+pub fn Star.cut_off(edit self, day: time.Date, earlier: Set<Int>) {
+  @restore_earlier()
+  taken = @observations.filter(it => earlier.has(it.id) and not it.is_excluded)
+  @cutoff = Cutoff { day, ids: Set.of(taken.map(it => it.id)) }
+  for edit observation in @observations {
+    if earlier.has(observation.id) { observation.is_excluded = true }
+  }
+}
+
+// Restores what the cutoff excluded, and nothing that was excluded by hand.
+pub fn Star.restore_earlier(edit self) {
+  cutoff = @cutoff.take() else return
+  for edit observation in @observations {
+    if cutoff.ids.has(observation.id) { observation.is_excluded = false }
+  }
 }
 
 pub proof fn restoring_a_timing_is_exact(star: Star, id: Int) {

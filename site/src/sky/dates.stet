@@ -37,7 +37,9 @@ pub fn year(julian: F64) -> F64 { 2000.0 + (julian - year_2000) / days_per_year 
 
 pub fn from_year(decimal_year: F64) -> F64 { year_2000 + (decimal_year - 2000.0) * days_per_year }
 
-pub fn day_text(julian: F64) -> Text { "{time.date(to_moment(julian))}" }
+pub fn day_of(julian: F64) -> time.Date { time.date(to_moment(julian)) }
+
+pub fn day_text(julian: F64) -> Text { "{day_of(julian)}" }
 
 pub fn time_text(julian: F64) -> Text {
   of_day = time.time_of_day(to_moment(julian))
