@@ -10,6 +10,7 @@ import ../sky/dates { Written }
 import ../sky/horizon { Latitude, Longitude, Site }
 import ./contents { Heading, Link }
 import ./counting { CountDoubt }
+import ./cutoff { LeftOut }
 import ./phase { FitButton, PhaseHeld }
 import ./schedule { Schedule, When }
 import ./telling { Telling }
@@ -60,6 +61,7 @@ pub view ComingChapter() {
     "they're what your own clock will read. Each carries the uncertainty of the fit that it came "
     "from."
   </Heading>
+  <LeftOut/>
   <CountDoubt/>
   <PhaseHeld/>
   if verdict.rejects(desk.conclusion, @model) {

@@ -9,6 +9,7 @@ import ../parts/working { Value }
 import ../sky/dates
 import ./contents { Chapter, Link }
 import ./counting { EpochDoubt }
+import ./cutoff { LeftOut }
 import ./phase { FitButton, PhaseHeld }
 
 table headline(conclusion: Verdict) -> Str {
@@ -42,6 +43,7 @@ pub view Findings() {
     <h1>{headline(desk.conclusion)}</h1>
     <p class="lede"><Reasons/>" "<Link to={chapter}>"{advice}."</Link></p>
   </hgroup>
+  <LeftOut/>
   if desk.conclusion is :displaced(_) { <div><FitButton/></div> }
   if @lateness is some(late) { <Balance late={late}/> }
   <EpochDoubt/>

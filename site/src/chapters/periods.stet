@@ -14,6 +14,7 @@ import ../sky/dates
 import ./clocks { Dated, UseBox }
 import ./contents { Heading }
 import ./counting { CountDoubt, EpochDoubt }
+import ./cutoff { CutoffForm, LeftOut }
 import ./phase { PhaseChoice, PhaseHeld, ShiftFacts }
 
 live solution = desk.found.adopted
@@ -27,6 +28,8 @@ pub view PeriodsChapter() {
   <CountDoubt/>
   <EpochDoubt/>
   if not @solution.rows.is_empty() { <Comparison/> }
+  <CutoffForm/>
+  <LeftOut/>
   <PhaseChoice/>
   <PhaseHeld/>
   <div class="side-by-side">
