@@ -320,6 +320,21 @@ fn Observation.with_toggled(self, position: Int) -> Observation {
 // Puts the cutoff at this day, in place of any other. `earlier` has the ids that are dated before
 // it.
 pub fn Star.cut_off(edit self, day: time.Date, earlier: Set<Int>) {
+  claim identical(self, Star { ..old self, observations: @observations, cutoff: @cutoff })
+  claim @cutoff?.day == day
+  claim @observations.size == old @observations.size
+  claim every i, before in old @observations {
+    is_excluded = earlier.has(before.id) or is_out_by_hand(before, old @cutoff)
+    identical(@observations[i], Observation { ..before, is_excluded })
+  }
+
+  // The cutoff answers for just those that it had to exclude.
+  claim @cutoff is some(cutoff) and every id: Int {
+    cutoff.ids.has(id) == any before in old @observations {
+      before.id == id and earlier.has(id) and not is_out_by_hand(before, old @cutoff)
+    }
+  }
+
   @restore_earlier()
   taken = @observations.filter(it => earlier.has(it.id) and not it.is_excluded)
   @cutoff = Cutoff { day, ids: Set.of(taken.map(it => it.id)) }
@@ -330,10 +345,31 @@ pub fn Star.cut_off(edit self, day: time.Date, earlier: Set<Int>) {
 
 // Restores what the cutoff excluded, and nothing that was excluded by hand.
 pub fn Star.restore_earlier(edit self) {
+  claim identical(self, Star { ..old self, observations: @observations, cutoff: none })
+  claim @observations.size == old @observations.size
+  claim every i, before in old @observations {
+    is_excluded = is_out_by_hand(before, old @cutoff)
+    identical(@observations[i], Observation { ..before, is_excluded })
+  }
+
   cutoff = @cutoff.take() else return
   for edit observation in @observations {
     if cutoff.ids.has(observation.id) { observation.is_excluded = false }
   }
+}
+
+pub spec fn is_out_by_hand(observation: Observation, cutoff: Cutoff?) -> Bool {
+  observation.is_excluded and not (cutoff is some(it) and it.ids.has(observation.id))
+}
+
+// So no exclusion that was made by hand is lost, and no trace is left of a date that was tried.
+pub proof fn restoring_earlier_timings_is_exact(star: Star, day: time.Date, earlier: Set<Int>) {
+  require every i, one in star.observations {
+    every j in 0..i { star.observations[j].id != one.id }
+  }
+
+  claim identical(uncut(cut(star, day, earlier)), uncut(star))
+  claim if star.cutoff is none { identical(uncut(cut(star, day, earlier)), star) }
 }
 
 pub proof fn restoring_a_timing_is_exact(star: Star, id: Int) {
@@ -356,6 +392,16 @@ pub proof fn exclusions_commute(star: Star, first: Int, second: Int) {
 // So no trace is left of a clock that was tried on the way.
 pub proof fn only_the_last_label_counts(star: Star, id: Int, tried: TimeScale, last: TimeScale) {
   claim identical(relabeled(relabeled(star, id, tried), id, last), relabeled(star, id, last))
+}
+
+fn cut(take star: Star, day: time.Date, earlier: Set<Int>) -> Star {
+  star.cut_off(day, earlier)
+  star
+}
+
+fn uncut(take star: Star) -> Star {
+  star.restore_earlier()
+  star
 }
 
 fn relabeled(take star: Star, id: Int, scale: TimeScale) -> Star {
