@@ -1,5 +1,5 @@
 import random
-import ../notebook/star { Star }
+import ../notebook/star { Star, TimingError }
 import ./helpers { star_timed_at, with_secondaries }
 
 // Twelve timings, 100 cycles apart, each late by this many days.
@@ -201,4 +201,33 @@ test "the secondaries are displaced just when fitting their phase would show it"
   is_shifted = found.days.number.abs() > 3.0 * found.days_error.number
   expect verdict_on(subject)
     == if is_better and is_shifted { :displaced(then.model()) } else { held }
+}
+
+// Timings every 100 days from HJD 2458500, and then one more.
+fn on_time_until(count: Int, last: F64, error: TimingError) -> Star {
+  days = List.filled_by(count, i => 8500.0 + 100.0 * F64(i)) + [last - helpers.epoch]
+  star_timed_at(days, period_error: 0.00001, error: error)
+}
+
+test "one late eclipse isn't blamed on the clocks of timings that were on time" {
+  expect verdict_on(on_time_until(29, 2461400.014, 0.0025)) == :stray(30)
+}
+
+test "a late timing's own clock is blamed only if changing it would bring the timing into line" {
+  cases: List<(F64, TimingError, Verdict)> = [
+    (2461360.0083, 0.002, :stray(29)),
+    (2461360.0083, 0.0015, :stray(29)),
+    (2461360.0, 0.001, :wrong_clock([29])),
+  ]
+
+  (last, error, wanted) = cases[each(0..3)]
+  var subject = on_time_until(28, last, error)
+  subject.relabel(29, :jd)
+  expect verdict_on(subject) == wanted
+}
+
+test "three clocks that really slipped are all named" {
+  var subject = on_time_until(28, 2461300.0, 0.0005)
+  for id in [4, 15, 26] { subject.relabel(id, :jd) }
+  expect verdict_on(subject) == :wrong_clock([4, 15, 26])
 }
