@@ -231,3 +231,64 @@ test "three clocks that really slipped are all named" {
   for id in [4, 15, 26] { subject.relabel(id, :jd) }
   expect verdict_on(subject) == :wrong_clock([4, 15, 26])
 }
+
+fn blamed_by(conclusion: Verdict) -> List<Int> {
+  match conclusion {
+    :wrong_clock(ids) => ids
+    :stray(id) => [id]
+    else => []
+  }
+}
+
+// How many standard deviations a timing is from what the others predict, by the worked fit.
+fn deviations_out(take subject: Star, id: Int) -> F64 {
+  subject.toggle(id)
+  solution = study.of(subject).adopted
+  row = solution.rows.first_where(it => it.eclipse.id == id) else panic("no such timing")
+  (time, minutes) = Model.steady.predict(solution, row.cycle, row.eclipse.kind) else panic("no fit")
+  spread = (row.eclipse.error.number.powi(2) + (minutes.number / 1440.0).powi(2)).sqrt()
+  (row.eclipse.at_sun.number - time.number).abs() / spread
+}
+
+// Draws a steady star whose timings are each within their uncertainty, but for one that's up to
+// twelve times that late or early. Returns it, with the id of that one.
+fn with_one_bad(seed: Int) -> (Star, Int) {
+  var rng = random.new(seed)
+  (count, error) = (12 + rng.below(30), 0.0005 * F64(1 + rng.below(6)))
+  bad = if rng.below(2) == 0 { count - 1 } else { rng.below(count) }
+  days = List.filled_by(count, i => {
+    reach = if i == bad { 12.0 } else { 1.0 }
+    100.0 * F64(i) + 2.0 * F64(rng.below(50)) + reach * error * (2.0 * rng.float() - 1.0)
+  })
+
+  var subject = star_timed_at(days, error: TimingError.of(error) else panic("too large"))
+  if rng.below(2) == 0 { subject.relabel(bad + 1, :jd) }
+  (subject, bad + 1)
+}
+
+test "no good timing is blamed for a bad one, whose clock is blamed just if that mends it" {
+  set_time_limit(120s)
+  var clocks = 0, strays = 0
+  for seed in 0..400 {
+    (subject, bad) = with_one_bad(seed)
+    conclusion = verdict_on(subject)
+    if blamed_by(conclusion).is_empty() { continue }
+    expect (seed, blamed_by(conclusion)) == (seed, [bad])
+
+    var advised = subject
+    advised.relabel(bad, if subject.observations[bad - 1].scale == :jd { :hjd } else { :jd })
+    is_mended = verdict_on(advised) is :on_time | :drifted
+    out = deviations_out(advised, bad)
+
+    // The worked uncertainties are rounded, so they can't decide at just three.
+    if conclusion is :wrong_clock(_) {
+      expect (seed, is_mended and out < 3.01) == (seed, true)
+      clocks += 1
+    } else {
+      expect (seed, is_mended and out < 2.99) == (seed, false)
+      strays += 1
+    }
+  }
+
+  expect clocks > 20 and strays > 100
+}
