@@ -138,12 +138,17 @@ fn explain(
   is_spoiled = has_blunder(points, line)
   if is_poor or is_bent or is_spoiled {
     good = allowed_misfit(curve, is_bent, good_excess)
-    if wrong_clocks(used, direction, good, line) is some(ids) { return :wrong_clock(ids) }
+    if wrong_clocks(used, direction, good, line) is some(ids) {
+      // Changing a few good clocks can make up for one bad timing, so that one comes first.
+      suspects = spoilers(used, is_bent, line)
+      if suspects.is_empty() { return :wrong_clock(ids) }
+      return blame_one(suspects, used, direction, is_bent, line)
+    }
 
     // A blunder is plain by itself, so the others need only fit as well as any star's do.
     allowed = if is_spoiled { allowed_misfit(curve, is_bent, quick_fit.worst_excess) } else { good }
     if stray(points, allowed, is_bent, line) is some(position) {
-      return :stray(used[position].eclipse.id)
+      return blame_one([position], used, direction, is_bent, line)
     }
 
     return if is_bent and not owes_bend_to_blunders(points, line) { :changed } else { :scattered }
@@ -222,11 +227,7 @@ fn excess(points: [Point], line: Shape) -> F64 {
 
 // The few timings, if any, that a steady period would fit if they'd been on the other clock.
 fn wrong_clocks(used: [Row], direction: Direction, allowed: F64, line: Shape) -> List<Int>? {
-  shifts = used.map(row => {
-    days = sun.light_time(row.eclipse.seen, direction).number / 86400.0
-    if row.eclipse.scale.is_corrected { days } else { -days }
-  })
-
+  shifts = used.map(row => to_other_clock(row, direction))
   var points = quick_fit.points(used), moved = List<Int>()
   for _ in 0..min(most_wrong_clocks, (used.size - 1) / 4) {
     unmoved = List.filled_by(used.size, i => i).filter(i => not moved.has(i))
@@ -239,9 +240,63 @@ fn wrong_clocks(used: [Row], direction: Direction, allowed: F64, line: Shape) ->
   none
 }
 
+// How many days later a timing would be at the Sun, if it had been on the other clock.
+fn to_other_clock(row: Row, direction: Direction) -> F64 {
+  days = sun.light_time(row.eclipse.seen, direction).number / 86400.0
+  if row.eclipse.scale.is_corrected { days } else { -days }
+}
+
 fn shifted(take points: List<Point>, position: Int, days: F64) -> List<Point> {
   points[position].time += days
   points
+}
+
+// The position of the timing, if any, whose exclusion would best leave a steady star. It's followed
+// by any others that would do as well, to within two standard deviations.
+fn spoilers(used: [Row], is_bent: Bool, line: Shape) -> List<Int> {
+  points = quick_fit.points(used)
+  trials = List.filled_by(used.size, i => i).filter_map(position => {
+    keeps_shift = line.has_shift and shift.can_be_fitted(used[..position] + used[position + 1..])
+    (others, shape) = (without(points, position), if keeps_shift { line } else { Shape.line })
+    if not fits_straight(others, is_bent, shape) { return none }
+    (position, shape, quick_fit.chi_square(others, shape))
+  })
+
+  (best, shape, least) = trials.min_by(it => it.2) else return []
+  if has_blunder(without(points, best), shape) { return [] }
+  trials.filter(it => it.2 <= least + 4.0).sorted_by(it => it.2).map(it => it.0)
+}
+
+// Each suspect would explain the misfit alone. A clock is blamed only if changing it would mend the
+// fit, and bring its timing within three standard deviations of the line through the others.
+fn blame_one(
+  suspects: [Int],
+  used: [Row],
+  direction: Direction,
+  is_bent: Bool,
+  line: Shape,
+) -> Verdict {
+  points = quick_fit.points(used)
+  for position in suspects {
+    changed = shifted(copy points, position, to_other_clock(used[position], direction))
+    is_still_out = quick_fit.is_ruled_out(
+      quick_fit.chi_square(changed, line),
+      quick_fit.chi_square(without(points, position), line),
+      points.size - 1,
+      line,
+    )
+    if not is_still_out and fits_straight(changed, is_bent, line) {
+      return :wrong_clock([used[position].eclipse.id])
+    }
+  }
+
+  :stray(used[suspects[0]].eclipse.id)
+}
+
+// Whether a steady period fits as well as any star's has to. If there was a bend, it has to be
+// gone.
+fn fits_straight(points: [Point], was_bent: Bool, line: Shape) -> Bool {
+  excess(points, line) <= quick_fit.worst_excess and not (was_bent and is_curved(points, line))
 }
 
 // The one timing, if any, without which a steady period would fit. If there's a bend, it has to go

@@ -269,7 +269,7 @@ fn with_one_bad(seed: Int) -> (Star, Int) {
 test "no good timing is blamed for a bad one, whose clock is blamed just if that mends it" {
   set_time_limit(120s)
   var clocks = 0, strays = 0
-  for seed in 0..400 {
+  for seed in 0..600 {
     (subject, bad) = with_one_bad(seed)
     conclusion = verdict_on(subject)
     if blamed_by(conclusion).is_empty() { continue }
@@ -291,4 +291,20 @@ test "no good timing is blamed for a bad one, whose clock is blamed just if that
   }
 
   expect clocks > 20 and strays > 100
+}
+
+test "of two timings that only check each other, the one whose clock would mend it is blamed" {
+  slipped = each(5, 6)
+  var subject = star_timed_at([0.0, 2.0, 4.0, 6.0, 382.0, 384.0], error: 0.0005)
+  subject.relabel(slipped, :jd)
+  expect verdict_on(subject) == :wrong_clock([slipped])
+}
+
+test "of the only two secondaries, a good one's clock isn't changed to match a late one" {
+  late = each(3, 8)
+  for thousandths in [-11, -10, -9, 9, 10, 11] {
+    days = 0.001 * F64(thousandths)
+    subject = fitted(eccentric([4, 9], 0.0, i => if i == F64(late) { days } else { 0.0 }))
+    expect blamed_by(verdict_on(subject)) == [late + 1]
+  }
 }

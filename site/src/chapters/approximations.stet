@@ -94,7 +94,9 @@ fn statement(topic: Topic) -> Str {
       A held phase is tried as a fitted one too, and the secondaries are said to be displaced if
       that does better with a shift of over three standard deviations. However many timings there
       are, a star isn't called steady while one of them is five standard deviations from the line
-      through the others.
+      through the others. If leaving out one timing lets a steady period fit, no other's clock is
+      blamed. Its own is blamed only if changing that brings it within three standard deviations of
+      that line.
       """
     :coming => """
       An uncertainty holds only if the model and the count are right. An eclipse settles a count if
