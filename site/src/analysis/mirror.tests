@@ -298,3 +298,25 @@ test "of two whole eclipses, the deeper is timed, whichever comes first" (
   // That's less than the time from one reading to the next, in the shortest of these nights.
   expect days_off(readings, deep) < 0.005
 }
+
+fn every_five_thousandths(magnitudes: [F64]) -> List<Reading> {
+  night_of(List.filled_by(magnitudes.size, i => -0.25 + 0.005 * F64(i)), (i, _) => magnitudes[i])
+}
+
+const into_totality = List.filled(25, 10.0) + List.filled_by(10, i => 10.2 + 0.2 * F64(i)) + [
+  11.98, 11.99, 12.00, 11.99, 12.01, 12.02, 12.02, 12.01, 11.97, 11.97, 12.02, 12.00, 12.00, 11.97,
+  11.99,
+]
+
+test "a night that ends or starts in a noisy totality isn't timed, but the whole eclipse is" {
+  expect day_timed(every_five_thousandths(into_totality)) == none
+  expect day_timed(every_five_thousandths(into_totality.reversed())) == none
+  whole = into_totality + List.filled_by(11, i => 12.0 - 0.2 * F64(i))
+  expect mirrored(every_five_thousandths(whole)).best.axis.numeral == "2461399.959999"
+}
+
+test "a flat night with a noisy dawn isn't timed" {
+  dawn = [9.97, 9.95, 10.05, 10.02, 10.07, 9.96, 9.94, 10.03, 9.98]
+  magnitudes = List.filled_by(40, i => 10.0 + 0.01 * F64(i % 2)) + dawn
+  expect day_timed(every_five_thousandths(magnitudes)) == none
+}
