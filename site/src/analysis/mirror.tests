@@ -320,3 +320,56 @@ test "a flat night with a noisy dawn isn't timed" {
   magnitudes = List.filled_by(40, i => 10.0 + 0.01 * F64(i % 2)) + dawn
   expect day_timed(every_five_thousandths(magnitudes)) == none
 }
+
+// Nights whose noise is four to six times as large in one part as in the rest.
+type Uneven = ends_in_totality | starts_in_totality | noisy_dawn | noisy_dusk | passing_haze
+
+// From 0 outside an eclipse to 1 in its totality, which lasts for 0.06 days each side of `center`.
+fn covered(day: F64, center: F64) -> F64 { min(1.0, 2.5 * vee(day, center, 0.1)) }
+
+// A night that runs from day 0.5 to 0.7, with this fading and this scatter at each time.
+fn unevenly_noisy(count: Int, seed: Int, at: fn(F64) -> (F64, F64)) -> List<Reading> {
+  var rng = random.new(seed)
+  noise = List.filled_by(count, _ => rng.normal())
+  night_of(evenly(count, 0.2 / F64(count - 1)), (i, day) => {
+    (fading, scatter) = at(day)
+    10.0 + fading + scatter * noise[i]
+  })
+}
+
+fn in_eclipse(share: F64, depth: F64) -> (F64, F64) { (depth * share, 0.005 + 0.025 * share) }
+
+fn Uneven.night(self, count: Int, seed: Int) -> List<Reading> {
+  unevenly_noisy(count, seed, day => match self {
+    :ends_in_totality => in_eclipse(covered(day, 0.7), 2.0)
+    :starts_in_totality => in_eclipse(covered(day, 0.5), 2.0)
+    :noisy_dawn => (0.0, if day > 0.67 { 0.04 } else { 0.01 })
+    :noisy_dusk => (0.0, if day < 0.53 { 0.04 } else { 0.01 })
+    :passing_haze => (0.0, if 0.58 < day < 0.62 { 0.04 } else { 0.01 })
+  })
+}
+
+test "noise is seldom timed, wherever in the night it's largest" {
+  set_time_limit(120s)
+  (kind, count) = (Uneven.all[each(0..5)], each(50, 120))
+  timed =
+    List.filled_by(200, seed => day_timed(kind.night(count, seed))).count(it => it is not none)
+  expect timed <= 3
+}
+
+test "a whole eclipse is timed though it's noisier while it's faint" {
+  set_time_limit(120s)
+  (count, depth) = (each(50, 120), each(0.3, 2.0))
+  for seed in 0..25 {
+    readings =
+      unevenly_noisy(count, seed, day => in_eclipse(min(1.0, 1.6 * vee(day, 0.6, 0.05)), depth))
+    expect days_off(readings, 0.6) < 0.003
+  }
+}
+
+test "a short eclipse's steep sides aren't taken for scatter" {
+  (count, faint) = (each(30, 120), each(3..12))
+  readings =
+    night_of(evenly(count, 0.001), (i, _) => if 10 <= i < 10 + faint { 12.0 } else { 10.0 })
+  expect days_off(readings, 0.51 + 0.0005 * F64(faint - 1)) < 0.0005
+}
