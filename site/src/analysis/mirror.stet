@@ -156,6 +156,8 @@ fn middle_of(used: [Sample], measure: Measure, scale: TimeScale) -> Mirror {
   nodes = grid.nodes(scatter.steadied(levels), rhythm.longest_pause)
   clear_change = scatter.clear_change(levels)
   dip = symmetry.find_dip(nodes, clear_change) else fail Trouble.no_dip
+  (time, width) = (grid.node(dip.axis).number, F64(dip.width) * grid.step.number)
+  if dip.depth <= scatter.clear_change_near(levels, time, width) { fail Trouble.no_dip }
   farthest = symmetry.useful_reach(nodes, dip, clear_change)
 
   // Mirrors that stand close may differ more by noise than by the eclipse, and then they're moved

@@ -4,10 +4,21 @@ import ./cadence
 
 pub data Level { time: F64, faintness: F64 }
 
+// A change has to be `times` the scatter, since a long night gives noise more chances. A dip's own
+// scatter takes in at least `near` readings on each side, or its steep sides would count too much.
+table Length | times: F64 | near: Int {
+  short      | 4.0        | 5
+  long       | 6.0        | 8
+}
+
+fn length_of(levels: [Level]) -> Length {
+  if levels.size <= 50 { :short } else { :long }
+}
+
 // The average distance of a reading from the straight line between its neighbors. The frames of one
-// burst share much of their error, so theirs are taken from the bursts on either side.
-fn of(levels: [Level]) -> F64 {
-  apart = cadence.of(levels.map(it => it.time)).frames
+// burst share much of their error, so theirs are taken from the bursts on either side, which are
+// `apart` readings away.
+fn of(levels: [Level], apart: Int) -> F64 {
   misses = List.filled_by(levels.size - 2 * apart, i => {
     middle = levels[i + apart]
     (middle.faintness - between(levels[i], levels[i + 2 * apart], middle.time)).abs()
@@ -15,6 +26,8 @@ fn of(levels: [Level]) -> F64 {
 
   misses.sum() / F64(misses.size)
 }
+
+fn frames_in(levels: [Level]) -> Int { cadence.of(levels.map(it => it.time)).frames }
 
 pub fn between(before: Level, after: Level, time: F64) -> F64 {
   share = if before.time < after.time {
@@ -26,16 +39,25 @@ pub fn between(before: Level, after: Level, time: F64) -> F64 {
   before.faintness + share * (after.faintness - before.faintness)
 }
 
-// A change stands clear of the scatter if it's more than this. A long night gives noise more
-// chances, and coarse readings can flicker in their last digit with next to no scatter.
+// A change stands clear of the whole night's scatter if it's more than this. Coarse readings can
+// flicker in their last digit with next to no scatter.
 pub fn clear_change(levels: [Level]) -> F64 {
-  times_scatter = if levels.size <= 50 { 4.0 } else { 6.0 }
   var places = 1
   for it in levels {
     places = max(places, it.faintness.without_exponent().cut('.').1?.size else 0)
   }
 
-  max(times_scatter * of(levels), 1.5 * 10.0.powi(-places))
+  max(length_of(levels).times * of(levels, frames_in(levels)), 1.5 * 10.0.powi(-places))
+}
+
+// Part of a night can be far noisier than the rest, so a dip has to be more than this too. It goes
+// by the scatter within `reach` days of its time.
+pub fn clear_change_near(levels: [Level], time: F64, reach: F64) -> F64 {
+  (length, apart) = (length_of(levels), frames_in(levels))
+  middle = levels.partition_point(it => it.time < time)
+  first = min(levels.partition_point(it => it.time < time - reach), middle - length.near * apart)
+  last = max(levels.partition_point(it => it.time < time + reach), middle + length.near * apart)
+  length.times * of(levels[max(0, first - apart)..min(levels.size, last + apart + 1)], apart)
 }
 
 // Each reading as the median of three in a row, which no one reading can pull far.

@@ -57,11 +57,13 @@ fn statement(topic: Topic) -> Str {
     :nights => """
       A night is timed only if its fall and its rise are both over four times its scatter, or six
       times if it has over 50 readings. The scatter is the average distance of a reading from the line
-      between its neighbors. The fall and the rise are measured on the median of each three readings
-      in a row, so one reading alone is never an eclipse, and nor is a step of one in the last digit.
-      A lone reading that's off by over two thirds of the night's range is left out, and named. The
-      rule can't tell an eclipse from a cloud that dims two readings or more, and about one night of
-      pure noise in a thousand gets through. A real eclipse that's fainter than this is refused.
+      between its neighbors, over the whole night or around the dip, whichever is larger. The fall and
+      the rise are measured on the median of each three readings in a row, so one reading alone is
+      never an eclipse, and nor is a step of one in the last digit. A lone reading that's off by over
+      two thirds of the night's range is left out, and named. The rule can't tell an eclipse from a
+      cloud that dims two readings or more. About one night of pure noise in a thousand gets through,
+      or one in a hundred if part of it is much noisier. A real eclipse that's fainter than this is
+      refused.
       """
     :cycles => """
       A gap is counted in whole cycles, give or take the entered phase if just one of its ends is a
