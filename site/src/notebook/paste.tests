@@ -1,4 +1,5 @@
 import ../analysis/helpers { star_timed_at }
+import ../analysis/mirror
 
 fn scales(text: Str, chosen: TimeScale?) -> List<TimeScale> {
   timings(text, chosen).found.map(it => it.scale)
@@ -249,4 +250,45 @@ test "timings and nights are stored with their kinds, and a repeat doesn't chang
   }
 
   expect subject.observations.map(it => it.kind) == [:secondary, :primary, :secondary]
+}
+
+test "a dash or dots for a brightness isn't replaced by the error beside it" {
+  missing = each("--", "-", "...")
+  rows = List.filled_by(41, i => {
+    magnitude = if 13 <= i <= 16 {
+      "{missing}"
+    } else {
+      (0.8 - 0.04 * F64((i - 20).abs())).to_fixed(2)
+    }
+
+    "{(2461399.9 + 0.005 * F64(i)).to_fixed(3)} {magnitude} 0.012"
+  })
+
+  pasted = readings("JD dmag err\n{rows.join("\n")}", none)
+  expect pasted.problems.map(it => it.line) == [15, 16, 17, 18]
+  night = mirror.find_middle(mirror.samples(pasted.curve(:magnitude), :jd, ""), :magnitude, :jd)
+  expect night.best.axis.numeral == "2461400.000000"
+}
+
+test "a dash that stands alone isn't a minus sign" {
+  pasted = readings("2461400.56 - 0.35\n2461400.56 -0.35", :jd)
+  expect pasted.found.map(it => it.brightness) == [-0.35]
+  expect pasted.problems == [Problem { line: 1, reason: "there's no brightness after the time" }]
+}
+
+test "a timing with no uncertainty gets the usual one, and keeps its mark" {
+  ways: List<(Text, F64, Kind)> = [
+    ("2460000.014,,0.014", 0.003, :primary),
+    ("2460000.014 -- 0.014", 0.003, :primary),
+    ("2460000.014,,-0.014", 0.003, :primary),
+    ("2460001.014,,II", 0.003, :secondary),
+    ("2460001.014,,0.014,II", 0.003, :secondary),
+    ("2460001.014 -- 12.5 s", 0.003, :primary),
+    ("2460000.014 +/- 0.001", 0.001, :primary),
+  ]
+
+  for (line, error, kind) in ways {
+    found = timings("HJD,error,O-C\n{line}", none).found
+    expect (line, found.map(it => (it.timing.error, it.kind))) == (line, [(error, kind)])
+  }
 }
