@@ -292,3 +292,105 @@ test "a timing with no uncertainty gets the usual one, and keeps its mark" {
     expect (line, found.map(it => (it.timing.error, it.kind))) == (line, [(error, kind)])
   }
 }
+
+const separators = ["\t", ",", ", ", ";", " ; ", "|", " | ", `","`, " "]
+
+const ways_to_be_missing = [
+  "",
+  " ",
+  "\u{a0}",
+  `""`,
+  "-",
+  "--",
+  "- -",
+  "−",
+  "–",
+  "—",
+  ".",
+  "...",
+  "…",
+  "-.--",
+  `"--"`,
+]
+
+// Tables of a whole row, and then one whose cell "_" is missing, in every way that can be written.
+// Spaces alone can't show that a cell is blank.
+fn tables_with_gap(whole: [Text], gapped: [Text]) -> List<Text> {
+  separators.flat_map(separator => {
+    ways_to_be_missing
+      .filter(it => separator != " " or it is not "" | " " | "\u{a0}")
+      .map(missing => "{whole.join(separator)}\n{gapped.join(separator).replace("_", missing)}")
+  })
+}
+
+// The cells that can make up a row's time.
+fn time_cells() -> List<List<Text>> {
+  [
+    ["2461400.5"],
+    ["HJD", "2461400.5"],
+    ["2461400.5", "HJD"],
+    ["2026-12-26 00:00"],
+    ["2026-12-26", "00:00"],
+  ]
+}
+
+test "a reading whose brightness is missing is named and skipped, however that's written" {
+  time = time_cells()[each(0..5)]
+  for text in tables_with_gap(time + ["9.5", "0.01"], time + ["_", "0.01"]) {
+    pasted = readings(text, :hjd)
+    expect (text, pasted.found.map(it => it.brightness), pasted.problems.map(it => it.line))
+      == (text, [9.5], [2])
+  }
+}
+
+test "a timing whose uncertainty is missing gets the usual one, however that's written" {
+  set_time_limit(120s)
+  time = time_cells()[each(0..5)]
+  rests: List<(List<Text>, Kind, Text)> = [
+    (["_", "0.014"], :primary, "0.014"),
+    (["_", "-0.014", "Smith"], :primary, "-0.014 Smith"),
+    (["_", "5700"], :primary, "5700"),
+    (["_", "II", "0.014"], :secondary, "0.014"),
+    (["_", "_", "Min II"], :secondary, ""),
+    (["II", "_", "0.014"], :secondary, "0.014"),
+    (["_"], :primary, ""),
+  ]
+
+  for (rest, kind, label) in rests {
+    for text in tables_with_gap(time + ["0.001"], time + rest) {
+      found = timings(text, :hjd).found
+      expect (
+        text,
+        found.map(it => (it.timing.error, it.timing.is_error_assumed, it.kind, it.label)),
+      ) == (text, [(0.001, false, :primary, ""), (0.003, true, kind, label)])
+    }
+  }
+}
+
+test "a row whose time is missing is named and skipped, however that's written" {
+  for text in tables_with_gap(["61400.0", "0.001", "0.014"], ["_", "0.001", "0.014"]) {
+    pasted = timings("MJD\n{text}", none)
+    expect (text, pasted.found.size, pasted.problems.map(it => it.line)) == (text, 1, [3])
+  }
+}
+
+test "a missing cell that nothing needs changes nothing" {
+  for text in tables_with_gap(["2461398.5", "0.002"], ["_", "2461401.5", "0.001", "_", "II", "_"]) {
+    found = timings(text, :hjd).found
+    expect (text, found.map(it => (it.timing.error, it.kind, it.label)))
+      == (text, [(0.002, :primary, ""), (0.001, :secondary, "")])
+  }
+}
+
+test "a missing cell hides no clock, time of day or zone" {
+  expect scales("HJD,,error\n# Notes,,\n2461360.5,,0.014\nBJD - 2461362.5", none) == [:hjd, :bjd]
+  expect scales("2026-12-30 - 21:14 0.001", :jd) == [:jd]
+  for text in ["2026-12-30 21:14,,CET", "2026-12-30 21:14 - CET", "Time,,TT\n2461360.5,0.001"] {
+    expect (text, scales(text, :jd)) == (text, [])
+  }
+}
+
+test "tabs that only line up timings aren't empty cells" {
+  pasted = timings("HJD\terror\n2451234.5\t\t0.001\n\t2451236.5\t\t0.002", none)
+  expect pasted.found.map(it => it.timing.error) == [0.001, 0.002]
+}
