@@ -1,5 +1,6 @@
 // What the words of a heading or a line say about its clock. README.md lists them.
 import ../working/clock { TimeScale }
+import ./cells
 
 pub type Term =
   | plain             // "JD" or "MJD", with nothing beside it.
@@ -34,16 +35,14 @@ fn needs_jd(part: Str) -> Bool { part is "helio" | "bary" }
 
 fn is_jd(part: Str) -> Bool { date_named(part) == :jd }
 
-// The words that are left without those that name a clock.
+// The words that are left without those that name a clock. A missing cell keeps its place.
 pub fn other_words(words: [Text]) -> List<Text> {
   parts = words.flat_map(word => parts_of(word))
   var rest = List<Text>(), start = 0
   for word in words {
     end = start + parts_of(word).size
-    if not List.filled_by(end - start, i => start + i).all(at => is_clock_part(parts, at)) {
-      rest.push(word)
-    }
-
+    is_clock = List.filled_by(end - start, i => start + i).all(at => is_clock_part(parts, at))
+    if cells.is_missing(word) or not is_clock { rest.push(word) }
     start = end
   }
 

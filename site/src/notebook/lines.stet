@@ -3,6 +3,7 @@
 import time
 import ../sky/dates { Notation, Written }
 import ../working/clock { TimeScale }
+import ./cells
 import ./clock_words { Term, other_words, parts_of, terms_in }
 import ./date_labels
 import ./time_words { System }
@@ -97,11 +98,11 @@ pub fn number_in(word: Str) -> F64? {
 
 fn is_heading(raw: Str, words: [Text]) -> Bool {
   if is_comment(raw) { return true }
-  first = other_words(words).first() else return true
+  first = other_words(words).first_where(word => not cells.is_missing(word)) else return true
   not first[0].is_digit() and not words.any(word => (word.to_float() else 0.0) > 2_000_000.0)
 }
 
-fn is_comment(line: Str) -> Bool { line.trim().starts_with("#") }
+pub fn is_comment(line: Str) -> Bool { line.trim().starts_with("#") }
 
 // Whether there's a Julian date, a modified one or a time of day anywhere in a line.
 pub fn holds_time(line: Str) -> Bool {
@@ -246,8 +247,12 @@ fn clock_for(own: Label, heading: TimeScale?, chosen: TimeScale?) -> TimeScale {
 }
 
 fn take_time(edit words: List<Text>, is_modified: Bool, is_modified_if_short: Bool) -> Notation {
+  follows_gap = cells.skip_missing(edit words)
   first = words.remove(0)
   if time.Date.parse(first.first_bytes(10)) is not none { return take_calendar(first, edit words) }
+
+  // A dash or an empty cell before a time is only a margin. Before any other number, it's the time.
+  if follows_gap and not holds_time(first) { refuse(no_time_first) }
   days = number_in(first) else refuse(no_time_first)
   if not first.has('.') { refuse("a Julian date needs a decimal point") }
   is_short = days < 100_000.0
@@ -260,8 +265,14 @@ fn take_time(edit words: List<Text>, is_modified: Bool, is_modified_if_short: Bo
 
 fn take_calendar(first: Str, edit words: List<Text>) -> Notation {
   var text: Text = first
-  if first.size == 10 and not words.is_empty() { text.add("T{words.remove(0)}") }
-  if time_words.mark_as_local(words) { refuse("give the time in UTC, on a 24-hour clock") }
+  if first.size == 10 {
+    _ = cells.skip_missing(edit words)
+    if not words.is_empty() { text.add("T{words.remove(0)}") }
+  }
+
+  if time_words.mark_as_local(words.filter(word => not cells.is_missing(word))) {
+    refuse("give the time in UTC, on a 24-hour clock")
+  }
 
   bare = text.strip_suffix("Z") else text
   moment = time.parse(text) else time.parse("{bare}Z") else time.parse("{bare}:00Z")

@@ -1,6 +1,7 @@
 // Reads pasted timings and brightness readings, and adds them to a star.
 import ../sky/dates
 import ../working/clock { TimeScale }
+import ./cells
 import ./kind_words
 import ./lines { Line, Problem, refuse }
 import ./repeats
@@ -19,7 +20,7 @@ pub data Readings { scale: TimeScale?, found: List<Reading>, problems: List<Prob
 // Each line has a time, and may go on with an uncertainty in days, a mark for its kind and a label.
 pub fn timings(text: Str, chosen: TimeScale?, unmarked: Kind = :primary) -> Timings {
   // Each timing has the time and the clock of one and the same line, and no line goes unmentioned.
-  spec read = lines.split(text, chosen)
+  spec read = lines.split(cells.filled(text), chosen)
   claim every pasted in result.found {
     any line in read.0 {
       identical(pasted.timing.time, line.time) and pasted.scale == line.scale
@@ -28,7 +29,7 @@ pub fn timings(text: Str, chosen: TimeScale?, unmarked: Kind = :primary) -> Timi
 
   claim result.found.size + result.problems.size == read.0.size + read.1.size
 
-  (timed, unread) = lines.split(text, chosen)
+  (timed, unread) = lines.split(cells.filled(text), chosen)
   var found = List<PastedTiming>(), problems = unread
   for line in timed {
     found.push(timing_on(line, unmarked) catch e {
@@ -96,13 +97,28 @@ spec fn is_stored_as(pasted: PastedTiming, stored: Observation) -> Bool {
 fn timing_on(line: Line, unmarked: Kind) -> PastedTiming {
   var words = copy line.rest
   leading = kind_words.take_mark(edit words)
-  stated = stated_error(words)
+  is_error_missing = cells.skip_missing(edit words)
+  words.retain(word => not cells.is_missing(word))
+  stated = if is_error_missing { none } else { stated_error(words) }
   error = TimingError.of(stated else assumed_error)
     else refuse("an uncertainty is in days, from 0.000001 to 1")
   if stated is not none { _ = words.remove(0) }
-  kind = leading else kind_words.take_mark_after_error(edit words) else unmarked
+  kind = leading else take_later_mark(edit words, is_error_missing) else unmarked
   timing = Timing { time: line.time, error, is_error_assumed: stated is none }
   PastedTiming { label: words.join(" "), scale: line.scale, timing, kind }
+}
+
+// A missing uncertainty may have another number between it and the mark, such as an O−C.
+fn take_later_mark(edit words: List<Text>, is_error_missing: Bool) -> Kind? {
+  if is_error_missing and words.first()?.to_float() is some(number) {
+    if is_unit_of(number.abs(), words.get(1) else "") { return none }
+    other = words.remove(0)
+    kind = kind_words.take_mark_after_error(edit words)
+    words.insert(0, other)
+    return kind
+  }
+
+  kind_words.take_mark_after_error(edit words)
 }
 
 const short_units = [
@@ -141,7 +157,7 @@ fn is_short_unit(word: Str) -> Bool { short_units.has(word.strip_suffix(".") els
 // Each line has a time and a brightness. Any later columns are ignored.
 pub fn readings(text: Str, chosen: TimeScale?) -> Readings {
   // A night has one clock, and that's the one that was found for each of its readings.
-  spec read = lines.split(with_cells_filled(text), chosen)
+  spec read = lines.split(cells.filled(text), chosen)
   claim every reading in result.found {
     any line in read.0 {
       identical(reading.time, line.time) and result.scale == line.scale
@@ -150,7 +166,7 @@ pub fn readings(text: Str, chosen: TimeScale?) -> Readings {
 
   claim result.found.size + result.problems.size == read.0.size + read.1.size
 
-  (timed, unread) = lines.split(with_cells_filled(text), chosen)
+  (timed, unread) = lines.split(cells.filled(text), chosen)
   var found = List<Reading>(), problems = unread
   in_order = timed.sorted_by(it => dates.julian_date(it.time))
 
@@ -164,33 +180,6 @@ pub fn readings(text: Str, chosen: TimeScale?) -> Readings {
   }
 
   Readings { scale: middle.scale, found, problems: problems.sorted_by(it => it.line) }
-}
-
-// An empty cell has to keep its place, or the next column would be taken for the brightness.
-fn with_cells_filled(text: Str) -> Text {
-  all = text.lines().map(line => line.trim())
-
-  // If every reading has two tabs or more after its time, they only line up the columns.
-  has_tab_cells = all.any(
-    line => lines.holds_time(line) and line.cut('\t').1 is some(rest) and not rest.starts_with("\t")
-  )
-
-  all.map(line => filled(line, has_tab_cells)).join("\n")
-}
-
-fn filled(line: Str, has_tab_cells: Bool) -> Text {
-  var text: Text = line
-  for separator in [",", ";", "|", "\t"] {
-    if separator == "\t" and not has_tab_cells { continue }
-    var cells = text.split_text(separator).list().map(it => "{it}")
-    for i in 1..cells.size - 1 {
-      if cells[i].replace("\"", "").is_blank() { cells[i] = "?" }
-    }
-
-    text = cells.join(separator)
-  }
-
-  text
 }
 
 pub fn Readings.curve(self, measure: Measure) -> Curve { Curve { measure, readings: @found } }
