@@ -183,6 +183,7 @@ fn kinds_text(pasted: paste.Timings) -> Text {
 view TimingsForm() {
   var typed = desk.typed_in(:timings)
   live pasted = paste.timings(@typed.text, @typed.scale, unmarked: @typed.kind)
+  live assumed = @pasted.found.count(it => it.timing.is_error_assumed)
 
   task remember {
     restart on @typed
@@ -222,6 +223,11 @@ view TimingsForm() {
         }
       }
       if not @pasted.found.is_empty() { <span class="kinds">{kinds_text(@pasted)}</span> }
+      if @assumed > 0 {
+        <span class="assumed">
+          "{@assumed.with_noun("timing", "timings")} with no uncertainty will get {paste.assumed_error} d"
+        </span>
+      }
     </div>
   </form>
 }

@@ -1,6 +1,6 @@
 import test_tabs { css, open_tab }
 import ../figures/reading { dot_at, number_in }
-import ./visits { by_timing, paste_timings, start_own_star }
+import ./visits { by_timing, paste_timings, start_own_star, verdict_shown }
 
 with test_tabs
 
@@ -209,4 +209,21 @@ test "a timing that was saved with the label II opens as a primary, with the fig
   tab.store(:local, "shelf", `{"volumes":[{"id":0,"star":` + star_with_label + `}]}`)
   tab.reload()
   expect [2, 3, 5].flat_map(column => by_timing(tab, column)) == ["2", "−1440.0 min", "Primary"]
+}
+
+test "the form says how many timings have no uncertainty, and a late one isn't hidden by its O−C" {
+  tab = open_tab("/")
+  start_own_star(tab)
+  tab.click("Clocks and light time")
+  tab.paste("Timings to add", "HJD\n2450000.0\n2452000.0 -- 0.001\n2454000.0 0.003")
+  expect tab.texts(css(".assumed")) == ["2 timings with no uncertainty will get 0.003 d"]
+  tab.type("Timings to add", List.filled_by(5, i => "HJD {2450000 + 2000 * i}.0 0.001").join("\n"))
+  expect tab.count(css(".assumed")) == 0
+  tab.click("Add 5 timings")
+
+  tab.paste("Timings to add", "HJD,error,O-C\n2460000.014,,0.014")
+  expect tab.texts(css(".assumed")) == ["1 timing with no uncertainty will get 0.003 d"]
+  tab.click("Add 1 timing")
+  expect by_timing(tab, 4).last() == "0.003 d"
+  expect verdict_shown(tab) == "One timing disagrees with the rest."
 }
