@@ -227,3 +227,15 @@ test "the form says how many timings have no uncertainty, and a late one isn't h
   expect by_timing(tab, 4).last() == "0.003 d"
   expect verdict_shown(tab) == "One timing disagrees with the rest."
 }
+
+test "times under a heliocentric heading with years in it aren't corrected again" {
+  heading = each("HJD (1995 to 2010)", "1995-2010 archive, HJD")
+  tab = open_tab("/")
+  start_own_star(tab)
+  paste_timings(tab, "JD\n2461360.5 0.001\n{heading}\n2451132.0 0.001")
+  expect tab.texts(css("td:nth-child(4)")) == ["2461360.505674 HJD (UTC)"]
+  expect tab.is_visible("Line 4: it names no clock, so choose one.")
+  tab.type("Clock", "hjd")
+  tab.click(css("form .primary"))
+  expect tab.texts(css("td:nth-child(4)")) == ["2461360.505674 HJD (UTC)", "2451132 HJD (UTC)"]
+}

@@ -394,3 +394,8 @@ test "tabs that only line up timings aren't empty cells" {
   pasted = timings("HJD\terror\n2451234.5\t\t0.001\n\t2451236.5\t\t0.002", none)
   expect pasted.found.map(it => it.timing.error) == [0.001, 0.002]
 }
+
+test "the sign for the Sun beside JD means HJD" {
+  heading = each("JD ☉ error", "JD⊙ error")
+  expect scales("{heading}\n2461360.5 0.001", none) == [:hjd]
+}
