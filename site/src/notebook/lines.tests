@@ -11,10 +11,18 @@ fn beside_jd(word: Str) -> List<Text> {
 
 fn headings(meaning: TimeScale?) -> List<Text> {
   match meaning {
-    some(:jd) => ["JD error", "Geocentric JD", "# By eye\nJD error\n# In order"]
+    some(:jd) => [
+      "JD error",
+      "Geocentric JD",
+      "# By eye\nJD error\n# In order",
+      "# 1.2 M☉, 0.9 R_⊙\nJD",
+    ]
     some(:hjd) => beside_jd("helio")
       + beside_jd("Heliocentric")
       + beside_jd("hel.")
+      + beside_jd("☉")
+      + beside_jd("⊙")
+      + ["JD☉", "⊙JD", "HJD☉"]
       + ["HJD", "# Times are heliocentric", "# Times are heliocentric\nHJD error"]
     some(:bjd) => beside_jd("bary") + beside_jd("barycentric") + ["BJD_TDB", "JD (bary, TDB)"]
     none => [
@@ -45,6 +53,7 @@ table OwnLabel | written: Str    | means: TimeScale? {
   both         | "Geocentric JD" | :jd
   hjd          | "HJD"           | :hjd
   helio        | "JD (helio)"    | :hjd
+  sun          | "JD☉"           | :hjd
   bary         | "JD[bary]"      | :bjd
 }
 
@@ -244,4 +253,62 @@ test "a star's name, a note or a negative brightness isn't taken for a kind of t
     "Time (UT), local time\nJD 2026-12-30 21:14",
   )
   expect clocks_of(text, none).size == 1
+}
+
+// Lines that name this clock among numbers, and aren't one timing.
+fn numbered_headings(clock: Str) -> List<Text> {
+  numbers = [
+    "1995", "(1995 to 2010)", "1995-2010", "1995.5 to 2010.5", "1995,2010", "12 timings",
+    "2026-11-15", "2450000", "2450000+", "245l234.5", "from 2450000.0", "2450000.0 (1995 to 2010)",
+    "2450000.0 to 2455000.0", "2450000.0 - 2455000.0", "2450000.0-2455000.0",
+  ]
+
+  numbers.flat_map(it => ["{clock} {it}", "{it} archive, {clock}", "- {it} ({clock})"])
+    + ["{clock}(1995)", "1995,2010,{clock}"]
+}
+
+// The clock that the last line is given, as a timing and as a reading.
+fn last_clocks(text: Str, chosen: TimeScale?) -> (TimeScale?, TimeScale?) {
+  night = paste.readings(text, chosen)
+  (
+    paste.timings(text, chosen).found.first_where(it => it.label == "Last")?.scale,
+    if night.found.any(it => it.line == text.lines().size) { night.scale } else { none },
+  )
+}
+
+test "no line that names another clock is passed over, and the choice settles the times below" {
+  set_time_limit(120s)
+  (earlier, later) = each(
+    ("JD", "HJD"),
+    ("JD", "BJD_TDB"),
+    ("JD", "JD (helio)"),
+    ("MJD", "HJD"),
+    ("HJD", "JD"),
+    ("HJD", "BJD"),
+    ("BJD_TDB", "HJD"),
+    ("BJD_TDB", "Geocentric"),
+  )
+
+  meaning = clocks_of("{later}\n2461360.5", none)[0]
+  first = if earlier == "MJD" { "61360.0" } else { "2461360.5" }
+  for heading in numbered_headings(later) {
+    for (before, after) in [("{first} 0.5\n", ""), ("", ""), ("{first} 0.5\n", "\n# By JD Smith")] {
+      text = "{earlier}\n{before}{heading}{after}\n2461360.6 0.5\n2461360.7 0.5 Last"
+      (timing, reading) = last_clocks(text, none)
+      expect (text, timing else meaning, reading else meaning) == (text, meaning, meaning)
+      expect (text, last_clocks(text, meaning)) == (text, (meaning, meaning))
+    }
+  }
+}
+
+test "a clock isn't missed for having numbers stuck to it, or a column's JD below it" {
+  heading = each("HJD1995-2010", "HJD+2400000", "BJD/1995", "1995-2010 archive, HJD\nJD error")
+  expect (heading, clocks_of("JD\n2461360.5\n{heading}\n2461362.5", none).count(it => it == :jd))
+    == (heading, 1)
+}
+
+test "a skipped line lets no plain JD past a heliocentric heading, and doubt ends at a heading" {
+  expect clocks_of("HJD\nJD 2461358.5\nJD 2461360.5\nJD 1995\nJD 2461362.5", none).is_empty()
+  expect clocks_of("JD\nHJD 1995\n2461358.5\nJD\n2461360.5", none) == [:jd]
+  expect clocks_of("HJD\nHJD 2461358\n2461360.5", none) == [:hjd]
 }
