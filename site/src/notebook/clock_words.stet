@@ -9,11 +9,23 @@ pub type Term =
   | denied            // Such as "not heliocentric".
   | loose             // A "helio" or a "bary" that's away from any "JD".
 
-// "BJD_TDB" and "[Hel.]" become ["bjd", "tdb"] and ["hel"].
+// "BJD_TDB", "[Hel.]" and "JD⊙" become ["bjd", "tdb"], ["hel"] and ["jd", "☉"].
 pub fn parts_of(text: Str) -> List<Text> {
-  var spaced = text.lower_ascii()
+  var spaced = text.lower_ascii().replace("⊙", "☉")
+  for (joined, apart) in [("jd☉", "jd ☉"), ("☉jd", "☉ jd"), ("☉mjd", "☉ mjd")] {
+    spaced = spaced.replace(joined, apart)
+  }
+
   for mark in ["_", "-", ".", ":", "=", "[", "]"] { spaced = spaced.replace(mark, " ") }
   spaced.words().list().map(part => "{part}")
+}
+
+// "HJD1995" and "HJD+2400000" are each two words.
+pub fn apart_from_numbers(word: Str) -> List<Text> {
+  start = word.first_bytes(3)
+  rest = word[start.size..]
+  is_numbered = rest.bytes is ['0'..='9', ..] | ['+' | '/', '0'..='9', ..]
+  if is_numbered and start.lower_ascii() is "hjd" | "bjd" { [start, rest] } else { [word] }
 }
 
 pub table date_named(part: Str) -> TimeScale? {
@@ -24,14 +36,14 @@ pub table date_named(part: Str) -> TimeScale? {
 }
 
 table place_named(part: Str) -> TimeScale? {
-  "geocentric"                       => :jd
-  "hel" or "helio" or "heliocentric" => :hjd
-  "bary" or "barycentric"            => :bjd
-  else                               => none
+  "geocentric"                              => :jd
+  "hel" or "helio" or "heliocentric" or "☉" => :hjd
+  "bary" or "barycentric"                   => :bjd
+  else                                      => none
 }
 
-// These are people's names too, so they only name a clock beside "JD".
-fn needs_jd(part: Str) -> Bool { part is "helio" | "bary" }
+// These are people's names too, or mark a unit, so they only name a clock beside "JD".
+fn needs_jd(part: Str) -> Bool { part is "helio" | "bary" | "☉" }
 
 fn is_jd(part: Str) -> Bool { date_named(part) == :jd }
 
@@ -79,6 +91,9 @@ pub fn terms_in(words: [Text]) -> List<Term> {
   var terms = List<Term>(), described = List<Int>()
   for at, part in parts {
     scale = place_named(part) else continue
+
+    // Away from "JD", the Sun's sign is for a mass or a radius, and casts no doubt.
+    if part == "☉" and not [at - 1, at + 1].any(i => is_jd(parts.get(i) else "")) { continue }
     beside = jd_beside(parts, at)
     if is_denied(parts, at) {
       terms.push(:denied)

@@ -15,17 +15,29 @@ pub data Unreadable { reason: Text }
 // What the heading and comment lines above some times say, taken together. `parts` are the words
 // that tell whether its dates are modified, and in which time. `systems` are the times that any of
 // its lines say that they're kept in. One that only `quotes_mjd` may be above full dates or short.
+// It `is_doubted` below a skipped line that names another clock.
 data Heading {
   scale: TimeScale? = none,
   parts: List<Text> = [],
   systems: List<System> = [],
   quotes_mjd: Bool = false,
+  is_doubted: Bool = false,
 }
 
 const no_time_first = "it doesn't begin with a time"
 
-// `chosen` is the clock that the person picked.
+// For times that have to share one clock. `chosen` is the clock that the person picked.
 pub fn split(text: Str, chosen: TimeScale?) -> (List<Line>, List<Problem>) {
+  split_mixed(text, chosen, _ => false)
+}
+
+// A line on another clock than its heading's leaves that in force only if it `stands_alone`, as one
+// whole entry.
+pub fn split_mixed(
+  text: Str,
+  chosen: TimeScale?,
+  stands_alone: fn(Line) -> Bool,
+) -> (List<Line>, List<Problem>) {
   // Each line keeps the clock that `clock_for` gives its own label and the choice, under a heading.
   claim every line in result.0 {
     text.lines().get(line.number - 1) is some(raw)
@@ -44,24 +56,46 @@ pub fn split(text: Str, chosen: TimeScale?) -> (List<Line>, List<Problem>) {
       continue
     }
 
-    if read_heading(above) is some(next) {
-      // A remark among the times may or may not be meant for those below it.
-      is_unsure = next.scale != heading.scale and not lines.is_empty() and above.all(is_remark)
-      heading = Heading { ..next, scale: if is_unsure { none } else { next.scale } }
-    }
-
+    heading = heading.followed_by(above, not lines.is_empty())
     systems = above.flat_map(it => time_words.stated_by_heading(words_of(it)))
     if not systems.is_empty() { heading.systems = systems }
     above.clear()
     line = read_line(index + 1, words, heading, chosen) catch e {
       problems.push(Problem { line: index + 1, reason: e.reason })
+      heading.doubt_for(raw, edit above)
       continue
     }
 
+    if line.scale != heading.scale and not stands_alone(line) { heading.doubt_for(raw, edit above) }
     lines.push(line)
   }
 
   (lines, problems)
+}
+
+fn Heading.followed_by(self, above: [Text], is_among_times: Bool) -> Heading {
+  next = read_heading(above) else return self
+  if not above.all(is_remark) { return next }
+  if @is_doubted { return Heading { ..next, scale: @scale, is_doubted: true } }
+
+  // A remark among the times may or may not be meant for those below it.
+  if next.scale != @scale and is_among_times { Heading { ..next, scale: none } } else { next }
+}
+
+// A skipped line that names another clock may be a heading, such as "HJD (1995 to 2010)", or only a
+// mistyped time. So it joins the lines `above` the next time, as a remark.
+fn Heading.doubt_for(edit self, line: Str, edit above: List<Text>) {
+  if @scale is none and holds_time(line) { return }
+  terms = heading_terms(line)
+  if terms.all(it => it == :loose) or clock_words.settled_by_heading(terms) == @scale { return }
+  @is_doubted = true
+  above.push(line)
+}
+
+// A heading that's doubted settles no clock, but still keeps a plain "JD" from undoing a
+// correction.
+fn Heading.scale_for(self, own: Label) -> TimeScale? {
+  if @is_doubted and own.scale is none { none } else { @scale }
 }
 
 spec fn can_be_on(scale: TimeScale, own: Label, chosen: TimeScale?) -> Bool {
@@ -110,10 +144,11 @@ pub fn holds_time(line: Str) -> Bool {
   ["9999999", "99999.9", "9:99"].any(it => shape.contains(it))
 }
 
-// Whether a line names a clock only in passing, if at all: for a time of its own, or as the plain
-// "JD" that a comment might use for any Julian date.
+// Whether a line names a clock only in passing, if at all: for a time or a number of its own, or
+// as the plain "JD" that a comment might use for any Julian date.
 fn is_remark(line: Str) -> Bool {
   holds_time(line)
+    or not is_heading(line, words_of(line))
     or heading_terms(line).all(it => it == :loose or (it == :plain and is_comment(line)))
 }
 
@@ -139,7 +174,9 @@ fn read_heading(above: [Text]) -> Heading? {
 // Two words aren't beside each other if a comma or the end of a sentence comes between them.
 fn phrases_of(line: Str) -> List<List<Text>> {
   phrases = line.replace("JD. ", "JD,").replace("centric. ", "centric,").replace(";", ",")
-  phrases.split(',').list().map(phrase => words_of(phrase))
+  phrases.split(',')
+    .list()
+    .map(phrase => words_of(phrase).flat_map(word => clock_words.apart_from_numbers(word)))
 }
 
 fn heading_terms(line: Str) -> List<Term> { phrases_of(line).flat_map(phrase => terms_in(phrase)) }
@@ -162,12 +199,13 @@ fn Heading.states_other_time(self, scale: TimeScale, notation: Notation) -> Bool
   others = @systems.filter(it => it != :local)
   stated = if named.is_empty() or not zones.is_empty() { zones + others } else { named }
   needed = if scale == :bjd { System.dynamical } else { :universal }
-  (@scale else scale) == scale and not stated.is_empty() and not stated.has(needed)
+  (@is_doubted or (@scale else scale) == scale) and not stated.is_empty() and not stated.has(needed)
 }
 
 fn read_line(number: Int, words: [Text], heading: Heading, chosen: TimeScale?) -> Line {
   claim if succeeds {
-    result.number == number and result.scale == clock_for(label_of(words), heading.scale, chosen)
+    result.number == number
+      and result.scale == clock_for(label_of(words), heading.scale_for(label_of(words)), chosen)
   }
 
   var rest = other_words(words)
@@ -180,7 +218,7 @@ fn read_line(number: Int, words: [Text], heading: Heading, chosen: TimeScale?) -
     is_modified: parts.has("mjd"),
   }
 
-  scale = clock_for(label, heading.scale, chosen)
+  scale = clock_for(label, heading.scale_for(label), chosen)
   said = if own.is_empty() { heading.parts + parts } else { parts }
   notation = take_time(edit rest, said.has("mjd"), own.is_empty() and heading.quotes_mjd)
   if names_other_time(said, scale) or heading.states_other_time(scale, notation) {

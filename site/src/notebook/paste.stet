@@ -20,7 +20,7 @@ pub data Readings { scale: TimeScale?, found: List<Reading>, problems: List<Prob
 // Each line has a time, and may go on with an uncertainty in days, a mark for its kind and a label.
 pub fn timings(text: Str, chosen: TimeScale?, unmarked: Kind = :primary) -> Timings {
   // Each timing has the time and the clock of one and the same line, and no line goes unmentioned.
-  spec read = lines.split(cells.filled(text), chosen)
+  spec read = lines_of_timings(text, chosen)
   claim every pasted in result.found {
     any line in read.0 {
       identical(pasted.timing.time, line.time) and pasted.scale == line.scale
@@ -29,7 +29,7 @@ pub fn timings(text: Str, chosen: TimeScale?, unmarked: Kind = :primary) -> Timi
 
   claim result.found.size + result.problems.size == read.0.size + read.1.size
 
-  (timed, unread) = lines.split(cells.filled(text), chosen)
+  (timed, unread) = lines_of_timings(text, chosen)
   var found = List<PastedTiming>(), problems = unread
   for line in timed {
     found.push(timing_on(line, unmarked) catch e {
@@ -92,6 +92,16 @@ spec fn is_stored_as(pasted: PastedTiming, stored: Observation) -> Bool {
     and stored.scale == pasted.scale
     and stored.kind == pasted.kind
     and not stored.is_excluded
+}
+
+fn lines_of_timings(text: Str, chosen: TimeScale?) -> (List<Line>, List<Problem>) {
+  lines.split_mixed(cells.filled(text), chosen, is_one_timing)
+}
+
+// A line with a second date may be a heading, such as "HJD 2450000.0 to 2455000.0".
+fn is_one_timing(line: Line) -> Bool {
+  _ = timing_on(line, :primary) catch _ { return false }
+  not line.rest.any(word => lines.holds_time(word))
 }
 
 fn timing_on(line: Line, unmarked: Kind) -> PastedTiming {
