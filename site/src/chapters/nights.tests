@@ -1,6 +1,6 @@
 import test_tabs { BrowserTab, css, open_tab }
 import ../figures/reading { dot_at, number_in, trace_at }
-import ./visits { by_timing, start_own_star }
+import ./visits { by_timing, paste_timings, start_own_star, verdict_shown }
 
 with test_tabs
 
@@ -133,4 +133,25 @@ test "a night can be of a secondary, and still is after a reload" {
   expect [2, 3, 5].flat_map(column => by_timing(tab, column)) == ["5700.5", "4.4 min", "Secondary"]
   tab.click("Clocks and light time")
   expect tab.texts(css("td:nth-child(4)")) == ["2461401.003049 HJD (UTC)"]
+}
+
+// Thirteen estimates by eye, which mirror exactly.
+fn by_eye(first: F64) -> Text {
+  rows = List.filled_by(13, i => {
+    "{(first + 0.01 * F64(i)).to_fixed(3)} {(10.6 - 0.1 * F64((i - 6).abs())).to_fixed(1)}"
+  })
+
+  "HJD mag\n{rows.join("\n")}"
+}
+
+// Each of five pairs changes by 0.2 as the mirror moves 0.01 d, so A is 2000, and 0.1 / √12000 is
+// 0.00091.
+test "estimates by eye are no surer than their rounding, and don't rule the fit" {
+  tab = with_readings(by_eye(2461399.94))
+  tab.click("Add 13 readings")
+  expect tab.texts(css(".headline")) == ["2461400.000000 HJD (UTC) ± 0.00091 d"]
+  tab.paste("Readings to add", by_eye(2461401.941))
+  tab.click("Add 13 readings")
+  paste_timings(tab, List.filled_by(5, i => "HJD {2452000 + 2000 * i}.0 0.001").join("\n"))
+  expect verdict_shown(tab) == "The star is keeping time."
 }
