@@ -373,3 +373,24 @@ test "a short eclipse's steep sides aren't taken for scatter" {
     night_of(evenly(count, 0.001), (i, _) => if 10 <= i < 10 + faint { 12.0 } else { 10.0 })
   expect days_off(readings, 0.51 + 0.0005 * F64(faint - 1)) < 0.0005
 }
+
+// Nights whose noise is under their last decimal place, so that rounding is most of their error.
+test "a night of coarse readings is never far surer than it's right" {
+  set_time_limit(120s)
+  (count, places, measure) = (each(13, 25), each(0, 1, 2), each(Measure.magnitude, Measure.flux))
+  unit = 10.0.powi(-places) * if measure == :flux { -1.0 } else { 1.0 }
+  misses = List.filled_by(150, seed => {
+    var rng = random.new(seed)
+    (center, depth) = (0.595 + 0.01 * rng.float(), 6.0 + 3.0 * rng.float())
+    noise = List.filled_by(count, _ => 0.1 * rng.normal())
+    readings = night_of(evenly(count, 0.2 / F64(count - 1)), (i, day) => {
+      10.0 + unit * (depth * vee(day, center, 0.1) + noise[i]).round()
+    })
+
+    found = mirrored(readings, measure: measure)
+    (found.best.axis.number - 2461400.0 - center).abs() / found.error.number
+  })
+
+  expect misses.all(it => it < 5.0)
+  expect 0.6 < (misses.sum(it => it * it) / 150.0).sqrt() < 1.3
+}
