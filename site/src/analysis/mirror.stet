@@ -4,6 +4,7 @@ import ../notebook/star { Curve, Measure, Reading }
 import ../sky/correction { is_on }
 import ../sky/dates
 import ../working/clock { TimeScale }
+import ../working/numerals
 import ../working/quantity {
   Quantity, Recipe, add_up, date_recipe, given, on_clock, recipe, whole, work,
 }
@@ -83,12 +84,21 @@ const middle = date_recipe(
   note: "The bottom of the parabola through the mismatches of the three trial mirrors.",
 )
 
-const middle_error = recipe(
-  "Uncertainty of mid-eclipse",
-  "σ(S, A, n) = max(sqrt(S / (A * (n / 2 - 1))), 0.00001)",
+const rounding_error = recipe(
+  "Uncertainty from rounding alone",
+  "ρ(q, A) = q / sqrt(6 * A)",
   "d",
   :figures(2),
-  note: "Kwee and van Woerden's estimate, from the mismatch that's left at mid-eclipse.",
+  note: "Rounding to a step q gives each reading a variance of q² / 12, and each pair twice that.",
+)
+
+const middle_error = recipe(
+  "Uncertainty of mid-eclipse",
+  "σ(S, A, n, ρ) = max(sqrt(S / (A * (n / 2 - 1))), max(ρ, 0.00001))",
+  "d",
+  :figures(2),
+  note: "Kwee and van Woerden's estimate, from the mismatch that's left at mid-eclipse. Rounded "
+    + "readings can mirror exactly by luck, so it's never less than their rounding gives.",
 )
 
 pub fn samples(curve: Curve, scale: TimeScale, label: Str) -> List<Sample> {
@@ -206,8 +216,20 @@ fn Grid.mirror(self, plan: Plan, scale: TimeScale) -> Mirror {
     plan.reaches.size,
     "Those near the dip that have readings on both sides.",
   )
-  error = work(middle_error, [best.mismatch, parabola.sharpness, pairs])
+  rounding = work(rounding_error, [@last_place(), parabola.sharpness])
+  error = work(middle_error, [best.mismatch, parabola.sharpness, pairs, rounding])
   Mirror { parabola, best, pairs, error }
+}
+
+fn Grid.last_place(self) -> Quantity {
+  places = numerals.most_places(@used.map(it => it.brightness.number))
+  given(
+    "Last decimal place of the readings",
+    F64.from_decimal(1, -places).without_exponent(),
+    @used[0].brightness.unit,
+    :chosen,
+    "The finest that any reading in use needs. Zeros at the end don't count.",
+  )
 }
 
 fn Parabola.bottom(self, method: Recipe) -> Quantity {

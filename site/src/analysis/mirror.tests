@@ -394,3 +394,13 @@ test "a night of coarse readings is never far surer than it's right" {
   expect misses.all(it => it < 5.0)
   expect 0.6 < (misses.sum(it => it * it) / 150.0).sqrt() < 1.3
 }
+
+test "an uncertainty that's larger than the rounding's stays as it is" {
+  readings = night_of(evenly(13, 0.01), (i, _) => if i == 3 {
+    10.4
+  } else {
+    10.6 - 0.1 * F64((i - 6).abs())
+  })
+
+  expect mirrored(readings).error.numeral == "0.0014"
+}

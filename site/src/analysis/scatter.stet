@@ -1,5 +1,6 @@
 // Tells a real change of brightness from noise. These numbers only decide whether a night is timed,
 // and from which readings. None of them is a result.
+import ../working/numerals
 import ./cadence
 
 pub data Level { time: F64, faintness: F64 }
@@ -42,11 +43,7 @@ pub fn between(before: Level, after: Level, time: F64) -> F64 {
 // A change stands clear of the whole night's scatter if it's more than this. Coarse readings can
 // flicker in their last digit with next to no scatter.
 pub fn clear_change(levels: [Level]) -> F64 {
-  var places = 1
-  for it in levels {
-    places = max(places, it.faintness.without_exponent().cut('.').1?.size else 0)
-  }
-
+  places = max(1, numerals.most_places(levels.map(it => it.faintness)))
   max(length_of(levels).times * of(levels, frames_in(levels)), 1.5 * 10.0.powi(-places))
 }
 

@@ -52,7 +52,8 @@ fn statement(topic: Topic) -> Str {
       out. A gap is long if it's over four times the average spacing, and over two and a half times
       the usual pause between bursts of frames. Of a burst, it's mostly the first and last frames
       that count. Spots, haze and drifting comparison stars make the real error larger than the
-      stated one. If a night has two dips of like size, the deeper is timed.
+      stated one, which is never less than rounding to the readings' last decimal place would give.
+      If a night has two dips of like size, the deeper is timed.
       """
     :nights => """
       A night is timed only if its fall and its rise are both over four times its scatter, or six

@@ -24,7 +24,7 @@ fn with_readings(text: Str) -> BrowserTab {
 test "pasted readings give a mid-eclipse, which goes on to be corrected once" {
   tab = with_readings(v_shape(34))
   tab.click("Add 34 readings")
-  expect tab.texts(css(".headline")) == ["2451492.520000 JD (UTC) ± 0.000010 d"]
+  expect tab.texts(css(".headline")) == ["2451492.520000 JD (UTC) ± 0.000012 d"]
   tab.paste("Readings to add", v_shape(34))
   expect tab.is_disabled("Add 34 readings") and tab.is_visible("You have this night already.")
   tab.click("Clocks and light time")
@@ -150,6 +150,10 @@ test "estimates by eye are no surer than their rounding, and don't rule the fit"
   tab = with_readings(by_eye(2461399.94))
   tab.click("Add 13 readings")
   expect tab.texts(css(".headline")) == ["2461400.000000 HJD (UTC) ± 0.00091 d"]
+  tab.click(css(".headline .numeral", text: "0.00091"))
+  tab.click("Uncertainty from rounding alone")
+  expect tab.has_text(css(".filled"), "0.1") and tab.texts(css(".answer")) == ["0.00091 d"]
+  tab.press("escape")
   tab.paste("Readings to add", by_eye(2461401.941))
   tab.click("Add 13 readings")
   paste_timings(tab, List.filled_by(5, i => "HJD {2452000 + 2000 * i}.0 0.001").join("\n"))

@@ -42,6 +42,11 @@ pub fn with_places(value: F64, places: Int) -> Text {
   if value < 0.0 and digits.bytes.any(c => c is '1'..='9') { "-{digits}" } else { digits }
 }
 
+// The most decimal places that any of these numbers needs.
+pub fn most_places(numbers: [F64]) -> Int {
+  numbers.map(it => it.without_exponent().cut('.').1?.size else 0).max() else 0
+}
+
 const raised_digits = ["⁰", "¹", "²", "³", "⁴", "⁵", "⁶", "⁷", "⁸", "⁹"]
 
 // Turns "-1.25e-10" into "−1.25×10⁻¹⁰".
@@ -82,6 +87,7 @@ expect write(1.23456, :figures(6), bulk: 1e10) == "1.23"
 expect write(1.23456, :figures(6), bulk: 1e20) == "0e8"
 expect write(0.6, :figures(6), bulk: 1e12) == "1"
 expect write(1.0e20, :places(2)) == "1.000000000000e20"
+expect most_places([10.0, 10.25, -0.5]) == 2 and most_places([12000.0, 7.0]) == 0
 expect for_print("-1.25e-10") == "−1.25×10⁻¹⁰"
 expect split_guard_digits("2.8673412345", 0.0000012) == ("2.8673412", "345")
 expect split_guard_digits("-2.86", 0.0000012) == ("−2.86", "")
