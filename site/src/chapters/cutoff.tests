@@ -223,3 +223,29 @@ test "every chapter says what it would if the same timings were unticked one at 
   restore(cut)
   expect boxes(cut) == "T-TTTTTTTTT"
 }
+
+// The period jumps after 201 timings, which are then excluded.
+fn with_most_excluded() -> BrowserTab {
+  tab = open_tab("/")
+  start_own_star(tab)
+  days = List.filled_by(300, i => 2450000.0 + 10.0 * F64(i) + 0.001 * F64(max(0, i - 200)))
+  paste_timings(tab, days.map(it => "HJD {it.to_fixed(3)} 0.0005").join("\n"))
+  exclude_before(tab, "2001-04-01")
+  tab
+}
+
+test "many points that are off scale are all drawn, and the figure says so once" {
+  set_time_limit(120s)
+  tab = with_most_excluded()
+  expect tab.count(css(".off-scale")) == 0
+  tab.click(css("[role=tab]", text: "Steady period"))
+  expect tab.count(css(".dot")) == 300 and tab.count(css(".dot text")) == 0
+  expect tab.texts(css(".off-scale")) == ["197 points are off scale, and are drawn at the edge."]
+}
+
+test "the verdict speaks only of the timings in use, while any is excluded" {
+  set_time_limit(120s)
+  tab = with_most_excluded()
+  tab.click("The verdict")
+  expect tab.has_text(css(".lede"), "fits the timings in use.")
+}

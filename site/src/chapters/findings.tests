@@ -78,3 +78,18 @@ test "a star that changed is called that, though its phase is held" {
   expect verdict_shown(tab) == "The star changed."
     and tab.texts(css(".lede .numeral"))[0] == "126.2"
 }
+
+test "a period isn't said to fit a timing that's unticked" {
+  tab = open_tab("/")
+  start_own_star(tab)
+  paste_timings(tab, List.filled_by(5, i => "HJD {2450000 + 2000 * i}.0 0.001").join("\n"))
+  tab.click("The verdict")
+  expect tab.has_text(css(".lede"), "fits all the timings.")
+  paste_timings(tab, "HJD 2460000.014 0.001")
+  tab.click("Use 2460000.014 HJD (UTC)")
+  tab.click("The verdict")
+  expect tab.has_text(css(".lede"), "fits the timings in use.")
+  paste_timings(tab, "HJD 2459000.03 0.001")
+  tab.click("The verdict")
+  expect tab.has_text(css(".lede"), "fits every timing in use but that of 2020-05-30 UTC.")
+}
