@@ -58,3 +58,26 @@ test "a secondary is drawn as a diamond, whether or not it's excluded" {
   tab.click("Exclude this timing")
   expect tab.count(css(".excluded .diamond")) == 1 and tab.count(css("circle.mark")) == 2
 }
+
+test "each figure that holds points at its edge says how many, and puts no words on them" {
+  (chapter, count) = (each("The verdict", "Finding mid-eclipse", "Counting cycles"), each(1, 3))
+  tab = open_tab("/")
+  start_star_with(tab, List.filled_by(8, i => "{2450000 + 20 * i}.{if i < count { 2 } else { 0 }}"))
+  for i in 0..count { tab.click("Use {2450000 + 20 * i}.2 HJD (UTC)") }
+  tab.click("Finding mid-eclipse")
+  readings = List.filled_by(20, i => "JD 2461400.{10 + i} {if i < count { 99.9 } else { 10.0 }}")
+  tab.paste("Readings to add", readings.join("\n"))
+  tab.click("Add 20 readings")
+  tab.click("All 20 readings (0 excluded)")
+  for i in 0..count { tab.click("Use line {i + 1}") }
+
+  tab.click(chapter)
+  note = if count == 1 {
+    "1 point is off scale, and is drawn at the edge."
+  } else {
+    "3 points are off scale, and are drawn at the edge."
+  }
+
+  expect tab.count(css(".dot.excluded")) == count and tab.count(css(".dot text")) == 0
+  expect tab.texts(css(".off-scale")) == ["{note}"]
+}
