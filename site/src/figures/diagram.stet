@@ -22,7 +22,12 @@ pub view Diagram(baseline: Baseline = :starting) {
     }
     if @solution.is_phase_fitted() { <span class="shifted real">"With the shift"</span> }
   </div>
-  <Plot frame={@frame} x_label="Year" y_label="O−C in minutes (late is up)">
+  <Plot
+    frame={@frame}
+    x_label="Year"
+    y_label="O−C in minutes (late is up)"
+    heights={@spots.map(it => it.1.minutes)}
+  >
     for model in Model.all {
       course = offsets.course(desk.found.ephemeris, @solution, baseline, model, @frame.x)
       <Trace frame={@frame} points={offsets.band(course)} class="band {model.name}"/>

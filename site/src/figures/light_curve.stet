@@ -38,6 +38,7 @@ pub view LightCurve(night: Night, on.pick: Int) {
     frame={frame}
     x_label="Minutes from {origin.printed()}"
     y_label="Brightness in {night.measure.unit}"
+    heights={night.samples.map(it => it.brightness.number)}
   >
     if middle is not none {
       <Upright frame={frame} x={axis} label="Mirror"/>

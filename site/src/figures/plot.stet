@@ -9,7 +9,10 @@ pub view Figure(number: Str, caption: Str, children: view(), ...figure) {
   </figure>
 }
 
-pub view Plot(frame: Frame, x_label: Str, y_label: Str, children: view()) {
+// `heights` are those of the dots, if any of them could be off the scale.
+pub view Plot(frame: Frame, x_label: Str, y_label: Str, heights: [F64] = [], children: view()) {
+  beyond = heights.count(y => not 0.0 <= frame.down(y) <= 100.0)
+
   <div class="plot">
     <p class="axis-label">{y_label}</p>
     <svg role="img" aria-label="{y_label}, against {x_label}">
@@ -32,6 +35,12 @@ pub view Plot(frame: Frame, x_label: Str, y_label: Str, children: view()) {
       children()
     </svg>
     <p class="axis-label below">{x_label}</p>
+    if beyond > 0 {
+      verb = if beyond == 1 { "is" } else { "are" }
+      <p class="axis-label off-scale">
+        "{beyond.with_noun("point", "points")} {verb} off scale, and {verb} drawn at the edge."
+      </p>
+    }
   </div>
 }
 
@@ -78,9 +87,6 @@ pub view Dot(
       </svg>
     } else {
       <circle class="mark" cx="{across}%" cy="{down}%" r="3.5"/>
-    }
-    if down != frame.down(y) {
-      <text x="{across}%" y="{down}%" dx="8" dy="-4">"off scale"</text>
     }
   </g>
 }
