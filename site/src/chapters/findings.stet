@@ -66,7 +66,8 @@ pub view Findings() {
 }
 
 view Reasons() {
-  Solution { line, parabola, .. } = desk.found.adopted
+  Solution { line, parabola, rows, .. } = desk.found.adopted
+  has_excluded = rows.any(it => it.eclipse.is_excluded)
 
   match desk.conclusion {
     :too_few if desk.found.adopted.is_phase_fitted() => """
@@ -87,8 +88,9 @@ view Reasons() {
       JD that's labeled heliocentric never gets it.
       """
     :stray(id) => """
-      A steady period fits every timing but that of {days_of([id])}. One timing can't show that a
-      star has changed, so check how it was written down, and time another.
+      A steady period fits every timing{if has_excluded { " in use" } else { "" }} but that of
+      {days_of([id])}. One timing can't show that a star has changed, so check how it was written
+      down, and time another.
       """
     :scattered => """
       Some timings stray from both a steady period and an evenly changing one, by over twice their
@@ -111,7 +113,8 @@ view Reasons() {
       ", and no miscounted cycle, mislabeled clock or single stray timing was found to explain it."
     }
     :drifted | :on_time => if line is some(fit) {
-      "One period of "<Value of={fit.period} error={fit.period_error}/>" fits all the timings. "
+      "One period of "<Value of={fit.period} error={fit.period_error}/>
+      if has_excluded { " fits the timings in use. " } else { " fits all the timings. " }
       "The starting ephemeris, with its period of "<Value of={desk.found.ephemeris.period}/>
       if desk.conclusion == :drifted { ", has fallen out of step." } else { ", is still in step." }
     }
