@@ -20,12 +20,13 @@ pub fn parts_of(text: Str) -> List<Text> {
   spaced.words().list().map(part => "{part}")
 }
 
-// "HJD1995" and "HJD+2400000" are each two words.
+// Parts "HJD" or "BJD" from any numbers that are stuck to it, as in "HJD+2400000" or "1995/HJD".
 pub fn apart_from_numbers(word: Str) -> List<Text> {
-  start = word.first_bytes(3)
-  rest = word[start.size..]
-  is_numbered = rest.bytes is ['0'..='9', ..] | ['+' | '/', '0'..='9', ..]
-  if is_numbered and start.lower_ascii() is "hjd" | "bjd" { [start, rest] } else { [word] }
+  lower = word.lower_ascii()
+  at = lower.bytes.find_bytes("hjd") else lower.bytes.find_bytes("bjd") else return [word]
+  is_numbered = lower.bytes.any(c => c.is_digit()) and lower.bytes.count(c => c is 'a'..='z') == 3
+  if not is_numbered { return [word] }
+  [word[..at], word[at..at + 3], word[at + 3..]].filter(it => not it.is_empty()).map(it => "{it}")
 }
 
 pub table date_named(part: Str) -> TimeScale? {

@@ -302,7 +302,14 @@ test "no line that names another clock is passed over, and the choice settles th
 }
 
 test "a clock isn't missed for having numbers stuck to it, or a column's JD below it" {
-  heading = each("HJD1995-2010", "HJD+2400000", "BJD/1995", "1995-2010 archive, HJD\nJD error")
+  heading = each(
+    "HJD1995-2010",
+    "HJD+2400000",
+    "BJD/1995",
+    "1995/2010/HJD",
+    "HJD–1995",
+    "1995-2010 archive, HJD\nJD error",
+  )
   expect (heading, clocks_of("JD\n2461360.5\n{heading}\n2461362.5", none).count(it => it == :jd))
     == (heading, 1)
 }
