@@ -255,16 +255,26 @@ fn shifted(take points: List<Point>, position: Int, days: F64) -> List<Point> {
 // by any others that would do as well, to within two standard deviations.
 fn spoilers(used: [Row], is_bent: Bool, line: Shape) -> List<Int> {
   points = quick_fit.points(used)
-  trials = List.filled_by(used.size, i => i).filter_map(position => {
-    keeps_shift = line.has_shift and shift.can_be_fitted(used[..position] + used[position + 1..])
-    (others, shape) = (without(points, position), if keeps_shift { line } else { Shape.line })
-    if not fits_straight(others, is_bent, shape) { return none }
-    (position, shape, quick_fit.chi_square(others, shape))
-  })
+  trials = List
+    .filled_by(used.size, position => {
+      keeps_shift = line.has_shift and shift.can_be_fitted(used[..position] + used[position + 1..])
+      shape = if keeps_shift { line } else { Shape.line }
+      Trial { position, shape, misfit: quick_fit.chi_square(without(points, position), shape) }
+    })
+    .sorted_by(it => it.misfit)
 
-  (best, shape, least) = trials.min_by(it => it.2) else return []
-  if has_blunder(without(points, best), shape) { return [] }
-  trials.filter(it => it.2 <= least + 4.0).sorted_by(it => it.2).map(it => it.0)
+  best = trials.first_where(it => it.fits(points, is_bent)) else return []
+  if has_blunder(without(points, best.position), best.shape) { return [] }
+  trials
+    .filter(it => it.misfit <= best.misfit + 4.0 and it.fits(points, is_bent))
+    .map(it => it.position)
+}
+
+// A steady period without one timing, which may leave too few of a kind to fit the phase.
+type Trial { position: Int, shape: Shape, misfit: F64 }
+
+fn Trial.fits(self, points: [Point], is_bent: Bool) -> Bool {
+  fits_straight(without(points, @position), is_bent, @shape)
 }
 
 // Each suspect would explain the misfit alone. A clock is blamed only if changing it would mend the

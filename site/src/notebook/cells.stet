@@ -30,19 +30,18 @@ pub fn filled(text: Str) -> Text {
 fn filled_line(line: Str, has_tab_cells: Bool) -> Text {
   if lines.is_comment(line) { return line }
   var text: Text = line
-  for separator in [",", ";", "|", "\t", " "] {
-    if separator == "\t" and not has_tab_cells { continue }
+  for separator in [",", ";", "|", "\t"] {
+    if not text.contains(separator) or (separator == "\t" and not has_tab_cells) { continue }
     var cells = text.split_text(separator).list().map(it => "{it}")
     for i in 0..cells.size - 1 {
-      // Between spaces, only quotes can show that there's a cell.
-      is_empty = if separator == " " { cells[i] == `""` } else { is_blank(cells[i]) }
-      if is_empty { cells[i] = filler }
+      if is_blank(cells[i]) { cells[i] = filler }
     }
 
     text = cells.join(separator)
   }
 
-  text
+  // Between spaces, only quotes can show that there's a cell.
+  " {text}".replace(` "" `, " {filler} ")
 }
 
 fn is_blank(cell: Str) -> Bool { cell.replace("\"", "").replace("\u{a0}", "").is_blank() }

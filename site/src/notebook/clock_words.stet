@@ -11,16 +11,19 @@ pub type Term =
 
 // "BJD_TDB", "[Hel.]" and "JD⊙" become ["bjd", "tdb"], ["hel"] and ["jd", "☉"].
 pub fn parts_of(text: Str) -> List<Text> {
-  var spaced = text.lower_ascii().replace("⊙", "☉")
-  for (joined, apart) in [("jd☉", "jd ☉"), ("☉jd", "☉ jd"), ("☉mjd", "☉ mjd")] {
-    spaced = spaced.replace(joined, apart)
+  var spaced = text.lower_ascii()
+  if not spaced.is_ascii() {
+    for (written, meant) in [("⊙", "☉"), ("jd☉", "jd ☉"), ("☉jd", "☉ jd"), ("☉mjd", "☉ mjd")] {
+      spaced = spaced.replace(written, meant)
+    }
   }
 
   for mark in ["_", "-", ".", ":", "=", "[", "]"] { spaced = spaced.replace(mark, " ") }
   spaced.words().list().map(part => "{part}")
 }
 
-// Parts "HJD" or "BJD" from any numbers that are stuck to it, as in "HJD+2400000" or "1995/HJD".
+// Separates "HJD" or "BJD" from any numbers that are stuck to it, as in "HJD+2400000" or
+// "1995/HJD".
 pub fn apart_from_numbers(word: Str) -> List<Text> {
   lower = word.lower_ascii()
   at = lower.bytes.find_bytes("hjd") else lower.bytes.find_bytes("bjd") else return [word]
@@ -55,7 +58,7 @@ pub fn other_words(words: [Text]) -> List<Text> {
   for word in words {
     end = start + parts_of(word).size
     is_clock = List.filled_by(end - start, i => start + i).all(at => is_clock_part(parts, at))
-    if cells.is_missing(word) or not is_clock { rest.push(word) }
+    if not is_clock or cells.is_missing(word) { rest.push(word) }
     start = end
   }
 
