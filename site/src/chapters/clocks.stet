@@ -212,6 +212,12 @@ view TimingsForm() {
       kind={edit @typed.kind}
       problems={@pasted.problems}
     />
+    if @assumed > 0 {
+      <p class="assumed">
+        "{@assumed.with_noun("timing", "timings")} with no uncertainty will get "
+        "{paste.assumed_error} d."
+      </p>
+    }
     <div class="row">
       <button class="primary" disabled={@pasted.found.is_empty()}>
         {paste_box.button_text(@pasted.found.size, "timing", @pasted.problems)}
@@ -223,11 +229,6 @@ view TimingsForm() {
         }
       }
       if not @pasted.found.is_empty() { <span class="kinds">{kinds_text(@pasted)}</span> }
-      if @assumed > 0 {
-        <span class="assumed">
-          "{@assumed.with_noun("timing", "timings")} with no uncertainty will get {paste.assumed_error} d"
-        </span>
-      }
     </div>
   </form>
 }

@@ -216,13 +216,13 @@ test "the form says how many timings have no uncertainty, and a late one isn't h
   start_own_star(tab)
   tab.click("Clocks and light time")
   tab.paste("Timings to add", "HJD\n2450000.0\n2452000.0 -- 0.001\n2454000.0 0.003")
-  expect tab.texts(css(".assumed")) == ["2 timings with no uncertainty will get 0.003 d"]
+  expect tab.texts(css(".assumed")) == ["2 timings with no uncertainty will get 0.003 d."]
   tab.type("Timings to add", List.filled_by(5, i => "HJD {2450000 + 2000 * i}.0 0.001").join("\n"))
   expect tab.count(css(".assumed")) == 0
   tab.click("Add 5 timings")
 
   tab.paste("Timings to add", "HJD,error,O-C\n2460000.014,,0.014")
-  expect tab.texts(css(".assumed")) == ["1 timing with no uncertainty will get 0.003 d"]
+  expect tab.texts(css(".assumed")) == ["1 timing with no uncertainty will get 0.003 d."]
   tab.click("Add 1 timing")
   expect by_timing(tab, 4).last() == "0.003 d"
   expect verdict_shown(tab) == "One timing disagrees with the rest."
