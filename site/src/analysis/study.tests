@@ -1,5 +1,5 @@
 import random
-import ../notebook/star { Kind, Phase, Timing }
+import ../notebook/star { Curve, Kind, Mark, Phase, Reading, Timing }
 import ./doubt { Standing }
 import ./helpers { epoch, star_timed_at, use_slipped, with_secondaries }
 
@@ -315,4 +315,26 @@ test "only an end that would mend its gap is offered" {
 
   found = of(with_secondaries(star_timed_at([0.0, 21.0]), [], phase: 0.1))
   expect found.doubts.standings == [:off_beat] and found.ends_to_switch(0).is_empty()
+}
+
+// The night is flat but for a noisy dawn, which was timed when this rival was kept.
+test "a rival keeps its cycles though a night that it was made from is no longer timed" {
+  magnitudes = List.filled_by(40, i => 10.0 + 0.01 * F64(i % 2))
+    + [9.97, 9.95, 10.05, 10.02, 10.07, 9.96, 9.94, 10.03, 9.98]
+  readings = List.filled_by(49, i => Reading {
+    time: :julian(epoch + 999.785 + 0.005 * F64(i)),
+    brightness: magnitudes[i],
+    line: i + 1,
+  })
+
+  var subject = star_timed_at([0.0, 2000.0])
+  expect subject.add("", :hjd, :curve(Curve { measure: :magnitude, readings }))
+  marks = [
+    Mark { id: 1, date: epoch, cycle: 0 },
+    Mark { id: 3, date: epoch + 1000.0, cycle: 501 },
+    Mark { id: 2, date: epoch + 2000.0, cycle: 1001 },
+  ]
+  subject.adopted = subject.keep_rival(marks) else panic("no room")
+  expect of(subject).nights is [night] and night.outcome is :untimed(:no_dip)
+  expect cycles_of(subject) == ["0", "1001"]
 }
