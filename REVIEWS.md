@@ -1,5 +1,8 @@
 # Reviews
 
+The first review's bugs 1 and 2, and the second's 1, 2, 3 and 6, have since been fixed. README.md gives the
+other findings as limits.
+
 ## 2027-01-08, at 79a04a8
 
 I read the code, and drove the built page in Chromium. I tried odd headings, cells and units, pastes made
