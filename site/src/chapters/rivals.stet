@@ -103,7 +103,12 @@ view Residuals(solution: Solution) {
     y: offsets.frame_for(spots).y,
   }
 
-  <Plot frame={frame} x_label="Timings, in order" y_label="Minutes left over" heights={spots.map(it => it.1.minutes)}>
+  <Plot
+    frame={frame}
+    x_label="Timings, in order"
+    y_label="Minutes left over"
+    heights={spots.map(it => it.1.minutes)}
+  >
     for i, (row, spot) in spots key row.eclipse.id {
       <Dot
         frame={frame}
