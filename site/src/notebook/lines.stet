@@ -28,6 +28,8 @@ const no_time_first = "it doesn't begin with a time"
 
 // For times that have to share one clock. `chosen` is the clock that the person picked.
 pub fn split(text: Str, chosen: TimeScale?) -> (List<Line>, List<Problem>) {
+  claim every line in result.0 { keeps_its_clock(line, text, chosen) }
+
   split_mixed(text, chosen, _ => false)
 }
 
@@ -38,11 +40,7 @@ pub fn split_mixed(
   chosen: TimeScale?,
   stands_alone: fn(Line) -> Bool,
 ) -> (List<Line>, List<Problem>) {
-  // Each line keeps the clock that `clock_for` gives its own label and the choice, under a heading.
-  claim every line in result.0 {
-    text.lines().get(line.number - 1) is some(raw)
-      and can_be_on(line.scale, label_of(words_of(raw)), chosen)
-  }
+  claim every line in result.0 { keeps_its_clock(line, text, chosen) }
 
   var lines = List<Line>(), problems = List<Problem>(), heading = Heading {}, above = List<Text>()
   for index, raw in text.lines() {
@@ -96,6 +94,12 @@ fn Heading.doubt_for(edit self, line: Str, edit above: List<Text>) {
 // correction.
 fn Heading.scale_for(self, own: Label) -> TimeScale? {
   if @is_doubted and own.scale is none { none } else { @scale }
+}
+
+// The line has the clock that `clock_for` gives its own label and the choice, under a heading.
+spec fn keeps_its_clock(line: Line, text: Str, chosen: TimeScale?) -> Bool {
+  text.lines().get(line.number - 1) is some(raw)
+    and can_be_on(line.scale, label_of(words_of(raw)), chosen)
 }
 
 spec fn can_be_on(scale: TimeScale, own: Label, chosen: TimeScale?) -> Bool {
