@@ -1,5 +1,6 @@
 import random
 import ../notebook/star { Brightness }
+import ./v_nights { by_eye }
 
 const true_middle = 2460000.4321
 
@@ -396,11 +397,7 @@ test "a night of coarse readings is never far surer than it's right" {
 }
 
 test "an uncertainty that's larger than the rounding's stays as it is" {
-  readings = night_of(evenly(13, 0.01), (i, _) => if i == 3 {
-    10.4
-  } else {
-    10.6 - 0.1 * F64((i - 6).abs())
-  })
-
+  var readings = by_eye(2461400.5).readings()
+  readings[3].brightness = 10.4
   expect mirrored(readings).error.numeral == "0.0014"
 }

@@ -1,8 +1,9 @@
 import json
-import ../notebook/star { Curve, Kind, Reading, Timing }
+import ../notebook/star { Kind, Timing }
 import ../working/clock { TimeScale }
 import ./helpers { epoch, star_timed_at }
 import ./study
+import ./v_nights { VNight }
 
 fn press(edit subject: Star, day: Str) {
   rows = study.of(subject).adopted.rows
@@ -51,14 +52,8 @@ test "a timing that's shown as midnight is on the new day" {
 }
 
 test "a night counts only while it's timed, and is restored even if it no longer is" {
-  readings = List.filled_by(21, i => Reading {
-    time: :julian(epoch + 0.01 * F64(i)),
-    brightness: 10.8 - 0.08 * F64((i - 10).abs()),
-    line: i + 1,
-  })
-
   var subject = star_timed_at([])
-  expect subject.add("", :jd, :curve(Curve { measure: :magnitude, readings }))
+  expect subject.add("", :jd, :curve(VNight { first: epoch }.curve()))
   press(edit subject, "2000-01-01")
   expect counted(subject) == 1
   for position in 0..11 { subject.toggle_reading(1, position) }

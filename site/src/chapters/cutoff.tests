@@ -1,4 +1,5 @@
 import test_tabs { BrowserTab, css, open_tab }
+import ../analysis/v_nights { VNight }
 import ./visits {
   displaced, every_figure, fit_phase, paste_timings, start_own_star, start_star_with, verdict_shown,
 }
@@ -189,12 +190,8 @@ test "secondaries are left out too, and the phase is held until they're restored
 test "a night's timing is left out, and chapter 2 still shows the night" {
   tab = open_tab("/")
   start_star_with(tab, ["2461410.0", "2461420.0"])
-  readings = List.filled_by(
-    21,
-    i => "{(2461399.9 + 0.01 * F64(i)).to_fixed(2)} {(10.8 - 0.08 * F64((i - 10).abs())).to_fixed(2)}",
-  )
   tab.click("Finding mid-eclipse")
-  tab.paste("Readings to add", "JD mag\n{readings.join("\n")}")
+  tab.paste("Readings to add", VNight { first: 2461399.9 }.under("JD mag"))
   tab.click("Add 21 readings")
   exclude_before(tab, "2027-01-01")
   expect says(tab, "1 earlier timing", "2027-01-01") and boxes(tab) == "-TT"

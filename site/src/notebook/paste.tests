@@ -1,5 +1,6 @@
 import ../analysis/helpers { star_timed_at }
 import ../analysis/mirror
+import ../analysis/v_nights { VNight }
 
 fn scales(text: Str, chosen: TimeScale?) -> List<TimeScale> {
   timings(text, chosen).found.map(it => it.scale)
@@ -254,17 +255,17 @@ test "timings and nights are stored with their kinds, and a repeat doesn't chang
 
 test "a dash or dots for a brightness isn't replaced by the error beside it" {
   missing = each("--", "-", "...")
-  rows = List.filled_by(41, i => {
-    magnitude = if 13 <= i <= 16 {
-      "{missing}"
-    } else {
-      (0.8 - 0.04 * F64((i - 20).abs())).to_fixed(2)
-    }
+  var rows = VNight {
+    first: 2461399.9,
+    step: 0.005,
+    count: 41,
+    middle: 20,
+    faintest: 0.8,
+    slope: 0.04,
+  }.lines()
 
-    "{(2461399.9 + 0.005 * F64(i)).to_fixed(3)} {magnitude} 0.012"
-  })
-
-  pasted = readings("JD dmag err\n{rows.join("\n")}", none)
+  for edit row in rows[13..17] { row = "{row.cut(' ').0} {missing}" }
+  pasted = readings("JD dmag err\n{rows.map(row => "{row} 0.012").join("\n")}", none)
   expect pasted.problems.map(it => it.line) == [15, 16, 17, 18]
   night = mirror.find_middle(mirror.samples(pasted.curve(:magnitude), :jd, ""), :magnitude, :jd)
   expect night.best.axis.numeral == "2461400.000000"
