@@ -1,5 +1,6 @@
 import test_tabs { css, open_tab }
 import ../figures/reading { dot_at, number_in }
+import ./saves { Kept, open_saved, saved_star, saved_timing }
 import ./visits { by_timing, paste_timings, start_own_star, verdict_shown }
 
 with test_tabs
@@ -137,23 +138,13 @@ test "a paste with an unreadable line stays in the form until it's mended" {
   expect (tab.value("Timings to add"), tab.value("Clock")) == ("", "")
 }
 
-const star_with_repeat = `{"name":"Old","catalog":{"right_ascension":45,"declination":15,`
-  + `"epoch":{"julian":2450000},"epoch_scale":"hjd","period":2,"period_error":0.002},`
-  + `"observations":[{"id":1,"label":"","scale":"jd",`
-  + `"evidence":{"timing":{"time":{"julian":2461360.01},"error":0.003}}},`
-  + `{"id":2,"label":"","scale":"jd",`
-  + `"evidence":{"timing":{"time":{"modified":61359.51},"error":0.003}}}],"next_id":3}`
-
 test "a star that was saved with a repeat opens with both timings" {
-  tab = open_tab("/?chapter=star")
-  if each(true, false) {
-    tab.store(:local, "shelf", `{"volumes":[{"id":0,"star":` + star_with_repeat + `}]}`)
-    tab.reload()
-  } else {
-    tab.add_file("old.json", "application/json", star_with_repeat.bytes)
-    tab.type(css("input[type=file]"), "old.json")
-  }
-
+  tab = open_tab("/")
+  star = saved_star([
+    saved_timing("2461360.01", scale: "jd"),
+    saved_timing("61359.51", notation: "modified", scale: "jd"),
+  ])
+  open_saved(tab, star, each(Kept.in_browser, Kept.in_file))
   tab.click("Clocks and light time")
   expect tab.count(css(".dated")) == 2
 }
@@ -199,15 +190,10 @@ test "a paste of both kinds is counted in half cycles, and a repeat doesn't chan
   expect by_timing(tab, 5) == ["Primary", "Secondary", "Secondary", "Primary", "Secondary"]
 }
 
-const star_with_label = `{"name":"Old","catalog":{"right_ascension":45,"declination":75,`
-  + `"epoch":{"julian":2450000},"epoch_scale":"hjd","period":2,"period_error":0.00001},`
-  + `"observations":[{"id":1,"label":"II","scale":"hjd",`
-  + `"evidence":{"timing":{"time":{"julian":2450003},"error":0.001}}}],"next_id":2}`
-
 test "a timing that was saved with the label II opens as a primary, with the figures that it had" {
   tab = open_tab("/")
-  tab.store(:local, "shelf", `{"volumes":[{"id":0,"star":` + star_with_label + `}]}`)
-  tab.reload()
+  timing = saved_timing("2450003", error: "0.001", label: "II")
+  open_saved(tab, saved_star([timing], declination: "75", period_error: "0.00001"), :in_browser)
   expect [2, 3, 5].flat_map(column => by_timing(tab, column)) == ["2", "−1440.0 min", "Primary"]
 }
 

@@ -1,5 +1,6 @@
 import test_tabs { BrowserTab, css, open_tab }
 import ../figures/reading { dot_at, trace_at, value_at }
+import ./saves { Kept, open_saved, saved_star, saved_timing }
 import ./visits {
   by_timing, change_kind, enter_phase, every_figure, keep_two_rivals, paste_timings, start_own_star,
   start_star_with, verdict_shown,
@@ -81,11 +82,6 @@ test "the bell is at the measured length, and each rival plots its own residuals
   expect dot_at(tab, ".count-b", "[data-id='2']").1.is_near(668.7, 1.0)
 }
 
-fn cycles_shown(tab: BrowserTab) -> List<Int> {
-  tab.click("Steady or changing")
-  tab.texts(css("tr:has(.dated) td:nth-child(2)")).filter_map(it => it.to_int()).sorted()
-}
-
 test "a timing that falls where a rival puts an eclipse confirms that rival" {
   tab = open_tab("/")
   start_own_star(tab, period_error: "0.002")
@@ -93,11 +89,11 @@ test "a timing that falls where a rival puts an eclipse confirms that rival" {
   tab.click("Counting cycles")
   tab.click("Try one more")
   tab.click("Use count B")
-  expect cycles_shown(tab) == [0, 1, 1000, 1001]
+  expect by_timing(tab, 2) == ["0", "1", "1000", "1001"]
 
   paste_timings(tab, "HJD 2450999.3007 0.003")
   tab.reload()
-  expect cycles_shown(tab) == [0, 1, 500, 1000, 1001]
+  expect by_timing(tab, 2) == ["0", "1", "500", "1000", "1001"]
   tab.click("Counting cycles")
   [_, period, misfit] = tab.texts(css(".count-b dd")) else panic("no fit")
   expect period.starts_with("1.9986014") and misfit == "0.00"
@@ -111,37 +107,24 @@ test "excluding a timing doesn't change a rival's cycles between the others" {
   tab.click("Counting cycles")
   tab.click("One more from 1995-10-09 to 2001-04-01 UTC")
   tab.click("Use count B")
-  expect cycles_shown(tab) == [0, 1001, 1501]
+  expect by_timing(tab, 2) == ["0", "1001", "1501"]
 
   before = tab.texts(css("main"))
   tab.click("Use 2452000.8 HJD (UTC)")
-  expect cycles_shown(tab) == [0, 1001, 1501]
+  expect by_timing(tab, 2) == ["0", "1001", "1501"]
   tab.click("Use 2452000.8 HJD (UTC)")
   expect tab.texts(css("main")) == before
 }
 
-const first_edition_star = `{"name":"Old","catalog":{"right_ascension":45,"declination":15,`
-  + `"epoch":{"julian":2450000},"epoch_scale":"hjd","period":2,"period_error":0.002},`
-  + `"observations":[{"id":1,"label":"","scale":"hjd",`
-  + `"evidence":{"timing":{"time":{"julian":2450000},"error":0.003}}},`
-  + `{"id":2,"label":"","scale":"hjd",`
-  + `"evidence":{"timing":{"time":{"julian":2452000.6},"error":0.003}}}],"next_id":3,`
-  + `"rivals":[{"letter":"b","slips":[{"date":2451000.3,"cycles":1}]}],"adopted":"b"}`
-
 test "a rival that the first edition saved opens as it was, and then keeps its cycles" {
-  tab = open_tab("/?chapter=star")
-  if each(true, false) {
-    tab.store(:local, "shelf", `{"volumes":[{"id":0,"star":` + first_edition_star + `}]}`)
-    tab.reload()
-  } else {
-    tab.add_file("old.json", "application/json", first_edition_star.bytes)
-    tab.type(css("input[type=file]"), "old.json")
-  }
-
-  expect cycles_shown(tab) == [0, 1001]
+  tab = open_tab("/")
+  timings = [saved_timing("2450000"), saved_timing("2452000.6")]
+  star = saved_star(timings, slip: `{"date":2451000.3,"cycles":1}`)
+  open_saved(tab, star, each(Kept.in_browser, Kept.in_file))
+  expect by_timing(tab, 2) == ["0", "1001"]
   paste_timings(tab, "HJD 2450999.3007")
   tab.reload()
-  expect cycles_shown(tab) == [0, 500, 1001]
+  expect by_timing(tab, 2) == ["0", "500", "1001"]
 }
 
 test "a doubtful count from the epoch is owned up to, wherever O−C is shown" {
