@@ -225,3 +225,62 @@ test "times under a heliocentric heading with years in it aren't corrected again
   tab.click(css("form .primary"))
   expect tab.texts(css("td:nth-child(4)")) == ["2461360.505674 HJD (UTC)", "2451132 HJD (UTC)"]
 }
+
+test "a timing's own clock is for its line alone, unless the line has a second date" {
+  ways: List<(Text, List<Text>)> = [("", ["2461362.505646"]), (" see 2451132.0", [])]
+  (remark, last) = ways[each(0..2)]
+  tab = open_tab("/")
+  start_own_star(tab)
+  paste_timings(tab, "JD\n2461358.5 0.001\nHJD 2461360.5 0.001{remark}\n2461362.5 0.001")
+  expect tab.texts(css("td:nth-child(4) .numeral")) == last + ["2461360.5", "2461358.505694"]
+  expect tab.is_visible("Line 4: it names no clock, so choose one.") == last.is_empty()
+}
+
+test "a skipped line that may be a heading also says which time those below it are kept in" {
+  ways: List<(Text, Text, List<Text>, List<Text>)> = [
+    ("TT", "", ["2461360.505674"], ["Line 3", "Line 4"]),
+    ("TT", "hjd", [], ["Line 2", "Line 3", "Line 4"]),
+    ("UTC", "hjd", ["2451132"], ["Line 2", "Line 3"]),
+  ]
+
+  (system, choice, added, named) = ways[each(0..3)]
+  tab = open_tab("/")
+  start_own_star(tab)
+  tab.click("Clocks and light time")
+  if not choice.is_empty() { tab.type("Clock", choice) }
+  tab.paste("Timings to add", "JD\n2461360.5 0.001\nHJD ({system}) 1995 to 2010\n2451132.0 0.001")
+  expect tab.texts(css(".problems li")).map(it => "{it.cut(':').0}") == named
+  expect tab.is_visible("Line 2: its heading says JD (UTC), but you chose HJD (UTC).")
+    == (choice == "hjd")
+  expect tab.is_visible("Line 4: only JD and HJD in UTC, and BJD in TDB, can be used.")
+    == (choice == "hjd" and system == "TT")
+
+  if added.is_empty() {
+    expect tab.is_disabled("Add timings")
+  } else {
+    tab.click(css("form .primary"))
+  }
+
+  expect tab.texts(css("td:nth-child(4) .numeral")) == added
+}
+
+const barred_table = """
+  | HJD | error | type | who |
+  |---|---|---|---|
+  | 2450003.0 | | II | Smith |
+  | 2450005.0 | 0.001 d | Min II | - |
+  | 2450008.0 | 0.002 | -- | Jones |
+  """
+
+test "a table with bars keeps each uncertainty, mark and label in its place" {
+  tab = open_tab("/")
+  start_own_star(tab)
+  tab.click("Clocks and light time")
+  tab.paste("Timings to add", barred_table)
+  expect tab.texts(css(".kinds")) == ["1 primary and 2 secondaries"]
+  expect tab.texts(css(".assumed")) == ["1 timing with no uncertainty will get 0.003 d."]
+  tab.click("Add 3 timings")
+  expect by_timing(tab, 1) == ["1995-10-12 Smith", "1995-10-14", "1995-10-17 Jones"]
+  expect by_timing(tab, 2) == ["1.5", "2.5", "4"]
+  expect by_timing(tab, 4) == ["0.003 d", "0.001 d", "0.002 d"]
+}

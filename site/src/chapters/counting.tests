@@ -1,6 +1,6 @@
 import test_tabs { BrowserTab, css, open_tab }
 import ../figures/reading { dot_at, trace_at, value_at }
-import ./saves { Kept, open_saved, saved_star, saved_timing }
+import ./saves { Kept, open_saved, saved_night, saved_star, saved_timing }
 import ./visits {
   by_timing, change_kind, enter_phase, every_figure, keep_two_rivals, paste_timings, start_own_star,
   start_star_with, verdict_shown,
@@ -125,6 +125,25 @@ test "a rival that the first edition saved opens as it was, and then keeps its c
   paste_timings(tab, "HJD 2450999.3007")
   tab.reload()
   expect by_timing(tab, 2) == ["0", "500", "1001"]
+}
+
+test "an old rival is counted through noise that the first edition timed, though it's now refused" {
+  noise = [
+    10.00, 10.01, 9.96, 10.01, 10.01, 10.01, 9.97, 10.01, 9.98, 10.01, 10.01, 10.00, 9.98, 9.99,
+    10.02,
+  ]
+  (magnitudes, last) = each((noise.list(), "1002"), (List.filled(15, 10.0), "1001"))
+  observations = [
+    saved_timing("2450000"),
+    saved_timing("2452000.6"),
+    saved_night(2450999.23, magnitudes),
+  ]
+  star = saved_star(observations, slip: `{"date":2451000.3,"cycles":1}`)
+  tab = open_tab("/")
+  open_saved(tab, star, each(Kept.in_browser, Kept.in_file))
+  expect by_timing(tab, 2) == ["0", last]
+  tab.click("Finding mid-eclipse")
+  expect tab.has_text(css(".alert"), "This night gives no timing.")
 }
 
 test "a doubtful count from the epoch is owned up to, wherever O−C is shown" {

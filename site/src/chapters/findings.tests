@@ -93,3 +93,43 @@ test "a period isn't said to fit a timing that's unticked" {
   tab.click("The verdict")
   expect tab.has_text(css(".lede"), "fits every timing in use but that of 2020-05-30 UTC.")
 }
+
+test "up to eight clocks are blamed, and never nine" {
+  mislabeled = each(8, 9)
+  good = List.filled_by(32, i => "HJD {2450000 + 100 * i}.0 0.0005")
+  yearly = List.filled_by(9, i => {
+    "{if i < mislabeled { "JD" } else { "HJD" }} {2450032 + 366 * i}.0 0.0005"
+  })
+
+  tab = open_tab("/")
+  start_own_star(tab)
+  paste_timings(tab, (good + yearly).join("\n"))
+  if mislabeled == 9 {
+    expect verdict_shown(tab) == "No simple period fits."
+    return
+  }
+
+  days = [
+    "1995-11-10", "1996-11-10", "1997-11-11", "1998-11-12", "1999-11-13", "2000-11-13",
+    "2001-11-14", "2002-11-15",
+  ]
+  expect verdict_shown(tab) == "A clock seems to be mislabeled."
+  expect tab.has_text(css(".lede"), "the other way for {days.join(" and ")} UTC.")
+}
+
+test "a wrong clock and a late timing hide each other, until either is unticked" {
+  (unticked, blame) = each(
+    ("2460400.014 HJD", "treated the other way for 2019-11-12 UTC."),
+    ("2458800 JD", "fits every timing in use but that of 2024-03-30 UTC."),
+  )
+  lines =
+    List.filled_by(19, i => "{if i == 3 { "JD" } else { "HJD" }} {2458500 + 100 * i}.0 0.0005")
+  tab = open_tab("/")
+  start_own_star(tab)
+  paste_timings(tab, "{lines.join("\n")}\nHJD 2460400.014 0.0005")
+  expect verdict_shown(tab) == "No simple period fits."
+  tab.click("Clocks and light time")
+  tab.click("Use {unticked} (UTC)")
+  tab.click("The verdict")
+  expect tab.has_text(css(".lede"), blame)
+}

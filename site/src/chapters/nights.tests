@@ -138,3 +138,29 @@ test "estimates by eye are no surer than their rounding, and don't rule the fit"
   paste_timings(tab, List.filled_by(5, i => "HJD {2452000 + 2000 * i}.0 0.001").join("\n"))
   expect verdict_shown(tab) == "The star is keeping time."
 }
+
+test "the readings below one on another clock wait for a choice" {
+  text = VNight { first: 2461399.9 }.under("JD mag").replace("2461399.950", "HJD 2461399.95")
+  tab = with_readings(text)
+  expect tab.texts(css(".problems li"))[..2]
+    == ["Line 7: the other readings are on JD (UTC).", "Line 8: it names no clock, so choose one."]
+  expect tab.is_visible("Add 5 readings, skipping 16 lines")
+  tab.type("Clock", "jd")
+  tab.click("Add 20 readings, skipping 1 line")
+  expect tab.texts(css(".headline .numeral"))[0] == "2461400.000000"
+}
+
+test "a night's rounding goes by the readings in use, even once it's removed and brought back" {
+  tab = with_readings("{by_eye(2461399.94).under("HJD mag")}\n2461400.07 9.95")
+  tab.click("Add 14 readings")
+  expect tab.texts(css(".headline")) == ["2461400.000000 HJD (UTC) ± 0.000091 d"]
+  tab.click("All 14 readings (0 excluded)")
+  tab.click("Use line 15")
+  expect tab.texts(css(".headline")) == ["2461400.000000 HJD (UTC) ± 0.00091 d"]
+
+  tab.click("Remove this night")
+  expect tab.is_visible("Removed. Undo brings it back.") and tab.count(css(".headline")) == 0
+  tab.click("Undo")
+  expect tab.texts(css(".headline")) == ["2461400.000000 HJD (UTC) ± 0.00091 d"]
+  expect tab.is_visible("All 14 readings (1 excluded)")
+}

@@ -11,6 +11,11 @@ const rivals_form = `,"rivals":[{"letter":"b","slips":[SLIP]}],"adopted":"b"`
 const timing_form = `{"id":ID,"label":"LABEL","scale":"SCALE",`
   + `"evidence":{"timing":{"time":{"NOTATION":DAYS},"error":ERROR}}}`
 
+const night_form = `{"id":ID,"label":"Night","scale":"hjd",`
+  + `"evidence":{"curve":{"measure":"magnitude","readings":[READINGS]}}}`
+
+const reading_form = `{"time":{"julian":DAYS},"brightness":MAGNITUDE,"line":LINE}`
+
 // A star at RA 3h, with an epoch of HJD 2450000.0 and a period of 2 days. The observations get
 // their ids in order, from 1. If there's a `slip`, count B has it, and is in use.
 pub fn saved_star(
@@ -41,6 +46,18 @@ pub fn saved_timing(
     .replace("SCALE", scale)
     .replace("ERROR", error)
     .replace("LABEL", label)
+}
+
+// Magnitudes on HJD, every 0.01 days from `first`.
+pub fn saved_night(first: F64, magnitudes: [F64]) -> Text {
+  readings = List.filled_by(magnitudes.size, i => {
+    reading_form
+      .replace("DAYS", (first + 0.01 * F64(i)).to_fixed(2))
+      .replace("MAGNITUDE", "{magnitudes[i]}")
+      .replace("LINE", "{i + 1}")
+  })
+
+  night_form.replace("READINGS", readings.join(","))
 }
 
 pub type Kept = in_browser | in_file

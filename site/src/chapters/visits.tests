@@ -25,6 +25,12 @@ pub fn paste_timings(tab: BrowserTab, text: Str) {
   tab.click(css("form .primary"))
 }
 
+pub fn paste_readings(tab: BrowserTab, text: Str) {
+  tab.click("Finding mid-eclipse")
+  tab.paste("Readings to add", text)
+  tab.click(css("form .primary"))
+}
+
 // The star of the cases for secondaries. Each line is an HJD, and may go on with a mark.
 pub fn start_star_with(
   tab: BrowserTab,
