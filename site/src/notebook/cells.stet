@@ -1,5 +1,5 @@
 // A cell that's missing has to keep its place, or the next column would be taken for it.
-import ./lines
+import ./words { holds_time, is_comment }
 
 // What an empty cell is filled with. To a heading, it's only punctuation.
 const filler = "..."
@@ -19,7 +19,7 @@ pub fn skip_missing(edit words: List<Text>) -> Bool {
 pub fn filled(text: Str) -> Text {
   // If every line has two tabs or more after its time, they only line up the columns.
   has_tab_cells = text.lines().any(
-    line => lines.holds_time(line)
+    line => holds_time(line)
       and line.trim().cut('\t').1 is some(rest)
       and not rest.starts_with("\t")
   )
@@ -28,7 +28,7 @@ pub fn filled(text: Str) -> Text {
 }
 
 fn filled_line(line: Str, has_tab_cells: Bool) -> Text {
-  if lines.is_comment(line) { return line }
+  if is_comment(line) { return line }
   var text: Text = line
   for separator in [",", ";", "|", "\t"] {
     if not text.contains(separator) or (separator == "\t" and not has_tab_cells) { continue }

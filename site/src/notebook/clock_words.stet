@@ -52,7 +52,7 @@ fn needs_jd(part: Str) -> Bool { part is "helio" | "bary" | "☉" }
 fn is_jd(part: Str) -> Bool { date_named(part) == :jd }
 
 // The words that are left without those that name a clock. A missing cell keeps its place.
-pub fn other_words(words: [Text]) -> List<Text> {
+pub fn without_clocks(words: [Text]) -> List<Text> {
   parts = words.flat_map(word => parts_of(word))
   var rest = List<Text>(), start = 0
   for word in words {

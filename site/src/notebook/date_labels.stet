@@ -16,7 +16,7 @@ const fillers = [
 const digits = ascii_set("0123456789")
 
 // The words of a phrase, but for those that are a date's label.
-pub fn other_words(phrase: [Text]) -> List<Text> {
+pub fn without_labels(phrase: [Text]) -> List<Text> {
   var spaced = phrase.join(" ")
   for mark in ["_", ":", "=", "~", "[", "]"] { spaced = spaced.replace(mark, " ") }
   words = spaced.words().list().map(word => "{word}")

@@ -2,7 +2,8 @@
 import time
 import ../sky/dates { Written }
 import ../working/clock { TimeScale }
-import ./lines { refuse }
+import ./lines
+import ./refusals { refuse }
 import ./star { Catalog, Declination, Period, PeriodError, Phase, RightAscension, Star }
 
 // The phase isn't typed with the rest, and is only carried along.

@@ -1,4 +1,4 @@
-import ./lines { Unreadable }
+import ./refusals { Unreadable }
 
 const algol = Draft {
   name: "Algol",

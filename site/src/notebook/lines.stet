@@ -4,13 +4,13 @@ import time
 import ../sky/dates { Notation, Written }
 import ../working/clock { TimeScale }
 import ./cells
-import ./clock_words { Term, other_words, parts_of, terms_in }
+import ./clock_words { Term, parts_of, terms_in, without_clocks }
 import ./date_labels
+import ./refusals { Problem, refuse }
 import ./time_words { System }
+import ./words { holds_time, is_comment, number_in, words_of }
 
 pub data Line { number: Int, time: Written, scale: TimeScale, rest: List<Text> }
-pub data Problem { line: Int, reason: Text }
-pub data Unreadable { reason: Text }
 
 // What the heading and comment lines above some times say, taken together. `parts` are the words
 // that tell whether its dates are modified, and in which time. `systems` are the times that any of
@@ -108,44 +108,10 @@ spec fn can_be_on(scale: TimeScale, own: Label, chosen: TimeScale?) -> Bool {
   }
 }
 
-fn words_of(line: Str) -> List<Text> {
-  var spaced = line.replace("−", "-")
-  for mark in [";", "|", "#", "(", ")", "\"", "±", "+/-", "+-", "\u{a0}", "\u{feff}"] {
-    spaced = spaced.replace(mark, " ")
-  }
-
-  spaced.words().list().flat_map(word => cut_at_commas(word))
-}
-
-// A number such as "9,418" is left whole, so that it's refused and not read as 9.
-fn cut_at_commas(word: Str) -> List<Text> {
-  if has_comma_inside(word) { return [word] }
-  word.split(',').list().filter(it => not it.is_empty()).map(it => "{it}")
-}
-
-fn has_comma_inside(number: Str) -> Bool {
-  (whole, some(rest)) = number.cut(',') else return false
-  whole.to_int() is not none and rest.bytes.first() is some('0'..='9')
-}
-
-// The number that a word is, if it's one.
-pub fn number_in(word: Str) -> F64? {
-  if has_comma_inside(word) { refuse("write numbers with a decimal point, and no comma") }
-  word.to_float()
-}
-
 fn is_heading(raw: Str, words: [Text]) -> Bool {
   if is_comment(raw) { return true }
-  first = other_words(words).first_where(word => not cells.is_missing(word)) else return true
+  first = without_clocks(words).first_where(word => not cells.is_missing(word)) else return true
   not first[0].is_digit() and not words.any(word => (word.to_float() else 0.0) > 2_000_000.0)
-}
-
-pub fn is_comment(line: Str) -> Bool { line.trim().starts_with("#") }
-
-// Whether there's a Julian date, a modified one or a time of day anywhere in a line.
-pub fn holds_time(line: Str) -> Bool {
-  shape = line.bytes.map(c => if c.is_digit() { '9' } else { c })
-  ["9999999", "99999.9", "9:99"].any(it => shape.contains(it))
 }
 
 // Whether a line names a clock only in passing, if at all: for a time or a number of its own, or
@@ -188,7 +154,7 @@ fn heading_terms(line: Str) -> List<Term> { phrases_of(line).flat_map(phrase => 
 // Whether a line names a clock in some other way than as the label of a date in it.
 fn names_clock_of_times(line: Str) -> Bool {
   phrases_of(date_labels.without_digit_commas(line))
-    .any(phrase => clock_words.name_a_clock(terms_in(date_labels.other_words(phrase))))
+    .any(phrase => clock_words.name_a_clock(terms_in(date_labels.without_labels(phrase))))
 }
 
 fn names_other_time(parts: [Text], scale: TimeScale) -> Bool {
@@ -212,7 +178,7 @@ fn read_line(number: Int, words: [Text], heading: Heading, chosen: TimeScale?) -
       and result.scale == clock_for(label_of(words), heading.scale_for(label_of(words)), chosen)
   }
 
-  var rest = other_words(words)
+  var rest = without_clocks(words)
   (terms, parts) = (terms_in(words), parts_of(words.join(" ")))
   own = clock_words.named_by_line(terms)
   if own.size > 1 { refuse("it names more than one clock") }
@@ -320,5 +286,3 @@ fn take_calendar(first: Str, edit words: List<Text>) -> Notation {
   moment = time.parse(text) else time.parse("{bare}Z") else time.parse("{bare}:00Z")
   :calendar(moment else refuse("write a date and its time as 2026-12-30 21:14:05"))
 }
-
-pub fn refuse(reason: Str) -> never { fail Unreadable { reason } }

@@ -3,9 +3,11 @@ import ../sky/dates
 import ../working/clock { TimeScale }
 import ./cells
 import ./kind_words
-import ./lines { Line, Problem, refuse }
+import ./lines { Line }
+import ./refusals { Problem, refuse }
 import ./repeats
 import ./star { Brightness, Curve, Kind, Measure, Observation, Reading, Star, Timing, TimingError }
+import ./words { holds_time, number_in }
 
 // About four minutes, which is usual for a timing made by eye.
 pub const assumed_error = 0.003
@@ -101,7 +103,7 @@ fn lines_of_timings(text: Str, chosen: TimeScale?) -> (List<Line>, List<Problem>
 // A line with a second date may be a heading, such as "HJD 2450000.0 to 2455000.0".
 fn is_one_timing(line: Line) -> Bool {
   _ = timing_on(line, :primary) catch _ { return false }
-  not line.rest.any(word => lines.holds_time(word))
+  not line.rest.any(word => holds_time(word))
 }
 
 fn timing_on(line: Line, unmarked: Kind) -> PastedTiming {
@@ -141,7 +143,7 @@ const figures = ascii_set("0123456789.")
 // The uncertainty that these words begin with, if they do.
 fn stated_error(words: [Text]) -> F64? {
   first = try words.first()
-  stated = lines.number_in(first)
+  stated = number_in(first)
   number_end = first.bytes.skip(0, figures)
   is_misleading = if stated is some(number) {
     // A whole number counts in the time's last digit, as in 2451234.5123(1), or is another column.
@@ -231,8 +233,7 @@ fn reading_on(line: Line, middle: Line) -> Reading {
     refuse("it's over a day from the others, so paste one eclipse at a time")
   }
 
-  number =
-    lines.number_in(line.rest.first() else "") else refuse("there's no brightness after the time")
+  number = number_in(line.rest.first() else "") else refuse("there's no brightness after the time")
   brightness = Brightness.of(number) else refuse("that brightness is too large")
   Reading { time: line.time, brightness, line: line.number }
 }

@@ -1,5 +1,5 @@
 // The parts that the forms for pasting timings and readings share.
-import ../notebook/lines { Problem }
+import ../notebook/refusals { Problem }
 import ../notebook/star { Kind }
 import ../working/clock { TimeScale }
 import ./star_form { ClockChoice }
