@@ -9,6 +9,7 @@ import ../figures/orbit { Orbit, YearlySwing }
 import ../figures/plot { Figure }
 import ../notebook/paste
 import ../notebook/star { Kind }
+import ../notebook/timing_fields
 import ../parts/paste_box { PasteBox }
 import ../parts/working { Value }
 import ../sky/correction
@@ -34,7 +35,7 @@ pub view ClocksChapter() {
     "Give each line a time of mid-eclipse, and then, if you have them, its uncertainty in days, a "
     "mark for its kind and a label. The marks are I, Min I, p, pri or primary, and II, Min II, s, "
     "sec or secondary. A line with no mark is of the kind that you choose, and one with no "
-    "uncertainty is given {paste.assumed_error} d."
+    "uncertainty is given {timing_fields.assumed_error} d."
   </p>
   <TimingsForm/>
 }
@@ -215,7 +216,7 @@ view TimingsForm() {
     if @assumed > 0 {
       <p class="assumed">
         "{@assumed.with_noun("timing", "timings")} with no uncertainty will get "
-        "{paste.assumed_error} d."
+        "{timing_fields.assumed_error} d."
       </p>
     }
     <div class="row">

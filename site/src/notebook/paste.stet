@@ -2,15 +2,12 @@
 import ../sky/dates
 import ../working/clock { TimeScale }
 import ./cells
-import ./kind_words
 import ./lines { Line }
 import ./refusals { Problem, refuse }
 import ./repeats
-import ./star { Brightness, Curve, Kind, Measure, Observation, Reading, Star, Timing, TimingError }
+import ./star { Brightness, Curve, Kind, Measure, Observation, Reading, Star, Timing }
+import ./timing_fields
 import ./words { holds_time, number_in }
-
-// About four minutes, which is usual for a timing made by eye.
-pub const assumed_error = 0.003
 
 // A curve is of one eclipse, so it can't run on for longer than this, in days.
 const longest_curve = 2.0
@@ -107,64 +104,15 @@ fn is_one_timing(line: Line) -> Bool {
 }
 
 fn timing_on(line: Line, unmarked: Kind) -> PastedTiming {
-  var words = copy line.rest
-  leading = kind_words.take_mark(edit words)
-  is_error_missing = cells.skip_missing(edit words)
-  words.retain(word => not cells.is_missing(word))
-  stated = if is_error_missing { none } else { stated_error(words) }
-  error = TimingError.of(stated else assumed_error)
-    else refuse("an uncertainty is in days, from 0.000001 to 1")
-  if stated is not none { _ = words.remove(0) }
-  kind = leading else take_later_mark(edit words, is_error_missing) else unmarked
-  timing = Timing { time: line.time, error, is_error_assumed: stated is none }
-  PastedTiming { label: words.join(" "), scale: line.scale, timing, kind }
-}
-
-// A missing uncertainty may have another number between it and the mark, such as an O−C.
-fn take_later_mark(edit words: List<Text>, is_error_missing: Bool) -> Kind? {
-  if is_error_missing and words.first()?.to_float() is some(number) {
-    if is_unit_of(number.abs(), words.get(1) else "") { return none }
-    other = words.remove(0)
-    kind = kind_words.take_mark_after_error(edit words)
-    words.insert(0, other)
-    return kind
+  fields = timing_fields.read(line.rest)
+  timing = Timing {
+    time: line.time,
+    error: fields.error,
+    is_error_assumed: fields.is_error_assumed,
   }
 
-  kind_words.take_mark_after_error(edit words)
+  PastedTiming { label: fields.label, scale: line.scale, timing, kind: fields.mark else unmarked }
 }
-
-const short_units = [
-  "s", "sec", "secs", "second", "seconds", "m", "min", "mins", "minute", "minutes", "h", "hr",
-  "hour", "hours",
-]
-
-const figures = ascii_set("0123456789.")
-
-// The uncertainty that these words begin with, if they do.
-fn stated_error(words: [Text]) -> F64? {
-  first = try words.first()
-  stated = number_in(first)
-  number_end = first.bytes.skip(0, figures)
-  is_misleading = if stated is some(number) {
-    // A whole number counts in the time's last digit, as in 2451234.5123(1), or is another column.
-    first.to_int() is not none or is_unit_of(number, words.get(1) else "")
-  } else {
-    number_end > 0 and (is_short_unit(first[number_end..]) or first[number_end..] == "d")
-  }
-
-  if is_misleading {
-    refuse("write an uncertainty as a plain number of days, such as 0.0005")
-  }
-
-  stated
-}
-
-// No timing is good to under a tenth of a second, so after a smaller number, "s" marks a secondary.
-fn is_unit_of(number: F64, word: Str) -> Bool {
-  if word.lower_ascii() is "s" | "sec" { number >= 0.1 } else { is_short_unit(word) }
-}
-
-fn is_short_unit(word: Str) -> Bool { short_units.has(word.strip_suffix(".") else word) }
 
 // Each line has a time and a brightness. Any later columns are ignored.
 pub fn readings(text: Str, chosen: TimeScale?) -> Readings {
