@@ -36,7 +36,7 @@ pub fn of(subject: Star) -> Draft {
 pub fn Draft.read(self) -> (Text, Catalog) {
   // The epoch is stored with the clock that was found for it, which its own label may have settled.
   claim if succeeds {
-    lines.split(@epoch, @epoch_scale).0 is [line]
+    lines.on_one_clock(@epoch, @epoch_scale).0 is [line]
       and identical(result.1.epoch, line.time)
       and result.1.epoch_scale == line.scale
   }
@@ -47,7 +47,7 @@ pub fn Draft.read(self) -> (Text, Catalog) {
   declination = Declination.of(read_sixtieths(@declination) else 999.0)
     else refuse("Write the declination as +40 57 20, or in degrees as 40.956.")
 
-  (epochs, problems) = lines.split(@epoch, @epoch_scale)
+  (epochs, problems) = lines.on_one_clock(@epoch, @epoch_scale)
   [epoch] =
     epochs else refuse("The epoch can't be used: {problems.first()?.reason else "it has no date"}.")
 

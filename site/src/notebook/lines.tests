@@ -142,19 +142,19 @@ test "a heading with one clock for its epoch and another for its column names tw
 
 test "the times below a quoted date wait for a choice, even partway down" {
   text = "JD\n2461358.5\n# Epoch JD 2450000.0\n2461362.5"
-  expect split(text, none).0.map(it => it.number) == [2]
-  expect split(text, :hjd).0.map(it => (it.number, it.scale)) == [(4, :hjd)]
+  expect on_one_clock(text, none).0.map(it => it.number) == [2]
+  expect on_one_clock(text, :hjd).0.map(it => (it.number, it.scale)) == [(4, :hjd)]
 }
 
 test "short dates below a quoted MJD are still modified, once a clock is chosen" {
   text = each("# Epoch MJD 50000.0\n61360.0", "# Cloudy until MJD 61361\n61360.0")
   expect clocks_of(text, none).is_empty()
-  expect split(text, :hjd).0.map(it => (it.time, it.scale)) == [(:modified(61360.0), :hjd)]
+  expect on_one_clock(text, :hjd).0.map(it => (it.time, it.scale)) == [(:modified(61360.0), :hjd)]
   expect clocks_of("# MJD = JD - 2400000.5\n61360.0", none) == [:jd]
 }
 
 fn clocks_of(text: Str, chosen: TimeScale?) -> List<TimeScale> {
-  split(text, chosen).0.map(it => it.scale)
+  on_one_clock(text, chosen).0.map(it => it.scale)
 }
 
 test "a heading holds until the next one that speaks of clocks" {
@@ -163,7 +163,7 @@ test "a heading holds until the next one that speaks of clocks" {
 }
 
 test "a heading that settles no clock still says that its dates are modified, or in TT" {
-  expect split("MJD\n# Times are heliocentric\n61360.0", :hjd).0.map(it => it.time)
+  expect on_one_clock("MJD\n# Times are heliocentric\n61360.0", :hjd).0.map(it => it.time)
     == [:modified(61360.0)]
   expect clocks_of("JD (TT)\n# Times are heliocentric\n2461360.5", :hjd).is_empty()
   expect clocks_of("JD_UTC BJD_TDB\n2461360.5", :bjd) == [:bjd]
@@ -171,7 +171,8 @@ test "a heading that settles no clock still says that its dates are modified, or
 }
 
 test "names, notes in square brackets and a column called No. aren't taken for clocks" {
-  expect split("JD 2461360.5 [1] Helio de Bary", none).0.map(it => (it.scale, it.rest.join(" ")))
+  expect on_one_clock("JD 2461360.5 [1] Helio de Bary", none).0
+      .map(it => (it.scale, it.rest.join(" ")))
     == [(:jd, "[1] Helio de Bary")]
   expect clocks_of("No. Heliocentric JD\n2461360.5", none) == [:hjd]
 }
@@ -207,7 +208,7 @@ test "no remark, and no row that's left out, gives the times below it another cl
 
 test "each row that holds a time is either read or named, unless it's commented out" {
   for row in odd_rows(each("", "HJD")) {
-    expect (row, split("{row}\n2461358.5\n# {row}\n{row}", :hjd).1.map(it => it.line))
+    expect (row, on_one_clock("{row}\n2461358.5\n# {row}\n{row}", :hjd).1.map(it => it.line))
       == (row, [1, 4])
   }
 }

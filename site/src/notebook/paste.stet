@@ -6,8 +6,8 @@ import ./lines { Line }
 import ./refusals { Problem, refuse }
 import ./repeats
 import ./star { Brightness, Curve, Kind, Measure, Observation, Reading, Star, Timing }
-import ./timing_fields
-import ./words { holds_time, number_in }
+import ./timing_fields { Fields }
+import ./words { number_in }
 
 // A curve is of one eclipse, so it can't run on for longer than this, in days.
 const longest_curve = 2.0
@@ -19,25 +19,17 @@ pub data Readings { scale: TimeScale?, found: List<Reading>, problems: List<Prob
 // Each line has a time, and may go on with an uncertainty in days, a mark for its kind and a label.
 pub fn timings(text: Str, chosen: TimeScale?, unmarked: Kind = :primary) -> Timings {
   // Each timing has the time and the clock of one and the same line, and no line goes unmentioned.
-  spec read = lines_of_timings(text, chosen)
+  spec read = lines.of_timings(cells.filled(text), chosen)
   claim every pasted in result.found {
-    any line in read.0 {
-      identical(pasted.timing.time, line.time) and pasted.scale == line.scale
+    any timed in read.0 {
+      identical(pasted.timing.time, timed.0.time) and pasted.scale == timed.0.scale
     }
   }
 
   claim result.found.size + result.problems.size == read.0.size + read.1.size
 
-  (timed, unread) = lines_of_timings(text, chosen)
-  var found = List<PastedTiming>(), problems = unread
-  for line in timed {
-    found.push(timing_on(line, unmarked) catch e {
-      problems.push(Problem { line: line.number, reason: e.reason })
-      continue
-    })
-  }
-
-  Timings { found, problems: problems.sorted_by(it => it.line) }
+  (timed, problems) = lines.of_timings(cells.filled(text), chosen)
+  Timings { found: timed.map(((line, fields)) => timing_on(line, fields, unmarked)), problems }
 }
 
 // Returns how many were skipped, since the star or the paste had them already.
@@ -93,31 +85,16 @@ spec fn is_stored_as(pasted: PastedTiming, stored: Observation) -> Bool {
     and not stored.is_excluded
 }
 
-fn lines_of_timings(text: Str, chosen: TimeScale?) -> (List<Line>, List<Problem>) {
-  lines.split_mixed(cells.filled(text), chosen, is_one_timing)
-}
-
-// A line with a second date may be a heading, such as "HJD 2450000.0 to 2455000.0".
-fn is_one_timing(line: Line) -> Bool {
-  _ = timing_on(line, :primary) catch _ { return false }
-  not line.rest.any(word => holds_time(word))
-}
-
-fn timing_on(line: Line, unmarked: Kind) -> PastedTiming {
-  fields = timing_fields.read(line.rest)
-  timing = Timing {
-    time: line.time,
-    error: fields.error,
-    is_error_assumed: fields.is_error_assumed,
-  }
-
-  PastedTiming { label: fields.label, scale: line.scale, timing, kind: fields.mark else unmarked }
+fn timing_on(line: Line, fields: Fields, unmarked: Kind) -> PastedTiming {
+  Fields { mark, error, is_error_assumed, label } = fields
+  timing = Timing { time: line.time, error, is_error_assumed }
+  PastedTiming { label, scale: line.scale, timing, kind: mark else unmarked }
 }
 
 // Each line has a time and a brightness. Any later columns are ignored.
 pub fn readings(text: Str, chosen: TimeScale?) -> Readings {
   // A night has one clock, and that's the one that was found for each of its readings.
-  spec read = lines.split(cells.filled(text), chosen)
+  spec read = lines.on_one_clock(cells.filled(text), chosen)
   claim every reading in result.found {
     any line in read.0 {
       identical(reading.time, line.time) and result.scale == line.scale
@@ -126,7 +103,7 @@ pub fn readings(text: Str, chosen: TimeScale?) -> Readings {
 
   claim result.found.size + result.problems.size == read.0.size + read.1.size
 
-  (timed, unread) = lines.split(cells.filled(text), chosen)
+  (timed, unread) = lines.on_one_clock(cells.filled(text), chosen)
   var found = List<Reading>(), problems = unread
   in_order = timed.sorted_by(it => dates.julian_date(it.time))
 
