@@ -7,7 +7,8 @@ import ../analysis/eclipses { Eclipse }
 import ../desk
 import ../figures/orbit { Orbit, YearlySwing }
 import ../figures/plot { Figure }
-import ../notebook/paste
+import ../notebook/adding
+import ../notebook/pasted_timings
 import ../notebook/star { Kind }
 import ../notebook/timing_fields
 import ../parts/paste_box { PasteBox }
@@ -175,7 +176,7 @@ const example = """
   Geocentric 2026-12-28 02:14:05  0.001  My notebook
   """
 
-fn kinds_text(pasted: paste.Timings) -> Text {
+fn kinds_text(pasted: pasted_timings.Timings) -> Text {
   Kind.all
     .map(kind => pasted.found.count(it => it.kind == kind).with_noun(kind.name, kind.plural))
     .join(" and ")
@@ -183,7 +184,7 @@ fn kinds_text(pasted: paste.Timings) -> Text {
 
 view TimingsForm() {
   var typed = desk.typed_in(:timings)
-  live pasted = paste.timings(@typed.text, @typed.scale, unmarked: @typed.kind)
+  live pasted = pasted_timings.read(@typed.text, @typed.scale, unmarked: @typed.kind)
   live assumed = @pasted.found.count(it => it.timing.is_error_assumed)
 
   task remember {
@@ -195,7 +196,7 @@ view TimingsForm() {
   fn add() {
     timings = @pasted
     var repeats = 0
-    desk.change(subject => repeats = timings.add_to(edit subject))
+    desk.change(subject => repeats = adding.add_timings(edit subject, timings.found))
     skipped = if repeats > 0 { ", and skipped {repeats} that you had already" } else { "" }
     toasts.show("Added {(timings.found.size - repeats).with_noun("timing", "timings")}{skipped}.")
 

@@ -6,7 +6,8 @@ import ../analysis/mirror { Mirror }
 import ../desk
 import ../figures/light_curve { LightCurve, Mismatches }
 import ../figures/plot { Figure }
-import ../notebook/paste
+import ../notebook/adding
+import ../notebook/pasted_readings
 import ../notebook/star { Measure }
 import ../parts/paste_box { PasteBox }
 import ../parts/working { Value }
@@ -136,7 +137,7 @@ const example =
 
 view ReadingsForm(on.add) {
   var typed = desk.typed_in(:readings)
-  live pasted = paste.readings(@typed.text, @typed.scale)
+  live pasted = pasted_readings.read(@typed.text, @typed.scale)
   live original = desk.subject.original_of(:curve(@pasted.curve(@typed.measure)))?.label
   live is_enough = @pasted.found.size >= mirror.least_readings
   live can_add = @is_enough and @original is none
@@ -150,7 +151,13 @@ view ReadingsForm(on.add) {
   fn add() {
     if not @can_add { return }
     desk.change(
-      subject => @pasted.add_to(edit subject, @typed.name, @typed.measure, kind: @typed.kind)
+      subject => adding.add_night(
+        edit subject,
+        @pasted,
+        @typed.name,
+        @typed.measure,
+        kind: @typed.kind,
+      )
     )
     if @pasted.problems.is_empty() { @typed = desk.Typed { measure: @typed.measure } }
     on.add()

@@ -1,6 +1,7 @@
 // Tries every heading with every line's label and every choice of clock. Each is listed with what
 // the person who wrote it means.
-import ./paste
+import ./pasted_readings
+import ./pasted_timings
 
 fn beside_jd(word: Str) -> List<Text> {
   [
@@ -71,11 +72,11 @@ fn expect_read_as_meant(heading: Str, meaning: TimeScale?, chosen: TimeScale?) {
     for line in ["{own.written} 2461360.5 0.5 Smith", "2461360.5 0.5 {own.written} Smith"] {
       text = "{heading}\n{line}"
       wanted = meant(meaning, own, chosen)
-      timings = paste.timings(text, chosen)
+      timings = pasted_timings.read(text, chosen)
       expect (text, timings.found.first()?.scale) == (text, wanted)
       expect timings.found.size + timings.problems.size == 1
       expect timings.found.all(it => it.label == "Smith" and it.timing.error == 0.5)
-      expect paste.readings(text, chosen).scale == wanted
+      expect pasted_readings.read(text, chosen).scale == wanted
     }
   }
 }
@@ -270,9 +271,9 @@ fn numbered_headings(clock: Str) -> List<Text> {
 
 // The clock that the last line is given, as a timing and as a reading.
 fn last_clocks(text: Str, chosen: TimeScale?) -> (TimeScale?, TimeScale?) {
-  night = paste.readings(text, chosen)
+  night = pasted_readings.read(text, chosen)
   (
-    paste.timings(text, chosen).found.first_where(it => it.label == "Last")?.scale,
+    pasted_timings.read(text, chosen).found.first_where(it => it.label == "Last")?.scale,
     if night.found.any(it => it.line == text.lines().size) { night.scale } else { none },
   )
 }

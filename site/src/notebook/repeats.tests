@@ -2,7 +2,9 @@
 import time
 import ../analysis/helpers { star_timed_at }
 import ../working/clock { TimeScale }
-import ./paste
+import ./adding
+import ./pasted_readings
+import ./pasted_timings
 import ./star { Star }
 
 type Tick = Int where 0 <= it <= 40
@@ -39,7 +41,7 @@ test "a timing is skipped just if the star or its own paste has one within 0.000
       "{if stamp.form == :modified { "" } else { label(scale) }} {written(stamp)}"
     })
 
-    pasted = paste.timings(text.join("\n"), :jd)
+    pasted = pasted_timings.read(text.join("\n"), :jd)
     expect pasted.found.size == rows.size
     var seen = copy stored, repeats = 0
     for (stamp, _) in rows {
@@ -47,11 +49,11 @@ test "a timing is skipped just if the star or its own paste has one within 0.000
       seen.push(stamp)
     }
 
-    expect pasted.add_to(edit subject) == repeats
+    expect adding.add_timings(edit subject, pasted.found) == repeats
     expect subject.observations.size == stored.size
     subject.toggle(Int(excluded) % 4)
     before = copy subject
-    expect pasted.add_to(edit subject) == rows.size and subject == before
+    expect adding.add_timings(edit subject, pasted.found) == rows.size and subject == before
   }
 }
 
@@ -66,9 +68,9 @@ fn has_most_of(longer: [Glimpse], shorter: [Glimpse]) -> Bool {
 }
 
 fn add_night(edit subject: Star, night: Night) {
-  pasted = paste.readings(night.map(it => "{written(it.stamp)} {it.level}.0").join("\n"), :jd)
+  pasted = pasted_readings.read(night.map(it => "{written(it.stamp)} {it.level}.0").join("\n"), :jd)
   expect pasted.found.size == night.size
-  pasted.add_to(edit subject, "", :flux)
+  adding.add_night(edit subject, pasted, "", :flux)
 }
 
 test "a night is refused just if a stored one shares over half of the shorter one's readings" (
@@ -91,7 +93,7 @@ test "a night is refused just if a stored one shares over half of the shorter on
 test "a brightness of −0 is the same as one of 0" {
   var subject = star_timed_at([])
   for night in ["2461360.1 0.0\n2461360.2 -0.0\n2461360.3 0.0", "2461360.1 -0.0\n2461360.2 0.0"] {
-    paste.readings(night, :jd).add_to(edit subject, "", :magnitude)
+    adding.add_night(edit subject, pasted_readings.read(night, :jd), "", :magnitude)
   }
 
   expect subject.observations.size == 1

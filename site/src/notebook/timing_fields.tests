@@ -1,7 +1,7 @@
-import ./paste
+import ./pasted_timings
 
 test "an uncertainty of one in the last digit isn't a whole day" {
-  expect paste.timings("2451234.5123(1)", :hjd).found.is_empty()
+  expect pasted_timings.read("2451234.5123(1)", :hjd).found.is_empty()
 }
 
 // None means that the line has to be refused.
@@ -16,7 +16,7 @@ test "an uncertainty is read as the days that were meant, or else refused" {
   ]
 
   for (written, days) in ways {
-    pasted = paste.timings("2451234.5123{written}", :hjd)
+    pasted = pasted_timings.read("2451234.5123{written}", :hjd)
     expect (written, pasted.found.first()?.timing.error) == (written, days)
   }
 }
@@ -39,7 +39,7 @@ test "a mark wins over the choice, on either side of the uncertainty and in any 
       for (place, error) in places {
         mark = if is_upper { word.upper_ascii() } else { word }
         text = "2450003.0 {place.replace("_", mark)} CCD"
-        found = paste.timings(text, :hjd, unmarked: chosen).found
+        found = pasted_timings.read(text, :hjd, unmarked: chosen).found
         expect (text, found.map(it => (it.kind, it.timing.error, it.label)))
           == (text, [(kind, error, "CCD")])
       }
@@ -50,7 +50,7 @@ test "a mark wins over the choice, on either side of the uncertainty and in any 
 test "a word that's elsewhere, or only like a mark, stays in the label" (chosen: Kind) {
   for label in ["S. Jones", "Smith II", "III", "Min", "Min III", "I.", "Prime", "d Smith"] {
     text = "# Secondary minima\nHJD Min II\n2450003.0 0.001 {label}\n2450005.0 {label}"
-    found = paste.timings(text, :hjd, unmarked: chosen).found
+    found = pasted_timings.read(text, :hjd, unmarked: chosen).found
     expect found.map(it => (it.kind, it.label)) == [(chosen, "{label}"), (chosen, "{label}")]
   }
 }
@@ -65,7 +65,7 @@ test "a unit isn't taken for a mark, and only a line's first mark counts" {
   ]
 
   for (written, kind) in ways {
-    pasted = paste.timings("2450003.0 {written}", :hjd)
+    pasted = pasted_timings.read("2450003.0 {written}", :hjd)
     expect (written, pasted.found.first()?.kind) == (written, kind)
   }
 }
@@ -82,7 +82,7 @@ test "a timing with no uncertainty gets the usual one, and keeps its mark" {
   ]
 
   for (line, error, kind) in ways {
-    found = paste.timings("HJD,error,O-C\n{line}", none).found
+    found = pasted_timings.read("HJD,error,O-C\n{line}", none).found
     expect (line, found.map(it => (it.timing.error, it.kind))) == (line, [(error, kind)])
   }
 }
