@@ -13,6 +13,7 @@ import ../working/typeset { Piece }
 import ./doubt { Doubts }
 import ./forecast { Model, Outlook }
 import ./helpers { epoch, star_timed_at, use_slipped, with_secondaries }
+import ./lateness
 import ./study { Study }
 import ./verdict { Verdict }
 
@@ -31,7 +32,7 @@ fn results_of(subject: Star) -> List<Quantity> {
 
 fn conclusions_of(found: Study) -> List<Quantity> {
   var all = List<Quantity>()
-  if verdict.lateness(found) is some(late) {
+  if lateness.of(found) is some(late) {
     all += [late.drift, late.drift_error, late.remainder]
     if found.adopted.parabola is some(curve) {
       (period, error) = curve.period_at(late.row.cycle)

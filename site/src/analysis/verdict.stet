@@ -1,13 +1,13 @@
 // Did the star change, or did the arithmetic slip? The dull explanations are tried first, and the
 // star is only said to have changed when none of them will do.
 import ../sky/sun { Direction }
-import ../working/quantity { Quantity, recipe, work }
 import ./changing { Changing }
 import ./cycles { Gap, Row }
 import ./eclipses { Ephemeris }
 import ./forecast { Model }
+import ./lateness { Lateness }
 import ./quick_fit { Fit, Point, Shape }
-import ./shift { Shift }
+import ./shift
 import ./study { Solution, Study }
 import ./doubt
 
@@ -22,16 +22,6 @@ pub type Verdict =
   | drifted
   | on_time
 
-// The latest eclipse's O−C, split into what a fitted model explains and what's left, in minutes.
-// A secondary's fitted shift is kept apart from the drift, since it's no fault of the period.
-pub data Lateness {
-  row: Row,
-  drift: Quantity,
-  drift_error: Quantity,
-  shift: Shift?,
-  remainder: Quantity,
-}
-
 // An explanation has to bring the scatter well under `quick_fit.worst_excess`.
 const good_excess = 2.0
 
@@ -42,16 +32,6 @@ pub const convincing = 3.0
 const glaring = 5.0
 
 const most_wrong_clocks = 8
-
-const drift = recipe(
-  "Drift of the starting ephemeris",
-  "d(T, C) = (T - C) * 1440",
-  "min",
-  :places(1),
-  note: "How far the fitted period has run from the starting one by this cycle.",
-)
-
-const remainder = recipe("Lateness that's left over", "r(O, T) = (O - T) * 1440", "min", :places(1))
 
 pub fn reach(found: Study) -> Verdict {
   // Nothing else is concluded while a gap is in doubt.
@@ -117,7 +97,7 @@ fn displacement(solution: Solution, gaps: [Gap], ephemeris: Ephemeris, held: Ver
 fn judge(solution: Solution, ephemeris: Ephemeris) -> Verdict {
   claim result is not :count_in_doubt | :displaced(_)
 
-  late = lateness_in(solution, ephemeris, :steady) else return :too_few
+  late = lateness.by_count(solution, ephemeris, :steady) else return :too_few
   curve = solution.parabola else return :too_few
   (used, line) = (solution.used_rows(), solution.line_shape())
   if used.size <= line.bent().unknowns { return :too_few }
@@ -201,24 +181,6 @@ pub table rejects(conclusion: Verdict, model: Model) -> Bool {
   :changed                     | :changing => false
   :drifted or :on_time         | _         => false
   :too_few or :count_in_doubt  | _         => false
-}
-
-pub fn lateness(found: Study, model: Model = :steady) -> Lateness? {
-  lateness_in(found.adopted, found.ephemeris, model)
-}
-
-fn lateness_in(solution: Solution, ephemeris: Ephemeris, model: Model) -> Lateness? {
-  row = try solution.used_rows().last()
-  (unshifted, drift_error) = try model.predict(solution, row.cycle, :primary)
-  (fitted, _) = try model.predict(solution, row.cycle, row.eclipse.kind)
-  expected = work(cycles.calculated, [row.cycle, ephemeris.epoch, ephemeris.period])
-  Lateness {
-    row,
-    drift: work(drift, [unshifted, expected]),
-    drift_error,
-    shift: if row.eclipse.kind == :secondary { model.shift_in(solution) } else { none },
-    remainder: work(remainder, [row.eclipse.at_sun, fitted]),
-  }
 }
 
 fn excess(points: [Point], line: Shape) -> F64 {
@@ -349,12 +311,11 @@ fn without(points: [Point], position: Int) -> List<Point> {
   points[..position] + points[position + 1..]
 }
 
-pub proof fn excluded_rows_sway_no_verdict(a: Study, b: Study, model: Model) {
+pub proof fn excluded_rows_sway_no_verdict(a: Study, b: Study) {
   require a.adopted.agrees_with(b.adopted)
   require identical(a.ephemeris, b.ephemeris),
     identical(a.gaps, b.gaps),
     identical(a.doubts, b.doubts)
 
-  claim if lateness(a, model) returns x and lateness(b, model) returns y { identical(x, y) }
   claim if reach(a) returns x and reach(b) returns y { x == y }
 }

@@ -36,12 +36,6 @@ test "nothing is concluded from too few timings, or over a doubtful count" {
     == :count_in_doubt
 }
 
-test "lateness is split between the drift and what's left" {
-  late = lateness(study.of(star_timed_at([0.0, 200.0, 400.06]))) else panic("no fit")
-  expect (late.row.minutes.numeral, late.drift.numeral, late.remainder.numeral)
-    == ("86.4", "72.0", "14.4")
-}
-
 test "a slight bend that many timings share isn't blamed on one of them" {
   days = List.filled_by(100, i => 200.0 * F64(i) + 0.0000015 * F64(i * i))
   expect verdict_on(star_timed_at(days)) == :changed
@@ -149,16 +143,6 @@ test "a fitted phase takes one more timing to test the period" {
   four = with_secondaries(star_timed_at([0.0, 21.0, 61.0, 100.0]), [2, 3])
   five = with_secondaries(star_timed_at([0.0, 21.0, 61.0, 100.0, 120.0]), [2, 3])
   expect [four, fitted(four), fitted(five)].map(verdict_on) == [:on_time, :too_few, :on_time]
-}
-
-test "a late secondary's lateness is split between the drift, the shift and what's left" {
-  late = lateness(study.of(fitted(eccentric([3, 12], 0.01, i => 0.001 * i)))) else panic("no fit")
-  expect (
-    late.row.minutes.numeral,
-    late.drift.numeral,
-    late.shift?.minutes.numeral,
-    late.remainder.numeral,
-  ) == ("30.2", "15.8", "14.4", "0.0")
 }
 
 test "a displacement is told from a change, and doesn't hide one" {

@@ -1,6 +1,7 @@
 // The first page: how late the last eclipse was, and whose fault that is.
+import ../analysis/lateness { Lateness }
 import ../analysis/study { Solution }
-import ../analysis/verdict { Lateness, Verdict }
+import ../analysis/verdict { Verdict }
 import ../desk
 import ../figures/diagram { Diagram }
 import ../figures/plot { Figure }
@@ -34,7 +35,7 @@ table next_step(conclusion: Verdict) -> (Chapter, Str) {
 }
 
 pub view Findings() {
-  live lateness = verdict.lateness(desk.found, model: desk.conclusion.model())
+  live latest = lateness.of(desk.found, model: desk.conclusion.model())
 
   (chapter, advice) = next_step(desk.conclusion)
 
@@ -45,7 +46,7 @@ pub view Findings() {
   </hgroup>
   <LeftOut/>
   if desk.conclusion is :displaced(_) { <div><FitButton/></div> }
-  if @lateness is some(late) { <Balance late={late}/> }
+  if @latest is some(late) { <Balance late={late}/> }
   <EpochDoubt/>
   <PhaseHeld/>
   if not desk.found.adopted.rows.is_empty() {

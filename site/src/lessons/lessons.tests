@@ -1,10 +1,11 @@
+import ../analysis/lateness
 import ../analysis/study
 import ../analysis/verdict { Verdict }
 
 fn verdict_on(subject: Star) -> Verdict { verdict.reach(study.of(subject)) }
 
 fn minutes_late(lesson: Lesson) -> F64? {
-  verdict.lateness(study.of(lesson.star()))?.row.minutes.number.round()
+  lateness.of(study.of(lesson.star()))?.row.minutes.number.round()
 }
 
 test "RW Felis is twenty minutes late because it changed, at the rate that was built in" {
