@@ -2,9 +2,9 @@
 import json
 import storage
 import extra/undo
-import ./analysis/old_saves
 import ./analysis/study
 import ./analysis/verdict
+import ./first_edition/old_saves
 import ./notebook/shelf { Shelf }
 import ./notebook/star { Kind, Measure, Star }
 import ./working/clock { TimeScale }

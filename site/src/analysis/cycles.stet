@@ -221,8 +221,9 @@ pub fn for_kind(method: Recipe, kind: Kind) -> Recipe {
   if kind == :primary { method } else { quantity.retitled(method, whole_cycles) }
 }
 
-fn nearest_to(used: [Eclipse], date: Quantity) -> Int? {
-  distances = used.map(it => (it.at_sun.number - date.number).abs())
+// The position of the eclipse that's nearest to a heliocentric date.
+pub fn nearest_to(all: [Eclipse], date: Quantity) -> Int? {
+  distances = all.map(it => (it.at_sun.number - date.number).abs())
   distances.find(try distances.min())
 }
 

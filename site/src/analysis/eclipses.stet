@@ -48,8 +48,6 @@ pub type Eclipse {
   claim correction.is_on(@seen, @scale) and correction.is_on(@at_sun, :hjd)
   claim correction.is_moved_to_sun(@at_sun, @seen)
 
-pub fn Eclipse.restored(self) -> Eclipse { Eclipse { ..self, is_excluded: false } }
-
 pub type Outcome = timed(Mirror) | untimed(Trouble)
 
 pub data Night {

@@ -98,25 +98,23 @@ pub fn number(rival: Rival, all: [Eclipse], ephemeris: Ephemeris) -> (List<Quant
   if all.all(it => not it.is_excluded) { return (tally.counts, tally.rows) }
 
   var numbers = number_around(tally.posts, rival.marks, all, ephemeris)
-  for aside in tally.asides {
-    invariant if are_distinct(rival.marks) {
-      every i, mark in rival.marks {
-        has_aside(rival, mark.id) or identical(numbers.get(mark.id), some(tally.posts[i].orbit))
-      }
-    }
+  number_asides(edit numbers, rival, tally)
+  (tally.counts, cycles.with_excluded(all, tally.rows, ephemeris, it => orbit_of(it, numbers)))
+}
 
-    detail = "As they stood for this excluded timing, when an earlier workbench saved the star."
-    count = given(
-      "Cycles counted",
-      "{Int(aside.cycle) - rival.marks[0].cycle}",
-      :plain("cycles"),
-      :entered,
-      detail,
-    )
-    numbers[aside.id] = cycles.forward(tally.posts[0].orbit, count, aside.kind)
+// Only a rival from the first edition has asides. They're numbered here, and not as its save is
+// opened, since each holds just while its timing is excluded, and counts from today's first post.
+fn number_asides(edit numbers: Map<Int, Quantity>, rival: Rival, tally: Tally) {
+  claim every id: Int {
+    tally.asides.any(it => it.id == id) or identical(numbers.get(id), (old numbers).get(id))
   }
 
-  (tally.counts, cycles.with_excluded(all, tally.rows, ephemeris, it => orbit_of(it, numbers)))
+  detail = "As they stood for this excluded timing, when an earlier workbench saved the star."
+  for aside in tally.asides {
+    apart = Int(aside.cycle) - rival.marks[0].cycle
+    count = given("Cycles counted", "{apart}", :plain("cycles"), :entered, detail)
+    numbers[aside.id] = cycles.forward(tally.posts[0].orbit, count, aside.kind)
+  }
 }
 
 fn number_used(rival: Rival, used: [Eclipse], ephemeris: Ephemeris) -> Tally {

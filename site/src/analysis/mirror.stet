@@ -1,5 +1,8 @@
 // Finds mid-eclipse by Kwee and van Woerden's method: reflect the curve in three trial times,
 // measure how badly each reflection matches, and take the bottom of the parabola through the three.
+//
+// Take care with `samples`, `are_enough`, `levels_of`, `Grid` and `Plan`. Old saves are still timed
+// through them, by first_edition/old_nights.stet, so a change there can renumber an old save.
 import ../notebook/star { Curve, Measure, Reading }
 import ../sky/correction { is_on }
 import ../sky/dates
@@ -9,7 +12,6 @@ import ../working/quantity {
   Quantity, Recipe, add_up, date_recipe, given, on_clock, recipe, whole, work,
 }
 import ./cadence
-import ./old_search
 import ./scatter { Level }
 import ./symmetry { Node }
 
@@ -181,28 +183,17 @@ fn middle_of(used: [Sample], measure: Measure, scale: TimeScale) -> Mirror {
   fail Trouble.no_dip
 }
 
-// The time, if any, that the first edition gave a night. Only old_saves.stet has a use for it.
-pub fn first_edition_middle(all: [Sample], measure: Measure, scale: TimeScale) -> F64? {
-  used = all.filter(sample => not sample.is_excluded)
-  if not are_enough(used) { return none }
-  grid = Grid(used, scale)
-  nodes = grid.nodes(levels_of(grid.used, measure), 4.0 * grid.step.number)
-  faintness = nodes.map(it => it.faintness)
-  (axis, apart) = (try old_search.best_axis(faintness), old_search.dip_width(faintness) / 8)
-  found = grid.mirror(Plan(nodes, axis, apart, nodes.size, 1), scale) catch _ { return none }
-  found.best.axis.number
-}
-
-fn are_enough(used: [Sample]) -> Bool {
+pub fn are_enough(used: [Sample]) -> Bool {
   Set.of(used.map(it => it.time.number.bits())).size >= least_readings
 }
 
-fn levels_of(used: [Sample], measure: Measure) -> List<Level> {
+pub fn levels_of(used: [Sample], measure: Measure) -> List<Level> {
   sign = if measure == :magnitude { 1.0 } else { -1.0 }
   used.map(it => Level { time: it.time.number, faintness: sign * it.brightness.number })
 }
 
-fn Grid.mirror(self, plan: Plan, scale: TimeScale) -> Mirror {
+// If this times other nights than it does today, or at other times, old saves can be renumbered.
+pub fn Grid.mirror(self, plan: Plan, scale: TimeScale) -> Mirror {
   claim if succeeds and @keeps_to(scale) { is_on(result.best.axis, scale) }
 
   // The mismatch isn't quite a parabola, which biases mirrors that stand off center. So the first
@@ -239,7 +230,7 @@ fn Parabola.bottom(self, method: Recipe) -> Quantity {
 }
 
 // The readings that are in use, and an even grid of times across them.
-type Grid { used: List<Sample>, step: Quantity, time_recipe: Recipe }
+pub type Grid { pub readonly used: List<Sample>, pub readonly step: Quantity, time_recipe: Recipe }
 
 spec fn Grid.keeps_to(self, scale: TimeScale) -> Bool {
   are_on(@used, scale) and identical(@time_recipe, on_clock(grid_time, scale))
@@ -247,16 +238,16 @@ spec fn Grid.keeps_to(self, scale: TimeScale) -> Bool {
 
 // Where the central mirror stands, how far off the other two do, and how far from a mirror each
 // pair is, all in grid steps.
-type Plan { axis: Int, stride: Int, reaches: List<Int> }
+pub type Plan { axis: Int, stride: Int, reaches: List<Int> }
 
-fn Grid.new(take used: List<Sample>, scale: TimeScale) -> Grid {
+pub fn Grid.new(take used: List<Sample>, scale: TimeScale) -> Grid {
   count = whole("Readings in use", used.size, "Those that aren't excluded or left out.")
   step = work(grid_step, [used[0].time, used[used.size - 1].time, count])
   Grid { used, step, time_recipe: on_clock(grid_time, scale) }
 }
 
 // The curve at each grid time. A line across a long gap, as for clouds, would be made-up data.
-fn Grid.nodes(self, levels: [Level], longest_pause: F64) -> List<Node> {
+pub fn Grid.nodes(self, levels: [Level], longest_pause: F64) -> List<Node> {
   List.filled_by(@used.size, k => {
     time = @node(k)
     next = @next_reading(time)
@@ -268,7 +259,7 @@ fn Grid.nodes(self, levels: [Level], longest_pause: F64) -> List<Node> {
   })
 }
 
-fn Plan.new(nodes: [Node], axis: Int, apart: Int, farthest: Int, frames: Int) -> Plan {
+pub fn Plan.new(nodes: [Node], axis: Int, apart: Int, farthest: Int, frames: Int) -> Plan {
   room = min(axis, nodes.size - 1 - axis)
   stride = apart.clamp(1, max(1, room / 4))
 

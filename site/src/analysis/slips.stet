@@ -6,7 +6,7 @@ import ./quick_fit { Point, Shape }
 const farthest = 10
 
 // `extra` more cycles in the gap at this position, and the χ² that comes of that.
-pub data Slip { position: Int, extra: Int, misfit: F64 }
+pub data TriedSlip { position: Int, extra: Int, misfit: F64 }
 
 // Five rows that any line or parabola fits just as it does a whole run of timings. Their columns
 // are the shift's, 1, the cycle, its square and the time, and only the upper triangle is ever
@@ -73,7 +73,7 @@ fn Summary.hides_bend(self) -> Bool {
   squares[square_column] <= quick_fit.rounding_share * squares.sum()
 }
 
-pub fn of(counts: [Int], points: [Point], shape: Shape) -> List<Slip> {
+pub fn of(counts: [Int], points: [Point], shape: Shape) -> List<TriedSlip> {
   // Each gap is slipped by up to ten cycles either way, though never below zero.
   claim every position, count in counts {
     every extra in -10..=10 { is_tried(result, points, position, count, extra) }
@@ -83,7 +83,7 @@ pub fn of(counts: [Int], points: [Point], shape: Shape) -> List<Slip> {
   (earlier, later) =
     (running_summaries(recounted, shape), running_summaries(recounted.reversed(), shape))
   steps = List.filled_by(counts.size, i => steps_in(ends_of(points, i), counts[i])).sum()
-  var all = List<Slip>()
+  var all = List<TriedSlip>()
   for position, count in counts {
     ends = ends_of(points, position)
     other_steps = steps - steps_in(ends, count)
@@ -104,7 +104,7 @@ pub fn of(counts: [Int], points: [Point], shape: Shape) -> List<Slip> {
         shape,
         eclipses,
       )
-      all.push(Slip { position, extra, misfit })
+      all.push(TriedSlip { position, extra, misfit })
     }
   }
 
@@ -120,13 +120,13 @@ fn steps_in(ends: Ends, count: Int) -> Int {
   if count == 0 and ends.from == ends.to { 0 } else { 1 }
 }
 
-spec fn is_tried(all: [Slip], points: [Point], position: Int, count: Int, extra: Int) -> Bool {
+spec fn is_tried(all: [TriedSlip], points: [Point], position: Int, count: Int, extra: Int) -> Bool {
   extra == 0
     or count + extra < ends_of(points, position).fewest()
     or any it in all { it.position == position and it.extra == extra }
 }
 
-pub fn Slip.applied_to(self, take counts: List<Int>) -> List<Int> {
+pub fn TriedSlip.applied_to(self, take counts: List<Int>) -> List<Int> {
   counts[@position] += @extra
   counts
 }

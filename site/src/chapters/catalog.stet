@@ -6,9 +6,9 @@ import uploads
 import widgets/dialog
 import widgets/toasts
 import ../analysis/cycles
-import ../analysis/old_saves
 import ../desk
 import ../figures/plot { Figure }
+import ../first_edition/old_saves
 import ../notebook/draft
 import ../notebook/star { Star }
 import ../parts/star_form { StarForm }

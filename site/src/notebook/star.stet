@@ -69,7 +69,8 @@ pub data Mark {
   is_lapsed: Bool = false,
 }
 
-// Extra cycles, or fewer, in whichever gap between timings has this heliocentric date in it.
+// How the first edition saved a rival: as extra cycles, or fewer, in whichever gap between timings
+// has this heliocentric date in it.
 pub data Slip { date: F64, cycles: i32 }
 
 // Each count of the cycles has a letter. Count A is always there, and has no marks.
@@ -81,9 +82,10 @@ pub table Letter | label: Str {
   e              | "E"
 }
 
-// Only the first edition saved `slips`, and old_saves.stet turns them into marks as a star is read.
-// `asides` has the cycles that it showed for excluded timings, which hold while they're excluded.
-// `phase` is the star's when the rival was kept, which it still counts from the epoch by.
+// Only the first edition saved `slips`, and first_edition/old_saves.stet turns them into marks as a
+// star is read. `asides` has the cycles that it showed for excluded timings, which hold while
+// they're excluded. `phase` is the star's when the rival was kept, which it still counts from the
+// epoch by.
 pub data Rival {
   letter: Letter,
   marks: List<Mark> = [],

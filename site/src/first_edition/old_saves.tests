@@ -1,7 +1,7 @@
 // The numbers that these stars open with were taken from the first edition.
+import ../analysis/helpers { epoch, star_timed_at }
+import ../analysis/study
 import ../notebook/star { Curve, Reading }
-import ./helpers { epoch, star_timed_at }
-import ./study
 
 fn opened(take subject: Star, slip_day: F64) -> Star {
   subject.rivals = [Rival { letter: :b, slips: [Slip { date: epoch + slip_day, cycles: 1 }] }]
@@ -36,6 +36,15 @@ test "an old slip isn't lost because a timing at the end of its gap was excluded
   expect numbers(subject) == [0, 1000]
   for id in excluded { subject.toggle(id) }
   expect numbers(subject) == [0, 1001]
+}
+
+test "an old rival whose timings were all excluded is numbered from the one nearest the epoch" {
+  var subject = star_timed_at([-2000.8, 0.0, 2000.8])
+  for id in 1..=3 { subject.toggle(id) }
+  subject = opened(subject, -1000.4)
+  expect numbers(subject) == [-1000, 0, 1000]
+  for id in 1..=3 { subject.toggle(id) }
+  expect numbers(subject) == [-1001, 0, 1000]
 }
 
 test "removing a timing that an old save had excluded renumbers no other" {

@@ -1,11 +1,30 @@
-// The first edition's search for a dip, which timed some noise and missed some eclipses. An old
-// save's counts depended on which nights it timed, so it's kept as it was, only for old_saves.stet.
+// Times a night as the first edition did, which timed some noise and missed some eclipses. An old
+// save's counts depended on which nights it timed and when, so these answers must never change.
+//
+// Only the search for a dip is the first edition's own. The mirroring is today's, from mirror.stet,
+// since it still gives the same times. old_nights.tests pins those. If a change to mirror.stet
+// fails that test, copy the mirroring here as it was, and leave the test's times alone.
+import ../analysis/mirror { Grid, Plan }
+import ../notebook/star { Curve }
+import ../working/clock { TimeScale }
 
 // Noise alone scores about 1, a plain slope 2, and a perfect mirror image 0.
 const worst_score = 0.35
 
+// The Julian date of mid-eclipse, on the night's own clock, if the first edition gave it one.
+pub fn middle_of(curve: Curve, scale: TimeScale) -> F64? {
+  used = mirror.samples(curve, scale, "").filter(sample => not sample.is_excluded)
+  if not mirror.are_enough(used) { return none }
+  grid = Grid(used, scale)
+  nodes = grid.nodes(mirror.levels_of(grid.used, curve.measure), 4.0 * grid.step.number)
+  faintness = nodes.map(it => it.faintness)
+  (axis, apart) = (try best_axis(faintness), dip_width(faintness) / 8)
+  found = grid.mirror(Plan(nodes, axis, apart, nodes.size, 1), scale) catch _ { return none }
+  found.best.axis.number
+}
+
 // `faintness` is evenly spaced in time. Returns the position of the best axis, if there's a dip.
-pub fn best_axis(faintness: [F64]) -> Int? {
+fn best_axis(faintness: [F64]) -> Int? {
   var best: Int? = none, best_score = worst_score
   margin = max(5, faintness.size / 10)
   for axis in margin..faintness.size - margin {
@@ -19,7 +38,7 @@ pub fn best_axis(faintness: [F64]) -> Int? {
 }
 
 // How many grid steps the dip is wide, at half its depth.
-pub fn dip_width(faintness: [F64]) -> Int {
+fn dip_width(faintness: [F64]) -> Int {
   halfway = ((faintness.min() else 0.0) + (faintness.max() else 0.0)) / 2.0
   faintness.count(it => it > halfway)
 }
