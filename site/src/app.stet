@@ -7,7 +7,6 @@ import ./chapters/approximations { Approximations }
 import ./chapters/catalog { CatalogChapter }
 import ./chapters/clocks { ClocksChapter }
 import ./chapters/coming { ComingChapter }
-import ./chapters/contents { Chapter, Link }
 import ./chapters/counting { CountingChapter }
 import ./chapters/findings { Findings }
 import ./chapters/nights { NightsChapter }
@@ -15,6 +14,7 @@ import ./chapters/periods { PeriodsChapter }
 import ./desk
 import ./notebook/draft { Draft }
 import ./notebook/star { Star }
+import ./parts/contents { Chapter, Link }
 import ./parts/star_form { StarForm }
 import ./parts/working { WorkingSheet }
 

@@ -1,5 +1,5 @@
 // The appendix: what the workbench takes for granted.
-import ./contents { Heading }
+import ../parts/contents { Heading }
 
 table Topic | title: Str {
   working   | "The working"

@@ -11,10 +11,10 @@ import ../figures/plot { Figure }
 import ../first_edition/old_saves
 import ../notebook/draft
 import ../notebook/star { Star }
+import ../parts/contents { Heading }
 import ../parts/star_form { StarForm }
 import ../parts/working { Value }
 import ../working/quantity { whole, work }
-import ./contents { Heading }
 
 pub view CatalogChapter() {
   var is_editing = false

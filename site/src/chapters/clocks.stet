@@ -11,12 +11,13 @@ import ../notebook/adding
 import ../notebook/pasted_timings
 import ../notebook/star { Kind }
 import ../notebook/timing_fields
+import ../parts/contents { Heading }
+import ../parts/observations { Dated, UseBox }
 import ../parts/paste_box { PasteBox }
 import ../parts/working { Value }
 import ../sky/correction
 import ../sky/dates
 import ../working/clock { TimeScale }
-import ./contents { Heading }
 
 pub view ClocksChapter() {
   live all = desk.found.adopted.rows.map(it => it.eclipse)
@@ -117,7 +118,7 @@ view Timings(all: [Eclipse]) {
           <button
             class="ghost icon small"
             aria-label="Remove {eclipse.seen.printed()}"
-            on.click={remove(eclipse.id)}
+            on.click={observations.remove(eclipse.id)}
           >
             <Icon name={icons.x}/>
           </button>
@@ -126,21 +127,6 @@ view Timings(all: [Eclipse]) {
     }
   </data_table.Table>
   <data_table.Footer table={@table}/>
-}
-
-pub view Dated(eclipse: Eclipse) {
-  <span class="dated" class.struck={eclipse.is_excluded}>
-    {dates.day_text(eclipse.seen.number)}" "<small>{eclipse.label}</small>
-  </span>
-}
-
-pub view UseBox(eclipse: Eclipse) {
-  <input
-    type="checkbox"
-    aria-label="Use {eclipse.seen.printed()}"
-    checked={not eclipse.is_excluded}
-    on.change={desk.change(it => it.toggle(eclipse.id))}
-  />
 }
 
 view Relabel(eclipse: Eclipse) {
@@ -163,11 +149,6 @@ view KindChoice(eclipse: Eclipse) {
   >
     for kind in Kind.all { <option value={kind.name}>{kind.label}</option> }
   </select>
-}
-
-pub fn remove(id: Int) {
-  desk.change(it => it.remove(id))
-  toasts.show("Removed. Undo brings it back.")
 }
 
 const example = """
@@ -224,10 +205,10 @@ view TimingsForm() {
       <button class="primary" disabled={@pasted.found.is_empty()}>
         {paste_box.button_text(@pasted.found.size, "timing", @pasted.problems)}
       </button>
-      for kind in TimeScale.all {
-        count = @pasted.found.count(it => it.scale == kind)
+      for scale in TimeScale.all {
+        count = @pasted.found.count(it => it.scale == scale)
         if count > 0 {
-          <span class="badge">"{count} on {kind.label}, {kind.meaning}"</span>
+          <span class="badge">"{count} on {scale.label}, {scale.meaning}"</span>
         }
       }
       if not @pasted.found.is_empty() { <span class="kinds">{kinds_text(@pasted)}</span> }

@@ -5,11 +5,11 @@ import time
 import ../analysis/forecast { Model, Outlook, Prediction, Shown }
 import ../analysis/verdict
 import ../desk
+import ../parts/contents { Heading, Link }
+import ../parts/counts { CountDoubt }
 import ../parts/working { Opens, Value }
 import ../sky/dates { Written }
 import ../sky/horizon { Latitude, Longitude, Site }
-import ./contents { Heading, Link }
-import ./counting { CountDoubt }
 import ./cutoff { LeftOut }
 import ./phase { FitButton, PhaseHeld }
 import ./schedule { Schedule, When }

@@ -6,9 +6,10 @@ import ../analysis/doubt { Standing }
 import ../desk
 import ../figures/plot { Figure }
 import ../figures/ruler { Ruler }
+import ../parts/contents { Heading }
+import ../parts/counts { EpochDoubt }
 import ../parts/working { Value }
 import ../sky/dates
-import ./contents { Heading, Link }
 import ./rivals { Rivals }
 
 const most_figures = 3
@@ -185,26 +186,4 @@ view Gaps() {
     }
   </data_table.Table>
   <data_table.Footer table={@table}/>
-}
-
-pub view EpochDoubt() {
-  if desk.found.epoch_gap is some(gap)
-      and (doubt.has_second_choice(gap) or doubt.is_off_beat(gap)) {
-    <p class="caution">
-      "The nearest timing is "<Value of={gap.span} error={gap.spread}/>
-      " from the starting epoch, and that count is doubtful. So every O−C may be out by the same "
-      "number of whole periods. That changes no fitted period or prediction."
-    </p>
-  }
-}
-
-// For the chapters whose results depend on the count.
-pub view CountDoubt() {
-  if desk.conclusion == :count_in_doubt {
-    <p class="caution">
-      "These results use count {desk.found.adopted.letter.label}, which is in doubt, and their "
-      "uncertainties don't allow for that. "
-      <Link to={:cycles}>"Compare the rival counts."</Link>
-    </p>
-  }
 }

@@ -6,10 +6,10 @@ import ../desk
 import ../figures/diagram { Diagram }
 import ../figures/plot { Figure }
 import ../lessons/lessons
+import ../parts/contents { Chapter, Link }
+import ../parts/counts { EpochDoubt }
 import ../parts/working { Value }
 import ../sky/dates
-import ./contents { Chapter, Link }
-import ./counting { EpochDoubt }
 import ./cutoff { LeftOut }
 import ./phase { FitButton, PhaseHeld }
 

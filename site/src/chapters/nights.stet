@@ -9,10 +9,10 @@ import ../figures/plot { Figure }
 import ../notebook/adding
 import ../notebook/pasted_readings
 import ../notebook/star { Measure }
+import ../parts/contents { Heading }
+import ../parts/observations
 import ../parts/paste_box { PasteBox }
 import ../parts/working { Value }
-import ./clocks
-import ./contents { Heading }
 
 pub view NightsChapter() {
   var chosen: Int? = none
@@ -31,7 +31,9 @@ pub view NightsChapter() {
         }
       </select>
       <span class="kind">"{night.kind.label} eclipse"</span>
-      <button class="ghost end" on.click={clocks.remove(night.id)}>"Remove this night"</button>
+      <button class="ghost end" on.click={observations.remove(night.id)}>
+        "Remove this night"
+      </button>
     </div>
     <OneNight key={night.id} night={night}/>
   }
@@ -184,8 +186,8 @@ view ReadingsForm(on.add) {
       <button class="primary" disabled={not @can_add}>
         {paste_box.button_text(@pasted.found.size, "reading", @pasted.problems)}
       </button>
-      if @pasted.scale is some(kind) {
-        <span class="badge">"On {kind.label}, {kind.meaning}"</span>
+      if @pasted.scale is some(scale) {
+        <span class="badge">"On {scale.label}, {scale.meaning}"</span>
         if not @is_enough { <span>{mirror.Trouble.too_few.advice}</span> }
         if @original is some(name) {
           <span>"You have this night already."</span>

@@ -9,11 +9,11 @@ import ../desk
 import ../figures/diagram { Diagram }
 import ../figures/offsets { Baseline }
 import ../figures/plot { Figure }
+import ../parts/contents { Heading }
+import ../parts/counts { CountDoubt, EpochDoubt }
+import ../parts/observations { Dated, UseBox }
 import ../parts/working { Value }
 import ../sky/dates
-import ./clocks { Dated, UseBox }
-import ./contents { Heading }
-import ./counting { CountDoubt, EpochDoubt }
 import ./cutoff { CutoffForm, LeftOut }
 import ./phase { PhaseChoice, PhaseHeld, ShiftFacts }
 

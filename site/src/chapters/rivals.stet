@@ -5,6 +5,7 @@ import ../desk
 import ../figures/axes { Axis, Frame }
 import ../figures/offsets
 import ../figures/plot { Dot, Plot }
+import ../parts/counts { UseCount }
 import ../parts/working { Value }
 import ./phase { ShiftFacts }
 
@@ -72,9 +73,7 @@ view Rival(solution: Solution) {
       if is_adopted {
         <strong>"In use"</strong>
       } else {
-        <button class="small" on.click={desk.change(it => it.adopted = letter)}>
-          "Use count {letter.label}"
-        </button>
+        <UseCount class="small" letter={letter}/>
       }
       if letter != :a {
         <button

@@ -3,10 +3,11 @@ import ../analysis/forecast { Occasion, Prediction }
 import ../desk
 import ../figures/axes { Frame }
 import ../figures/plot { Dot, Figure, Plot, Trace }
-import ../notebook/star { Kind, Letter }
+import ../notebook/star { Kind }
+import ../parts/contents { Link }
+import ../parts/counts { UseCount }
 import ../parts/working { Value }
 import ../sky/dates
-import ./contents { Link }
 import ./schedule { Schedule, When }
 
 const most_listed = 5
@@ -18,7 +19,7 @@ pub view Telling(all: [Occasion]) {
       <p class="ruling">
         "Of the counts that you've kept, only {winner.label} is still in the running. "
         if winner != desk.found.adopted.letter {
-          <UseButton letter={winner}/>
+          <UseCount class="primary" letter={winner}/>
         } else {
           <Link to={:cycles}>"See how each one fits."</Link>
         }
@@ -29,18 +30,14 @@ pub view Telling(all: [Occasion]) {
         "one that's still in the running to see which eclipses would tell them apart."
       </p>
       <div class="row">
-        for letter in forecast.contenders(desk.found) { <UseButton letter={letter}/> }
+        for letter in forecast.contenders(desk.found) {
+          <UseCount class="primary" letter={letter}/>
+        }
       </div>
     } else {
       <Advice all={all}/>
     }
   }
-}
-
-view UseButton(letter: Letter) {
-  <button class="primary" on.click={desk.change(it => it.adopted = letter)}>
-    "Use count {letter.label}"
-  </button>
 }
 
 view Advice(all: [Occasion]) {
