@@ -1,24 +1,31 @@
 import random
 import ../notebook/star { Brightness }
+import ./made_nights {
+  Uneven, burst_night, evenly, every_five_thousandths, in_bursts, in_eclipse, night, night_of,
+  noisy, spoiled, true_middle, unevenly_noisy, vee,
+}
 import ./v_nights { by_eye }
 
-const true_middle = 2460000.4321
-
-// A dip 0.8 mag deep, sampled from `start` days before its middle.
-fn night(count: Int, start: F64, span: F64, noise: F64 = 0.0, seed: Int = 1) -> List<Reading> {
-  var rng = random.new(seed)
-  List.filled_by(count, i => {
-    offset = span * F64(i) / F64(count - 1) - start
-    brightness = 10.0 + 0.8 * (-(offset / 0.03).powi(2)).exp() + noise * rng.normal()
-    Reading { time: :julian(true_middle + offset), brightness, line: i + 1 }
-  })
-}
+type Position = Int where 0 <= it <= 100
+type Hundredths = Int where -300 <= it <= 300
+type Length = Int where 41 <= it <= 400
+type Frames = Int where 1 <= it <= 15
+type Percent = Int where 0 <= it <= 85
 
 fn mirrored(readings: [Reading], measure: Measure = :magnitude) -> Mirror {
   find_middle(samples(Curve { measure, readings }, :jd, "Test"), measure, :jd)
 }
 
 fn seconds_off(found: Mirror) -> F64 { (found.best.axis.number - true_middle).abs() * 86400.0 }
+
+fn day_timed(readings: [Reading]) -> F64? {
+  found = mirrored(readings) catch _ { return none }
+  found.best.axis.number - 2461400.0
+}
+
+fn days_off(readings: [Reading], center: F64) -> F64 {
+  (mirrored(readings).best.axis.number - 2461400.0 - center).abs()
+}
 
 test "a clean eclipse is timed to a second or two, even if it's off center" {
   found = mirrored(night(each(40, 90, 400), each(0.05, 0.08, 0.13), 0.18))
@@ -87,29 +94,6 @@ test "any readings give a time among them, or a reason why not" (
   expect seconds_off(found) < 0.256 * 86400.0 and found.error.number > 0.0
 }
 
-// Magnitudes at these numbers of days after JD 2461400, to three places.
-fn night_of(days: [F64], magnitude: fn(Int, F64) -> F64) -> List<Reading> {
-  List.filled_by(days.size, i => Reading {
-    time: :julian((2461400.0 + days[i]).round_to(6)),
-    brightness: magnitude(i, days[i]).round_to(3),
-    line: i + 1,
-  })
-}
-
-fn evenly(count: Int, step: F64) -> List<F64> { List.filled_by(count, i => 0.5 + step * F64(i)) }
-
-// A straight fall to 1 at `center`, and a straight rise, each of which takes `reach` days.
-fn vee(day: F64, center: F64, reach: F64) -> F64 { max(0.0, 1.0 - (day - center).abs() / reach) }
-
-fn day_timed(readings: [Reading]) -> F64? {
-  found = mirrored(readings) catch _ { return none }
-  found.best.axis.number - 2461400.0
-}
-
-fn days_off(readings: [Reading], center: F64) -> F64 {
-  (mirrored(readings).best.axis.number - 2461400.0 - center).abs()
-}
-
 test "noise isn't timed, and nor is the flat start of a night that ends during the fall" {
   magnitudes = each(
     [
@@ -125,22 +109,8 @@ test "noise isn't timed, and nor is the flat start of a night that ends during t
   expect day_timed(readings) == none
 }
 
-fn spoiled(position: Int, magnitude: F64) -> List<Reading> {
-  night_of(evenly(101, 0.0025), (i, day) => {
-    true_magnitude = 10.0 + 0.3 * vee(day, 0.66, 0.05) + [0.0, 0.01, -0.01][i % 3]
-    if i == position { magnitude } else { true_magnitude }
-  })
-}
-
 test "one bad reading isn't timed in place of a good eclipse" {
   expect days_off(spoiled(10, 10.6), 0.66) < 0.001
-}
-
-// A night that runs from day 0.5 to 0.7, about magnitude 10.
-fn noisy(count: Int, scatter: F64, seed: Int, fading: fn(F64) -> F64) -> List<Reading> {
-  var rng = random.new(seed)
-  noise = List.filled_by(count, _ => scatter * rng.normal())
-  night_of(evenly(count, 0.2 / F64(count - 1)), (i, day) => 10.0 + fading(day) + noise[i])
 }
 
 test "no night is timed that's flat, or only falls, or only rises" {
@@ -151,9 +121,6 @@ test "no night is timed that's flat, or only falls, or only rises" {
     expect day_timed(noisy(count, 0.02, seed, day => 0.8 * vee(day, center, 0.07))) == none
   }
 }
-
-type Position = Int where 0 <= it <= 100
-type Hundredths = Int where -300 <= it <= 300
 
 test "one reading is never an eclipse, wherever it is and whatever it reads" (
   position: Position,
@@ -212,16 +179,10 @@ test "a short eclipse near either end of a long night is timed" {
   expect days_off(readings, center) < 0.0001
 }
 
-fn in_bursts(starts: [F64], frames: Int) -> List<F64> {
-  starts.flat_map(start => List.filled_by(frames, i => start + 0.0002 * F64(i)))
-}
-
 test "readings that come five at a time are timed" {
   days = in_bursts(List.filled_by(21, i => 0.52 + 0.008 * F64(i)), 5)
   expect days_off(night_of(days, (_, day) => 10.8 - 100.0 * (day - 0.6).powi(2)), 0.6) < 0.0002
 }
-
-type Length = Int where 41 <= it <= 400
 
 test "a whole eclipse is timed wherever it falls, in a night of any length" (
   count: Length,
@@ -231,16 +192,6 @@ test "a whole eclipse is timed wherever it falls, in a night of any length" (
   readings = night_of(evenly(count, 0.001), (_, day) => 10.0 + 0.5 * vee(day, center, 0.008))
   expect days_off(readings, center) < 0.0001
 }
-
-// A dip at day 0.6, in 21 bursts that are each up to two minutes early or late.
-fn burst_night(frames: Int, seed: Int, scatter: F64 = 0.0) -> List<Reading> {
-  var rng = random.new(seed)
-  days = in_bursts(evenly(21, 0.01).map(day => day + 0.003 * (rng.float() - 0.5)), frames)
-  noise = days.map(_ => scatter * rng.normal())
-  night_of(days, (i, day) => 10.0 + 0.6 * (-((day - 0.6) / 0.04).powi(2)).exp() + noise[i])
-}
-
-type Frames = Int where 1 <= it <= 15
 
 test "a whole eclipse is timed however many frames come together" (frames: Frames, seed: u16) {
   expect days_off(burst_night(frames, seed), 0.6) < 0.0002
@@ -283,8 +234,6 @@ test "a night with both eclipses in it is timed at the primary" {
   expect days_off(readings, 0.58) < 0.0005
 }
 
-type Percent = Int where 0 <= it <= 85
-
 test "of two whole eclipses, the deeper is timed, whichever comes first" (
   count: Length,
   secondary: Percent,
@@ -300,16 +249,12 @@ test "of two whole eclipses, the deeper is timed, whichever comes first" (
   expect days_off(readings, deep) < 0.005
 }
 
-fn every_five_thousandths(magnitudes: [F64]) -> List<Reading> {
-  night_of(List.filled_by(magnitudes.size, i => -0.25 + 0.005 * F64(i)), (i, _) => magnitudes[i])
-}
-
-const into_totality = List.filled(25, 10.0) + List.filled_by(10, i => 10.2 + 0.2 * F64(i)) + [
-  11.98, 11.99, 12.00, 11.99, 12.01, 12.02, 12.02, 12.01, 11.97, 11.97, 12.02, 12.00, 12.00, 11.97,
-  11.99,
-]
-
 test "a night that ends or starts in a noisy totality isn't timed, but the whole eclipse is" {
+  into_totality = List.filled(25, 10.0) + List.filled_by(10, i => 10.2 + 0.2 * F64(i)) + [
+    11.98, 11.99, 12.00, 11.99, 12.01, 12.02, 12.02, 12.01, 11.97, 11.97, 12.02, 12.00, 12.00,
+    11.97, 11.99,
+  ]
+
   expect day_timed(every_five_thousandths(into_totality)) == none
   expect day_timed(every_five_thousandths(into_totality.reversed())) == none
   whole = into_totality + List.filled_by(11, i => 12.0 - 0.2 * F64(i))
@@ -320,34 +265,6 @@ test "a flat night with a noisy dawn isn't timed" {
   dawn = [9.97, 9.95, 10.05, 10.02, 10.07, 9.96, 9.94, 10.03, 9.98]
   magnitudes = List.filled_by(40, i => 10.0 + 0.01 * F64(i % 2)) + dawn
   expect day_timed(every_five_thousandths(magnitudes)) == none
-}
-
-// Nights whose noise is four to six times as large in one part as in the rest.
-type Uneven = ends_in_totality | starts_in_totality | noisy_dawn | noisy_dusk | passing_haze
-
-// From 0 outside an eclipse to 1 in its totality, which lasts for 0.06 days each side of `center`.
-fn covered(day: F64, center: F64) -> F64 { min(1.0, 2.5 * vee(day, center, 0.1)) }
-
-// A night that runs from day 0.5 to 0.7, with this fading and this scatter at each time.
-fn unevenly_noisy(count: Int, seed: Int, at: fn(F64) -> (F64, F64)) -> List<Reading> {
-  var rng = random.new(seed)
-  noise = List.filled_by(count, _ => rng.normal())
-  night_of(evenly(count, 0.2 / F64(count - 1)), (i, day) => {
-    (fading, scatter) = at(day)
-    10.0 + fading + scatter * noise[i]
-  })
-}
-
-fn in_eclipse(share: F64, depth: F64) -> (F64, F64) { (depth * share, 0.005 + 0.025 * share) }
-
-fn Uneven.night(self, count: Int, seed: Int) -> List<Reading> {
-  unevenly_noisy(count, seed, day => match self {
-    :ends_in_totality => in_eclipse(covered(day, 0.7), 2.0)
-    :starts_in_totality => in_eclipse(covered(day, 0.5), 2.0)
-    :noisy_dawn => (0.0, if day > 0.67 { 0.04 } else { 0.01 })
-    :noisy_dusk => (0.0, if day < 0.53 { 0.04 } else { 0.01 })
-    :passing_haze => (0.0, if 0.58 < day < 0.62 { 0.04 } else { 0.01 })
-  })
 }
 
 test "noise is seldom timed, wherever in the night it's largest" {
