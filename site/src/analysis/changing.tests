@@ -1,5 +1,7 @@
 import ../notebook/star { Star }
-import ./helpers { eccentric_star, line_through, star_timed_at, uneven_star, with_secondaries }
+import ./helpers {
+  add_timing, eccentric_star, line_through, star_timed_at, uneven_star, with_secondaries,
+}
 
 test "the parabola agrees with the normal equations" {
   curve = fit(line_through(uneven_star()) else panic("no line")) else panic("no parabola")
@@ -38,7 +40,7 @@ test "with the phase fitted, the parabola and its shift agree with the normal eq
 test "two pairs of eclipses with one middle can't tell a bend from a shift" {
   (last, has_fit) = each((602.0, false), (604.0, true))
   var timed = with_secondaries(star_timed_at([0.0, 201.01, 401.0, last]), [2, 3])
-  expect timed.add("", :hjd, :timing(star.Timing { time: :julian(2450000.001), error: 0.0007 }))
+  expect add_timing(edit timed, 0.001, error: 0.0007)
   line = line_through(Star { ..timed, fits_phase: true }) else panic("no line")
   expect (fit(line) is not none) == has_fit
 }

@@ -1,5 +1,5 @@
-import ../notebook/star { Phase, Star, Timing }
-import ./helpers { epoch, star_timed_at, use_slipped, with_secondaries }
+import ../notebook/star { Phase, Star }
+import ./helpers { add_timing, star_timed_at, use_slipped, with_secondaries }
 import ./study
 import ./doubt
 
@@ -50,7 +50,7 @@ test "a gap's uncertainty grows with its length" {
 
 test "a gap's uncertainty allows for the timing at each end" {
   var timed = star_timed_at([0.0], error: 0.3)
-  expect timed.add("", :hjd, :timing(Timing { time: :julian(epoch + 2.0), error: 0.4 }))
+  expect add_timing(edit timed, 2.0, error: 0.4)
   expect study.of(timed).gaps.map(it => it.spread.numeral) == ["0.25"]
 }
 

@@ -52,7 +52,10 @@ test "no gap is trusted while a slip of up to ten cycles fits far better, whiche
   }
 }
 
-test "nor is one in a record with no order to it" (dates: [i16], extras: [Extra; 3]) {
+test "no gap is trusted while a slip fits far better, in a record with no order to it" (
+  dates: [i16],
+  extras: [Extra; 3],
+) {
   var subject = star_timed_at(dates.map(it => 2.0003 * F64(it)))
   expect_no_trusted_gap_is_beaten(study.of(subject))
   use_slipped(edit subject, gap => extras.get(gap) else 0)
@@ -81,7 +84,7 @@ test "a far slip is only settled if the ones next to it fit clearly worse" (
   if found.doubts.standings[2].is_trusted { expect is_clear }
 }
 
-test "nor is one among both kinds, with the phase held or fitted" (
+test "no gap is trusted while a slip fits far better, among both kinds, with the phase held or fitted" (
   dates: [i16; 7],
   extras: [Extra; 3],
   fits_phase: Bool,

@@ -6,6 +6,17 @@ import ./study
 
 pub const epoch = 2450000.0
 
+// Adds a heliocentric timing at this many days after the epoch. Returns false if it's a repeat.
+pub fn add_timing(
+  edit subject: Star,
+  day: F64,
+  error: TimingError = 0.001,
+  kind: Kind = :primary,
+) -> Bool {
+  timing = Timing { time: :julian((epoch + day).round_to(6)), error }
+  subject.add("", :hjd, :timing(timing), kind: kind)
+}
+
 // A star with heliocentric timings at these numbers of days after its epoch. Their ids start at 1.
 pub fn star_timed_at(
   days: [F64],
@@ -23,10 +34,7 @@ pub fn star_timed_at(
   }
 
   var made = Star { name: "Test", catalog }
-  for day in days {
-    _ = made.add("", :hjd, :timing(Timing { time: :julian((epoch + day).round_to(6)), error }))
-  }
-
+  for day in days { _ = add_timing(edit made, day, error: error) }
   made
 }
 
@@ -65,9 +73,7 @@ pub fn uneven_star() -> Star {
     (5200.088, 0.0002),
   ]
   var made = star_timed_at([])
-  for (day, error) in timings {
-    _ = made.add("", :hjd, :timing(Timing { time: :julian(epoch + day), error }))
-  }
+  for (day, error) in timings { _ = add_timing(edit made, day, error: error) }
 
   made
 }
@@ -78,7 +84,7 @@ pub fn eccentric_star() -> Star {
   made.toggle(3)
   secondaries: List<(F64, TimingError)> = [(80.722, 0.002), (3500.761, 0.0005), (4400.784, 0.001)]
   for (day, error) in secondaries {
-    _ = made.add("", :hjd, :timing(Timing { time: :julian(epoch + day), error }), kind: :secondary)
+    _ = add_timing(edit made, day, error: error, kind: :secondary)
   }
 
   (made.catalog.phase, made.fits_phase) = (0.35, true)

@@ -23,14 +23,18 @@ pub fn night_of(days: [F64], magnitude: fn(Int, F64) -> F64) -> List<Reading> {
   })
 }
 
-pub fn evenly(count: Int, step: F64) -> List<F64> { List.filled_by(count, i => 0.5 + step * F64(i)) }
+pub fn evenly(count: Int, step: F64) -> List<F64> {
+  List.filled_by(count, i => 0.5 + step * F64(i))
+}
 
 pub fn in_bursts(starts: [F64], frames: Int) -> List<F64> {
   starts.flat_map(start => List.filled_by(frames, i => start + 0.0002 * F64(i)))
 }
 
 // A straight fall to 1 at `center`, and a straight rise, each of which takes `reach` days.
-pub fn vee(day: F64, center: F64, reach: F64) -> F64 { max(0.0, 1.0 - (day - center).abs() / reach) }
+pub fn vee(day: F64, center: F64, reach: F64) -> F64 {
+  max(0.0, 1.0 - (day - center).abs() / reach)
+}
 
 pub fn every_five_thousandths(magnitudes: [F64]) -> List<Reading> {
   night_of(List.filled_by(magnitudes.size, i => -0.25 + 0.005 * F64(i)), (i, _) => magnitudes[i])
@@ -52,7 +56,8 @@ pub fn burst_night(frames: Int, seed: Int, scatter: F64 = 0.0) -> List<Reading> 
   night_of(days, (i, day) => 10.0 + 0.6 * (-((day - 0.6) / 0.04).powi(2)).exp() + noise[i])
 }
 
-// A night that runs from day 0.5 to 0.7, about magnitude 10, with this fading and this scatter at each time.
+// A night that runs from day 0.5 to 0.7, about magnitude 10, with this fading and this scatter at
+// each time.
 pub fn unevenly_noisy(count: Int, seed: Int, at: fn(F64) -> (F64, F64)) -> List<Reading> {
   var rng = random.new(seed)
   noise = List.filled_by(count, _ => rng.normal())

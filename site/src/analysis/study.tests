@@ -1,7 +1,7 @@
 import random
-import ../notebook/star { Curve, Kind, Mark, Phase, Reading, Timing }
+import ../notebook/star { Curve, Kind, Mark, Phase, Reading }
 import ./doubt { Standing }
-import ./helpers { epoch, star_timed_at, use_slipped, with_secondaries }
+import ./helpers { add_timing, epoch, star_timed_at, use_slipped, with_secondaries }
 
 fn standings(subject: Star) -> List<Standing> { of(subject).doubts.standings }
 
@@ -74,10 +74,6 @@ test "no gap that's miscounted is trusted" {
 // Each timing's cycle number in the count that's in use, by its id.
 fn numbers(subject: Star) -> Map<Int, Int> {
   Map.of(of(subject).adopted.rows, row => (row.eclipse.id, row.cycle.count()))
-}
-
-fn add_timing(edit subject: Star, day: F64) -> Bool {
-  subject.add("", :hjd, :timing(Timing { time: :julian((epoch + day).round_to(6)), error: 0.001 }))
 }
 
 type Extra = Int where -3 <= it <= 3
@@ -278,11 +274,7 @@ test "a rival counts no gap below zero, wherever timings of either kind are adde
 ) {
   var subject = with_secondaries(star_timed_at([0.0, 20.0]), [], phase: phase)
   use_slipped(edit subject, _ => 1)
-  for (tenths, kind) in added {
-    time = epoch + 0.1 * F64(tenths)
-    _ = subject.add("", :hjd, :timing(Timing { time: :julian(time), error: 0.001 }), kind: kind)
-  }
-
+  for (tenths, kind) in added { _ = add_timing(edit subject, 0.1 * F64(tenths), kind: kind) }
   rows = of(subject).adopted.rows
   for i in 1..rows.size { expect rows[i].cycle.number >= rows[i - 1].cycle.number }
   expect rows.filter(it => it.eclipse.id <= 2).map(it => it.cycle.numeral) == ["0", "11"]

@@ -1,5 +1,5 @@
 import test_tabs { css, open_tab }
-import ./visits { by_timing, enter_phase, start_own_star, start_star_with }
+import ./visits { by_timing, enter_phase, start_own_star, start_northern_star }
 
 with test_tabs
 
@@ -70,7 +70,7 @@ const eccentric: List<Text> = ["2450000.0", "2450000.7 II", "2450002.0", "246000
 
 test "the phase that's entered goes into the cycle numbers and the gaps" {
   tab = open_tab("/")
-  start_star_with(tab, eccentric, phase: "0.35")
+  start_northern_star(tab, eccentric, phase: "0.35")
   tab.reload()
   expect by_timing(tab, 2) == ["0", "0.35", "1", "5000.35"]
   tab.click("Counting cycles")

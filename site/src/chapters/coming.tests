@@ -1,6 +1,7 @@
 import test_tabs { BrowserTab, css, open_blank_tab, open_tab }
 import ./visits {
-  changing_with, displaced, fit_phase, give_site, paste_timings, start_own_star, start_star_with,
+  changing_with, displaced, fit_phase, give_site, paste_timings, start_own_star,
+  start_northern_star,
 }
 
 with test_tabs
@@ -118,8 +119,7 @@ test "predictions come with a warning just when the timings don't follow the cho
   }
 }
 
-// The first two rows of the timetable from 2027-02-01, each with its time and its kind. The
-// ticket's times are good to 2 s, and have 11:57:39 where the page has 11:57:38.
+// The first two rows of the timetable from 2027-02-01, each with its time and its kind.
 fn next_two(tab: BrowserTab, shown: Str) -> List<Text> {
   tab.click("Coming eclipses")
   tab.type("From (UTC), if not now", "2027-02-01")
@@ -129,7 +129,7 @@ fn next_two(tab: BrowserTab, shown: Str) -> List<Text> {
 
 test "a secondary is predicted with its fitted shift, and that shift's uncertainty" {
   tab = open_tab("/")
-  start_star_with(tab, displaced)
+  start_northern_star(tab, displaced)
   fit_phase(tab)
   (primary, secondary) =
     ("2027-02-01 11:57:38 UTC ± 1.09 min Primary", "2027-02-02 12:04:55 UTC ± 1.24 min Secondary")
@@ -142,7 +142,7 @@ test "a secondary is predicted with its fitted shift, and that shift's uncertain
 test "displacing a changing star's secondaries moves only their predictions" {
   (shift, secondary) = each((0.0, "15:06:08"), (0.02, "15:34:56"))
   tab = open_tab("/")
-  start_star_with(tab, changing_with(shift))
+  start_northern_star(tab, changing_with(shift))
   fit_phase(tab)
   expect next_two(tab, "Both kinds") == [
     "2027-02-01 15:06:02 UTC ± 1.89 min Primary",
@@ -152,7 +152,11 @@ test "displacing a changing star's secondaries moves only their predictions" {
 
 test "a held phase puts each secondary in its place, under its own sky" {
   tab = open_tab("/")
-  start_star_with(tab, ["2450000.0", "2450000.7 II", "2450002.0", "2460000.7 II"], phase: "0.35")
+  start_northern_star(
+    tab,
+    ["2450000.0", "2450000.7 II", "2450002.0", "2460000.7 II"],
+    phase: "0.35",
+  )
   tab.click("Coming eclipses")
   expect tab.value("Show") == "primaries"
   give_site(tab)

@@ -3,7 +3,7 @@ import ../figures/reading { dot_at, trace_at, value_at }
 import ./saves { Kept, open_saved, saved_night, saved_star, saved_timing }
 import ./visits {
   by_timing, change_kind, enter_phase, every_figure, keep_two_rivals, paste_timings, start_own_star,
-  start_star_with, verdict_shown,
+  start_northern_star, verdict_shown,
 }
 
 with test_tabs
@@ -211,7 +211,7 @@ test "a rival keeps its whole cycles through a change of phase, and does without
   set_time_limit(120s)
   tab = open_tab("/")
   dates: List<Text> = ["2450000.0", "2450001.5 II", "2461098.5 II", "2461100.0"]
-  start_star_with(tab, dates, period: "3", period_error: "0.0008")
+  start_northern_star(tab, dates, period: "3", period_error: "0.0008")
   expect by_timing(tab, 2) == ["0", "0.5", "3699.5", "3700"]
   for step in ["Counting cycles", "Try one more", "Use count B"] { tab.click(step) }
   expect by_timing(tab, 2) == ["0", "0.5", "3700.5", "3701"]
@@ -232,7 +232,7 @@ test "a rival keeps its whole cycles through a change of phase, and does without
 test "a gap that's half a cycle out offers to change either end, and the change can be taken back" {
   set_time_limit(120s)
   tab = open_tab("/")
-  start_star_with(tab, ["2450000.0", "2450200.0", "2450401.0", "2450600.0", "2450800.0"])
+  start_northern_star(tab, ["2450000.0", "2450200.0", "2450401.0", "2450600.0", "2450800.0"])
   expect verdict_shown(tab) == "The cycle count is in doubt."
   before = every_figure(tab)
   tab.click("Counting cycles")

@@ -1,7 +1,8 @@
 import test_tabs { BrowserTab, css, open_tab }
 import ../analysis/v_nights { VNight }
 import ./visits {
-  displaced, every_figure, fit_phase, paste_timings, start_own_star, start_star_with, verdict_shown,
+  displaced, every_figure, fit_phase, paste_timings, start_own_star, start_northern_star,
+  verdict_shown,
 }
 
 with test_tabs
@@ -14,7 +15,7 @@ const record: List<Text> = [
 
 fn with_record() -> BrowserTab {
   tab = open_tab("/")
-  start_star_with(tab, record)
+  start_northern_star(tab, record)
   tab
 }
 
@@ -177,7 +178,7 @@ test "the cutoff goes by the dates that the tables show" {
 test "secondaries are left out too, and the phase is held until they're restored" {
   set_time_limit(120s)
   tab = open_tab("/")
-  start_star_with(tab, displaced)
+  start_northern_star(tab, displaced)
   fit_phase(tab)
   exclude_before(tab, "2012-01-01")
   expect says(tab, "5 earlier timings", "2012-01-01") and boxes(tab) == "-----TTTT"
@@ -189,7 +190,7 @@ test "secondaries are left out too, and the phase is held until they're restored
 
 test "a night's timing is left out, and chapter 2 still shows the night" {
   tab = open_tab("/")
-  start_star_with(tab, ["2461410.0", "2461420.0"])
+  start_northern_star(tab, ["2461410.0", "2461420.0"])
   tab.click("Finding mid-eclipse")
   tab.paste("Readings to add", VNight { first: 2461399.9 }.under("JD mag"))
   tab.click("Add 21 readings")
@@ -204,7 +205,7 @@ test "every chapter says what it would if the same timings were unticked one at 
   set_time_limit(120s)
   [cut, by_hand] = ["cut", "by hand"].map(name => {
     tab = open_tab("/", browser: name)
-    start_star_with(tab, record)
+    start_northern_star(tab, record)
     tab.click("Counting cycles")
     tab.click("Try one more")
     tab.click("Steady or changing")

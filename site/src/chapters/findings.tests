@@ -1,6 +1,6 @@
 import test_tabs { css, open_tab }
 import ./visits {
-  changing_with, displaced, fit_phase, paste_timings, start_own_star, start_star_with,
+  changing_with, displaced, fit_phase, paste_timings, start_own_star, start_northern_star,
   verdict_shown,
 }
 
@@ -36,7 +36,7 @@ test "a stray timing is named by its date" {
 
 test "a fitted shift accounts for a last eclipse that's a secondary" {
   tab = open_tab("/")
-  start_star_with(tab, displaced[..6])
+  start_northern_star(tab, displaced[..6])
   fit_phase(tab)
   tab.click("The verdict")
   expect tab.texts(css(".balance .value > .numeral")) == ["7.2", "0.0", "7.2", "0.0"]
@@ -56,7 +56,7 @@ test "displaced secondaries are named, and predictions carry a warning until the
     ),
   )
   tab = open_tab("/")
-  start_star_with(tab, lines)
+  start_northern_star(tab, lines)
   expect verdict_shown(tab) == "The secondary eclipses are displaced."
     and tab.has_text(css(".lede"), shift)
   tab.click("Coming eclipses")
@@ -74,7 +74,7 @@ test "displaced secondaries are named, and predictions carry a warning until the
 
 test "a star that changed is called that, though its phase is held" {
   tab = open_tab("/")
-  start_star_with(tab, changing_with(0.0))
+  start_northern_star(tab, changing_with(0.0))
   expect verdict_shown(tab) == "The star changed."
     and tab.texts(css(".lede .numeral"))[0] == "126.2"
 }

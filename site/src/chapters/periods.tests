@@ -2,7 +2,7 @@ import test_tabs { BrowserTab, css, open_tab, role }
 import ../figures/reading { dot_at, trace_at }
 import ./visits {
   by_timing, changing_with, displaced, every_figure, fit_phase, paste_timings, start_own_star,
-  start_star_with, verdict_shown,
+  start_northern_star, verdict_shown,
 }
 
 with test_tabs
@@ -64,7 +64,7 @@ test "a doubtful count is owned up to beside the periods" {
 
 test "fitting the phase takes the secondaries' shift out of the bend" {
   tab = open_tab("/")
-  start_star_with(tab, displaced)
+  start_northern_star(tab, displaced)
   tab.click("Steady or changing")
   expect tab.value("The secondary's phase") == "held"
   expect tab.texts(css(".steady dd"))[2..] == ["50.00, where 7 is par"]
@@ -90,7 +90,7 @@ test "fitting the phase takes the secondaries' shift out of the bend" {
 test "with too few secondaries the phase is held, until they're restored" {
   set_time_limit(120s)
   tab = open_tab("/")
-  start_star_with(tab, displaced)
+  start_northern_star(tab, displaced)
   fit_phase(tab)
   before = every_figure(tab)
   for notices in [3, 0] {
@@ -109,7 +109,7 @@ test "with too few secondaries the phase is held, until they're restored" {
 test "a changing star has the same rate with its phase fitted, wherever its secondaries are" {
   (shift, minutes) = each((0.0, "0.0 ± 1.0 min"), (0.02, "28.8 ± 1.0 min"))
   tab = open_tab("/")
-  start_star_with(tab, changing_with(shift))
+  start_northern_star(tab, changing_with(shift))
   fit_phase(tab)
   expect tab.texts(css(".changing dd"))[2] == minutes
   expect verdict_shown(tab) == "The star changed."

@@ -1,6 +1,6 @@
 import test_tabs { BrowserTab, css, open_tab, wait }
 import ../figures/reading { dot_at, number_in }
-import ./visits { give_site, keep_two_rivals, paste_timings, start_own_star, start_star_with }
+import ./visits { give_site, keep_two_rivals, paste_timings, start_own_star, start_northern_star }
 
 with test_tabs
 
@@ -113,7 +113,7 @@ test "a rival's eclipse tonight is recommended, though the count in use has had 
 
 test "a secondary is recommended if it's shown, where no primary can be watched" {
   tab = open_tab("/")
-  start_star_with(
+  start_northern_star(
     tab,
     ["2450000.0", "2450001.5 II", "2461098.5 II", "2461100.0"],
     period: "3",

@@ -31,8 +31,9 @@ pub fn paste_readings(tab: BrowserTab, text: Str) {
   tab.click(css("form .primary"))
 }
 
-// The star of the cases for secondaries. Each line is an HJD, and may go on with a mark.
-pub fn start_star_with(
+// A star at declination +75, where it never sets at the site that `give_site` enters. Each line is
+// a timing's HJD, ± 0.001 d, and may go on with a mark.
+pub fn start_northern_star(
   tab: BrowserTab,
   lines: [Text],
   period: Str = "2",

@@ -1,5 +1,5 @@
 import test_tabs { css, open_tab }
-import ../chapters/visits { start_star_with }
+import ../chapters/visits { start_northern_star }
 import ./reading { dot_at, trace_at }
 
 with test_tabs
@@ -50,7 +50,7 @@ test "two tabs keep each other's changes, and neither can undo the other's" {
 test "a secondary is drawn as a diamond, whether or not it's excluded" {
   tab = open_tab("/")
   expect tab.count(css(".key .shape")) == 0
-  start_star_with(tab, ["2450000.0", "2450201.0 II", "2450400.0"])
+  start_northern_star(tab, ["2450000.0", "2450201.0 II", "2450400.0"])
   tab.click("The verdict")
   expect tab.texts(css(".key .shape")) == ["Primary", "Secondary"]
   tab.click(css("[data-id='2'] .diamond"))
@@ -62,7 +62,10 @@ test "a secondary is drawn as a diamond, whether or not it's excluded" {
 test "each figure that holds points at its edge says how many, and puts no words on them" {
   (chapter, count) = (each("The verdict", "Finding mid-eclipse", "Counting cycles"), each(1, 3))
   tab = open_tab("/")
-  start_star_with(tab, List.filled_by(8, i => "{2450000 + 20 * i}.{if i < count { 2 } else { 0 }}"))
+  start_northern_star(
+    tab,
+    List.filled_by(8, i => "{2450000 + 20 * i}.{if i < count { 2 } else { 0 }}"),
+  )
   for i in 0..count { tab.click("Use {2450000 + 20 * i}.2 HJD (UTC)") }
   tab.click("Finding mid-eclipse")
   readings = List.filled_by(20, i => "JD 2461400.{10 + i} {if i < count { 99.9 } else { 10.0 }}")
