@@ -28,26 +28,25 @@ pub type Heading {
 // One line of a heading. One that `is_skipped` began as a time does, but may be meant as a heading.
 type Note { text: Text, words: List<Text>, terms: List<Term>, is_skipped: Bool = false }
 
-// `notes` are those since the last time. Once a skipped line casts doubt, the tracker `is_in_doubt`
-// until a heading that's more than a remark.
+// Since the last time, there may have been a `skipped` line, and then some heading lines `above`
+// the next. Doubt lasts from a skipped line until a heading that's more than a remark.
 pub type Tracker {
   pub readonly heading: Heading = Heading {},
-  notes: List<Note> = [],
+  skipped: Note? = none,
+  above: List<Text> = [],
   is_in_doubt: Bool = false,
 }
 
 pub fn Tracker.new() -> Tracker { Tracker {} }
 
-pub fn is_heading(line: Str, words: [Text]) -> Bool {
-  if is_comment(line) { return true }
+// Whether a line with these words is part of a heading, though it isn't a comment.
+pub fn is_heading(words: [Text]) -> Bool {
   first = clock_words.without_clocks(words).first_where(word => not cells.is_missing(word))
     else return true
   not first[0].is_digit() and not words.any(word => (word.to_float() else 0.0) > 2_000_000.0)
 }
 
-pub fn Tracker.add_heading_line(edit self, text: Str, take words: List<Text>) {
-  @notes.push(Note { text, words, terms: terms_of(text) })
-}
+pub fn Tracker.add_heading_line(edit self, text: Str) { @above.push(text) }
 
 // A skipped line that names another clock may be a heading, such as "HJD (1995 to 2010)", or only a
 // mistyped time. So it counts as a remark on the times below it, and casts doubt on their clock.
@@ -55,15 +54,16 @@ pub fn Tracker.add_skipped_line(edit self, text: Str) {
   if @heading.named is none and holds_time(text) { return }
   terms = terms_of(text)
   if are_silent(terms) or clock_words.settled_by_heading(terms) == @heading.named { return }
-  @notes.push(Note { text, words: words_of(text), terms, is_skipped: true })
+  @skipped = Note { text, words: words_of(text), terms, is_skipped: true }
   @is_in_doubt = true
 }
 
-// Puts the notes in force for the time that's below them. The heading changes nowhere else.
+// Puts the lines above a time in force. The heading changes nowhere else.
 pub fn Tracker.reach_time(edit self, is_among_times: Bool) {
-  if @notes.is_empty() { return }
-  if read_heading(@notes) is some(next) {
-    are_remarks = @notes.all(it => it.is_remark())
+  if @skipped is none and @above.is_empty() { return }
+  notes = @take_notes()
+  if read_heading(notes) is some(next) {
+    are_remarks = notes.all(it => it.is_remark())
     @is_in_doubt = @is_in_doubt and are_remarks
     @heading = if @is_in_doubt {
       Heading { ..next, scale: none, named: @heading.named }
@@ -75,9 +75,15 @@ pub fn Tracker.reach_time(edit self, is_among_times: Bool) {
     }
   }
 
-  systems = @notes.flat_map(it => time_words.stated_by_heading(it.words))
+  systems = notes.flat_map(it => time_words.stated_by_heading(it.words))
   if not systems.is_empty() { @heading.systems = systems }
-  @notes.clear()
+}
+
+fn Tracker.take_notes(edit self) -> List<Note> {
+  var notes = @above.map(text => Note { text, words: words_of(text), terms: terms_of(text) })
+  if @skipped.take() is some(note) { notes.insert(0, note) }
+  @above.clear()
+  notes
 }
 
 // Whether a line names a clock only in passing, if at all: for a time or a number of its own, or

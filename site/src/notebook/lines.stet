@@ -68,21 +68,26 @@ spec fn can_be_on(scale: TimeScale, own: Label, chosen: TimeScale?) -> Bool {
 }
 
 spec fn needs_mention(raw: Str) -> Bool {
-  not headings.is_heading(raw, words_of(raw)) or (holds_time(raw) and not is_comment(raw))
+  not is_comment(raw) and (holds_time(raw) or not headings.is_heading(words_of(raw)))
 }
 
 // What's been gathered from the lines so far.
 type Reader { tracker: Tracker = Tracker(), problems: List<Problem> = [], has_times: Bool = false }
 
-// Gives none for a line of a heading, and for one that's skipped.
+// Gives none for a line that's blank, part of a heading or skipped.
 fn Reader.read(edit self, number: Int, raw: Str, chosen: TimeScale?) -> Line? {
+  if is_comment(raw) {
+    @tracker.add_heading_line(raw)
+    return none
+  }
+
   words = words_of(raw)
-  if headings.is_heading(raw, words) {
-    if holds_time(raw) and not is_comment(raw) {
+  if headings.is_heading(words) {
+    if holds_time(raw) {
       @problems.push(Problem { line: number, reason: notations.no_time_first })
     }
 
-    @tracker.add_heading_line(raw, words)
+    if not words.is_empty() { @tracker.add_heading_line(raw) }
     return none
   }
 
