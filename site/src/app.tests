@@ -3,41 +3,31 @@ import ./chapters/visits { paste_readings, paste_timings, start_own_star, verdic
 
 with test_tabs
 
-const example_timings = """
-  HJD error
-  2450000.0 0.001
-  2453000.004 0.001
-  2456000.007 0.001
-  2459000.011 0.001
-  """
+const readme_bytes: [u8] = embed "../../README.md"
 
-const example_readings = """
-  JD mag
-  2461399.96 10.00
-  2461399.97 10.11
-  2461399.98 10.24
-  2461399.99 10.38
-  2461400.00 10.51
-  2461400.01 10.60
-  2461400.02 10.50
-  2461400.03 10.39
-  2461400.04 10.25
-  2461400.05 10.10
-  2461400.06 10.01
-  """
-
-test "a new star is worked from its timings and a night's readings to its next eclipse" {
+test "README.md's example runs as it's shown, from a new star to its next eclipse" {
+  readme = readme_bytes.utf8_lossy()
+  [_, timings, _, readings, _] = readme.split_text("```").list() else panic("it has two pastes")
   tab = open_tab("/")
   start_own_star(tab)
-  paste_timings(tab, example_timings)
-  paste_readings(tab, example_readings)
-  expect tab.texts(css(".headline")) == ["2461400.010155 JD (UTC) ± 0.00041 d"]
-  expect verdict_shown(tab) == "The star is steady. The ephemeris drifted."
-  expect tab.texts(css(".balance dt + dd"))[0] == "20.3 min"
-  expect tab.has_text(css(".lede"), "2.00000245963 ± 0.000000159 d")
+  paste_timings(tab, timings)
+  paste_readings(tab, readings)
+  var shown = tab.texts(css(".headline"))
+  shown.push(verdict_shown(tab))
+  shown.push(tab.texts(css(".balance dt + dd"))[0])
+  shown.push(tab.texts(css(".lede .value"))[0])
   tab.click("Coming eclipses")
   tab.type("From (UTC), if not now", "2027-02-01")
-  expect tab.texts(css(".headline")) == ["2027-02-01 12:19:35 UTC ± 0.559 min"]
+  shown += tab.texts(css(".headline"))
+
+  expect shown == [
+    "2461400.010155 JD (UTC) ± 0.00041 d",
+    "The star is steady. The ephemeris drifted.",
+    "20.3 min",
+    "2.00000245963 ± 0.000000159 d",
+    "2027-02-01 12:19:35 UTC ± 0.559 min",
+  ]
+  expect shown.filter(it => not readme.contains("`{it}`")) == []
 }
 
 test "the star that's open is remembered, but two tabs can show two stars" {
