@@ -8,7 +8,7 @@
 import ../analysis/cycles { Ends, Row }
 import ../analysis/eclipses { Eclipse, Ephemeris }
 import ../analysis/kept
-import ../notebook/star { Mark, Observation, Slip, Rival, Star, Timing }
+import ../notebook/star { Mark, Observation, Rival, Slip, Star, Timing }
 import ../sky/dates { Written }
 import ../working/quantity { whole }
 import ./old_nights
